@@ -1,0 +1,23 @@
+// Where an organizer plans the boil.
+import locale
+import ../../src/boils
+import ./layout { Field, Shell }
+
+view OrganizeScreen() at "/organize" in Shell {
+  live boil = await Server.boils.current()
+
+  <title>"Organize"</title>
+  <main class="flow">
+    <header><h1>"Organize"</h1><a class="button" href="/people">"People"</a></header>
+    if @boil is some(boil) { <h2>{boil.title}</h2> } else { <PlanForm/> }
+  </main>
+}
+
+view PlanForm() {
+  <form class="card" on.submit={await Server.boils.plan(locale.zone_name() else "UTC", form)}>
+    <h2>"Plan a boil"</h2>
+    <Field label="What it's called" name="title" placeholder="Harvest boil on the green" required/>
+    <Field label="Day" name="day" type="date" required/>
+    <footer><button class="primary">"Plan it"</button></footer>
+  </form>
+}
