@@ -1,5 +1,6 @@
 // One day's boil. It's saved as one row, so each change to it is all or nothing.
 import time
+import ./roster { Roster }
 
 pub type Title = Text
   where not it.is_blank() and it.char_count() <= 60, "Enter a name of up to 60 characters."
@@ -8,4 +9,5 @@ pub data Boil {
   title: Title,
   day: time.Date,
   zone: Text,  // Every time is shown as it is at the kettles, wherever it's read.
+  roster: Roster = Roster(),
 }

@@ -1,0 +1,9 @@
+import /share/shift { Shift }
+
+// Why a change to a boil was refused. A `Text` is a person's id.
+pub type Refusal =
+  | no_such_shift
+  | shift_is_full
+  | overlaps(person: Text, held: Shift)
+  | no_rest(person: Text, held: Shift)
+  | not_their_place(person: Text)

@@ -1,0 +1,103 @@
+// Every place at a boil, and who holds it. Only this file can change one, and the prover shows that
+// nothing here lets anyone hold two that clash.
+import server/store
+import /share/shift { Shift, rest }
+import ./refusal { Refusal }
+
+// Room for one person. A shift has as many places as its cap, so it can't be overbooked.
+pub data Place { shift: Shift, holder: Text? = none }
+
+pub type Roster { pub readonly places: List<Place> = [] }
+  // allow(slow-guard): A boil has few kettles and they can't run for long, so it has few places.
+  claim every i, a in @places {
+    every j, b in @places {
+      if i != j and a.holder is not none and a.holder == b.holder { can_do_both(a.shift, b.shift) }
+    }
+  }
+
+pub Roster is store.Row
+
+pub fn Roster.new() -> Roster { Roster {} }
+
+// This is the brief's rule. The code has its own version in `clash`, so that a slip in one shows.
+pub spec fn can_do_both(a: Shift, b: Shift) -> Bool {
+  gap = if a.job is :stirring and b.job is :stirring { rest } else { 0s }
+  a.ends + gap <= b.starts or b.ends + gap <= a.starts
+}
+
+// Returns why someone who holds one shift can't also have another, or none if they can.
+pub fn clash(person: Str, held: Shift, wanted: Shift) -> Refusal? {
+  claim (result is none) == can_do_both(held, wanted)
+
+  if held.starts < wanted.ends and wanted.starts < held.ends { return :overlaps(person, held) }
+  are_turns = held.job is :stirring and wanted.job is :stirring
+  if are_turns and held.starts < wanted.ends + rest and wanted.starts < held.ends + rest {
+    return :no_rest(person, held)
+  }
+
+  none
+}
+
+// Returns the shifts that someone holds, earliest first.
+pub fn Roster.shifts_of(self, person: Str) -> List<Shift> {
+  held = @places.filter(place => place.holder == person)
+  held.map(place => place.shift).sorted_by(shift => shift.starts)
+}
+
+pub fn Roster.holds(self, person: Str, shift: Shift) -> Bool {
+  @places.any(place => place.holder == person and place.shift == shift)
+}
+
+// Returns why this person can't take a place on the shift, or none if they can.
+pub fn Roster.obstacle(self, person: Str, shift: Shift) -> Refusal? {
+  claim (result is none) == @has_room_for(person, shift)
+
+  if not @places.any(place => place.shift == shift) { return :no_such_shift }
+  if not @places.any(place => place.shift == shift and place.holder is none) {
+    return :shift_is_full
+  }
+
+  in_the_way = try @places.first_where(place => {
+    place.holder == person and clash(person, place.shift, shift) is not none
+  })
+
+  clash(person, in_the_way.shift, shift)
+}
+
+spec fn Roster.has_room_for(self, person: Str, shift: Shift) -> Bool {
+  (any place in @places { place.shift == shift and place.holder is none })
+    and every place in @places {
+      if place.holder == person { can_do_both(place.shift, shift) }
+    }
+}
+
+pub fn Roster.add_shift(edit self, shift: Shift, cap: Int) {
+  for _ in 0..cap { @places.push(Place { shift }) }
+}
+
+pub fn Roster.book(edit self, person: Str, shift: Shift) {
+  claim succeeds == (old self).has_room_for(person, shift)
+  claim if succeeds { @holds(person, shift) } else { identical(self, old self) }
+
+  // No place is added, and nobody loses theirs.
+  claim @places.size == (old @places).size
+  claim every i, place in old @places {
+    if place.holder is not none { @places[i] == place }
+  }
+
+  if @obstacle(person, shift) is some(refusal) { fail refusal }
+  at = @places.find_where(place => place.shift == shift and place.holder is none) else never
+  @places[at] = Place { shift, holder: person }
+}
+
+pub fn Roster.release(edit self, person: Str, shift: Shift) {
+  claim succeeds == (old self).holds(person, shift)
+  claim @places.size == (old @places).size
+  claim every i, place in old @places {
+    if place.holder != person { @places[i] == place }
+  }
+
+  at = @places.find_where(place => place.holder == person and place.shift == shift)
+    else fail Refusal.not_their_place(person)
+  @places[at] = Place { shift }
+}
