@@ -15,6 +15,7 @@
 }
 
 .account { text-decoration: none }
+.fields { display: grid; gap: 1rem; grid-template-columns: repeat(auto-fit, minmax(8.5rem, 1fr)) }
 
 .welcome {
   display: flex; flex-wrap: wrap; gap: 2rem 4rem; align-items: center; align-content: center;

@@ -1,10 +1,30 @@
 // Who may see and do what. Queries and mutations get their rows from here, and those that are only
 // for organizers take `Staff`.
-import server/backend { User }
+import calls
+import server/backend { Tx, User }
 import ./model/boil { Boil }
+import ./model/refusal { Refusal }
 import ./state { State }
+import ./wording { Words }
 
 // Returns the newest boil and its id. Everyone who is signed in may read it.
 pub fn current_boil(db: State, _user: User) -> (Text, Boil)? {
   db.boils.all().reversed().limit(1).to_list().first()
+}
+
+// Makes a change to the newest boil, or tells the user why it was refused. The change is given the
+// time to the minute, which is all that the roster counts in.
+pub fn change_boil(
+  edit db: State,
+  user: User,
+  tx: Tx,
+  change: fn(edit Boil, Moment) fails Refusal,
+) {
+  (id, saved) = current_boil(db, user) else fail calls.invalid("No boil is planned.")
+  var boil = copy saved
+  change(edit boil, tx.now.round_down(1m)) catch refusal {
+    fail calls.invalid(Words(db, saved, user.id).refusal(refusal))
+  }
+
+  db.boils.put(id, boil)
 }

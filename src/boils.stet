@@ -6,12 +6,23 @@ import server/backend { Staff, Tx, User }
 import ./access
 import ./model/boil { Boil, Title }
 import ./state { State }
+import ./wording { Words }
 
-pub data Summary { key id: Text, title: Title, day: time.Date }
+pub data Summary { key id: Text, title: Title, day: time.Date, kettles: List<KettleSummary> }
+pub data KettleSummary { key id: Text, name: Text, hours: Text }
 
 export query current(user: User, db: State) -> Summary? {
   (id, boil) = try access.current_boil(db, user)
-  Summary { id, title: boil.title, day: boil.day }
+  words = Words(db, boil, user.id)
+  kettles = boil.kettles.map(kettle => {
+    KettleSummary {
+      id: kettle.id,
+      name: kettle.name,
+      hours: words.span(kettle.starts, kettle.ends),
+    }
+  })
+
+  Summary { id, title: boil.title, day: boil.day, kettles }
 }
 
 // `zone` names the time zone that the organizer's device is in.

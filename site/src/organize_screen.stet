@@ -1,6 +1,7 @@
 // Where an organizer plans the boil.
 import locale
 import ../../src/boils
+import ./kettle_form { KettleForm }
 import ./layout { Field, Shell }
 
 view OrganizeScreen() at "/organize" in Shell {
@@ -9,7 +10,17 @@ view OrganizeScreen() at "/organize" in Shell {
   <title>"Organize"</title>
   <main class="flow">
     <header><h1>"Organize"</h1><a class="button" href="/people">"People"</a></header>
-    if @boil is some(boil) { <h2>{boil.title}</h2> } else { <PlanForm/> }
+    if @boil is some(boil) {
+      <h2>{boil.title}</h2>
+      <ul class="list kettles">
+        for kettle in boil.kettles {
+          <li><div>{kettle.name}<small>{kettle.hours}</small></div></li>
+        }
+      </ul>
+      <KettleForm/>
+    } else {
+      <PlanForm/>
+    }
   </main>
 }
 

@@ -7,3 +7,7 @@ pub type Refusal =
   | overlaps(person: Text, held: Shift)
   | no_rest(person: Text, held: Shift)
   | not_their_place(person: Text)
+  | no_such_kettle
+  | kettle_is_in_the_past
+  | too_many_kettles
+  | kettle_name_is_taken

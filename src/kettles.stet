@@ -1,0 +1,22 @@
+// What an organizer does to a kettle.
+import time
+import zone { LocalTime }
+import server/backend { Staff, Tx, User }
+import ./access
+import ./model/boil { Boil }
+import ./model/kettle { Plan }
+import ./state { State }
+import ./wording
+
+export mutation add(staff: Staff, edit db: State, edit tx: Tx, starts: time.TimeOfDay, plan: Plan) {
+  id = tx.new_id()
+  access.change_boil(edit db, User.of_staff(staff), tx, (edit boil, now) => {
+    kettle.add(edit boil, id, plan, on_the_day(boil, starts), now)
+  })
+}
+
+fn on_the_day(boil: Boil, clock_time: time.TimeOfDay) -> Moment {
+  match wording.clock_of(boil).to_moment(LocalTime { date: boil.day, time: clock_time }) {
+    :unique(moment) | :ambiguous(moment, _) | :skipped(_, moment) => moment.round_down(1m)
+  }
+}

@@ -1,0 +1,81 @@
+// A kettle, and the shifts that it needs.
+import /share/shift { Job, Shift }
+import ./boil { Boil }
+import ./refusal { Refusal }
+
+pub const max_kettles = 8
+const fire_shift_length = 1h
+
+pub type KettleName = Text
+  where not it.is_blank() and it.char_count() <= 30, "Enter a name of up to 30 characters."
+
+pub type Hours = Int where 1 <= it <= 12, "Choose from 1 to 12 hours."
+pub type TurnMinutes = Int where it is 15 | 20 | 30, "Choose 15, 20 or 30 minutes."
+pub type FillingMinutes = Int where 30 <= it <= 180, "Choose from 30 to 180 minutes."
+pub type Cap = Int where 1 <= it <= 8, "Choose from 1 to 8 people."
+
+// What the organizer decides about a new kettle.
+pub data Plan {
+  name: KettleName,
+  hours: Hours,
+  turn_minutes: TurnMinutes,
+  fire_cap: Cap,
+  filling_minutes: FillingMinutes,
+  filling_cap: Cap,
+}
+
+// It's stirred from `starts` to `ends`, and then its jars are filled.
+pub data Kettle {
+  id: Text,
+  name: KettleName,
+  starts: Moment,
+  ends: Moment,
+  turn_minutes: TurnMinutes,
+  fire_cap: Cap,
+}
+
+pub fn position(boil: Boil, kettle_id: Str) -> Size {
+  boil.kettles.find_where(kettle => kettle.id == kettle_id) else fail Refusal.no_such_kettle
+}
+
+pub fn add(edit boil: Boil, id: Str, plan: Plan, starts: Moment, now: Moment) {
+  ends = starts + 1h * plan.hours
+  if ends <= now { fail Refusal.kettle_is_in_the_past }
+  if boil.kettles.size >= max_kettles { fail Refusal.too_many_kettles }
+  if boil.kettles.any(other => other.name == plan.name) { fail Refusal.kettle_name_is_taken }
+
+  Plan { name, turn_minutes, fire_cap, .. } = plan
+  kettle = Kettle { id, name, starts, ends, turn_minutes, fire_cap }
+  open_shifts(edit boil, kettle, starts)
+  filling = Shift {
+    kettle_id: id,
+    job: :filling,
+    starts: ends,
+    ends: ends + 1m * plan.filling_minutes,
+  }
+
+  boil.roster.add_shift(filling, plan.filling_cap)
+  boil.kettles.push(kettle)
+}
+
+// Adds the stirring turns and fire shifts from `since` to the kettle's end.
+pub fn open_shifts(edit boil: Boil, kettle: Kettle, since: Moment) {
+  for turn in kettle.shifts(:stirring, since, 1m * kettle.turn_minutes) {
+    boil.roster.add_shift(turn, 1)
+  }
+
+  for shift in kettle.shifts(:fire, since, fire_shift_length) {
+    boil.roster.add_shift(shift, kettle.fire_cap)
+  }
+}
+
+// The last shift is shorter if the time doesn't divide evenly.
+fn Kettle.shifts(self, job: Job, since: Moment, length: Duration) -> List<Shift> {
+  var shifts = List<Shift>(), starts = since
+  while starts < @ends {
+    shifts.push(Shift { kettle_id: @id, job, starts, ends: min(starts + length, @ends) })
+    starts += length
+  }
+
+  shifts
+}

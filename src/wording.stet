@@ -1,0 +1,59 @@
+// Puts times, names and refusals into words for one reader.
+import tzdata
+import zone { Zone }
+import ../share/shift { Shift, rest }
+import ./account
+import ./model/boil { Boil }
+import ./model/kettle { max_kettles }
+import ./model/refusal { Refusal }
+import ./state { State }
+
+pub type Words { db: read State, boil: read Boil, clock: Zone, pub readonly reader: Text }
+
+pub fn Words.new(db: State, boil: Boil, reader: Str) -> Words {
+  Words { db, boil, clock: clock_of(boil), reader }
+}
+
+pub fn clock_of(boil: Boil) -> Zone {
+  tzdata.load(boil.zone) else panic("the zone was checked when the boil was planned")
+}
+
+pub fn Words.name(self, person: Str) -> Text { account.name_of(@db, person) }
+
+pub fn Words.kettle(self, kettle_id: Str) -> Text {
+  @boil.kettles.first_where(kettle => kettle.id == kettle_id)?.name else "a kettle that was removed"
+}
+
+// As in "9:20 am".
+pub fn Words.time(self, moment: Moment) -> Text { @clock.format("%-I:%M %p", moment).lower_ascii() }
+
+// As in "9:20–9:40 am" or "11:40 am–12:00 pm".
+pub fn Words.span(self, starts: Moment, ends: Moment) -> Text {
+  is_same_half = @clock.format("%p", starts) == @clock.format("%p", ends)
+  first = if is_same_half { @clock.format("%-I:%M", starts) } else { @time(starts) }
+  "{first}–{@time(ends)}"
+}
+
+// As in "stirring at Old Copper, 9:20–9:40 am".
+pub fn Words.shift(self, shift: Shift) -> Text {
+  "{shift.job.doing.lower_ascii()} at {@kettle(shift.kettle_id)}, {@span(shift.starts, shift.ends)}"
+}
+
+fn Words.who_is(self, person: Str) -> Text {
+  if person == @reader { "You're" } else { "{@name(person)} is" }
+}
+
+pub fn Words.refusal(self, refusal: Refusal) -> Text {
+  match refusal {
+    :no_such_shift => "That shift has moved or gone. Have another look at the roster."
+    :shift_is_full => "Someone else has taken that place."
+    :overlaps(person, held) => "{@who_is(person)} already {@shift(held)}."
+    :no_rest(person, held) =>
+      "{@who_is(person)} {@shift(held)}, and arms need {rest / 1m} minutes' rest between turns."
+    :not_their_place(person) => "{@who_is(person)} not down for that shift."
+    :no_such_kettle => "That kettle has been removed."
+    :kettle_is_in_the_past => "That kettle would be finished already. Choose a later start."
+    :too_many_kettles => "A boil can have up to {max_kettles} kettles."
+    :kettle_name_is_taken => "Another kettle has that name."
+  }
+}
