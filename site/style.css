@@ -16,6 +16,30 @@
 
 .account { text-decoration: none }
 .fields { display: grid; gap: 1rem; grid-template-columns: repeat(auto-fit, minmax(8.5rem, 1fr)) }
+button.big { min-height: 3.4rem; padding-inline: 1.4rem; font-size: 1.15rem; font-weight: 700 }
+
+/* A shift has the same colors in a list as on a ribbon. Open ones are striped too, for those who can't go by color. */
+.covered { --fill: var(--butter); --ink: #fff }
+.mine { --fill: var(--leaf); --ink: #fff }
+.over { --fill: #ddd0c2; --ink: #4a3d33 }
+.open { --fill: repeating-linear-gradient(135deg, var(--straw) 0 7px, var(--straw-dark) 7px 10px); --ink: #2b1606 }
+
+.slots { display: grid; gap: 2px; margin: 0; padding: 0; list-style: none }
+.slot { display: flex; align-items: center; gap: 0.75rem; min-height: 3.4rem; padding-inline-end: 0.5rem }
+.slot::before { content: ""; flex: none; align-self: stretch; width: 1.5rem; background: var(--fill) }
+.slot:first-child::before { border-start-start-radius: 0.6rem; border-start-end-radius: 0.6rem }
+.slot:last-child::before { border-end-start-radius: 0.6rem; border-end-end-radius: 0.6rem }
+.slot[aria-current] { background: var(--cream) }
+.slot > .plain { flex: 1; display: grid; align-content: center; align-self: stretch; min-width: 0; padding-block: 0.3rem; text-align: start }
+.slot .time { font-size: 0.92rem; font-variant-numeric: tabular-nums }
+.slot[aria-current] .time::after { content: " · now"; font-weight: 700 }
+.slot .who { font-size: 1.1rem; font-weight: 700; overflow-wrap: anywhere }
+.slot.open .who { color: var(--primary-text) }
+.slot.mine .who { color: var(--leaf) }
+.shifts { display: grid; gap: 0.75rem; align-content: start }
+.crews { --gap: 2rem }
+.shift-sheet { width: 28rem }
+.holder strong { flex: 1 0 6rem; font-size: 1.15rem }
 
 .welcome {
   display: flex; flex-wrap: wrap; gap: 2rem 4rem; align-items: center; align-content: center;

@@ -4,8 +4,22 @@ import calls
 import server/backend { Tx, User }
 import ./model/boil { Boil }
 import ./model/refusal { Refusal }
+import ./roles { Role }
 import ./state { State }
 import ./wording { Words }
+
+pub fn is_organizer(user: User) -> Bool { user.role >= Role.staff.rank() }
+
+// A volunteer acts only for themselves, and an organizer for anyone.
+pub fn acts_for(user: User, person: Str) -> Bool { person == user.id or is_organizer(user) }
+
+pub fn check_acts_for(db: State, user: User, person: Str) {
+  if not acts_for(user, person) {
+    fail calls.forbidden("Only an organizer can do that for someone else.")
+  }
+
+  if not db.names.has(person) { fail calls.not_found("That person isn't at this boil.") }
+}
 
 // Returns the newest boil and its id. Everyone who is signed in may read it.
 pub fn current_boil(db: State, _user: User) -> (Text, Boil)? {

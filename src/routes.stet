@@ -5,6 +5,8 @@ import ./account
 import ./account_mail
 import ./boils
 import ./kettles
+import ./places
+import ./board
 import ./people
 import ./reset
 import ./state { database }
@@ -21,6 +23,8 @@ pub fn add(edit router: backend.Router) {
   account.add_routes(edit router)
   boils.add_routes(edit router)
   kettles.add_routes(edit router)
+  places.add_routes(edit router)
+  board.add_routes(edit router)
   people.add_routes(edit router)
   reset.add_routes(edit router)
   backend.add_sign_out(edit router, database)

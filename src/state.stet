@@ -3,6 +3,7 @@
 import server/members
 import server/saved_state
 import server/store
+import ./limits
 import ./model/boil { Boil }
 import ./roles { Role }
 
@@ -47,7 +48,17 @@ pub State is saved_state.Stored {
     only_own_name = names.all_changes(before.names, (member_id, _, _) => member_id == tx.user_id)
     tx.guard_rule("only an organizer can set someone else's name", only_own_name or is_organizer)
 
-    plan_is_kept = boils.all_changes(before.boils, (_, _, _) => false)
-    tx.guard_rule("only an organizer can change the plan", plan_is_kept or is_organizer)
+    keeps_plan = boils.all_changes(before.boils, (_, old_boil, new_boil) => {
+      old_boil is some(was) and new_boil is some(boil) and limits.keeps_plan(was, boil)
+    })
+
+    tx.guard_rule("only an organizer can change the plan", keeps_plan or is_organizer)
+
+    only_own_places = boils.all_changes(before.boils, (_, old_boil, new_boil) => {
+      (some(was), some(boil)) = (old_boil, new_boil) else return true
+      limits.changes_only_own_places(was, boil, tx.user_id)
+    })
+
+    tx.guard_rule("a volunteer changes only their own places", only_own_places or is_organizer)
   }
 }

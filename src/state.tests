@@ -1,17 +1,31 @@
 // These tests break each rule in `State.rules` on purpose. The mutations never do, so nothing else
 // would notice if a rule were weakened or removed.
-import time
+import ./model/refusal { Refusal }
+import ./model/samples { boil_of, turn }
 
 const organizer = Role.staff.rank()
+
+// Ann has the first turn at the only kettle.
+fn sample_boil() -> Boil {
+  var boil = boil_of(["copper"])
+  boil.roster.book("ann", turn(9))
+  boil
+}
 
 // Returns whether the rules let `user_id` make this edit, starting from a State with one boil.
 fn is_allowed(user_id: Str, role: Int = 0, make_edit: fn(edit State)) -> Bool {
   var before = State {}
-  before.boils.insert("1", Boil { title: "Boil", day: time.date(Moment.epoch()), zone: "UTC" })
+  before.boils.insert("1", sample_boil())
   var after = copy before, tx = saved_state.fake_tx(user_id, Moment.epoch(), role)
   make_edit(edit after)
   saved_state.run_rules(before, after, edit tx)
   tx.broken_rule is none
+}
+
+fn may_change(user_id: Str, role: Int = 0, make_edit: fn(edit Boil) fails Refusal) -> Bool {
+  var boil = sample_boil()
+  make_edit(edit boil)
+  is_allowed(user_id, role, current => current.boils.put("1", boil))
 }
 
 test "only an organizer can set someone else's name" {
@@ -23,4 +37,22 @@ test "only an organizer can set someone else's name" {
 test "only an organizer can remove a boil" {
   expect not is_allowed("ann", current => current.boils.remove("1"))
   expect is_allowed("ann", organizer, current => current.boils.remove("1"))
+}
+
+test "only an organizer can change the plan" {
+  expect may_change("ann", organizer, boil => boil.roster.add_shift(turn(9), 1))
+  expect not may_change("ann", boil => boil.roster.add_shift(turn(9), 1))
+  expect not may_change("ann", boil => { boil.kettles[0].ends += 20m })
+  expect not may_change("ann", boil => { boil.title = "Ann's boil" })
+}
+
+test "a volunteer changes only their own places" {
+  expect may_change("bo", boil => boil.roster.book("bo", turn(10)))
+  expect may_change("ann", boil => boil.roster.release("ann", turn(9)))
+  expect may_change("bo", organizer, boil => boil.roster.release("ann", turn(9)))
+  expect not may_change("bo", boil => boil.roster.book("cy", turn(10)))
+  expect not may_change("bo", boil => {
+    boil.roster.release("ann", turn(9))
+    boil.roster.book("bo", turn(9))
+  })
 }

@@ -55,5 +55,6 @@ pub fn Words.refusal(self, refusal: Refusal) -> Text {
     :kettle_is_in_the_past => "That kettle would be finished already. Choose a later start."
     :too_many_kettles => "A boil can have up to {max_kettles} kettles."
     :kettle_name_is_taken => "Another kettle has that name."
+    :shift_is_over => "That shift is over."
   }
 }

@@ -11,3 +11,4 @@ pub type Refusal =
   | kettle_is_in_the_past
   | too_many_kettles
   | kettle_name_is_taken
+  | shift_is_over

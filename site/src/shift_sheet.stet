@@ -1,0 +1,60 @@
+// A dialog with all that can be done about one shift. Any screen can open it.
+import widgets/dialog
+import ../../share/shift { Shift }
+import ../../src/board { Board }
+import ../../src/places
+import ../../src/slots { Holder, Slot }
+import ./slot_row { TakeButton }
+
+var chosen: Shift? = none
+
+pub fn open(shift: Shift) { @chosen = shift }
+pub fn close() { @chosen = none }
+
+// This draws nothing if the chosen shift has moved or gone.
+pub view ShiftSheet(board: Board) {
+  live found = board.kettles.flat_map(kettle => kettle.slots).first_where(it => it.shift == @chosen)
+
+  if @found is some(slot) {
+    <dialog.Dialog aria-label="Shift" class="shift-sheet" on.close={close()}>
+      <div class="stack">
+        <hgroup><h2>{slot.time}</h2><p>"{slot.shift.job.doing} at {slot.kettle}"</p></hgroup>
+        for holder in slot.holders { <HolderRow slot={slot} holder={holder}/> }
+        if slot.obstacle is none {
+          <TakeButton slot={slot} my_id={board.my_id} class="primary big">
+            "Take this place"
+          </TakeButton>
+        } else if slot.open_places > 0 and not slot.holders.any(holder => holder.is_me) {
+          <p class="alert">{slot.obstacle else ""}</p>
+        }
+        <button on.click={close()}>"Close"</button>
+      </div>
+    </dialog.Dialog>
+  }
+}
+
+view HolderRow(slot: Slot, holder: Holder) {
+  <div class="row holder">
+    <strong>
+      if holder.is_me { "You" } else { {holder.name} }
+    </strong>
+    if holder.may_give_up {
+      <button on.click={await give_up(holder, slot)}>
+        if holder.is_me { "Give up my place" } else { "Release {holder.name}" }
+      </button>
+    }
+  </div>
+}
+
+fn give_up(holder: Holder, slot: Slot) {
+  whose = if holder.is_me { "your" } else { "{holder.name}'s" }
+  question = "Give up {whose} place {slot_row.describe(slot)}?"
+  if await dialog.confirm(
+    question,
+    accept: "Give it up",
+    decline: "Keep it",
+    is_destructive: true,
+  ) {
+    await Server.places.give_up(holder.id, slot.shift)
+  }
+}

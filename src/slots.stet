@@ -1,0 +1,54 @@
+// Shifts as one person is shown them.
+import server/backend { User }
+import ../share/shift { Shift }
+import ./access
+import ./model/boil { Boil }
+import ./model/booking
+import ./model/roster { Place }
+import ./wording { Words }
+
+pub type When = later | now | over
+
+pub data Holder { key id: Text, name: Text, is_me: Bool, may_give_up: Bool }
+
+pub data Slot {
+  key shift: Shift,
+  kettle: Text,
+  time: Text,
+  when: When,
+  holders: List<Holder>,
+  open_places: Int,
+  obstacle: Text?,  // Why the reader can't take a place, or none if they can.
+}
+
+// Returns every shift of the boil, earliest first.
+pub fn all(boil: Boil, words: Words, user: User, now: Moment) -> List<Slot> {
+  var by_shift = Map<Shift, List<Place>>()
+  for place in boil.roster.places { by_shift.get_or_insert(place.shift, []).push(place) }
+
+  slots = by_shift.map((shift, places) => Slot {
+    shift,
+    kettle: words.kettle(shift.kettle_id),
+    time: words.span(shift.starts, shift.ends),
+    when: when(shift, now),
+    holders: places.filter_map(place => holder(words, user, place, now)),
+    open_places: places.count(place => place.holder is none),
+    obstacle: booking.obstacle(boil, user.id, shift, now).map(refusal => words.refusal(refusal)),
+  })
+
+  slots.sorted_by(slot => slot.shift.starts)
+}
+
+fn when(shift: Shift, now: Moment) -> When {
+  if shift.ends <= now { :over } else if shift.starts <= now { :now } else { :later }
+}
+
+fn holder(words: Words, user: User, place: Place, now: Moment) -> Holder? {
+  id = try place.holder
+  Holder {
+    id,
+    name: words.name(id),
+    is_me: id == user.id,
+    may_give_up: access.acts_for(user, id) and now < place.shift.ends,
+  }
+}
