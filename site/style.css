@@ -30,7 +30,7 @@ button.big { min-height: 3.4rem; padding-inline: 1.4rem; font-size: 1.15rem; fon
 .slot:first-child::before { border-start-start-radius: 0.6rem; border-start-end-radius: 0.6rem }
 .slot:last-child::before { border-end-start-radius: 0.6rem; border-end-end-radius: 0.6rem }
 .slot[aria-current] { background: var(--cream) }
-.slot > .plain { flex: 1; display: grid; align-content: center; align-self: stretch; min-width: 0; padding-block: 0.3rem; text-align: start }
+.slot > .plain { flex: 1; display: grid; gap: 0; justify-content: start; align-content: center; align-self: stretch; min-width: 0; padding-block: 0.3rem; text-align: start }
 .slot .time { font-size: 0.92rem; font-variant-numeric: tabular-nums }
 .slot[aria-current] .time::after { content: " · now"; font-weight: 700 }
 .slot .who { font-size: 1.1rem; font-weight: 700; overflow-wrap: anywhere }
@@ -40,6 +40,20 @@ button.big { min-height: 3.4rem; padding-inline: 1.4rem; font-size: 1.15rem; fon
 .crews { --gap: 2rem }
 .shift-sheet { width: 28rem }
 .holder strong { flex: 1 0 6rem; font-size: 1.15rem }
+
+.kettle { display: grid; grid-template-columns: minmax(0, 1fr); gap: 0.75rem; container-type: inline-size }
+.kettle > header, .kettle > footer { margin: 0; padding: 0 }
+.kettle > header { display: flex; flex-wrap: wrap; align-items: baseline; justify-content: space-between; gap: 0 1rem }
+.kettle > header h2 { font-size: 1.5rem }
+.kettle > footer { justify-content: space-between }
+.outlook { display: flex; flex-wrap: wrap; align-items: end; justify-content: space-between; gap: 0.75rem 2rem }
+.outlook > p { display: grid }
+.outlook .lead { font-size: 1.25rem; font-weight: 600 }
+.outlook .headline { font: 700 clamp(2rem, 18cqw, 5rem) / 1.05 var(--font-heading); font-variant-numeric: lining-nums; letter-spacing: -0.02em; color: #2b1606 }
+.outlook.calm .headline { color: var(--leaf) }
+.outlook.pressing .headline { color: var(--primary) }
+.outlook .row:empty { display: none }
+@container (width < 30rem) { .outlook .row, .outlook .row > * { flex: 1 1 auto } }
 
 .welcome {
   display: flex; flex-wrap: wrap; gap: 2rem 4rem; align-items: center; align-content: center;

@@ -2,16 +2,30 @@
 import time
 import server/backend { Now, User }
 import ./access
+import ./model/boil { Boil }
 import ./model/kettle { Kettle }
+import ./outlook { Outlook }
 import ./slots { Slot }
 import ./state { State }
 import ./wording { Words }
 
-pub data KettleView { key id: Text, name: Text, hours: Text, slots: List<Slot> }
+pub data HourMark { key at: Moment, label: Text }
+
+pub data KettleView {
+  key id: Text,
+  name: Text,
+  starts: Moment,
+  ends: Moment,
+  hours: Text,
+  hour_marks: List<HourMark>,
+  outlook: Outlook,
+  slots: List<Slot>,
+}
 
 pub data Board {
   title: Text,
   day: time.Date,
+  now: Moment,
   my_id: Text,
   is_organizer: Bool,
   kettles: List<KettleView>,
@@ -26,17 +40,36 @@ export query today(user: User, db: State, exact_now: Now) -> Board? {
   Board {
     title: boil.title,
     day: boil.day,
+    now,
     my_id: user.id,
     is_organizer: access.is_organizer(user),
-    kettles: boil.kettles.map(kettle => shown(kettle, every_slot, words)),
+    kettles: boil.kettles.map(kettle => shown(boil, kettle, every_slot, words, now)),
   }
 }
 
-fn shown(kettle: Kettle, every_slot: [Slot], words: Words) -> KettleView {
+fn shown(boil: Boil, kettle: Kettle, every_slot: [Slot], words: Words, now: Moment) -> KettleView {
   KettleView {
     id: kettle.id,
     name: kettle.name,
+    starts: kettle.starts,
+    ends: kettle.ends,
     hours: words.span(kettle.starts, kettle.ends),
+    hour_marks: hour_marks(kettle, words),
+    outlook: outlook.of(boil, kettle, words, now),
     slots: every_slot.filter(slot => slot.shift.kettle_id == kettle.id),
   }
+}
+
+fn hour_marks(kettle: Kettle, words: Words) -> List<HourMark> {
+  var marks = List<HourMark>(), at = kettle.starts
+  while at <= kettle.ends {
+    if words.whole_hour(at) is some(label) {
+      marks.push(HourMark { at, label })
+      at += 1h
+    } else {
+      at += 1m
+    }
+  }
+
+  marks
 }

@@ -24,13 +24,21 @@ pub fn Words.kettle(self, kettle_id: Str) -> Text {
   @boil.kettles.first_where(kettle => kettle.id == kettle_id)?.name else "a kettle that was removed"
 }
 
+// As in "9:20".
+pub fn Words.short_time(self, moment: Moment) -> Text { @clock.format("%-I:%M", moment) }
+
 // As in "9:20 am".
 pub fn Words.time(self, moment: Moment) -> Text { @clock.format("%-I:%M %p", moment).lower_ascii() }
+
+// Returns "9" at 9:00, and none at any time that isn't on the hour.
+pub fn Words.whole_hour(self, moment: Moment) -> Text? {
+  if @clock.to_local(moment).time.minute == 0 { @clock.format("%-I", moment) } else { none }
+}
 
 // As in "9:20–9:40 am" or "11:40 am–12:00 pm".
 pub fn Words.span(self, starts: Moment, ends: Moment) -> Text {
   is_same_half = @clock.format("%p", starts) == @clock.format("%p", ends)
-  first = if is_same_half { @clock.format("%-I:%M", starts) } else { @time(starts) }
+  first = if is_same_half { @short_time(starts) } else { @time(starts) }
   "{first}–{@time(ends)}"
 }
 

@@ -1,22 +1,41 @@
 // The first screen, which shows every kettle.
+import icons { Icon }
 import locale
 import ../../src/account
 import ../../src/board
+import ./kettle_card { KettleCard }
 import ./layout { Shell }
+import ./ribbon { Legend }
+import ./shift_sheet { ShiftSheet }
 
 view BoardScreen() at "/" in Shell {
-  live boil = await Server.board.today()
-  live is_organizer = await Server.account.is_staff()
+  live today = await Server.board.today()
 
   <main class="flow">
-    if @boil is some(boil) {
-      <header><hgroup><h1>{boil.title}</h1><p>{locale.date(boil.day, :full)}</p></hgroup></header>
-      for kettle in boil.kettles { <h2><a href="/kettles/{kettle.id}">{kettle.name}</a></h2> }
-    } else {
-      <h1>"No boil is planned yet"</h1>
-      if @is_organizer {
-        <p><a class="button primary" href="/organize">"Plan the boil"</a></p>
+    if @today is some(board) {
+      <header>
+        <hgroup><h1>{board.title}</h1><p>{locale.date(board.day, :full)}</p></hgroup>
+      </header>
+      for kettle in board.kettles { <KettleCard board={board} kettle={kettle}/> }
+      if board.kettles.is_empty() {
+        <NothingYet title="No kettles yet" next_step="Add a kettle"/>
+      } else {
+        <Legend/>
       }
+      <ShiftSheet board={board}/>
+    } else {
+      <NothingYet title="No boil is planned yet" next_step="Plan the boil"/>
     }
   </main>
+}
+
+view NothingYet(title: Str, next_step: Str) {
+  live is_organizer = Server.account.is_staff()
+
+  <div class="empty">
+    <Icon name={icons.cooking_pot}/>
+    <h2>{title}</h2>
+    <p>"The turns will show here as soon as there's a kettle to stir."</p>
+    if @is_organizer == true { <a class="button primary" href="/organize">{next_step}</a> }
+  </div>
 }

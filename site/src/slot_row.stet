@@ -38,14 +38,13 @@ pub view SlotRow(slot: Slot, my_id: Text) {
       <span class="who">{who(slot)}</span>
     </button>
     if slot.obstacle is none {
-      <TakeButton slot={slot} my_id={my_id}>"Take"</TakeButton>
+      <TakeButton slot={slot} my_id={my_id} aria-label="Take {describe(slot)}">"Take"</TakeButton>
     }
   </li>
 }
 
 pub view TakeButton(slot: Slot, my_id: Text, children: view(), ...button) {
   <button
-    aria-label="Take {describe(slot)}"
     on.click={
       taken = describe(slot)
       await Server.places.book(my_id, slot.shift)

@@ -1,0 +1,52 @@
+// A kettle at a glance: what it needs next, and its ribbon.
+import ../../share/shift { Job }
+import ../../src/board { Board, KettleView }
+import ./ribbon { Ribbon }
+import ./slot_row { TakeButton }
+
+pub view KettleSummary(board: Board, kettle: KettleView) {
+  live outlook = kettle.outlook
+
+  <div class="outlook {@outlook.mood.name}">
+    <p>
+      <span class="lead">{@outlook.lead}</span><strong class="headline">{@outlook.headline}</strong>
+    </p>
+    <div class="row">
+      if kettle.slots.first_where(slot => slot.shift == @outlook.turn) is some(turn) {
+        if turn.obstacle is none {
+          <TakeButton
+            slot={turn}
+            my_id={board.my_id}
+            class="primary big"
+            aria-label="I'll stir {turn.time} at {kettle.name}"
+          >
+            "I'll stir {turn.time}"
+          </TakeButton>
+        }
+      }
+    </div>
+  </div>
+  <Ribbon kettle={kettle} now={board.now}/>
+}
+
+pub view KettleCard(board: Board, kettle: KettleView) {
+  <article class="card kettle">
+    <header><h2>{kettle.name}</h2><span>{kettle.hours}</span></header>
+    <KettleSummary board={board} kettle={kettle}/>
+    <footer class="row">
+      <p class="needs">
+        "Fire: {places_left(kettle, :fire)} · Filling: {places_left(kettle, :filling)}"
+      </p>
+      <a class="button" href="/kettles/{kettle.id}" aria-label="All shifts at {kettle.name}">
+        "All shifts"
+      </a>
+    </footer>
+  </article>
+}
+
+fn places_left(kettle: KettleView, job: Job) -> Text {
+  to_come = kettle.slots.filter(slot => slot.shift.job == job and slot.when is not :over)
+  if to_come.is_empty() { return "done" }
+  count = to_come.sum(slot => slot.open_places)
+  if count == 0 { "full" } else { "{count} open" }
+}

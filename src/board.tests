@@ -1,0 +1,60 @@
+import test_tabs { css }
+import server/scenarios { becomes_true, wait }
+import ./account { joined }
+import ./cast { at, book, planned, wait_until }
+import ./main { play }
+
+with scenarios
+
+test "each kettle names its next unattended stretch, and follows other people and the clock"
+    with test_tabs {
+  play(() => {
+    _ = planned(names: ["Copper", "Iron"])
+    (ann, bo) = (joined("Ann"), joined("Bo"))
+    _ = (book(bo, :stirring, at(10)), book(bo, :stirring, at(11)), book(bo, :filling, at(12)))
+    tab = ann.open_tab("/")
+    expect tab.texts(css(".headline")) == ["10:20–11:00", "10:00–12:00"]
+    expect tab.texts(css(".needs"))
+      == ["Fire: 4 open · Filling: 1 open", "Fire: 4 open · Filling: 2 open"]
+
+    tab.click("I'll stir 10:20–10:40 am at Copper")
+    expect tab.texts(css(".headline"))[0] == "10:40–11:00"
+    expect not tab.is_visible("I'll stir 10:40–11:00 am at Copper")
+    _ = book(joined("Cy"), :stirring, at(10, 40))
+    expect becomes_true(5s, () => tab.texts(css(".headline"))[0] == "11:20–12:00")
+
+    tab.hide()
+    wait_until(at(10, 30))
+    tab.show()
+    expect tab.texts(css(".headline"))[1] == "Now to 12:00"
+  })
+}
+
+test "a kettle whose turns are all taken says so" with test_tabs {
+  play(() => {
+    _ = planned()
+    people = [joined("Ann"), joined("Bo")]
+    for i in 0..6 { _ = book(people[i % 2], :stirring, at(10, 20 * i)) }
+    expect people[0].open_tab("/").texts(css(".headline")) == ["All covered"]
+  })
+}
+
+test "the ribbon draws each turn in order, with the hours and the time now" with test_tabs {
+  play(() => {
+    _ = planned()
+    (ann, bo) = (joined("Ann"), joined("Bo"))
+    _ = (book(bo, :stirring, at(10)), book(ann, :stirring, at(10, 20)), book(bo, :stirring, at(11)))
+    wait_until(at(10, 30))
+    tab = ann.open_tab("/")
+    expect tab.texts(css(".ribbon li")) == ["Bo", "You", "Open", "Bo", "Open", "Open"]
+    expect tab.texts(css(".ribbon li.over, .ribbon li.covered")) == ["Bo", "Bo"]
+    expect tab.texts(css(".ribbon li.mine")) == ["You"] and tab.count(css(".ribbon li.open")) == 3
+    expect tab.texts(css(".hours span")) == ["10", "11", "12"]
+    expect tab.attribute(css(".hours span", text: "11"), "style")?.contains("left: 50%") == true
+    expect tab.attribute(css(".ribbon .now"), "style")?.contains("left: 25%") == true
+
+    tab.click("Copper, 11:40 am–12:00 pm: Open")
+    tab.click("Take this place")
+    expect tab.texts(css(".ribbon li.mine")) == ["You", "You"]
+  })
+}
