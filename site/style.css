@@ -55,6 +55,15 @@ button.big { min-height: 3.4rem; padding-inline: 1.4rem; font-size: 1.15rem; fon
 .outlook .row:empty { display: none }
 @container (width < 30rem) { .outlook .row, .outlook .row > * { flex: 1 1 auto } }
 
+.paddle, .prompt { display: flex; flex-wrap: wrap; align-items: center; gap: 0.75rem 1rem; border-radius: var(--radius) }
+.paddle { padding: 0.75rem 1rem; background: var(--cream) }
+.paddle strong, .prompt strong { font-size: 1.25rem }
+.paddle > :first-child, .prompt > :first-child { flex: 99 1 16rem }
+.paddle > button, .prompt > button { flex: 1 1 auto }
+.prompt { padding: 1rem 1.25rem; border: 2px solid var(--straw-dark); background: #fff1c7 }
+.prompt > p { display: grid }
+.prompt.on-duty { border-color: var(--leaf); background: var(--leaf); color: #fff }
+
 .welcome {
   display: flex; flex-wrap: wrap; gap: 2rem 4rem; align-items: center; align-content: center;
   min-height: 100dvh; max-width: 62rem; margin-inline: auto; padding: 1.5rem;

@@ -9,6 +9,7 @@ import ./slots { Slot }
 import ./state { State }
 import ./wording { Words }
 
+pub data Stirrer { name: Text, is_me: Bool, since: Text }
 pub data HourMark { key at: Moment, label: Text }
 
 pub data KettleView {
@@ -19,6 +20,8 @@ pub data KettleView {
   hours: Text,
   hour_marks: List<HourMark>,
   outlook: Outlook,
+  on_duty: Stirrer?,
+  next_up: Text?,
   slots: List<Slot>,
 }
 
@@ -56,6 +59,12 @@ fn shown(boil: Boil, kettle: Kettle, every_slot: [Slot], words: Words, now: Mome
     hours: words.span(kettle.starts, kettle.ends),
     hour_marks: hour_marks(kettle, words),
     outlook: outlook.of(boil, kettle, words, now),
+    on_duty: kettle.duty().map(duty => Stirrer {
+      name: words.name(duty.person),
+      is_me: duty.person == words.reader,
+      since: words.time(duty.since),
+    }),
+    next_up: outlook.next_up(boil, kettle, words, now),
     slots: every_slot.filter(slot => slot.shift.kettle_id == kettle.id),
   }
 }

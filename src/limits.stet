@@ -1,11 +1,34 @@
 // What a change to a boil may do, for `State.rules`. These compare the boil before and after, and
 // share no code with the mutations, so that one slip can't get past both.
 import ./model/boil { Boil }
+import ./model/kettle { Kettle }
 
 pub fn keeps_plan(was: Boil, boil: Boil) -> Bool {
   (was.title, was.day, was.zone) == (boil.title, boil.day, boil.zone)
-    and was.kettles == boil.kettles
+    and was.kettles.map(without_duty) == boil.kettles.map(without_duty)
     and was.roster.places.map(place => place.shift) == boil.roster.places.map(place => place.shift)
+}
+
+fn without_duty(kettle: Kettle) -> Kettle {
+  if kettle.stage is :stirred(_) { Kettle { ..kettle, stage: :waiting } } else { kettle }
+}
+
+// A stirrer's duty ends only when someone who holds a turn there confirms taking the paddle.
+// `may_confirm` says whom the caller speaks for.
+pub fn hands_over_properly(was: Boil, boil: Boil, may_confirm: fn(Str) -> Bool) -> Bool {
+  was.kettles.all(earlier => {
+    kettle = boil.kettles.first_where(it => it.id == earlier.id) else return earlier.duty() is none
+    if kettle.stage == earlier.stage { return true }
+    duty = kettle.duty() else return false
+    may_confirm(duty.person) and was.roster.shifts_of(duty.person).any(shift => {
+      (shift.kettle_id, shift.job, shift.starts) == (kettle.id, :stirring, duty.turn_starts)
+    })
+  })
+}
+
+pub fn has_one_paddle_each(boil: Boil) -> Bool {
+  stirrers = boil.kettles.filter_map(kettle => kettle.duty()?.person)
+  Set.of(stirrers).size == stirrers.size
 }
 
 pub fn changes_only_own_places(was: Boil, boil: Boil, person: Str) -> Bool {

@@ -19,9 +19,18 @@ pub fn of(boil: Boil, kettle: Kettle, words: Words, now: Moment) -> Outlook {
     }
   }
 
-  gap = gaps.next(boil.roster.places, kettle.id, now)
+  next_gap = gaps.next(boil.roster.places, kettle.id, now)
+  has_begun = next_gap is some(stretch) and stretch.first.starts <= now
+  if kettle.stage is :waiting and kettle.starts <= now and not has_begun {
+    return Outlook {
+      lead: "This turn is booked, but",
+      headline: "Nobody's stirring",
+      mood: :pressing,
+    }
+  }
+
+  gap = next_gap
     else return Outlook { lead: "Every turn is taken", headline: "All covered", mood: :calm }
-  has_begun = gap.first.starts <= now
   opening = if has_begun { "Now to " } else { "{words.short_time(gap.first.starts)}–" }
   Outlook {
     lead: "Needs a stirrer",
@@ -29,4 +38,23 @@ pub fn of(boil: Boil, kettle: Kettle, words: Words, now: Moment) -> Outlook {
     mood: if has_begun { :pressing } else { :wanting },
     turn: gap.first,
   }
+}
+
+// Says who is to take the paddle next, and whether they're late.
+pub fn next_up(boil: Boil, kettle: Kettle, words: Words, now: Moment) -> Text? {
+  since = kettle.duty()?.turn_starts else kettle.starts
+  awaited = boil.roster.places.filter(place => {
+    shift = place.shift
+    is_to_come = shift.kettle_id == kettle.id and shift.job is :stirring and since <= shift.starts
+    is_to_come and now < shift.ends and place.holder is not none and not place.has_arrived
+  })
+
+  next = try awaited.min_by(place => place.shift.starts)
+  (person, due) = (try next.holder, words.time(next.shift.starts))
+  is_me = person == words.reader
+  if now <= next.shift.starts {
+    return "Next: {if is_me { "you" } else { words.name(person) }} at {due}"
+  }
+
+  if is_me { "You were due at {due}" } else { "{words.name(person)} was due at {due}" }
 }

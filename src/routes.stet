@@ -7,6 +7,7 @@ import ./boils
 import ./kettles
 import ./places
 import ./board
+import ./duty
 import ./people
 import ./reset
 import ./state { database }
@@ -25,6 +26,7 @@ pub fn add(edit router: backend.Router) {
   kettles.add_routes(edit router)
   places.add_routes(edit router)
   board.add_routes(edit router)
+  duty.add_routes(edit router)
   people.add_routes(edit router)
   reset.add_routes(edit router)
   backend.add_sign_out(edit router, database)

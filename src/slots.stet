@@ -4,12 +4,20 @@ import ../share/shift { Shift }
 import ./access
 import ./model/boil { Boil }
 import ./model/booking
+import ./model/paddle
 import ./model/roster { Place }
 import ./wording { Words }
 
 pub type When = later | now | over
 
-pub data Holder { key id: Text, name: Text, is_me: Bool, may_give_up: Bool }
+pub data Holder {
+  key id: Text,
+  name: Text,
+  is_me: Bool,
+  has_arrived: Bool,
+  may_start: Bool,
+  may_give_up: Bool,
+}
 
 pub data Slot {
   key shift: Shift,
@@ -31,7 +39,7 @@ pub fn all(boil: Boil, words: Words, user: User, now: Moment) -> List<Slot> {
     kettle: words.kettle(shift.kettle_id),
     time: words.span(shift.starts, shift.ends),
     when: when(shift, now),
-    holders: places.filter_map(place => holder(words, user, place, now)),
+    holders: places.filter_map(place => holder(boil, words, user, place, now)),
     open_places: places.count(place => place.holder is none),
     obstacle: booking.obstacle(boil, user.id, shift, now).map(refusal => words.refusal(refusal)),
   })
@@ -43,12 +51,18 @@ fn when(shift: Shift, now: Moment) -> When {
   if shift.ends <= now { :over } else if shift.starts <= now { :now } else { :later }
 }
 
-fn holder(words: Words, user: User, place: Place, now: Moment) -> Holder? {
+fn holder(boil: Boil, words: Words, user: User, place: Place, now: Moment) -> Holder? {
   id = try place.holder
   Holder {
     id,
     name: words.name(id),
     is_me: id == user.id,
+    has_arrived: place.has_arrived,
+    may_start: access.acts_for(user, id) and can_start(boil, id, place.shift, now),
     may_give_up: access.acts_for(user, id) and now < place.shift.ends,
   }
+}
+
+fn can_start(boil: Boil, person: Str, shift: Shift, now: Moment) -> Bool {
+  shift.job is :stirring and paddle.obstacle(boil, person, shift, now) is none
 }

@@ -60,5 +60,21 @@ pub State is saved_state.Stored {
     })
 
     tx.guard_rule("a volunteer changes only their own places", only_own_places or is_organizer)
+
+    is_confirmed = boils.all_changes(before.boils, (_, old_boil, new_boil) => {
+      (some(was), some(boil)) = (old_boil, new_boil) else return true
+      limits.hands_over_properly(was, boil, person => person == tx.user_id or is_organizer)
+    })
+
+    tx.guard_rule("a stirrer is on duty until the next one confirms", is_confirmed)
+  }
+
+  // The roster's own rules are claims on its type, in model/roster.stet.
+  fn invariants(before: State, after: State, edit checks: saved_state.Checks) {
+    one_paddle_each = after.boils.all_changes(before.boils, (_, _, new_boil) => {
+      limits.has_one_paddle_each(new_boil else return true)
+    })
+
+    checks.guard_rule("nobody holds two paddles", one_paddle_each)
   }
 }

@@ -1,14 +1,19 @@
 // These tests break each rule in `State.rules` on purpose. The mutations never do, so nothing else
 // would notice if a rule were weakened or removed.
+import ./model/kettle { Duty, Stage }
+import ./model/paddle
 import ./model/refusal { Refusal }
-import ./model/samples { boil_of, turn }
+import ./model/samples { at, boil_of, turn }
 
 const organizer = Role.staff.rank()
 
-// Ann has the first turn at the only kettle.
+// Ann is stirring the copper kettle, and Cy has the next turn.
 fn sample_boil() -> Boil {
-  var boil = boil_of(["copper"])
+  var boil = boil_of(["copper", "iron"])
   boil.roster.book("ann", turn(9))
+  boil.roster.book("ann", turn(10, kettle_id: "iron"))
+  boil.roster.book("cy", turn(9, 20))
+  paddle.hand_over(edit boil, "ann", turn(9), at(9))
   boil
 }
 
@@ -55,4 +60,21 @@ test "a volunteer changes only their own places" {
     boil.roster.release("ann", turn(9))
     boil.roster.book("bo", turn(9))
   })
+}
+
+fn stirred_by(person: Str, since: Moment) -> Stage {
+  :stirred(Duty { person, since, turn_starts: since })
+}
+
+test "a stirrer is on duty until the next one confirms" {
+  cys_turn = stirred_by("cy", at(9, 20))
+  expect may_change("cy", boil => { boil.kettles[0].stage = cys_turn })
+  expect may_change("bo", organizer, boil => { boil.kettles[0].stage = cys_turn })
+  expect not may_change("ann", boil => { boil.kettles[0].stage = cys_turn })
+  expect not may_change("bo", boil => { boil.kettles[0].stage = stirred_by("bo", at(9, 20)) })
+  expect not may_change("ann", each(0, organizer), boil => { boil.kettles[0].stage = :waiting })
+}
+
+test "nobody holds two paddles" {
+  expect not may_change("ann", boil => { boil.kettles[1].stage = stirred_by("ann", at(10)) })
 }

@@ -64,5 +64,11 @@ pub fn Words.refusal(self, refusal: Refusal) -> Text {
     :too_many_kettles => "A boil can have up to {max_kettles} kettles."
     :kettle_name_is_taken => "Another kettle has that name."
     :shift_is_over => "That shift is over."
+    :too_early(opens) => "It's too early. That can start from {@time(opens)}."
+    :already_started(person) => "{@who_is(person)} on that shift already."
+    :has_another_paddle(person, kettle_id) => "{@who_is(person)} still stirring at {@kettle(kettle_id)}. Someone has to take that paddle first."
+    :paddle_has_moved_on => "The paddle has gone on to a later turn."
+    :just_stirred(person) =>
+      "{@who_is(person)} due {rest / 1m} minutes' rest from the paddle first."
   }
 }

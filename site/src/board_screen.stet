@@ -3,6 +3,7 @@ import icons { Icon }
 import locale
 import ../../src/account
 import ../../src/board
+import ./for_you { ForYou }
 import ./kettle_card { KettleCard }
 import ./layout { Shell }
 import ./ribbon { Legend }
@@ -16,6 +17,7 @@ view BoardScreen() at "/" in Shell {
       <header>
         <hgroup><h1>{board.title}</h1><p>{locale.date(board.day, :full)}</p></hgroup>
       </header>
+      <ForYou board={board}/>
       for kettle in board.kettles { <KettleCard board={board} kettle={kettle}/> }
       if board.kettles.is_empty() {
         <NothingYet title="No kettles yet" next_step="Add a kettle"/>

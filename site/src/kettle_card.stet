@@ -3,6 +3,7 @@ import ../../share/shift { Job }
 import ../../src/board { Board, KettleView }
 import ./ribbon { Ribbon }
 import ./slot_row { TakeButton }
+import ./start_button { StartButton }
 
 pub view KettleSummary(board: Board, kettle: KettleView) {
   live outlook = kettle.outlook
@@ -27,6 +28,31 @@ pub view KettleSummary(board: Board, kettle: KettleView) {
     </div>
   </div>
   <Ribbon kettle={kettle} now={board.now}/>
+  <Paddle kettle={kettle}/>
+}
+
+// Who is stirring and who is next. An organizer can confirm a handover here.
+view Paddle(kettle: KettleView) {
+  if kettle.on_duty is none and kettle.next_up is none { return }
+
+  <div class="paddle">
+    <div>
+      if kettle.on_duty is some(stirrer) {
+        <p>
+          <strong>
+            if stirrer.is_me { "You have" } else { "{stirrer.name} has" } " the paddle"
+          </strong>
+          ", since {stirrer.since}"
+        </p>
+      }
+      if kettle.next_up is some(next) { <p>{next}</p> }
+    </div>
+    for slot in kettle.slots if slot.shift.job is :stirring {
+      for holder in slot.holders if holder.may_start and not holder.is_me {
+        <StartButton slot={slot} holder={holder} class="big"/>
+      }
+    }
+  </div>
 }
 
 pub view KettleCard(board: Board, kettle: KettleView) {

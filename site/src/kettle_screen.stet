@@ -1,6 +1,7 @@
 // One kettle, with all of its shifts.
 import ../../share/shift { Job }
 import ../../src/board { Board, KettleView }
+import ./for_you { ForYou }
 import ./kettle_card { KettleSummary }
 import ./layout { Shell }
 import ./shift_sheet { ShiftSheet }
@@ -13,6 +14,7 @@ view KettleScreen(id: Text) at "/kettles/{id}" in Shell {
     if @today is some(board) and board.kettles.first_where(it => it.id == id) is some(kettle) {
       <title>{kettle.name}</title>
       <header><hgroup><h1>{kettle.name}</h1><p>{kettle.hours}</p></hgroup></header>
+      <ForYou board={board}/>
       <div class="card kettle"><KettleSummary board={board} kettle={kettle}/></div>
       <div class="columns">
         <Shifts board={board} kettle={kettle} job={:stirring}/>

@@ -5,6 +5,7 @@ import ../../src/board { Board }
 import ../../src/places
 import ../../src/slots { Holder, Slot }
 import ./slot_row { TakeButton }
+import ./start_button { StartButton }
 
 var chosen: Shift? = none
 
@@ -38,6 +39,9 @@ view HolderRow(slot: Slot, holder: Holder) {
     <strong>
       if holder.is_me { "You" } else { {holder.name} }
     </strong>
+    if holder.may_start {
+      <StartButton slot={slot} holder={holder} class="primary"/>
+    }
     if holder.may_give_up {
       <button on.click={await give_up(holder, slot)}>
         if holder.is_me { "Give up my place" } else { "Release {holder.name}" }

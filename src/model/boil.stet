@@ -1,10 +1,14 @@
 // One day's boil. It's saved as one row, so each change to it is all or nothing.
 import time
+import /share/shift { Job }
 import ./kettle { Kettle }
 import ./roster { Roster }
 
 pub type Title = Text
   where not it.is_blank() and it.char_count() <= 60, "Enter a name of up to 60 characters."
+
+// Time that someone has really worked, as against a place that they've booked.
+pub data Stint { person: Text, kettle_id: Text, job: Job, starts: Moment, ends: Moment }
 
 pub data Boil {
   title: Title,
@@ -12,4 +16,5 @@ pub data Boil {
   zone: Text,  // Every time is shown as it is at the kettles, wherever it's read.
   kettles: List<Kettle> = [],
   roster: Roster = Roster(),
+  stints: List<Stint> = [],
 }

@@ -1,12 +1,22 @@
 // Taking and giving up places. The roster knows about caps and clashes, and this adds the time.
-import /share/shift { Shift }
+import /share/shift { Shift, rest }
 import ./boil { Boil }
+import ./paddle
 import ./refusal { Refusal }
 
 // Returns why this person can't take a place on the shift now, or none if they can.
 pub fn obstacle(boil: Boil, person: Str, shift: Shift, now: Moment) -> Refusal? {
   if shift.ends <= now { return :shift_is_over }
-  boil.roster.obstacle(person, shift)
+  if boil.roster.obstacle(person, shift) is some(refusal) { return refusal }
+  if needs_rest(boil, person, shift, now) { :just_stirred(person) } else { none }
+}
+
+// The roster only knows what's booked. Someone may also have stirred past the end of their turn, or
+// given it up partway through.
+pub fn needs_rest(boil: Boil, person: Str, shift: Shift, now: Moment) -> Bool {
+  shift.job is :stirring
+    and paddle.last_held(boil, person, now) is some(let_go)
+    and max(shift.starts, now) < let_go + rest
 }
 
 pub fn book(edit boil: Boil, person: Str, shift: Shift, now: Moment) {

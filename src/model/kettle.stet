@@ -1,6 +1,6 @@
 // A kettle, and the shifts that it needs.
 import /share/shift { Job, Shift }
-import ./boil { Boil }
+import ./boil { Boil, Stint }
 import ./refusal { Refusal }
 
 pub const max_kettles = 8
@@ -24,6 +24,11 @@ pub data Plan {
   filling_cap: Cap,
 }
 
+// Someone has had the paddle since they confirmed it, for the turn at `turn_starts`.
+pub data Duty { person: Text, since: Moment, turn_starts: Moment }
+
+pub type Stage = waiting | stirred(Duty)
+
 // It's stirred from `starts` to `ends`, and then its jars are filled.
 pub data Kettle {
   id: Text,
@@ -32,6 +37,18 @@ pub data Kettle {
   ends: Moment,
   turn_minutes: TurnMinutes,
   fire_cap: Cap,
+  stage: Stage = :waiting,
+}
+
+pub fn Kettle.duty(self) -> Duty? {
+  if @stage is :stirred(duty) { duty } else { none }
+}
+
+// Returns the work that the stirrer on duty will have done by then, if any.
+pub fn Kettle.stint_until(self, ends: Moment) -> Stint? {
+  duty = try @duty()
+  if ends <= duty.since { return none }
+  Stint { person: duty.person, kettle_id: @id, job: :stirring, starts: duty.since, ends }
 }
 
 pub fn position(boil: Boil, kettle_id: Str) -> Size {

@@ -12,3 +12,8 @@ pub type Refusal =
   | too_many_kettles
   | kettle_name_is_taken
   | shift_is_over
+  | too_early(opens: Moment)
+  | already_started(person: Text)
+  | has_another_paddle(person: Text, kettle_id: Text)
+  | paddle_has_moved_on
+  | just_stirred(person: Text)

@@ -5,7 +5,7 @@ import /share/shift { Shift, rest }
 import ./refusal { Refusal }
 
 // Room for one person. A shift has as many places as its cap, so it can't be overbooked.
-pub data Place { shift: Shift, holder: Text? = none }
+pub data Place { shift: Shift, holder: Text? = none, has_arrived: Bool = false }
 
 pub type Roster { pub readonly places: List<Place> = [] }
   // allow(slow-guard): A boil has few kettles and they can't run for long, so it has few places.
@@ -46,6 +46,10 @@ pub fn Roster.shifts_of(self, person: Str) -> List<Shift> {
 
 pub fn Roster.holds(self, person: Str, shift: Shift) -> Bool {
   @places.any(place => place.holder == person and place.shift == shift)
+}
+
+pub fn Roster.place_of(self, person: Str, shift: Shift) -> read Place? {
+  @places.first_where(place => place.holder == person and place.shift == shift)
 }
 
 // Returns why this person can't take a place on the shift, or none if they can.
@@ -97,7 +101,18 @@ pub fn Roster.release(edit self, person: Str, shift: Shift) {
     if place.holder != person { @places[i] == place }
   }
 
-  at = @places.find_where(place => place.holder == person and place.shift == shift)
-    else fail Refusal.not_their_place(person)
+  at = @position(person, shift)
   @places[at] = Place { shift }
+}
+
+pub fn Roster.mark_arrived(edit self, person: Str, shift: Shift) {
+  claim succeeds == (old self).holds(person, shift)
+
+  at = @position(person, shift)
+  @places[at].has_arrived = true
+}
+
+fn Roster.position(self, person: Str, shift: Shift) -> Size {
+  @places.find_where(place => place.holder == person and place.shift == shift)
+    else fail Refusal.not_their_place(person)
 }

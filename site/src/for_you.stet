@@ -1,0 +1,24 @@
+// What needs the reader just now, at the top of a screen.
+import ../../src/board { Board }
+import ./start_button { StartButton }
+
+pub view ForYou(board: Board) {
+  for kettle in board.kettles {
+    if kettle.on_duty is some(stirrer) and stirrer.is_me {
+      <div class="prompt on-duty">
+        <p>
+          <strong>"You have the paddle at {kettle.name}."</strong>
+          "Keep stirring until someone takes it from you."
+        </p>
+      </div>
+    }
+    for slot in kettle.slots {
+      for holder in slot.holders if holder.is_me and holder.may_start {
+        <div class="prompt">
+          <p><strong>"You're up at {kettle.name}."</strong>"{slot.shift.job.doing}, {slot.time}"</p>
+          <StartButton slot={slot} holder={holder} class="primary big"/>
+        </div>
+      }
+    }
+  }
+}

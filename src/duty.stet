@@ -1,0 +1,13 @@
+// Starting work. `person` is the caller, or anyone at all if that's an organizer.
+import server/backend { Tx, User }
+import ../share/shift { Shift }
+import ./access
+import ./model/paddle
+import ./state { State }
+
+export mutation take_paddle(user: User, edit db: State, edit tx: Tx, person: Text, turn: Shift) {
+  access.check_acts_for(db, user, person)
+  access.change_boil(edit db, user, tx, (edit boil, now) => {
+    paddle.hand_over(edit boil, person, turn, now)
+  })
+}

@@ -1,0 +1,51 @@
+import test_tabs { css }
+import server/scenarios { becomes_true, kill, start }
+import ./account { joined }
+import ./cast { at, book, id_of, kettle_of, planned, slot_at, wait_until }
+import ./main { play }
+
+with scenarios
+
+test "a stirrer stays on duty past their turn, until the next one confirms" with test_tabs {
+  play(() => {
+    _ = planned()
+    (ann, bo) = (joined("Ann"), joined("Bo"))
+    _ = (book(ann, :stirring, at(10)), book(bo, :stirring, at(10, 20)))
+    wait_until(at(10, 2))
+    anns = ann.open_tab("/")
+    expect anns.texts(css(".headline")) == ["Nobody's stirring"]
+    anns.click("I have the paddle")
+    expect anns.texts(css(".paddle p"))
+      == ["You have the paddle, since 10:02 am", "Next: Bo at 10:20 am"]
+    anns.close()
+
+    wait_until(at(10, 27))
+    kill()
+    start([])
+    bos = bo.open_tab("/")
+    expect bos.texts(css(".paddle p"))
+      == ["Ann has the paddle, since 10:02 am", "You were due at 10:20 am"]
+    bos.click("I have the paddle")
+    expect bos.texts(css(".paddle p")) == ["You have the paddle, since 10:27 am"]
+    expect bos.is_visible("You have the paddle at Copper.")
+  })
+}
+
+test "an organizer can confirm for the next stirrer, and no other volunteer can" with test_tabs {
+  play(() => {
+    (organizer, ann, bo) = (planned(), joined("Ann"), joined("Bo"))
+    turn = book(ann, :stirring, at(10))
+    confirming = Server.duty.take_paddle(id_of(ann), turn)
+    expect organizer.send(confirming) fails e
+      and e.message == "It's too early. That can start from 9:50 am."
+
+    wait_until(at(9, 55))
+    expect not bo.open_tab("/").is_visible("Ann has the paddle")
+    expect bo.send(confirming) fails e and e.kind is :forbidden
+    expect bo.send(Server.duty.take_paddle(id_of(bo), turn)) fails e
+      and e.message == "You're not down for that shift."
+    organizer.open_tab("/").click("Ann has the paddle")
+    expect kettle_of(bo).on_duty?.name == "Ann"
+    expect ann.send(confirming) fails e and e.message == "You're on that shift already."
+  })
+}

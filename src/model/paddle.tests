@@ -1,0 +1,49 @@
+import ./booking
+import ./boil { Stint }
+import ./samples { at, boil_of, fire, turn }
+
+// Ann, Bo and Cy have the first three turns at the copper kettle, and Ann is stirring.
+fn under_way() -> Boil {
+  var boil = boil_of(["copper", "iron"])
+  for i, person in ["ann", "bo", "cy"] { boil.roster.book(person, turn(9, 20 * i)) }
+  hand_over(edit boil, "ann", turn(9), at(9))
+  boil
+}
+
+test "the next stirrer can take the paddle from ten minutes before their turn until it ends" {
+  boil = under_way()
+  expect obstacle(boil, "bo", turn(9, 20), at(9, 9)) == :too_early(at(9, 10))
+  expect obstacle(boil, "bo", turn(9, 20), each(at(9, 10), at(9, 39))) is none
+  expect obstacle(boil, "bo", turn(9, 20), at(9, 40)) == :shift_is_over
+  expect obstacle(boil, "cy", turn(9, 20), at(9, 20)) == :not_their_place("cy")
+  expect obstacle(boil, "ann", turn(9), at(9, 5)) == :already_started("ann")
+}
+
+test "a stirrer whose relief never comes is credited until the next one does" {
+  var boil = under_way()
+  hand_over(edit boil, "cy", turn(9, 40), at(9, 35))
+  expect boil.stints == [
+    Stint { person: "ann", kettle_id: "copper", job: :stirring, starts: at(9), ends: at(9, 35) },
+  ]
+  expect obstacle(boil, "bo", turn(9, 20), at(9, 36)) == :paddle_has_moved_on
+}
+
+test "nobody takes a second paddle, or one for a shift at the fire" {
+  var boil = under_way()
+  other = turn(9, 40, kettle_id: "iron")
+  boil.roster.book("ann", other)
+  expect obstacle(boil, "ann", other, at(9, 40)) == :has_another_paddle("ann", "copper")
+  boil.roster.book("di", fire(9))
+  expect hand_over(edit boil, "di", fire(9), at(9, 5)) fails Refusal.no_such_shift
+}
+
+test "giving up a turn neither ends the duty nor gets round the rest" {
+  var boil = under_way()
+  booking.give_up(edit boil, "ann", turn(9), at(9, 19))
+  expect held_by(boil, "ann")?.id == "copper"
+  next = turn(9, 20, kettle_id: "iron")
+  expect booking.obstacle(boil, "ann", next, at(9, 19)) == :just_stirred("ann")
+  hand_over(edit boil, "bo", turn(9, 20), at(9, 20))
+  expect booking.obstacle(boil, "ann", next, at(9, 34)) == :just_stirred("ann")
+  expect booking.obstacle(boil, "ann", next, at(9, 35)) is none
+}
