@@ -38,14 +38,14 @@ button.big { min-height: 3.4rem; padding-inline: 1.4rem; font-size: 1.15rem; fon
 .slot.mine .who { color: var(--leaf) }
 .shifts { display: grid; gap: 0.75rem; align-content: start }
 .crews { --gap: 2rem }
-.shift-sheet { width: 28rem }
+.sheet-of-choices { width: 28rem }
 .holder strong { flex: 1 0 6rem; font-size: 1.15rem }
 
 .kettle { display: grid; grid-template-columns: minmax(0, 1fr); gap: 0.75rem; container-type: inline-size }
 .kettle > header, .kettle > footer { margin: 0; padding: 0 }
 .kettle > header { display: flex; flex-wrap: wrap; align-items: baseline; justify-content: space-between; gap: 0 1rem }
 .kettle > header h2 { font-size: 1.5rem }
-.kettle > footer { justify-content: space-between }
+.kettle .needs { flex: 1 1 14rem }
 .outlook { display: flex; flex-wrap: wrap; align-items: end; justify-content: space-between; gap: 0.75rem 2rem }
 .outlook > p { display: grid }
 .outlook .lead { font-size: 1.25rem; font-weight: 600 }

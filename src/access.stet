@@ -3,6 +3,7 @@
 import calls
 import server/backend { Tx, User }
 import ./model/boil { Boil }
+import ./model/kettle { Kettle }
 import ./model/refusal { Refusal }
 import ./roles { Role }
 import ./state { State }
@@ -24,6 +25,11 @@ pub fn check_acts_for(db: State, user: User, person: Str) {
 // Returns the newest boil and its id. Everyone who is signed in may read it.
 pub fn current_boil(db: State, _user: User) -> (Text, Boil)? {
   db.boils.all().reversed().limit(1).to_list().first()
+}
+
+pub fn kettle(db: State, user: User, id: Str) -> Kettle {
+  kettles = current_boil(db, user)?.1.kettles else []
+  kettles.first_where(it => it.id == id) else fail calls.not_found("That kettle has been removed.")
 }
 
 // Makes a change to the newest boil, or tells the user why it was refused. The change is given the

@@ -17,6 +17,7 @@ pub data KettleView {
   name: Text,
   starts: Moment,
   ends: Moment,
+  turn_minutes: Int,
   hours: Text,
   hour_marks: List<HourMark>,
   outlook: Outlook,
@@ -56,6 +57,7 @@ fn shown(boil: Boil, kettle: Kettle, every_slot: [Slot], words: Words, now: Mome
     name: kettle.name,
     starts: kettle.starts,
     ends: kettle.ends,
+    turn_minutes: kettle.turn_minutes,
     hours: words.span(kettle.starts, kettle.ends),
     hour_marks: hour_marks(kettle, words),
     outlook: outlook.of(boil, kettle, words, now),

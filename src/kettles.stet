@@ -1,10 +1,12 @@
 // What an organizer does to a kettle.
+import calls { Seen }
 import time
 import zone { LocalTime }
 import server/backend { Staff, Tx, User }
 import ./access
 import ./model/boil { Boil }
 import ./model/kettle { Plan }
+import ./model/timing { ExtraTurns }
 import ./state { State }
 import ./wording
 
@@ -13,6 +15,23 @@ export mutation add(staff: Staff, edit db: State, edit tx: Tx, starts: time.Time
   access.change_boil(edit db, User.of_staff(staff), tx, (edit boil, now) => {
     kettle.add(edit boil, id, plan, on_the_day(boil, starts), now)
   })
+}
+
+export mutation extend(
+  staff: Staff,
+  edit db: State,
+  edit tx: Tx,
+  id: Text,
+  seen_end: Seen<Moment>,
+  turns: ExtraTurns,
+) {
+  user = User.of_staff(staff)
+  ends = access.kettle(db, user, id).ends
+  seen_end.check_unchanged(
+    ends,
+    message: "Someone has just extended it. Does it need longer still?",
+  )
+  access.change_boil(edit db, user, tx, (edit boil, _) => timing.extend(edit boil, id, turns))
 }
 
 fn on_the_day(boil: Boil, clock_time: time.TimeOfDay) -> Moment {

@@ -6,6 +6,7 @@ import ./account
 import ./model/boil { Boil }
 import ./model/kettle { max_kettles }
 import ./model/refusal { Refusal }
+import ./model/timing { longest_boil }
 import ./state { State }
 
 pub type Words { db: read State, boil: read Boil, clock: Zone, pub readonly reader: Text }
@@ -70,5 +71,6 @@ pub fn Words.refusal(self, refusal: Refusal) -> Text {
     :paddle_has_moved_on => "The paddle has gone on to a later turn."
     :just_stirred(person) =>
       "{@who_is(person)} due {rest / 1m} minutes' rest from the paddle first."
+    :kettle_is_too_long => "A kettle can't be stirred for more than {longest_boil / 1h} hours."
   }
 }

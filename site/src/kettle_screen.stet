@@ -3,6 +3,7 @@ import ../../share/shift { Job }
 import ../../src/board { Board, KettleView }
 import ./for_you { ForYou }
 import ./kettle_card { KettleSummary }
+import ./kettle_controls { ExtendButton }
 import ./layout { Shell }
 import ./shift_sheet { ShiftSheet }
 import ./slot_row { SlotRow }
@@ -13,7 +14,10 @@ view KettleScreen(id: Text) at "/kettles/{id}" in Shell {
   <main class="flow">
     if @today is some(board) and board.kettles.first_where(it => it.id == id) is some(kettle) {
       <title>{kettle.name}</title>
-      <header><hgroup><h1>{kettle.name}</h1><p>{kettle.hours}</p></hgroup></header>
+      <header>
+        <hgroup><h1>{kettle.name}</h1><p>{kettle.hours}</p></hgroup>
+        if board.is_organizer { <ExtendButton kettle={kettle}/> }
+      </header>
       <ForYou board={board}/>
       <div class="card kettle"><KettleSummary board={board} kettle={kettle}/></div>
       <div class="columns">

@@ -17,7 +17,7 @@ pub view ShiftSheet(board: Board) {
   live found = board.kettles.flat_map(kettle => kettle.slots).first_where(it => it.shift == @chosen)
 
   if @found is some(slot) {
-    <dialog.Dialog aria-label="Shift" class="shift-sheet" on.close={close()}>
+    <dialog.Dialog aria-label="Shift" class="sheet-of-choices" on.close={close()}>
       <div class="stack">
         <hgroup><h2>{slot.time}</h2><p>"{slot.shift.job.doing} at {slot.kettle}"</p></hgroup>
         for holder in slot.holders { <HolderRow slot={slot} holder={holder}/> }

@@ -2,6 +2,7 @@
 import time
 import /share/shift { Job }
 import ./kettle { Kettle }
+import ./notices { Notice }
 import ./roster { Roster }
 
 pub type Title = Text
@@ -17,4 +18,5 @@ pub data Boil {
   kettles: List<Kettle> = [],
   roster: Roster = Roster(),
   stints: List<Stint> = [],
+  notices: List<Notice> = [],
 }

@@ -17,3 +17,4 @@ pub type Refusal =
   | has_another_paddle(person: Text, kettle_id: Text)
   | paddle_has_moved_on
   | just_stirred(person: Text)
+  | kettle_is_too_long

@@ -44,6 +44,10 @@ pub fn Roster.shifts_of(self, person: Str) -> List<Shift> {
   held.map(place => place.shift).sorted_by(shift => shift.starts)
 }
 
+pub fn Roster.crew_of(self, shift: Shift) -> List<Text> {
+  @places.filter(place => place.shift == shift).filter_map(place => place.holder)
+}
+
 pub fn Roster.holds(self, person: Str, shift: Shift) -> Bool {
   @places.any(place => place.holder == person and place.shift == shift)
 }
@@ -110,6 +114,31 @@ pub fn Roster.mark_arrived(edit self, person: Str, shift: Shift) {
 
   at = @position(person, shift)
   @places[at].has_arrived = true
+}
+
+// Gives a shift new times. Returns the people who lose their place on it, because it would now
+// clash with another of theirs.
+pub fn Roster.move_shift(edit self, was: Shift, moved: Shift) -> List<Text> {
+  var displaced = List<Text>()
+  for at in 0..@places.size {
+    if @places[at].shift != was { continue }
+    if @move_place(at, moved) is some(person) { displaced.push(person) }
+  }
+
+  displaced
+}
+
+fn Roster.move_place(edit self, at: Size, moved: Shift) -> Text? {
+  require at < @places.size
+
+  place = replace(edit @places[at], Place { shift: moved })
+  person = try place.holder
+  if @places.any(it => it.holder == person and clash(person, it.shift, moved) is not none) {
+    return person
+  }
+
+  @places[at] = Place { ..place, shift: moved }
+  none
 }
 
 fn Roster.position(self, person: Str, shift: Shift) -> Size {
