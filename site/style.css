@@ -30,7 +30,7 @@ button.big { min-height: 3.4rem; padding-inline: 1.4rem; font-size: 1.15rem; fon
 .slot:first-child::before { border-start-start-radius: 0.6rem; border-start-end-radius: 0.6rem }
 .slot:last-child::before { border-end-start-radius: 0.6rem; border-end-end-radius: 0.6rem }
 .slot[aria-current] { background: var(--cream) }
-.slot > .plain { flex: 1; display: grid; gap: 0; justify-content: start; align-content: center; align-self: stretch; min-width: 0; padding-block: 0.3rem; text-align: start }
+.slot > .plain, .slot > .summary { flex: 1; display: grid; gap: 0; justify-content: start; align-content: center; align-self: stretch; min-width: 0; padding-block: 0.3rem; text-align: start }
 .slot .time { font-size: 0.92rem; font-variant-numeric: tabular-nums }
 .slot[aria-current] .time::after { content: " · now"; font-weight: 700 }
 .slot .who { font-size: 1.1rem; font-weight: 700; overflow-wrap: anywhere }
@@ -61,7 +61,7 @@ button.big { min-height: 3.4rem; padding-inline: 1.4rem; font-size: 1.15rem; fon
 .paddle > :first-child, .prompt > :first-child { flex: 99 1 16rem }
 .paddle > button, .prompt > button { flex: 1 1 auto }
 .prompt { padding: 1rem 1.25rem; border: 2px solid var(--straw-dark); background: #fff1c7 }
-.prompt > p { display: grid }
+.prompt > p { display: grid; gap: 0.2rem }
 .prompt.on-duty { border-color: var(--leaf); background: var(--leaf); color: #fff }
 
 .welcome {

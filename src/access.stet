@@ -4,6 +4,7 @@ import calls
 import server/backend { Tx, User }
 import ./model/boil { Boil }
 import ./model/kettle { Kettle }
+import ./model/notices { Notice }
 import ./model/refusal { Refusal }
 import ./roles { Role }
 import ./state { State }
@@ -30,6 +31,18 @@ pub fn current_boil(db: State, _user: User) -> (Text, Boil)? {
 pub fn kettle(db: State, user: User, id: Str) -> Kettle {
   kettles = current_boil(db, user)?.1.kettles else []
   kettles.first_where(it => it.id == id) else fail calls.not_found("That kettle has been removed.")
+}
+
+pub fn notices_for(boil: Boil, user: User) -> List<Notice> {
+  boil.notices.filter(notice => notice.person == user.id)
+}
+
+// Returns who has yet to answer after a clash at this kettle. Only an organizer is told.
+pub fn choosing_again(boil: Boil, user: User, kettle_id: Str) -> List<Text> {
+  if not is_organizer(user) { return [] }
+  boil.notices
+    .filter(notice => notice.news == :choose_again(kettle_id))
+    .map(notice => notice.person)
 }
 
 // Makes a change to the newest boil, or tells the user why it was refused. The change is given the

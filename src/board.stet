@@ -2,6 +2,7 @@
 import time
 import server/backend { Now, User }
 import ./access
+import ./messages { Message }
 import ./model/boil { Boil }
 import ./model/kettle { Kettle }
 import ./outlook { Outlook }
@@ -23,6 +24,7 @@ pub data KettleView {
   outlook: Outlook,
   on_duty: Stirrer?,
   next_up: Text?,
+  choosing_again: List<Text>,
   slots: List<Slot>,
 }
 
@@ -33,6 +35,7 @@ pub data Board {
   my_id: Text,
   is_organizer: Bool,
   kettles: List<KettleView>,
+  messages: List<Message>,
 }
 
 // Returns none if no boil has been planned.
@@ -47,11 +50,20 @@ export query today(user: User, db: State, exact_now: Now) -> Board? {
     now,
     my_id: user.id,
     is_organizer: access.is_organizer(user),
-    kettles: boil.kettles.map(kettle => shown(boil, kettle, every_slot, words, now)),
+    kettles: boil.kettles.map(kettle => shown(boil, kettle, every_slot, words, user, now)),
+    messages: access.notices_for(boil, user)
+      .map(notice => messages.shown(boil, notice, words, now)),
   }
 }
 
-fn shown(boil: Boil, kettle: Kettle, every_slot: [Slot], words: Words, now: Moment) -> KettleView {
+fn shown(
+  boil: Boil,
+  kettle: Kettle,
+  every_slot: [Slot],
+  words: Words,
+  user: User,
+  now: Moment,
+) -> KettleView {
   KettleView {
     id: kettle.id,
     name: kettle.name,
@@ -67,6 +79,7 @@ fn shown(boil: Boil, kettle: Kettle, every_slot: [Slot], words: Words, now: Mome
       since: words.time(duty.since),
     }),
     next_up: outlook.next_up(boil, kettle, words, now),
+    choosing_again: access.choosing_again(boil, user, kettle.id).map(id => words.name(id)),
     slots: every_slot.filter(slot => slot.shift.kettle_id == kettle.id),
   }
 }

@@ -18,3 +18,17 @@ export mutation give_up(user: User, edit db: State, edit tx: Tx, person: Text, s
     booking.give_up(edit boil, person, shift, now)
   })
 }
+
+export mutation switch(
+  user: User,
+  edit db: State,
+  edit tx: Tx,
+  person: Text,
+  wanted: Shift,
+  giving_up: List<Shift>,
+) {
+  access.check_acts_for(db, user, person)
+  access.change_boil(edit db, user, tx, (edit boil, now) => {
+    booking.switch(edit boil, person, wanted, giving_up, now)
+  })
+}

@@ -8,6 +8,7 @@ import ./kettles
 import ./places
 import ./board
 import ./duty
+import ./messages
 import ./people
 import ./reset
 import ./state { database }
@@ -27,6 +28,7 @@ pub fn add(edit router: backend.Router) {
   places.add_routes(edit router)
   board.add_routes(edit router)
   duty.add_routes(edit router)
+  messages.add_routes(edit router)
   people.add_routes(edit router)
   reset.add_routes(edit router)
   backend.add_sign_out(edit router, database)

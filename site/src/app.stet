@@ -6,6 +6,7 @@ import ./layout { Layout }
 import ./account_screen
 import ./board_screen
 import ./kettle_screen
+import ./my_day_screen
 import ./organize_screen
 import ./people_screen
 import ./reset_screens

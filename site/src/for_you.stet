@@ -1,5 +1,6 @@
 // What needs the reader just now, at the top of a screen.
 import ../../src/board { Board }
+import ./message_prompt { MessagePrompt }
 import ./start_button { StartButton }
 
 pub view ForYou(board: Board) {
@@ -21,4 +22,5 @@ pub view ForYou(board: Board) {
       }
     }
   }
+  for message in board.messages { <MessagePrompt message={message}/> }
 }

@@ -30,6 +30,9 @@ pub view KettleSummary(board: Board, kettle: KettleView) {
   </div>
   <Ribbon kettle={kettle} now={board.now}/>
   <Paddle kettle={kettle}/>
+  if not kettle.choosing_again.is_empty() {
+    <p>"Asked to choose again: {kettle.choosing_again.join(", ")}"</p>
+  }
 }
 
 // Who is stirring and who is next. An organizer can confirm a handover here.

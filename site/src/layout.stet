@@ -35,6 +35,9 @@ pub view Shell(children: view()) in Layout {
         <a href="/" aria-current={if @section is "" | "kettles" { "page" }}>
           <Icon name={icons.cooking_pot}/>"Kettles"
         </a>
+        <a href="/my-day" aria-current={if @section == "my-day" { "page" }}>
+          <Icon name={icons.calendar_clock}/>"My day"
+        </a>
         if @is_organizer {
           <a href="/organize" aria-current={if @section is "organize" | "people" { "page" }}>
             <Icon name={icons.clipboard_list}/>"Organize"

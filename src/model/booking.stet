@@ -1,6 +1,7 @@
 // Taking and giving up places. The roster knows about caps and clashes, and this adds the time.
 import /share/shift { Shift, rest }
 import ./boil { Boil }
+import ./notices
 import ./paddle
 import ./refusal { Refusal }
 
@@ -22,9 +23,21 @@ pub fn needs_rest(boil: Boil, person: Str, shift: Shift, now: Moment) -> Bool {
 pub fn book(edit boil: Boil, person: Str, shift: Shift, now: Moment) {
   if obstacle(boil, person, shift, now) is some(refusal) { fail refusal }
   boil.roster.book(person, shift)
+  if shift.job is :filling {
+    notices.dismiss(edit boil, person, :choose_again(shift.kettle_id))
+  }
 }
 
 pub fn give_up(edit boil: Boil, person: Str, shift: Shift, now: Moment) {
   if shift.ends <= now { fail Refusal.shift_is_over }
   boil.roster.release(person, shift)
+  if shift.job is :filling {
+    notices.dismiss(edit boil, person, :filling_moved(shift.kettle_id))
+  }
+}
+
+// Takes one place instead of some others. If it fails, the caller has to discard the boil.
+pub fn switch(edit boil: Boil, person: Str, wanted: Shift, giving_up: [Shift], now: Moment) {
+  for shift in giving_up { give_up(edit boil, person, shift, now) }
+  book(edit boil, person, wanted, now)
 }

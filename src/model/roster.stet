@@ -44,6 +44,10 @@ pub fn Roster.shifts_of(self, person: Str) -> List<Shift> {
   held.map(place => place.shift).sorted_by(shift => shift.starts)
 }
 
+pub fn Roster.clashes_with(self, person: Str, wanted: Shift) -> List<Shift> {
+  @shifts_of(person).filter(held => clash(person, held, wanted) is not none)
+}
+
 pub fn Roster.crew_of(self, shift: Shift) -> List<Text> {
   @places.filter(place => place.shift == shift).filter_map(place => place.holder)
 }

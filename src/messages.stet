@@ -1,0 +1,49 @@
+// Notices as their reader is shown them, and dismissing one.
+import server/backend { Tx, User }
+import ../share/shift { Shift }
+import ./access
+import ./model/boil { Boil }
+import ./model/booking
+import ./model/notices { News, Notice }
+import ./model/timing
+import ./state { State }
+import ./wording { Words }
+
+// A way back onto a filling crew, at the cost of the places that clash with it.
+pub data Choice { filling: Shift, giving_up: List<Shift>, cost: Text }
+
+pub data Message { key notice: Notice, title: Text, detail: Text, choice: Choice? = none }
+
+export mutation dismiss(user: User, edit db: State, edit tx: Tx, person: Text, news: News) {
+  access.check_acts_for(db, user, person)
+  access.change_boil(edit db, user, tx, (edit boil, _) => notices.dismiss(edit boil, person, news))
+}
+
+pub fn shown(boil: Boil, notice: Notice, words: Words, now: Moment) -> Message {
+  match notice.news {
+    :filling_moved(kettle_id) => Message {
+      notice,
+      title: "Your filling has moved.",
+      detail: "{new_time(boil, kettle_id, words)} You still have your place.",
+    }
+    :choose_again(kettle_id) => Message {
+      notice,
+      title: "Please choose again.",
+      detail: "{new_time(boil, kettle_id, words)} That clashed with another of your places, so you're off the filling crew.",
+      choice: choice(boil, notice.person, kettle_id, words, now),
+    }
+  }
+}
+
+fn new_time(boil: Boil, kettle_id: Str, words: Words) -> Text {
+  filling = timing.filling_of(boil, kettle_id) else return "That kettle has been removed."
+  "Filling at {words.kettle(kettle_id)} is now {words.span(filling.starts, filling.ends)}."
+}
+
+fn choice(boil: Boil, person: Str, kettle_id: Str, words: Words, now: Moment) -> Choice? {
+  filling = try timing.filling_of(boil, kettle_id)
+  giving_up = boil.roster.clashes_with(person, filling)
+  var trial = copy boil
+  booking.switch(edit trial, person, filling, giving_up, now) catch _ { return none }
+  Choice { filling, giving_up, cost: giving_up.map(shift => words.shift(shift)).join(" and ") }
+}

@@ -1,0 +1,66 @@
+import calls { Seen }
+import test_tabs { css }
+import server/scenarios { TestClient }
+import ./account { joined }
+import ./cast { add_kettle, at, board_of, book, id_of, kettle_of, names_on, planned }
+import ./kettles
+import ./main { play }
+import ./messages
+import ./places
+
+with scenarios
+
+// Ann and Bo are filling at Copper until 13:00, and Ann then stirs at Iron. Copper is extended by
+// 20 minutes. Returns the organizer, Ann and Bo.
+fn after_a_clash() -> (TestClient, TestClient, TestClient) {
+  (organizer, ann, bo) = (planned(), joined("Ann"), joined("Bo"))
+  add_kettle(organizer, "Iron", 13)
+  _ = (book(ann, :filling, at(12)), book(bo, :filling, at(12)))
+  _ = (book(ann, :stirring, at(13), kettle: "Iron"), book(ann, :fire, at(10)))
+  organizer.send(Server.kettles.extend(kettle_of(ann).id, Seen.of(at(12)), 1))
+  (organizer, ann, bo)
+}
+
+test "someone whose filling now clashes is asked to choose again, and can take it back"
+    with test_tabs {
+  play(() => {
+    (organizer, ann, _) = after_a_clash()
+    expect organizer.open_tab("/").is_visible("Asked to choose again: Ann")
+    tab = ann.open_tab("/my-day")
+    expect tab.texts(css(".who")) == ["Tending the fire at Copper", "Stirring at Iron"]
+    expect tab.is_visible("Please choose again.")
+    expect tab.is_visible("To fill jars after all, you'd give up stirring at Iron, 1:00–1:20 pm.")
+
+    tab.click("Fill jars after all")
+    expect tab.texts(css(".who")) == ["Tending the fire at Copper", "Filling jars at Copper"]
+    expect tab.texts(css(".time")) == ["10:00–11:00 am", "12:20–1:20 pm"]
+    expect not tab.is_visible("Please choose again.")
+  })
+}
+
+test "someone who moves with the filling is told, until they dismiss it themselves" with test_tabs {
+  play(() => {
+    (_, ann, bo) = after_a_clash()
+    notice = copy board_of(bo).messages[0].notice
+    expect ann.send(Server.messages.dismiss(id_of(bo), notice.news)) fails e
+      and e.kind is :forbidden
+    expect board_of(bo).messages.size == 1 and kettle_of(bo).choosing_again.is_empty()
+
+    tab = bo.open_tab("/")
+    expect tab.is_visible("Filling at Copper is now 12:20–1:20 pm. You still have your place.")
+    tab.click("Got it")
+    expect board_of(bo).messages.is_empty()
+  })
+}
+
+test "if the filling crew has filled up meanwhile, choosing it costs nothing" {
+  play(() => {
+    (_, ann, _) = after_a_clash()
+    choice = board_of(ann).messages[0].choice else panic("Ann has a choice")
+    _ = book(joined("Cy"), :filling, at(12, 20))
+    expect ann.send(Server.places.switch(id_of(ann), choice.filling, choice.giving_up)) fails e
+      and e.message == "Someone else has taken that place."
+    expect names_on(ann, :stirring, at(13), kettle: "Iron") == ["Ann"]
+    expect board_of(ann).messages[0].choice is none
+  })
+}
