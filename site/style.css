@@ -39,6 +39,7 @@ button.big { min-height: 3.4rem; padding-inline: 1.4rem; font-size: 1.15rem; fon
 .shifts { display: grid; gap: 0.75rem; align-content: start }
 .crews { --gap: 2rem }
 .sheet-of-choices { width: 28rem }
+.offers button { height: auto; padding-block: 0.6rem; white-space: normal }
 .holder strong { flex: 1 0 6rem; font-size: 1.15rem }
 
 .kettle { display: grid; grid-template-columns: minmax(0, 1fr); gap: 0.75rem; container-type: inline-size }
@@ -62,6 +63,7 @@ button.big { min-height: 3.4rem; padding-inline: 1.4rem; font-size: 1.15rem; fon
 .paddle > button, .prompt > button { flex: 1 1 auto }
 .prompt { padding: 1rem 1.25rem; border: 2px solid var(--straw-dark); background: #fff1c7 }
 .prompt > p { display: grid; gap: 0.2rem }
+.prompt.quiet { border-color: var(--border); background: var(--card) }
 .prompt.on-duty { border-color: var(--leaf); background: var(--leaf); color: #fff }
 
 .welcome {

@@ -6,6 +6,7 @@ import ./model/boil { Boil }
 import ./model/kettle { Kettle }
 import ./model/notices { Notice }
 import ./model/refusal { Refusal }
+import ./model/swapping { Swap }
 import ./roles { Role }
 import ./state { State }
 import ./wording { Words }
@@ -23,6 +24,10 @@ pub fn check_acts_for(db: State, user: User, person: Str) {
   if not db.names.has(person) { fail calls.not_found("That person isn't at this boil.") }
 }
 
+pub fn check_is(user: User, person: Str) {
+  if person != user.id { fail calls.forbidden("That's for someone else to decide.") }
+}
+
 // Returns the newest boil and its id. Everyone who is signed in may read it.
 pub fn current_boil(db: State, _user: User) -> (Text, Boil)? {
   db.boils.all().reversed().limit(1).to_list().first()
@@ -31,6 +36,10 @@ pub fn current_boil(db: State, _user: User) -> (Text, Boil)? {
 pub fn kettle(db: State, user: User, id: Str) -> Kettle {
   kettles = current_boil(db, user)?.1.kettles else []
   kettles.first_where(it => it.id == id) else fail calls.not_found("That kettle has been removed.")
+}
+
+pub fn swaps_of(boil: Boil, user: User) -> List<Swap> {
+  boil.swaps.filter(swap => swap.asker == user.id or swap.partner == user.id)
 }
 
 pub fn notices_for(boil: Boil, user: User) -> List<Notice> {
@@ -55,9 +64,11 @@ pub fn change_boil(
 ) {
   (id, saved) = current_boil(db, user) else fail calls.invalid("No boil is planned.")
   var boil = copy saved
-  change(edit boil, tx.now.round_down(1m)) catch refusal {
+  now = tx.now.round_down(1m)
+  change(edit boil, now) catch refusal {
     fail calls.invalid(Words(db, saved, user.id).refusal(refusal))
   }
 
+  swapping.drop_lapsed(edit boil, now)
   db.boils.put(id, boil)
 }

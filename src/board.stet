@@ -8,6 +8,7 @@ import ./model/kettle { Kettle }
 import ./outlook { Outlook }
 import ./slots { Slot }
 import ./state { State }
+import ./swaps { Request }
 import ./wording { Words }
 
 pub data Stirrer { name: Text, is_me: Bool, since: Text }
@@ -36,6 +37,7 @@ pub data Board {
   is_organizer: Bool,
   kettles: List<KettleView>,
   messages: List<Message>,
+  swaps: List<Request>,
 }
 
 // Returns none if no boil has been planned.
@@ -44,6 +46,7 @@ export query today(user: User, db: State, exact_now: Now) -> Board? {
   now = exact_now.round_down(1m)
   words = Words(db, boil, user.id)
   every_slot = slots.all(boil, words, user, now)
+  open_swaps = access.swaps_of(boil, user).filter(swap => swap.is_possible(boil.roster, now))
   Board {
     title: boil.title,
     day: boil.day,
@@ -51,6 +54,7 @@ export query today(user: User, db: State, exact_now: Now) -> Board? {
     my_id: user.id,
     is_organizer: access.is_organizer(user),
     kettles: boil.kettles.map(kettle => shown(boil, kettle, every_slot, words, user, now)),
+    swaps: open_swaps.map(swap => swaps.shown(swap, words)),
     messages: access.notices_for(boil, user)
       .map(notice => messages.shown(boil, notice, words, now)),
   }

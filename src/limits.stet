@@ -31,14 +31,22 @@ pub fn has_one_paddle_each(boil: Boil) -> Bool {
   Set.of(stirrers).size == stirrers.size
 }
 
+// Someone else's place can change only if they had asked this person to swap.
 pub fn changes_only_own_places(was: Boil, boil: Boil, person: Str) -> Bool {
   for i, place in was.roster.places {
     changed = boil.roster.places.get(i) else return false
     if changed == place { continue }
-    if [place.holder, changed.holder].any(holder => holder is some(id) and id != person) {
-      return false
-    }
+    others = [place.holder, changed.holder].filter_map(holder => holder).filter(id => id != person)
+    has_agreed = others.all(other => was.swaps.any(swap => {
+      (swap.asker, swap.partner) == (other, person) and [swap.offered, swap.wanted].has(place.shift)
+    }))
+
+    if not has_agreed { return false }
   }
 
   true
+}
+
+pub fn asks_only_own_swaps(was: Boil, boil: Boil, person: Str) -> Bool {
+  boil.swaps.all(swap => swap.asker == person or was.swaps.has(swap))
 }

@@ -32,6 +32,16 @@ pub fn shown(boil: Boil, notice: Notice, words: Words, now: Moment) -> Message {
       detail: "{new_time(boil, kettle_id, words)} That clashed with another of your places, so you're off the filling crew.",
       choice: choice(boil, notice.person, kettle_id, words, now),
     }
+    :swap_accepted(partner, gained) => Message {
+      notice,
+      title: "{words.name(partner)} has swapped with you.",
+      detail: "You're now {words.shift(gained)}.",
+    }
+    :swap_declined(partner, kept) => Message {
+      notice,
+      title: "{words.name(partner)} would rather not swap.",
+      detail: "You're still {words.shift(kept)}.",
+    }
   }
 }
 

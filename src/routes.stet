@@ -9,6 +9,7 @@ import ./places
 import ./board
 import ./duty
 import ./messages
+import ./swaps
 import ./people
 import ./reset
 import ./state { database }
@@ -29,6 +30,7 @@ pub fn add(edit router: backend.Router) {
   board.add_routes(edit router)
   duty.add_routes(edit router)
   messages.add_routes(edit router)
+  swaps.add_routes(edit router)
   people.add_routes(edit router)
   reset.add_routes(edit router)
   backend.add_sign_out(edit router, database)

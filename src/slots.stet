@@ -6,6 +6,7 @@ import ./model/boil { Boil }
 import ./model/booking
 import ./model/paddle
 import ./model/roster { Place }
+import ./model/swapping
 import ./wording { Words }
 
 pub type When = later | now | over
@@ -17,6 +18,7 @@ pub data Holder {
   has_arrived: Bool,
   may_start: Bool,
   may_give_up: Bool,
+  may_swap: Bool,
 }
 
 pub data Slot {
@@ -59,6 +61,7 @@ fn holder(boil: Boil, words: Words, user: User, place: Place, now: Moment) -> Ho
     is_me: id == user.id,
     has_arrived: place.has_arrived,
     may_start: access.acts_for(user, id) and can_start(boil, id, place.shift, now),
+    may_swap: swapping.is_swappable(boil.roster, id, place.shift, now),
     may_give_up: access.acts_for(user, id) and now < place.shift.ends,
   }
 }

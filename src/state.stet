@@ -61,6 +61,13 @@ pub State is saved_state.Stored {
 
     tx.guard_rule("a volunteer changes only their own places", only_own_places or is_organizer)
 
+    only_own_swaps = boils.all_changes(before.boils, (_, old_boil, new_boil) => {
+      (some(was), some(boil)) = (old_boil, new_boil) else return true
+      limits.asks_only_own_swaps(was, boil, tx.user_id)
+    })
+
+    tx.guard_rule("nobody asks for a swap in someone else's name", only_own_swaps)
+
     is_confirmed = boils.all_changes(before.boils, (_, old_boil, new_boil) => {
       (some(was), some(boil)) = (old_boil, new_boil) else return true
       limits.hands_over_properly(was, boil, person => person == tx.user_id or is_organizer)

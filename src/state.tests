@@ -3,6 +3,7 @@
 import ./model/kettle { Duty, Stage }
 import ./model/paddle
 import ./model/refusal { Refusal }
+import ./model/swapping { Swap }
 import ./model/samples { at, boil_of, turn }
 
 const organizer = Role.staff.rank()
@@ -77,4 +78,10 @@ test "a stirrer is on duty until the next one confirms" {
 
 test "nobody holds two paddles" {
   expect not may_change("ann", boil => { boil.kettles[1].stage = stirred_by("ann", at(10)) })
+}
+
+test "nobody asks for a swap in someone else's name" {
+  swap = Swap { asker: "cy", offered: turn(9, 20), partner: "ann", wanted: turn(9) }
+  expect may_change("cy", boil => boil.swaps.push(swap))
+  expect not may_change("ann", each(0, organizer), boil => boil.swaps.push(swap))
 }

@@ -72,5 +72,10 @@ pub fn Words.refusal(self, refusal: Refusal) -> Text {
     :just_stirred(person) =>
       "{@who_is(person)} due {rest / 1m} minutes' rest from the paddle first."
     :kettle_is_too_long => "A kettle can't be stirred for more than {longest_boil / 1h} hours."
+    :already_offered =>
+      "You've offered that place already. Wait for an answer, or take the offer back."
+    :swap_has_lapsed =>
+      "That swap is off. It was taken back, or one of its places has changed or begun."
+    :swap_changes_nothing => "That swap wouldn't change anything."
   }
 }

@@ -2,6 +2,7 @@
 import ../../src/board { Board }
 import ./message_prompt { MessagePrompt }
 import ./start_button { StartButton }
+import ./swap_views { SwapPrompt }
 
 pub view ForYou(board: Board) {
   for kettle in board.kettles {
@@ -22,5 +23,6 @@ pub view ForYou(board: Board) {
       }
     }
   }
+  for request in board.swaps { <SwapPrompt request={request}/> }
   for message in board.messages { <MessagePrompt message={message}/> }
 }

@@ -22,7 +22,7 @@ view MyDayScreen() at "/my-day" in Shell {
   </main>
 }
 
-pub fn my_slots(board: Board) -> List<Slot> {
+fn my_slots(board: Board) -> List<Slot> {
   every_slot = board.kettles.flat_map(kettle => kettle.slots)
   mine = every_slot.filter(slot => slot.holders.any(holder => holder.is_me))
   mine.sorted_by(slot => slot.shift.starts)
@@ -53,4 +53,7 @@ view MyPlaces(board: Board) {
       </li>
     }
   </ol>
+  <p class="muted">
+    "To swap, tap someone else's turn on a kettle's ribbon, and offer one of these."
+  </p>
 }

@@ -6,6 +6,7 @@ import ../../src/places
 import ../../src/slots { Holder, Slot }
 import ./slot_row { TakeButton }
 import ./start_button { StartButton }
+import ./swap_views { SwapOffers }
 
 var chosen: Shift? = none
 
@@ -20,7 +21,10 @@ pub view ShiftSheet(board: Board) {
     <dialog.Dialog aria-label="Shift" class="sheet-of-choices" on.close={close()}>
       <div class="stack">
         <hgroup><h2>{slot.time}</h2><p>"{slot.shift.job.doing} at {slot.kettle}"</p></hgroup>
-        for holder in slot.holders { <HolderRow slot={slot} holder={holder}/> }
+        for holder in slot.holders {
+          <HolderRow slot={slot} holder={holder}/>
+          <SwapOffers board={board} slot={slot} holder={holder}/>
+        }
         if slot.obstacle is none {
           <TakeButton slot={slot} my_id={board.my_id} class="primary big">
             "Take this place"

@@ -4,6 +4,7 @@ import /share/shift { Job }
 import ./kettle { Kettle }
 import ./notices { Notice }
 import ./roster { Roster }
+import ./swapping { Swap }
 
 pub type Title = Text
   where not it.is_blank() and it.char_count() <= 60, "Enter a name of up to 60 characters."
@@ -18,5 +19,6 @@ pub data Boil {
   kettles: List<Kettle> = [],
   roster: Roster = Roster(),
   stints: List<Stint> = [],
+  swaps: List<Swap> = [],
   notices: List<Notice> = [],
 }

@@ -1,8 +1,13 @@
 // What people need to be told, when someone else has changed their day.
+import /share/shift { Shift }
 import ./boil { Boil }
 
 // News about filling names the kettle and not the time, so that it stays true if that moves again.
-pub type News = filling_moved(kettle_id: Text) | choose_again(kettle_id: Text)
+pub type News =
+  | filling_moved(kettle_id: Text)
+  | choose_again(kettle_id: Text)
+  | swap_accepted(partner: Text, gained: Shift)
+  | swap_declined(partner: Text, kept: Shift)
 
 pub data Notice { person: Text, news: News }
 

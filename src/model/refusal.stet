@@ -18,3 +18,6 @@ pub type Refusal =
   | paddle_has_moved_on
   | just_stirred(person: Text)
   | kettle_is_too_long
+  | already_offered
+  | swap_has_lapsed
+  | swap_changes_nothing

@@ -1,0 +1,85 @@
+// Two people trading places. One asks, and nothing moves until the other accepts.
+import /share/shift { Shift }
+import ./boil { Boil }
+import ./booking
+import ./notices
+import ./refusal { Refusal }
+import ./roster { Roster }
+
+// The asker holds `offered`, and would like the partner's place on `wanted`.
+pub data Swap { asker: Text, offered: Shift, partner: Text, wanted: Shift }
+
+// A place can be swapped until its shift begins, or its holder starts on it early.
+pub fn is_swappable(roster: Roster, person: Str, shift: Shift, now: Moment) -> Bool {
+  now < shift.starts and roster.place_of(person, shift)?.has_arrived == false
+}
+
+pub fn Swap.is_possible(self, roster: Roster, now: Moment) -> Bool {
+  is_swappable(roster, @asker, @offered, now) and is_swappable(roster, @partner, @wanted, now)
+}
+
+// A swap that couldn't be made is refused now, so that the partner isn't bothered with it. Each
+// place can be on offer to one person at a time.
+pub fn ask(edit boil: Boil, swap: Swap, now: Moment) {
+  claim identical(boil.roster, old boil.roster)
+
+  _ = swapped_roster(boil, swap, now)
+  if boil.swaps.any(it => it.asker == swap.asker and it.offered == swap.offered) {
+    fail Refusal.already_offered
+  }
+
+  boil.swaps.push(swap)
+}
+
+pub fn accept(edit boil: Boil, swap: Swap, now: Moment) {
+  claim if succeeds {
+    (old boil).swaps.has(swap)
+      and boil.roster.holds(swap.asker, swap.wanted)
+      and boil.roster.holds(swap.partner, swap.offered)
+  } else {
+    identical(boil, old boil)
+  }
+
+  if not boil.swaps.has(swap) { fail Refusal.swap_has_lapsed }
+  boil.roster = swapped_roster(boil, swap, now)
+  withdraw(edit boil, swap)
+  notices.tell(edit boil, swap.asker, :swap_accepted(swap.partner, swap.wanted))
+}
+
+pub fn decline(edit boil: Boil, swap: Swap) {
+  claim identical(boil.roster, old boil.roster)
+
+  if not boil.swaps.has(swap) { return }
+  withdraw(edit boil, swap)
+  notices.tell(edit boil, swap.asker, :swap_declined(swap.partner, swap.offered))
+}
+
+pub fn withdraw(edit boil: Boil, swap: Swap) {
+  claim identical(boil.roster, old boil.roster)
+
+  boil.swaps.retain(other => other != swap)
+}
+
+// This follows every change, so that a request can't come back to life if its place does.
+pub fn drop_lapsed(edit boil: Boil, now: Moment) {
+  claim identical(boil.roster, old boil.roster)
+
+  boil.swaps = boil.swaps.filter(swap => swap.is_possible(boil.roster, now))
+}
+
+// Both places are let go before either is taken, so the place that someone gives away never
+// clashes with the one that they get.
+fn swapped_roster(boil: Boil, swap: Swap, now: Moment) -> Roster {
+  Swap { asker, offered, partner, wanted } = swap
+  if asker == partner or offered == wanted { fail Refusal.swap_changes_nothing }
+  if not swap.is_possible(boil.roster, now) { fail Refusal.swap_has_lapsed }
+  if booking.needs_rest(boil, asker, wanted, now) { fail Refusal.just_stirred(asker) }
+  if booking.needs_rest(boil, partner, offered, now) { fail Refusal.just_stirred(partner) }
+
+  var roster = copy boil.roster
+  roster.release(asker, offered)
+  roster.release(partner, wanted)
+  roster.book(asker, wanted)
+  roster.book(partner, offered)
+  roster
+}
