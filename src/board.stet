@@ -5,6 +5,7 @@ import ./access
 import ./messages { Message }
 import ./model/boil { Boil }
 import ./model/kettle { Kettle }
+import ./model/timing
 import ./outlook { Outlook }
 import ./slots { Slot }
 import ./state { State }
@@ -27,6 +28,8 @@ pub data KettleView {
   next_up: Text?,
   choosing_again: List<Text>,
   slots: List<Slot>,
+  may_extend: Bool,
+  may_take_off: Bool,
 }
 
 pub data Board {
@@ -85,6 +88,8 @@ fn shown(
     next_up: outlook.next_up(boil, kettle, words, now),
     choosing_again: access.choosing_again(boil, user, kettle.id).map(id => words.name(id)),
     slots: every_slot.filter(slot => slot.shift.kettle_id == kettle.id),
+    may_extend: access.is_organizer(user) and kettle.stage is not :off(_),
+    may_take_off: access.is_organizer(user) and timing.can_take_off(kettle, now),
   }
 }
 

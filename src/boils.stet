@@ -5,11 +5,12 @@ import tzdata
 import server/backend { Staff, Tx, User }
 import ./access
 import ./model/boil { Boil, Title }
+import ./model/kettle { can_remove }
 import ./state { State }
 import ./wording { Words }
 
 pub data Summary { key id: Text, title: Title, day: time.Date, kettles: List<KettleSummary> }
-pub data KettleSummary { key id: Text, name: Text, hours: Text }
+pub data KettleSummary { key id: Text, name: Text, hours: Text, may_remove: Bool }
 
 export query current(user: User, db: State) -> Summary? {
   (id, boil) = try access.current_boil(db, user)
@@ -19,6 +20,7 @@ export query current(user: User, db: State) -> Summary? {
       id: kettle.id,
       name: kettle.name,
       hours: words.span(kettle.starts, kettle.ends),
+      may_remove: can_remove(boil, kettle),
     }
   })
 

@@ -2,7 +2,8 @@ import calls { Seen }
 import test_tabs { css }
 import server/scenarios { becomes_true }
 import ./account { joined }
-import ./cast { at, book, id_of, kettle_of, kettle_page, names_on, planned }
+import ./cast { at, board_of, book, id_of, kettle_of, kettle_page, planned, wait_until }
+import ./duty
 import ./main { play }
 import ./people { invited }
 import ./places
@@ -39,5 +40,40 @@ test "two organizers who both decide on another turn add it once, and a voluntee
     organizer.send(extending)
     expect deputy.send(extending) fails e and e.message.starts_with("Someone has just extended it")
     expect kettle_of(ann).ends == at(12, 20)
+  })
+}
+
+test "the last stirrer is on duty until an organizer takes the kettle off" with test_tabs {
+  play(() => {
+    (organizer, ann) = (planned(), joined("Ann"))
+    turn = book(ann, :stirring, at(11, 40))
+    wait_until(at(11, 40))
+    ann.send(Server.duty.take_paddle(id_of(ann), turn))
+    wait_until(at(12, 5))
+    copper = kettle_of(ann)
+    expect copper.on_duty?.name == "Ann" and not copper.may_take_off
+    expect ann.send(Server.kettles.take_off(copper.id, Seen.of(at(12)), false)) fails e
+      and e.kind is :forbidden
+    expect organizer.send(Server.kettles.remove(copper.id)) fails e
+      and e.message.starts_with("People have worked")
+
+    tab = organizer.open_tab("/")
+    expect tab.texts(css(".headline")) == ["Is it thick?"]
+    tab.click("Take off Copper")
+    tab.click("Yes, just now")
+    expect tab.texts(css(".lead, .headline")) == ["Finished at 12:05 pm", "Off the fire"]
+    expect kettle_of(ann).on_duty is none and not tab.is_visible("Extend Copper")
+  })
+}
+
+test "a kettle that's removed takes its places with it, and their holders are told" with test_tabs {
+  play(() => {
+    (organizer, ann) = (planned(names: ["Copper", "Iron"]), joined("Ann"))
+    _ = book(ann, :stirring, at(10))
+    tab = organizer.open_tab("/organize")
+    tab.click("Remove Copper")
+    tab.click(css("dialog button", text: "Remove"))
+    expect board_of(ann).messages.map(message => message.title) == ["Copper has been called off."]
+    _ = book(ann, :stirring, at(10), kettle: "Iron")
   })
 }

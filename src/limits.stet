@@ -13,13 +13,14 @@ fn without_duty(kettle: Kettle) -> Kettle {
   if kettle.stage is :stirred(_) { Kettle { ..kettle, stage: :waiting } } else { kettle }
 }
 
-// A stirrer's duty ends only when someone who holds a turn there confirms taking the paddle.
-// `may_confirm` says whom the caller speaks for.
+// A stirrer's duty ends only when someone who holds a turn there confirms taking the paddle, or
+// the kettle comes off the fire, which is for good. `may_confirm` says whom the caller speaks for.
 pub fn hands_over_properly(was: Boil, boil: Boil, may_confirm: fn(Str) -> Bool) -> Bool {
   was.kettles.all(earlier => {
     kettle = boil.kettles.first_where(it => it.id == earlier.id) else return earlier.duty() is none
     if kettle.stage == earlier.stage { return true }
-    duty = kettle.duty() else return false
+    if earlier.stage is :off(_) { return false }
+    duty = kettle.duty() else return kettle.stage is :off(_)
     may_confirm(duty.person) and was.roster.shifts_of(duty.person).any(shift => {
       (shift.kettle_id, shift.job, shift.starts) == (kettle.id, :stirring, duty.turn_starts)
     })

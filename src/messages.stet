@@ -32,6 +32,16 @@ pub fn shown(boil: Boil, notice: Notice, words: Words, now: Moment) -> Message {
       detail: "{new_time(boil, kettle_id, words)} That clashed with another of your places, so you're off the filling crew.",
       choice: choice(boil, notice.person, kettle_id, words, now),
     }
+    :finished_early(kettle_id) => Message {
+      notice,
+      title: "{words.kettle(kettle_id)} finished early.",
+      detail: "You're no longer needed at its paddle or its fire.",
+    }
+    :kettle_removed(name) => Message {
+      notice,
+      title: "{name} has been called off.",
+      detail: "Your places there have gone, so you're free to take others.",
+    }
     :swap_accepted(partner, gained) => Message {
       notice,
       title: "{words.name(partner)} has swapped with you.",

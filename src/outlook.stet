@@ -11,6 +11,10 @@ pub type Mood = calm | wanting | pressing
 pub data Outlook { lead: Text, headline: Text, mood: Mood, turn: Shift? = none }
 
 pub fn of(boil: Boil, kettle: Kettle, words: Words, now: Moment) -> Outlook {
+  if kettle.stage is :off(at) {
+    return Outlook { lead: "Finished at {words.time(at)}", headline: "Off the fire", mood: :calm }
+  }
+
   if kettle.ends <= now {
     return Outlook {
       lead: "Due off at {words.time(kettle.ends)}",

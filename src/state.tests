@@ -76,6 +76,11 @@ test "a stirrer is on duty until the next one confirms" {
   expect not may_change("ann", each(0, organizer), boil => { boil.kettles[0].stage = :waiting })
 }
 
+test "only an organizer takes a kettle off the fire" {
+  expect may_change("bo", organizer, boil => { boil.kettles[0].stage = :off(at(11)) })
+  expect not may_change("ann", boil => { boil.kettles[0].stage = :off(at(11)) })
+}
+
 test "nobody holds two paddles" {
   expect not may_change("ann", boil => { boil.kettles[1].stage = stirred_by("ann", at(10)) })
 }

@@ -77,5 +77,8 @@ pub fn Words.refusal(self, refusal: Refusal) -> Text {
     :swap_has_lapsed =>
       "That swap is off. It was taken back, or one of its places has changed or begun."
     :swap_changes_nothing => "That swap wouldn't change anything."
+    :kettle_is_off => "That kettle is off the fire already."
+    :kettle_has_not_started => "That kettle hasn't been started."
+    :kettle_has_been_worked => "People have worked at that kettle, so it can't be removed."
   }
 }

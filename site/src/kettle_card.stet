@@ -1,7 +1,7 @@
 // A kettle at a glance: what it needs next, and its ribbon.
 import ../../share/shift { Job }
 import ../../src/board { Board, KettleView }
-import ./kettle_controls { ExtendButton }
+import ./kettle_controls { KettleControls }
 import ./ribbon { Ribbon }
 import ./slot_row { TakeButton }
 import ./start_button { StartButton }
@@ -67,7 +67,7 @@ pub view KettleCard(board: Board, kettle: KettleView) {
       <p class="needs">
         "Fire: {places_left(kettle, :fire)} · Filling: {places_left(kettle, :filling)}"
       </p>
-      if board.is_organizer { <ExtendButton kettle={kettle}/> }
+      <KettleControls kettle={kettle} now={board.now}/>
       <a class="button" href="/kettles/{kettle.id}" aria-label="All shifts at {kettle.name}">
         "All shifts"
       </a>

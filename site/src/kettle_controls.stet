@@ -7,14 +7,25 @@ import ../../src/board { KettleView }
 import ../../src/kettles
 import ../../src/model/timing { ExtraTurns }
 
-pub view ExtendButton(kettle: KettleView, ...button) {
-  var is_open = false
+type Question = extend | take_off
 
-  <button aria-label="Extend {kettle.name}" on.click={@is_open = true} ...>
-    <Icon name={icons.timer}/>"Extend"
-  </button>
-  if @is_open {
-    <ExtendDialog kettle={kettle} on.close={@is_open = false}/>
+pub view KettleControls(kettle: KettleView, now: Moment) {
+  var asking: Question? = none
+
+  if kettle.may_extend {
+    <button aria-label="Extend {kettle.name}" on.click={@asking = :extend}>
+      <Icon name={icons.timer}/>"Extend"
+    </button>
+  }
+  if kettle.may_take_off {
+    <button aria-label="Take off {kettle.name}" on.click={@asking = :take_off}>
+      <Icon name={icons.flame}/>"Take off"
+    </button>
+  }
+  match @asking {
+    some(:extend) => <ExtendDialog kettle={kettle} on.close={@asking = none}/>
+    some(:take_off) => <TakeOffDialog kettle={kettle} now={now} on.close={@asking = none}/>
+    none => {}
   }
 }
 
@@ -45,6 +56,34 @@ view ExtendDialog(kettle: KettleView, on.close) {
         }
       </div>
       <button class="ghost" on.click={on.close()}>"Cancel"</button>
+    </div>
+  </dialog.Dialog>
+}
+
+view TakeOffDialog(kettle: KettleView, now: Moment, on.close) {
+  live decision = calls.deciding_on(kettle.ends)
+
+  action take_off(was_on_time: Bool) {
+    skip if running
+
+    await Server.kettles.take_off(kettle.id, @decision.seen, was_on_time)
+    await on.close()
+  }
+
+  <dialog.Dialog aria-label="Take off the fire" class="sheet-of-choices" on.close={on.close()}>
+    <div class="stack">
+      <h2>"Is {kettle.name} off the fire?"</h2>
+      <p>
+        "It's down for {kettle.hours}. This ends the stirring for good, and lets the filling start."
+      </p>
+      if now < kettle.ends {
+        <p class="alert warning">"It's early, so the turns that are left will be dropped."</p>
+      }
+      <button class="primary big" on.click={take_off(false)}>"Yes, just now"</button>
+      if kettle.ends < now {
+        <button class="big" on.click={take_off(true)}>"Yes, it came off on time"</button>
+      }
+      <button class="ghost" on.click={on.close()}>"Not yet"</button>
     </div>
   </dialog.Dialog>
 }

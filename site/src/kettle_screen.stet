@@ -3,7 +3,7 @@ import ../../share/shift { Job }
 import ../../src/board { Board, KettleView }
 import ./for_you { ForYou }
 import ./kettle_card { KettleSummary }
-import ./kettle_controls { ExtendButton }
+import ./kettle_controls { KettleControls }
 import ./layout { Shell }
 import ./shift_sheet { ShiftSheet }
 import ./slot_row { SlotRow }
@@ -16,7 +16,7 @@ view KettleScreen(id: Text) at "/kettles/{id}" in Shell {
       <title>{kettle.name}</title>
       <header>
         <hgroup><h1>{kettle.name}</h1><p>{kettle.hours}</p></hgroup>
-        if board.is_organizer { <ExtendButton kettle={kettle}/> }
+        <KettleControls kettle={kettle} now={board.now}/>
       </header>
       <ForYou board={board}/>
       <div class="card kettle"><KettleSummary board={board} kettle={kettle}/></div>

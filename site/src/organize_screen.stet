@@ -1,6 +1,8 @@
 // Where an organizer plans the boil.
 import locale
-import ../../src/boils
+import widgets/dialog
+import ../../src/boils { KettleSummary }
+import ../../src/kettles
 import ./kettle_form { KettleForm }
 import ./layout { Field, Shell }
 
@@ -13,15 +15,37 @@ view OrganizeScreen() at "/organize" in Shell {
     if @boil is some(boil) {
       <h2>{boil.title}</h2>
       <ul class="list kettles">
-        for kettle in boil.kettles {
-          <li><div>{kettle.name}<small>{kettle.hours}</small></div></li>
-        }
+        for kettle in boil.kettles { <KettleRow kettle={kettle}/> }
       </ul>
       <KettleForm/>
     } else {
       <PlanForm/>
     }
   </main>
+}
+
+view KettleRow(kettle: KettleSummary) {
+  <li>
+    <div><a href="/kettles/{kettle.id}">{kettle.name}</a><small>{kettle.hours}</small></div>
+    if kettle.may_remove {
+      <button
+        aria-label="Remove {kettle.name}"
+        on.click={
+          detail = "Anyone who has a place there will be told."
+          if await dialog.confirm(
+            "Remove {kettle.name}?",
+            detail: detail,
+            accept: "Remove",
+            is_destructive: true,
+          ) {
+            await Server.kettles.remove(kettle.id)
+          }
+        }
+      >
+        "Remove"
+      </button>
+    }
+  </li>
 }
 
 view PlanForm() {

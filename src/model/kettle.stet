@@ -1,6 +1,7 @@
 // A kettle, and the shifts that it needs.
 import /share/shift { Job, Shift }
 import ./boil { Boil, Stint }
+import ./notices
 import ./refusal { Refusal }
 
 pub const max_kettles = 8
@@ -27,7 +28,7 @@ pub data Plan {
 // Someone has had the paddle since they confirmed it, for the turn at `turn_starts`.
 pub data Duty { person: Text, since: Moment, turn_starts: Moment }
 
-pub type Stage = waiting | stirred(Duty)
+pub type Stage = waiting | stirred(Duty) | off(at: Moment)
 
 // It's stirred from `starts` to `ends`, and then its jars are filled.
 pub data Kettle {
@@ -73,6 +74,19 @@ pub fn add(edit boil: Boil, id: Str, plan: Plan, starts: Moment, now: Moment) {
 
   boil.roster.add_shift(filling, plan.filling_cap)
   boil.kettles.push(kettle)
+}
+
+pub fn can_remove(boil: Boil, kettle: Kettle) -> Bool {
+  kettle.stage is :waiting and boil.stints.all(stint => stint.kettle_id != kettle.id)
+}
+
+pub fn remove(edit boil: Boil, kettle_id: Str) {
+  at = position(boil, kettle_id)
+  if not can_remove(boil, boil.kettles[at]) { fail Refusal.kettle_has_been_worked }
+  removed = boil.kettles.remove(at)
+  for person in boil.roster.remove_shifts(shift => shift.kettle_id == kettle_id) {
+    notices.tell(edit boil, person, :kettle_removed(removed.name))
+  }
 }
 
 // Adds the stirring turns and fire shifts from `since` to the kettle's end.

@@ -6,6 +6,8 @@ import ./boil { Boil }
 pub type News =
   | filling_moved(kettle_id: Text)
   | choose_again(kettle_id: Text)
+  | finished_early(kettle_id: Text)
+  | kettle_removed(name: Text)
   | swap_accepted(partner: Text, gained: Shift)
   | swap_declined(partner: Text, kept: Shift)
 

@@ -21,3 +21,6 @@ pub type Refusal =
   | already_offered
   | swap_has_lapsed
   | swap_changes_nothing
+  | kettle_is_off
+  | kettle_has_not_started
+  | kettle_has_been_worked

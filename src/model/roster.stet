@@ -120,6 +120,13 @@ pub fn Roster.mark_arrived(edit self, person: Str, shift: Shift) {
   @places[at].has_arrived = true
 }
 
+// Returns the people who held a place on any of those shifts.
+pub fn Roster.remove_shifts(edit self, is_unwanted: fn(Shift) -> Bool) -> List<Text> {
+  holders = @places.filter(place => is_unwanted(place.shift)).filter_map(place => place.holder)
+  @places.retain(place => not is_unwanted(place.shift))
+  holders
+}
+
 // Gives a shift new times. Returns the people who lose their place on it, because it would now
 // clash with another of theirs.
 pub fn Roster.move_shift(edit self, was: Shift, moved: Shift) -> List<Text> {
