@@ -2,6 +2,7 @@
 import server/backend { Tx, User }
 import ../share/shift { Shift }
 import ./access
+import ./model/attendance
 import ./model/paddle
 import ./state { State }
 
@@ -9,5 +10,12 @@ export mutation take_paddle(user: User, edit db: State, edit tx: Tx, person: Tex
   access.check_acts_for(db, user, person)
   access.change_boil(edit db, user, tx, (edit boil, now) => {
     paddle.hand_over(edit boil, person, turn, now)
+  })
+}
+
+export mutation check_in(user: User, edit db: State, edit tx: Tx, person: Text, shift: Shift) {
+  access.check_acts_for(db, user, person)
+  access.change_boil(edit db, user, tx, (edit boil, now) => {
+    attendance.check_in(edit boil, person, shift, now)
   })
 }

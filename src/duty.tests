@@ -1,7 +1,7 @@
 import test_tabs { css }
 import server/scenarios { becomes_true, kill, start }
 import ./account { joined }
-import ./cast { at, book, id_of, kettle_of, planned, slot_at, wait_until }
+import ./cast { at, book, id_of, kettle_of, kettle_page, planned, slot_at, wait_until }
 import ./main { play }
 
 with scenarios
@@ -47,5 +47,21 @@ test "an organizer can confirm for the next stirrer, and no other volunteer can"
     organizer.open_tab("/").click("Ann has the paddle")
     expect kettle_of(bo).on_duty?.name == "Ann"
     expect ann.send(confirming) fails e and e.message == "You're on that shift already."
+  })
+}
+
+test "a fire tender checks in, or an organizer does it for them" with test_tabs {
+  play(() => {
+    (organizer, ann, bo) = (planned(), joined("Ann"), joined("Bo"))
+    (shift, _) = (book(ann, :fire, at(10)), book(bo, :fire, at(10)))
+    wait_until(at(10))
+    expect ann.send(Server.duty.check_in(id_of(bo), shift)) fails e and e.kind is :forbidden
+    ann.open_tab("/").click("I'm here")
+    expect slot_at(ann, :fire, at(10)).holders.map(it => it.has_arrived) == [true, false]
+
+    tab = organizer.open_tab(kettle_page(organizer))
+    tab.click("Details of tending the fire at Copper, 10:00–11:00 am")
+    tab.click("Bo is here")
+    expect tab.texts(css(".holder .badge")) == ["Turned up", "Turned up"]
   })
 }

@@ -48,6 +48,17 @@ pub fn changes_only_own_places(was: Boil, boil: Boil, person: Str) -> Bool {
   true
 }
 
+// The one exception is the stirrer whom this person has just relieved.
+pub fn changes_only_own_time(was: Boil, boil: Boil, person: Str) -> Bool {
+  relieved =
+    was.kettles.filter(earlier => not boil.kettles.has(earlier)).filter_map(it => it.duty()?.person)
+  kept = was.stints.all(stint => stint.person == person or boil.stints.has(stint))
+  kept
+    and boil.stints.all(
+      stint => stint.person == person or relieved.has(stint.person) or was.stints.has(stint)
+    )
+}
+
 pub fn asks_only_own_swaps(was: Boil, boil: Boil, person: Str) -> Bool {
   boil.swaps.all(swap => swap.asker == person or was.swaps.has(swap))
 }

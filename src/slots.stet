@@ -2,6 +2,7 @@
 import server/backend { User }
 import ../share/shift { Shift }
 import ./access
+import ./model/attendance
 import ./model/boil { Boil }
 import ./model/booking
 import ./model/paddle
@@ -62,10 +63,11 @@ fn holder(boil: Boil, words: Words, user: User, place: Place, now: Moment) -> Ho
     has_arrived: place.has_arrived,
     may_start: access.acts_for(user, id) and can_start(boil, id, place.shift, now),
     may_swap: swapping.is_swappable(boil.roster, id, place.shift, now),
-    may_give_up: access.acts_for(user, id) and now < place.shift.ends,
+    may_give_up: access.acts_for(user, id) and booking.can_give_up(place, now),
   }
 }
 
 fn can_start(boil: Boil, person: Str, shift: Shift, now: Moment) -> Bool {
-  shift.job is :stirring and paddle.obstacle(boil, person, shift, now) is none
+  if shift.job is :stirring { return paddle.obstacle(boil, person, shift, now) is none }
+  attendance.obstacle(boil, person, shift, now) is none
 }

@@ -57,9 +57,13 @@ pub State is saved_state.Stored {
     only_own_places = boils.all_changes(before.boils, (_, old_boil, new_boil) => {
       (some(was), some(boil)) = (old_boil, new_boil) else return true
       limits.changes_only_own_places(was, boil, tx.user_id)
+        and limits.changes_only_own_time(was, boil, tx.user_id)
     })
 
-    tx.guard_rule("a volunteer changes only their own places", only_own_places or is_organizer)
+    tx.guard_rule(
+      "a volunteer changes only their own places and time",
+      only_own_places or is_organizer,
+    )
 
     only_own_swaps = boils.all_changes(before.boils, (_, old_boil, new_boil) => {
       (some(was), some(boil)) = (old_boil, new_boil) else return true

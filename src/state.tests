@@ -1,5 +1,6 @@
 // These tests break each rule in `State.rules` on purpose. The mutations never do, so nothing else
 // would notice if a rule were weakened or removed.
+import ./model/boil { Stint }
 import ./model/kettle { Duty, Stage }
 import ./model/paddle
 import ./model/refusal { Refusal }
@@ -89,4 +90,10 @@ test "nobody asks for a swap in someone else's name" {
   swap = Swap { asker: "cy", offered: turn(9, 20), partner: "ann", wanted: turn(9) }
   expect may_change("cy", boil => boil.swaps.push(swap))
   expect not may_change("ann", each(0, organizer), boil => boil.swaps.push(swap))
+}
+
+test "a volunteer changes only their own time" {
+  stint = Stint { person: "bo", kettle_id: "copper", job: :fire, starts: at(9), ends: at(10) }
+  expect may_change("bo", boil => boil.stints.push(stint))
+  expect not may_change("cy", boil => boil.stints.push(stint))
 }

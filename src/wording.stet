@@ -80,5 +80,6 @@ pub fn Words.refusal(self, refusal: Refusal) -> Text {
     :kettle_is_off => "That kettle is off the fire already."
     :kettle_has_not_started => "That kettle hasn't been started."
     :kettle_has_been_worked => "People have worked at that kettle, so it can't be removed."
+    :kettle_is_still_on => "The filling can't start until the kettle is off the fire."
   }
 }

@@ -43,6 +43,11 @@ view HolderRow(slot: Slot, holder: Holder) {
     <strong>
       if holder.is_me { "You" } else { {holder.name} }
     </strong>
+    if holder.has_arrived {
+      <span class="badge success">"Turned up"</span>
+    } else if slot.when is not :later {
+      <span class="badge warning">"Not confirmed"</span>
+    }
     if holder.may_start {
       <StartButton slot={slot} holder={holder} class="primary"/>
     }

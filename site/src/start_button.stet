@@ -3,7 +3,23 @@ import ../../src/duty
 import ../../src/slots { Holder, Slot }
 
 pub view StartButton(slot: Slot, holder: Holder, ...button) {
-  <button on.click={await Server.duty.take_paddle(holder.id, slot.shift)} ...>
-    if holder.is_me { "I have the paddle" } else { "{holder.name} has the paddle" }
+  live is_turn = slot.shift.job is :stirring
+
+  <button
+    on.click={
+      if @is_turn {
+        await Server.duty.take_paddle(holder.id, slot.shift)
+      } else {
+        await Server.duty.check_in(holder.id, slot.shift)
+      }
+    }
+    ...
+  >
+    match (@is_turn, holder.is_me) {
+      (true, true) => "I have the paddle"
+      (true, false) => "{holder.name} has the paddle"
+      (false, true) => "I'm here"
+      (false, false) => "{holder.name} is here"
+    }
   </button>
 }

@@ -1,9 +1,11 @@
 // Taking and giving up places. The roster knows about caps and clashes, and this adds the time.
 import /share/shift { Shift, rest }
+import ./attendance
 import ./boil { Boil }
 import ./notices
 import ./paddle
 import ./refusal { Refusal }
+import ./roster { Place }
 
 // Returns why this person can't take a place on the shift now, or none if they can.
 pub fn obstacle(boil: Boil, person: Str, shift: Shift, now: Moment) -> Refusal? {
@@ -28,9 +30,22 @@ pub fn book(edit boil: Boil, person: Str, shift: Shift, now: Moment) {
   }
 }
 
+// A turn that was missed can still be given up, or its rest would keep a latecomer from the next.
+pub fn can_give_up(place: Place, now: Moment) -> Bool {
+  now < place.shift.ends or not place.has_arrived
+}
+
+// A stirrer who gives up their turn is still on duty, until someone takes the paddle.
 pub fn give_up(edit boil: Boil, person: Str, shift: Shift, now: Moment) {
-  if shift.ends <= now { fail Refusal.shift_is_over }
+  place = boil.roster.place_of(person, shift) else fail Refusal.not_their_place(person)
+  if not can_give_up(place, now) { fail Refusal.shift_is_over }
   boil.roster.release(person, shift)
+  attendance.cut_short(edit boil, now, stint => {
+    is_same_shift =
+      (stint.kettle_id, stint.job, stint.ends) == (shift.kettle_id, shift.job, shift.ends)
+    stint.person == person and is_same_shift
+  })
+
   if shift.job is :filling {
     notices.dismiss(edit boil, person, :filling_moved(shift.kettle_id))
   }

@@ -24,3 +24,4 @@ pub type Refusal =
   | kettle_is_off
   | kettle_has_not_started
   | kettle_has_been_worked
+  | kettle_is_still_on

@@ -1,5 +1,6 @@
 // Changing when a kettle finishes, and all that follows from that.
 import /share/shift { Shift }
+import ./attendance
 import ./boil { Boil }
 import ./kettle { Kettle }
 import ./notices
@@ -41,6 +42,7 @@ pub fn take_off(edit boil: Boil, kettle_id: Str, was_on_time: Bool, now: Moment)
   if was.stint_until(off) is some(stint) { boil.stints.push(stint) }
   boil.kettles[at] = Kettle { ..was, ends: max(was.starts, min(off, was.ends)), stage: :off(off) }
   close_shifts(edit boil, kettle_id, off)
+  attendance.cut_short(edit boil, off, stint => stint.kettle_id == kettle_id and stint.job is :fire)
   if (off - was.ends).abs() >= near_enough { move_filling(edit boil, kettle_id, off) }
 }
 

@@ -1,0 +1,38 @@
+import ./paddle
+import ./samples { at, boil_of, turn }
+
+test "a stirrer's time runs while they have the paddle, and a booking alone earns nothing" {
+  var boil = boil_of(["copper"])
+  boil.roster.book("ann", turn(9))
+  boil.roster.book("bo", turn(9, 20))
+  paddle.hand_over(edit boil, "ann", turn(9), at(9, 3))
+  expect tally(boil, at(9, 30)) == [Worked { person: "ann", minutes: 27 }]
+  paddle.hand_over(edit boil, "bo", turn(9, 20), at(9, 31))
+  expect tally(boil, at(9, 36)).map(it => it.minutes) == [28, 5]
+}
+
+test "time worked matches a count of the minutes, one by one" (
+  spans: List<(Bool, u8, u8)>,
+  now: u8,
+) {
+  var boil = boil_of([])
+  for (is_ann, starts, length) in spans {
+    boil.stints.push(Stint {
+      person: if is_ann { "ann" } else { "bo" },
+      kettle_id: "copper",
+      job: :fire,
+      starts: at(0, starts),
+      ends: at(0, Int(starts) + length % 64),
+    })
+  }
+
+  var expected = 0
+  for minute in 0..Int(now) {
+    if boil.stints.any(it => it.person == "ann" and it.starts <= at(0, minute) < it.ends) {
+      expected += 1
+    }
+  }
+
+  anns = tally(boil, at(0, now)).filter(it => it.person == "ann")
+  expect anns.size <= 1 and anns.sum(it => it.minutes) == expected
+}
