@@ -16,7 +16,7 @@
 
 .account { text-decoration: none }
 .fields { display: grid; gap: 1rem; grid-template-columns: repeat(auto-fit, minmax(8.5rem, 1fr)) }
-button.big { min-height: 3.4rem; padding-inline: 1.4rem; font-size: 1.15rem; font-weight: 700 }
+button.big, .button.big { min-height: 3.4rem; padding-inline: 1.4rem; font-size: 1.15rem; font-weight: 700 }
 
 /* A shift has the same colors in a list as on a ribbon. Open ones are striped too, for those who can't go by color. */
 .covered { --fill: var(--butter); --ink: #fff }
@@ -60,11 +60,17 @@ button.big { min-height: 3.4rem; padding-inline: 1.4rem; font-size: 1.15rem; fon
 .paddle { padding: 0.75rem 1rem; background: var(--cream) }
 .paddle strong, .prompt strong { font-size: 1.25rem }
 .paddle > :first-child, .prompt > :first-child { flex: 99 1 16rem }
-.paddle > button, .prompt > button { flex: 1 1 auto }
+.paddle > button, .prompt > button, .prompt > .button { flex: 1 1 auto }
 .prompt { padding: 1rem 1.25rem; border: 2px solid var(--straw-dark); background: #fff1c7 }
 .prompt > p { display: grid; gap: 0.2rem }
 .prompt.quiet { border-color: var(--border); background: var(--card) }
 .prompt.on-duty { border-color: var(--leaf); background: var(--leaf); color: #fff }
+
+.count { align-items: end }
+.count > div { flex: 0 1 14rem }
+.shares { max-width: 40rem }
+.shares tr:has(.me) { --row-background: #fff1c7 }
+.shares .me { font-weight: 700 }
 
 .welcome {
   display: flex; flex-wrap: wrap; gap: 2rem 4rem; align-items: center; align-content: center;

@@ -33,9 +33,15 @@ pub fn current_boil(db: State, _user: User) -> (Text, Boil)? {
   db.boils.all().reversed().limit(1).to_list().first()
 }
 
+// The same, for a mutation, which can't do without one.
+pub fn boil_in_hand(db: State, user: User) -> (Text, Boil) {
+  current_boil(db, user) else fail calls.invalid("No boil is planned.")
+}
+
 pub fn kettle(db: State, user: User, id: Str) -> Kettle {
-  kettles = current_boil(db, user)?.1.kettles else []
-  kettles.first_where(it => it.id == id) else fail calls.not_found("That kettle has been removed.")
+  (_, boil) = boil_in_hand(db, user)
+  boil.kettles.first_where(it => it.id == id)
+    else fail calls.not_found("That kettle has been removed.")
 }
 
 pub fn swaps_of(boil: Boil, user: User) -> List<Swap> {
@@ -62,10 +68,13 @@ pub fn change_boil(
   tx: Tx,
   change: fn(edit Boil, Moment) fails Refusal,
 ) {
-  (id, saved) = current_boil(db, user) else fail calls.invalid("No boil is planned.")
-  var boil = copy saved
+  (id, saved) = boil_in_hand(db, user)
   now = tx.now.round_down(1m)
-  change(edit boil, now) catch refusal {
+  var boil = copy saved
+  {
+    if boil.shares is not none { fail Refusal.jars_are_shared }
+    change(edit boil, now)
+  } catch refusal {
     fail calls.invalid(Words(db, saved, user.id).refusal(refusal))
   }
 

@@ -38,6 +38,7 @@ pub data Board {
   now: Moment,
   my_id: Text,
   is_organizer: Bool,
+  is_shared_out: Bool,
   kettles: List<KettleView>,
   messages: List<Message>,
   swaps: List<Request>,
@@ -56,6 +57,7 @@ export query today(user: User, db: State, exact_now: Now) -> Board? {
     now,
     my_id: user.id,
     is_organizer: access.is_organizer(user),
+    is_shared_out: boil.shares is not none,
     kettles: boil.kettles.map(kettle => shown(boil, kettle, every_slot, words, user, now)),
     swaps: open_swaps.map(swap => swaps.shown(swap, words)),
     messages: access.notices_for(boil, user)

@@ -5,6 +5,7 @@ import ./model/kettle { Kettle }
 
 pub fn keeps_plan(was: Boil, boil: Boil) -> Bool {
   (was.title, was.day, was.zone) == (boil.title, boil.day, boil.zone)
+    and was.shares == boil.shares
     and was.kettles.map(without_duty) == boil.kettles.map(without_duty)
     and was.roster.places.map(place => place.shift) == boil.roster.places.map(place => place.shift)
 }
@@ -61,4 +62,14 @@ pub fn changes_only_own_time(was: Boil, boil: Boil, person: Str) -> Bool {
 
 pub fn asks_only_own_swaps(was: Boil, boil: Boil, person: Str) -> Bool {
   boil.swaps.all(swap => swap.asker == person or was.swaps.has(swap))
+}
+
+// All that can be done to a boil whose jars are shared is to reopen it.
+pub fn stays_closed(was: Boil, boil: Boil?) -> Bool {
+  was.shares is none or boil == Boil { ..was, shares: none }
+}
+
+pub fn shares_add_up(boil: Boil) -> Bool {
+  shares = boil.shares else return true
+  shares.sum(share => Int(share.jars)) == boil.kettles.sum(kettle => Int(kettle.jars else 0))
 }

@@ -10,6 +10,7 @@ import ./board
 import ./duty
 import ./messages
 import ./swaps
+import ./jars
 import ./people
 import ./reset
 import ./state { database }
@@ -31,6 +32,7 @@ pub fn add(edit router: backend.Router) {
   duty.add_routes(edit router)
   messages.add_routes(edit router)
   swaps.add_routes(edit router)
+  jars.add_routes(edit router)
   people.add_routes(edit router)
   reset.add_routes(edit router)
   backend.add_sign_out(edit router, database)

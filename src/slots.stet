@@ -56,14 +56,16 @@ fn when(shift: Shift, now: Moment) -> When {
 
 fn holder(boil: Boil, words: Words, user: User, place: Place, now: Moment) -> Holder? {
   id = try place.holder
+  is_open = boil.shares is none
+  may_act = is_open and access.acts_for(user, id)
   Holder {
     id,
     name: words.name(id),
     is_me: id == user.id,
     has_arrived: place.has_arrived,
-    may_start: access.acts_for(user, id) and can_start(boil, id, place.shift, now),
-    may_swap: swapping.is_swappable(boil.roster, id, place.shift, now),
-    may_give_up: access.acts_for(user, id) and booking.can_give_up(place, now),
+    may_start: may_act and can_start(boil, id, place.shift, now),
+    may_swap: is_open and swapping.is_swappable(boil.roster, id, place.shift, now),
+    may_give_up: may_act and booking.can_give_up(place, now),
   }
 }
 

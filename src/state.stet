@@ -78,6 +78,12 @@ pub State is saved_state.Stored {
     })
 
     tx.guard_rule("a stirrer is on duty until the next one confirms", is_confirmed)
+
+    stays_closed = boils.all_changes(before.boils, (_, old_boil, new_boil) => {
+      limits.stays_closed(old_boil else return true, new_boil)
+    })
+
+    tx.guard_rule("a boil is closed once its jars are shared", stays_closed)
   }
 
   // The roster's own rules are claims on its type, in model/roster.stet.
@@ -87,5 +93,11 @@ pub State is saved_state.Stored {
     })
 
     checks.guard_rule("nobody holds two paddles", one_paddle_each)
+
+    shares_add_up = after.boils.all_changes(before.boils, (_, _, new_boil) => {
+      limits.shares_add_up(new_boil else return true)
+    })
+
+    checks.guard_rule("the shares add up to the jars filled", shares_add_up)
   }
 }

@@ -1,9 +1,10 @@
 // These tests break each rule in `State.rules` on purpose. The mutations never do, so nothing else
 // would notice if a rule were weakened or removed.
 import ./model/boil { Stint }
-import ./model/kettle { Duty, Stage }
+import ./model/kettle { Duty, JarCount, Stage }
 import ./model/paddle
 import ./model/refusal { Refusal }
+import ./model/sharing { Share }
 import ./model/swapping { Swap }
 import ./model/samples { at, boil_of, turn }
 
@@ -96,4 +97,22 @@ test "a volunteer changes only their own time" {
   stint = Stint { person: "bo", kettle_id: "copper", job: :fire, starts: at(9), ends: at(10) }
   expect may_change("bo", boil => boil.stints.push(stint))
   expect not may_change("cy", boil => boil.stints.push(stint))
+}
+
+fn share_out(edit boil: Boil, filled: JarCount, shared: Size) {
+  boil.kettles[0].jars = filled
+  boil.shares = [Share { person: "ann", minutes: 20, jars: shared }]
+}
+
+test "the shares add up to the jars filled" {
+  expect may_change("bo", organizer, boil => share_out(edit boil, 7, 7))
+  expect not may_change("bo", organizer, boil => share_out(edit boil, 7, each(6, 8)))
+  expect not may_change("ann", boil => share_out(edit boil, 7, 7))
+}
+
+test "a boil is closed once its jars are shared" {
+  var closed = sample_boil()
+  share_out(edit closed, 7, 7)
+  expect limits.stays_closed(closed, Boil { ..closed, shares: none })
+  expect not limits.stays_closed(closed, each(none, some(Boil { ..closed, title: "Another" })))
 }

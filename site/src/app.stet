@@ -5,6 +5,7 @@ import site
 import ./layout { Layout }
 import ./account_screen
 import ./board_screen
+import ./jars_screen
 import ./kettle_screen
 import ./my_day_screen
 import ./organize_screen

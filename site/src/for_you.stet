@@ -5,6 +5,12 @@ import ./start_button { StartButton }
 import ./swap_views { SwapPrompt }
 
 pub view ForYou(board: Board) {
+  if board.is_shared_out {
+    <div class="prompt">
+      <p><strong>"The jars have been shared out."</strong>"Thank you for your arms."</p>
+      <a class="button primary big" href="/jars">"See the shares"</a>
+    </div>
+  }
   for kettle in board.kettles {
     if kettle.on_duty is some(stirrer) and stirrer.is_me {
       <div class="prompt on-duty">

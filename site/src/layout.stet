@@ -38,6 +38,9 @@ pub view Shell(children: view()) in Layout {
         <a href="/my-day" aria-current={if @section == "my-day" { "page" }}>
           <Icon name={icons.calendar_clock}/>"My day"
         </a>
+        <a href="/jars" aria-current={if @section == "jars" { "page" }}>
+          <Icon name={icons.amphora}/>"Jars"
+        </a>
         if @is_organizer {
           <a href="/organize" aria-current={if @section is "organize" | "people" { "page" }}>
             <Icon name={icons.clipboard_list}/>"Organize"

@@ -4,6 +4,7 @@ import /share/shift { Job }
 import ./kettle { Kettle }
 import ./notices { Notice }
 import ./roster { Roster }
+import ./sharing { Share }
 import ./swapping { Swap }
 
 pub type Title = Text
@@ -21,4 +22,5 @@ pub data Boil {
   stints: List<Stint> = [],
   swaps: List<Swap> = [],
   notices: List<Notice> = [],
+  shares: List<Share>? = none,  // Once there are shares, the boil is closed.
 }

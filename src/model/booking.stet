@@ -9,6 +9,7 @@ import ./roster { Place }
 
 // Returns why this person can't take a place on the shift now, or none if they can.
 pub fn obstacle(boil: Boil, person: Str, shift: Shift, now: Moment) -> Refusal? {
+  if boil.shares is not none { return :jars_are_shared }
   if shift.ends <= now { return :shift_is_over }
   if boil.roster.obstacle(person, shift) is some(refusal) { return refusal }
   if needs_rest(boil, person, shift, now) { :just_stirred(person) } else { none }

@@ -13,6 +13,7 @@ pub type KettleName = Text
 pub type Hours = Int where 1 <= it <= 12, "Choose from 1 to 12 hours."
 pub type TurnMinutes = Int where it is 15 | 20 | 30, "Choose 15, 20 or 30 minutes."
 pub type FillingMinutes = Int where 30 <= it <= 180, "Choose from 30 to 180 minutes."
+pub type JarCount = Int where 0 <= it <= 999, "Enter from 0 to 999 jars."
 pub type Cap = Int where 1 <= it <= 8, "Choose from 1 to 8 people."
 
 // What the organizer decides about a new kettle.
@@ -39,6 +40,7 @@ pub data Kettle {
   turn_minutes: TurnMinutes,
   fire_cap: Cap,
   stage: Stage = :waiting,
+  jars: JarCount? = none,  // This is none until they've been counted.
 }
 
 pub fn Kettle.duty(self) -> Duty? {

@@ -25,3 +25,6 @@ pub type Refusal =
   | kettle_has_not_started
   | kettle_has_been_worked
   | kettle_is_still_on
+  | jars_not_counted(kettle_id: Text)
+  | nobody_has_worked
+  | jars_are_shared

@@ -1,0 +1,61 @@
+// Where an organizer counts each kettle's jars, and shares them out.
+import calls
+import editing { Draft }
+import widgets/dialog
+import ../../src/jars { Batch, Sheet }
+
+pub view Counting(sheet: Sheet) {
+  live decision = calls.deciding_on(sheet.jars_filled)
+
+  fn share_out() {
+    question = "Share out {sheet.jars_filled.with_noun("jar", "jars")}?"
+    if await dialog.confirm(
+      question,
+      detail: "This stops everyone's time, and closes the roster.",
+      accept: "Share them out",
+    ) {
+      await Server.jars.share_out(@decision.seen)
+    }
+  }
+
+  fn reopen() {
+    detail = "The shares may change, so do this before anyone goes home with theirs."
+    if await dialog.confirm("Reopen the boil?", detail: detail, accept: "Reopen it") {
+      await Server.jars.reopen()
+    }
+  }
+
+  if sheet.is_final {
+    <p><button on.click={await reopen()}>"Reopen to correct something"</button></p>
+    return
+  }
+  <section class="stack">
+    <h2>"Count the jars"</h2>
+    for batch in sheet.batches { <BatchForm batch={batch}/> }
+    if sheet.obstacle is some(reason) {
+      <p class="muted">{reason}</p>
+    } else {
+      <p><button class="primary big" on.click={await share_out()}>"Share out the jars"</button></p>
+    }
+  </section>
+}
+
+view BatchForm(batch: Batch) {
+  var draft = Draft.of(batch.jars)
+
+  if not batch.is_off {
+    <p><strong>{batch.name}</strong>" is still to come off the fire."</p>
+    return
+  }
+  <form
+    class="row count"
+    edits={edit @draft}
+    key={batch.kettle_id}
+    on.submit={await Server.jars.count(batch.kettle_id, form)}
+  >
+    <div>
+      <label>"Jars from {batch.name}" <input inputmode="numeric" value={edit @draft}/></label>
+    </div>
+    <button aria-label="Save {batch.name}'s count">"Save"</button>
+  </form>
+}

@@ -1,0 +1,57 @@
+// Everyone's time, and their share of the jars.
+import ../../src/jars { Sheet }
+import ./counting { Counting }
+import ./layout { Shell }
+import ./shares_table { SharesTable, time_text }
+
+view JarsScreen() at "/jars" in Shell {
+  live found = await Server.jars.sheet()
+
+  <title>"Jars"</title>
+  <main class="flow">
+    if @found is some(sheet) {
+      <header><hgroup><h1>"Jars"</h1><p>{sheet.title}</p></hgroup></header>
+      <MyShare sheet={sheet}/>
+      if sheet.may_change { <Counting sheet={sheet}/> }
+      <section>
+        <h2>
+          if sheet.is_final { "The shares" } else { "So far" }
+        </h2>
+        <SharesTable lines={sheet.lines} has_jars={sheet.jars_filled > 0}/>
+        <p class="muted">
+          "Time counts from taking a paddle until handing it on, or from checking in until the shift ends. Jars go by time worked, and any that are left over go to those who were nearest to another."
+        </p>
+      </section>
+    } else {
+      <h1>"Jars"</h1>
+      <p class="empty">"No boil is planned yet."</p>
+    }
+  </main>
+}
+
+view MyShare(sheet: Sheet) {
+  live mine = sheet.lines.first_where(line => line.is_me)
+  live my_time = time_text(@mine?.minutes else 0)
+  live my_jars = (@mine?.jars else 0).with_noun("jar", "jars")
+
+  <div class="card kettle">
+    if @mine is not none {
+      <div class="outlook" class.calm={sheet.is_final}>
+        <p>
+          if sheet.is_final {
+            <span class="lead">"For your {@my_time}, you take home"</span>
+            <strong class="headline">{@my_jars}</strong>
+          } else {
+            <span class="lead">"You've worked"</span>
+            <strong class="headline">{@my_time}</strong>
+          }
+        </p>
+      </div>
+    }
+    <dl class="stats">
+      <div><dt>"Jars filled"</dt><dd>"{sheet.jars_filled}"</dd></div>
+      <div><dt>"Helpers"</dt><dd>"{sheet.lines.size}"</dd></div>
+      <div><dt>"Time worked"</dt><dd>{time_text(sheet.lines.sum(line => line.minutes))}</dd></div>
+    </dl>
+  </div>
+}

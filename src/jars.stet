@@ -1,0 +1,84 @@
+// Time worked, the jars that have been filled, and everyone's share of them.
+import calls { Edit, Seen }
+import fields
+import server/backend { Now, Staff, Tx, User }
+import ./access
+import ./model/kettle { JarCount }
+import ./model/sharing
+import ./state { State }
+import ./wording { Words }
+
+pub data Line { key person: Text, name: Text, is_me: Bool, minutes: Int, jars: Int }
+
+pub Line is fields.Fields
+
+pub data Batch { key kettle_id: Text, name: Text, is_off: Bool, jars: JarCount? }
+
+pub data Sheet {
+  title: Text,
+  is_final: Bool,
+  jars_filled: Int,
+  batches: List<Batch>,
+  lines: List<Line>,
+  may_change: Bool,
+  obstacle: Text?,  // Why the jars can't be shared out yet.
+}
+
+export query sheet(user: User, db: State, exact_now: Now) -> Sheet? {
+  (_, boil) = try access.current_boil(db, user)
+  words = Words(db, boil, user.id)
+  shares = boil.shares else sharing.shares_now(boil, exact_now.round_down(1m))
+  Sheet {
+    title: boil.title,
+    is_final: boil.shares is not none,
+    jars_filled: sharing.jars_filled(boil),
+    batches: boil.kettles.map(it => Batch {
+      kettle_id: it.id,
+      name: it.name,
+      is_off: it.stage is :off(_),
+      jars: it.jars,
+    }),
+    lines: shares.map(share => Line {
+      person: share.person,
+      name: words.name(share.person),
+      is_me: share.person == user.id,
+      minutes: share.minutes,
+      jars: share.jars,
+    }),
+    may_change: access.is_organizer(user),
+    obstacle: sharing.obstacle(boil, shares).map(refusal => words.refusal(refusal)),
+  }
+}
+
+export mutation count(
+  staff: Staff,
+  edit db: State,
+  edit tx: Tx,
+  kettle_id: Text,
+  change: Edit<JarCount?>,
+) -> JarCount? {
+  user = User.of_staff(staff)
+  jars = change.over(access.kettle(db, user, kettle_id).jars)
+  access.change_boil(
+    edit db,
+    user,
+    tx,
+    (edit boil, _) => sharing.count_jars(edit boil, kettle_id, jars),
+  )
+  jars
+}
+
+export mutation share_out(staff: Staff, edit db: State, edit tx: Tx, seen_jars: Seen<Int>) {
+  user = User.of_staff(staff)
+  filled = sharing.jars_filled(access.boil_in_hand(db, user).1)
+  seen_jars.check_unchanged(
+    filled,
+    message: "Someone has just changed the count. Look again first.",
+  )
+  access.change_boil(edit db, user, tx, (edit boil, now) => sharing.share_out(edit boil, now))
+}
+
+export mutation reopen(staff: Staff, edit db: State) {
+  (id, _) = access.boil_in_hand(db, User.of_staff(staff))
+  _ = db.boils.update(id, boil => { boil.shares = none })
+}

@@ -1,0 +1,97 @@
+import test_tabs { css }
+import server/scenarios { TestClient, kill, start }
+import ./account { joined }
+import ./cast { at, book, id_of, kettle_of, planned, wait_until }
+import ./duty
+import ./kettles
+import ./main { play }
+
+with scenarios
+
+// Ann stirs for 25 minutes and Bo for 15, while Cy tends the fire for 40. Di books a turn and
+// doesn't come. The kettle comes off at 10:40. Returns the organizer and Ann.
+pub fn at_dusk() -> (TestClient, TestClient) {
+  (organizer, ann, bo, cy) = (planned(), joined("Ann"), joined("Bo"), joined("Cy"))
+  (first, second) = (book(ann, :stirring, at(10)), book(bo, :stirring, at(10, 20)))
+  (fire, _) = (book(cy, :fire, at(10)), book(joined("Di"), :fire, at(10)))
+  wait_until(at(10))
+  ann.send(Server.duty.take_paddle(id_of(ann), first))
+  cy.send(Server.duty.check_in(id_of(cy), fire))
+  wait_until(at(10, 25))
+  bo.send(Server.duty.take_paddle(id_of(bo), second))
+  wait_until(at(10, 40))
+  organizer.send(Server.kettles.take_off(kettle_of(ann).id, Seen.of(at(12)), false))
+  wait_until(at(10, 50))
+  (organizer, ann)
+}
+
+pub fn count_copper(organizer: TestClient, jars: JarCount) {
+  batch = copy sheet_of(organizer).batches[0]
+  _ = organizer.send(Server.jars.count(batch.kettle_id, Edit.of(batch.jars, some(jars))))
+}
+
+pub fn sheet_of(person: TestClient) -> Sheet {
+  person.send(Server.jars.sheet()) else panic("no boil")
+}
+
+test "the jars are counted and shared by the time that people really worked" with test_tabs {
+  play(() => {
+    (organizer, ann) = at_dusk()
+    tab = organizer.open_tab("/jars")
+    expect tab.is_visible("The jars from Copper haven't been counted yet.")
+    tab.type("Jars from Copper", "1000")
+    tab.click("Save Copper's count")
+    expect tab.is_visible("Enter from 0 to 999 jars.")
+    tab.type("Jars from Copper", "19")
+    tab.click("Save Copper's count")
+    tab.click("Share out the jars")
+    tab.click("Share them out")
+    kill()
+    start([])
+
+    // The exact shares are 9.5, 5.94 and 3.56, so the two leftover jars go to Ann and Bo.
+    anns = ann.open_tab("/jars")
+    expect anns.texts(css(".shares .name")) == ["Cy", "Ann", "Bo"]
+    expect anns.texts(css(".shares .minutes")) == ["40 min", "25 min", "15 min"]
+    expect anns.texts(css(".shares .jars")) == ["9", "6", "4"]
+    expect anns.texts(css(".lead, .headline")) == ["For your 25 min, you take home", "6 jars"]
+    expect anns.texts(css(".stats dd")) == ["19", "3", "1 h 20 min"]
+    expect not anns.is_visible("Reopen to correct something")
+  })
+}
+
+test "nothing changes once the jars are shared, until an organizer reopens the boil" {
+  play(() => {
+    (organizer, ann) = at_dusk()
+    count_copper(organizer, 19)
+    expect count_copper(ann, 99) fails e and e.kind is :forbidden
+    expect ann.send(Server.jars.share_out(Seen.of(19))) fails e and e.kind is :forbidden
+    expect organizer.send(Server.jars.share_out(Seen.of(18))) fails e
+      and e.message.contains("changed the count")
+    organizer.send(Server.jars.share_out(Seen.of(19)))
+
+    expect count_copper(organizer, 32) fails e
+      and e.message.starts_with("The jars have been shared")
+    expect book(ann, :filling, at(10, 40)) fails e
+      and e.message.starts_with("The jars have been shared")
+    expect kettle_of(ann).slots.all(slot => slot.obstacle is not none)
+    expect ann.send(Server.jars.reopen()) fails e and e.kind is :forbidden
+    organizer.send(Server.jars.reopen())
+    count_copper(organizer, 32)
+    expect sheet_of(ann).lines.map(line => line.jars) == [16, 10, 6]
+  })
+}
+
+test "jars can't be counted while the kettle is on, or shared if nobody has worked" with test_tabs {
+  play(() => {
+    organizer = planned()
+    expect organizer.open_tab("/jars").is_visible("Nobody has started work yet.")
+    expect count_copper(organizer, 5) fails e
+      and e.message.contains("until the kettle is off the fire")
+    wait_until(at(10))
+    organizer.send(Server.kettles.take_off(kettle_of(organizer).id, Seen.of(at(12)), false))
+    count_copper(organizer, 5)
+    expect organizer.send(Server.jars.share_out(Seen.of(5))) fails e
+      and e.message.starts_with("Nobody has")
+  })
+}
