@@ -66,8 +66,8 @@ button.big, .button.big { min-height: 3.4rem; padding-inline: 1.4rem; font-size:
 .prompt.quiet { border-color: var(--border); background: var(--card) }
 .prompt.on-duty { border-color: var(--leaf); background: var(--leaf); color: #fff }
 
-.count { align-items: end }
-.count > div { flex: 0 1 14rem }
+.inline-form { flex-wrap: nowrap; align-items: end; max-width: 28rem }
+.inline-form > div { flex: 1; min-width: 0 }
 .shares { max-width: 40rem }
 .shares tr:has(.me) { --row-background: #fff1c7 }
 .shares .me { font-weight: 700 }

@@ -16,12 +16,16 @@ pub fn is_organizer(user: User) -> Bool { user.role >= Role.staff.rank() }
 // A volunteer acts only for themselves, and an organizer for anyone.
 pub fn acts_for(user: User, person: Str) -> Bool { person == user.id or is_organizer(user) }
 
-pub fn check_acts_for(db: State, user: User, person: Str) {
+pub fn check_acts_for(user: User, person: Str) {
   if not acts_for(user, person) {
     fail calls.forbidden("Only an organizer can do that for someone else.")
   }
+}
 
-  if not db.names.has(person) { fail calls.not_found("That person isn't at this boil.") }
+pub fn check_exists(db: State, user: User, person: Str) {
+  if not db.names.has(person) and not boil_in_hand(db, user).1.guests.has(person) {
+    fail calls.not_found("That person isn't at this boil.")
+  }
 }
 
 pub fn check_is(user: User, person: Str) {
@@ -48,8 +52,11 @@ pub fn swaps_of(boil: Boil, user: User) -> List<Swap> {
   boil.swaps.filter(swap => swap.asker == user.id or swap.partner == user.id)
 }
 
+// An organizer also gets the guests' notices, to pass on.
 pub fn notices_for(boil: Boil, user: User) -> List<Notice> {
-  boil.notices.filter(notice => notice.person == user.id)
+  boil.notices.filter(notice => {
+    notice.person == user.id or (is_organizer(user) and boil.guests.has(notice.person))
+  })
 }
 
 // Returns who has yet to answer after a clash at this kettle. Only an organizer is told.
@@ -79,5 +86,6 @@ pub fn change_boil(
   }
 
   swapping.drop_lapsed(edit boil, now)
+  notices.drop_outdated(edit boil)
   db.boils.put(id, boil)
 }

@@ -7,14 +7,14 @@ import ./model/paddle
 import ./state { State }
 
 export mutation take_paddle(user: User, edit db: State, edit tx: Tx, person: Text, turn: Shift) {
-  access.check_acts_for(db, user, person)
+  access.check_acts_for(user, person)
   access.change_boil(edit db, user, tx, (edit boil, now) => {
     paddle.hand_over(edit boil, person, turn, now)
   })
 }
 
 export mutation check_in(user: User, edit db: State, edit tx: Tx, person: Text, shift: Shift) {
-  access.check_acts_for(db, user, person)
+  access.check_acts_for(user, person)
   access.change_boil(edit db, user, tx, (edit boil, now) => {
     attendance.check_in(edit boil, person, shift, now)
   })

@@ -15,11 +15,17 @@ pub data Choice { filling: Shift, giving_up: List<Shift>, cost: Text }
 pub data Message { key notice: Notice, title: Text, detail: Text, choice: Choice? = none }
 
 export mutation dismiss(user: User, edit db: State, edit tx: Tx, person: Text, news: News) {
-  access.check_acts_for(db, user, person)
+  access.check_acts_for(user, person)
   access.change_boil(edit db, user, tx, (edit boil, _) => notices.dismiss(edit boil, person, news))
 }
 
 pub fn shown(boil: Boil, notice: Notice, words: Words, now: Moment) -> Message {
+  message = worded(boil, notice, words, now)
+  if notice.person == words.reader { return message }
+  Message { ..message, title: "Tell {words.name(notice.person)}: {message.title}" }
+}
+
+fn worded(boil: Boil, notice: Notice, words: Words, now: Moment) -> Message {
   match notice.news {
     :filling_moved(kettle_id) => Message {
       notice,
@@ -41,6 +47,16 @@ pub fn shown(boil: Boil, notice: Notice, words: Words, now: Moment) -> Message {
       notice,
       title: "{name} has been called off.",
       detail: "Your places there have gone, so you're free to take others.",
+    }
+    :booked(shift) => Message {
+      notice,
+      title: "An organizer has put you down.",
+      detail: "You're {words.shift(shift)}.",
+    }
+    :released(shift) => Message {
+      notice,
+      title: "An organizer has released your place.",
+      detail: "You're no longer {words.shift(shift)}.",
     }
     :swap_accepted(partner, gained) => Message {
       notice,

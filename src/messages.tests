@@ -2,7 +2,8 @@ import calls { Seen }
 import test_tabs { css }
 import server/scenarios { TestClient }
 import ./account { joined }
-import ./cast { add_kettle, at, board_of, book, id_of, kettle_of, names_on, planned }
+import ./cast { add_kettle, at, board_of, book, id_of, kettle_of, names_on, planned, slot_at }
+import ./helpers
 import ./kettles
 import ./main { play }
 import ./messages
@@ -62,5 +63,16 @@ test "if the filling crew has filled up meanwhile, choosing it costs nothing" {
       and e.message == "Someone else has taken that place."
     expect names_on(ann, :stirring, at(13), kettle: "Iron") == ["Ann"]
     expect board_of(ann).messages[0].choice is none
+  })
+}
+
+test "an organizer is asked to pass on a guest's news" {
+  play(() => {
+    (organizer, ann) = (planned(), joined("Ann"))
+    organizer.send(Server.helpers.book_new_guest(slot_at(ann, :filling, at(12)).shift, "Walt"))
+    organizer.send(Server.kettles.extend(kettle_of(ann).id, Seen.of(at(12)), 1))
+    expect board_of(organizer).messages.map(it => it.title)
+      == ["Tell Walt: Your filling has moved."]
+    expect board_of(ann).messages.is_empty()
   })
 }

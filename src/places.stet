@@ -2,20 +2,25 @@
 import server/backend { Tx, User }
 import ../share/shift { Shift }
 import ./access
+import ./model/boil { Boil }
 import ./model/booking
+import ./model/notices
 import ./state { State }
 
 export mutation book(user: User, edit db: State, edit tx: Tx, person: Text, shift: Shift) {
-  access.check_acts_for(db, user, person)
+  access.check_acts_for(user, person)
+  access.check_exists(db, user, person)
   access.change_boil(edit db, user, tx, (edit boil, now) => {
     booking.book(edit boil, person, shift, now)
+    if needs_telling(boil, user, person) { notices.tell(edit boil, person, :booked(shift)) }
   })
 }
 
 export mutation give_up(user: User, edit db: State, edit tx: Tx, person: Text, shift: Shift) {
-  access.check_acts_for(db, user, person)
+  access.check_acts_for(user, person)
   access.change_boil(edit db, user, tx, (edit boil, now) => {
     booking.give_up(edit boil, person, shift, now)
+    if needs_telling(boil, user, person) { notices.tell(edit boil, person, :released(shift)) }
   })
 }
 
@@ -27,8 +32,14 @@ export mutation switch(
   wanted: Shift,
   giving_up: List<Shift>,
 ) {
-  access.check_acts_for(db, user, person)
+  access.check_acts_for(user, person)
+  access.check_exists(db, user, person)
   access.change_boil(edit db, user, tx, (edit boil, now) => {
     booking.switch(edit boil, person, wanted, giving_up, now)
   })
+}
+
+// A guest's notices go to the organizer, who knows what she has just done.
+fn needs_telling(boil: Boil, user: User, person: Str) -> Bool {
+  person != user.id and not boil.guests.has(person)
 }

@@ -11,6 +11,7 @@ import ./duty
 import ./messages
 import ./swaps
 import ./jars
+import ./helpers
 import ./people
 import ./reset
 import ./state { database }
@@ -33,6 +34,7 @@ pub fn add(edit router: backend.Router) {
   messages.add_routes(edit router)
   swaps.add_routes(edit router)
   jars.add_routes(edit router)
+  helpers.add_routes(edit router)
   people.add_routes(edit router)
   reset.add_routes(edit router)
   backend.add_sign_out(edit router, database)

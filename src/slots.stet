@@ -64,7 +64,9 @@ fn holder(boil: Boil, words: Words, user: User, place: Place, now: Moment) -> Ho
     is_me: id == user.id,
     has_arrived: place.has_arrived,
     may_start: may_act and can_start(boil, id, place.shift, now),
-    may_swap: is_open and swapping.is_swappable(boil.roster, id, place.shift, now),
+    may_swap: is_open
+      and not boil.guests.has(id)
+      and swapping.is_swappable(boil.roster, id, place.shift, now),
     may_give_up: may_act and booking.can_give_up(place, now),
   }
 }

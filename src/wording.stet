@@ -2,8 +2,8 @@
 import tzdata
 import zone { Zone }
 import ../share/shift { Shift, rest }
-import ./account
 import ./model/boil { Boil }
+import ./model/guests { max_guests }
 import ./model/kettle { max_kettles }
 import ./model/refusal { Refusal }
 import ./model/timing { longest_boil }
@@ -19,7 +19,10 @@ pub fn clock_of(boil: Boil) -> Zone {
   tzdata.load(boil.zone) else panic("the zone was checked when the boil was planned")
 }
 
-pub fn Words.name(self, person: Str) -> Text { account.name_of(@db, person) }
+pub fn Words.name(self, person: Str) -> Text {
+  if @boil.guests.get(person) is some(name) { return name }
+  @db.names.get(person) else "Someone who has left"
+}
 
 pub fn Words.kettle(self, kettle_id: Str) -> Text {
   @boil.kettles.first_where(kettle => kettle.id == kettle_id)?.name else "a kettle that was removed"
@@ -84,5 +87,10 @@ pub fn Words.refusal(self, refusal: Refusal) -> Text {
     :jars_not_counted(kettle_id) => "The jars from {@kettle(kettle_id)} haven't been counted yet."
     :nobody_has_worked => "Nobody has any time yet, so there's nothing to share the jars by."
     :jars_are_shared => "The jars have been shared out, so this boil is closed."
+    :too_many_guests => "A boil can have up to {max_guests} helpers without an account."
+    :guest_name_is_taken =>
+      "Someone of that name is on the list already. If this is another, add a surname."
+    :guest_cannot_swap(person) =>
+      "{@name(person)} has no account to answer from. Ask an organizer to move you both."
   }
 }

@@ -48,7 +48,7 @@ view BatchForm(batch: Batch) {
     return
   }
   <form
-    class="row count"
+    class="row inline-form"
     edits={edit @draft}
     key={batch.kettle_id}
     on.submit={await Server.jars.count(batch.kettle_id, form)}

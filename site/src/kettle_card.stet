@@ -3,6 +3,7 @@ import ../../share/shift { Job }
 import ../../src/board { Board, KettleView }
 import ./kettle_controls { KettleControls }
 import ./ribbon { Ribbon }
+import ./shift_sheet
 import ./slot_row { TakeButton }
 import ./start_button { StartButton }
 
@@ -24,6 +25,15 @@ pub view KettleSummary(board: Board, kettle: KettleView) {
           >
             "I'll stir {turn.time}"
           </TakeButton>
+        }
+        if board.is_organizer {
+          <button
+            class="big"
+            aria-label="Find someone for {kettle.name}"
+            on.click={shift_sheet.open(turn.shift)}
+          >
+            "Find someone"
+          </button>
         }
       }
     </div>

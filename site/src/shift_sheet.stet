@@ -4,6 +4,7 @@ import ../../share/shift { Shift }
 import ../../src/board { Board }
 import ../../src/places
 import ../../src/slots { Holder, Slot }
+import ./book_someone { BookSomeone }
 import ./slot_row { TakeButton }
 import ./start_button { StartButton }
 import ./swap_views { SwapOffers }
@@ -31,6 +32,12 @@ pub view ShiftSheet(board: Board) {
           </TakeButton>
         } else if slot.open_places > 0 and not slot.holders.any(holder => holder.is_me) {
           <p class="alert">{slot.obstacle else ""}</p>
+        }
+        if board.is_organizer
+            and not board.is_shared_out
+            and slot.open_places > 0
+            and slot.when is not :over {
+          <BookSomeone shift={slot.shift}/>
         }
         <button on.click={close()}>"Close"</button>
       </div>

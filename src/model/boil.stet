@@ -1,6 +1,7 @@
 // One day's boil. It's saved as one row, so each change to it is all or nothing.
 import time
 import /share/shift { Job }
+import ./guests { GuestName }
 import ./kettle { Kettle }
 import ./notices { Notice }
 import ./roster { Roster }
@@ -18,6 +19,7 @@ pub data Boil {
   day: time.Date,
   zone: Text,  // Every time is shown as it is at the kettles, wherever it's read.
   kettles: List<Kettle> = [],
+  guests: Map<Text, GuestName> = Map(),  // by an id that no account has
   roster: Roster = Roster(),
   stints: List<Stint> = [],
   swaps: List<Swap> = [],

@@ -2,7 +2,6 @@
 import /share/shift { Shift, rest }
 import ./attendance
 import ./boil { Boil }
-import ./notices
 import ./paddle
 import ./refusal { Refusal }
 import ./roster { Place }
@@ -26,9 +25,6 @@ pub fn needs_rest(boil: Boil, person: Str, shift: Shift, now: Moment) -> Bool {
 pub fn book(edit boil: Boil, person: Str, shift: Shift, now: Moment) {
   if obstacle(boil, person, shift, now) is some(refusal) { fail refusal }
   boil.roster.book(person, shift)
-  if shift.job is :filling {
-    notices.dismiss(edit boil, person, :choose_again(shift.kettle_id))
-  }
 }
 
 // A turn that was missed can still be given up, or its rest would keep a latecomer from the next.
@@ -46,10 +42,6 @@ pub fn give_up(edit boil: Boil, person: Str, shift: Shift, now: Moment) {
       (stint.kettle_id, stint.job, stint.ends) == (shift.kettle_id, shift.job, shift.ends)
     stint.person == person and is_same_shift
   })
-
-  if shift.job is :filling {
-    notices.dismiss(edit boil, person, :filling_moved(shift.kettle_id))
-  }
 }
 
 // Takes one place instead of some others. If it fails, the caller has to discard the boil.

@@ -8,6 +8,8 @@ pub type News =
   | choose_again(kettle_id: Text)
   | finished_early(kettle_id: Text)
   | kettle_removed(name: Text)
+  | booked(Shift)
+  | released(Shift)
   | swap_accepted(partner: Text, gained: Shift)
   | swap_declined(partner: Text, kept: Shift)
 
@@ -22,4 +24,24 @@ pub fn tell(edit boil: Boil, person: Str, news: News) {
 
 pub fn dismiss(edit boil: Boil, person: Str, news: News) {
   boil.notices.retain(notice => notice != Notice { person, news })
+}
+
+// Drops news that says where someone is or isn't working, once that has stopped being so.
+pub fn drop_outdated(edit boil: Boil) {
+  boil.notices = boil.notices.filter(notice => is_still_true(boil, notice))
+}
+
+fn is_still_true(boil: Boil, notice: Notice) -> Bool {
+  held = boil.roster.shifts_of(notice.person)
+  match notice.news {
+    :filling_moved(kettle_id) => is_filling_at(held, kettle_id)
+    :choose_again(kettle_id) => not is_filling_at(held, kettle_id)
+    :booked(shift) | :swap_accepted(_, shift) | :swap_declined(_, shift) => held.has(shift)
+    :released(shift) => not held.has(shift)
+    :finished_early(_) | :kettle_removed(_) => true
+  }
+}
+
+fn is_filling_at(held: [Shift], kettle_id: Str) -> Bool {
+  held.any(shift => shift.job is :filling and shift.kettle_id == kettle_id)
 }

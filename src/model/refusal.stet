@@ -28,3 +28,6 @@ pub type Refusal =
   | jars_not_counted(kettle_id: Text)
   | nobody_has_worked
   | jars_are_shared
+  | too_many_guests
+  | guest_name_is_taken
+  | guest_cannot_swap(person: Text)

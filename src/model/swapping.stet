@@ -23,6 +23,7 @@ pub fn Swap.is_possible(self, roster: Roster, now: Moment) -> Bool {
 pub fn ask(edit boil: Boil, swap: Swap, now: Moment) {
   claim identical(boil.roster, old boil.roster)
 
+  if boil.guests.has(swap.partner) { fail Refusal.guest_cannot_swap(swap.partner) }
   _ = swapped_roster(boil, swap, now)
   if boil.swaps.any(it => it.asker == swap.asker and it.offered == swap.offered) {
     fail Refusal.already_offered

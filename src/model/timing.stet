@@ -76,10 +76,7 @@ fn move_filling(edit boil: Boil, kettle_id: Str, starts: Moment) {
   was = filling_of(boil, kettle_id) else panic("every kettle has a filling shift")
   moved = Shift { ..was, starts, ends: starts + (was.ends - was.starts) }
   displaced = boil.roster.move_shift(was, moved)
-  for person in displaced {
-    notices.dismiss(edit boil, person, :filling_moved(kettle_id))
-    notices.tell(edit boil, person, :choose_again(kettle_id))
-  }
+  for person in displaced { notices.tell(edit boil, person, :choose_again(kettle_id)) }
 
   for person in boil.roster.crew_of(moved) {
     notices.tell(edit boil, person, :filling_moved(kettle_id))

@@ -1,0 +1,44 @@
+// Finding the next pair of arms, for an organizer.
+import server/backend { Now, Staff, Tx, User }
+import ../share/shift { Shift }
+import ./access
+import ./account
+import ./model/boil { Boil }
+import ./model/booking
+import ./model/guests { GuestName }
+import ./state { State, database }
+
+pub data Helper { key id: Text, name: Text, booked_minutes: Int }
+
+// Returns the people who could take a place on this shift, with the least booked first.
+export query free_for(staff: Staff, exact_now: Now, shift: Shift) -> List<Helper> {
+  db = database.state()
+  (_, boil) = access.current_boil(db, User.of_staff(staff)) else return []
+  now = exact_now.round_down(1m)
+  free = everyone_at(db, boil).filter(it => booking.obstacle(boil, it.id, shift, now) is none)
+  free.sorted_by(helper => (helper.booked_minutes, helper.name[..]))
+}
+
+fn everyone_at(db: State, boil: Boil) -> List<Helper> {
+  members = database.members().list().items.filter(member => not member.disabled)
+  ids = members.map(member => member.id) + boil.guests.keys()
+  ids.map(id => Helper {
+    id,
+    name: boil.guests.get(id) else account.name_of(db, id),
+    booked_minutes: boil.roster.shifts_of(id).sum(shift => (shift.ends - shift.starts) / 1m),
+  })
+}
+
+export mutation book_new_guest(
+  staff: Staff,
+  edit db: State,
+  edit tx: Tx,
+  shift: Shift,
+  name: GuestName,
+) {
+  id = "guest-{tx.new_id()}"
+  access.change_boil(edit db, User.of_staff(staff), tx, (edit boil, now) => {
+    guests.add(edit boil, id, name)
+    booking.book(edit boil, id, shift, now)
+  })
+}
