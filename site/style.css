@@ -70,6 +70,7 @@ button.big, .button.big { min-height: 3.4rem; padding-inline: 1.4rem; font-size:
 .inline-form > div { flex: 1; min-width: 0 }
 .shares { max-width: 40rem }
 .shares tr:has(.me) { --row-background: #fff1c7 }
+.shares small { display: block }
 .shares .me { font-weight: 700 }
 
 .welcome {

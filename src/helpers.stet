@@ -19,6 +19,12 @@ export query free_for(staff: Staff, exact_now: Now, shift: Shift) -> List<Helper
   free.sorted_by(helper => (helper.booked_minutes, helper.name[..]))
 }
 
+export query everyone(staff: Staff) -> List<Helper> {
+  db = database.state()
+  (_, boil) = access.current_boil(db, User.of_staff(staff)) else return []
+  everyone_at(db, boil).sorted_by(helper => helper.name[..])
+}
+
 fn everyone_at(db: State, boil: Boil) -> List<Helper> {
   members = database.members().list().items.filter(member => not member.disabled)
   ids = members.map(member => member.id) + boil.guests.keys()

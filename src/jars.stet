@@ -2,17 +2,30 @@
 import calls { Edit, Seen }
 import fields
 import server/backend { Now, Staff, Tx, User }
+import ../share/shift { Shift }
 import ./access
+import ./model/attendance
 import ./model/kettle { JarCount }
+import ./model/roster { Place }
 import ./model/sharing
+import ./model/work { Correction }
 import ./state { State }
 import ./wording { Words }
 
-pub data Line { key person: Text, name: Text, is_me: Bool, minutes: Int, jars: Int }
+pub data Line {
+  key person: Text,
+  name: Text,
+  is_me: Bool,
+  minutes: Int,
+  correction: Int,
+  jars: Int,
+}
 
 pub Line is fields.Fields
 
 pub data Batch { key kettle_id: Text, name: Text, is_off: Bool, jars: JarCount? }
+
+pub data Absence { person: Text, name: Text, shift: Shift, what: Text }
 
 pub data Sheet {
   title: Text,
@@ -20,6 +33,7 @@ pub data Sheet {
   jars_filled: Int,
   batches: List<Batch>,
   lines: List<Line>,
+  absences: List<Absence>,
   may_change: Bool,
   obstacle: Text?,  // Why the jars can't be shared out yet.
 }
@@ -27,7 +41,8 @@ pub data Sheet {
 export query sheet(user: User, db: State, exact_now: Now) -> Sheet? {
   (_, boil) = try access.current_boil(db, user)
   words = Words(db, boil, user.id)
-  shares = boil.shares else sharing.shares_now(boil, exact_now.round_down(1m))
+  now = exact_now.round_down(1m)
+  shares = boil.shares else sharing.shares_now(boil, now)
   Sheet {
     title: boil.title,
     is_final: boil.shares is not none,
@@ -43,11 +58,44 @@ export query sheet(user: User, db: State, exact_now: Now) -> Sheet? {
       name: words.name(share.person),
       is_me: share.person == user.id,
       minutes: share.minutes,
+      correction: boil.corrections.get(share.person) else 0,
       jars: share.jars,
     }),
+    absences: attendance.absences(boil, now).filter_map(place => absence(place, words)),
     may_change: access.is_organizer(user),
     obstacle: sharing.obstacle(boil, shares).map(refusal => words.refusal(refusal)),
   }
+}
+
+fn absence(place: Place, words: Words) -> Absence? {
+  person = try place.holder
+  Absence { person, name: words.name(person), shift: place.shift, what: words.shift(place.shift) }
+}
+
+export mutation vouch(staff: Staff, edit db: State, edit tx: Tx, person: Text, shift: Shift) {
+  access.change_boil(
+    edit db,
+    User.of_staff(staff),
+    tx,
+    (edit boil, now) => attendance.vouch(edit boil, person, shift, now),
+  )
+}
+
+export mutation correct(
+  staff: Staff,
+  edit db: State,
+  edit tx: Tx,
+  person: Text,
+  minutes: Correction,
+) {
+  user = User.of_staff(staff)
+  access.check_exists(db, user, person)
+  access.change_boil(
+    edit db,
+    user,
+    tx,
+    (edit boil, now) => work.correct(edit boil, person, minutes, now),
+  )
 }
 
 export mutation count(

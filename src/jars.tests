@@ -1,5 +1,5 @@
 import test_tabs { css }
-import server/scenarios { TestClient, kill, start }
+import server/scenarios { TestClient, kill, start, wait }
 import ./account { joined }
 import ./cast { at, book, id_of, kettle_of, planned, wait_until }
 import ./duty
@@ -93,5 +93,33 @@ test "jars can't be counted while the kettle is on, or shared if nobody has work
     count_copper(organizer, 5)
     expect organizer.send(Server.jars.share_out(Seen.of(5))) fails e
       and e.message.starts_with("Nobody has")
+  })
+}
+
+test "an organizer counts a shift that wasn't checked in, and corrects someone's time"
+    with test_tabs {
+  play(() => {
+    (organizer, ann) = at_dusk()
+    count_copper(organizer, 26)
+    di = copy sheet_of(ann).absences[0]
+    expect ann.send(Server.jars.vouch(di.person, di.shift)) fails e and e.kind is :forbidden
+    expect ann.send(Server.jars.correct(id_of(ann), 60)) fails e and e.kind is :forbidden
+
+    tab = organizer.open_tab("/jars")
+    expect tab.texts(css(".absences small")) == ["tending the fire at Copper, 10:00–10:40 am"]
+    tab.click("Count it: Di, tending the fire at Copper, 10:00–10:40 am")
+    for (name, minutes) in [("Ann", "-5"), ("Admin", "15"), ("Bo", "-16")] {
+      wait(1s)
+      tab.type("Whose time", name)
+      tab.type("Minutes to add", minutes)
+      tab.click("Correct the time")
+    }
+
+    expect tab.has_text(css("form.card"), "That would leave them with less than no time")
+    expect tab.texts(css(".shares .name")) == ["Cy", "Di", "Ann", "Bo", "Admin"]
+    expect tab.texts(css(".shares .jars")) == ["8", "8", "4", "3", "3"]
+    expect tab.texts(css(".shares small")) == ["5 min taken off", "15 min added"]
+    expect organizer.send(Server.jars.vouch(di.person, di.shift)) fails e
+      and e.message == "Di is not missing from that shift."
   })
 }

@@ -6,6 +6,7 @@ import ./model/kettle { Kettle }
 pub fn keeps_plan(was: Boil, boil: Boil) -> Bool {
   (was.title, was.day, was.zone) == (boil.title, boil.day, boil.zone)
     and was.guests == boil.guests
+    and was.corrections == boil.corrections
     and was.shares == boil.shares
     and was.kettles.map(without_duty) == boil.kettles.map(without_duty)
     and was.roster.places.map(place => place.shift) == boil.roster.places.map(place => place.shift)

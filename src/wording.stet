@@ -92,5 +92,8 @@ pub fn Words.refusal(self, refusal: Refusal) -> Text {
       "Someone of that name is on the list already. If this is another, add a surname."
     :guest_cannot_swap(person) =>
       "{@name(person)} has no account to answer from. Ask an organizer to move you both."
+    :correction_is_too_large =>
+      "That would leave them with less than no time, or more than a day's."
+    :not_absent(person) => "{@who_is(person)} not missing from that shift."
   }
 }

@@ -9,9 +9,16 @@ pub view Counting(sheet: Sheet) {
 
   fn share_out() {
     question = "Share out {sheet.jars_filled.with_noun("jar", "jars")}?"
+    uncounted = sheet.absences.size.with_noun("shift", "shifts")
+    warning = if sheet.absences.is_empty() {
+      ""
+    } else {
+      " It leaves out {uncounted} that nobody checked in for."
+    }
+
     if await dialog.confirm(
       question,
-      detail: "This stops everyone's time, and closes the roster.",
+      detail: "This stops everyone's time, and closes the roster.{warning}",
       accept: "Share them out",
     ) {
       await Server.jars.share_out(@decision.seen)

@@ -1,5 +1,6 @@
 // Everyone's time, and their share of the jars.
 import ../../src/jars { Sheet }
+import ./corrections { Corrections }
 import ./counting { Counting }
 import ./layout { Shell }
 import ./shares_table { SharesTable, time_text }
@@ -22,6 +23,7 @@ view JarsScreen() at "/jars" in Shell {
           "Time counts from taking a paddle until handing it on, or from checking in until the shift ends. Jars go by time worked, and any that are left over go to those who were nearest to another."
         </p>
       </section>
+      if sheet.may_change and not sheet.is_final { <Corrections absences={sheet.absences}/> }
     } else {
       <h1>"Jars"</h1>
       <p class="empty">"No boil is planned yet."</p>

@@ -25,7 +25,14 @@ pub view SharesTable(lines: List<Line>, has_jars: Bool) {
     view cell(line, field) {
       match field {
         "name" => <span class="name" class.me={line.is_me}>{line.name}</span>
-        "minutes" => <span class="minutes">{time_text(line.minutes)}</span>
+        "minutes" => {
+          <span class="minutes">{time_text(line.minutes)}</span>
+          if line.correction != 0 {
+            <small>
+              "{time_text(line.correction.abs())} {if line.correction > 0 { "added" } else { "taken off" }}"
+            </small>
+          }
+        }
         else => <strong class="jars">
           if has_jars { "{line.jars}" } else { "–" }
         </strong>

@@ -2,6 +2,7 @@
 import /share/shift { Shift, head_start }
 import ./boil { Boil, Stint }
 import ./refusal { Refusal }
+import ./roster { Place }
 
 // Returns why this person can't start the shift now, whatever its job, or none if they can.
 pub fn obstacle(boil: Boil, person: Str, shift: Shift, now: Moment) -> Refusal? {
@@ -21,9 +22,30 @@ fn is_held_up(boil: Boil, shift: Shift) -> Bool {
 pub fn check_in(edit boil: Boil, person: Str, shift: Shift, now: Moment) {
   if shift.job is :stirring { fail Refusal.no_such_shift }
   if obstacle(boil, person, shift, now) is some(refusal) { fail refusal }
+  credit(edit boil, person, shift, max(shift.starts, now))
+}
+
+// Returns the places at a fire or a filling that have begun without their holder checking in.
+pub fn absences(boil: Boil, now: Moment) -> List<Place> {
+  boil.roster.places.filter(place => {
+    is_missed = place.holder is not none and not place.has_arrived and place.shift.starts <= now
+    is_missed and place.shift.job is not :stirring and not is_held_up(boil, place.shift)
+  })
+}
+
+// An organizer's word that someone worked a whole shift, though they forgot to check in.
+pub fn vouch(edit boil: Boil, person: Str, shift: Shift, now: Moment) {
+  if not absences(boil, now).has(Place { shift, holder: person }) {
+    fail Refusal.not_absent(person)
+  }
+
+  credit(edit boil, person, shift, shift.starts)
+}
+
+fn credit(edit boil: Boil, person: Str, shift: Shift, starts: Moment) {
   boil.roster.mark_arrived(person, shift)
-  Shift { kettle_id, job, starts, ends } = shift
-  boil.stints.push(Stint { person, kettle_id, job, starts: max(starts, now), ends })
+  Shift { kettle_id, job, ends, .. } = shift
+  boil.stints.push(Stint { person, kettle_id, job, starts, ends })
 }
 
 // Ends the chosen stints at that time, if they would have gone on longer.

@@ -22,6 +22,7 @@ pub data Boil {
   guests: Map<Text, GuestName> = Map(),  // by an id that no account has
   roster: Roster = Roster(),
   stints: List<Stint> = [],
+  corrections: Map<Text, Int> = Map(),  // minutes that an organizer has added, by person
   swaps: List<Swap> = [],
   notices: List<Notice> = [],
   shares: List<Share>? = none,  // Once there are shares, the boil is closed.

@@ -31,3 +31,5 @@ pub type Refusal =
   | too_many_guests
   | guest_name_is_taken
   | guest_cannot_swap(person: Text)
+  | correction_is_too_large
+  | not_absent(person: Text)
