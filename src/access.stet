@@ -11,6 +11,8 @@ import ./roles { Role }
 import ./state { State }
 import ./wording { Words }
 
+const most_earlier_boils = 20
+
 pub fn is_organizer(user: User) -> Bool { user.role >= Role.staff.rank() }
 
 // A volunteer acts only for themselves, and an organizer for anyone.
@@ -40,6 +42,15 @@ pub fn current_boil(db: State, _user: User) -> (Text, Boil)? {
 // The same, for a mutation, which can't do without one.
 pub fn boil_in_hand(db: State, user: User) -> (Text, Boil) {
   current_boil(db, user) else fail calls.invalid("No boil is planned.")
+}
+
+pub fn boil_by_id(db: State, _user: User, id: Str) -> Boil {
+  db.boils.get(id) else fail calls.not_found("That boil has been deleted.")
+}
+
+pub fn earlier_boils(db: State, user: User) -> List<(Text, Boil)> {
+  (current_id, _) = current_boil(db, user) else return []
+  db.boils.all().before(current_id).reversed().limit(most_earlier_boils).to_list()
 }
 
 pub fn kettle(db: State, user: User, id: Str) -> Kettle {

@@ -12,7 +12,6 @@ test "each route keeps users apart" with scenarios {
   access_test.run(play, set_up_users, [
     :shared("/_calls/account/join"),
     :shared("/_calls/reset/*"),
-    :shared("/_calls/boils/current"),
     :shared("/_calls/board/today"),
   ])
 }
@@ -49,7 +48,11 @@ fn set_up_users(name: Str) -> Customer {
   Customer {
     people: [user],
     staff: [copy admin, copy clerk],  // They may see every user's data.
-    staff_only: ["/_calls/people/*", "/_calls/boils/plan", "/_calls/kettles/*"],
+    staff_only: [
+      "/_calls/people/*",
+      "/_calls/boils/* except /_calls/boils/earlier",
+      "/_calls/kettles/*",
+    ],
     refused: [(signed_out, "/_calls/account/my_name"), (clerk, only_for_admins)],
     leavers: [(leaver, admin.new_call(Server.people.set_disabled(leaver_id, true)))],
   }

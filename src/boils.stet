@@ -1,4 +1,4 @@
-// Planning a boil.
+// Planning a boil, and looking back at earlier ones.
 import calls
 import time
 import tzdata
@@ -9,10 +9,19 @@ import ./model/kettle { can_remove }
 import ./state { State }
 import ./wording { Words }
 
-pub data Summary { key id: Text, title: Title, day: time.Date, kettles: List<KettleSummary> }
+pub data Summary {
+  key id: Text,
+  title: Title,
+  day: time.Date,
+  is_shared_out: Bool,
+  kettles: List<KettleSummary>,
+}
+
+pub data PastBoil { key id: Text, title: Text, day: time.Date }
 pub data KettleSummary { key id: Text, name: Text, hours: Text, may_remove: Bool }
 
-export query current(user: User, db: State) -> Summary? {
+export query to_organize(staff: Staff, db: State) -> Summary? {
+  user = User.of_staff(staff)
   (id, boil) = try access.current_boil(db, user)
   words = Words(db, boil, user.id)
   kettles = boil.kettles.map(kettle => {
@@ -24,7 +33,13 @@ export query current(user: User, db: State) -> Summary? {
     }
   })
 
-  Summary { id, title: boil.title, day: boil.day, kettles }
+  Summary { id, title: boil.title, day: boil.day, is_shared_out: boil.shares is not none, kettles }
+}
+
+// Returns the boils before the current one, newest first.
+export query earlier(user: User, db: State) -> List<PastBoil> {
+  access.earlier_boils(db, user)
+    .map(((id, boil)) => PastBoil { id, title: boil.title, day: boil.day })
 }
 
 // `zone` names the time zone that the organizer's device is in.
@@ -36,13 +51,31 @@ export mutation plan(
   title: Title,
   day: time.Date,
 ) {
+  if day < today_in(zone, tx.now) { fail calls.invalid("That day has passed.", field: "day") }
+  begin(edit db, User.of_staff(staff), tx.new_id(), Boil { title, day, zone })
+}
+
+pub fn today_in(zone: Str, now: Moment) -> time.Date {
   clock =
     tzdata.load(zone) else fail calls.invalid("Your device's time zone isn't one that we know.")
-  if day < clock.to_local(tx.now).date { fail calls.invalid("That day has passed.", field: "day") }
+  clock.to_local(now).date
+}
 
-  if access.current_boil(db, User.of_staff(staff)) is some((_, boil)) {
-    fail calls.invalid("{boil.title} isn't finished yet.")
+// There's one boil at a time, so the last one has to be shared out or deleted first.
+pub fn begin(edit db: State, user: User, id: Str, take boil: Boil) {
+  if access.current_boil(db, user) is some((_, last)) and last.shares is none {
+    fail calls.invalid("{last.title} isn't finished. Share out its jars, or delete it.")
   }
 
-  db.boils.insert(tx.new_id(), Boil { title, day, zone })
+  db.boils.insert(id, boil)
+}
+
+// For a boil that's rained off, or was planned by mistake.
+export mutation delete(staff: Staff, edit db: State, id: Text) {
+  boil = access.boil_by_id(db, User.of_staff(staff), id)
+  if boil.shares is not none {
+    fail calls.invalid("Its jars have been shared out, so it's kept.")
+  }
+
+  db.boils.remove(id)
 }

@@ -1,7 +1,10 @@
+import calls { Seen }
 import test_tabs { css }
 import time
 import server/scenarios
 import ./account { joined, signed_in }
+import ./cast { boil_day, planned }
+import ./jars { at_dusk, count_copper, sheet_of }
 import ./main { play }
 
 with scenarios
@@ -35,5 +38,42 @@ test "a kettle's hours are those at the kettle, even on the day that the clocks 
     tab.type("Hours of stirring", "10")
     tab.click("Add the kettle")
     expect tab.texts(css(".kettles small")) == ["1:30 am–12:30 pm"]
+  })
+}
+
+test "only an organizer plans or deletes a boil, and there's one at a time" with test_tabs {
+  play(() => {
+    (organizer, ann) = (planned(), joined("Ann"))
+    planning = Server.boils.plan("UTC", "Another", boil_day)
+    expect organizer.send(planning) fails e and e.message.starts_with("Harvest boil isn't finished")
+    expect ann.send(Server.boils.delete(sheet_of(ann).boil_id)) fails e and e.kind is :forbidden
+    expect not ann.open_tab("/organize").is_visible("Delete this boil")
+
+    tab = organizer.open_tab("/organize")
+    tab.click("Delete this boil")
+    tab.click("Delete it")
+    expect ann.open_tab("/").is_visible("No boil is planned yet")
+    expect ann.send(planning) fails e and e.kind is :forbidden
+    expect organizer.send(Server.boils.plan("Mars/Olympus", "Another", boil_day)) fails e
+      and e.kind is :invalid
+  })
+}
+
+test "last year's shares are kept once the next boil is planned" with test_tabs {
+  play(() => {
+    (organizer, ann) = at_dusk()
+    count_copper(organizer, 19)
+    organizer.send(Server.jars.share_out(Seen.of(19)))
+    old_id = sheet_of(ann).boil_id
+    organizer.send(Server.boils.plan("UTC", "Next boil", boil_day))
+    expect organizer.send(Server.boils.delete(old_id)) fails e
+      and e.message.ends_with("so it's kept.")
+    expect organizer.send(Server.jars.reopen(old_id)) fails e
+      and e.message.starts_with("Only the newest")
+
+    tab = ann.open_tab("/jars")
+    expect tab.texts(css(".stats dd")) == ["0", "0", "0 min"]
+    tab.click("Harvest boil")
+    expect tab.texts(css(".headline")) == ["6 jars"]
   })
 }

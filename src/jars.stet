@@ -28,6 +28,7 @@ pub data Batch { key kettle_id: Text, name: Text, is_off: Bool, jars: JarCount? 
 pub data Absence { person: Text, name: Text, shift: Shift, what: Text }
 
 pub data Sheet {
+  boil_id: Text,
   title: Text,
   is_final: Bool,
   jars_filled: Int,
@@ -38,12 +39,16 @@ pub data Sheet {
   obstacle: Text?,  // Why the jars can't be shared out yet.
 }
 
-export query sheet(user: User, db: State, exact_now: Now) -> Sheet? {
-  (_, boil) = try access.current_boil(db, user)
+// With no id, this is about the current boil.
+export query sheet(user: User, db: State, exact_now: Now, boil_id: Text?) -> Sheet? {
+  (current_id, _) = try access.current_boil(db, user)
+  id = boil_id else current_id
+  boil = access.boil_by_id(db, user, id)
   words = Words(db, boil, user.id)
   now = exact_now.round_down(1m)
   shares = boil.shares else sharing.shares_now(boil, now)
   Sheet {
+    boil_id: id,
     title: boil.title,
     is_final: boil.shares is not none,
     jars_filled: sharing.jars_filled(boil),
@@ -62,7 +67,7 @@ export query sheet(user: User, db: State, exact_now: Now) -> Sheet? {
       jars: share.jars,
     }),
     absences: attendance.absences(boil, now).filter_map(place => absence(place, words)),
-    may_change: access.is_organizer(user),
+    may_change: access.is_organizer(user) and id == current_id,
     obstacle: sharing.obstacle(boil, shares).map(refusal => words.refusal(refusal)),
   }
 }
@@ -126,7 +131,8 @@ export mutation share_out(staff: Staff, edit db: State, edit tx: Tx, seen_jars: 
   access.change_boil(edit db, user, tx, (edit boil, now) => sharing.share_out(edit boil, now))
 }
 
-export mutation reopen(staff: Staff, edit db: State) {
-  (id, _) = access.boil_in_hand(db, User.of_staff(staff))
+export mutation reopen(staff: Staff, edit db: State, id: Text) {
+  (current_id, _) = access.boil_in_hand(db, User.of_staff(staff))
+  if id != current_id { fail calls.invalid("Only the newest boil can be reopened.") }
   _ = db.boils.update(id, boil => { boil.shares = none })
 }

@@ -31,7 +31,7 @@ pub fn count_copper(organizer: TestClient, jars: JarCount) {
 }
 
 pub fn sheet_of(person: TestClient) -> Sheet {
-  person.send(Server.jars.sheet()) else panic("no boil")
+  person.send(Server.jars.sheet(none)) else panic("no boil")
 }
 
 test "the jars are counted and shared by the time that people really worked" with test_tabs {
@@ -75,8 +75,8 @@ test "nothing changes once the jars are shared, until an organizer reopens the b
     expect book(ann, :filling, at(10, 40)) fails e
       and e.message.starts_with("The jars have been shared")
     expect kettle_of(ann).slots.all(slot => slot.obstacle is not none)
-    expect ann.send(Server.jars.reopen()) fails e and e.kind is :forbidden
-    organizer.send(Server.jars.reopen())
+    expect ann.send(Server.jars.reopen(sheet_of(ann).boil_id)) fails e and e.kind is :forbidden
+    organizer.send(Server.jars.reopen(sheet_of(ann).boil_id))
     count_copper(organizer, 32)
     expect sheet_of(ann).lines.map(line => line.jars) == [16, 10, 6]
   })

@@ -28,7 +28,7 @@ pub view Counting(sheet: Sheet) {
   fn reopen() {
     detail = "The shares may change, so do this before anyone goes home with theirs."
     if await dialog.confirm("Reopen the boil?", detail: detail, accept: "Reopen it") {
-      await Server.jars.reopen()
+      await Server.jars.reopen(sheet.boil_id)
     }
   }
 

@@ -1,12 +1,15 @@
 // Everyone's time, and their share of the jars.
+import locale
+import ../../src/boils
 import ../../src/jars { Sheet }
 import ./corrections { Corrections }
 import ./counting { Counting }
 import ./layout { Shell }
 import ./shares_table { SharesTable, time_text }
 
-view JarsScreen() at "/jars" in Shell {
-  live found = await Server.jars.sheet()
+view JarsScreen(boil: Text? = none) at "/jars" in Shell {
+  live found = await Server.jars.sheet(boil)
+  live earlier = await Server.boils.earlier()
 
   <title>"Jars"</title>
   <main class="flow">
@@ -27,6 +30,21 @@ view JarsScreen() at "/jars" in Shell {
     } else {
       <h1>"Jars"</h1>
       <p class="empty">"No boil is planned yet."</p>
+    }
+    if not @earlier.is_empty() {
+      <section>
+        <h2>"Earlier boils"</h2>
+        <ul class="list">
+          for past in @earlier {
+            <li>
+              <div>
+                <a href="/jars?boil={past.id}">{past.title}</a>
+                <small>{locale.date(past.day, :long)}</small>
+              </div>
+            </li>
+          }
+        </ul>
+      </section>
     }
   </main>
 }

@@ -1,27 +1,52 @@
 // Where an organizer plans the boil.
 import locale
 import widgets/dialog
-import ../../src/boils { KettleSummary }
+import ../../src/boils { KettleSummary, Summary }
 import ../../src/kettles
 import ./kettle_form { KettleForm }
 import ./layout { Field, Shell }
 
 view OrganizeScreen() at "/organize" in Shell {
-  live boil = await Server.boils.current()
+  live boil = await Server.boils.to_organize()
 
   <title>"Organize"</title>
   <main class="flow">
     <header><h1>"Organize"</h1><a class="button" href="/people">"People"</a></header>
-    if @boil is some(boil) {
-      <h2>{boil.title}</h2>
-      <ul class="list kettles">
-        for kettle in boil.kettles { <KettleRow kettle={kettle}/> }
-      </ul>
-      <KettleForm/>
+    if @boil is some(boil) and not boil.is_shared_out {
+      <div class="columns"><BoilUnderWay boil={boil}/><KettleForm/></div>
     } else {
-      <PlanForm/>
+      <div class="columns"><PlanForm/></div>
     }
   </main>
+}
+
+view BoilUnderWay(boil: Summary) {
+  fn delete() {
+    detail = "Its kettles, places and everyone's time go with it. This can't be undone."
+    id = copy boil.id
+    if await dialog.confirm(
+      "Delete {boil.title}?",
+      detail: detail,
+      accept: "Delete it",
+      is_destructive: true,
+    ) {
+      await Server.boils.delete(id)
+    }
+  }
+
+  <section class="stack">
+    <hgroup><h2>{boil.title}</h2><p>{locale.date(boil.day, :full)}</p></hgroup>
+    if boil.kettles.is_empty() {
+      <p class="empty">"Add the first kettle, and its turns will open."</p>
+    }
+    <ul class="list kettles">
+      for kettle in boil.kettles { <KettleRow kettle={kettle}/> }
+    </ul>
+    <p class="muted">
+      "Send volunteers this site's address. They make their own accounts, and pick their own turns."
+    </p>
+    <p><button class="danger" on.click={await delete()}>"Delete this boil"</button></p>
+  </section>
 }
 
 view KettleRow(kettle: KettleSummary) {
