@@ -12,6 +12,7 @@ import ./messages
 import ./swaps
 import ./jars
 import ./helpers
+import ./sample
 import ./people
 import ./reset
 import ./state { database }
@@ -35,6 +36,7 @@ pub fn add(edit router: backend.Router) {
   swaps.add_routes(edit router)
   jars.add_routes(edit router)
   helpers.add_routes(edit router)
+  sample.add_routes(edit router)
   people.add_routes(edit router)
   reset.add_routes(edit router)
   backend.add_sign_out(edit router, database)

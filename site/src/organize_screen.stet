@@ -1,8 +1,10 @@
 // Where an organizer plans the boil.
 import locale
+import router
 import widgets/dialog
 import ../../src/boils { KettleSummary, Summary }
 import ../../src/kettles
+import ../../src/sample
 import ./kettle_form { KettleForm }
 import ./layout { Field, Shell }
 
@@ -15,7 +17,7 @@ view OrganizeScreen() at "/organize" in Shell {
     if @boil is some(boil) and not boil.is_shared_out {
       <div class="columns"><BoilUnderWay boil={boil}/><KettleForm/></div>
     } else {
-      <div class="columns"><PlanForm/></div>
+      <div class="columns"><PlanForm/><SampleOffer/></div>
     }
   </main>
 }
@@ -80,4 +82,23 @@ view PlanForm() {
     <Field label="Day" name="day" type="date" required/>
     <footer><button class="primary">"Plan it"</button></footer>
   </form>
+}
+
+view SampleOffer() {
+  <section class="stack">
+    <h2>"Or have a practice"</h2>
+    <p>
+      "The sample has two kettles on the go and a made-up crew. Delete it when you've seen enough."
+    </p>
+    <p>
+      <button
+        on.click={
+          await Server.sample.load(locale.zone_name() else "UTC")
+          router.push("/")
+        }
+      >
+        "Load a sample boil"
+      </button>
+    </p>
+  </section>
 }

@@ -1,0 +1,25 @@
+import test_tabs { css }
+import server/scenarios
+import ./account { joined, signed_in }
+import ./main { play }
+
+with scenarios
+
+test "the sample keeps the rules whenever it's loaded" (minutes: u16) {
+  now = Moment.epoch() + 1m * minutes
+  var boil = Boil { title: "Sample", day: boils.today_in("UTC", now), zone: "UTC" }
+  for sample in kettles { add_kettle(edit boil, sample.name, sample, now) }
+  expect boil.kettles.all(it => it.duty() is not none)
+}
+
+test "an organizer loads the sample, and extending it shows a clash" with test_tabs {
+  play(() => {
+    expect joined("Ann").send(Server.sample.load("UTC")) fails e and e.kind is :forbidden
+    tab = signed_in("admin").open_tab("/organize")
+    tab.click("Load a sample boil")
+    expect tab.texts(css(".headline")) == ["10:00–10:40", "12:00–12:40"]
+    tab.click("Extend Old Copper")
+    tab.click("20 minutes")
+    expect tab.is_visible("Tell Ruth: Please choose again.")
+  })
+}
