@@ -2,13 +2,14 @@
 // for organizers take `Staff`.
 import calls
 import server/backend { Tx, User }
+import server/private_rows
 import ./model/boil { Boil }
 import ./model/kettle { Kettle }
 import ./model/notices { Notice }
 import ./model/refusal { Refusal }
 import ./model/swapping { Swap }
 import ./roles { Role }
-import ./state { State }
+import ./state { Phone, State }
 import ./wording { Words }
 
 const most_earlier_boils = 20
@@ -32,6 +33,16 @@ pub fn check_exists(db: State, user: User, person: Str) {
 
 pub fn check_is(user: User, person: Str) {
   if person != user.id { fail calls.forbidden("That's for someone else to decide.") }
+}
+
+// A phone number is for its owner and the organizers. main.stet claims that there's no other way
+// to read one.
+pub fn phone_of(db: State, user: User, person: Str) -> Phone? {
+  claim if result is not none { user.id == person or user.role >= Role.staff.rank() }
+
+  if not acts_for(user, person) { return none }
+  stored = try db.phones.get(person)
+  copy try stored.read(private_rows.read_as(person))
 }
 
 // Returns the newest boil and its id. Everyone who is signed in may read it.

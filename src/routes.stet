@@ -13,6 +13,7 @@ import ./swaps
 import ./jars
 import ./helpers
 import ./sample
+import ./profile
 import ./people
 import ./reset
 import ./state { database }
@@ -37,6 +38,7 @@ pub fn add(edit router: backend.Router) {
   jars.add_routes(edit router)
   helpers.add_routes(edit router)
   sample.add_routes(edit router)
+  profile.add_routes(edit router)
   people.add_routes(edit router)
   reset.add_routes(edit router)
   backend.add_sign_out(edit router, database)

@@ -1,6 +1,7 @@
 // What the server saves, and the rules that it follows. Rows are held in memory, and each change is
 // synced to a log on disk before the reply is sent.
 import server/members
+import server/private_rows { Private }
 import server/saved_state
 import server/store
 import ./limits
@@ -11,9 +12,15 @@ import ./roles { Role }
 pub type UserName = Text
   where not it.is_blank() and it.char_count() <= 100, "Enter a name of up to 100 characters."
 
+pub type Phone = Text
+  where it.size <= 30 and it.bytes.count(byte => byte.is_digit()) >= 5,
+    "Enter a phone number, or leave it blank."
+
 pub type State {
   // By user id. Show these to others, and not email addresses.
   pub names: store.Table<Text, UserName> = store.Table(),
+
+  pub phones: store.Table<Text, Private<Phone>> = store.Table(),  // by user id
 
   // By id, which sorts the oldest first. The newest is the one that people are working on.
   pub boils: store.Table<Text, Boil> = store.Table(),
@@ -42,11 +49,14 @@ pub State is saved_state.Stored {
   // This runs after every change, whichever mutation made it. If a rule is broken, nothing is
   // saved. state.tests breaks each one on purpose.
   fn rules(before: State, after: State, edit tx: saved_state.Tx) {
-    State { names, boils } = after
+    State { names, phones, boils } = after
     is_organizer = tx.role >= Role.staff.rank()
 
     only_own_name = names.all_changes(before.names, (member_id, _, _) => member_id == tx.user_id)
     tx.guard_rule("only an organizer can set someone else's name", only_own_name or is_organizer)
+
+    only_own_phone = phones.all_changes(before.phones, (id, _, _) => id == tx.user_id)
+    tx.guard_rule("nobody sets someone else's phone number", only_own_phone)
 
     keeps_plan = boils.all_changes(before.boils, (_, old_boil, new_boil) => {
       old_boil is some(was) and new_boil is some(boil) and limits.keeps_plan(was, boil)

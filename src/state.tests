@@ -42,6 +42,12 @@ test "only an organizer can set someone else's name" {
   expect is_allowed("bo", organizer, current => current.names.put("ann", "Ann"))
 }
 
+test "nobody sets someone else's phone number" {
+  phone = Private<Phone>.new("ann", "555 0142")
+  expect is_allowed("ann", current => current.phones.put("ann", phone))
+  expect not is_allowed("bo", each(0, organizer), current => current.phones.put("ann", phone))
+}
+
 test "only an organizer can remove a boil" {
   expect not is_allowed("ann", current => current.boils.remove("1"))
   expect is_allowed("ann", organizer, current => current.boils.remove("1"))

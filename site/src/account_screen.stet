@@ -1,9 +1,13 @@
 // A user's own account.
+import editing { Draft }
+import widgets/toasts
 import ../../src/account
+import ../../src/profile { Details }
 import ./layout { Field, Shell }
 
 view AccountScreen() at "/account" in Shell {
   live is_staff = await Server.account.is_staff()
+  live details = await Server.profile.mine()
   var is_changed = false
 
   <title>"Your account"</title>
@@ -13,6 +17,7 @@ view AccountScreen() at "/account" in Shell {
       if @is_staff { <a class="button" href="/people">"People"</a> }
       <button on.click={Server.sign_out("/")}>"Sign out"</button>
     </header>
+    <DetailsForm details={@details}/>
     <form
       class="card"
       on.submit={
@@ -36,10 +41,31 @@ view AccountScreen() at "/account" in Shell {
         required
         autocomplete="new-password"
       />
-      <button class="primary">"Change password"</button>
+      <button>"Change password"</button>
       <p role="status">
         if @is_changed { "Your password has been changed." }
       </p>
     </form>
   </main>
+}
+
+view DetailsForm(details: Details) {
+  var draft = Draft.of(details)
+
+  <form
+    class="card"
+    edits={edit @draft}
+    key={1}
+    on.submit={
+      await Server.profile.update(form)
+      toasts.show("Your details are saved.", kind: :success)
+    }
+  >
+    <Field label="Your name" value={edit @draft.name} required autocomplete="name"/>
+    <Field label="Phone number" type="tel" value={edit @draft.phone} autocomplete="tel"/>
+    <p class="muted">
+      "Only organizers see your number. They may ring it when a kettle needs a stirrer."
+    </p>
+    <button class="primary">"Save"</button>
+  </form>
 }

@@ -62,6 +62,9 @@ view HelperRow(helper: Helper, shift: Shift) {
         }
       </small>
     </div>
+    if Href.tel(helper.phone else "") is some(number) {
+      <a class="button" href={number} aria-label="Call {helper.name}">"Call"</a>
+    }
     <button aria-label="Book {helper.name}" on.click={await Server.places.book(helper.id, shift)}>
       "Book"
     </button>

@@ -4,6 +4,12 @@ import ../../src/people { Person }
 import ../../src/roles { Role }
 import ./layout { Field, Shell }
 
+table title_of(role: Role) -> Str {
+  :member => "volunteer"
+  :staff  => "organizer"
+  :admin  => "admin"
+}
+
 view PeopleScreen() at "/people" in Shell {
   live everyone = await Server.people.list()
   live is_admin = await Server.account.is_admin()
@@ -28,7 +34,7 @@ view PeopleScreen() at "/people" in Shell {
         "Their role"
         <select name="role">
           for role in Role.all.filter(it => @is_admin or it is :member) key role {
-            <option value={role}>{role.name}</option>
+            <option value={role}>{title_of(role)}</option>
           }
         </select>
       </label>
@@ -45,17 +51,17 @@ view PersonRow(person: Person, is_admin: Bool) {
     <div>
       "{person.name} ({person.email})"
       <small>
-        {person.role.name}
+        {title_of(person.role)}
         if person.is_invited { ", invited" }
       </small>
     </div>
     if person.may_change {
       for role in Role.all.filter(it => is_admin and it != person.role) key role {
         <button
-          aria-label="Make {person.email} {role.name}"
+          aria-label="Make {person.email} {title_of(role)}"
           on.click={await Server.people.set_role(person.id, role)}
         >
-          "Make {role.name}"
+          "Make {title_of(role)}"
         </button>
       }
       verb = if person.is_disabled { "Enable" } else { "Disable" }
