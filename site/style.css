@@ -11,9 +11,12 @@
   --straw: #ffe08a;
   --straw-dark: #f3bf45;
   --leaf: #1f5c34;
-  --cream: #fff8ec;
+  --cream: #fff3dc;
+  --background: #fdf8ef;
+  --secondary: #eedfc8;
 }
 
+main { overflow-wrap: break-word }
 .account { text-decoration: none }
 .fields { display: grid; gap: 1rem; grid-template-columns: repeat(auto-fit, minmax(8.5rem, 1fr)) }
 button.big, .button.big { min-height: 3.4rem; padding-inline: 1.4rem; font-size: 1.15rem; font-weight: 700 }
@@ -38,14 +41,21 @@ button.big, .button.big { min-height: 3.4rem; padding-inline: 1.4rem; font-size:
 .slot.mine .who { color: var(--leaf) }
 .shifts { display: grid; gap: 0.75rem; align-content: start }
 .crews { --gap: 2rem }
+.slots.mine-only { margin-block: 1.5rem }
 .sheet-of-choices { width: 28rem }
+.sheet-of-choices h2 { font-family: var(--font-heading); font-size: 1.6rem }
+.sheet-of-choices .stack > button { width: 100%; min-height: 2.75rem }
+.sheet-of-choices .stack > button.big { min-height: 3.4rem }
+.offers summary { font-weight: 700; color: var(--primary-text) }
+.free { margin: 0 }
 .offers button { height: auto; padding-block: 0.6rem; white-space: normal }
 .holder strong { flex: 1 0 6rem; font-size: 1.15rem }
 
 .kettle { display: grid; grid-template-columns: minmax(0, 1fr); gap: 0.75rem; container-type: inline-size }
-.kettle > header, .kettle > footer { margin: 0; padding: 0 }
+.kettle > *, .kettle p, .prompt p, .sheet-of-choices p { margin: 0 }
+.kettle > header, .kettle > footer { padding: 0 }
 .kettle > header { display: flex; flex-wrap: wrap; align-items: baseline; justify-content: space-between; gap: 0 1rem }
-.kettle > header h2 { font-size: 1.5rem }
+.kettle > header h2 { font-family: var(--font-heading); font-size: 1.6rem; color: var(--primary-text) }
 .kettle .needs { flex: 1 1 14rem }
 .outlook { display: flex; flex-wrap: wrap; align-items: end; justify-content: space-between; gap: 0.75rem 2rem }
 .outlook > p { display: grid }
@@ -54,10 +64,17 @@ button.big, .button.big { min-height: 3.4rem; padding-inline: 1.4rem; font-size:
 .outlook.calm .headline { color: var(--leaf) }
 .outlook.pressing .headline { color: var(--primary) }
 .outlook .row:empty { display: none }
-@container (width < 30rem) { .outlook .row, .outlook .row > * { flex: 1 1 auto } }
+@container (width < 30rem) {
+  .outlook .row, .outlook .row > *, .kettle > footer > * { flex: 1 1 auto }
+  .kettle .needs { flex-basis: 100% }
+  .kettle > footer > :is(button, a) { min-height: 2.75rem; padding-inline: 0.5rem }
+  .kettle > footer > button svg { width: 0; margin-inline-end: -0.4rem }
+}
 
 .paddle, .prompt { display: flex; flex-wrap: wrap; align-items: center; gap: 0.75rem 1rem; border-radius: var(--radius) }
 .paddle { padding: 0.75rem 1rem; background: var(--cream) }
+.paddle .since { display: inline-block }
+.paddle > button, .holder > button { height: auto; white-space: normal; overflow-wrap: anywhere }
 .paddle strong, .prompt strong { font-size: 1.25rem }
 .paddle > :first-child, .prompt > :first-child { flex: 99 1 16rem }
 .paddle > button, .prompt > button, .prompt > .button { flex: 1 1 auto }
@@ -67,8 +84,16 @@ button.big, .button.big { min-height: 3.4rem; padding-inline: 1.4rem; font-size:
 .prompt.on-duty { border-color: var(--leaf); background: var(--leaf); color: #fff }
 
 .inline-form { flex-wrap: nowrap; align-items: end; max-width: 28rem }
+.inline-form > button { align-self: end; margin: 0 }
 .inline-form > div { flex: 1; min-width: 0 }
-.shares { max-width: 40rem }
+.absences small { white-space: normal }
+.kettle .stats { display: flex; flex-wrap: wrap; gap: 0.75rem 2.5rem }
+.kettle .stats > div { padding: 0; border: 0 }
+.kettle .stats dd { font-size: 1.6rem; white-space: nowrap }
+.shelf { display: flex; flex-wrap: wrap; color: var(--butter) }
+.shelf svg { width: 2.75rem; height: 2.75rem; stroke-width: 1.2 }
+.shelf .glass { fill: var(--primary) }
+.shelf .lid { fill: var(--straw) }
 .shares tr:has(.me) { --row-background: #fff1c7 }
 .shares small { display: block }
 .shares .me { font-weight: 700 }

@@ -16,7 +16,7 @@ test "a stirrer stays on duty past their turn, until the next one confirms" with
     expect anns.texts(css(".headline")) == ["Nobody's stirring"]
     anns.click("I have the paddle")
     expect anns.texts(css(".paddle p"))
-      == ["You have the paddle, since 10:02 am", "Next: Bo at 10:20 am"]
+      == ["You have the paddle since 10:02 am", "Next: Bo at 10:20 am"]
     anns.close()
 
     wait_until(at(10, 27))
@@ -24,9 +24,9 @@ test "a stirrer stays on duty past their turn, until the next one confirms" with
     start([])
     bos = bo.open_tab("/")
     expect bos.texts(css(".paddle p"))
-      == ["Ann has the paddle, since 10:02 am", "You were due at 10:20 am"]
+      == ["Ann has the paddle since 10:02 am", "You were due at 10:20 am"]
     bos.click("I have the paddle")
-    expect bos.texts(css(".paddle p")) == ["You have the paddle, since 10:27 am"]
+    expect bos.texts(css(".paddle p")) == ["You have the paddle since 10:27 am"]
     expect bos.is_visible("You have the paddle at Copper.")
   })
 }
@@ -40,11 +40,11 @@ test "an organizer can confirm for the next stirrer, and no other volunteer can"
       and e.message == "It's too early. That can start from 9:50 am."
 
     wait_until(at(9, 55))
-    expect not bo.open_tab("/").is_visible("Ann has the paddle")
+    expect not bo.open_tab("/").is_visible("Hand the paddle to Ann")
     expect bo.send(confirming) fails e and e.kind is :forbidden
     expect bo.send(Server.duty.take_paddle(id_of(bo), turn)) fails e
       and e.message == "You're not down for that shift."
-    organizer.open_tab("/").click("Ann has the paddle")
+    organizer.open_tab("/").click("Hand the paddle to Ann")
     expect kettle_of(bo).on_duty?.name == "Ann"
     expect ann.send(confirming) fails e and e.message == "You're on that shift already."
   })
@@ -61,7 +61,7 @@ test "a fire tender checks in, or an organizer does it for them" with test_tabs 
 
     tab = organizer.open_tab(kettle_page(organizer))
     tab.click("Details of tending the fire at Copper, 10:00–11:00 am")
-    tab.click("Bo is here")
+    tab.click("Check Bo in")
     expect tab.texts(css(".holder .badge")) == ["Turned up", "Turned up"]
   })
 }

@@ -40,7 +40,7 @@ test "an organizer books someone without a phone, and confirms the paddle for th
     tab.click("Find someone for Copper")
     tab.type("Or someone without a phone", "Old Walt")
     tab.click("Add")
-    tab.click(css("dialog button", text: "Old Walt has the paddle"))
+    tab.click(css("dialog button", text: "Hand the paddle to Old Walt"))
     expect kettle_of(organizer).on_duty?.name == "Old Walt"
   })
 }

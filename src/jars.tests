@@ -55,6 +55,7 @@ test "the jars are counted and shared by the time that people really worked" wit
     expect anns.texts(css(".shares .minutes")) == ["40 min", "25 min", "15 min"]
     expect anns.texts(css(".shares .jars")) == ["9", "6", "4"]
     expect anns.texts(css(".lead, .headline")) == ["For your 25 min, you take home", "6 jars"]
+    expect anns.count(css(".shelf svg")) == 6
     expect anns.texts(css(".stats dd")) == ["19", "3", "1 h 20 min"]
     expect not anns.is_visible("Reopen to correct something")
   })

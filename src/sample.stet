@@ -73,8 +73,8 @@ fn fill(edit boil: Boil, kettle_id: Str, job: Job, names: Str, now: Moment) {
     (person, shift) = ("guest-{name}", shifts[i])
     boil.guests[person] = name
     boil.roster.book(person, shift)
-    arrives = shift.starts + 1m * (i % 3)
-    if now < arrives { continue }
+    if now < shift.starts { continue }
+    arrives = min(shift.starts + 1m * (i % 3), now)
     if job is :stirring {
       paddle.hand_over(edit boil, person, shift, arrives)
     } else {

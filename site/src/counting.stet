@@ -33,14 +33,18 @@ pub view Counting(sheet: Sheet) {
   }
 
   if sheet.is_final {
-    <p><button on.click={await reopen()}>"Reopen to correct something"</button></p>
+    <section class="stack">
+      <h2>"Shared out"</h2>
+      <p>"The roster is closed, and these shares are final."</p>
+      <p><button on.click={await reopen()}>"Reopen to correct something"</button></p>
+    </section>
     return
   }
   <section class="stack">
     <h2>"Count the jars"</h2>
     for batch in sheet.batches { <BatchForm batch={batch}/> }
     if sheet.obstacle is some(reason) {
-      <p class="muted">{reason}</p>
+      if sheet.batches.all(batch => batch.is_off) { <p class="muted">{reason}</p> }
     } else {
       <p><button class="primary big" on.click={await share_out()}>"Share out the jars"</button></p>
     }

@@ -4,6 +4,7 @@ import ../../src/boils
 import ../../src/jars { Sheet }
 import ./corrections { Corrections }
 import ./counting { Counting }
+import ./jar { Jar }
 import ./layout { Shell }
 import ./shares_table { SharesTable, time_text }
 
@@ -16,16 +17,10 @@ view JarsScreen(boil: Text? = none) at "/jars" in Shell {
     if @found is some(sheet) {
       <header><hgroup><h1>"Jars"</h1><p>{sheet.title}</p></hgroup></header>
       <MyShare sheet={sheet}/>
-      if sheet.may_change { <Counting sheet={sheet}/> }
-      <section>
-        <h2>
-          if sheet.is_final { "The shares" } else { "So far" }
-        </h2>
-        <SharesTable lines={sheet.lines} has_jars={sheet.jars_filled > 0}/>
-        <p class="muted">
-          "Time counts from taking a paddle until handing it on, or from checking in until the shift ends. Jars go by time worked, and any that are left over go to those who were nearest to another."
-        </p>
-      </section>
+      <div class="columns">
+        if sheet.may_change { <Counting sheet={sheet}/> }
+        <Shares sheet={sheet}/>
+      </div>
       if sheet.may_change and not sheet.is_final { <Corrections absences={sheet.absences}/> }
     } else {
       <h1>"Jars"</h1>
@@ -49,6 +44,20 @@ view JarsScreen(boil: Text? = none) at "/jars" in Shell {
   </main>
 }
 
+view Shares(sheet: Sheet) {
+  <section class="wide stack">
+    <h2>
+      if sheet.is_final { "The shares" } else { "So far" }
+    </h2>
+    <SharesTable lines={sheet.lines} has_jars={sheet.jars_filled > 0}/>
+    <p class="muted">
+      "Time counts from taking a paddle until handing it on, or from checking in until the shift ends. Jars go by time worked, and any that are left over go to those who were nearest to another."
+    </p>
+  </section>
+}
+
+const most_jars_drawn = 60
+
 view MyShare(sheet: Sheet) {
   live mine = sheet.lines.first_where(line => line.is_me)
   live my_time = time_text(@mine?.minutes else 0)
@@ -66,12 +75,19 @@ view MyShare(sheet: Sheet) {
             <strong class="headline">{@my_time}</strong>
           }
         </p>
+        if sheet.is_final and @mine is some(line) and line.jars <= most_jars_drawn {
+          <div class="shelf">
+            for i in 0..line.jars key i { <Jar/> }
+          </div>
+        }
       </div>
     }
     <dl class="stats">
       <div><dt>"Jars filled"</dt><dd>"{sheet.jars_filled}"</dd></div>
       <div><dt>"Helpers"</dt><dd>"{sheet.lines.size}"</dd></div>
-      <div><dt>"Time worked"</dt><dd>{time_text(sheet.lines.sum(line => line.minutes))}</dd></div>
+      <div>
+        <dt>"Time, all told"</dt><dd>{time_text(sheet.lines.sum(line => line.minutes))}</dd>
+      </div>
     </dl>
   </div>
 }

@@ -54,9 +54,9 @@ view Paddle(kettle: KettleView) {
       if kettle.on_duty is some(stirrer) {
         <p>
           <strong>
-            if stirrer.is_me { "You have" } else { "{stirrer.name} has" } " the paddle"
+            if stirrer.is_me { "You have" } else { "{stirrer.name} has" } " the paddle "
           </strong>
-          ", since {stirrer.since}"
+          <span class="since">"since {stirrer.since}"</span>
         </p>
       }
       if kettle.next_up is some(next) { <p>{next}</p> }
@@ -75,7 +75,9 @@ pub view KettleCard(board: Board, kettle: KettleView) {
     <KettleSummary board={board} kettle={kettle}/>
     <footer class="row">
       <p class="needs">
-        "Fire: {places_left(kettle, :fire)} · Filling: {places_left(kettle, :filling)}"
+        if not board.is_shared_out {
+          "Fire: {places_left(kettle, :fire)} · Filling: {places_left(kettle, :filling)}"
+        }
       </p>
       <KettleControls kettle={kettle} now={board.now}/>
       <a class="button" href="/kettles/{kettle.id}" aria-label="All shifts at {kettle.name}">

@@ -23,7 +23,7 @@ pub view KettleControls(kettle: KettleView, now: Moment) {
     </button>
   }
   match @asking {
-    some(:extend) => <ExtendDialog kettle={kettle} on.close={@asking = none}/>
+    some(:extend) => <ExtendDialog kettle={kettle} now={now} on.close={@asking = none}/>
     some(:take_off) => <TakeOffDialog kettle={kettle} now={now} on.close={@asking = none}/>
     none => {}
   }
@@ -32,7 +32,7 @@ pub view KettleControls(kettle: KettleView, now: Moment) {
 const choices: List<ExtraTurns> = [1, 2, 3, 6]
 
 // The call says when the kettle was seen to end, so two organizers can't both add the same time.
-view ExtendDialog(kettle: KettleView, on.close) {
+view ExtendDialog(kettle: KettleView, now: Moment, on.close) {
   live decision = calls.deciding_on(kettle.ends)
 
   <dialog.Dialog aria-label="Extend" class="sheet-of-choices" on.close={on.close()}>
@@ -42,7 +42,9 @@ view ExtendDialog(kettle: KettleView, on.close) {
         "It's down for {kettle.hours}. New turns will open, and the filling crew will move later. Anyone who then has a clash will be asked to choose again."
       </p>
       <div class="fields">
-        for turns in choices {
+        // Time that has already gone by would open nothing that anyone could take.
+        for turns in choices
+            if turns == choices.last() or now < kettle.ends + 1m * (turns * kettle.turn_minutes) {
           <button
             class="big"
             on.click={

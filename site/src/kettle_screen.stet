@@ -40,7 +40,7 @@ view Shifts(board: Board, kettle: KettleView, job: Job) {
   live slots = kettle.slots.filter(slot => slot.shift.job == job)
   live earlier = @slots.filter(slot => slot.when is :over)
 
-  <section class="shifts {job.name}">
+  <div class="shifts {job.name}">
     <h2>{job.doing}</h2>
     if not @earlier.is_empty() {
       <details>
@@ -53,5 +53,5 @@ view Shifts(board: Board, kettle: KettleView, job: Job) {
     <ol class="slots">
       for slot in @slots if slot.when is not :over { <SlotRow slot={slot} my_id={board.my_id}/> }
     </ol>
-  </section>
+  </div>
 }

@@ -5,6 +5,7 @@ import router
 import widgets/dialog
 import widgets/toasts
 import ../../src/account
+import ./jar { Jar }
 import ./sign_in { SignInAgain }
 
 // Goes around every screen.
@@ -39,7 +40,7 @@ pub view Shell(children: view()) in Layout {
           <Icon name={icons.calendar_clock}/>"My day"
         </a>
         <a href="/jars" aria-current={if @section == "jars" { "page" }}>
-          <Icon name={icons.amphora}/>"Jars"
+          <Jar/>"Jars"
         </a>
         if @is_organizer {
           <a href="/organize" aria-current={if @section is "organize" | "people" { "page" }}>

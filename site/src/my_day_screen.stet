@@ -38,7 +38,7 @@ view MyPlaces(board: Board) {
     </div>
     return
   }
-  <ol class="slots">
+  <ol class="slots mine-only">
     for slot in @mine {
       <li class="slot {tone(slot)}" aria-current={if slot.when is :now { "time" }}>
         <div class="summary">

@@ -47,7 +47,7 @@ view BoilUnderWay(boil: Summary) {
     <p class="muted">
       "Send volunteers this site's address. They make their own accounts, and pick their own turns."
     </p>
-    <p><button class="danger" on.click={await delete()}>"Delete this boil"</button></p>
+    <p><button class="link danger" on.click={await delete()}>"Delete this boil"</button></p>
   </section>
 }
 

@@ -17,9 +17,9 @@ pub view StartButton(slot: Slot, holder: Holder, ...button) {
   >
     match (@is_turn, holder.is_me) {
       (true, true) => "I have the paddle"
-      (true, false) => "{holder.name} has the paddle"
+      (true, false) => "Hand the paddle to {holder.name}"
       (false, true) => "I'm here"
-      (false, false) => "{holder.name} is here"
+      (false, false) => "Check {holder.name} in"
     }
   </button>
 }
