@@ -12,8 +12,8 @@
   --straw-dark: #f3bf45;
   --leaf: #1f5c34;
   --cream: #fff3dc;
-  --background: #fdf8ef;
-  --secondary: #eedfc8;
+  --background: light-dark(#fdf8ef, #1a1512);
+  --secondary: light-dark(#f3e6d2, #2e2620);
 }
 
 main { overflow-wrap: break-word }

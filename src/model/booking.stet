@@ -23,6 +23,9 @@ pub fn needs_rest(boil: Boil, person: Str, shift: Shift, now: Moment) -> Bool {
 }
 
 pub fn book(edit boil: Boil, person: Str, shift: Shift, now: Moment) {
+  // Whatever the page offers, because there's no obstacle, can be booked.
+  claim succeeds == (obstacle(old boil, person, shift, now) is none)
+
   if obstacle(boil, person, shift, now) is some(refusal) { fail refusal }
   boil.roster.book(person, shift)
 }

@@ -6,6 +6,7 @@ import ./refusal { Refusal }
 
 // Room for one person. A shift has as many places as its cap, so it can't be overbooked.
 pub data Place { shift: Shift, holder: Text? = none, has_arrived: Bool = false }
+  where holder is not none or not has_arrived
 
 pub type Roster { pub readonly places: List<Place> = [] }
   // allow(slow-guard): A boil has few kettles and they can't run for long, so it has few places.
@@ -130,8 +131,20 @@ pub fn Roster.remove_shifts(edit self, is_unwanted: fn(Shift) -> Bool) -> List<T
 // Gives a shift new times. Returns the people who lose their place on it, because it would now
 // clash with another of theirs.
 pub fn Roster.move_shift(edit self, was: Shift, moved: Shift) -> List<Text> {
+  claim @places.size == (old @places).size
+  claim every i, place in old @places { has_followed(place, @places[i], was, moved, result) }
+
   var displaced = List<Text>()
   for at in 0..@places.size {
+    invariant @places.size == (old @places).size
+    invariant every i, place in old @places {
+      if i < at {
+        has_followed(place, @places[i], was, moved, displaced)
+      } else {
+        @places[i] == place
+      }
+    }
+
     if @places[at].shift != was { continue }
     if @move_place(at, moved) is some(person) { displaced.push(person) }
   }
@@ -139,8 +152,27 @@ pub fn Roster.move_shift(edit self, was: Shift, moved: Shift) -> List<Text> {
   displaced
 }
 
+// A place on any other shift is untouched, and nobody loses theirs without being reported.
+spec fn has_followed(
+  before: Place,
+  after: Place,
+  was: Shift,
+  moved: Shift,
+  displaced: [Text],
+) -> Bool {
+  if before.shift != was { return after == before }
+  after == Place { ..before, shift: moved }
+    or (after == Place { shift: moved } and before.holder is some(person) and displaced.has(person))
+}
+
 fn Roster.move_place(edit self, at: Size, moved: Shift) -> Text? {
   require at < @places.size
+
+  // The holder loses the place only if it would really clash with another of theirs.
+  claim (result is not none)
+    == ((old @places)[at].holder is not none and any i, other in old @places {
+      i != at and other.holder == (old @places)[at].holder and not can_do_both(other.shift, moved)
+    })
 
   place = replace(edit @places[at], Place { shift: moved })
   person = try place.holder

@@ -41,6 +41,13 @@ pub fn accept(edit boil: Boil, swap: Swap, now: Moment) {
     identical(boil, old boil)
   }
 
+  // Nobody else loses a place by it.
+  claim every i, place in (old boil).roster.places {
+    if place.holder is some(person) and person != swap.asker and person != swap.partner {
+      boil.roster.places.get(i) == place
+    }
+  }
+
   if not boil.swaps.has(swap) { fail Refusal.swap_has_lapsed }
   boil.roster = swapped_roster(boil, swap, now)
   withdraw(edit boil, swap)

@@ -3,7 +3,7 @@ import /share/shift { Shift }
 import ./attendance
 import ./boil { Boil }
 import ./kettle { Kettle }
-import ./notices
+import ./notices { Notice }
 import ./refusal { Refusal }
 
 pub const longest_boil = 18h
@@ -14,6 +14,9 @@ const near_enough = 15m
 pub type ExtraTurns = Int where 1 <= it <= 6, "Choose from 1 to 6 turns."
 
 pub fn extend(edit boil: Boil, kettle_id: Str, turns: ExtraTurns) {
+  // Nobody loses a place, other than a filler who is then asked to choose again.
+  claim keeps_or_asks(old boil, boil, kettle_id)
+
   at = kettle.position(boil, kettle_id)
   var longer = boil.kettles[at]
   if longer.stage is :off(_) { fail Refusal.kettle_is_off }
@@ -73,6 +76,8 @@ pub fn filling_of(boil: Boil, kettle_id: Str) -> Shift? {
 // The crew moves with its shift. Anyone who then has a clash keeps their other place, which may be
 // a paddle or a fire, and is asked to choose again.
 fn move_filling(edit boil: Boil, kettle_id: Str, starts: Moment) {
+  claim keeps_or_asks(old boil, boil, kettle_id)
+
   was = filling_of(boil, kettle_id) else panic("every kettle has a filling shift")
   moved = Shift { ..was, starts, ends: starts + (was.ends - was.starts) }
   displaced = boil.roster.move_shift(was, moved)
@@ -80,5 +85,19 @@ fn move_filling(edit boil: Boil, kettle_id: Str, starts: Moment) {
 
   for person in boil.roster.crew_of(moved) {
     notices.tell(edit boil, person, :filling_moved(kettle_id))
+  }
+}
+
+spec fn keeps_or_asks(before: Boil, after: Boil, kettle_id: Str) -> Bool {
+  every i, place in before.roster.places {
+    if place.holder is some(person) {
+      after.roster.places.get(i) is some(now_held)
+        and if place.shift.job is :filling {
+          now_held.holder == person
+            or after.notices.has(Notice { person, news: :choose_again(kettle_id) })
+        } else {
+          now_held == place
+        }
+    }
   }
 }
