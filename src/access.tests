@@ -1,24 +1,41 @@
+import calls { Edit, Seen }
 import server/access_test { Customer }
-import server/scenarios { anonymous }
+import server/scenarios { TestClient, anonymous }
 import server/two_worlds
 import ./account { joined, signed_in }
+import ./cast { add_kettle, at, book, id_of, kettle_of, planned, slot_at }
 import ./main { play }
+import ./model/kettle { JarCount, KettleName }
+import ./model/swapping { Swap }
 import ./people { invited }
+import ./profile { Details }
+import ./swaps
+import ./duty
+import ./places
+import ./messages
+import ./kettles
+import ./jars
 
 // This fails if a user can see or change what's another's, or use what's only for staff. It finds
 // each export by itself. What the app is meant to share is listed here.
 test "each route keeps users apart" with scenarios {
   set_time_limit(5m)
-  access_test.run(play, set_up_users, [
+  access_test.run(play_with_a_boil, set_up_users, [
     :shared("/_calls/account/join"),
     :shared("/_calls/reset/*"),
-    :shared("/_calls/board/today"),
+    :shared_reply("/_calls/board/today"),
+    :shared_reply("/_calls/jars/sheet"),
+    :shared_table("boils"),
+    :untested("POST /_calls/jars/share_out"),  // It would close the boil. jars.tests has it.
+
+    // Anyone may work at any kettle, and ask anyone to swap.
+    :shared_input("/*", "kettle_id"),
+    :shared_input("POST /_calls/swaps/ask", "partner"),
   ])
 }
 
 // The test above lets a `:shared` route send anything. This one plays a scene twice, changing only
-// a secret, and fails if any route then sends an outsider something different. Copy it for each
-// thing that your app hides, such as a private title or a bid.
+// a secret, and fails if any route then sends an outsider something different.
 test "only staff can tell what a member's email address is" with scenarios {
   set_time_limit(5m)
   two_worlds.run(play, worlds => {
@@ -32,11 +49,42 @@ test "only staff can tell what a member's email address is" with scenarios {
   })
 }
 
+test "only an organizer can tell what someone's phone number is" with scenarios {
+  set_time_limit(5m)
+  two_worlds.run(play, worlds => {
+    (_, ann, bo) = (planned(), joined("ann"), joined("bo"))
+    _ = book(ann, :stirring, at(10))
+    change =
+      Edit.of(Details { name: "ann", phone: none }, Details { name: "ann", phone: "555 0142" })
+    _ = worlds.secretly(
+      owner: ann,
+      outsiders: [bo, anonymous()],
+      () => ann.post_call(Server.profile.update(change)),
+    )
+  })
+}
+
+test "nobody else can tell that a swap has been asked for" with scenarios {
+  set_time_limit(5m)
+  two_worlds.run(play, worlds => {
+    (_, ann, bo, cy) = (planned(), joined("ann"), joined("bo"), joined("cy"))
+    asking = Server.swaps.ask(book(ann, :stirring, at(10)), id_of(bo), book(bo, :stirring, at(11)))
+    _ = worlds.secretly(owner: ann, outsiders: [cy, anonymous()], () => ann.post_call(asking))
+  })
+}
+
 // List what a lower role may use after `except`, so that a route that's added later is refused too.
 const only_for_admins = """
   /_calls/people/* except /_calls/people/list /_calls/people/invite /_calls/people/withdraw
   /_calls/people/set_disabled
   """
+
+fn play_with_a_boil(scene: fn()) {
+  play(() => {
+    _ = planned(names: [])
+    scene()
+  })
+}
 
 // This is called for each of two users, on one server. If the test can't make an export work, it
 // prints a line to add here, and a release waits for that.
@@ -45,15 +93,53 @@ fn set_up_users(name: Str) -> Customer {
   expect signed_out.post("/_calls/sign_out", "").status() == 204
   ((clerk, _), (leaver, leaver_id)) =
     (invited("clerk-{name}", :staff), invited("left-{name}", :staff))
+  friend = joined("friend-{name}")
+  work_a_kettle(admin, user, friend, KettleName.of(name) else panic("that's a short name"))
+  finish_a_kettle(admin, KettleName.of("small {name}") else panic("that's a short name"))
   Customer {
-    people: [user],
+    people: [user, friend],
     staff: [copy admin, copy clerk],  // They may see every user's data.
     staff_only: [
       "/_calls/people/*",
       "/_calls/boils/* except /_calls/boils/earlier",
       "/_calls/kettles/*",
+      "/_calls/helpers/*",
+      "/_calls/jars/* except /_calls/jars/sheet",
+      "/_calls/sample/*",
     ],
     refused: [(signed_out, "/_calls/account/my_name"), (clerk, only_for_admins)],
     leavers: [(leaver, admin.new_call(Server.people.set_disabled(leaver_id, true)))],
   }
+}
+
+// Makes each call that a volunteer can, since the test can't guess a shift or a swap.
+fn work_a_kettle(admin: TestClient, user: TestClient, friend: TestClient, kettle: KettleName) {
+  add_kettle(admin, kettle, 9)
+  (me, other) = (id_of(user), id_of(friend))
+  user.send(Server.duty.take_paddle(me, book(user, :stirring, at(9), kettle: kettle)))
+  friend.send(Server.duty.check_in(other, book(friend, :fire, at(9), kettle: kettle)))
+
+  spare = book(user, :stirring, at(10), kettle: kettle)
+  offered = slot_at(user, :stirring, at(10, 20), kettle: kettle).shift
+  user.send(Server.places.switch(me, offered, [spare]))
+  user.send(Server.places.give_up(me, book(user, :filling, at(11), kettle: kettle)))
+
+  wanted = book(friend, :stirring, at(10, 40), kettle: kettle)
+  swap = Swap { asker: me, offered, partner: other, wanted }
+  asking = Server.swaps.ask(offered, other, wanted)
+  user.send(asking)
+  user.send(Server.swaps.withdraw(swap))
+  user.send(asking)
+  friend.send(Server.swaps.decline(swap))
+  user.send(Server.messages.dismiss(me, :swap_declined(other, offered)))
+  user.send(asking)
+  friend.send(Server.swaps.accept(swap))
+}
+
+fn finish_a_kettle(admin: TestClient, name: KettleName) {
+  add_kettle(admin, name, 9)
+  id = kettle_of(admin, name: name).id
+  admin.send(Server.kettles.extend(id, Seen.of(at(11)), 1))
+  admin.send(Server.kettles.take_off(id, Seen.of(at(11, 20)), false))
+  _ = admin.send(Server.jars.count(id, Edit<JarCount?>.of(none, 12)))
 }
