@@ -2,7 +2,7 @@ import calls { Seen }
 import test_tabs { css }
 import server/scenarios { becomes_true }
 import ./account { joined }
-import ./cast { at, board_of, book, id_of, kettle_of, kettle_page, planned, wait_until }
+import ./cast { at, board_of, book, id_of, kettle_of, kettle_page, names_on, planned, wait_until }
 import ./duty
 import ./main { play }
 import ./people { invited }
@@ -75,5 +75,18 @@ test "a kettle that's removed takes its places with it, and their holders are to
     tab.click(css("dialog button", text: "Remove"))
     expect board_of(ann).messages.map(message => message.title) == ["Copper has been called off."]
     _ = book(ann, :stirring, at(10), kettle: "Iron")
+  })
+}
+
+test "an extension is saved whole and once, even if the server crashes or its disk fails" {
+  play(() => {
+    (organizer, ann) = (planned(), joined("Ann"))
+    _ = book(ann, :filling, at(12))
+    extending = Server.kettles.extend(kettle_of(ann).id, Seen.of(at(12)), 1)
+    same_call = organizer.with_header("idempotency-key", "first-extension")
+    _ = simulate(() => same_call.post_call(extending))
+    same_call.send(extending)
+    expect kettle_of(ann).slots.count(slot => slot.shift.job is :stirring) == 7
+    expect names_on(ann, :filling, at(12, 20)) == ["Ann"] and board_of(ann).messages.size == 1
   })
 }

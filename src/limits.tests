@@ -1,0 +1,130 @@
+// Plays whole days of generated steps on the model. Whatever the model allows has to pass the rules
+// in this file, or a user would get a bare error, and has to keep the brief's promises.
+import ../share/shift { Shift }
+import ./model/attendance
+import ./model/booking
+import ./model/notices
+import ./model/paddle
+import ./model/refusal { Refusal }
+import ./model/roster { Place }
+import ./model/samples { at, boil_of }
+import ./model/sharing
+import ./model/swapping { Swap }
+import ./model/timing
+import ./model/work
+
+type Person = ann | bo | cy | di
+type Pot = copper | iron
+
+// A number picks one of the shifts that the step could be about.
+type Step =
+  | wait(u8)
+  | book(Person, u8)
+  | give_up(Person, u8)
+  | start(Person)
+  | swap(Person, u8, Person, u8)
+  | extend(Pot)
+  | take_off(Pot, Bool)
+
+fn pick(shifts: [Shift], number: u8) -> Shift {
+  if shifts.is_empty() { fail Refusal.no_such_shift }
+  shifts[number % shifts.size]
+}
+
+// Returns the volunteer who made the last change, or none if it was an organizer.
+fn play(edit boil: Boil, step: Step, now: Moment) -> Text? {
+  match step {
+    :wait(_) => none
+    :book(person, number) => {
+      to_come = boil.roster.places.map(place => place.shift).filter(shift => now < shift.ends)
+      booking.book(edit boil, person.name, pick(to_come, number), now)
+      person.name
+    }
+    :give_up(person, number) => {
+      shift = pick(boil.roster.shifts_of(person.name), number)
+      booking.give_up(edit boil, person.name, shift, now)
+      person.name
+    }
+    :start(person) => {
+      shift = pick(boil.roster.shifts_of(person.name).filter(it => now < it.ends), 0)
+      if shift.job is :stirring {
+        paddle.hand_over(edit boil, person.name, shift, now)
+      } else {
+        attendance.check_in(edit boil, person.name, shift, now)
+      }
+
+      person.name
+    }
+    :swap(asker, offered, partner, wanted) => {
+      if (copy boil.swaps.first()) is some(asked) {
+        swapping.accept(edit boil, asked, now)
+        return asked.partner
+      }
+
+      swap = Swap {
+        asker: asker.name,
+        offered: pick(boil.roster.shifts_of(asker.name), offered),
+        partner: partner.name,
+        wanted: pick(boil.roster.shifts_of(partner.name), wanted),
+      }
+
+      swapping.ask(edit boil, swap, now)
+      asker.name
+    }
+    :extend(pot) => {
+      timing.extend(edit boil, pot.name, 1)
+      none
+    }
+    :take_off(pot, was_on_time) => {
+      timing.take_off(edit boil, pot.name, was_on_time, now)
+      none
+    }
+  }
+}
+
+// The turns run from the kettle's start to its end with no gap, or one could go unnoticed.
+fn turns_cover(boil: Boil, kettle: Kettle) -> Bool {
+  var reached = kettle.starts
+  for Place { shift, .. } in boil.roster.places {
+    if shift.kettle_id != kettle.id or shift.job is not :stirring { continue }
+    if shift.starts != reached { return false }
+    reached = shift.ends
+  }
+
+  reached == kettle.ends
+}
+
+fn busy_morning() -> Boil {
+  var boil = boil_of(["copper", "iron"], hours: 1)
+  for i, place in copy boil.roster.places {
+    boil.roster.book(Person.all[i % 4].name, place.shift) catch _ {}
+  }
+
+  boil
+}
+
+test "any day that the model allows keeps the rules" (steps: List<Step>) {
+  var boil = busy_morning(), now = at(8, 50)
+  for step in steps {
+    if step is :wait(minutes) { now += 1m * (minutes % 25) }
+    var changed = copy boil
+    volunteer = play(edit changed, step, now) catch _ { continue }
+    swapping.drop_lapsed(edit changed, now)
+    notices.drop_outdated(edit changed)
+
+    if volunteer is some(person) {
+      expect keeps_plan(boil, changed) and asks_only_own_swaps(boil, changed, person)
+      expect changes_only_own_places(boil, changed, person)
+      expect changes_only_own_time(boil, changed, person)
+    }
+
+    expect hands_over_properly(boil, changed, person => volunteer == person)
+    expect has_one_paddle_each(changed) and changed.kettles.all(it => turns_cover(changed, it))
+    expect work.tally(changed, now).all(worker => 1m * worker.minutes <= now - at(8, 50))
+    boil = changed
+  }
+
+  for edit kettle in boil.kettles { kettle.jars = 17 }
+  sharing.share_out(edit boil, now) catch :nobody_has_worked {}
+  expect shares_add_up(boil)
+}
