@@ -1,5 +1,5 @@
 // What a change to a boil may do, for `State.rules`. These compare the boil before and after, and
-// share no code with the mutations, so that one slip can't get past both.
+// don't use the mutations' own checks, so that one slip can't get past both.
 import ./model/boil { Boil }
 import ./model/kettle { Kettle }
 

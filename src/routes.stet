@@ -3,20 +3,20 @@ import server/backend
 import server/http
 import ./account
 import ./account_mail
-import ./boils
-import ./kettles
-import ./places
 import ./board
+import ./boils
 import ./duty
-import ./messages
-import ./swaps
-import ./jars
 import ./helpers
-import ./sample
-import ./profile
+import ./jars
+import ./kettles
+import ./messages
 import ./people
+import ./places
+import ./profile
 import ./reset
+import ./sample
 import ./state { database }
+import ./swaps
 
 // To keep one user from filling the server, add `calls_per_tenant` (`stet doc OVERLOAD`).
 pub fn config() -> http.Config {
@@ -28,19 +28,19 @@ pub fn config() -> http.Config {
 // A file's add_routes serves its queries and mutations.
 pub fn add(edit router: backend.Router) {
   account.add_routes(edit router)
-  boils.add_routes(edit router)
-  kettles.add_routes(edit router)
-  places.add_routes(edit router)
   board.add_routes(edit router)
+  boils.add_routes(edit router)
   duty.add_routes(edit router)
-  messages.add_routes(edit router)
-  swaps.add_routes(edit router)
-  jars.add_routes(edit router)
   helpers.add_routes(edit router)
-  sample.add_routes(edit router)
-  profile.add_routes(edit router)
+  jars.add_routes(edit router)
+  kettles.add_routes(edit router)
+  messages.add_routes(edit router)
   people.add_routes(edit router)
+  places.add_routes(edit router)
+  profile.add_routes(edit router)
   reset.add_routes(edit router)
+  sample.add_routes(edit router)
+  swaps.add_routes(edit router)
   backend.add_sign_out(edit router, database)
   router.background(() => account_mail.send_codes(database))
   router.background(() => account_mail.send_links(database))

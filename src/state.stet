@@ -36,7 +36,7 @@ pub const store_options: saved_state.Options = saved_state.Options {
     token_transport: :cookie,
     names: :confirmed_emails,
     // So that an admin who leaves can be removed by another. Any admin can then demote or disable
-    // the rest, so say that in your README.
+    // the rest, as README.md says.
     top_role: Role.admin.rank(),
   },
 }
@@ -64,8 +64,7 @@ pub State is saved_state.Stored {
 
     tx.guard_rule("only an organizer can change the plan", keeps_plan or is_organizer)
 
-    only_own_places = boils.all_changes(before.boils, (_, old_boil, new_boil) => {
-      (some(was), some(boil)) = (old_boil, new_boil) else return true
+    only_own_places = all_edits(before, after, (was, boil) => {
       limits.changes_only_own_places(was, boil, tx.user_id)
         and limits.changes_only_own_time(was, boil, tx.user_id)
     })
@@ -75,15 +74,12 @@ pub State is saved_state.Stored {
       only_own_places or is_organizer,
     )
 
-    only_own_swaps = boils.all_changes(before.boils, (_, old_boil, new_boil) => {
-      (some(was), some(boil)) = (old_boil, new_boil) else return true
-      limits.asks_only_own_swaps(was, boil, tx.user_id)
-    })
+    only_own_swaps =
+      all_edits(before, after, (was, boil) => { limits.asks_only_own_swaps(was, boil, tx.user_id) })
 
     tx.guard_rule("nobody asks for a swap in someone else's name", only_own_swaps)
 
-    is_confirmed = boils.all_changes(before.boils, (_, old_boil, new_boil) => {
-      (some(was), some(boil)) = (old_boil, new_boil) else return true
+    is_confirmed = all_edits(before, after, (was, boil) => {
       limits.hands_over_properly(was, boil, person => person == tx.user_id or is_organizer)
     })
 
@@ -110,4 +106,12 @@ pub State is saved_state.Stored {
 
     checks.guard_rule("the shares add up to the jars filled", shares_add_up)
   }
+}
+
+// Tests each boil that was edited, as it was and as it is.
+fn all_edits(before: State, after: State, rule: fn(Boil, Boil) -> Bool) -> Bool {
+  after.boils.all_changes(before.boils, (_, old_boil, new_boil) => {
+    (some(was), some(boil)) = (old_boil, new_boil) else return true
+    rule(was, boil)
+  })
 }
