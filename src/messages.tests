@@ -76,3 +76,17 @@ test "an organizer is asked to pass on a guest's news" {
     expect board_of(ann).messages.is_empty()
   })
 }
+
+test "someone is told if an organizer chooses for them, and no volunteer can" {
+  play(() => {
+    (organizer, ann, bo) = after_a_clash()
+    choice = board_of(ann).messages[0].choice else panic("Ann has a choice")
+    switching = Server.places.switch(id_of(ann), choice.filling, choice.giving_up)
+    expect bo.send(switching) fails e and e.kind is :forbidden
+    organizer.send(switching)
+    expect board_of(ann).messages.map(message => message.detail) == [
+      "You're no longer stirring at Iron, 1:00–1:20 pm.",
+      "You're filling jars at Copper, 12:20–1:20 pm.",
+    ]
+  })
+}

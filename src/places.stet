@@ -36,6 +36,9 @@ export mutation switch(
   access.check_exists(db, user, person)
   access.change_boil(edit db, user, tx, (edit boil, now) => {
     booking.switch(edit boil, person, wanted, giving_up, now)
+    if not needs_telling(boil, user, person) { return }
+    for shift in giving_up { notices.tell(edit boil, person, :released(shift)) }
+    notices.tell(edit boil, person, :booked(wanted))
   })
 }
 
