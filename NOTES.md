@@ -31,3 +31,33 @@ The jars:
 - Nobody gets fewer jars than someone who worked less, and nobody gets a jar for no work.
 - No minute of anyone's time counts twice.
 - Once the jars are shared, nothing about the boil changes until an organizer reopens it.
+
+## Other rules that people will notice
+Planning:
+- There's one boil at a time. The next can be planned once this one is shared out or deleted, and the last 20 boils' shares can be looked up.
+- Times are shown in the time zone of the device that planned the boil, and are counted in whole minutes.
+- A boil has up to 8 kettles. Each is planned for 1 to 12 hours, in turns of 15, 20 or 30 minutes, and can be extended to 18 hours by up to 6 turns at a time.
+- Fire shifts last an hour, or less at the end of an extension. A fire shift or a filling crew has 1 to 8 places, and filling lasts 30 to 180 minutes.
+- A kettle can be removed until someone has worked at it. Its plan can't otherwise be edited.
+
+Places:
+- A shift can be taken until it's over. A place can be given up until then, or later if its holder never turned up.
+- Real stirring counts toward the rest too: nobody can book a turn that they'd start within 15 minutes of having a paddle.
+- A stirrer who gives up a turn partway stays on duty until someone takes the paddle.
+- A place can be swapped until its shift begins or its holder starts, and is on offer to one person at a time. A request lapses without a notice if either place changes or begins.
+- An organizer can add up to 200 helpers who have no account. She acts for them and gets their notices, and they can't be asked to swap.
+- People are told, on the page only, when an organizer books or releases them, their filling moves, their kettle is removed or finishes early, or their swap is answered.
+- Someone whose account is disabled keeps their places until an organizer releases them.
+
+On the day:
+- The paddle can be taken, or a crew place checked in to, from 10 minutes before the shift until it ends. Once a later turn has the paddle, an earlier one can't take it back.
+- Fillers can check in only once their kettle is off the fire.
+- Taking a kettle off can't be undone. Its remaining turns and fire shifts are dropped, and if it's 15 minutes or more from its time, the filling moves to start then.
+- An organizer who is late to record that can say that it came off on time, which ends the last stirrer's time then.
+
+The jars:
+- An organizer can count a whole fire or filling shift for someone who didn't check in, and can add or take away minutes. Everyone sees such a correction.
+- Every job's minutes are worth the same, and all the kettles' jars are pooled.
+- Leftover jars go to the largest fractions. A tie goes to whoever worked longer, and then to whoever started first.
+- The jars can be shared once every kettle is off and counted, and someone has worked. Shifts that are still running count up to that moment.
+- Only the newest boil can be reopened, and its time then counts on as if it hadn't been shared.
