@@ -21,7 +21,7 @@ Admins make other people organizers, and can demote or disable each other. Organ
 | An extension leaves every stirrer and fire tender in their place, and a filler who loses theirs gets a notice to choose again | model/timing | The new turns and times, that only a clash displaces anyone, and showing the notice |
 | A handover goes only to the holder of that turn, and one that's refused changes nothing | model/paddle | When a handover is allowed |
 | The search for a kettle's next gap passes over no open turn | model/gaps | Where the gap ends, and the headline that's made from it |
-| The shares that are saved add up to the jars counted | model/sharing | |
+| The shares that are saved add up to the jars counted | model/sharing | Adding up the kettles' counts, which every save checks too |
 | Dividing jars by minutes leaves everyone less than one jar from their exact share. It gives none for no work, and never fewer for more work | model/split | Counting the minutes, and matching the results to people |
 | A saved phone number can be read only by a function that refuses anyone but its owner and organizers | access, main | That no reply passes one on |
 
