@@ -58,3 +58,13 @@ test "the ribbon draws each turn in order, with the hours and the time now" with
     expect tab.texts(css(".ribbon li.mine")) == ["You", "You"]
   })
 }
+
+test "places on shifts that are over aren't counted as open" with test_tabs {
+  play(() => {
+    organizer = planned()
+    (moment, expected) =
+      each((at(11), "Fire: 2 open · Filling: 2 open"), (at(12), "Fire: done · Filling: 2 open"))
+    wait_until(moment)
+    expect organizer.open_tab("/").texts(css(".needs")) == [expected]
+  })
+}

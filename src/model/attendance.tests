@@ -51,3 +51,11 @@ test "a missed turn can be given up so as to take the next, but a worked shift s
   check_in(edit boil, "ann", fire(10), at(10))
   expect booking.give_up(edit boil, "ann", fire(10), at(11)) fails Refusal.shift_is_over
 }
+
+test "taking one kettle off leaves the time at another's fire running" {
+  var boil = boil_of(["copper", "iron"])
+  boil.roster.book("ann", fire(9))
+  check_in(edit boil, "ann", fire(9), at(9))
+  timing.take_off(edit boil, "iron", false, at(9, 30))
+  expect minutes(boil, at(12)) == [60]
+}

@@ -1,3 +1,4 @@
+import ./paddle
 import ./samples { at, boil_of, fire, turn }
 
 const swap = Swap { asker: "ann", offered: turn(9), partner: "bo", wanted: turn(9, 20) }
@@ -40,4 +41,18 @@ test "a place is offered to one person at a time, and never to oneself" {
   to_cy = Swap { ..swap, partner: "cy", wanted: fire(10) }
   expect ask(edit boil, to_cy, at(8)) fails Refusal.already_offered
   expect ask(edit boil, Swap { ..swap, partner: "ann" }, at(8)) fails Refusal.swap_changes_nothing
+}
+
+test "a stirrer who hasn't been relieved can't swap into the next turn, whoever asks" {
+  var boil = boil_of(["copper"])
+  for (person, shift) in [("ann", turn(9)), ("ann", turn(10, 40)), ("bo", turn(9, 40))] {
+    boil.roster.book(person, shift)
+  }
+
+  paddle.hand_over(edit boil, "ann", turn(9), at(9))
+  request = each(
+    Swap { asker: "ann", offered: turn(10, 40), partner: "bo", wanted: turn(9, 40) },
+    Swap { asker: "bo", offered: turn(9, 40), partner: "ann", wanted: turn(10, 40) },
+  )
+  expect ask(edit boil, request, at(9, 30)) fails Refusal.just_stirred("ann")
 }
