@@ -75,6 +75,7 @@ button.big, .button.big { min-height: 3.4rem; padding-inline: 1.4rem; font-size:
 .paddle { padding: 0.75rem 1rem; background: var(--cream) }
 .paddle .since { display: inline-block }
 .paddle > button, .holder > button { height: auto; white-space: normal; overflow-wrap: anywhere }
+.paddle > button, .prompt > button:not(.primary) { padding-block: 0.5rem; background: #fff; box-shadow: inset 0 0 0 2px var(--butter) }
 .paddle strong, .prompt strong { font-size: 1.25rem }
 .paddle > :first-child, .prompt > :first-child { flex: 99 1 16rem }
 .paddle > button, .prompt > button, .prompt > .button { flex: 1 1 auto }
