@@ -11,6 +11,14 @@ pub type Mood = calm | wanting | pressing
 pub data Outlook { lead: Text, headline: Text, mood: Mood, turn: Shift? = none }
 
 pub fn of(boil: Boil, kettle: Kettle, words: Words, now: Moment) -> Outlook {
+  // A kettle that's on the fire never looks calm while one of its turns needs a stirrer.
+  claim if result.mood is :calm and kettle.stage is not :off(_) {
+    every place in boil.roster.places { not gaps.needs_a_stirrer(place, kettle.id, now) }
+  }
+
+  // The turn that it offers is the first of the next gap.
+  claim result.turn is none or result.turn == gaps.next(boil.roster.places, kettle.id, now)?.first
+
   if kettle.stage is :off(at) {
     return Outlook { lead: "Finished at {words.time(at)}", headline: "Off the fire", mood: :calm }
   }

@@ -9,10 +9,33 @@ pub data Gap { first: Shift, ends: Moment }
 pub fn next(places: [Place], kettle_id: Str, now: Moment) -> Gap? {
   // A kettle is never called covered while a turn is open, and no earlier gap is passed over.
   claim every place in places {
-    if place.shift.kettle_id == kettle_id and place.shift.job is :stirring {
-      place.holder is not none
-        or place.shift.ends <= now
-        or (result is some(gap) and gap.first.starts <= place.shift.starts)
+    if needs_a_stirrer(place, kettle_id, now) {
+      result is some(gap) and gap.first.starts <= place.shift.starts
+    }
+  }
+
+  // The turn that's named is at this kettle, isn't taken and isn't over.
+  claim if result is some(gap) {
+    any place in places {
+      needs_a_stirrer(place, kettle_id, now) and place.shift == gap.first
+    }
+  }
+
+  // Every moment of the gap is in such a turn, and it doesn't stop where another begins.
+  claim if result is some(gap) {
+    is_open_between(places, kettle_id, now, gap.first.starts, gap.ends)
+  }
+
+  claim every place in places {
+    if result is some(gap) and needs_a_stirrer(place, kettle_id, now) {
+      place.shift.starts != gap.ends
+    }
+  }
+
+  // So that a gap can't be cut short to nothing, it ends where one of those turns does.
+  claim if result is some(gap) {
+    any place in places {
+      needs_a_stirrer(place, kettle_id, now) and place.shift.ends == gap.ends
     }
   }
 
@@ -31,4 +54,25 @@ pub fn next(places: [Place], kettle_id: Str, now: Moment) -> Gap? {
   }
 
   Gap { first, ends }
+}
+
+pub spec fn needs_a_stirrer(place: Place, kettle_id: Str, now: Moment) -> Bool {
+  Place { shift, holder, .. } = place
+  shift.kettle_id == kettle_id and shift.job is :stirring and holder is none and now < shift.ends
+}
+
+spec fn is_open_between(
+  places: [Place],
+  kettle_id: Str,
+  now: Moment,
+  starts: Moment,
+  ends: Moment,
+) -> Bool {
+  every moment: Moment {
+    if starts <= moment < ends {
+      any place in places {
+        needs_a_stirrer(place, kettle_id, now) and place.shift.starts <= moment < place.shift.ends
+      }
+    }
+  }
 }
