@@ -1,7 +1,7 @@
 // Who has each kettle's paddle. The clock never changes that, and only a confirmation does.
 import /share/shift { Shift }
 import ./attendance
-import ./boil { Boil }
+import ./boil { Boil, Stint }
 import ./kettle { Duty, Kettle }
 import ./refusal { Refusal }
 
@@ -13,8 +13,14 @@ pub fn held_by(boil: Boil, person: Str) -> read Kettle? {
 // Returns why this person can't take the paddle for this turn now, or none if they can.
 pub fn obstacle(boil: Boil, person: Str, turn: Shift, now: Moment) -> Refusal? {
   if attendance.obstacle(boil, person, turn, now) is some(refusal) { return refusal }
-  if held_by(boil, person) is some(other) and other.id != turn.kettle_id {
+  if boil.kettles.first_where(it => it.id != turn.kettle_id and it.duty()?.person == person)
+      is some(other) {
     return :has_another_paddle(person, other.id)
+  }
+
+  // Its turns are over by then, unless the server's clock has been set back.
+  if boil.kettles.any(it => it.id == turn.kettle_id and it.stage is :off(_)) {
+    return :kettle_is_off
   }
 
   has_moved_on = boil.kettles.any(it => {
@@ -25,12 +31,35 @@ pub fn obstacle(boil: Boil, person: Str, turn: Shift, now: Moment) -> Refusal? {
 }
 
 pub fn hand_over(edit boil: Boil, person: Str, turn: Shift, now: Moment) {
-  claim if succeeds {
-    (old boil).roster.holds(person, turn)
-      and any it in boil.kettles { it.id == turn.kettle_id and it.duty()?.person == person }
-  } else {
-    identical(boil, old boil)
+  claim succeeds == may_take(old boil, person, turn, now)
+  claim if fails { identical(boil, old boil) }
+
+  // They have that kettle's paddle from now, and every other kettle stays as it was.
+  spec handed = (old boil).kettles.find_where(it => it.id == turn.kettle_id)
+  spec new_duty = Duty { person, since: now, turn_starts: turn.starts }
+  claim boil.kettles.size == (old boil).kettles.size
+  claim every i, was in (old boil).kettles {
+    boil.kettles[i]
+      == if succeeds and handed == i { Kettle { ..was, stage: :stirred(new_duty) } } else { was }
   }
+
+  // Whoever is relieved keeps their minutes, and nobody else's time changes.
+  claim if succeeds and handed is some(i) {
+    boil.stints == (old boil).stints + owed_for_stirring((old boil).kettles[i], now)
+  }
+
+  // Nobody gains or loses a place, and nothing else changes.
+  claim boil.roster.places.size == (old boil).roster.places.size
+  claim every i, was in (old boil).roster.places {
+    (boil.roster.places[i].shift, boil.roster.places[i].holder) == (was.shift, was.holder)
+  }
+
+  claim identical(boil, Boil {
+    ..old boil,
+    kettles: boil.kettles,
+    stints: boil.stints,
+    roster: boil.roster,
+  })
 
   if turn.job is not :stirring { fail Refusal.no_such_shift }
   if obstacle(boil, person, turn, now) is some(refusal) { fail refusal }
@@ -38,6 +67,36 @@ pub fn hand_over(edit boil: Boil, person: Str, turn: Shift, now: Moment) {
   boil.roster.mark_arrived(person, turn)
   if boil.kettles[at].stint_until(now) is some(stint) { boil.stints.push(stint) }
   boil.kettles[at].stage = :stirred(Duty { person, since: now, turn_starts: turn.starts })
+}
+
+// The rule for a handover, which `obstacle` has its own version of.
+spec fn may_take(boil: Boil, person: Str, turn: Shift, now: Moment) -> Bool {
+  turn.job is :stirring
+    and turn.starts - 10m <= now < turn.ends
+    and boil.roster.holds(person, turn)
+    and boil.roster.place_of(person, turn)?.has_arrived == false
+    and (any it in boil.kettles { it.id == turn.kettle_id })
+    and every it in boil.kettles {
+      match it.stage {
+        :waiting => true
+        :off(_) => it.id != turn.kettle_id
+        :stirred(duty) => if it.id == turn.kettle_id {
+          duty.turn_starts <= turn.starts
+        } else {
+          duty.person != person
+        }
+      }
+    }
+}
+
+// The stirrer on duty has worked from when they confirmed.
+spec fn owed_for_stirring(kettle: Kettle, ends: Moment) -> [Stint] {
+  :stirred(Duty { person, since, .. }) = kettle.stage else return []
+  if since < ends {
+    [Stint { person, kettle_id: kettle.id, job: :stirring, starts: since, ends }]
+  } else {
+    []
+  }
 }
 
 // Returns when this person last had a paddle, which is now if they still have one.

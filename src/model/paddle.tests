@@ -1,6 +1,7 @@
 import ./booking
 import ./boil { Stint }
 import ./samples { at, boil_of, fire, turn }
+import ./timing
 
 // Ann, Bo and Cy have the first three turns at the copper kettle, and Ann is stirring.
 fn under_way() -> Boil {
@@ -46,4 +47,11 @@ test "giving up a turn neither ends the duty nor gets round the rest" {
   hand_over(edit boil, "bo", turn(9, 20), at(9, 20))
   expect booking.obstacle(boil, "ann", next, at(9, 34)) == :just_stirred("ann")
   expect booking.obstacle(boil, "ann", next, at(9, 35)) is none
+}
+
+test "a kettle that's off the fire stays off, even if the clock is set back" {
+  var boil = under_way()
+  timing.take_off(edit boil, "copper", false, at(9, 25))
+  cut_short = copy boil.roster.shifts_of("bo")[0]
+  expect hand_over(edit boil, "bo", cut_short, at(9, 24)) fails Refusal.kettle_is_off
 }

@@ -36,6 +36,13 @@ pub fn can_take_off(kettle: Kettle, now: Moment) -> Bool {
 // Ends the last stirrer's duty. `was_on_time` is for an organizer who forgot to say so then, so
 // that nobody is credited with stirring an empty kettle.
 pub fn take_off(edit boil: Boil, kettle_id: Str, was_on_time: Bool, now: Moment) {
+  // Only that kettle comes off, and every other stays as it was.
+  spec taken = (old boil).kettles.find_where(it => it.id == kettle_id)
+  claim boil.kettles.size == (old boil).kettles.size
+  claim every i, was in (old boil).kettles {
+    if succeeds and taken == i { boil.kettles[i].stage is :off(_) } else { boil.kettles[i] == was }
+  }
+
   at = kettle.position(boil, kettle_id)
   was = copy boil.kettles[at]
   if was.stage is :off(_) { fail Refusal.kettle_is_off }
