@@ -1,3 +1,4 @@
+import time
 import ./samples { at, boil_of, fire, plan, shift_of, turn }
 
 test "a kettle has one place for each turn, and its caps for the fire and the filling" {
@@ -18,4 +19,11 @@ test "a boil has up to eight kettles, each with its own name" {
   expect add(edit boil, "h", plan("a", 1), at(9), at(8)) fails Refusal.kettle_name_is_taken
   add(edit boil, "h", plan("h", 1), at(9), at(8))
   expect add(edit boil, "i", plan("i", 1), at(9), at(8)) fails Refusal.too_many_kettles
+}
+
+test "a kettle on the last day of the calendar has its shifts like any other" {
+  var boil = boil_of([])
+  starts = time.Date { year: 9999, month: 12, day: 31 }.start_of_day() + 23h
+  add(edit boil, "iron", plan("Iron", 12), starts, at(8))
+  expect boil.roster.places.last()?.shift == shift_of(:filling, starts + 12h, 1h, kettle_id: "iron")
 }

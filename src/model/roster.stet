@@ -15,6 +15,8 @@ pub type Roster { pub readonly places: List<Place> = [] }
       if i != j and a.holder is not none and a.holder == b.holder { can_do_both(a.shift, b.shift) }
     }
   }
+  // A shift that took no time wouldn't clash with itself, so one person could hold it twice.
+  claim every place in @places { place.shift.starts < place.shift.ends }
 
 pub Roster is store.Row
 
@@ -85,6 +87,8 @@ spec fn Roster.has_room_for(self, person: Str, shift: Shift) -> Bool {
 }
 
 pub fn Roster.add_shift(edit self, shift: Shift, cap: Int) {
+  require shift.starts < shift.ends
+
   for _ in 0..cap { @places.push(Place { shift }) }
 }
 
@@ -131,6 +135,7 @@ pub fn Roster.remove_shifts(edit self, is_unwanted: fn(Shift) -> Bool) -> List<T
 // Gives a shift new times. Returns the people who lose their place on it, because it would now
 // clash with another of theirs.
 pub fn Roster.move_shift(edit self, was: Shift, moved: Shift) -> List<Text> {
+  require moved.starts < moved.ends
   claim @places.size == (old @places).size
   claim every i, place in old @places { has_followed(place, @places[i], was, moved, result) }
 
@@ -166,7 +171,7 @@ spec fn has_followed(
 }
 
 fn Roster.move_place(edit self, at: Size, moved: Shift) -> Text? {
-  require at < @places.size
+  require at < @places.size and moved.starts < moved.ends
 
   // The holder loses the place only if it would really clash with another of theirs.
   claim (result is not none)

@@ -4,7 +4,7 @@ import ./boil { Boil }
 import ./booking
 import ./notices
 import ./refusal { Refusal }
-import ./roster { Roster }
+import ./roster { Place, Roster, can_do_both }
 
 // The asker holds `offered`, and would like the partner's place on `wanted`.
 pub data Swap { asker: Text, offered: Shift, partner: Text, wanted: Shift }
@@ -22,6 +22,7 @@ pub fn Swap.is_possible(self, roster: Roster, now: Moment) -> Bool {
 // place can be on offer to one person at a time.
 pub fn ask(edit boil: Boil, swap: Swap, now: Moment) {
   claim identical(boil.roster, old boil.roster)
+  claim if succeeds { boil.swaps == (old boil).swaps + [swap] } else { identical(boil, old boil) }
 
   if boil.guests.has(swap.partner) { fail Refusal.guest_cannot_swap(swap.partner) }
   _ = swapped_roster(boil, swap, now)
@@ -41,6 +42,12 @@ pub fn accept(edit boil: Boil, swap: Swap, now: Moment) {
     identical(boil, old boil)
   }
 
+  // Each lets go of the place that they traded, and nobody gains or loses any other.
+  claim if succeeds { is_traded((old boil).roster, boil.roster, swap) }
+
+  // A swap that was asked for goes through exactly if it's still fair to both.
+  claim succeeds == ((old boil).swaps.has(swap) and is_fair(old boil, swap, now))
+
   // Nobody else loses a place by it.
   claim every i, place in (old boil).roster.places {
     if place.holder is some(person) and person != swap.asker and person != swap.partner {
@@ -52,6 +59,35 @@ pub fn accept(edit boil: Boil, swap: Swap, now: Moment) {
   boil.roster = swapped_roster(boil, swap, now)
   withdraw(edit boil, swap)
   notices.tell(edit boil, swap.asker, :swap_accepted(swap.partner, swap.wanted))
+}
+
+spec fn is_traded(before: Roster, after: Roster, swap: Swap) -> Bool {
+  Swap { asker, offered, partner, wanted } = swap
+  every person: Text {
+    every shift: Shift {
+      is_given_up = (person, shift) == (asker, offered) or (person, shift) == (partner, wanted)
+      is_gained = (person, shift) == (asker, wanted) or (person, shift) == (partner, offered)
+      after.holds(person, shift) == (is_gained or (before.holds(person, shift) and not is_given_up))
+    }
+  }
+}
+
+spec fn is_fair(boil: Boil, swap: Swap, now: Moment) -> Bool {
+  Swap { asker, offered, partner, wanted } = swap
+  asker != partner
+    and offered != wanted
+    and can_trade(boil, asker, offered, wanted, now)
+    and can_trade(boil, partner, wanted, offered, now)
+}
+
+// The place that someone gives away doesn't count against the one that they get.
+spec fn can_trade(boil: Boil, person: Text, giving: Shift, getting: Shift, now: Moment) -> Bool {
+  now < giving.starts
+    and boil.roster.places.has(Place { shift: giving, holder: person })
+    and not booking.needs_rest(boil, person, getting, now)
+    and every place in boil.roster.places {
+      if place.holder == person and place.shift != giving { can_do_both(place.shift, getting) }
+    }
 }
 
 pub fn decline(edit boil: Boil, swap: Swap) {

@@ -18,6 +18,20 @@ test "neighboring turns can be swapped, since nobody ends up with both" {
   expect boil.swaps.is_empty()
 }
 
+test "a swap between crews with room to spare moves just the two places" {
+  var boil = boil_of(["copper"], hours: 3)
+  for (person, hour) in [("cy", 9), ("ann", 9), ("ann", 11), ("bo", 10), ("bo", 11)] {
+    boil.roster.book(person, fire(hour))
+  }
+
+  boil.roster.release("cy", fire(9))
+  trade = Swap { asker: "ann", offered: fire(9), partner: "bo", wanted: fire(10) }
+  ask(edit boil, trade, at(8))
+  accept(edit boil, trade, at(8))
+  expect [9, 10, 11].map(hour => boil.roster.crew_of(fire(hour)).join(" "))
+    == ["bo", "ann", "ann bo"]
+}
+
 test "a swap that would cost someone their rest is refused, and changes nothing" {
   var boil = asked()
   boil.roster.book("ann", turn(9, 40))
