@@ -18,12 +18,18 @@ pub fn jars_filled(boil: Boil) -> Size { boil.kettles.sum(it => Size(it.jars els
 // Returns what everyone would get if the jars that have been counted were shared now. Whoever has
 // worked longest is first, and then whoever started first, which settles ties for a leftover jar.
 pub fn shares_now(boil: Boil, now: Moment) -> List<Share> {
+  // This is what's shown during the day, so it keeps the same rules as what's saved at dusk.
+  claim is_for(result, work.tally(boil, now))
+  claim if result.any(share => share.minutes > 0) { is_fair(result, jars_filled(boil)) }
+
   workers = work.tally(boil, now).sorted_by(worker => -Int(worker.minutes))
   divide(jars_filled(boil), workers)
 }
 
 fn divide(jars: Size, workers: [Worked]) -> List<Share> {
   claim if result.any(share => share.minutes > 0) { result.sum(share => share.jars) == jars }
+  claim result.map(share => Worked { person: share.person, minutes: share.minutes }) == workers
+  claim if result.any(share => share.minutes > 0) { is_fair(result, jars) }
 
   minutes = workers.map(worker => worker.minutes)
   counts = if minutes.sum() > 0 {
@@ -53,9 +59,43 @@ pub fn share_out(edit boil: Boil, now: Moment) {
     boil.shares is some(saved) and saved.sum(share => share.jars) == jars_filled(boil)
   }
 
+  // Everyone who has worked gets one share, and it's the fair one for their own minutes.
+  claim if succeeds {
+    boil.shares is some(saved)
+      and is_for(saved, work.tally(old boil, now))
+      and is_fair(saved, jars_filled(boil))
+  }
+
+  // It's refused only if a kettle hasn't been counted, or nobody has worked.
+  claim succeeds
+    == ((old boil).kettles.all(it => it.jars is not none)
+      and work.tally(old boil, now).any(it => it.minutes > 0))
+  claim boil.kettles == (old boil).kettles
+
   shares = shares_now(boil, now)
   if obstacle(boil, shares) is some(refusal) { fail refusal }
   boil.shares = shares
   boil.notices.clear()
   boil.swaps.clear()
+}
+
+// There's one share for each worker, under their own name and with their own minutes.
+spec fn is_for(shares: [Share], workers: [Worked]) -> Bool {
+  is_permutation(
+    shares.map(share => Worked { person: share.person, minutes: share.minutes }),
+    workers,
+  )
+}
+
+// Each share is less than one jar from exact. Nobody gets a jar for no work, or fewer than someone
+// who worked less.
+spec fn is_fair(shares: [Share], jars: Int) -> Bool {
+  total = shares.sum(share => share.minutes)
+  every share in shares {
+    (share.jars * total - jars * share.minutes).abs() < total
+      and (share.minutes > 0 or share.jars == 0)
+      and every other in shares {
+        if share.minutes > other.minutes { share.jars >= other.jars }
+      }
+  }
 }
