@@ -3,6 +3,7 @@ import /share/shift { Job, Shift }
 import ./boil { Boil, Stint }
 import ./notices
 import ./refusal { Refusal }
+import ./roster { Post, Roster }
 
 pub const max_kettles = 8
 const fire_shift_length = 1h
@@ -66,7 +67,7 @@ pub fn add(edit boil: Boil, id: Str, plan: Plan, starts: Moment, now: Moment) {
 
   Plan { name, turn_minutes, fire_cap, .. } = plan
   kettle = Kettle { id, name, starts, ends, turn_minutes, fire_cap }
-  open_shifts(edit boil, kettle, starts)
+  kettle.open_shifts(edit boil.roster, starts)
   filling = Shift {
     kettle_id: id,
     job: :filling,
@@ -92,23 +93,80 @@ pub fn remove(edit boil: Boil, kettle_id: Str) {
 }
 
 // Adds the stirring turns and fire shifts from `since` to the kettle's end.
-pub fn open_shifts(edit boil: Boil, kettle: Kettle, since: Moment) {
-  for turn in kettle.shifts(:stirring, since, 1m * kettle.turn_minutes) {
-    boil.roster.add_shift(turn, 1)
-  }
+pub fn Kettle.open_shifts(self, edit roster: Roster, since: Moment) {
+  claim @has_opened(old roster, roster, since)
+  claim every i, place in (old roster).places { roster.places[i] == place }
 
-  for shift in kettle.shifts(:fire, since, fire_shift_length) {
-    boil.roster.add_shift(shift, kettle.fire_cap)
+  @open(edit roster, :stirring, since, 1m * @turn_minutes, 1)
+  @open(edit roster, :fire, since, fire_shift_length, @fire_cap)
+}
+
+// There are new open places, which give each moment from `since` room for one stirrer and for the
+// fire's cap.
+pub spec fn Kettle.has_opened(self, before: Roster, after: Roster, since: Moment) -> Bool {
+  before.places.size <= after.places.size
+    and (every i, place in after.places {
+      if i >= before.places.size {
+        place.holder is none and place.shift.kettle_id == @id and match place.shift.job {
+          :stirring => @is_in_step(place.shift, since, 1m * @turn_minutes)
+          :fire => @is_in_step(place.shift, since, 1h)
+          :filling => false
+        }
+      }
+    })
+    and every post: Post {
+      is_new = post.kettle_id == @id and since <= post.at < @ends
+      post.job is :filling
+        or after.room_at(post) == before.room_at(post) + if is_new { @cap(post.job) } else { 0 }
+    }
+}
+
+pub spec fn Kettle.cap(self, job: Job) -> Int {
+  match job {
+    :stirring => 1
+    :fire => @fire_cap
+    :filling => 0
   }
 }
 
+// The shift is one of a run from `since`, each of that length unless the kettle ends first.
+spec fn Kettle.is_in_step(self, shift: Shift, since: Moment, length: Duration) -> Bool {
+  length > 0s
+    and since <= shift.starts
+    and (shift.starts - since).micros() % length.micros() == 0
+    and shift.ends == min(shift.starts + length, @ends)
+}
+
 // The last shift is shorter if the time doesn't divide evenly.
-fn Kettle.shifts(self, job: Job, since: Moment, length: Duration) -> List<Shift> {
-  var shifts = List<Shift>(), starts = since
-  while starts < @ends {
-    shifts.push(Shift { kettle_id: @id, job, starts, ends: min(starts + length, @ends) })
-    starts += length
+fn Kettle.open(self, edit roster: Roster, job: Job, since: Moment, length: Duration, cap: Size) {
+  require length > 0s
+  claim (old roster).places.size <= roster.places.size
+  claim every i, place in roster.places {
+    if i < (old roster).places.size {
+      place == (old roster).places[i]
+    } else {
+      place.holder is none
+        and place.shift.kettle_id == @id
+        and place.shift.job == job
+        and @is_in_step(place.shift, since, length)
+    }
   }
 
-  shifts
+  claim every post: Post {
+    is_new = post.kettle_id == @id and post.job == job and since <= post.at < @ends
+    roster.room_at(post) == (old roster).room_at(post) + if is_new { cap } else { 0 }
+  }
+
+  var starts = since
+  while starts < @ends {
+    invariant since <= starts
+      and (@ends <= starts or (starts - since).micros() % length.micros() == 0)
+    invariant every post: Post {
+      is_new = post.kettle_id == @id and post.job == job and since <= post.at < min(starts, @ends)
+      roster.room_at(post) == (old roster).room_at(post) + if is_new { cap } else { 0 }
+    }
+
+    roster.add_shift(Shift { kettle_id: @id, job, starts, ends: min(starts + length, @ends) }, cap)
+    starts += length
+  }
 }

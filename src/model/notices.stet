@@ -17,6 +17,9 @@ pub data Notice { person: Text, news: News }
 
 pub fn tell(edit boil: Boil, person: Str, news: News) {
   claim boil.notices.has(Notice { person, news })
+  claim every other: Notice {
+    other == Notice { person, news } or boil.notices.has(other) == (old boil).notices.has(other)
+  }
 
   notice = Notice { person, news }
   if not boil.notices.has(notice) { boil.notices.push(notice) }
@@ -28,6 +31,17 @@ pub fn dismiss(edit boil: Boil, person: Str, news: News) {
 
 // Drops news that says where someone is or isn't working, once that has stopped being so.
 pub fn drop_outdated(edit boil: Boil) {
+  // Someone who was asked to choose again is still asked, unless they're back on that crew.
+  claim every notice in (old boil).notices {
+    if notice.news is :choose_again(kettle_id) {
+      boil.notices.has(notice) or any place in boil.roster.places {
+        place.holder == notice.person
+          and place.shift.kettle_id == kettle_id
+          and place.shift.job is :filling
+      }
+    }
+  }
+
   boil.notices = boil.notices.filter(notice => is_still_true(boil, notice))
 }
 

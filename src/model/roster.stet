@@ -1,7 +1,7 @@
 // Every place at a boil, and who holds it. Only this file can change one, and the prover shows that
 // nothing here lets anyone hold two that clash.
 import server/store
-import /share/shift { Shift, rest }
+import /share/shift { Job, Shift, rest }
 import ./refusal { Refusal }
 
 // Room for one person. A shift has as many places as its cap, so it can't be overbooked.
@@ -86,8 +86,24 @@ spec fn Roster.has_room_for(self, person: Str, shift: Shift) -> Bool {
     }
 }
 
-pub fn Roster.add_shift(edit self, shift: Shift, cap: Int) {
+// One job at one kettle, at one moment. Claims about caps are about every such post.
+pub data Post { kettle_id: Text, job: Job, at: Moment }
+
+pub spec fn Post.is_in(self, shift: Shift) -> Bool {
+  shift.kettle_id == @kettle_id and shift.job == @job and shift.starts <= @at < shift.ends
+}
+
+// How many people the roster has room for there, whichever shifts their places are on.
+pub spec fn Roster.room_at(self, post: Post) -> Int {
+  @places.count(place => post.is_in(place.shift))
+}
+
+pub fn Roster.add_shift(edit self, shift: Shift, cap: Size) {
   require shift.starts < shift.ends
+  claim @places == old @places + List.filled(cap, Place { shift })
+  claim every post: Post {
+    @room_at(post) == (old self).room_at(post) + if post.is_in(shift) { cap } else { 0 }
+  }
 
   for _ in 0..cap { @places.push(Place { shift }) }
 }
@@ -137,16 +153,25 @@ pub fn Roster.remove_shifts(edit self, is_unwanted: fn(Shift) -> Bool) -> List<T
 pub fn Roster.move_shift(edit self, was: Shift, moved: Shift) -> List<Text> {
   require moved.starts < moved.ends
   claim @places.size == (old @places).size
-  claim every i, place in old @places { has_followed(place, @places[i], was, moved, result) }
+  claim every i, place in old @places { @places[i] == (old self).after_move(place, was, moved) }
+  claim every person: Text {
+    result.has(person) == (old self).is_displaced(person, was, moved)
+  }
 
   var displaced = List<Text>()
   for at in 0..@places.size {
     invariant @places.size == (old @places).size
     invariant every i, place in old @places {
-      if i < at {
-        has_followed(place, @places[i], was, moved, displaced)
-      } else {
-        @places[i] == place
+      @places[i] == if i < at { (old self).after_move(place, was, moved) } else { place }
+    }
+
+    invariant every person in displaced { (old self).is_displaced(person, was, moved) }
+    invariant every i, place in old @places {
+      if i < at
+          and place.shift == was
+          and place.holder is some(person)
+          and (old self).would_clash(person, was, moved) {
+        displaced.has(person)
       }
     }
 
@@ -157,17 +182,24 @@ pub fn Roster.move_shift(edit self, was: Shift, moved: Shift) -> List<Text> {
   displaced
 }
 
-// A place on any other shift is untouched, and nobody loses theirs without being reported.
-spec fn has_followed(
-  before: Place,
-  after: Place,
-  was: Shift,
-  moved: Shift,
-  displaced: [Text],
-) -> Bool {
-  if before.shift != was { return after == before }
-  after == Place { ..before, shift: moved }
-    or (after == Place { shift: moved } and before.holder is some(person) and displaced.has(person))
+// A place on any other shift is untouched, and its holder comes along unless they'd have a clash.
+pub spec fn Roster.after_move(self, place: Place, was: Shift, moved: Shift) -> Place {
+  if place.shift != was { return place }
+  if place.holder is some(person) and @would_clash(person, was, moved) {
+    return Place { shift: moved }
+  }
+
+  Place { ..place, shift: moved }
+}
+
+pub spec fn Roster.is_displaced(self, person: Text, was: Shift, moved: Shift) -> Bool {
+  @holds(person, was) and @would_clash(person, was, moved)
+}
+
+spec fn Roster.would_clash(self, person: Text, was: Shift, moved: Shift) -> Bool {
+  any other in @places {
+    other.holder == person and other.shift != was and not can_do_both(other.shift, moved)
+  }
 }
 
 fn Roster.move_place(edit self, at: Size, moved: Shift) -> Text? {

@@ -5,6 +5,7 @@ import ./boil { Boil }
 import ./kettle { Kettle }
 import ./notices { Notice }
 import ./refusal { Refusal }
+import ./roster { Post }
 
 pub const longest_boil = 18h
 
@@ -17,6 +18,35 @@ pub fn extend(edit boil: Boil, kettle_id: Str, turns: ExtraTurns) {
   // Nobody loses a place, other than a filler who is then asked to choose again.
   claim keeps_or_asks(old boil, boil, kettle_id)
 
+  // Any kettle that's still on the fire can be extended, up to 18 hours.
+  spec found = (old boil).kettles.find_where(it => it.id == kettle_id)
+  claim succeeds == (found is some(i) and can_run_on((old boil).kettles[i], turns))
+  claim if fails { identical(boil, old boil) }
+
+  // It ends that many turns later, and every other kettle and every paddle stays as it was.
+  claim boil.kettles.size == (old boil).kettles.size
+  claim every i, was in (old boil).kettles {
+    boil.kettles[i]
+      == if succeeds and found == i { Kettle { ..was, ends: later_end(was, turns) } } else { was }
+  }
+
+  // Open turns and fire shifts fill the extra time, and nothing else is added.
+  claim if succeeds and found is some(i) {
+    boil.kettles[i].has_opened((old boil).roster, boil.roster, (old boil).kettles[i].ends)
+  }
+
+  // The filling starts at the new end, and only a clash sends a filler to choose again.
+  claim if succeeds and found is some(i) {
+    has_moved_filling(old boil, boil, kettle_id, boil.kettles[i].ends)
+  }
+
+  claim identical(boil, Boil {
+    ..old boil,
+    kettles: boil.kettles,
+    roster: boil.roster,
+    notices: boil.notices,
+  })
+
   at = kettle.position(boil, kettle_id)
   var longer = boil.kettles[at]
   if longer.stage is :off(_) { fail Refusal.kettle_is_off }
@@ -24,9 +54,17 @@ pub fn extend(edit boil: Boil, kettle_id: Str, turns: ExtraTurns) {
   longer.ends += 1m * (longer.turn_minutes * turns)
   if longer.ends - longer.starts > longest_boil { fail Refusal.kettle_is_too_long }
 
-  kettle.open_shifts(edit boil, longer, old_end)
   move_filling(edit boil, kettle_id, longer.ends)
+  longer.open_shifts(edit boil.roster, old_end)
   boil.kettles[at] = longer
+}
+
+spec fn later_end(kettle: Kettle, turns: ExtraTurns) -> Moment {
+  kettle.ends + 1m * (kettle.turn_minutes * turns)
+}
+
+spec fn can_run_on(kettle: Kettle, turns: ExtraTurns) -> Bool {
+  kettle.stage is not :off(_) and later_end(kettle, turns) - kettle.starts <= 18h
 }
 
 pub fn can_take_off(kettle: Kettle, now: Moment) -> Bool {
@@ -74,7 +112,17 @@ fn is_at_the_fire(shift: Shift, kettle_id: Str) -> Bool {
   shift.kettle_id == kettle_id and shift.job is not :filling
 }
 
+spec fn is_filling(shift: Shift, kettle_id: Text) -> Bool {
+  shift.kettle_id == kettle_id and shift.job is :filling
+}
+
 pub fn filling_of(boil: Boil, kettle_id: Str) -> Shift? {
+  claim if result is some(shift) {
+    is_filling(shift, kettle_id) and boil.roster.places.any(it => it.shift == shift)
+  } else {
+    not boil.roster.places.any(it => is_filling(it.shift, kettle_id))
+  }
+
   boil.roster.places.first_where(
     it => it.shift.kettle_id == kettle_id and it.shift.job is :filling
   )?.shift
@@ -84,6 +132,13 @@ pub fn filling_of(boil: Boil, kettle_id: Str) -> Shift? {
 // a paddle or a fire, and is asked to choose again.
 fn move_filling(edit boil: Boil, kettle_id: Str, starts: Moment) {
   claim keeps_or_asks(old boil, boil, kettle_id)
+  claim has_moved_filling(old boil, boil, kettle_id, starts)
+  claim boil.roster.places.size == (old boil).roster.places.size
+  claim every post: Post {
+    if post.job is not :filling { boil.roster.room_at(post) == (old boil).roster.room_at(post) }
+  }
+
+  claim identical(boil, Boil { ..old boil, roster: boil.roster, notices: boil.notices })
 
   was = filling_of(boil, kettle_id) else panic("every kettle has a filling shift")
   moved = Shift { ..was, starts, ends: starts + (was.ends - was.starts) }
@@ -93,6 +148,21 @@ fn move_filling(edit boil: Boil, kettle_id: Str, starts: Moment) {
   for person in boil.roster.crew_of(moved) {
     notices.tell(edit boil, person, :filling_moved(kettle_id))
   }
+}
+
+// The filling shift has its new start and its old length, and no other place has changed. Those who
+// would have a clash are off the crew and are asked to choose again, and nobody else is.
+spec fn has_moved_filling(before: Boil, after: Boil, kettle_id: Text, starts: Moment) -> Bool {
+  was = filling_of(before, kettle_id) else return false
+  moved = Shift { ..was, starts, ends: starts + (was.ends - was.starts) }
+  (every i, place in before.roster.places {
+    after.roster.places.get(i) == before.roster.after_move(place, was, moved)
+  })
+    and every person: Text {
+      asking = Notice { person, news: :choose_again(kettle_id) }
+      after.notices.has(asking)
+        == (before.notices.has(asking) or before.roster.is_displaced(person, was, moved))
+    }
 }
 
 spec fn keeps_or_asks(before: Boil, after: Boil, kettle_id: Str) -> Bool {

@@ -33,6 +33,20 @@ test "only a filler who then has a clash loses the place, and everyone on the cr
   ]
 }
 
+test "an extension leaves another kettle's filling alone, and may slide into it" {
+  var boil = boil_of(["copper", "iron"])
+  extend(edit boil, "iron", 3)
+  iron_filling = shift_of(:filling, at(12), 1h, kettle_id: "iron")
+  for (person, shift) in [("ann", filling(11)), ("ann", iron_filling), ("bo", iron_filling)] {
+    boil.roster.book(person, shift)
+  }
+
+  extend(edit boil, "copper", 1)
+  expect boil.roster.crew_of(iron_filling) == ["ann", "bo"]
+  expect boil.roster.crew_of(filling(11, 20)).is_empty()
+  expect boil.notices == [Notice { person: "ann", news: :choose_again("copper") }]
+}
+
 test "a kettle can run for eighteen hours and no longer" {
   var boil = boil_of(["copper"], hours: 12)
   for _ in 0..3 { extend(edit boil, "copper", 6) }
