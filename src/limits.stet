@@ -19,6 +19,9 @@ fn without_duty(kettle: Kettle) -> Kettle {
 // A stirrer's duty ends only when someone who holds a turn there confirms taking the paddle, or
 // the kettle comes off the fire, which is for good. `may_confirm` says whom the caller speaks for.
 pub fn hands_over_properly(was: Boil, boil: Boil, may_confirm: fn(Str) -> Bool) -> Bool {
+  // This spares the proofs of all the changes that leave the kettles alone.
+  claim if has_own_ids(was) and boil.kettles == was.kettles { result }
+
   was.kettles.all(earlier => {
     kettle = boil.kettles.first_where(it => it.id == earlier.id) else return earlier.duty() is none
     if kettle.stage == earlier.stage { return true }
@@ -28,6 +31,13 @@ pub fn hands_over_properly(was: Boil, boil: Boil, may_confirm: fn(Str) -> Bool) 
       (shift.kettle_id, shift.job, shift.starts) == (kettle.id, :stirring, duty.turn_starts)
     })
   })
+}
+
+// Places and stints name their kettle by its id.
+pub fn has_own_ids(boil: Boil) -> Bool {
+  every i, a in boil.kettles {
+    every j, b in boil.kettles { i == j or a.id != b.id }
+  }
 }
 
 pub fn has_one_paddle_each(boil: Boil) -> Bool {

@@ -2,6 +2,7 @@
 import server/backend { Staff, Tx, User }
 import ../share/shift { Job }
 import ./boils
+import ./limits
 import ./model/attendance
 import ./model/boil { Boil }
 import ./model/guests { GuestName }
@@ -40,6 +41,8 @@ export mutation load(staff: Staff, edit db: State, edit tx: Tx, zone: Text) {
   now = tx.now.round_down(1m)
   var boil = Boil { title: "Sample boil on the green", day: boils.today_in(zone, now), zone }
   for sample in kettles {
+    invariant limits.has_own_ids(boil)
+
     id = tx.new_id()
     add_kettle(edit boil, id, sample, now) catch _ { panic("the sample keeps the rules") }
   }
@@ -48,6 +51,8 @@ export mutation load(staff: Staff, edit db: State, edit tx: Tx, zone: Text) {
 }
 
 fn add_kettle(edit boil: Boil, id: Str, sample: SampleKettle, now: Moment) {
+  claim if limits.has_own_ids(old boil) { limits.has_own_ids(boil) }
+
   plan = Plan {
     name: sample.name,
     hours: 6,
@@ -65,6 +70,8 @@ fn add_kettle(edit boil: Boil, id: Str, sample: SampleKettle, now: Moment) {
 
 // Books the people, and has each turn up a little late for any shift that has begun.
 fn fill(edit boil: Boil, kettle_id: Str, job: Job, names: Str, now: Moment) {
+  claim if limits.has_own_ids(old boil) { limits.has_own_ids(boil) }
+
   shifts = boil.roster.places
     .map(place => place.shift)
     .filter(it => it.kettle_id == kettle_id and it.job == job)

@@ -84,6 +84,9 @@ pub State is saved_state.Stored {
     })
 
     tx.guard_rule("a stirrer is on duty until the next one confirms", is_confirmed)
+    if not tx.skips_proof {
+      proved require if before.is_valid() { is_confirmed }
+    }
 
     stays_closed = boils.all_changes(before.boils, (_, old_boil, new_boil) => {
       limits.stays_closed(old_boil else return true, new_boil)
@@ -94,6 +97,13 @@ pub State is saved_state.Stored {
 
   // The roster's own rules are claims on its type, in model/roster.stet.
   fn invariants(before: State, after: State, edit checks: saved_state.Checks) {
+    has_own_ids = after.boils.all_changes(before.boils, (_, _, new_boil) => {
+      limits.has_own_ids(new_boil else return true)
+    })
+
+    checks.guard_rule("each kettle has its own id", has_own_ids)
+    proved require if before.is_valid() and checks.have_passed() { after.is_valid() }
+
     one_paddle_each = after.boils.all_changes(before.boils, (_, _, new_boil) => {
       limits.has_one_paddle_each(new_boil else return true)
     })
@@ -115,3 +125,12 @@ fn all_edits(before: State, after: State, rule: fn(Boil, Boil) -> Bool) -> Bool 
     rule(was, boil)
   })
 }
+
+// What the proofs of the rules rest on. Every change keeps it, and a start checks it.
+spec fn State.is_valid(self) -> Bool {
+  every id: Text {
+    if @boils.row(id) is some(boil) { limits.has_own_ids(boil) }
+  }
+}
+
+pub proof fn new_state_is_valid() { claim State {}.is_valid() }

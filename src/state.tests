@@ -6,7 +6,7 @@ import ./model/paddle
 import ./model/refusal { Refusal }
 import ./model/sharing { Share }
 import ./model/swapping { Swap }
-import ./model/samples { at, boil_of, turn }
+import ./model/samples { at, boil_of, plan, turn }
 
 const organizer = Role.staff.rank()
 
@@ -84,9 +84,29 @@ test "a stirrer is on duty until the next one confirms" {
   expect not may_change("ann", each(0, organizer), boil => { boil.kettles[0].stage = :waiting })
 }
 
+test "not even an organizer can drop a kettle that's being stirred, or put one back on the fire" {
+  expect not may_change("bo", organizer, boil => {
+    _ = boil.roster.remove_shifts(shift => shift.kettle_id == "copper")
+    _ = boil.kettles.remove(0)
+  })
+
+  var finished = sample_boil()
+  finished.kettles[0].stage = :off(at(9, 10))
+  expect not limits.hands_over_properly(finished, sample_boil(), _ => true)
+}
+
 test "only an organizer takes a kettle off the fire" {
   expect may_change("bo", organizer, boil => { boil.kettles[0].stage = :off(at(11)) })
   expect not may_change("ann", boil => { boil.kettles[0].stage = :off(at(11)) })
+}
+
+test "each kettle has its own id" {
+  expect may_change(
+    "bo",
+    organizer,
+    boil => kettle.add(edit boil, "tin", plan("Tin", 1), at(9), at(8)),
+  )
+  expect not may_change("bo", organizer, boil => boil.kettles.push(copy boil.kettles[1]))
 }
 
 test "nobody holds two paddles" {

@@ -60,6 +60,8 @@ pub fn position(boil: Boil, kettle_id: Str) -> Size {
 }
 
 pub fn add(edit boil: Boil, id: Str, plan: Plan, starts: Moment, now: Moment) {
+  require boil.kettles.all(other => other.id != id)
+
   ends = starts + 1h * plan.hours
   if ends <= now { fail Refusal.kettle_is_in_the_past }
   if boil.kettles.size >= max_kettles { fail Refusal.too_many_kettles }
