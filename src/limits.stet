@@ -1,5 +1,6 @@
 // What a change to a boil may do, for `State.rules`. These compare the boil before and after, and
 // don't use the mutations' own checks, so that one slip can't get past both.
+import ../share/shift { Shift }
 import ./model/boil { Boil }
 import ./model/kettle { Kettle }
 
@@ -9,7 +10,7 @@ pub fn keeps_plan(was: Boil, boil: Boil) -> Bool {
     and was.corrections == boil.corrections
     and was.shares == boil.shares
     and was.kettles.map(without_duty) == boil.kettles.map(without_duty)
-    and was.roster.places.map(place => place.shift) == boil.roster.places.map(place => place.shift)
+    and was.roster.shifts() == boil.roster.shifts()
 }
 
 fn without_duty(kettle: Kettle) -> Kettle {
@@ -19,18 +20,27 @@ fn without_duty(kettle: Kettle) -> Kettle {
 // A stirrer's duty ends only when someone who holds a turn there confirms taking the paddle, or
 // the kettle comes off the fire, which is for good. `may_confirm` says whom the caller speaks for.
 pub fn hands_over_properly(was: Boil, boil: Boil, may_confirm: fn(Str) -> Bool) -> Bool {
-  // This spares the proofs of all the changes that leave the kettles alone.
-  claim if has_own_ids(was) and boil.kettles == was.kettles { result }
+  // This spares the proofs of all the changes that leave the paddles alone.
+  claim if has_own_ids(was) and has_same_paddles(was, boil) { result }
 
   was.kettles.all(earlier => {
     kettle = boil.kettles.first_where(it => it.id == earlier.id) else return earlier.duty() is none
     if kettle.stage == earlier.stage { return true }
     if earlier.stage is :off(_) { return false }
     duty = kettle.duty() else return kettle.stage is :off(_)
-    may_confirm(duty.person) and was.roster.shifts_of(duty.person).any(shift => {
-      (shift.kettle_id, shift.job, shift.starts) == (kettle.id, :stirring, duty.turn_starts)
+    may_confirm(duty.person) and was.roster.places.any(place => {
+      place.holder == duty.person
+        and place.shift.kettle_id == kettle.id
+        and place.shift.job is :stirring
+        and place.shift.starts == duty.turn_starts
     })
   })
+}
+
+spec fn has_same_paddles(was: Boil, boil: Boil) -> Bool {
+  was.kettles.size == boil.kettles.size and every i, earlier in was.kettles {
+    boil.kettles[i].id == earlier.id and boil.kettles[i].stage == earlier.stage
+  }
 }
 
 // Places and stints name their kettle by its id.
@@ -41,35 +51,45 @@ pub fn has_own_ids(boil: Boil) -> Bool {
 }
 
 pub fn has_one_paddle_each(boil: Boil) -> Bool {
-  stirrers = boil.kettles.filter_map(kettle => kettle.duty()?.person)
-  Set.of(stirrers).size == stirrers.size
+  every i, a in boil.kettles {
+    every j, b in boil.kettles {
+      i == j or a.duty() is none or a.duty()?.person != b.duty()?.person
+    }
+  }
 }
 
 // Someone else's place can change only if they had asked this person to swap.
 pub fn changes_only_own_places(was: Boil, boil: Boil, person: Str) -> Bool {
-  for i, place in was.roster.places {
-    changed = boil.roster.places.get(i) else return false
-    if changed == place { continue }
-    others = [place.holder, changed.holder].filter_map(holder => holder).filter(id => id != person)
-    has_agreed = others.all(other => was.swaps.any(swap => {
-      (swap.asker, swap.partner) == (other, person) and [swap.offered, swap.wanted].has(place.shift)
-    }))
-
-    if not has_agreed { return false }
+  every i, place in was.roster.places {
+    boil.roster.places.get(i) is some(changed)
+      and (changed == place
+        or (may_move(was, person, place.holder, place.shift)
+          and may_move(was, person, changed.holder, place.shift)))
   }
+}
 
-  true
+fn may_move(boil: Boil, mover: Str, holder: Text?, shift: Shift) -> Bool {
+  holder is none or holder == mover or boil.swaps.any(swap => {
+    swap.asker == holder
+      and swap.partner == mover
+      and (swap.offered == shift or swap.wanted == shift)
+  })
 }
 
 // The one exception is the stirrer whom this person has just relieved.
 pub fn changes_only_own_time(was: Boil, boil: Boil, person: Str) -> Bool {
-  relieved =
-    was.kettles.filter(earlier => not boil.kettles.has(earlier)).filter_map(it => it.duty()?.person)
-  kept = was.stints.all(stint => stint.person == person or boil.stints.has(stint))
-  kept
+  was.stints.all(stint => stint.person == person or boil.stints.has(stint))
     and boil.stints.all(
-      stint => stint.person == person or relieved.has(stint.person) or was.stints.has(stint)
+      stint => stint.person == person
+        or was.stints.has(stint)
+        or is_relieved(was, boil, stint.person)
     )
+}
+
+fn is_relieved(was: Boil, boil: Boil, person: Str) -> Bool {
+  any i, earlier in was.kettles {
+    earlier.duty()?.person == person and boil.kettles.get(i) != earlier
+  }
 }
 
 pub fn asks_only_own_swaps(was: Boil, boil: Boil, person: Str) -> Bool {

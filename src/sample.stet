@@ -2,11 +2,10 @@
 import server/backend { Staff, Tx, User }
 import ../share/shift { Job }
 import ./boils
-import ./limits
 import ./model/attendance
 import ./model/boil { Boil }
 import ./model/guests { GuestName }
-import ./model/kettle { KettleName, Plan }
+import ./model/kettle { KettleName, Plan, are_distinct }
 import ./model/paddle
 import ./state { State }
 
@@ -41,7 +40,7 @@ export mutation load(staff: Staff, edit db: State, edit tx: Tx, zone: Text) {
   now = tx.now.round_down(1m)
   var boil = Boil { title: "Sample boil on the green", day: boils.today_in(zone, now), zone }
   for sample in kettles {
-    invariant limits.has_own_ids(boil)
+    invariant are_distinct(boil.kettles)
 
     id = tx.new_id()
     add_kettle(edit boil, id, sample, now) catch _ { panic("the sample keeps the rules") }
@@ -51,7 +50,7 @@ export mutation load(staff: Staff, edit db: State, edit tx: Tx, zone: Text) {
 }
 
 fn add_kettle(edit boil: Boil, id: Str, sample: SampleKettle, now: Moment) {
-  claim if limits.has_own_ids(old boil) { limits.has_own_ids(boil) }
+  claim if are_distinct((old boil).kettles) { are_distinct(boil.kettles) }
 
   plan = Plan {
     name: sample.name,
@@ -70,7 +69,7 @@ fn add_kettle(edit boil: Boil, id: Str, sample: SampleKettle, now: Moment) {
 
 // Books the people, and has each turn up a little late for any shift that has begun.
 fn fill(edit boil: Boil, kettle_id: Str, job: Job, names: Str, now: Moment) {
-  claim if limits.has_own_ids(old boil) { limits.has_own_ids(boil) }
+  claim if are_distinct((old boil).kettles) { are_distinct(boil.kettles) }
 
   shifts = boil.roster.places
     .map(place => place.shift)

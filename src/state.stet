@@ -6,6 +6,7 @@ import server/saved_state
 import server/store
 import ./limits
 import ./model/boil { Boil }
+import ./model/kettle { are_distinct }
 import ./roles { Role }
 
 // A form shows the message that follows each `where`.
@@ -47,37 +48,44 @@ pub State is saved_state.Stored {
   staff_role = Role.staff.rank()  // The lowest rank for an export that takes `Staff`.
 
   // This runs after every change, whichever mutation made it. If a rule is broken, nothing is
-  // saved. state.tests breaks each one on purpose.
+  // saved. Each is also proved of every route, and state.tests breaks each on purpose.
   fn rules(before: State, after: State, edit tx: saved_state.Tx) {
     State { names, phones, boils } = after
     is_organizer = tx.role >= Role.staff.rank()
 
     only_own_name = names.all_changes(before.names, (member_id, _, _) => member_id == tx.user_id)
-    tx.guard_rule("only an organizer can set someone else's name", only_own_name or is_organizer)
+    kept_only_own_name =
+      tx.keeps_rule("only an organizer can set someone else's name", only_own_name or is_organizer)
+    proved require kept_only_own_name
 
     only_own_phone = phones.all_changes(before.phones, (id, _, _) => id == tx.user_id)
-    tx.guard_rule("nobody sets someone else's phone number", only_own_phone)
+    kept_only_own_phone = tx.keeps_rule("nobody sets someone else's phone number", only_own_phone)
+    proved require kept_only_own_phone
 
     keeps_plan = boils.all_changes(before.boils, (_, old_boil, new_boil) => {
       old_boil is some(was) and new_boil is some(boil) and limits.keeps_plan(was, boil)
     })
 
-    tx.guard_rule("only an organizer can change the plan", keeps_plan or is_organizer)
+    kept_plan = tx.keeps_rule("only an organizer can change the plan", keeps_plan or is_organizer)
+    proved require kept_plan
 
     only_own_places = all_edits(before, after, (was, boil) => {
       limits.changes_only_own_places(was, boil, tx.user_id)
         and limits.changes_only_own_time(was, boil, tx.user_id)
     })
 
-    tx.guard_rule(
+    kept_only_own_places = tx.keeps_rule(
       "a volunteer changes only their own places and time",
       only_own_places or is_organizer,
     )
+    proved require kept_only_own_places
 
     only_own_swaps =
       all_edits(before, after, (was, boil) => { limits.asks_only_own_swaps(was, boil, tx.user_id) })
 
-    tx.guard_rule("nobody asks for a swap in someone else's name", only_own_swaps)
+    kept_only_own_swaps =
+      tx.keeps_rule("nobody asks for a swap in someone else's name", only_own_swaps)
+    proved require kept_only_own_swaps
 
     is_confirmed = all_edits(before, after, (was, boil) => {
       limits.hands_over_properly(was, boil, person => person == tx.user_id or is_organizer)
@@ -92,7 +100,8 @@ pub State is saved_state.Stored {
       limits.stays_closed(old_boil else return true, new_boil)
     })
 
-    tx.guard_rule("a boil is closed once its jars are shared", stays_closed)
+    kept_stays_closed = tx.keeps_rule("a boil is closed once its jars are shared", stays_closed)
+    proved require kept_stays_closed
   }
 
   // The roster's own rules are claims on its type, in model/roster.stet.
@@ -102,7 +111,6 @@ pub State is saved_state.Stored {
     })
 
     checks.guard_rule("each kettle has its own id", has_own_ids)
-    proved require if before.is_valid() and checks.have_passed() { after.is_valid() }
 
     one_paddle_each = after.boils.all_changes(before.boils, (_, _, new_boil) => {
       limits.has_one_paddle_each(new_boil else return true)
@@ -114,7 +122,10 @@ pub State is saved_state.Stored {
       limits.shares_add_up(new_boil else return true)
     })
 
-    checks.guard_rule("the shares add up to the jars filled", shares_add_up)
+    kept_shares_add_up = checks.keeps_rule("the shares add up to the jars filled", shares_add_up)
+    proved require kept_shares_add_up
+
+    proved require if before.is_valid() and checks.have_passed() { after.is_valid() }
   }
 }
 
@@ -129,7 +140,7 @@ fn all_edits(before: State, after: State, rule: fn(Boil, Boil) -> Bool) -> Bool 
 // What the proofs of the rules rest on. Every change keeps it, and a start checks it.
 spec fn State.is_valid(self) -> Bool {
   every id: Text {
-    if @boils.row(id) is some(boil) { limits.has_own_ids(boil) }
+    if @boils.row(id) is some(boil) { are_distinct(boil.kettles) }
   }
 }
 

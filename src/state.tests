@@ -22,8 +22,12 @@ fn sample_boil() -> Boil {
 
 // Returns whether the rules let `user_id` make this edit, starting from a State with one boil.
 fn is_allowed(user_id: Str, role: Int = 0, make_edit: fn(edit State)) -> Bool {
+  is_allowed_from(sample_boil(), user_id, role, make_edit)
+}
+
+fn is_allowed_from(boil: Boil, user_id: Str, role: Int, make_edit: fn(edit State)) -> Bool {
   var before = State {}
-  before.boils.insert("1", sample_boil())
+  before.boils.insert("1", boil)
   var after = copy before, tx = saved_state.fake_tx(user_id, Moment.epoch(), role)
   make_edit(edit after)
   saved_state.run_rules(before, after, edit tx)
@@ -31,9 +35,18 @@ fn is_allowed(user_id: Str, role: Int = 0, make_edit: fn(edit State)) -> Bool {
 }
 
 fn may_change(user_id: Str, role: Int = 0, make_edit: fn(edit Boil) fails Refusal) -> Bool {
-  var boil = sample_boil()
+  may_change_from(sample_boil(), user_id, role, make_edit)
+}
+
+fn may_change_from(
+  was: Boil,
+  user_id: Str,
+  role: Int = 0,
+  make_edit: fn(edit Boil) fails Refusal,
+) -> Bool {
+  var boil = copy was
   make_edit(edit boil)
-  is_allowed(user_id, role, current => current.boils.put("1", boil))
+  is_allowed_from(was, user_id, role, current => current.boils.put("1", boil))
 }
 
 test "only an organizer can set someone else's name" {
@@ -58,6 +71,10 @@ test "only an organizer can change the plan" {
   expect not may_change("ann", boil => boil.roster.add_shift(turn(9), 1))
   expect not may_change("ann", boil => { boil.kettles[0].ends += 20m })
   expect not may_change("ann", boil => { boil.title = "Ann's boil" })
+  expect not may_change("ann", boil => { boil.zone = "Europe/Paris" })
+  expect not may_change("ann", boil => { boil.guests["guest-1"] = "Walt" })
+  expect not may_change("ann", boil => { boil.corrections["ann"] = 60 })
+  expect not may_change("ann", boil => { boil.kettles[0].jars = 12 })
 }
 
 test "a volunteer changes only their own places" {
@@ -71,6 +88,22 @@ test "a volunteer changes only their own places" {
   })
 }
 
+test "someone else's place moves only by a swap that they asked this person for" {
+  var asked = sample_boil()
+  asked.roster.book("bo", turn(10))
+  asked.roster.book("cy", turn(10, 40))
+  swap = Swap { asker: "cy", offered: turn(9, 20), partner: "bo", wanted: turn(10) }
+  swapping.ask(edit asked, swap, at(9))
+  expect may_change_from(asked, "bo", boil => swapping.accept(edit boil, swap, at(9)))
+  expect not may_change_from(
+    asked,
+    each("cy", "ann"),
+    boil => swapping.accept(edit boil, swap, at(9)),
+  )
+  expect not may_change_from(asked, "bo", boil => boil.roster.release("cy", turn(10, 40)))
+  expect not may_change_from(asked, "ann", boil => boil.roster.release("cy", turn(9, 20)))
+}
+
 fn stirred_by(person: Str, since: Moment) -> Stage {
   :stirred(Duty { person, since, turn_starts: since })
 }
@@ -81,6 +114,8 @@ test "a stirrer is on duty until the next one confirms" {
   expect may_change("bo", organizer, boil => { boil.kettles[0].stage = cys_turn })
   expect not may_change("ann", boil => { boil.kettles[0].stage = cys_turn })
   expect not may_change("bo", boil => { boil.kettles[0].stage = stirred_by("bo", at(9, 20)) })
+  expect not may_change("cy", boil => { boil.kettles[0].stage = stirred_by("cy", at(9, 40)) })
+  expect not may_change("cy", boil => { boil.kettles[1].stage = cys_turn })
   expect not may_change("ann", each(0, organizer), boil => { boil.kettles[0].stage = :waiting })
 }
 
@@ -123,6 +158,26 @@ test "a volunteer changes only their own time" {
   stint = Stint { person: "bo", kettle_id: "copper", job: :fire, starts: at(9), ends: at(10) }
   expect may_change("bo", boil => boil.stints.push(stint))
   expect not may_change("cy", boil => boil.stints.push(stint))
+  worked = Boil { ..sample_boil(), stints: [stint] }
+  expect may_change_from(worked, "bo", boil => boil.stints.clear())
+  expect not may_change_from(worked, "cy", boil => boil.stints.clear())
+}
+
+test "a volunteer records a stirrer's time only by relieving them" {
+  anns = Stint {
+    person: "ann",
+    kettle_id: "copper",
+    job: :stirring,
+    starts: at(9),
+    ends: at(9, 20),
+  }
+
+  expect may_change("cy", boil => paddle.hand_over(edit boil, "cy", turn(9, 20), at(9, 20)))
+  expect not may_change("cy", boil => boil.stints.push(anns))
+  expect not may_change("cy", boil => {
+    paddle.hand_over(edit boil, "cy", turn(9, 20), at(9, 20))
+    boil.stints.push(Stint { ..anns, person: "bo" })
+  })
 }
 
 fn share_out(edit boil: Boil, filled: JarCount, shared: Size) {
@@ -141,4 +196,6 @@ test "a boil is closed once its jars are shared" {
   share_out(edit closed, 7, 7)
   expect limits.stays_closed(closed, Boil { ..closed, shares: none })
   expect not limits.stays_closed(closed, each(none, some(Boil { ..closed, title: "Another" })))
+  expect may_change_from(closed, "bo", organizer, boil => { boil.shares = none })
+  expect not may_change_from(closed, "bo", organizer, boil => boil.roster.book("bo", turn(10)))
 }

@@ -50,9 +50,15 @@ fn credit(edit boil: Boil, person: Str, shift: Shift, starts: Moment) {
 
 // Ends the chosen stints at that time, if they would have gone on longer.
 pub fn cut_short(edit boil: Boil, ends: Moment, is_chosen: fn(Stint) -> Bool) {
-  for edit stint in boil.stints {
-    if is_chosen(stint) { stint.ends = min(stint.ends, ends) }
+  claim every stint: Stint {
+    boil.stints.has(stint)
+      == any was in (old boil).stints { cut(was, ends, is_chosen(was)) == stint }
   }
 
-  boil.stints.retain(stint => stint.starts < stint.ends)
+  boil.stints = boil.stints.filter_map(stint => cut(stint, ends, is_chosen(stint)))
+}
+
+fn cut(stint: Stint, ends: Moment, is_chosen: Bool) -> Stint? {
+  if not is_chosen or stint.ends <= ends { return stint }
+  if stint.starts < ends { Stint { ..stint, ends } } else { none }
 }

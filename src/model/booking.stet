@@ -1,7 +1,7 @@
 // Taking and giving up places. The roster knows about caps and clashes, and this adds the time.
 import /share/shift { Shift, rest }
 import ./attendance
-import ./boil { Boil }
+import ./boil { Boil, Stint }
 import ./paddle
 import ./refusal { Refusal }
 import ./roster { Place }
@@ -25,6 +25,8 @@ pub fn needs_rest(boil: Boil, person: Str, shift: Shift, now: Moment) -> Bool {
 pub fn book(edit boil: Boil, person: Str, shift: Shift, now: Moment) {
   // Whatever the page offers, because there's no obstacle, can be booked.
   claim succeeds == (obstacle(old boil, person, shift, now) is none)
+  claim if succeeds { boil.roster.holds(person, shift) } else { identical(boil, old boil) }
+  claim is_only_for(person, old boil, boil)
 
   if obstacle(boil, person, shift, now) is some(refusal) { fail refusal }
   boil.roster.book(person, shift)
@@ -37,6 +39,9 @@ pub fn can_give_up(place: Place, now: Moment) -> Bool {
 
 // A stirrer who gives up their turn is still on duty, until someone takes the paddle.
 pub fn give_up(edit boil: Boil, person: Str, shift: Shift, now: Moment) {
+  claim if succeeds { not boil.roster.holds(person, shift) } else { identical(boil, old boil) }
+  claim is_only_for(person, old boil, boil)
+
   place = boil.roster.place_of(person, shift) else fail Refusal.not_their_place(person)
   if not can_give_up(place, now) { fail Refusal.shift_is_over }
   boil.roster.release(person, shift)
@@ -49,6 +54,31 @@ pub fn give_up(edit boil: Boil, person: Str, shift: Shift, now: Moment) {
 
 // Takes one place instead of some others. If it fails, the caller has to discard the boil.
 pub fn switch(edit boil: Boil, person: Str, wanted: Shift, giving_up: [Shift], now: Moment) {
-  for shift in giving_up { give_up(edit boil, person, shift, now) }
+  claim if succeeds { boil.roster.holds(person, wanted) }
+  claim is_only_for(person, old boil, boil)
+
+  for shift in giving_up {
+    invariant is_only_for(person, old boil, boil)
+
+    give_up(edit boil, person, shift, now)
+  }
+
   book(edit boil, person, wanted, now)
+}
+
+// No shift, no paddle and nobody else's place or time has changed.
+spec fn is_only_for(person: Text, before: Boil, after: Boil) -> Bool {
+  identical(after, Boil { ..before, roster: after.roster, stints: after.stints })
+    and after.roster.shifts() == before.roster.shifts()
+    and (every i, was in before.roster.places {
+      after.roster.places.get(i) is some(place)
+        and (place == was or (is_free_or_theirs(was, person) and is_free_or_theirs(place, person)))
+    })
+    and every stint: Stint {
+      stint.person == person or after.stints.has(stint) == before.stints.has(stint)
+    }
+}
+
+spec fn is_free_or_theirs(place: Place, person: Text) -> Bool {
+  place.holder is none or place.holder == person
 }

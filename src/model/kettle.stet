@@ -55,6 +55,17 @@ pub fn Kettle.stint_until(self, ends: Moment) -> Stint? {
   Stint { person: duty.person, kettle_id: @id, job: :stirring, starts: duty.since, ends }
 }
 
+// No two kettles have the same id, or the same stirrer.
+pub spec fn are_distinct(kettles: [Kettle]) -> Bool {
+  opaque
+
+  every i, a in kettles {
+    every j, b in kettles {
+      i == j or (a.id != b.id and (a.duty() is none or a.duty()?.person != b.duty()?.person))
+    }
+  }
+}
+
 pub fn position(boil: Boil, kettle_id: Str) -> Size {
   boil.kettles.find_where(kettle => kettle.id == kettle_id) else fail Refusal.no_such_kettle
 }

@@ -41,6 +41,9 @@ pub fn clash(person: Str, held: Shift, wanted: Shift) -> Refusal? {
   none
 }
 
+// Returns the shift of each place, whoever holds it.
+pub fn Roster.shifts(self) -> List<Shift> { @places.map(place => place.shift) }
+
 // Returns the shifts that someone holds, earliest first.
 pub fn Roster.shifts_of(self, person: Str) -> List<Shift> {
   held = @places.filter(place => place.holder == person)

@@ -55,10 +55,24 @@ pub fn accept(edit boil: Boil, swap: Swap, now: Moment) {
     }
   }
 
+  // No other shift is touched, and no request is added.
+  claim boil.roster.shifts() == (old boil).roster.shifts()
+  claim every i, was in (old boil).roster.places {
+    boil.roster.places.get(i) is some(place)
+      and (place == was or (swap.is_about(was) and swap.is_about(place)))
+  }
+
+  claim every other in boil.swaps { (old boil).swaps.has(other) }
+
   if not boil.swaps.has(swap) { fail Refusal.swap_has_lapsed }
   boil.roster = swapped_roster(boil, swap, now)
   withdraw(edit boil, swap)
   notices.tell(edit boil, swap.asker, :swap_accepted(swap.partner, swap.wanted))
+}
+
+spec fn Swap.is_about(self, place: Place) -> Bool {
+  (place.shift == @offered or place.shift == @wanted)
+    and (place.holder is none or place.holder == @asker or place.holder == @partner)
 }
 
 spec fn is_traded(before: Roster, after: Roster, swap: Swap) -> Bool {
@@ -107,6 +121,7 @@ pub fn withdraw(edit boil: Boil, swap: Swap) {
 // This follows every change, so that a request can't come back to life if its place does.
 pub fn drop_lapsed(edit boil: Boil, now: Moment) {
   claim identical(boil.roster, old boil.roster)
+  claim every swap in boil.swaps { (old boil).swaps.has(swap) }
 
   boil.swaps = boil.swaps.filter(swap => swap.is_possible(boil.roster, now))
 }

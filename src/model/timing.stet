@@ -2,7 +2,7 @@
 import /share/shift { Shift }
 import ./attendance
 import ./boil { Boil }
-import ./kettle { Kettle }
+import ./kettle { Kettle, are_distinct }
 import ./notices { Notice }
 import ./refusal { Refusal }
 import ./roster { Post }
@@ -29,6 +29,8 @@ pub fn extend(edit boil: Boil, kettle_id: Str, turns: ExtraTurns) {
     boil.kettles[i]
       == if succeeds and found == i { Kettle { ..was, ends: later_end(was, turns) } } else { was }
   }
+
+  claim if are_distinct((old boil).kettles) { are_distinct(boil.kettles) }
 
   // Open turns and fire shifts fill the extra time, and nothing else is added.
   claim if succeeds and found is some(i) {
