@@ -3,6 +3,7 @@
 import ../share/shift { Shift }
 import ./model/boil { Boil }
 import ./model/kettle { Kettle }
+import ./model/layout
 
 pub fn keeps_plan(was: Boil, boil: Boil) -> Bool {
   (was.title, was.day, was.zone) == (boil.title, boil.day, boil.zone)
@@ -56,6 +57,37 @@ pub fn has_one_paddle_each(boil: Boil) -> Bool {
       i == j or a.duty() is none or a.duty()?.person != b.duty()?.person
     }
   }
+}
+
+// A stirring turn has one place, and a fire shift no more than its kettle's cap.
+pub fn is_within_caps(boil: Boil) -> Bool {
+  var counts = Map<Shift, Int>()
+  for place in boil.roster.places { counts.get_or_insert(place.shift, 0) += 1 }
+  counts.all((shift, count) => {
+    kettle = boil.kettles.first_where(it => it.id == shift.kettle_id) else return false
+    match shift.job {
+      :stirring => count == 1
+      :fire => count <= kettle.fire_cap
+      :filling => count == filling_places(boil, kettle.id)
+    }
+  })
+}
+
+// A filling crew's cap is saved only as its number of places, so that's what has to stay the same.
+pub fn keeps_caps(was: Boil, boil: Boil) -> Bool {
+  was.kettles.all(earlier => boil.kettles.all(kettle => {
+    kettle.id != earlier.id
+      or (kettle.fire_cap == earlier.fire_cap
+        and filling_places(boil, kettle.id) == filling_places(was, kettle.id))
+  }))
+}
+
+fn filling_places(boil: Boil, kettle_id: Str) -> Int {
+  claim result == layout.filling_cap(boil.roster.shifts(), kettle_id)
+
+  boil.roster.places.count(
+    place => place.shift.job is :filling and place.shift.kettle_id == kettle_id
+  )
 }
 
 // Someone else's place can change only if they had asked this person to swap.

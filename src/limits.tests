@@ -120,6 +120,7 @@ test "any day that the model allows keeps the rules" (steps: List<Step>) {
 
     expect hands_over_properly(boil, changed, person => volunteer == person)
     expect has_one_paddle_each(changed) and changed.kettles.all(it => turns_cover(changed, it))
+    expect is_within_caps(changed) and keeps_caps(boil, changed)
     expect work.tally(changed, now).all(worker => 1m * worker.minutes <= now - at(8, 50))
     boil = changed
   }

@@ -5,7 +5,8 @@ import ./boils
 import ./model/attendance
 import ./model/boil { Boil }
 import ./model/guests { GuestName }
-import ./model/kettle { KettleName, Plan, are_distinct }
+import ./model/kettle { KettleName, Plan }
+import ./model/layout { is_laid_out }
 import ./model/paddle
 import ./state { State }
 
@@ -40,7 +41,7 @@ export mutation load(staff: Staff, edit db: State, edit tx: Tx, zone: Text) {
   now = tx.now.round_down(1m)
   var boil = Boil { title: "Sample boil on the green", day: boils.today_in(zone, now), zone }
   for sample in kettles {
-    invariant are_distinct(boil.kettles)
+    invariant is_laid_out(boil)
 
     id = tx.new_id()
     add_kettle(edit boil, id, sample, now) catch _ { panic("the sample keeps the rules") }
@@ -50,7 +51,7 @@ export mutation load(staff: Staff, edit db: State, edit tx: Tx, zone: Text) {
 }
 
 fn add_kettle(edit boil: Boil, id: Str, sample: SampleKettle, now: Moment) {
-  claim if are_distinct((old boil).kettles) { are_distinct(boil.kettles) }
+  claim if is_laid_out(old boil) { is_laid_out(boil) }
 
   plan = Plan {
     name: sample.name,
@@ -69,12 +70,14 @@ fn add_kettle(edit boil: Boil, id: Str, sample: SampleKettle, now: Moment) {
 
 // Books the people, and has each turn up a little late for any shift that has begun.
 fn fill(edit boil: Boil, kettle_id: Str, job: Job, names: Str, now: Moment) {
-  claim if are_distinct((old boil).kettles) { are_distinct(boil.kettles) }
+  claim if is_laid_out(old boil) { is_laid_out(boil) }
 
   shifts = boil.roster.places
     .map(place => place.shift)
     .filter(it => it.kettle_id == kettle_id and it.job == job)
   for i, written in names.split(',').list() {
+    invariant if is_laid_out(old boil) { is_laid_out(boil) }
+
     name = GuestName.of(written) else continue
     (person, shift) = ("guest-{name}", shifts[i])
     boil.guests[person] = name

@@ -7,6 +7,7 @@ import server/store
 import ./limits
 import ./model/boil { Boil }
 import ./model/kettle { are_distinct }
+import ./model/layout
 import ./roles { Role }
 
 // A form shows the message that follows each `where`.
@@ -92,9 +93,9 @@ pub State is saved_state.Stored {
     })
 
     tx.guard_rule("a stirrer is on duty until the next one confirms", is_confirmed)
-    if not tx.skips_proof {
-      proved require if before.is_valid() { is_confirmed }
-    }
+
+    keeps_caps = all_edits(before, after, limits.keeps_caps)
+    tx.guard_rule("a kettle keeps the caps that it was planned with", keeps_caps)
 
     stays_closed = boils.all_changes(before.boils, (_, old_boil, new_boil) => {
       limits.stays_closed(old_boil else return true, new_boil)
@@ -102,6 +103,12 @@ pub State is saved_state.Stored {
 
     kept_stays_closed = tx.keeps_rule("a boil is closed once its jars are shared", stays_closed)
     proved require kept_stays_closed
+
+    if not tx.skips_proof {
+      proved require if before.is_valid() { is_confirmed }
+      proved require if before.is_valid() { keeps_caps }
+      proved require if before.is_laid_out() { after.is_laid_out() }
+    }
   }
 
   // The roster's own rules are claims on its type, in model/roster.stet.
@@ -117,6 +124,12 @@ pub State is saved_state.Stored {
     })
 
     checks.guard_rule("nobody holds two paddles", one_paddle_each)
+
+    within_caps = after.boils.all_changes(before.boils, (_, _, new_boil) => {
+      limits.is_within_caps(new_boil else return true)
+    })
+
+    checks.guard_rule("no shift has more places than its cap", within_caps)
 
     shares_add_up = after.boils.all_changes(before.boils, (_, _, new_boil) => {
       limits.shares_add_up(new_boil else return true)
@@ -144,4 +157,11 @@ spec fn State.is_valid(self) -> Bool {
   }
 }
 
-pub proof fn new_state_is_valid() { claim State {}.is_valid() }
+// Every change keeps this too, but a start checks only the caps, and not the rest of it.
+spec fn State.is_laid_out(self) -> Bool {
+  every id: Text {
+    if @boils.row(id) is some(boil) { layout.is_laid_out(boil) }
+  }
+}
+
+pub proof fn new_state_is_valid() { claim State {}.is_valid() and State {}.is_laid_out() }

@@ -6,7 +6,8 @@ import ./model/paddle
 import ./model/refusal { Refusal }
 import ./model/sharing { Share }
 import ./model/swapping { Swap }
-import ./model/samples { at, boil_of, plan, turn }
+import ./model/samples { at, boil_of, fire, plan, shift_of, turn }
+import ./model/timing
 
 const organizer = Role.staff.rank()
 
@@ -67,14 +68,32 @@ test "only an organizer can remove a boil" {
 }
 
 test "only an organizer can change the plan" {
-  expect may_change("ann", organizer, boil => boil.roster.add_shift(turn(9), 1))
-  expect not may_change("ann", boil => boil.roster.add_shift(turn(9), 1))
+  expect may_change("ann", organizer, boil => boil.roster.add_shift(turn(11), 1))
+  expect not may_change("ann", boil => boil.roster.add_shift(turn(11), 1))
   expect not may_change("ann", boil => { boil.kettles[0].ends += 20m })
   expect not may_change("ann", boil => { boil.title = "Ann's boil" })
   expect not may_change("ann", boil => { boil.zone = "Europe/Paris" })
   expect not may_change("ann", boil => { boil.guests["guest-1"] = "Walt" })
   expect not may_change("ann", boil => { boil.corrections["ann"] = 60 })
   expect not may_change("ann", boil => { boil.kettles[0].jars = 12 })
+}
+
+test "not even an organizer can give a shift more places than its cap" {
+  shift =
+    each(turn(9), turn(10, 40), fire(9), turn(9, kettle_id: "tin"), shift_of(:filling, at(12), 1h))
+  expect not may_change("bo", organizer, boil => boil.roster.add_shift(shift, 1))
+}
+
+test "a kettle keeps the caps that it was planned with" {
+  filling = shift_of(:filling, at(11), 1h)
+  expect not may_change("bo", organizer, boil => boil.roster.add_shift(filling, 1))
+  expect not may_change("bo", organizer, boil => {
+    _ = boil.roster.remove_shifts(it => it == filling)
+  })
+
+  expect not may_change("bo", organizer, boil => { boil.kettles[0].fire_cap = 3 })
+  expect may_change("bo", organizer, boil => timing.extend(edit boil, "copper", 4))
+  expect may_change("bo", organizer, boil => kettle.remove(edit boil, "iron"))
 }
 
 test "a volunteer changes only their own places" {

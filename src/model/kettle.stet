@@ -1,6 +1,7 @@
 // A kettle, and the shifts that it needs.
 import /share/shift { Job, Shift }
 import ./boil { Boil, Stint }
+import ./layout { filling_cap, is_laid_out }
 import ./notices
 import ./refusal { Refusal }
 import ./roster { Post, Roster }
@@ -72,6 +73,33 @@ pub fn position(boil: Boil, kettle_id: Str) -> Size {
 
 pub fn add(edit boil: Boil, id: Str, plan: Plan, starts: Moment, now: Moment) {
   require boil.kettles.all(other => other.id != id)
+  claim if is_laid_out(old boil) { is_laid_out(boil) }
+
+  // It has the times and the caps that were planned.
+  claim if succeeds {
+    boil.kettles
+      == (old boil).kettles + [
+        Kettle {
+          id,
+          name: plan.name,
+          starts,
+          ends: starts + 1h * plan.hours,
+          turn_minutes: plan.turn_minutes,
+          fire_cap: plan.fire_cap,
+        },
+      ]
+  } else {
+    identical(boil, old boil)
+  }
+
+  claim if succeeds and is_laid_out(old boil) {
+    filling_cap(boil.roster.shifts(), id) == plan.filling_cap
+  }
+
+  claim every other: Text {
+    other == id
+      or filling_cap(boil.roster.shifts(), other) == filling_cap((old boil).roster.shifts(), other)
+  }
 
   ends = starts + 1h * plan.hours
   if ends <= now { fail Refusal.kettle_is_in_the_past }
@@ -88,8 +116,17 @@ pub fn add(edit boil: Boil, id: Str, plan: Plan, starts: Moment, now: Moment) {
     ends: ends + 1m * plan.filling_minutes,
   }
 
+  spec with_turns = boil.roster
   boil.roster.add_shift(filling, plan.filling_cap)
   boil.kettles.push(kettle)
+  proof layout.added(
+    old boil,
+    boil,
+    boil.kettles[boil.kettles.size - 1],
+    with_turns,
+    filling,
+    plan.filling_cap,
+  )
 }
 
 pub fn can_remove(boil: Boil, kettle: Kettle) -> Bool {
@@ -97,12 +134,20 @@ pub fn can_remove(boil: Boil, kettle: Kettle) -> Bool {
 }
 
 pub fn remove(edit boil: Boil, kettle_id: Str) {
+  claim if is_laid_out(old boil) { is_laid_out(boil) }
+  claim every other: Text {
+    other == kettle_id
+      or filling_cap(boil.roster.shifts(), other) == filling_cap((old boil).roster.shifts(), other)
+  }
+
   at = position(boil, kettle_id)
   if not can_remove(boil, boil.kettles[at]) { fail Refusal.kettle_has_been_worked }
   removed = boil.kettles.remove(at)
   for person in boil.roster.remove_shifts(shift => shift.kettle_id == kettle_id) {
     notices.tell(edit boil, person, :kettle_removed(removed.name))
   }
+
+  proof layout.removed(old boil, boil, at)
 }
 
 // Adds the stirring turns and fire shifts from `since` to the kettle's end.

@@ -3,6 +3,7 @@ import /share/shift { Shift }
 import ./attendance
 import ./boil { Boil, Stint }
 import ./kettle { Duty, Kettle }
+import ./layout { is_laid_out }
 import ./refusal { Refusal }
 
 // Returns the kettle whose paddle this person has.
@@ -60,6 +61,8 @@ pub fn hand_over(edit boil: Boil, person: Str, turn: Shift, now: Moment) {
     stints: boil.stints,
     roster: boil.roster,
   })
+
+  claim if is_laid_out(old boil) { is_laid_out(boil) }
 
   if turn.job is not :stirring { fail Refusal.no_such_shift }
   if obstacle(boil, person, turn, now) is some(refusal) { fail refusal }

@@ -96,14 +96,14 @@ pub spec fn Post.is_in(self, shift: Shift) -> Bool {
   shift.kettle_id == @kettle_id and shift.job == @job and shift.starts <= @at < shift.ends
 }
 
-// How many people the roster has room for there, whichever shifts their places are on.
-pub spec fn Roster.room_at(self, post: Post) -> Int {
-  @places.count(place => post.is_in(place.shift))
-}
+// How many people there's room for there, if each of these shifts is one place.
+pub spec fn Post.room_in(self, shifts: [Shift]) -> Int { shifts.count(shift => @is_in(shift)) }
+
+pub spec fn Roster.room_at(self, post: Post) -> Int { post.room_in(@shifts()) }
 
 pub fn Roster.add_shift(edit self, shift: Shift, cap: Size) {
   require shift.starts < shift.ends
-  claim @places == old @places + List.filled(cap, Place { shift })
+  claim @has_added(old self, shift, cap)
   claim every post: Post {
     @room_at(post) == (old self).room_at(post) + if post.is_in(shift) { cap } else { 0 }
   }
@@ -111,12 +111,18 @@ pub fn Roster.add_shift(edit self, shift: Shift, cap: Size) {
   for _ in 0..cap { @places.push(Place { shift }) }
 }
 
+pub spec fn Roster.has_added(self, before: Roster, shift: Shift, cap: Int) -> Bool {
+  @places.size == before.places.size + cap and every i, place in @places {
+    place == if i < before.places.size { before.places[i] } else { Place { shift } }
+  }
+}
+
 pub fn Roster.book(edit self, person: Str, shift: Shift) {
   claim succeeds == (old self).has_room_for(person, shift)
   claim if succeeds { @holds(person, shift) } else { identical(self, old self) }
 
   // No place is added, and nobody loses theirs.
-  claim @places.size == (old @places).size
+  claim @places.size == (old @places).size and @shifts() == (old self).shifts()
   claim every i, place in old @places {
     if place.holder is not none { @places[i] == place }
   }
@@ -139,6 +145,7 @@ pub fn Roster.release(edit self, person: Str, shift: Shift) {
 
 pub fn Roster.mark_arrived(edit self, person: Str, shift: Shift) {
   claim succeeds == (old self).holds(person, shift)
+  claim @shifts() == (old self).shifts()
 
   at = @position(person, shift)
   @places[at].has_arrived = true
@@ -146,7 +153,10 @@ pub fn Roster.mark_arrived(edit self, person: Str, shift: Shift) {
 
 // Returns the people who held a place on any of those shifts.
 pub fn Roster.remove_shifts(edit self, is_unwanted: fn(Shift) -> Bool) -> List<Text> {
+  claim @shifts() == (old self).shifts().filter(shift => not is_unwanted(shift))
+
   holders = @places.filter(place => is_unwanted(place.shift)).filter_map(place => place.holder)
+  proof filter_places(@places, is_unwanted)
   @places.retain(place => not is_unwanted(place.shift))
   holders
 }
@@ -156,6 +166,7 @@ pub fn Roster.remove_shifts(edit self, is_unwanted: fn(Shift) -> Bool) -> List<T
 pub fn Roster.move_shift(edit self, was: Shift, moved: Shift) -> List<Text> {
   require moved.starts < moved.ends
   claim @places.size == (old @places).size
+  claim @shifts() == (old self).shifts().map(shift => if shift == was { moved } else { shift })
   claim every i, place in old @places { @places[i] == (old self).after_move(place, was, moved) }
   claim every person: Text {
     result.has(person) == (old self).is_displaced(person, was, moved)
@@ -227,4 +238,11 @@ fn Roster.move_place(edit self, at: Size, moved: Shift) -> Text? {
 fn Roster.position(self, person: Str, shift: Shift) -> Size {
   @places.find_where(place => place.holder == person and place.shift == shift)
     else fail Refusal.not_their_place(person)
+}
+
+proof fn filter_places(places: [Place], is_unwanted: fn(Shift) -> Bool) {
+  claim places.filter(place => not is_unwanted(place.shift)).map(place => place.shift)
+    == places.map(place => place.shift).filter(shift => not is_unwanted(shift))
+
+  if places.size > 0 { filter_places(places[..places.size - 1], is_unwanted) }
 }

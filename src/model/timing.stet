@@ -3,9 +3,9 @@ import /share/shift { Shift }
 import ./attendance
 import ./boil { Boil }
 import ./kettle { Kettle, are_distinct }
+import ./layout { is_filling, is_laid_out, keeps_filling_caps }
 import ./notices { Notice }
 import ./refusal { Refusal }
-import ./roster { Post }
 
 pub const longest_boil = 18h
 
@@ -31,6 +31,8 @@ pub fn extend(edit boil: Boil, kettle_id: Str, turns: ExtraTurns) {
   }
 
   claim if are_distinct((old boil).kettles) { are_distinct(boil.kettles) }
+  claim if is_laid_out(old boil) { is_laid_out(boil) }
+  claim keeps_filling_caps((old boil).roster.shifts(), boil.roster.shifts())
 
   // Open turns and fire shifts fill the extra time, and nothing else is added.
   claim if succeeds and found is some(i) {
@@ -57,8 +59,10 @@ pub fn extend(edit boil: Boil, kettle_id: Str, turns: ExtraTurns) {
   if longer.ends - longer.starts > longest_boil { fail Refusal.kettle_is_too_long }
 
   move_filling(edit boil, kettle_id, longer.ends)
+  spec moved = boil.roster
   longer.open_shifts(edit boil.roster, old_end)
   boil.kettles[at] = longer
+  proof layout.extended(old boil, boil, at, moved)
 }
 
 spec fn later_end(kettle: Kettle, turns: ExtraTurns) -> Moment {
@@ -83,6 +87,9 @@ pub fn take_off(edit boil: Boil, kettle_id: Str, was_on_time: Bool, now: Moment)
     if succeeds and taken == i { boil.kettles[i].stage is :off(_) } else { boil.kettles[i] == was }
   }
 
+  claim if is_laid_out(old boil) { is_laid_out(boil) }
+  claim keeps_filling_caps((old boil).roster.shifts(), boil.roster.shifts())
+
   at = kettle.position(boil, kettle_id)
   was = copy boil.kettles[at]
   if was.stage is :off(_) { fail Refusal.kettle_is_off }
@@ -92,17 +99,28 @@ pub fn take_off(edit boil: Boil, kettle_id: Str, was_on_time: Bool, now: Moment)
   if was.stint_until(off) is some(stint) { boil.stints.push(stint) }
   boil.kettles[at] = Kettle { ..was, ends: max(was.starts, min(off, was.ends)), stage: :off(off) }
   close_shifts(edit boil, kettle_id, off)
+  spec closed = boil.roster.shifts()
   attendance.cut_short(edit boil, off, stint => stint.kettle_id == kettle_id and stint.job is :fire)
   if (off - was.ends).abs() >= near_enough { move_filling(edit boil, kettle_id, off) }
+  proof layout.taken_off(old boil, boil, at, off, closed)
 }
 
 // Cuts short the stirring and fire shifts that are under way, and drops those that haven't begun.
 fn close_shifts(edit boil: Boil, kettle_id: Str, off: Moment) {
+  claim identical(boil, Boil { ..old boil, roster: boil.roster, notices: boil.notices })
+  claim boil.roster.shifts() == layout.closed_at((old boil).roster.shifts(), kettle_id, off)
+
   dropped =
     boil.roster.remove_shifts(shift => is_at_the_fire(shift, kettle_id) and off <= shift.starts)
   for person in dropped { notices.tell(edit boil, person, :finished_early(kettle_id)) }
 
-  for shift in boil.roster.places.map(place => place.shift) {
+  begun = boil.roster.shifts()
+  for done, shift in begun {
+    invariant boil.roster.places.size == begun.size and every i, was in begun {
+      boil.roster.places[i].shift
+        == if begun[..done].has(was) { layout.cut_at(was, kettle_id, off) } else { was }
+    }
+
     if is_at_the_fire(shift, kettle_id) and off < shift.ends {
       // A shorter shift can't make a new clash, so nobody is displaced.
       _ = boil.roster.move_shift(shift, Shift { ..shift, ends: off })
@@ -112,10 +130,6 @@ fn close_shifts(edit boil: Boil, kettle_id: Str, off: Moment) {
 
 fn is_at_the_fire(shift: Shift, kettle_id: Str) -> Bool {
   shift.kettle_id == kettle_id and shift.job is not :filling
-}
-
-spec fn is_filling(shift: Shift, kettle_id: Text) -> Bool {
-  shift.kettle_id == kettle_id and shift.job is :filling
 }
 
 pub fn filling_of(boil: Boil, kettle_id: Str) -> Shift? {
@@ -136,15 +150,13 @@ fn move_filling(edit boil: Boil, kettle_id: Str, starts: Moment) {
   claim keeps_or_asks(old boil, boil, kettle_id)
   claim has_moved_filling(old boil, boil, kettle_id, starts)
   claim boil.roster.places.size == (old boil).roster.places.size
-  claim every post: Post {
-    if post.job is not :filling { boil.roster.room_at(post) == (old boil).roster.room_at(post) }
-  }
-
+  claim layout.has_slid((old boil).roster.shifts(), boil.roster.shifts(), kettle_id, starts)
   claim identical(boil, Boil { ..old boil, roster: boil.roster, notices: boil.notices })
 
   was = filling_of(boil, kettle_id) else panic("every kettle has a filling shift")
   moved = Shift { ..was, starts, ends: starts + (was.ends - was.starts) }
   displaced = boil.roster.move_shift(was, moved)
+  proof layout.filling_moved((old boil).roster.shifts(), boil.roster.shifts(), was, moved)
   for person in displaced { notices.tell(edit boil, person, :choose_again(kettle_id)) }
 
   for person in boil.roster.crew_of(moved) {
