@@ -20,6 +20,23 @@ fn is_held_up(boil: Boil, shift: Shift) -> Bool {
 
 // Their time runs to the end of the shift, unless it's cut short.
 pub fn check_in(edit boil: Boil, person: Str, shift: Shift, now: Moment) {
+  claim if succeeds {
+    (old boil).roster.holds(person, shift)
+      and shift.starts - 10m <= now < shift.ends
+      and boil.stints
+        == (old boil).stints + [
+          Stint {
+            person,
+            kettle_id: shift.kettle_id,
+            job: shift.job,
+            starts: max(shift.starts, now),
+            ends: shift.ends,
+          },
+        ]
+  } else {
+    identical(boil, old boil)
+  }
+
   if shift.job is :stirring { fail Refusal.no_such_shift }
   if obstacle(boil, person, shift, now) is some(refusal) { fail refusal }
   credit(edit boil, person, shift, max(shift.starts, now))

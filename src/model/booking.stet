@@ -17,6 +17,18 @@ pub fn obstacle(boil: Boil, person: Str, shift: Shift, now: Moment) -> Refusal? 
 // The roster only knows what's booked. Someone may also have stirred past the end of their turn, or
 // given it up partway through.
 pub fn needs_rest(boil: Boil, person: Str, shift: Shift, now: Moment) -> Bool {
+  spec begins = max(shift.starts, now)
+  spec is_stirring = any it in boil.kettles { it.duty()?.person == person }
+  claim result
+    == (shift.job is :stirring
+      and if is_stirring {
+        begins < now + 15m
+      } else {
+        any stint in boil.stints {
+          stint.person == person and stint.job is :stirring and begins < stint.ends + 15m
+        }
+      })
+
   shift.job is :stirring
     and paddle.last_held(boil, person, now) is some(let_go)
     and max(shift.starts, now) < let_go + rest
@@ -25,6 +37,11 @@ pub fn needs_rest(boil: Boil, person: Str, shift: Shift, now: Moment) -> Bool {
 pub fn book(edit boil: Boil, person: Str, shift: Shift, now: Moment) {
   // Whatever the page offers, because there's no obstacle, can be booked.
   claim succeeds == (obstacle(old boil, person, shift, now) is none)
+  claim succeeds
+    == ((old boil).shares is none
+      and now < shift.ends
+      and (old boil).roster.has_room_for(person, shift)
+      and not needs_rest(old boil, person, shift, now))
   claim if succeeds { boil.roster.holds(person, shift) } else { identical(boil, old boil) }
   claim is_only_for(person, old boil, boil)
 

@@ -93,7 +93,7 @@ spec fn may_take(boil: Boil, person: Str, turn: Shift, now: Moment) -> Bool {
 }
 
 // The stirrer on duty has worked from when they confirmed.
-spec fn owed_for_stirring(kettle: Kettle, ends: Moment) -> [Stint] {
+pub spec fn owed_for_stirring(kettle: Kettle, ends: Moment) -> [Stint] {
   :stirred(Duty { person, since, .. }) = kettle.stage else return []
   if since < ends {
     [Stint { person, kettle_id: kettle.id, job: :stirring, starts: since, ends }]

@@ -24,7 +24,7 @@ pub fn Roster.new() -> Roster { Roster {} }
 
 // This is the brief's rule. The code has its own version in `clash`, so that a slip in one shows.
 pub spec fn can_do_both(a: Shift, b: Shift) -> Bool {
-  gap = if a.job is :stirring and b.job is :stirring { rest } else { 0s }
+  gap = if a.job is :stirring and b.job is :stirring { 15m } else { 0s }
   a.ends + gap <= b.starts or b.ends + gap <= a.starts
 }
 
@@ -82,7 +82,7 @@ pub fn Roster.obstacle(self, person: Str, shift: Shift) -> Refusal? {
   clash(person, in_the_way.shift, shift)
 }
 
-spec fn Roster.has_room_for(self, person: Str, shift: Shift) -> Bool {
+pub spec fn Roster.has_room_for(self, person: Str, shift: Shift) -> Bool {
   (any place in @places { place.shift == shift and place.holder is none })
     and every place in @places {
       if place.holder == person { can_do_both(place.shift, shift) }

@@ -5,6 +5,7 @@ import ./boil { Boil }
 import ./kettle { Kettle, are_distinct }
 import ./layout { is_filling, is_laid_out, keeps_filling_caps }
 import ./notices { Notice }
+import ./paddle
 import ./refusal { Refusal }
 
 pub const longest_boil = 18h
@@ -30,10 +31,6 @@ pub fn extend(edit boil: Boil, kettle_id: Str, turns: ExtraTurns) {
       == if succeeds and found == i { Kettle { ..was, ends: later_end(was, turns) } } else { was }
   }
 
-  claim if are_distinct((old boil).kettles) { are_distinct(boil.kettles) }
-  claim if is_laid_out(old boil) { is_laid_out(boil) }
-  claim keeps_filling_caps((old boil).roster.shifts(), boil.roster.shifts())
-
   // Open turns and fire shifts fill the extra time, and nothing else is added.
   claim if succeeds and found is some(i) {
     boil.kettles[i].has_opened((old boil).roster, boil.roster, (old boil).kettles[i].ends)
@@ -50,6 +47,10 @@ pub fn extend(edit boil: Boil, kettle_id: Str, turns: ExtraTurns) {
     roster: boil.roster,
     notices: boil.notices,
   })
+
+  claim if are_distinct((old boil).kettles) { are_distinct(boil.kettles) }
+  claim if is_laid_out(old boil) { is_laid_out(boil) }
+  claim keeps_filling_caps((old boil).roster.shifts(), boil.roster.shifts())
 
   at = kettle.position(boil, kettle_id)
   var longer = boil.kettles[at]
@@ -85,6 +86,18 @@ pub fn take_off(edit boil: Boil, kettle_id: Str, was_on_time: Bool, now: Moment)
   claim boil.kettles.size == (old boil).kettles.size
   claim every i, was in (old boil).kettles {
     if succeeds and taken == i { boil.kettles[i].stage is :off(_) } else { boil.kettles[i] == was }
+  }
+
+  // Its last stirrer is credited until it came off, and only time at its own fire is cut short.
+  claim if succeeds and taken is some(i) {
+    was = (old boil).kettles[i]
+    off = if was_on_time and was.ends < now { was.ends } else { now }
+    boil.kettles[i].stage == :off(off)
+      and every stint in paddle.owed_for_stirring(was, off) { boil.stints.has(stint) }
+  }
+
+  claim every stint in (old boil).stints {
+    boil.stints.has(stint) or (stint.kettle_id == kettle_id and stint.job is :fire)
   }
 
   claim if is_laid_out(old boil) { is_laid_out(boil) }
