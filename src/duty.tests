@@ -1,7 +1,10 @@
+import calls { Seen }
+import tasks
 import test_tabs { css }
 import server/scenarios { becomes_true, kill, start }
 import ./account { joined }
 import ./cast { at, book, id_of, kettle_of, kettle_page, planned, slot_at, wait_until }
+import ./kettles
 import ./main { play }
 
 with scenarios
@@ -63,5 +66,23 @@ test "a fire tender checks in, or an organizer does it for them" with test_tabs 
     tab.click("Details of tending the fire at Copper, 10:00–11:00 am")
     tab.click("Check Bo in")
     expect tab.texts(css(".holder .badge")) == ["Turned up", "Turned up"]
+  })
+}
+
+test "if a paddle is taken just as the kettle comes off, nobody is left on duty" {
+  play(() => {
+    (organizer, ann) = (planned(), joined("Ann"))
+    turn = book(ann, :stirring, at(10))
+    wait_until(at(10, 5))
+    racing = [
+      ann.new_call(Server.duty.take_paddle(id_of(ann), turn)),
+      organizer.new_call(Server.kettles.take_off(turn.kettle_id, Seen.of(at(12)), false)),
+    ]
+    simulate(only: [], () => {
+      replies = tasks.map_index(2, i => racing[i].send())
+      expect replies[1].status() == 200 and kettle_of(ann).on_duty is none
+      was_first = slot_at(ann, :stirring, at(10)).holders[0].has_arrived
+      expect replies[0].status() == if was_first { 200 } else { 400 }
+    })
   })
 }

@@ -1,8 +1,12 @@
 import calls { Seen }
+import tasks
 import test_tabs { css }
 import server/scenarios { becomes_true }
 import ./account { joined }
-import ./cast { at, board_of, book, id_of, kettle_of, kettle_page, names_on, planned, wait_until }
+import ./cast {
+  add_kettle, at, board_of, book, id_of, kettle_of, kettle_page, names_on, planned, slot_at,
+  wait_until,
+}
 import ./duty
 import ./main { play }
 import ./people { invited }
@@ -88,5 +92,31 @@ test "an extension is saved whole and once, even if the server crashes or its di
     same_call.send(extending)
     expect kettle_of(ann).slots.count(slot => slot.shift.job is :stirring) == 7
     expect names_on(ann, :filling, at(12, 20)) == ["Ann"] and board_of(ann).messages.size == 1
+  })
+}
+
+test "a filler who books just as the filling slides over that time ends up with one place" {
+  play(() => {
+    (organizer, ann) = (planned(), joined("Ann"))
+    add_kettle(organizer, "Iron", 13)
+    filling = book(ann, :filling, at(12))
+    turn = slot_at(ann, :stirring, at(13), kettle: "Iron").shift
+    racing = [
+      ann.new_call(Server.places.book(id_of(ann), turn)),
+      organizer.new_call(Server.kettles.extend(filling.kettle_id, Seen.of(at(12)), 1)),
+    ]
+    simulate(only: [], () => {
+      replies = tasks.map_index(2, i => racing[i].send())
+      board = board_of(ann)
+      held = board.kettles.flat_map(it => it.slots).filter(slot => not slot.holders.is_empty())
+      seen = (
+        replies[0].status(),
+        held.map(slot => slot.shift.starts),
+        board.messages.map(it => it.title),
+      )
+      expect replies[1].status() == 200
+      expect seen == (200, [at(13)], ["Please choose again."])
+        or seen == (400, [at(12, 20)], ["Your filling has moved."])
+    })
   })
 }

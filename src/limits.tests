@@ -1,6 +1,6 @@
 // Plays whole days of generated steps on the model. Whatever the model allows has to pass the rules
 // in this file, or a user would get a bare error, and has to keep the brief's promises.
-import ../share/shift { Shift }
+import ../share/shift { Job, Shift }
 import ./model/attendance
 import ./model/booking
 import ./model/notices
@@ -31,6 +31,10 @@ fn pick(shifts: [Shift], number: u8) -> Shift {
   shifts[number % shifts.size]
 }
 
+fn next_shift(boil: Boil, person: Person, now: Moment) -> Shift {
+  pick(boil.roster.shifts_of(person.name).filter(it => now < it.ends), 0)
+}
+
 // Returns the volunteer who made the last change, or none if it was an organizer.
 fn play(edit boil: Boil, step: Step, now: Moment) -> Text? {
   match step {
@@ -46,7 +50,7 @@ fn play(edit boil: Boil, step: Step, now: Moment) -> Text? {
       person.name
     }
     :start(person) => {
-      shift = pick(boil.roster.shifts_of(person.name).filter(it => now < it.ends), 0)
+      shift = next_shift(boil, person, now)
       if shift.job is :stirring {
         paddle.hand_over(edit boil, person.name, shift, now)
       } else {
@@ -128,4 +132,78 @@ test "any day that the model allows keeps the rules" (steps: List<Step>) {
   for edit kettle in boil.kettles { kettle.jars = 17 }
   sharing.share_out(edit boil, now) catch :nobody_has_worked {}
   expect shares_add_up(boil)
+}
+
+data Minute { person: Text, kettle_id: Text, job: Job, at: Moment }
+
+// Someone who stands by the kettles, and notes each minute who is working. They know nothing of
+// stints.
+data Onlooker {
+  paddles: Map<Text, Text> = Map(),  // by kettle
+  checked_in: List<(Text, Shift)> = [],
+  noted: List<Minute> = [],
+}
+
+fn Onlooker.note(edit self, at: Moment) {
+  for kettle_id, person in @paddles {
+    @noted.push(Minute { person, kettle_id, job: :stirring, at })
+  }
+
+  for (person, Shift { kettle_id, job, starts, ends }) in @checked_in {
+    if starts <= at < ends { @noted.push(Minute { person, kettle_id, job, at }) }
+  }
+}
+
+// `boil` is as it was before the step, which has been allowed.
+fn Onlooker.watch(edit self, boil: Boil, step: Step, now: Moment) {
+  match step {
+    :start(person) => {
+      shift = next_shift(boil, person, now)
+      if shift.job is :stirring {
+        @paddles[shift.kettle_id] = person.name
+      } else {
+        @checked_in.push((person.name, shift))
+      }
+    }
+    :give_up(person, number) => {
+      shift = pick(boil.roster.shifts_of(person.name), number)
+      @checked_in.retain(((who, on)) => who != person.name or on != shift)
+    }
+    :take_off(pot, was_on_time) => {
+      _ = @paddles.swap_remove(pot.name)
+      @checked_in.retain(((_, on)) => on.kettle_id != pot.name)
+      due = boil.kettles[Int(pot)].ends
+      if was_on_time { @noted.retain(it => it.kettle_id != pot.name or it.at < due) }
+    }
+    else => {}
+  }
+}
+
+fn Onlooker.minutes_of(self, person: Str) -> Int {
+  Set.of(@noted.filter(it => it.person == person).map(it => it.at)).size
+}
+
+test "paddles and minutes are what an onlooker would have seen" (steps: List<(Step, u8)>) {
+  var boil = busy_morning(), now = at(8, 50), onlooker = Onlooker {}
+  for (step, pause) in steps {
+    for _ in 0..pause % 12 {
+      onlooker.note(now)
+      now += 1m
+    }
+
+    var changed = copy boil
+    _ = play(edit changed, step, now) catch _ { continue }
+    onlooker.watch(boil, step, now)
+    boil = changed
+
+    for kettle in boil.kettles {
+      expect kettle.duty()?.person == onlooker.paddles.get(kettle.id)
+    }
+
+    shares = sharing.shares_now(boil, now)
+    for person in Person.all {
+      own = shares.filter(share => share.person == person.name)
+      expect own.sum(share => share.minutes) == onlooker.minutes_of(person.name)
+    }
+  }
 }

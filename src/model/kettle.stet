@@ -72,6 +72,7 @@ pub fn position(boil: Boil, kettle_id: Str) -> Size {
 }
 
 pub fn add(edit boil: Boil, id: Str, plan: Plan, starts: Moment, now: Moment) {
+  // allow(slow-guard): A boil has at most eight kettles.
   require boil.kettles.all(other => other.id != id)
   claim if is_laid_out(old boil) { is_laid_out(boil) }
 
