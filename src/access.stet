@@ -71,6 +71,11 @@ pub fn kettle(db: State, user: User, id: Str) -> Kettle {
 }
 
 pub fn swaps_of(boil: Boil, user: User) -> List<Swap> {
+  claim every swap: Swap {
+    result.has(swap)
+      == (boil.swaps.has(swap) and (swap.asker == user.id or swap.partner == user.id))
+  }
+
   boil.swaps.filter(swap => swap.asker == user.id or swap.partner == user.id)
 }
 

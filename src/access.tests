@@ -39,13 +39,25 @@ test "each route keeps users apart" with scenarios {
 test "only staff can tell what a member's email address is" with scenarios {
   set_time_limit(5m)
   two_worlds.run(play, worlds => {
-    (admin, (bo, _)) = (signed_in("admin"), invited("bo"))
+    (admin, (bo, _)) = (planned(), invited("bo"))
     _ = worlds.secretly_either(
       owner: admin,
       outsiders: [bo, anonymous()],
       () => admin.post_call(Server.people.invite("Ann", "ann@example.com", :member)),
       () => admin.post_call(Server.people.invite("Ann", "amy@example.com", :member)),
     )
+
+    // Once she's on the roster, replies and refusals have a reason to name her.
+    wanted = slot_at(admin, :stirring, at(10)).shift
+    ann = admin.send(Server.people.list()).first_where(it => it.name == "Ann")
+      else panic("not listed")
+    admin.send(Server.places.book(ann.id, wanted))
+    pry(bo, Swap {
+      asker: id_of(bo),
+      offered: book(bo, :stirring, at(11)),
+      partner: ann.id,
+      wanted,
+    })
   })
 }
 
@@ -53,7 +65,8 @@ test "only an organizer can tell what someone's phone number is" with scenarios 
   set_time_limit(5m)
   two_worlds.run(play, worlds => {
     (_, ann, bo) = (planned(), joined("ann"), joined("bo"))
-    _ = book(ann, :stirring, at(10))
+    (anns, bos) = (book(ann, :stirring, at(10)), book(bo, :stirring, at(11)))
+    ann_id = id_of(ann)
     change =
       Edit.of(Details { name: "ann", phone: none }, Details { name: "ann", phone: "555 0142" })
     _ = worlds.secretly(
@@ -61,16 +74,44 @@ test "only an organizer can tell what someone's phone number is" with scenarios 
       outsiders: [bo, anonymous()],
       () => ann.post_call(Server.profile.update(change)),
     )
+
+    pry(bo, Swap { asker: id_of(bo), offered: bos, partner: ann_id, wanted: anns })
   })
 }
 
-test "nobody else can tell that a swap has been asked for" with scenarios {
+test "nobody else can tell that a swap has been asked for, not even an organizer" with scenarios {
   set_time_limit(5m)
   two_worlds.run(play, worlds => {
-    (_, ann, bo, cy) = (planned(), joined("ann"), joined("bo"), joined("cy"))
-    asking = Server.swaps.ask(book(ann, :stirring, at(10)), id_of(bo), book(bo, :stirring, at(11)))
-    _ = worlds.secretly(owner: ann, outsiders: [cy, anonymous()], () => ann.post_call(asking))
+    (organizer, ann, bo, cy) = (planned(), joined("ann"), joined("bo"), joined("cy"))
+    (offered, wanted) = (book(ann, :stirring, at(10)), book(bo, :stirring, at(11)))
+    swap = Swap { asker: id_of(ann), offered, partner: id_of(bo), wanted }
+    cys = book(cy, :stirring, at(11, 40))
+    asking = Server.swaps.ask(offered, swap.partner, wanted)
+    _ = worlds.secretly(
+      owner: ann,
+      outsiders: [cy, organizer, anonymous()],
+      () => ann.post_call(asking),
+    )
+
+    // Cy guesses the swap itself, and then asks for each of its places.
+    pry(cy, swap)
+    pry(cy, Swap { ..swap, asker: id_of(cy), offered: cys })
+    pry(cy, Swap { asker: id_of(cy), offered: cys, partner: swap.asker, wanted: offered })
   })
+}
+
+// Makes the calls whose arguments have to agree, which two_worlds can't find by itself. It compares
+// the replies, whether they're refusals or not.
+fn pry(outsider: TestClient, swap: Swap) {
+  _ = outsider.post_call(Server.swaps.ask(swap.offered, swap.partner, swap.wanted))
+  _ = outsider.post_call(Server.swaps.accept(swap))
+  _ = outsider.post_call(Server.swaps.decline(swap))
+  _ = outsider.post_call(Server.swaps.withdraw(swap))
+  _ = outsider.post_call(Server.places.switch(id_of(outsider), swap.wanted, [swap.offered]))
+  for person in [id_of(outsider), copy swap.partner] {
+    _ = outsider.post_call(Server.duty.take_paddle(person, swap.wanted))
+    _ = outsider.post_call(Server.duty.check_in(person, swap.wanted))
+  }
 }
 
 // List what a lower role may use after `except`, so that a route that's added later is refused too.
@@ -119,6 +160,7 @@ fn work_a_kettle(admin: TestClient, user: TestClient, friend: TestClient, kettle
   user.send(Server.duty.take_paddle(me, book(user, :stirring, at(9), kettle: kettle)))
   friend.send(Server.duty.check_in(other, book(friend, :fire, at(9), kettle: kettle)))
 
+  user.send(Server.places.give_up(me, book(user, :fire, at(10), kettle: kettle)))
   spare = book(user, :stirring, at(10), kettle: kettle)
   offered = slot_at(user, :stirring, at(10, 20), kettle: kettle).shift
   user.send(Server.places.switch(me, offered, [spare]))

@@ -32,6 +32,8 @@ export mutation ask(
 }
 
 export mutation accept(user: User, edit db: State, edit tx: Tx, swap: Swap) {
+  claim if succeeds { user.id == swap.partner }
+
   access.check_is(user, swap.partner)
   access.change_boil(edit db, user, tx, (edit boil, now) => swapping.accept(edit boil, swap, now))
 }

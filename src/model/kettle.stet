@@ -72,8 +72,6 @@ pub fn position(boil: Boil, kettle_id: Str) -> Size {
 }
 
 pub fn add(edit boil: Boil, id: Str, plan: Plan, starts: Moment, now: Moment) {
-  // allow(slow-guard): A boil has at most eight kettles.
-  require boil.kettles.all(other => other.id != id)
   claim if is_laid_out(old boil) { is_laid_out(boil) }
 
   // It has the times and the caps that were planned.
@@ -102,6 +100,7 @@ pub fn add(edit boil: Boil, id: Str, plan: Plan, starts: Moment, now: Moment) {
       or filling_cap(boil.roster.shifts(), other) == filling_cap((old boil).roster.shifts(), other)
   }
 
+  if boil.kettles.any(other => other.id == id) { panic("each kettle is given a new id") }
   ends = starts + 1h * plan.hours
   if ends <= now { fail Refusal.kettle_is_in_the_past }
   if boil.kettles.size >= max_kettles { fail Refusal.too_many_kettles }
