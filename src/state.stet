@@ -104,6 +104,7 @@ pub State is saved_state.Stored {
     kept_stays_closed = tx.keeps_rule("a boil is closed once its jars are shared", stays_closed)
     proved require kept_stays_closed
 
+    // These proofs rest on what's known of the boils that were saved before the change.
     if not tx.skips_proof {
       proved require if before.is_valid() { is_confirmed }
       proved require if before.is_valid() { keeps_caps }
@@ -138,6 +139,7 @@ pub State is saved_state.Stored {
     kept_shares_add_up = checks.keeps_rule("the shares add up to the jars filled", shares_add_up)
     proved require kept_shares_add_up
 
+    // This proves the first two. The caps are proved by `is_laid_out`, in `rules`.
     proved require if before.is_valid() and checks.have_passed() { after.is_valid() }
   }
 }

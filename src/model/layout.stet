@@ -4,6 +4,7 @@ part proofs/layout
 
 import /share/shift { Shift }
 import ./boil { Boil }
+import ./gaps
 import ./kettle { Cap, Kettle, are_distinct }
 import ./roster { Post, Roster }
 
@@ -87,12 +88,15 @@ pub proof fn nothing_is_overbooked(boil: Boil, kettle: Kettle, shift: Shift) {
     <= boil.roster.room_at(Post { kettle_id: kettle.id, job: shift.job, at: shift.starts })
 }
 
-// So while a kettle is meant to be stirred, a moment that's in no gap has someone down for it.
-pub proof fn every_moment_has_a_turn(boil: Boil, kettle: Kettle, at: Moment) {
+// The other harm: a kettle that has no gap to show, though at some moment nobody is down to stir.
+pub proof fn no_gap_means_covered(boil: Boil, kettle: Kettle, now: Moment, at: Moment) {
   require is_laid_out(boil) and boil.kettles.has(kettle) and kettle.starts <= at < kettle.ends
 
   spec post = Post { kettle_id: kettle.id, job: :stirring, at }
   claim any place in boil.roster.places { post.is_in(place.shift) }
+  claim if now <= at and gaps.next(boil.roster.places, kettle.id, now) returns none {
+    any place in boil.roster.places { post.is_in(place.shift) and place.holder is not none }
+  }
 
   prove boil.roster.room_at(post) == 1
 }

@@ -4,7 +4,7 @@ import server/store
 import /share/shift { Job, Shift, rest }
 import ./refusal { Refusal }
 
-// Room for one person. A shift has as many places as its cap, so it can't be overbooked.
+// Room for one person. A shift has as many places as its cap, which layout.stet holds it to.
 pub data Place { shift: Shift, holder: Text? = none, has_arrived: Bool = false }
   where holder is not none or not has_arrived
 

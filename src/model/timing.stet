@@ -48,6 +48,7 @@ pub fn extend(edit boil: Boil, kettle_id: Str, turns: ExtraTurns) {
     notices: boil.notices,
   })
 
+  // The rest is for the proofs of `State.rules`.
   claim if are_distinct((old boil).kettles) { are_distinct(boil.kettles) }
   claim if is_laid_out(old boil) { is_laid_out(boil) }
   claim keeps_filling_caps((old boil).roster.shifts(), boil.roster.shifts())
