@@ -12,28 +12,48 @@ Open http://127.0.0.1:8081 and sign in with those. Under **Organize**, plan a bo
 Admins make other people organizers, and can demote or disable each other. Organizers can invite volunteers and disable them.
 
 ## What's proved
-`stet prove` shows these for every input. They're about the server's functions, and nothing about the page is proved.
+`stet prove` shows these for every input. They're about the server, and nothing about the page is proved. They cover calls that don't panic, and take Stet's store and sign-in on trust.
+
+**No route can break these,** and nor can one that's added later (state.stet). None skips its proof.
+
+| Promise | Where the proof stops |
+|-|-|
+| Nobody holds two places that overlap, or two stirring turns less than 15 minutes apart | It's about booked times. Rest after real stirring is in the next table |
+| A stirrer stays on duty until someone who holds a turn at that kettle confirms, or an organizer does for them, or an organizer takes the kettle off, which is for good. Nobody holds two paddles | An organizer can still delete the whole boil |
+| From its start to its end, a kettle has exactly one place for a stirrer and its cap at the fire. It has one filling crew, which starts at its end until it comes off. No cap changes once the kettle is planned | It starts from an empty store. Of a boil that an earlier release saved, only the caps are checked |
+| Only an organizer changes the plan. A volunteer changes only their own places and time, apart from a swap that they were asked for and the time of a stirrer they relieve. Nobody asks for a swap in another's name | How much time that may be is in the next table |
+| Saved shares add up to the jars counted, and a boil that's shared out can only be reopened | |
+| Nobody sets another's phone number, and only an organizer sets another's name | |
+
+**Each of these is proved of the function that does the job.** That the routes give it the right person, kettle and time, and that the page shows its answer, is only tested.
 
 | Promise | Where | What's only tested |
 |-|-|-|
-| No roster ever has one person in two places that overlap, or on two stirring turns less than 15 minutes apart. The roster refuses a booking only for that, or because the shift has no open place | model/roster | That a shift is given as many places as its cap, and the rest after stirring that wasn't booked |
-| A swap that's asked for, declined, withdrawn or refused leaves every place alone. One that's accepted had been asked for, gives each person the other's shift, and costs nobody else a place | model/swapping | That it's the partner who accepts, and that a fair swap goes through |
-| An extension leaves every stirrer and fire tender in their place, and a filler who loses theirs gets a notice to choose again | model/timing | The new turns and times, that only a clash displaces anyone, and showing the notice |
-| A handover goes only to the holder of that turn, and one that's refused changes nothing | model/paddle | When a handover is allowed |
-| The search for a kettle's next gap passes over no open turn | model/gaps | Where the gap ends, and the headline that's made from it |
-| The shares that are saved add up to the jars counted | model/sharing | Adding up the kettles' counts, which every save checks too |
-| Dividing jars by minutes leaves everyone less than one jar from their exact share. It gives none for no work, and never fewer for more work | model/split | Counting the minutes, and matching the results to people |
-| A saved phone number can be read only by a function that refuses anyone but its owner and organizers | access, main | That no reply passes one on |
+| A booking goes through exactly if the boil is open, the shift has an open place and isn't over, and there's no clash. A turn also needs 15 minutes since that person really had a paddle. Booking or giving up changes nobody else's place or time, and no paddle | model/booking | When a place can be given up, and the time that's kept then |
+| A handover goes through exactly if that person holds the turn and hasn't started it, it's from 10 minutes before the turn until its end, they have no other paddle, and the kettle isn't off or with a later turn. It changes that one paddle, and credits whoever is relieved up to then. One that's refused changes nothing | model/paddle | Marking them as having turned up |
+| A swap that's asked for, declined, withdrawn or refused leaves every place alone. Only the partner can accept, and then it goes through exactly if it was asked for, neither place has begun, and neither person would have a clash or lack rest. Each lets go of the place they traded and gets the other's, and nobody gains or loses any other | model/swapping, swaps | When one can be asked for, when a request lapses, and the notices |
+| A kettle on the fire can be extended to 18 hours. Open turns and fire shifts then fill the extra time, and the filling moves to the new end and keeps its length. Exactly those fillers who would have a clash lose their place and get a notice to choose again. No other place or paddle changes | model/timing | Showing the notice, and telling the fillers who stay |
+| Taking a kettle off credits its last stirrer, leaves the other kettles' paddles alone, and cuts short no time but that at its own fire | model/timing | When it's allowed, how much is cut, who keeps a place, and when the filling moves |
+| The next gap starts at that kettle's earliest turn that's open and not over, and runs for just as long as its turns are open. With no gap, someone is down for every moment that's left. A kettle on the fire with a gap is never shown as calm | model/gaps, model/layout, outlook | The headline's words |
+| A check-in is only for the place's holder, and credits them from then, or the shift's start, to its end | model/attendance | That a fair one goes through, and an organizer's count of a missed one |
+| Each person's time is the minutes in which they were on duty or had work recorded, each counted once, plus any correction, and never less than none | model/work | That every recorded time is a whole minute, which the proof rests on, and making a correction |
+| Everyone who has worked gets one share, for their own minutes. It's less than one jar from exact, none for no work, and never fewer for more work. Sharing is refused only if a kettle isn't counted or nobody has worked | model/sharing, model/split | Who gets a leftover jar |
+| A saved phone number can be read only by a function that refuses anyone but its owner and organizers. The list of someone's swaps has just their own | access, main | That no other reply gives away a number, a swap or an email address |
 
-## What's checked on every save
-`State.rules` and `State.invariants` refuse any change that breaks one of these, and tests break each on purpose. Only an organizer changes the plan. A volunteer changes only their own places and time, apart from an agreed swap and the end of the stint that they relieve. A stirrer's duty ends only by a confirmed handover or by the kettle coming off. Nobody holds two paddles. The shares add up, and a boil that's shared out is closed.
+## What's checked as it runs
+`State.rules` and `State.invariants` also check each save against the first table, and tests break each of their rules on purpose. They leave out its first row, which is part of the roster's type, and of its third they check only the caps. A new release checks the saved boils' caps, paddles and shares before it starts.
+
+That a new kettle's id isn't in use, and that a new or moved shift takes some time, are checked on every call. The proofs rest on both.
 
 ## What's tested
-`stet test --scripts` covers the rest. Scenes read back the ribbon, the headlines and the shares from the real page, and try stale screens, races, lost replies, strangers, restarts and a crash. Minutes and shares are compared with plain models, generated days are played against the rules, and a script runs the largest boil through the built server.
+`stet test --scripts` covers the rest. Scenes read back the ribbon, the headlines and the shares from the real page, and try stale screens, races, lost replies, strangers, restarts and a crash. Generated days are played against the rules, and against an onlooker who notes each minute who is working. The split is compared with the textbook method, and a script runs the largest boil through the built server.
+
+For each secret, a scene is played twice and outsiders' replies are compared. That finds no arguments for a few routes, which `stet test` lists. Each race is run in only about a dozen orders, or fewer.
 
 ## Finding your way
-- src/model/ is a boil and all that can happen to it, as plain functions. Start with boil.stet and roster.stet.
+- src/model/ is a boil and all that can happen to it, as plain functions. Start with boil.stet and roster.stet. layout.stet says how the places have to fit the kettles, and src/model/proofs/ has the lemmas.
 - src/ has what the page calls. access.stet says who may do what, state.stet and limits.stet guard each save, and wording.stet has the refusals.
+- proofs/found/ has the proofs that took a long search. `stet prove` keeps it up to date, so commit it.
 - site/src/ is the page, which starts in app.stet. It's always light, to be read in the sun.
 
 The page uses Stet's look, icons, avatar, dialog, toasts and data_table. It leaves out combobox, because the list of who's free has to show at once with a Call and a Book button on each row, and a phone's own picker suits the one other choice of a person. It leaves out tabs, since a kettle's three jobs are meant to be seen together, and menus, since hidden buttons are hard to find with one free hand.
