@@ -5,6 +5,7 @@ import ./account { joined }
 import ./cast { at, book, id_of, kettle_page, names_on, planned, slot_at, wait_until }
 import ./main { play }
 import ./board
+import ./duty
 
 with scenarios
 
@@ -109,5 +110,22 @@ test "only an organizer books or releases someone else" {
     expect not slot_at(bo, :stirring, at(10)).holders[0].may_give_up
     expect bo.send(releasing) fails e and e.kind is :forbidden
     organizer.send(releasing)
+  })
+}
+
+test "a stirrer who gives up their turn with the paddle in hand can't book the next one" {
+  play(() => {
+    (_, ann, bo) = (planned(), joined("Ann"), joined("Bo"))
+    turn = book(ann, :stirring, at(10))
+    wait_until(at(10))
+    ann.send(Server.duty.take_paddle(id_of(ann), turn))
+    ann.send(Server.places.give_up(id_of(ann), turn))
+    expect book(ann, :stirring, at(10, 20)) fails e
+      and e.message == "You're due 15 minutes' rest from the paddle first."
+
+    // Her rest begins when she's really relieved.
+    wait_until(at(10, 5))
+    bo.send(Server.duty.take_paddle(id_of(bo), book(bo, :stirring, at(10))))
+    _ = book(ann, :stirring, at(10, 20))
   })
 }
