@@ -29,6 +29,14 @@ pub fn needs_rest(boil: Boil, person: Str, shift: Shift, now: Moment) -> Bool {
         }
       })
 
+  // The harm: being down for a turn with no rest after the one that they're stirring, whether or
+  // not that's still on the roster.
+  claim every it in boil.kettles {
+    if not result and shift.job is :stirring and it.duty() is some(duty) and duty.person == person {
+      duty.turn_starts + 1m * it.turn_minutes + 15m <= begins
+    }
+  }
+
   shift.job is :stirring
     and paddle.last_held(boil, person, now) is some(let_go)
     and max(shift.starts, now) < let_go + rest
