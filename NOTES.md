@@ -44,7 +44,7 @@ Planning:
 
 Places:
 - A shift can be taken until it's over. A place can be given up until then, or later if its holder never turned up.
-- Real stirring counts toward the rest too: nobody can book a turn that they'd start within 15 minutes of having a paddle.
+- Real stirring counts toward the rest too: nobody can book a turn that they'd start within 15 minutes of having a paddle. Someone who still has one is taken to have it until their turn ends, even if they've given that up.
 - A stirrer who gives up a turn partway stays on duty until someone takes the paddle.
 - A place can be swapped until its shift begins or its holder starts, and is on offer to one person at a time. A request lapses without a notice if either place changes or begins.
 - An organizer can add up to 200 helpers who have no account. She acts for them and gets their notices, and they can't be asked to swap.

@@ -29,7 +29,7 @@ Admins make other people organizers, and can demote or disable each other. Organ
 
 | Promise | Where | What's only tested |
 |-|-|-|
-| A booking goes through exactly if the boil is open, the shift has an open place and isn't over, and there's no clash. A turn also needs 15 minutes since that person really had a paddle. Booking or giving up changes nobody else's place or time, and no paddle | model/booking | When a place can be given up, and the time that's kept then |
+| A booking goes through exactly if the boil is open, the shift has an open place and isn't over, and there's no clash. A turn also has to begin 15 minutes after that person really had a paddle, and after the end of the turn that they still have one for. Booking or giving up changes nobody else's place or time, and no paddle | model/booking | When a place can be given up, and the time that's kept then |
 | A handover goes through exactly if that person holds the turn and hasn't started it, it's from 10 minutes before the turn until its end, they have no other paddle, and the kettle isn't off or with a later turn. It changes that one paddle, and credits whoever is relieved up to then. One that's refused changes nothing | model/paddle | Marking them as having turned up |
 | A swap that's asked for, declined, withdrawn or refused leaves every place alone. Only the partner can accept, and then it goes through exactly if it was asked for, neither place has begun, and neither person would have a clash or lack rest. Each lets go of the place they traded and gets the other's, and nobody gains or loses any other | model/swapping, swaps | When one can be asked for, when a request lapses, and the notices |
 | A kettle on the fire can be extended to 18 hours. Open turns and fire shifts then fill the extra time, and the filling moves to the new end and keeps its length. Exactly those fillers who would have a clash lose their place and get a notice to choose again. No other place or paddle changes | model/timing | Showing the notice, and telling the fillers who stay |

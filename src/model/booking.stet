@@ -18,16 +18,17 @@ pub fn obstacle(boil: Boil, person: Str, shift: Shift, now: Moment) -> Refusal? 
 // given it up partway through.
 pub fn needs_rest(boil: Boil, person: Str, shift: Shift, now: Moment) -> Bool {
   spec begins = max(shift.starts, now)
-  spec is_stirring = any it in boil.kettles { it.duty()?.person == person }
-  claim result
-    == (shift.job is :stirring
-      and if is_stirring {
-        begins < now + 15m
-      } else {
-        any stint in boil.stints {
-          stint.person == person and stint.job is :stirring and begins < stint.ends + 15m
-        }
-      })
+  spec is_still_stirring = any it in boil.kettles {
+    it.duty() is some(duty)
+      and duty.person == person
+      and begins < max(now, duty.turn_starts + 1m * it.turn_minutes) + 15m
+  }
+
+  spec has_just_stirred = any stint in boil.stints {
+    stint.person == person and stint.job is :stirring and begins < stint.ends + 15m
+  }
+
+  claim result == (shift.job is :stirring and (is_still_stirring or has_just_stirred))
 
   // The harm: being down for a turn with no rest after the one that they're stirring, whether or
   // not that's still on the roster.
@@ -38,7 +39,7 @@ pub fn needs_rest(boil: Boil, person: Str, shift: Shift, now: Moment) -> Bool {
   }
 
   shift.job is :stirring
-    and paddle.last_held(boil, person, now) is some(let_go)
+    and paddle.rests_from(boil, person, now) is some(let_go)
     and max(shift.starts, now) < let_go + rest
 }
 

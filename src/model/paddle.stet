@@ -6,11 +6,6 @@ import ./kettle { Duty, Kettle }
 import ./layout { is_laid_out }
 import ./refusal { Refusal }
 
-// Returns the kettle whose paddle this person has.
-pub fn held_by(boil: Boil, person: Str) -> read Kettle? {
-  boil.kettles.first_where(it => it.duty()?.person == person)
-}
-
 // Returns why this person can't take the paddle for this turn now, or none if they can.
 pub fn obstacle(boil: Boil, person: Str, turn: Shift, now: Moment) -> Refusal? {
   if attendance.obstacle(boil, person, turn, now) is some(refusal) { return refusal }
@@ -102,9 +97,14 @@ pub spec fn owed_for_stirring(kettle: Kettle, ends: Moment) -> [Stint] {
   }
 }
 
-// Returns when this person last had a paddle, which is now if they still have one.
-pub fn last_held(boil: Boil, person: Str, now: Moment) -> Moment? {
-  if held_by(boil, person) is not none { return now }
+// Returns when this person last let go of a paddle. If they still have one, it's when they're due
+// to, since giving up the turn doesn't bring anyone to relieve them.
+pub fn rests_from(boil: Boil, person: Str, now: Moment) -> Moment? {
   turns = boil.stints.filter(stint => stint.person == person and stint.job is :stirring)
-  turns.map(stint => stint.ends).max()
+  due = boil.kettles.filter_map(it => {
+    duty = try it.duty()
+    if duty.person == person { max(now, duty.turn_starts + 1m * it.turn_minutes) } else { none }
+  })
+
+  (turns.map(stint => stint.ends) + due).max()
 }

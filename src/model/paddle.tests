@@ -41,7 +41,7 @@ test "nobody takes a second paddle, or one for a shift at the fire" {
 test "giving up a turn neither ends the duty nor gets round the rest" {
   var boil = under_way()
   booking.give_up(edit boil, "ann", turn(9), at(9, 19))
-  expect held_by(boil, "ann")?.id == "copper"
+  expect boil.kettles[0].duty()?.person == "ann"
   next = turn(9, 20, kettle_id: "iron")
   expect booking.obstacle(boil, "ann", next, at(9, 19)) == :just_stirred("ann")
   hand_over(edit boil, "bo", turn(9, 20), at(9, 20))
