@@ -1,10 +1,13 @@
 import calls { Seen }
 import test_tabs { css }
 import time
-import server/scenarios
+import server/scenarios { wait }
 import ./account { joined, signed_in }
-import ./cast { boil_day, planned }
+import ./board
+import ./cast { at, boil_day, book, id_of, planned, wait_until }
+import ./duty
 import ./jars { at_dusk, count_copper, sheet_of }
+import ./kettles
 import ./main { play }
 
 with scenarios
@@ -75,5 +78,27 @@ test "last year's shares are kept once the next boil is planned" with test_tabs 
     expect tab.texts(css(".stats dd")) == ["0", "0", "0 min"]
     tab.click("Harvest boil")
     expect tab.texts(css(".headline")) == ["6 jars"]
+  })
+}
+
+test "a boil can't be deleted from under a stirrer, even from a screen that's out of date"
+    with test_tabs {
+  play(() => {
+    (organizer, ann) = (planned(), joined("Ann"))
+    turn = book(ann, :stirring, at(10))
+    wait_until(at(10))
+    tab = organizer.open_tab("/organize")
+    tab.click("Delete this boil")
+    ann.send(Server.duty.take_paddle(id_of(ann), turn))
+    wait(1s)
+    tab.click("Delete it")
+    expect ann.open_tab("/").is_visible("You have the paddle at Copper.")
+    expect tab.is_visible(
+      "Ann still has the paddle at Copper. Take that kettle off the fire first."
+    )
+
+    organizer.send(Server.kettles.take_off(turn.kettle_id, Seen.of(at(12)), false))
+    organizer.send(Server.boils.delete(sheet_of(ann).boil_id))
+    expect ann.send(Server.board.today()) is none
   })
 }
