@@ -44,6 +44,8 @@ spec fn has_same_paddles(was: Boil, boil: Boil) -> Bool {
   }
 }
 
+pub fn has_nobody_on_duty(boil: Boil) -> Bool { boil.kettles.all(it => it.duty() is none) }
+
 // Places and stints name their kettle by its id.
 pub fn has_own_ids(boil: Boil) -> Bool {
   every i, a in boil.kettles {

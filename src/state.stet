@@ -94,6 +94,13 @@ pub State is saved_state.Stored {
 
     tx.guard_rule("a stirrer is on duty until the next one confirms", is_confirmed)
 
+    stays_while_stirred = boils.all_changes(before.boils, (_, old_boil, new_boil) => {
+      new_boil is not none or limits.has_nobody_on_duty(old_boil else return true)
+    })
+
+    kept_while_stirred = tx.keeps_rule("a boil stays while it's being stirred", stays_while_stirred)
+    proved require kept_while_stirred
+
     keeps_caps = all_edits(before, after, limits.keeps_caps)
     tx.guard_rule("a kettle keeps the caps that it was planned with", keeps_caps)
 

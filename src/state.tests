@@ -62,9 +62,11 @@ test "nobody sets someone else's phone number" {
   expect not is_allowed("bo", each(0, organizer), current => current.phones.put("ann", phone))
 }
 
-test "only an organizer can remove a boil" {
-  expect not is_allowed("ann", current => current.boils.remove("1"))
-  expect is_allowed("ann", organizer, current => current.boils.remove("1"))
+test "only an organizer can remove a boil, and not while it's being stirred" {
+  idle = boil_of(["copper"])
+  expect not is_allowed_from(idle, "ann", 0, current => current.boils.remove("1"))
+  expect is_allowed_from(idle, "ann", organizer, current => current.boils.remove("1"))
+  expect not is_allowed("ann", each(0, organizer), current => current.boils.remove("1"))
 }
 
 test "only an organizer can change the plan" {
