@@ -5,7 +5,7 @@ The brief leaves these open. Each has today's answer.
 - **Is "time worked" booked time or real time?** Real time. A stirrer's runs from one confirmed handover to the next. A fire tender's or a filler's runs from checking in until the shift ends. A booking alone earns nothing.
 - **Which place goes when an extension makes a clash?** The filling place, so that no paddle or fire is left alone. The person is asked to choose again, and can take it back in place of the other.
 - **Who ends the last stirrer's duty, since nobody follows them?** The organizer, by taking the kettle off the fire.
-- **May a boil be deleted while someone has a paddle?** Yes, by an organizer, as when it's rained off or was the sample. That ends every duty without a handover, and everyone's time goes with it.
+- **May a boil be deleted once people have worked?** Yes, by an organizer, as when it's rained off or was the sample, and everyone's time goes with it. She first has to take off any kettle that's being stirred.
 - **May anyone join?** Yes, with a confirmed email address, and they then see the names on the roster. share/joining.stet can make it by invitation only.
 
 ## Rules that always hold
@@ -22,7 +22,7 @@ The roster:
 - Nobody holds two stirring turns with less than 15 minutes' rest between them.
 - No shift has more places than the cap that its kettle was planned with, and a stirring turn has one place.
 - A kettle's turns run from its start to its end, with no hole and no overlap.
-- A stirrer stays on duty until the next person, or an organizer for them, confirms taking the paddle, or the kettle comes off the fire, or the boil is deleted.
+- A stirrer stays on duty until the next person, or an organizer for them, confirms taking the paddle, or the kettle comes off the fire. Until then, neither the kettle nor the boil can be deleted.
 - Nobody holds two paddles.
 - A swap needs both people. One that's declined or refused leaves both people's places alone.
 - Extending a kettle opens new stirring turns and moves its filling crew later by as much. Only those who then have a clash lose a place, and each is asked to choose again.

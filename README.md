@@ -19,7 +19,7 @@ Admins make other people organizers, and can demote or disable each other. Organ
 | Promise | Where the proof stops |
 |-|-|
 | Nobody holds two places that overlap, or two stirring turns less than 15 minutes apart | It's about booked times. Rest after real stirring is in the next table |
-| A stirrer stays on duty until someone who holds a turn at that kettle confirms, or an organizer does for them, or an organizer takes the kettle off, which is for good. Nobody holds two paddles | An organizer can still delete the whole boil |
+| A stirrer stays on duty until someone who holds a turn at that kettle confirms, or an organizer does for them, or an organizer takes the kettle off, which is for good. The boil can't be deleted meanwhile. Nobody holds two paddles | That a newer boil can't take its place on the screen is only tested |
 | From its start to its end, a kettle has exactly one place for a stirrer and its cap at the fire. It has one filling crew, which starts at its end until it comes off. No cap changes once the kettle is planned | It starts from an empty store. Of a boil that an earlier release saved, only the caps are checked |
 | Only an organizer changes the plan. A volunteer changes only their own places and time, apart from a swap that they were asked for and the time of a stirrer they relieve. Nobody asks for a swap in another's name | How much time that may be is in the next table |
 | Saved shares add up to the jars counted, and a boil that's shared out can only be reopened | |

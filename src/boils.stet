@@ -72,9 +72,15 @@ pub fn begin(edit db: State, user: User, id: Str, take boil: Boil) {
 
 // For a boil that's rained off, or was planned by mistake.
 export mutation delete(staff: Staff, edit db: State, id: Text) {
-  boil = access.boil_by_id(db, User.of_staff(staff), id)
+  user = User.of_staff(staff)
+  boil = access.boil_by_id(db, user, id)
   if boil.shares is not none {
     fail calls.invalid("Its jars have been shared out, so it's kept.")
+  }
+
+  for kettle in boil.kettles {
+    duty = kettle.duty() else continue
+    fail calls.invalid(Words(db, boil, user.id).refusal(:still_stirred(duty.person, kettle.id)))
   }
 
   db.boils.remove(id)

@@ -1,7 +1,11 @@
+import calls { Seen }
 import test_tabs { css }
 import server/scenarios
 import ./account { joined, signed_in }
+import ./cast { board_of }
+import ./jars { sheet_of }
 import ./main { play }
+import ./kettles
 
 with scenarios
 
@@ -21,5 +25,19 @@ test "an organizer loads the sample, and extending it shows a clash" with test_t
     tab.click("Extend Old Copper")
     tab.click("20 minutes")
     expect tab.is_visible("Tell Ruth: Please choose again.")
+  })
+}
+
+test "the sample can be deleted once both of its kettles are off the fire" {
+  play(() => {
+    organizer = signed_in("admin")
+    organizer.send(Server.sample.load("UTC"))
+    deleting = Server.boils.delete(sheet_of(organizer).boil_id)
+    for kettle in board_of(organizer).kettles {
+      expect organizer.send(deleting) fails e and e.message.contains("the paddle at {kettle.name}.")
+      organizer.send(Server.kettles.take_off(kettle.id, Seen.of(kettle.ends), false))
+    }
+
+    organizer.send(deleting)
   })
 }

@@ -84,6 +84,7 @@ pub fn Words.refusal(self, refusal: Refusal) -> Text {
     :kettle_has_not_started => "That kettle hasn't been started."
     :kettle_has_been_worked => "People have worked at that kettle, so it can't be removed."
     :kettle_is_still_on => "The filling can't start until the kettle is off the fire."
+    :still_stirred(person, kettle_id) => "{@name(person)} still has the paddle at {@kettle(kettle_id)}. Take that kettle off the fire first."
     :jars_not_counted(kettle_id) => "The jars from {@kettle(kettle_id)} haven't been counted yet."
     :nobody_has_worked => "Nobody has any time yet, so there's nothing to share the jars by."
     :jars_are_shared => "The jars have been shared out, so this boil is closed."

@@ -88,7 +88,7 @@ view SampleOffer() {
   <section class="stack">
     <h2>"Or have a practice"</h2>
     <p>
-      "The sample has two kettles on the go and a made-up crew. Delete it when you've seen enough."
+      "The sample has two kettles on the go and a made-up crew. When you've seen enough, take them off the fire and delete it."
     </p>
     <p>
       <button

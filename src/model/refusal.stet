@@ -32,6 +32,7 @@ pub type Refusal =
   | kettle_has_not_started
   | kettle_has_been_worked
   | kettle_is_still_on
+  | still_stirred(person: Text, kettle_id: Text)
   | kettle_is_off
   // Time and jars
   | not_absent(person: Text)
