@@ -124,3 +124,37 @@ test "an organizer counts a shift that wasn't checked in, and corrects someone's
       and e.message == "Di is not missing from that shift."
   })
 }
+
+// Ann takes the last turn, and the organizer forgets to say that the kettle is off.
+fn left_on_duty() -> (TestClient, TestClient) {
+  (organizer, ann) = (planned(), joined("Ann"))
+  turn = book(ann, :stirring, at(11, 40))
+  wait_until(at(11, 40))
+  ann.send(Server.duty.take_paddle(id_of(ann), turn))
+  (organizer, ann)
+}
+
+test "time can be taken away from a stirrer who was left on duty for days" {
+  play(() => {
+    (organizer, ann) = left_on_duty()
+    wait_until(at(11, 40) + 48h)
+    organizer.send(Server.kettles.take_off(kettle_of(ann).id, Seen.of(at(12)), false))
+    for minutes in [-600, -600, -600, -600, -460] {
+      organizer.send(Server.jars.correct(id_of(ann), minutes))
+    }
+
+    expect sheet_of(ann).lines.map(line => line.minutes) == [20]
+  })
+}
+
+test "minutes that are added all count, even if more were taken away than turn out to be worked" {
+  play(() => {
+    (organizer, ann) = left_on_duty()
+    wait_until(at(13))
+    organizer.send(Server.jars.correct(id_of(ann), -60))
+    organizer.send(Server.kettles.take_off(kettle_of(ann).id, Seen.of(at(12)), true))
+    expect sheet_of(ann).lines.map(line => line.minutes) == [0]
+    organizer.send(Server.jars.correct(id_of(ann), 20))
+    expect sheet_of(ann).lines.map(line => (line.minutes, line.correction)) == [(20, 0)]
+  })
+}
