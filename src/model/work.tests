@@ -36,3 +36,29 @@ test "time worked matches a count of the minutes, one by one" (
   anns = tally(boil, at(0, now)).filter(it => it.person == "ann")
   expect anns.size <= 1 and anns.sum(it => it.minutes) == expected
 }
+
+fn minutes_of_all(boil: Boil, now: Moment) -> List<Int> {
+  workers = tally(boil, now)
+  ["ann", "bo"].map(person => workers.filter(it => it.person == person).sum(it => Int(it.minutes)))
+}
+
+// Ann's recorded time changes between corrections, as it does when a kettle is taken off late.
+test "a correction changes what's shown by just that much, and for that person alone" (
+  steps: List<(u8, Correction)>,
+) {
+  var boil = boil_of([])
+  boil.corrections["bo"] = 30
+  for (length, minutes) in steps {
+    ends = at(0, 15 * Int(length))
+    boil.stints = [Stint { person: "ann", kettle_id: "copper", job: :fire, starts: at(0), ends }]
+    shown = minutes_of_all(boil, at(100))[0]
+    is_possible = if minutes <= 0 { shown + minutes >= 0 } else { shown + minutes <= 24 * 60 }
+    if is_possible {
+      correct(edit boil, "ann", minutes, at(100))
+    } else {
+      expect correct(edit boil, "ann", minutes, at(100)) fails Refusal.correction_is_too_large
+    }
+
+    expect minutes_of_all(boil, at(100)) == [if is_possible { shown + minutes } else { shown }, 30]
+  }
+}
