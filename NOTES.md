@@ -58,7 +58,7 @@ On the day:
 - An organizer who is late to record that can say that it came off on time, which ends the last stirrer's time then.
 
 The jars:
-- An organizer can count a whole fire or filling shift for someone who didn't check in, and can add or take away minutes. Everyone sees such a correction.
+- An organizer can count a whole fire or filling shift for someone who didn't check in, and can add or take away up to 600 minutes at a time. That changes the time shown by just that much, and can't take it below none or raise it past 24 hours. Everyone sees such a correction.
 - Every job's minutes are worth the same, and all the kettles' jars are pooled.
 - Leftover jars go to the largest fractions. A tie goes to whoever worked longer, and then to whoever started first.
 - The jars can be shared once every kettle is off and counted, and someone has worked. Shifts that are still running count up to that moment.

@@ -93,11 +93,20 @@ fn begun_by_person(stints: [Stint], now: Moment, also: [Text]) -> Map<Text, List
   by_person
 }
 
+// Changes the time that's shown by that many minutes. It can always be taken down to none.
 pub fn correct(edit boil: Boil, person: Str, minutes: Correction, now: Moment) {
-  so_far = tally(boil, now).first_where(worker => worker.person == person)?.minutes else 0
-  if not (0 <= Int(so_far) + minutes <= 24h / 1m) { fail Refusal.correction_is_too_large }
-  boil.corrections.get_or_insert(person, 0) += minutes
+  wanted = minutes_of(boil, person, now) + minutes
+  if wanted < 0 or (minutes > 0 and wanted > 24h / 1m) { fail Refusal.correction_is_too_large }
+
+  // Earlier corrections may take away more than is now recorded, so they're replaced, not added to.
+  boil.corrections[person] = 0
+  recorded = minutes_of(boil, person, now)
+  boil.corrections[person] = wanted - recorded
   boil.corrections.retain((_, total) => total != 0)
+}
+
+fn minutes_of(boil: Boil, person: Str, now: Moment) -> Int {
+  tally(boil, now).first_where(worker => worker.person == person)?.minutes else 0
 }
 
 // A stirrer whose relief is late may be checked in somewhere else by then, so stints can overlap.
