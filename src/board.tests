@@ -1,7 +1,8 @@
 import test_tabs { css }
 import server/scenarios { becomes_true, wait }
 import ./account { joined }
-import ./cast { at, book, planned, wait_until }
+import ./cast { at, book, id_of, planned, wait_until }
+import ./duty
 import ./main { play }
 
 with scenarios
@@ -66,5 +67,19 @@ test "places on shifts that are over aren't counted as open" with test_tabs {
       each((at(11), "Fire: 2 open · Filling: 2 open"), (at(12), "Fire: done · Filling: 2 open"))
     wait_until(moment)
     expect organizer.open_tab("/").texts(css(".needs")) == [expected]
+  })
+}
+
+test "an open turn isn't a gap once the next stirrer has taken the paddle early" with test_tabs {
+  play(() => {
+    (_, ann, bo) = (planned(), joined("Ann"), joined("Bo"))
+    turn = book(ann, :stirring, at(10, 20))
+    wait_until(at(10, 10))
+    ann.send(Server.duty.take_paddle(id_of(ann), turn))
+    tab = bo.open_tab("/")
+    expect tab.texts(css(".headline")) == ["10:40–12:00"]
+    expect tab.texts(css(".ribbon li")) == ["Nobody", "Ann", "Open", "Open", "Open", "Open"]
+    expect book(bo, :stirring, at(10)) fails e
+      and e.message == "The paddle has gone on to a later turn."
   })
 }
