@@ -7,11 +7,14 @@ import ./model/notices
 import ./model/paddle
 import ./model/refusal { Refusal }
 import ./model/roster { Place }
-import ./model/samples { at, boil_of }
+import ./model/samples { at, boil_of, turn }
 import ./model/sharing
 import ./model/swapping { Swap }
 import ./model/timing
 import ./model/work
+import ./outlook
+import ./state { State }
+import ./wording { Words }
 
 type Person = ann | bo | cy | di
 type Pot = copper | iron
@@ -132,6 +135,46 @@ test "any day that the model allows keeps the rules" (steps: List<Step>) {
   for edit kettle in boil.kettles { kettle.jars = 17 }
   sharing.share_out(edit boil, now) catch :nobody_has_worked {}
   expect shares_add_up(boil)
+}
+
+// Whether someone with nothing else to do could book this turn, and then take the paddle for it.
+fn can_be_stirred(boil: Boil, shift: Shift, now: Moment) -> Bool {
+  var trial = copy boil
+  {
+    booking.book(edit trial, "newcomer", shift, now)
+    paddle.hand_over(edit trial, "newcomer", shift, max(now, shift.starts))
+  } catch _ {
+    return false
+  }
+
+  true
+}
+
+test "every turn that's on offer can be stirred, and the headline names the first" (
+  steps: List<(Step, u8)>,
+) {
+  var boil = busy_morning(), now = at(8, 50)
+  for person in Person.all {
+    boil.roster.release(person.name, turn(9)) catch _ {}
+  }
+
+  for (step, pause) in steps {
+    now += 1m * (pause % 12)
+    var changed = copy boil
+    _ = play(edit changed, step, now) catch _ { continue }
+    boil = changed
+
+    db = State {}
+    words = Words(db, boil, "newcomer")
+    for kettle in boil.kettles {
+      turns = boil.roster.shifts().filter(it => it.kettle_id == kettle.id and it.job is :stirring)
+      on_offer = turns.filter(it => booking.obstacle(boil, "newcomer", it, now) is none)
+      expect on_offer.all(it => can_be_stirred(boil, it, now))
+      if kettle.stage is :stirred(_) {
+        expect outlook.of(boil, kettle, words, now).turn == on_offer.first()
+      }
+    }
+  }
 }
 
 data Minute { person: Text, kettle_id: Text, job: Job, at: Moment }
