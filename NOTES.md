@@ -52,7 +52,7 @@ Places:
 - Someone whose account is disabled keeps their places until an organizer releases them.
 
 On the day:
-- The paddle can be taken, or a crew place checked in to, from 10 minutes before the shift until it ends. Once a later turn has the paddle, an earlier one can't take it back.
+- The paddle can be taken, or a crew place checked in to, from 10 minutes before the shift until it ends. Once a later turn has the paddle, an earlier one is over: it can't be booked, isn't a gap, and can't take the paddle back.
 - Fillers can check in only once their kettle is off the fire.
 - Taking a kettle off can't be undone. Its remaining turns and fire shifts are dropped, and if it's 15 minutes or more from its time, the filling moves to start then.
 - An organizer who is late to record that can say that it came off on time, which ends the last stirrer's time then.

@@ -29,12 +29,12 @@ Admins make other people organizers, and can demote or disable each other. Organ
 
 | Promise | Where | What's only tested |
 |-|-|-|
-| A booking goes through exactly if the boil is open, the shift has an open place and isn't over, and there's no clash. A turn also has to begin 15 minutes after that person really had a paddle, and after the end of the turn that they still have one for. Booking or giving up changes nobody else's place or time, and no paddle | model/booking | When a place can be given up, and the time that's kept then |
+| A booking goes through exactly if the boil is open, the shift has an open place and isn't over, the paddle hasn't passed it, and there's no clash. A turn also has to begin 15 minutes after that person really had a paddle, and after the end of the turn that they still have one for. Booking or giving up changes nobody else's place or time, and no paddle | model/booking | When a place can be given up, and the time that's kept then |
 | A handover goes through exactly if that person holds the turn and hasn't started it, it's from 10 minutes before the turn until its end, they have no other paddle, and the kettle isn't off or with a later turn. It changes that one paddle, and credits whoever is relieved up to then. One that's refused changes nothing | model/paddle | Marking them as having turned up |
 | A swap that's asked for, declined, withdrawn or refused leaves every place alone. Only the partner can accept, and then it goes through exactly if it was asked for, neither place has begun, and neither person would have a clash or lack rest. Each lets go of the place they traded and gets the other's, and nobody gains or loses any other | model/swapping, swaps | When one can be asked for, when a request lapses, and the notices |
 | A kettle on the fire can be extended to 18 hours. Open turns and fire shifts then fill the extra time, and the filling moves to the new end and keeps its length. Exactly those fillers who would have a clash lose their place and get a notice to choose again. No other place or paddle changes | model/timing | Showing the notice, and telling the fillers who stay |
 | Taking a kettle off credits its last stirrer, leaves the other kettles' paddles alone, and cuts short no time but that at its own fire | model/timing | When it's allowed, how much is cut, who keeps a place, and when the filling moves |
-| The next gap starts at that kettle's earliest turn that's open and not over, and runs for just as long as its turns are open. With no gap, someone is down for every moment that's left. A kettle on the fire with a gap is never shown as calm | model/gaps, model/layout, outlook | The headline's words |
+| The next gap starts at that kettle's earliest turn that's open and not over or passed by the paddle, and runs for just as long as its turns are open. With no gap, someone is down for every moment that's left, or has taken the paddle early for it. A kettle on the fire with a gap is never shown as calm | model/gaps, model/layout, outlook | The headline's words |
 | A check-in is only for the place's holder, and credits them from then, or the shift's start, to its end | model/attendance | That a fair one goes through, and an organizer's count of a missed one |
 | Each person's time is the minutes in which they were on duty or had work recorded, each counted once, plus any correction, and never less than none | model/work | That every recorded time is a whole minute, which the proof rests on, and making a correction |
 | Everyone who has worked gets one share, for their own minutes. It's less than one jar from exact, none for no work, and never fewer for more work. Sharing is refused only if a kettle isn't counted or nobody has worked | model/sharing, model/split | Who gets a leftover jar |

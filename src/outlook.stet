@@ -11,13 +11,17 @@ pub type Mood = calm | wanting | pressing
 pub data Outlook { lead: Text, headline: Text, mood: Mood, turn: Shift? = none }
 
 pub fn of(boil: Boil, kettle: Kettle, words: Words, now: Moment) -> Outlook {
+  // A stirrer who has taken the paddle early covers the time until their own turn.
+  spec uncovered = if kettle.stage is :stirred(duty) { max(now, duty.turn_starts) } else { now }
+
   // A kettle that's on the fire never looks calm while one of its turns needs a stirrer.
   claim if result.mood is :calm and kettle.stage is not :off(_) {
-    every place in boil.roster.places { not gaps.needs_a_stirrer(place, kettle.id, now) }
+    every place in boil.roster.places { not gaps.needs_a_stirrer(place, kettle.id, uncovered) }
   }
 
   // The turn that it offers is the first of the next gap.
-  claim result.turn is none or result.turn == gaps.next(boil.roster.places, kettle.id, now)?.first
+  claim result.turn is none
+    or result.turn == gaps.next(boil.roster.places, kettle.id, uncovered)?.first
 
   if kettle.stage is :off(at) {
     return Outlook { lead: "Finished at {words.time(at)}", headline: "Off the fire", mood: :calm }
@@ -31,7 +35,8 @@ pub fn of(boil: Boil, kettle: Kettle, words: Words, now: Moment) -> Outlook {
     }
   }
 
-  next_gap = gaps.next(boil.roster.places, kettle.id, now)
+  since = max(now, kettle.duty()?.turn_starts else now)
+  next_gap = gaps.next(boil.roster.places, kettle.id, since)
   has_begun = next_gap is some(stretch) and stretch.first.starts <= now
   if kettle.stage is :waiting and kettle.starts <= now and not has_begun {
     return Outlook {

@@ -41,7 +41,7 @@ pub fn all(boil: Boil, words: Words, user: User, now: Moment) -> List<Slot> {
     shift,
     kettle: words.kettle(shift.kettle_id),
     time: words.span(shift.starts, shift.ends),
-    when: when(shift, now),
+    when: when(boil, shift, now),
     holders: places.filter_map(place => holder(boil, words, user, place, now)),
     open_places: places.count(place => place.holder is none),
     obstacle: booking.obstacle(boil, user.id, shift, now).map(refusal => words.refusal(refusal)),
@@ -50,8 +50,9 @@ pub fn all(boil: Boil, words: Words, user: User, now: Moment) -> List<Slot> {
   slots.sorted_by(slot => slot.shift.starts)
 }
 
-fn when(shift: Shift, now: Moment) -> When {
-  if shift.ends <= now { :over } else if shift.starts <= now { :now } else { :later }
+fn when(boil: Boil, shift: Shift, now: Moment) -> When {
+  if shift.ends <= now or paddle.has_passed(boil, shift) { return :over }
+  if shift.starts <= now { :now } else { :later }
 }
 
 fn holder(boil: Boil, words: Words, user: User, place: Place, now: Moment) -> Holder? {

@@ -11,6 +11,7 @@ pub fn obstacle(boil: Boil, person: Str, shift: Shift, now: Moment) -> Refusal? 
   if boil.shares is not none { return :jars_are_shared }
   if shift.ends <= now { return :shift_is_over }
   if boil.roster.obstacle(person, shift) is some(refusal) { return refusal }
+  if paddle.has_passed(boil, shift) { return :paddle_has_moved_on }
   if needs_rest(boil, person, shift, now) { :just_stirred(person) } else { none }
 }
 
@@ -44,12 +45,17 @@ pub fn needs_rest(boil: Boil, person: Str, shift: Shift, now: Moment) -> Bool {
 }
 
 pub fn book(edit boil: Boil, person: Str, shift: Shift, now: Moment) {
+  spec is_with_a_later_turn = any it in (old boil).kettles {
+    it.id == shift.kettle_id and it.stage is :stirred(duty) and shift.starts < duty.turn_starts
+  }
+
   // Whatever the page offers, because there's no obstacle, can be booked.
   claim succeeds == (obstacle(old boil, person, shift, now) is none)
   claim succeeds
     == ((old boil).shares is none
       and now < shift.ends
       and (old boil).roster.has_room_for(person, shift)
+      and (shift.job is not :stirring or not is_with_a_later_turn)
       and not needs_rest(old boil, person, shift, now))
   claim if succeeds { boil.roster.holds(person, shift) } else { identical(boil, old boil) }
   claim is_only_for(person, old boil, boil)

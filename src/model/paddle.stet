@@ -19,11 +19,14 @@ pub fn obstacle(boil: Boil, person: Str, turn: Shift, now: Moment) -> Refusal? {
     return :kettle_is_off
   }
 
-  has_moved_on = boil.kettles.any(it => {
-    it.id == turn.kettle_id and it.duty() is some(duty) and turn.starts < duty.turn_starts
-  })
+  if has_passed(boil, turn) { :paddle_has_moved_on } else { none }
+}
 
-  if has_moved_on { :paddle_has_moved_on } else { none }
+// Once a later turn has the paddle, an earlier one is over, whatever the clock says.
+pub fn has_passed(boil: Boil, shift: Shift) -> Bool {
+  shift.job is :stirring and boil.kettles.any(it => {
+    it.id == shift.kettle_id and it.duty() is some(duty) and shift.starts < duty.turn_starts
+  })
 }
 
 pub fn hand_over(edit boil: Boil, person: Str, turn: Shift, now: Moment) {
