@@ -1,10 +1,12 @@
 import test_tabs { css }
 import server/scenarios { TestClient, kill, start, wait }
 import ./account { joined }
-import ./cast { at, book, id_of, kettle_of, planned, wait_until }
+import ./cast { at, book, id_of, kettle_of, planned, slot_at, wait_until }
 import ./duty
 import ./kettles
 import ./main { play }
+import ./people
+import ./places
 
 with scenarios
 
@@ -156,5 +158,30 @@ test "minutes that are added all count, even if more were taken away than turn o
     expect sheet_of(ann).lines.map(line => line.minutes) == [0]
     organizer.send(Server.jars.correct(id_of(ann), 20))
     expect sheet_of(ann).lines.map(line => (line.minutes, line.correction)) == [(20, 0)]
+  })
+}
+
+test "a worker whose account has gone keeps their name, and their time can be corrected"
+    with test_tabs {
+  play(() => {
+    organizer = planned()
+    organizer.send(Server.people.invite("Ed", "ed@example.com", :member))
+    ed = copy organizer.send(Server.people.list())[1].id
+    shift = slot_at(organizer, :fire, at(10)).shift
+    organizer.send(Server.places.book(ed, shift))
+    wait_until(at(10))
+    organizer.send(Server.duty.check_in(ed, shift))
+    wait_until(at(11))
+    match each("disabled", "deleted") {
+      "disabled" => organizer.send(Server.people.set_disabled(ed, true))
+      else => organizer.send(Server.people.withdraw(ed))
+    }
+
+    tab = organizer.open_tab("/jars")
+    expect tab.texts(css(".shares .name")) == ["Ed"]
+    tab.type("Whose time", "Ed")
+    tab.type("Minutes to add", "-45")
+    tab.click("Correct the time")
+    expect tab.texts(css(".shares .minutes")) == ["15 min"]
   })
 }
