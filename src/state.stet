@@ -59,6 +59,11 @@ pub State is saved_state.Stored {
       tx.keeps_rule("only an organizer can set someone else's name", only_own_name or is_organizer)
     proved require kept_only_own_name
 
+    // Places, time and shares say whose they are by an id, and outlast the account.
+    keeps_names = names.all_changes(before.names, (_, _, new_name) => new_name is not none)
+    kept_names = tx.keeps_rule("nobody's name is removed", keeps_names)
+    proved require kept_names
+
     only_own_phone = phones.all_changes(before.phones, (id, _, _) => id == tx.user_id)
     kept_only_own_phone = tx.keeps_rule("nobody sets someone else's phone number", only_own_phone)
     proved require kept_only_own_phone

@@ -56,6 +56,15 @@ test "only an organizer can set someone else's name" {
   expect is_allowed("bo", organizer, current => current.names.put("ann", "Ann"))
 }
 
+test "nobody's name is removed" {
+  var before = State {}
+  before.names.put("ann", "Ann")
+  var after = copy before, tx = saved_state.fake_tx("ann", Moment.epoch(), organizer)
+  after.names.remove("ann")
+  saved_state.run_rules(before, after, edit tx)
+  expect tx.broken_rule is not none
+}
+
 test "nobody sets someone else's phone number" {
   phone = Private<Phone>.new("ann", "555 0142")
   expect is_allowed("ann", current => current.phones.put("ann", phone))
