@@ -49,7 +49,7 @@ Places:
 - A place can be swapped until its shift begins or its holder starts, and is on offer to one person at a time. A request lapses without a notice if either place changes or begins.
 - An organizer can add up to 200 helpers who have no account. She acts for them and gets their notices, and they can't be asked to swap.
 - People are told, on the page only, when an organizer books or releases them, their filling moves, their kettle is removed or finishes early, or their swap is answered.
-- Someone whose account is disabled keeps their places until an organizer releases them.
+- Someone whose account is disabled, or whose invitation is deleted, keeps their name and their time, which can still be corrected.
 
 On the day:
 - The paddle can be taken, or a crew place checked in to, from 10 minutes before the shift until it ends. Once a later turn has the paddle, an earlier one is over: it can't be booked, isn't a gap, and can't take the paddle back.

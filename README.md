@@ -23,7 +23,7 @@ Admins make other people organizers, and can demote or disable each other. Organ
 | From its start to its end, a kettle has exactly one place for a stirrer and its cap at the fire. It has one filling crew, which starts at its end until it comes off. No cap changes once the kettle is planned | It starts from an empty store. Of a boil that an earlier release saved, only the caps are checked |
 | Only an organizer changes the plan. A volunteer changes only their own places and time, apart from a swap that they were asked for and the time of a stirrer they relieve. Nobody asks for a swap in another's name | How much time that may be is in the next table |
 | Saved shares add up to the jars counted, and a boil that's shared out can only be reopened | |
-| Nobody sets another's phone number, and only an organizer sets another's name | |
+| Nobody sets another's phone number, only an organizer sets another's name, and no name is removed | |
 
 **Each of these is proved of the function that does the job.** That the routes give it the right person, kettle and time, and that the page shows its answer, is only tested.
 

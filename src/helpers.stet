@@ -6,6 +6,7 @@ import ./account
 import ./model/boil { Boil }
 import ./model/booking
 import ./model/guests { GuestName }
+import ./model/work
 import ./state { State, database }
 
 pub data Helper { key id: Text, name: Text, phone: Text?, booked_minutes: Int }
@@ -15,25 +16,38 @@ export query free_for(staff: Staff, exact_now: Now, shift: Shift) -> List<Helper
   (db, user) = (database.state(), User.of_staff(staff))
   (_, boil) = access.current_boil(db, user) else return []
   now = exact_now.round_down(1m)
-  free = everyone_at(db, user, boil).filter(it => booking.obstacle(boil, it.id, shift, now) is none)
-  free.sorted_by(helper => (helper.booked_minutes, helper.name[..]))
+  free = available(boil).filter(id => booking.obstacle(boil, id, shift, now) is none)
+  free
+    .map(id => shown(db, user, boil, id))
+    .sorted_by(helper => (helper.booked_minutes, helper.name[..]))
 }
 
-export query everyone(staff: Staff) -> List<Helper> {
+// Returns the people whose time can be corrected. Some may have worked and then lost their account.
+export query everyone(staff: Staff, now: Now) -> List<Helper> {
   (db, user) = (database.state(), User.of_staff(staff))
   (_, boil) = access.current_boil(db, user) else return []
-  everyone_at(db, user, boil).sorted_by(helper => helper.name[..])
+  var ids = Set.of(available(boil))
+  for worker in work.tally(boil, now) {
+    if db.names.has(worker.person) { ids.add(worker.person) }
+  }
+
+  var helpers = List<Helper>()
+  for id in ids { helpers.push(shown(db, user, boil, id)) }
+  helpers.sorted_by(helper => helper.name[..])
 }
 
-fn everyone_at(db: State, user: User, boil: Boil) -> List<Helper> {
+fn available(boil: Boil) -> List<Text> {
   members = database.members().list().items.filter(member => not member.disabled)
-  ids = members.map(member => member.id) + boil.guests.keys()
-  ids.map(id => Helper {
+  members.map(member => member.id) + boil.guests.keys()
+}
+
+fn shown(db: State, user: User, boil: Boil, id: Str) -> Helper {
+  Helper {
     id,
     name: boil.guests.get(id) else account.name_of(db, id),
     phone: access.phone_of(db, user, id),
     booked_minutes: boil.roster.shifts_of(id).sum(shift => (shift.ends - shift.starts) / 1m),
-  })
+  }
 }
 
 export mutation book_new_guest(

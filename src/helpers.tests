@@ -63,7 +63,7 @@ test "a guest is held to the same rules, and can't be added twice or asked to sw
   })
 }
 
-test "the place of someone whose invitation is withdrawn can still be released" {
+test "the place of someone whose invitation is withdrawn can be released, and they get no other" {
   play(() => {
     organizer = planned()
     organizer.send(Server.people.invite("Ed", "ed@example.com", :member))
@@ -72,7 +72,9 @@ test "the place of someone whose invitation is withdrawn can still be released" 
       else panic("not listed")
     organizer.send(Server.places.book(ed.id, turn))
     organizer.send(Server.people.withdraw(ed.id))
-    expect names_on(organizer, :stirring, at(10)) == ["Someone who has left"]
+    expect names_on(organizer, :stirring, at(10)) == ["Ed"]
     organizer.send(Server.places.give_up(ed.id, turn))
+    expect organizer.send(Server.places.book(ed.id, turn)) fails e and e.kind is :not_found
+    expect organizer.send(Server.places.switch(ed.id, turn, [])) fails e and e.kind is :not_found
   })
 }

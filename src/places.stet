@@ -9,7 +9,7 @@ import ./state { State }
 
 export mutation book(user: User, edit db: State, edit tx: Tx, person: Text, shift: Shift) {
   access.check_acts_for(user, person)
-  access.check_exists(db, user, person)
+  access.check_can_be_booked(db, user, tx, person)
   access.change_boil(edit db, user, tx, (edit boil, now) => {
     booking.book(edit boil, person, shift, now)
     if needs_telling(boil, user, person) { notices.tell(edit boil, person, :booked(shift)) }
@@ -33,7 +33,7 @@ export mutation switch(
   giving_up: List<Shift>,
 ) {
   access.check_acts_for(user, person)
-  access.check_exists(db, user, person)
+  access.check_can_be_booked(db, user, tx, person)
   access.change_boil(edit db, user, tx, (edit boil, now) => {
     booking.switch(edit boil, person, wanted, giving_up, now)
     if not needs_telling(boil, user, person) { return }
