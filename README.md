@@ -34,7 +34,7 @@ Admins make other people organizers, and can demote or disable each other. Organ
 | A swap that's asked for, declined, withdrawn or refused leaves every place alone. Only the partner can accept, and then it goes through exactly if it was asked for, neither place has begun, and neither person would have a clash or lack rest. Each lets go of the place they traded and gets the other's, and nobody gains or loses any other | model/swapping, swaps | When one can be asked for, when a request lapses, and the notices |
 | A kettle on the fire can be extended to 18 hours. Open turns and fire shifts then fill the extra time, and the filling moves to the new end and keeps its length. Exactly those fillers who would have a clash lose their place and get a notice to choose again. No other place or paddle changes | model/timing | Showing the notice, and telling the fillers who stay |
 | Taking a kettle off credits its last stirrer, leaves the other kettles' paddles alone, and cuts short no time but that at its own fire | model/timing | When it's allowed, how much is cut, who keeps a place, and when the filling moves |
-| The next gap starts at that kettle's earliest turn that's open and not over or passed by the paddle, and runs for just as long as its turns are open. With no gap, someone is down for every moment that's left, or has taken the paddle early for it. A kettle on the fire with a gap is never shown as calm | model/gaps, model/layout, outlook | The headline's words |
+| The next gap starts at that kettle's earliest turn that's open and not over or passed by the paddle, and runs for just as long as its turns are open. With no gap, someone is down for every moment that's left, or has taken the paddle early for it. A kettle on the fire is never shown as calm if it has a gap, or has started with nobody on the paddle | model/gaps, model/layout, outlook | The headline's words |
 | A check-in is only for the place's holder, and credits them from then, or the shift's start, to its end | model/attendance | That a fair one goes through, and an organizer's count of a missed one |
 | Each person's time is the minutes in which they were on duty or had work recorded, each counted once, plus any correction, and never less than none | model/work | That every recorded time is a whole minute, which the proof rests on, and making a correction |
 | Everyone who has worked gets one share, for their own minutes. It's less than one jar from exact, none for no work, and never fewer for more work. Sharing is refused only if a kettle isn't counted or nobody has worked | model/sharing, model/split | Who gets a leftover jar |

@@ -19,6 +19,9 @@ pub fn of(boil: Boil, kettle: Kettle, words: Words, now: Moment) -> Outlook {
     every place in boil.roster.places { not gaps.needs_a_stirrer(place, kettle.id, uncovered) }
   }
 
+  // Nor does it once it has started and nobody has the paddle, however many turns are booked.
+  claim if result.mood is :calm and kettle.starts <= now { kettle.stage is not :waiting }
+
   // The turn that it offers is the first of the next gap.
   claim result.turn is none
     or result.turn == gaps.next(boil.roster.places, kettle.id, uncovered)?.first
