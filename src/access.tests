@@ -15,6 +15,7 @@ import ./places
 import ./messages
 import ./kettles
 import ./jars
+import ./sample
 
 // This fails if a user can see or change what's another's, or use what's only for staff. It finds
 // each export by itself. What the app is meant to share is listed here.
@@ -97,6 +98,12 @@ test "nobody else can tell that a swap has been asked for, not even an organizer
     pry(cy, swap)
     pry(cy, Swap { ..swap, asker: id_of(cy), offered: cys })
     pry(cy, Swap { asker: id_of(cy), offered: cys, partner: swap.asker, wanted: offered })
+
+    // The organizer tries the writes that are hers alone.
+    _ = organizer.post_call(Server.kettles.extend(offered.kettle_id, Seen.of(at(12)), 1))
+    _ = organizer.post_call(Server.jars.vouch(swap.asker, offered))
+    _ = organizer.post_call(Server.jars.share_out(Seen.of(0)))
+    _ = organizer.post_call(Server.sample.load("UTC"))
   })
 }
 

@@ -3,9 +3,12 @@ import tasks
 import test_tabs { css }
 import server/scenarios { becomes_true, kill, start }
 import ./account { joined }
-import ./cast { at, book, id_of, kettle_of, kettle_page, planned, slot_at, wait_until }
+import ./boils
+import ./cast { at, boil_day, book, id_of, kettle_of, kettle_page, planned, slot_at, wait_until }
+import ./jars { count_copper }
 import ./kettles
 import ./main { play }
+import ./sample
 
 with scenarios
 
@@ -84,5 +87,21 @@ test "if a paddle is taken just as the kettle comes off, nobody is left on duty"
       was_first = slot_at(ann, :stirring, at(10)).holders[0].has_arrived
       expect replies[0].status() == if was_first { 200 } else { 400 }
     })
+  })
+}
+
+test "a stirrer can't be put out of sight by counting the jars or starting another boil" {
+  play(() => {
+    (organizer, ann) = (planned(), joined("Ann"))
+    turn = book(ann, :stirring, at(10))
+    wait_until(at(10))
+    ann.send(Server.duty.take_paddle(id_of(ann), turn))
+    expect count_copper(organizer, 5) fails e
+      and e.message.contains("until the kettle is off the fire")
+    for starting in [Server.boils.plan("UTC", "Another", boil_day), Server.sample.load("UTC")] {
+      expect organizer.send(starting) fails e and e.message.contains("isn't finished")
+    }
+
+    expect kettle_of(ann).on_duty?.name == "Ann"
   })
 }

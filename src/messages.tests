@@ -90,3 +90,14 @@ test "someone is told if an organizer chooses for them, and no volunteer can" {
     ]
   })
 }
+
+test "dismissing some news leaves the same news for everyone else" {
+  play(() => {
+    (organizer, ann, bo) = (planned(), joined("Ann"), joined("Bo"))
+    (filling, _) = (book(ann, :filling, at(12)), book(bo, :filling, at(12)))
+    organizer.send(Server.kettles.extend(filling.kettle_id, Seen.of(at(12)), 1))
+    ann.send(Server.messages.dismiss(id_of(ann), :filling_moved(filling.kettle_id)))
+    expect board_of(ann).messages.is_empty()
+    expect board_of(bo).messages.map(it => it.title) == ["Your filling has moved."]
+  })
+}
