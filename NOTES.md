@@ -6,7 +6,10 @@ The brief leaves these open. Each has today's answer.
 - **Which place goes when an extension makes a clash?** The filling place, so that no paddle or fire is left alone. The person is asked to choose again, and can take it back in place of the other.
 - **Who ends the last stirrer's duty, since nobody follows them?** The organizer, by taking the kettle off the fire.
 - **May a boil be deleted once people have worked?** Yes, by an organizer, as when it's rained off or was the sample, and everyone's time goes with it. She first has to take off any kettle that's being stirred.
-- **May anyone join?** Yes, with a confirmed email address, and they then see the names on the roster. share/joining.stet can make it by invitation only.
+- **May anyone join?** Yes, with a confirmed email address. They then see the names on the roster, and can book any open place and earn time by checking in, wherever they are. share/joining.stet can make it by invitation only.
+- **Should reopening a boil restart the clock?** It does. A filler whose shift was still running at the share-out is then counted to its end, so reopening and sharing again can move jars though nothing was corrected. Ending that time for good would instead shortchange fillers after a share-out that was made too soon.
+- **Should the rest be enforced at the paddle too?** It's only enforced on booking. Someone who was relieved late can take their next turn early, with only a minute's rest or none. Refusing them could leave a kettle unstirred.
+- **Should someone who is disabled, or whose invitation is deleted, lose their places?** They keep them until an organizer releases each, so a kettle can say "All covered" on the strength of someone who can't sign in. Releasing them at once couldn't be undone.
 
 ## Rules that always hold
 Who may see and do what:
@@ -48,7 +51,7 @@ Places:
 - A stirrer who gives up a turn partway stays on duty until someone takes the paddle.
 - A place can be swapped until its shift begins or its holder starts, and is on offer to one person at a time. A request lapses without a notice if either place changes or begins.
 - An organizer can add up to 200 helpers who have no account. She acts for them and gets their notices, and they can't be asked to swap.
-- People are told, on the page only, when an organizer books or releases them, their filling moves, their kettle is removed or finishes early, or their swap is answered.
+- People are told, on the page only, when an organizer books or releases them, their filling moves, their kettle is removed, it comes off before their turn or fire shift begins, or their swap is answered.
 - Someone whose account is disabled, or whose invitation is deleted, keeps their name and their time, which can still be corrected.
 
 On the day:

@@ -21,7 +21,7 @@ Admins make other people organizers, and can demote or disable each other. Organ
 | Nobody holds two places that overlap, or two stirring turns less than 15 minutes apart | It's about booked times. Rest after real stirring is in the next table |
 | A stirrer stays on duty until someone who holds a turn at that kettle confirms, or an organizer does for them, or an organizer takes the kettle off, which is for good. The boil can't be deleted meanwhile. Nobody holds two paddles | That a newer boil can't take its place on the screen is only tested |
 | From its start to its end, a kettle has exactly one place for a stirrer and its cap at the fire. It has one filling crew, which starts at its end until it comes off. No cap changes once the kettle is planned | It starts from an empty store. Of a boil that an earlier release saved, only the caps are checked |
-| Only an organizer changes the plan. A volunteer changes only their own places and time, apart from a swap that they were asked for and the time of a stirrer they relieve. Nobody asks for a swap in another's name | How much time that may be is in the next table |
+| Only an organizer changes the plan. A volunteer changes only their own places and time, apart from a swap that they were asked for and the time of a stirrer they relieve. Nobody asks for a swap in another's name | How much time that may be, and what a swap may do, are in the next table. Leaving other people's notices alone is only tested |
 | Saved shares add up to the jars counted, and a boil that's shared out can only be reopened | |
 | Nobody sets another's phone number, only an organizer sets another's name, and no name is removed | |
 
@@ -46,7 +46,7 @@ Admins make other people organizers, and can demote or disable each other. Organ
 That a new kettle's id isn't in use, and that a new or moved shift takes some time, are checked on every call. The proofs rest on both.
 
 ## What's tested
-`stet test --scripts` covers the rest. Scenes read back the ribbon, the headlines and the shares from the real page, and try stale screens, races, lost replies, strangers, restarts and a crash. Generated days are played against the rules, and against an onlooker who notes each minute who is working. The split is compared with the textbook method, and a script runs the largest boil through the built server.
+`stet test --scripts` covers the rest. Scenes read back the ribbon, the headlines and the shares from the real page, and try stale screens, races, lost replies, strangers, restarts and a crash. Generated days are played against the rules, and against an onlooker who notes each minute who is working, and every turn that they offer has to be one that can be stirred. Generated corrections have to move the time shown by just that much. The split is compared with the textbook method, and a script runs the largest boil through the built server.
 
 For each secret, a scene is played twice and outsiders' replies are compared. That finds no arguments for a few routes, which `stet test` lists. Each race is run in only about a dozen orders, or fewer.
 
