@@ -55,7 +55,8 @@ pub fn accept(edit boil: Boil, swap: Swap, now: Moment) {
     }
   }
 
-  // No other shift is touched, and no request is added.
+  // No paddle or other shift is touched, and no request is added.
+  claim identical(boil.kettles, (old boil).kettles)
   claim boil.roster.shifts() == (old boil).roster.shifts()
   claim every i, was in (old boil).roster.places {
     boil.roster.places.get(i) is some(place)
@@ -76,6 +77,8 @@ spec fn Swap.is_about(self, place: Place) -> Bool {
 }
 
 spec fn is_traded(before: Roster, after: Roster, swap: Swap) -> Bool {
+  opaque
+
   Swap { asker, offered, partner, wanted } = swap
   every person: Text {
     every shift: Shift {
@@ -87,6 +90,8 @@ spec fn is_traded(before: Roster, after: Roster, swap: Swap) -> Bool {
 }
 
 spec fn is_fair(boil: Boil, swap: Swap, now: Moment) -> Bool {
+  opaque
+
   Swap { asker, offered, partner, wanted } = swap
   asker != partner
     and offered != wanted
