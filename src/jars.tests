@@ -1,7 +1,7 @@
 import test_tabs { css }
 import server/scenarios { TestClient, kill, start, wait }
 import ./account { joined }
-import ./cast { at, book, id_of, kettle_of, planned, slot_at, wait_until }
+import ./cast { add_kettle, at, book, id_of, kettle_of, planned, slot_at, wait_until }
 import ./duty
 import ./kettles
 import ./main { play }
@@ -183,5 +183,108 @@ test "a worker whose account has gone keeps their name, and their time can be co
     tab.type("Minutes to add", "-45")
     tab.click("Correct the time")
     expect tab.texts(css(".shares .minutes")) == ["15 min"]
+  })
+}
+
+// Ann stirs and Bo tends the fire until the kettle comes off at 10:40. Cy then checks in to fill,
+// and Di doesn't. 35 jars are shared at 11:00. Returns the organizer, Cy and Di.
+fn shared_while_filling() -> (TestClient, TestClient, TestClient) {
+  (organizer, ann, bo, cy, di) =
+    (planned(), joined("Ann"), joined("Bo"), joined("Cy"), joined("Di"))
+  (turn, fire) = (book(ann, :stirring, at(10)), book(bo, :fire, at(10)))
+  _ = (book(cy, :filling, at(12)), book(di, :filling, at(12)))
+  wait_until(at(10))
+  ann.send(Server.duty.take_paddle(id_of(ann), turn))
+  bo.send(Server.duty.check_in(id_of(bo), fire))
+  wait_until(at(10, 40))
+  organizer.send(Server.kettles.take_off(turn.kettle_id, Seen.of(at(12)), false))
+  cy.send(Server.duty.check_in(id_of(cy), slot_at(cy, :filling, at(10, 40)).shift))
+  wait_until(at(11))
+  count_copper(organizer, 35)
+  organizer.send(Server.jars.share_out(Seen.of(35)))
+  (organizer, cy, di)
+}
+
+fn reopen_at(organizer: TestClient, moment: Moment) {
+  wait_until(moment)
+  organizer.send(Server.jars.reopen(sheet_of(organizer).boil_id))
+}
+
+fn figures(reader: TestClient) -> List<Text> {
+  sheet_of(reader).lines.map(line => "{line.name}: {line.minutes} min, {line.jars} jars")
+}
+
+test "reopening an hour later moves no jars, and nor does sharing again" with test_tabs {
+  play(() => {
+    (organizer, cy, _) = shared_while_filling()
+    shared: List<Text> = ["Ann: 40 min, 14 jars", "Bo: 40 min, 14 jars", "Cy: 20 min, 7 jars"]
+    expect figures(cy).sorted() == shared
+
+    reopen_at(organizer, at(12))
+    expect figures(cy).sorted() == shared
+    tab = organizer.open_tab("/jars")
+    expect tab.texts(css(".shares .minutes")) == ["40 min", "40 min", "20 min"]
+    expect tab.texts(css(".shares .jars")) == ["14", "14", "7"]
+    tab.click("Share out the jars")
+    tab.click("Share them out")
+    expect sheet_of(cy).is_final and figures(cy).sorted() == shared
+  })
+}
+
+test "a filling that the share-out ended can't be checked in to, and is counted only up to then" {
+  play(() => {
+    (organizer, _, di) = shared_while_filling()
+    reopen_at(organizer, at(11, 10))
+    filling = slot_at(di, :filling, at(10, 40)).shift
+    expect di.send(Server.duty.check_in(id_of(di), filling)) fails e
+      and e.message == "That shift is over."
+
+    wait_until(at(12))
+    organizer.send(Server.jars.vouch(id_of(di), filling))
+    count_copper(organizer, 36)
+    organizer.send(Server.jars.share_out(Seen.of(36)))
+    expect figures(di).sorted()
+      == ["Ann: 40 min, 12 jars", "Bo: 40 min, 12 jars", "Cy: 20 min, 6 jars", "Di: 20 min, 6 jars"]
+  })
+}
+
+test "a filling that hadn't begun at the share-out counts for nothing, and can't be taken up" {
+  play(() => {
+    ((organizer, ann), cy, di) = (left_on_duty(), joined("Cy"), joined("Di"))
+    (filling, _) = (book(cy, :filling, at(12)), book(di, :filling, at(12)))
+    wait_until(at(11, 50))
+    organizer.send(Server.kettles.take_off(filling.kettle_id, Seen.of(at(12)), false))
+    cy.send(Server.duty.check_in(id_of(cy), filling))
+    count_copper(organizer, 9)
+    wait_until(each(at(11, 55), at(12)))
+    organizer.send(Server.jars.share_out(Seen.of(9)))
+
+    reopen_at(organizer, at(12, 10))
+    expect figures(ann) == ["Ann: 10 min, 9 jars"] and sheet_of(ann).absences.is_empty()
+    for refused in [
+      Server.duty.check_in(id_of(di), filling),
+      Server.jars.vouch(id_of(di), filling),
+      Server.places.book(id_of(ann), filling),
+    ] {
+      expect organizer.send(refused) fails e and e.kind is :invalid
+    }
+
+    organizer.send(Server.jars.correct(id_of(cy), 5))
+    expect figures(ann) == ["Ann: 10 min, 6 jars", "Cy: 5 min, 3 jars"]
+  })
+}
+
+test "a kettle that's added after reopening runs as usual, and an ended filling isn't in its way" {
+  play(() => {
+    (organizer, cy, _) = shared_while_filling()
+    reopen_at(organizer, at(11, 10))
+    add_kettle(organizer, "Iron", 11)
+    fire = book(cy, :fire, at(11), kettle: "Iron")
+    cy.send(Server.duty.check_in(id_of(cy), fire))
+    wait_until(at(11, 25))
+    organizer.send(Server.kettles.take_off(fire.kettle_id, Seen.of(at(13)), false))
+    cy.send(Server.duty.check_in(id_of(cy), book(cy, :filling, at(11, 25), kettle: "Iron")))
+    wait_until(at(13))
+    expect sheet_of(cy).lines.first_where(line => line.is_me)?.minutes == 20 + 15 + 60
   })
 }
