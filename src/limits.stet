@@ -130,6 +130,15 @@ pub fn asks_only_own_swaps(was: Boil, boil: Boil, person: Str) -> Bool {
   boil.swaps.all(swap => swap.asker == person or was.swaps.has(swap))
 }
 
+// Time that ran past a share-out would move jars as soon as the boil was reopened.
+pub fn stops_when_shared(was: Boil, boil: Boil, now: Moment) -> Bool {
+  if not is_being_shared(was, boil) { return true }
+  boil.stints.all(stint => stint.ends <= now)
+    and boil.roster.shifts().all(shift => shift.job is not :filling or shift.ends <= now)
+}
+
+fn is_being_shared(was: Boil, boil: Boil) -> Bool { was.shares is none and boil.shares is not none }
+
 // All that can be done to a boil whose jars are shared is to reopen it.
 pub fn stays_closed(was: Boil, boil: Boil?) -> Bool {
   was.shares is none or boil == Boil { ..was, shares: none }

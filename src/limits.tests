@@ -177,6 +177,53 @@ test "every turn that's on offer can be stirred, and the headline names the firs
   }
 }
 
+// Skips the steps that are refused.
+fn play_on(edit boil: Boil, edit now: Moment, steps: [(Step, u8)]) {
+  for (step, pause) in steps {
+    now += 1m * (pause % 12)
+    var changed = copy boil
+    _ = play(edit changed, step, now) catch _ { continue }
+    boil = changed
+  }
+}
+
+fn with_absences_counted(take boil: Boil, now: Moment) -> Boil {
+  for place in attendance.absences(boil, now) {
+    attendance.vouch(edit boil, place.holder else panic("someone is absent"), place.shift, now)
+  }
+
+  boil
+}
+
+test "however long after a share-out the boil is reopened, no more time is earned" (
+  day: List<(Step, u8)>,
+  dusk: List<(Step, u8)>,
+  pauses: (u8, u8, u8),
+) {
+  var boil = busy_morning(), now = at(9)
+  play_on(edit boil, edit now, day)
+  now += 1m * (pauses.0 % 64)
+  play_on(edit boil, edit now, Pot.all.map(pot => (Step.take_off(pot, false), u8(0))))
+  play_on(edit boil, edit now, [(:start(:cy), 0)])
+  play_on(edit boil, edit now, dusk[..min(dusk.size, 8)])
+  now += 1m * (pauses.1 % 16)
+  for pot in Pot.all { sharing.count_jars(edit boil, pot.name, 17) }
+  work.correct(edit boil, "peeler", 5, now)
+  if_all_had_come = sharing.shares_now(with_absences_counted(boil, now), now)
+  sharing.share_out(edit boil, now)
+
+  var reopened = Boil { ..boil, shares: none }
+  later = now + 1m * pauses.2
+  for Place { shift, holder, .. } in reopened.roster.places {
+    expect booking.obstacle(reopened, "newcomer", shift, later) is not none
+    expect attendance.obstacle(reopened, holder else "newcomer", shift, later) is not none
+  }
+
+  expect sharing.shares_now(with_absences_counted(reopened, later), later) == if_all_had_come
+  sharing.share_out(edit reopened, later)
+  expect reopened == boil
+}
+
 data Minute { person: Text, kettle_id: Text, job: Job, at: Moment }
 
 // Someone who stands by the kettles, and notes each minute who is working. They know nothing of

@@ -109,6 +109,10 @@ pub State is saved_state.Stored {
     keeps_caps = all_edits(before, after, limits.keeps_caps)
     tx.guard_rule("a kettle keeps the caps that it was planned with", keeps_caps)
 
+    stops = all_edits(before, after, (was, boil) => limits.stops_when_shared(was, boil, tx.now))
+    kept_stops = tx.keeps_rule("sharing out ends every filling and everyone's time", stops)
+    proved require kept_stops
+
     stays_closed = boils.all_changes(before.boils, (_, old_boil, new_boil) => {
       limits.stays_closed(old_boil else return true, new_boil)
     })

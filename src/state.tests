@@ -21,7 +21,8 @@ fn sample_boil() -> Boil {
   boil
 }
 
-// Returns whether the rules let `user_id` make this edit, starting from a State with one boil.
+// Returns whether the rules let `user_id` make this edit at noon, starting from a State with one
+// boil.
 fn is_allowed(user_id: Str, role: Int = 0, make_edit: fn(edit State)) -> Bool {
   is_allowed_from(sample_boil(), user_id, role, make_edit)
 }
@@ -29,7 +30,7 @@ fn is_allowed(user_id: Str, role: Int = 0, make_edit: fn(edit State)) -> Bool {
 fn is_allowed_from(boil: Boil, user_id: Str, role: Int, make_edit: fn(edit State)) -> Bool {
   var before = State {}
   before.boils.insert("1", boil)
-  var after = copy before, tx = saved_state.fake_tx(user_id, Moment.epoch(), role)
+  var after = copy before, tx = saved_state.fake_tx(user_id, at(12), role)
   make_edit(edit after)
   saved_state.run_rules(before, after, edit tx)
   tx.broken_rule is none
@@ -219,6 +220,19 @@ test "the shares add up to the jars filled" {
   expect may_change("bo", organizer, boil => share_out(edit boil, 7, 7))
   expect not may_change("bo", organizer, boil => share_out(edit boil, 7, each(6, 8)))
   expect not may_change("ann", boil => share_out(edit boil, 7, 7))
+}
+
+test "sharing out ends every filling and everyone's time" {
+  (ends, is_over) = each((at(12), true), (at(12, 1), false))
+  var tending = sample_boil(), filling = sample_boil()
+  tending.stints.push(Stint { person: "bo", kettle_id: "copper", job: :fire, starts: at(10), ends })
+  _ = filling.roster.move_shift(
+    shift_of(:filling, at(11), 1h),
+    shift_of(:filling, at(11), ends - at(11)),
+  )
+  for was in [tending, filling] {
+    expect may_change_from(was, "bo", organizer, boil => share_out(edit boil, 7, 7)) == is_over
+  }
 }
 
 test "a boil is closed once its jars are shared" {
