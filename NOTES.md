@@ -7,7 +7,6 @@ The brief leaves these open. Each has today's answer.
 - **Who ends the last stirrer's duty, since nobody follows them?** The organizer, by taking the kettle off the fire.
 - **May a boil be deleted once people have worked?** Yes, by an organizer, as when it's rained off or was the sample, and everyone's time goes with it. She first has to take off any kettle that's being stirred.
 - **May anyone join?** Yes, with a confirmed email address. They then see the names on the roster, and can book any open place and earn time by checking in, wherever they are. share/joining.stet can make it by invitation only.
-- **Should reopening a boil restart the clock?** It does. A filler whose shift was still running at the share-out is then counted to its end, so reopening and sharing again can move jars though nothing was corrected. Ending that time for good would instead shortchange fillers after a share-out that was made too soon.
 - **Should the rest be enforced at the paddle too?** It's only enforced on booking. Someone who was relieved late can take their next turn early, with only a minute's rest or none. Refusing them could leave a kettle unstirred.
 - **Should someone who is disabled, or whose invitation is deleted, lose their places?** They keep them until an organizer releases each, so a kettle can say "All covered" on the strength of someone who can't sign in. Releasing them at once couldn't be undone.
 
@@ -36,6 +35,7 @@ The jars:
 - Nobody gets fewer jars than someone who worked less, and nobody gets a jar for no work.
 - No minute of anyone's time counts twice.
 - Once the jars are shared, nothing about the boil changes until an organizer reopens it.
+- Reopening a boil and sharing it again, with nothing changed, gives everyone the same minutes and jars, however much later it's done. README.md has the limit for older boils.
 
 ## Other rules that people will notice
 Planning:
@@ -64,5 +64,6 @@ The jars:
 - An organizer can count a whole fire or filling shift for someone who didn't check in, and can add or take away up to 600 minutes at a time. That changes the time shown by just that much, and can't take it below none or raise it past 24 hours. Everyone sees such a correction.
 - Every job's minutes are worth the same, and all the kettles' jars are pooled.
 - Leftover jars go to the largest fractions. A tie goes to whoever worked longer, and then to whoever started first.
-- The jars can be shared once every kettle is off and counted, and someone has worked. Shifts that are still running count up to that moment.
-- Only the newest boil can be reopened, and its time then counts on as if it hadn't been shared.
+- The jars can be shared once every kettle is off and counted, and someone has worked.
+- Sharing out ends every filling for good. One that's running is cut short there, and counts only up to then, even for someone whose shift an organizer counts later. One that hasn't begun is dropped, and counts for nothing. If the jars were shared too soon, she adds the extra minutes as a correction.
+- Only the newest boil can be reopened. Nobody can then book or check in to a filling that has ended, but a kettle that's added runs as usual.

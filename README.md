@@ -11,6 +11,8 @@ Open http://127.0.0.1:8081 and sign in with those. Under **Organize**, plan a bo
 
 Admins make other people organizers, and can demote or disable each other. Organizers can invite volunteers and disable them.
 
+Sharing out ends every filling for good, so reopening a boil moves no jars. That doesn't cover a boil that was shared by a release from before this rule. It keeps its shares, but if it's reopened, a filling that hadn't ended counts on to its end, and jars may move.
+
 ## What's proved
 `stet prove` shows these for every input. They're about the server, and nothing about the page is proved. They cover calls that don't panic, and take Stet's store and sign-in on trust.
 

@@ -76,11 +76,17 @@ pub fn is_within_caps(boil: Boil) -> Bool {
 }
 
 // A filling crew's cap is saved only as its number of places, so that's what has to stay the same.
-pub fn keeps_caps(was: Boil, boil: Boil) -> Bool {
+// Only a share-out drops any, and just those of a filling that hasn't begun.
+pub fn keeps_caps(was: Boil, boil: Boil, now: Moment) -> Bool {
   was.kettles.all(earlier => boil.kettles.all(kettle => {
-    kettle.id != earlier.id
-      or (kettle.fire_cap == earlier.fire_cap
-        and filling_places(boil, kettle.id) == filling_places(was, kettle.id))
+    if kettle.id != earlier.id { return true }
+    kept = if is_being_shared(was, boil) {
+      begun_filling_places(was, kettle.id, now)
+    } else {
+      filling_places(was, kettle.id)
+    }
+
+    kettle.fire_cap == earlier.fire_cap and filling_places(boil, kettle.id) == kept
   }))
 }
 
@@ -90,6 +96,13 @@ fn filling_places(boil: Boil, kettle_id: Str) -> Int {
   boil.roster.places.count(
     place => place.shift.job is :filling and place.shift.kettle_id == kettle_id
   )
+}
+
+fn begun_filling_places(boil: Boil, kettle_id: Str, now: Moment) -> Int {
+  claim result == layout.begun_filling_cap(boil.roster.shifts(), kettle_id, now)
+
+  boil.roster.shifts()
+    .count(it => it.kettle_id == kettle_id and it.job is :filling and it.starts < now)
 }
 
 // Someone else's place can change only if they had asked this person to swap.

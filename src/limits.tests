@@ -127,7 +127,7 @@ test "any day that the model allows keeps the rules" (steps: List<Step>) {
 
     expect hands_over_properly(boil, changed, person => volunteer == person)
     expect has_one_paddle_each(changed) and changed.kettles.all(it => turns_cover(changed, it))
-    expect is_within_caps(changed) and keeps_caps(boil, changed)
+    expect is_within_caps(changed) and keeps_caps(boil, changed, now)
     expect work.tally(changed, now).all(worker => 1m * worker.minutes <= now - at(8, 50))
     boil = changed
   }
@@ -210,7 +210,9 @@ test "however long after a share-out the boil is reopened, no more time is earne
   for pot in Pot.all { sharing.count_jars(edit boil, pot.name, 17) }
   work.correct(edit boil, "peeler", 5, now)
   if_all_had_come = sharing.shares_now(with_absences_counted(boil, now), now)
+  unshared = copy boil
   sharing.share_out(edit boil, now)
+  expect keeps_caps(unshared, boil, now) and is_within_caps(boil)
 
   var reopened = Boil { ..boil, shares: none }
   later = now + 1m * pauses.2

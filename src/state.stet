@@ -53,6 +53,7 @@ pub State is saved_state.Stored {
   fn rules(before: State, after: State, edit tx: saved_state.Tx) {
     State { names, phones, boils } = after
     is_organizer = tx.role >= Role.staff.rank()
+    now = tx.now.round_down(1m)
 
     only_own_name = names.all_changes(before.names, (member_id, _, _) => member_id == tx.user_id)
     kept_only_own_name =
@@ -106,10 +107,10 @@ pub State is saved_state.Stored {
     kept_while_stirred = tx.keeps_rule("a boil stays while it's being stirred", stays_while_stirred)
     proved require kept_while_stirred
 
-    keeps_caps = all_edits(before, after, limits.keeps_caps)
+    keeps_caps = all_edits(before, after, (was, boil) => limits.keeps_caps(was, boil, now))
     tx.guard_rule("a kettle keeps the caps that it was planned with", keeps_caps)
 
-    stops = all_edits(before, after, (was, boil) => limits.stops_when_shared(was, boil, tx.now))
+    stops = all_edits(before, after, (was, boil) => limits.stops_when_shared(was, boil, now))
     kept_stops = tx.keeps_rule("sharing out ends every filling and everyone's time", stops)
     proved require kept_stops
 

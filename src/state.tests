@@ -235,6 +235,20 @@ test "sharing out ends every filling and everyone's time" {
   }
 }
 
+test "sharing out drops a filling only if it hasn't begun, and nothing else drops one" {
+  (starts, has_begun) = each((at(11, 59), true), (at(12), false))
+  filling = shift_of(:filling, starts, 1h)
+  var was = sample_boil()
+  _ = was.roster.move_shift(shift_of(:filling, at(11), 1h), filling)
+  is_shared = each(true, false)
+  may_drop = may_change_from(was, "bo", organizer, boil => {
+    _ = boil.roster.remove_shifts(it => it == filling)
+    if is_shared { share_out(edit boil, 7, 7) }
+  })
+
+  expect may_drop == (is_shared and not has_begun)
+}
+
 test "a boil is closed once its jars are shared" {
   var closed = sample_boil()
   share_out(edit closed, 7, 7)

@@ -69,6 +69,10 @@ pub spec fn filling_cap(shifts: [Shift], kettle_id: Text) -> Int {
   shifts.count(shift => is_filling(shift, kettle_id))
 }
 
+pub spec fn begun_filling_cap(shifts: [Shift], kettle_id: Text, now: Moment) -> Int {
+  shifts.count(shift => is_filling(shift, kettle_id) and shift.starts < now)
+}
+
 pub spec fn keeps_filling_caps(before: [Shift], after: [Shift]) -> Bool {
   every kettle_id: Text {
     filling_cap(after, kettle_id) == filling_cap(before, kettle_id)

@@ -1,8 +1,11 @@
 // Counting the jars, and sharing them out at dusk.
+import ./attendance
 import ./boil { Boil }
 import ./kettle { JarCount }
+import ./layout { is_laid_out }
 import ./refusal { Refusal }
 import ./split
+import ./timing
 import ./work { Worked }
 
 pub data Share { person: Text, minutes: Size, jars: Size }
@@ -54,6 +57,7 @@ pub fn obstacle(boil: Boil, shares: [Share]) -> Refusal? {
   if shares.any(share => share.minutes > 0) { none } else { :nobody_has_worked }
 }
 
+// This ends every filling and everyone's time for good, so that reopening the boil moves no jars.
 pub fn share_out(edit boil: Boil, now: Moment) {
   claim if succeeds {
     boil.shares is some(saved) and saved.sum(share => share.jars) == jars_filled(boil)
@@ -72,11 +76,22 @@ pub fn share_out(edit boil: Boil, now: Moment) {
       and work.tally(old boil, now).any(it => it.minutes > 0))
   claim boil.kettles == (old boil).kettles
 
+  // The rest is for the proofs of `State.rules`.
+  claim if succeeds { boil.stints.all(stint => stint.ends <= now) }
+  claim if succeeds {
+    layout.has_ended_fillings((old boil).roster.shifts(), boil.roster.shifts(), now)
+  }
+
+  claim if is_laid_out(old boil) { is_laid_out(boil) }
+
   shares = shares_now(boil, now)
   if obstacle(boil, shares) is some(refusal) { fail refusal }
   boil.shares = shares
   boil.notices.clear()
   boil.swaps.clear()
+  attendance.cut_short(edit boil, now, _ => true)
+  _ = timing.close_shifts(edit boil.roster, now, shift => shift.job is :filling)
+  proof layout.shared_out(old boil, boil, now)
 }
 
 // There's one share for each worker, under their own name and with their own minutes.

@@ -7,6 +7,7 @@ import ./layout { is_filling, is_laid_out, keeps_filling_caps }
 import ./notices { Notice }
 import ./paddle
 import ./refusal { Refusal }
+import ./roster { Roster }
 
 pub const longest_boil = 18h
 
@@ -112,34 +113,41 @@ pub fn take_off(edit boil: Boil, kettle_id: Str, was_on_time: Bool, now: Moment)
   off = if was_on_time { min(was.ends, now) } else { now }
   if was.stint_until(off) is some(stint) { boil.stints.push(stint) }
   boil.kettles[at] = Kettle { ..was, ends: max(was.starts, min(off, was.ends)), stage: :off(off) }
-  close_shifts(edit boil, kettle_id, off)
+  dropped = close_shifts(edit boil.roster, off, shift => is_at_the_fire(shift, kettle_id))
+  for person in dropped { notices.tell(edit boil, person, :finished_early(kettle_id)) }
   spec closed = boil.roster.shifts()
   attendance.cut_short(edit boil, off, stint => stint.kettle_id == kettle_id and stint.job is :fire)
   if (off - was.ends).abs() >= near_enough { move_filling(edit boil, kettle_id, off) }
   proof layout.taken_off(old boil, boil, at, off, closed)
 }
 
-// Cuts short the stirring and fire shifts that are under way, and drops those that haven't begun.
-fn close_shifts(edit boil: Boil, kettle_id: Str, off: Moment) {
-  claim identical(boil, Boil { ..old boil, roster: boil.roster, notices: boil.notices })
-  claim boil.roster.shifts() == layout.closed_at((old boil).roster.shifts(), kettle_id, off)
+// Cuts short the chosen shifts that are under way, and drops those that haven't begun. Returns the
+// people who held a place on one that was dropped.
+pub fn close_shifts(edit roster: Roster, ends: Moment, is_chosen: fn(Shift) -> Bool) -> List<Text> {
+  claim roster.shifts()
+    == (old roster).shifts()
+      .filter(shift => not (is_chosen(shift) and ends <= shift.starts))
+      .map(shift => if is_chosen(shift) and ends < shift.ends {
+        Shift { ..shift, ends }
+      } else {
+        shift
+      })
 
-  dropped =
-    boil.roster.remove_shifts(shift => is_at_the_fire(shift, kettle_id) and off <= shift.starts)
-  for person in dropped { notices.tell(edit boil, person, :finished_early(kettle_id)) }
-
-  begun = boil.roster.shifts()
+  dropped = roster.remove_shifts(shift => is_chosen(shift) and ends <= shift.starts)
+  begun = roster.shifts()
   for done, shift in begun {
-    invariant boil.roster.places.size == begun.size and every i, was in begun {
-      boil.roster.places[i].shift
-        == if begun[..done].has(was) { layout.cut_at(was, kettle_id, off) } else { was }
+    invariant roster.places.size == begun.size and every i, was in begun {
+      is_cut = begun[..done].has(was) and is_chosen(was) and ends < was.ends
+      roster.places[i].shift == if is_cut { Shift { ..was, ends } } else { was }
     }
 
-    if is_at_the_fire(shift, kettle_id) and off < shift.ends {
+    if is_chosen(shift) and ends < shift.ends {
       // A shorter shift can't make a new clash, so nobody is displaced.
-      _ = boil.roster.move_shift(shift, Shift { ..shift, ends: off })
+      _ = roster.move_shift(shift, Shift { ..shift, ends })
     }
   }
+
+  dropped
 }
 
 fn is_at_the_fire(shift: Shift, kettle_id: Str) -> Bool {

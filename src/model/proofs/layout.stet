@@ -259,3 +259,36 @@ pub proof fn taken_off(before: Boil, after: Boil, at: Int, off: Moment, cut: [Sh
     one_kettle_changed(before, after, kettle.id)
   }
 }
+
+// ## Ending the fillings
+
+spec fn fillings_ended_at(shifts: [Shift], ends: Moment) -> [Shift] {
+  shifts
+    .filter(shift => not (shift.job is :filling and ends <= shift.starts))
+    .map(shift => if shift.job is :filling and ends < shift.ends {
+      Shift { ..shift, ends }
+    } else {
+      shift
+    })
+}
+
+// No filling goes on past then, and each that had begun has all of its places.
+pub spec fn has_ended_fillings(before: [Shift], after: [Shift], ends: Moment) -> Bool {
+  (every shift in after { shift.job is not :filling or shift.ends <= ends })
+    and every kettle_id: Text {
+      filling_cap(after, kettle_id) == begun_filling_cap(before, kettle_id, ends)
+    }
+}
+
+pub proof fn shared_out(before: Boil, after: Boil, now: Moment) {
+  spec (was, shifts) = (before.roster.shifts(), after.roster.shifts())
+
+  require after.kettles == before.kettles and shifts == fillings_ended_at(was, now)
+
+  claim if is_laid_out(before) { is_laid_out(after) }
+  claim has_ended_fillings(was, shifts, now)
+
+  prove every post: Post {
+    post.job is :filling or post.room_in(shifts) == post.room_in(was)
+  }
+}
