@@ -76,6 +76,10 @@ pub fn share_out(edit boil: Boil, now: Moment) {
       and work.tally(old boil, now).any(it => it.minutes > 0))
   claim boil.kettles == (old boil).kettles
 
+  // The harm: anyone's minutes moving afterwards, however long it is before the boil is reopened.
+  claim if succeeds { work.has_stopped_at((old boil).stints, now, boil.stints) }
+  claim identical(boil.corrections, (old boil).corrections)
+
   // The rest is for the proofs of `State.rules`.
   claim if succeeds { boil.stints.all(stint => stint.ends <= now) }
   claim if succeeds {
@@ -92,6 +96,7 @@ pub fn share_out(edit boil: Boil, now: Moment) {
   attendance.cut_short(edit boil, now, _ => true)
   _ = timing.close_shifts(edit boil.roster, now, shift => shift.job is :filling)
   proof layout.shared_out(old boil, boil, now)
+  proof work.stopped((old boil).stints, now, boil.stints)
 }
 
 // There's one share for each worker, under their own name and with their own minutes.

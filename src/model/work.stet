@@ -147,6 +147,17 @@ spec fn minutes_at_work(stints: [Stint], person: Text, now: Moment) -> Int {
   range_list(first_minute, minute_of(now)).count(minute => is_at_work(stints, person, minute))
 }
 
+// However much later `after` is counted, each person has the minutes that `before` gives them now.
+pub spec fn has_stopped_at(before: [Stint], now: Moment, after: [Stint]) -> Bool {
+  opaque
+
+  every later: Moment {
+    every person: Text {
+      later < now or minutes_at_work(after, person, later) == minutes_at_work(before, person, now)
+    }
+  }
+}
+
 const first_minute = -(1 << 40)  // This is earlier than any Moment.
 
 spec fn is_at_work(stints: [Stint], person: Text, minute: Int) -> Bool {

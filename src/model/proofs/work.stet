@@ -69,3 +69,45 @@ proof fn own_stints_suffice(
     minute => is_at_work(stints, person, minute),
   )
 }
+
+// ## Time that has been stopped
+
+spec fn are_cut_at(before: [Stint], now: Moment, after: [Stint]) -> Bool {
+  (every stint in after {
+    any it in before { stint == Stint { ..it, ends: min(it.ends, now) } }
+  })
+    and every it in before {
+      now <= it.starts or after.has(Stint { ..it, ends: min(it.ends, now) })
+    }
+}
+
+pub proof fn stopped(before: [Stint], now: Moment, after: [Stint]) {
+  require are_cut_at(before, now, after)
+  claim has_stopped_at(before, now, after)
+
+  prove every later: Moment {
+    every person: Text {
+      later < now or minutes_at_work(after, person, later) == minutes_at_work(before, person, now)
+    }
+  } by {
+    if now <= later { same_minutes(before, now, after, later, person) }
+  }
+}
+
+proof fn same_minutes(before: [Stint], now: Moment, after: [Stint], later: Moment, person: Text) {
+  require now <= later and are_cut_at(before, now, after)
+  claim minutes_at_work(after, person, later) == minutes_at_work(before, person, now)
+
+  prove every minute: Int {
+    is_at_work(after, person, minute)
+      == (minute < minute_of(now) and is_at_work(before, person, minute))
+  }
+
+  prove minutes_at_work(after, person, later) == minutes_at_work(after, person, now)
+
+  count_same(
+    range_list(first_minute, minute_of(now)),
+    minute => is_at_work(after, person, minute),
+    minute => is_at_work(before, person, minute),
+  )
+}
