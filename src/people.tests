@@ -1,8 +1,12 @@
-import test_tabs { open_tab }
+import test_tabs { css, open_tab }
 import server/scenarios { TestClient, anonymous, checkpoint }
-import ./account { mailed_code, signed_in }
+import ./account { joined, mailed_code, signed_in }
+import ./cast { at, board_of, book, kettle_of, kettle_page, planned, slot_at, wait_until }
+import ./duty
+import ./jars { sheet_of }
 import ./main { play }
 import ./people
+import ./places
 import ./reset
 import ./roles { Role }
 
@@ -56,5 +60,76 @@ test "an admin can disable another, even the first, but not themselves" with sce
     ann.send(Server.people.set_disabled(id_of(ann, "admin"), true))
     expect first.send(Server.people.list()) fails e and e.kind is :signed_out
     expect ann.send(Server.people.set_disabled(ann_id, true)) fails e and e.kind is :forbidden
+  })
+}
+
+// Ann and Bo have every other turn, and Ann has the first. Returns the organizer and Ann.
+fn all_covered() -> (TestClient, TestClient) {
+  (organizer, pair) = (planned(), [joined("Ann"), joined("Bo")])
+  for i in 0..6 { _ = book(pair[i % 2], :stirring, at(10, 20 * i)) }
+  (organizer, pair[0])
+}
+
+fn hand_paddle_to(organizer: TestClient, name: Str, starts: Moment) {
+  wait_until(starts)
+  turn = slot_at(organizer, :stirring, starts).shift
+  organizer.send(Server.duty.take_paddle(id_of(organizer, name), turn))
+}
+
+test "disabling someone, or deleting their invitation, releases their places once that's confirmed"
+    with scenarios, test_tabs {
+  play(() => {
+    (organizer, ann) = all_covered()
+    organizer.send(Server.people.invite("Eve", "eve@example.com", :member))
+    organizer.send(Server.places.book(id_of(organizer, "eve"), slot_at(ann, :fire, at(11)).shift))
+    wait_until(at(9, 30))
+    office = organizer.open_tab("/people")
+    office.click("Disable Bo@example.com")
+    expect office.is_visible("3 places will be released. This can't be undone.")
+    office.click("Cancel")
+    expect kettle_of(signed_in("Bo")).outlook.headline == "All covered"
+    office.click("Disable Bo@example.com")
+    office.click(css("dialog button", text: "Disable"))
+    expect ann.open_tab("/").texts(css(".headline")) == ["10:20–10:40"]
+
+    (bo, turn) = (id_of(organizer, "Bo"), slot_at(ann, :stirring, at(10, 20)).shift)
+    for booking in [Server.places.book(bo, turn), Server.places.switch(bo, turn, [])] {
+      expect organizer.send(booking) fails e
+        and e.message == "That person's account is disabled, so they can't be booked."
+    }
+
+    office.click("Enable bo@example.com")
+    expect board_of(signed_in("Bo")).messages.map(it => "{it.title} {it.detail}")
+      == ["10:20–10:40 am", "11:00–11:20 am", "11:40 am–12:00 pm"].map(span => {
+        "An organizer has released your place. You're no longer stirring at Copper, {span}."
+      })
+
+    office.click("Delete eve@example.com")
+    expect office.is_visible("1 place will be released. This can't be undone.")
+    office.click(css("dialog button", text: "Delete"))
+    tab = ann.open_tab(kettle_page(ann))
+    expect tab.texts(css(".stirring .who")) == ["You", "Open", "You", "Open", "You", "Open"]
+    expect tab.texts(css(".fire .who")) == ["2 open", "2 open"]
+  })
+}
+
+test "a stirrer who is disabled keeps that turn and its time, and is on duty until relieved"
+    with scenarios, test_tabs {
+  play(() => {
+    (organizer, ann) = all_covered()
+    hand_paddle_to(organizer, "Ann", at(10))
+    hand_paddle_to(organizer, "Bo", at(10, 20))
+    wait_until(at(10, 25))
+    office = organizer.open_tab("/people")
+    office.click("Disable Bo@example.com")
+    expect office.is_visible("2 places will be released. This can't be undone.")
+    office.click(css("dialog button", text: "Disable"))
+    office.visit("/")
+    expect office.texts(css(".paddle p"))[0] == "Bo has the paddle since 10:20 am"
+    expect office.texts(css(".ribbon li")) == ["Ann", "Bo", "Ann", "Open", "Ann", "Open"]
+    office.close()
+
+    hand_paddle_to(organizer, "Ann", at(10, 40))
+    expect sheet_of(ann).lines.map(line => "{line.name} {line.minutes}") == ["Ann 20", "Bo 20"]
   })
 }
