@@ -1,9 +1,12 @@
+import calls { Seen }
 import test_tabs { css, open_tab }
 import server/scenarios { TestClient, anonymous, checkpoint }
+import ../share/shift { Job, Shift }
 import ./account { joined, mailed_code, signed_in }
 import ./cast { at, board_of, book, kettle_of, kettle_page, planned, slot_at, wait_until }
 import ./duty
 import ./jars { sheet_of }
+import ./kettles
 import ./main { play }
 import ./people
 import ./places
@@ -131,5 +134,88 @@ test "a stirrer who is disabled keeps that turn and its time, and is on duty unt
 
     hand_paddle_to(organizer, "Ann", at(10, 40))
     expect sheet_of(ann).lines.map(line => "{line.name} {line.minutes}") == ["Ann 20", "Bo 20"]
+  })
+}
+
+type Volunteer = ed | flo
+type Step = start(Volunteer) | extend | take_off
+type Morning = List<(Step, u8)> where it.size <= 8
+
+// Ed and Flo haven't opened their invitations, so the organizer acts for them. Returns her.
+fn after_a_morning(steps: Morning) -> TestClient {
+  organizer = planned()
+  for it in Volunteer.all {
+    name = UserName.of(it.name) else panic("that's a short name")
+    organizer.send(Server.people.invite(name, "{name}@example.com", :member))
+  }
+
+  (ed, flo) = (id_of(organizer, "ed"), id_of(organizer, "flo"))
+  for (person, job, starts) in [
+    (copy ed, Job.stirring, at(10)),
+    (copy flo, Job.stirring, at(10, 20)),
+    (copy ed, Job.stirring, at(10, 40)),
+    (copy ed, Job.fire, at(11)),
+    (copy flo, Job.fire, at(11)),
+    (copy ed, Job.filling, at(12)),
+    (copy flo, Job.filling, at(12)),
+  ] {
+    organizer.send(Server.places.book(person, slot_at(organizer, job, starts).shift))
+  }
+
+  var now = at(10)
+  for (step, pause) in steps {
+    now += 1m * (1 + pause % 30)
+    wait_until(now)
+    copper = kettle_of(organizer)
+    match step {
+      :start(who) => for slot in copper.slots {
+        holder = slot.holders.first_where(it => it.name == who.name and it.may_start) else continue
+        organizer.send(
+          if slot.shift.job is :stirring {
+            Server.duty.take_paddle(holder.id, slot.shift)
+          } else {
+            Server.duty.check_in(holder.id, slot.shift)
+          }
+        )
+      }
+      :extend => _ = organizer.post_call(Server.kettles.extend(copper.id, Seen.of(copper.ends), 1))
+      :take_off =>
+        _ = organizer.post_call(Server.kettles.take_off(copper.id, Seen.of(copper.ends), false))
+    }
+  }
+
+  organizer
+}
+
+data Held { shift: Shift, name: Text, has_arrived: Bool, is_over: Bool }
+
+fn held_places(reader: TestClient) -> List<Held> {
+  kettle_of(reader).slots.flat_map(slot => slot.holders.map(it => Held {
+    shift: slot.shift,
+    name: it.name,
+    has_arrived: it.has_arrived,
+    is_over: slot.when is :over,
+  }))
+}
+
+test "whenever someone leaves, they lose just the places that they've yet to start" (
+  steps: Morning,
+  is_deleted: Bool,
+) with scenarios {
+  play(() => {
+    organizer = after_a_morning(steps)
+    (held, on_duty, lines) =
+      (held_places(organizer), kettle_of(organizer).on_duty, sheet_of(organizer).lines)
+    kept = held.filter(it => it.name != "ed" or it.has_arrived or it.is_over)
+    ed = id_of(organizer, "ed")
+    organizer.send(
+      if is_deleted { Server.people.withdraw(ed) } else { Server.people.set_disabled(ed, true) }
+    )
+    expect held_places(organizer) == kept
+    expect kettle_of(organizer).on_duty == on_duty and sheet_of(organizer).lines == lines
+
+    for slot in kettle_of(organizer).slots {
+      expect organizer.send(Server.places.book(ed, slot.shift)) fails _
+    }
   })
 }
