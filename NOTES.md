@@ -8,7 +8,6 @@ The brief leaves these open. Each has today's answer.
 - **May a boil be deleted once people have worked?** Yes, by an organizer, as when it's rained off or was the sample, and everyone's time goes with it. She first has to take off any kettle that's being stirred.
 - **May anyone join?** Yes, with a confirmed email address. They then see the names on the roster, and can book any open place and earn time by checking in, wherever they are. share/joining.stet can make it by invitation only.
 - **Should the rest be enforced at the paddle too?** It's only enforced on booking. Someone who was relieved late can take their next turn early, with only a minute's rest or none. Refusing them could leave a kettle unstirred.
-- **Should someone who is disabled, or whose invitation is deleted, lose their places?** They keep them until an organizer releases each, so a kettle can say "All covered" on the strength of someone who can't sign in. Releasing them at once couldn't be undone.
 
 ## Rules that always hold
 Who may see and do what:
@@ -26,6 +25,7 @@ The roster:
 - A kettle's turns run from its start to its end, with no hole and no overlap.
 - A stirrer stays on duty until the next person, or an organizer for them, confirms taking the paddle, or the kettle comes off the fire. Until then, neither the kettle nor the boil can be deleted.
 - Nobody holds two paddles.
+- Disabling someone, or deleting their invitation, never takes a stirrer off duty, changes anyone's time or touches anyone else's place.
 - A swap needs both people. One that's declined or refused leaves both people's places alone.
 - Extending a kettle opens new stirring turns and moves its filling crew later by as much. Only those who then have a clash lose a place, and each is asked to choose again.
 
@@ -52,7 +52,9 @@ Places:
 - A place can be swapped until its shift begins or its holder starts, and is on offer to one person at a time. A request lapses without a notice if either place changes or begins.
 - An organizer can add up to 200 helpers who have no account. She acts for them and gets their notices, and they can't be asked to swap.
 - People are told, on the page only, when an organizer books or releases them, their filling moves, their kettle is removed, it comes off before their turn or fire shift begins, or their swap is answered.
-- Someone whose account is disabled, or whose invitation is deleted, keeps their name and their time, which can still be corrected.
+- Disabling someone, or deleting their invitation, releases each of their places that isn't over and that they haven't started, and they're told. If there are any, the organizer is first told how many and asked to confirm, and has to try again if that number changes meanwhile. A boil that's shared out doesn't change.
+- They keep their other places, their name and their time, which can still be corrected. They can't be booked, a swap that they asked for can't be accepted, and enabling them brings no place back.
+- Anyone who was disabled or deleted before places were released in that way keeps theirs until an organizer releases them.
 
 On the day:
 - The paddle can be taken, or a crew place checked in to, from 10 minutes before the shift until it ends. Once a later turn has the paddle, an earlier one is over: it can't be booked, isn't a gap, and can't take the paddle back.

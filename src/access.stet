@@ -31,12 +31,19 @@ pub fn check_exists(db: State, user: User, person: Str) {
   }
 }
 
-// Someone whose invitation has been deleted keeps their name and their time, but gets no new place.
+// Someone who is disabled or deleted keeps their name and their time, but gets no new place.
 pub fn check_can_be_booked(db: State, user: User, tx: Tx, person: Str) {
-  if tx.members.get(person) is none and not boil_in_hand(db, user).1.guests.has(person) {
+  member = tx.members.get(person)
+  if member is none and not boil_in_hand(db, user).1.guests.has(person) {
     fail calls.not_found("That person isn't at this boil.")
   }
+
+  if member?.disabled == true {
+    fail calls.invalid("That person's account is disabled, so they can't be booked.")
+  }
 }
+
+pub fn has_left(tx: Tx, member_id: Str) -> Bool { tx.members.get(member_id)?.disabled != false }
 
 pub fn check_is(user: User, person: Str) {
   if person != user.id { fail calls.forbidden("That's for someone else to decide.") }

@@ -63,17 +63,20 @@ test "a guest is held to the same rules, and can't be added twice or asked to sw
   })
 }
 
-test "the place of someone whose invitation is withdrawn can be released, and they get no other" {
+test "a place that outlasts its holder's invitation can be released, and they get no other" {
   play(() => {
     organizer = planned()
     organizer.send(Server.people.invite("Ed", "ed@example.com", :member))
-    turn = slot_at(organizer, :stirring, at(10)).shift
+    turn = slot_at(organizer, :stirring, at(11)).shift
     ed = organizer.send(Server.helpers.free_for(turn)).first_where(it => it.name == "Ed")
       else panic("not listed")
     organizer.send(Server.places.book(ed.id, turn))
-    organizer.send(Server.people.withdraw(ed.id))
+    missed = slot_at(organizer, :stirring, at(10)).shift
+    organizer.send(Server.places.book(ed.id, missed))
+    wait_until(at(10, 20))
+    organizer.send(Server.people.withdraw(ed.id, 1))
     expect names_on(organizer, :stirring, at(10)) == ["Ed"]
-    organizer.send(Server.places.give_up(ed.id, turn))
+    organizer.send(Server.places.give_up(ed.id, missed))
     expect organizer.send(Server.places.book(ed.id, turn)) fails e and e.kind is :not_found
     expect organizer.send(Server.places.switch(ed.id, turn, [])) fails e and e.kind is :not_found
   })

@@ -4,12 +4,15 @@
 //
 // Nothing here sets a password or an address, since whoever can do that can sign in as anyone, and
 // read what's private to them. People choose their own passwords, by a link that's mailed to them.
-import server/backend { After, Staff, Tx }
+import calls
+import server/backend { After, Now, Staff, Tx, User }
 import server/members
 import server/password_reset
+import ./access
 import ./account
 import ./account { UserName }
 import ./account_mail
+import ./model/booking
 import ./roles
 import ./roles { Role }
 import ./state { database, State }
@@ -70,8 +73,15 @@ Invitation is backend.Change {
 
 // Removes someone who hasn't accepted, which ends their link and frees their address. Their name
 // stays, since an organizer may have put them to work.
-export mutation withdraw(staff: Staff, edit _db: State, edit tx: Tx, id: Text) {
+export mutation withdraw(
+  staff: Staff,
+  edit db: State,
+  edit tx: Tx,
+  id: Text,
+  confirmed_places: Int = 0,
+) {
   members.withdraw_invitation(edit tx, id, members.as_staff(staff), database)
+  release_places(edit db, User.of_staff(staff), tx, id, confirmed_places)
 }
 
 export mutation set_role(staff: Staff, edit _db: State, edit tx: Tx, id: Text, role: Role) {
@@ -79,17 +89,47 @@ export mutation set_role(staff: Staff, edit _db: State, edit tx: Tx, id: Text, r
   members.set_role(edit tx, id, role.rank(), members.as_staff(staff), database)
 }
 
-// For someone who has left. They're signed out and can't sign in, and their rows stay.
+// For someone who has left. They're signed out and can't sign in, but their name and their time
+// stay.
 export mutation set_disabled(
   staff: Staff,
-  edit _db: State,
+  edit db: State,
   edit tx: Tx,
   id: Text,
   is_disabled: Bool,
+  confirmed_places: Int = 0,
 ) {
   if is_disabled {
     members.disable(edit tx, id, members.as_staff(staff), database)
+    release_places(edit db, User.of_staff(staff), tx, id, confirmed_places)
   } else {
     members.enable(edit tx, id, members.as_staff(staff), database)
   }
+}
+
+// Returns how many places someone would lose if they were disabled or deleted now.
+export query places_at_stake(staff: Staff, db: State, now: Now, id: Text) -> Int {
+  count_at_stake(db, User.of_staff(staff), id, now)
+}
+
+fn count_at_stake(db: State, user: User, person: Str, now: Moment) -> Int {
+  (_, boil) = access.current_boil(db, user) else return 0
+  if boil.shares is not none { return 0 }
+  booking.yet_to_start(boil, person, now.round_down(1m)).size
+}
+
+// This can't be undone, so it's refused unless the organizer was told how many places would go.
+fn release_places(edit db: State, user: User, tx: Tx, person: Str, confirmed_places: Int) {
+  count = count_at_stake(db, user, person, tx.now)
+  if count != confirmed_places {
+    fail calls.invalid("Their places have just changed. Try again.")
+  }
+
+  if count == 0 { return }
+  access.change_boil(
+    edit db,
+    user,
+    tx,
+    (edit boil, now) => booking.release_leaver(edit boil, person, now),
+  )
 }

@@ -1,11 +1,12 @@
 import calls { Seen }
+import tasks
 import test_tabs { css, open_tab }
 import server/scenarios { TestClient, anonymous, checkpoint }
 import ../share/shift { Job, Shift }
 import ./account { joined, mailed_code, signed_in }
-import ./cast { at, board_of, book, kettle_of, kettle_page, planned, slot_at, wait_until }
+import ./cast { at, board_of, book, kettle_of, kettle_page, names_on, planned, slot_at, wait_until }
 import ./duty
-import ./jars { sheet_of }
+import ./jars { at_dusk, count_copper, sheet_of }
 import ./kettles
 import ./main { play }
 import ./people
@@ -73,8 +74,8 @@ fn all_covered() -> (TestClient, TestClient) {
   (organizer, pair[0])
 }
 
-fn hand_paddle_to(organizer: TestClient, name: Str, starts: Moment) {
-  wait_until(starts)
+fn hand_paddle_to(organizer: TestClient, name: Str, starts: Moment, early: Duration = 0s) {
+  wait_until(starts - early)
   turn = slot_at(organizer, :stirring, starts).shift
   organizer.send(Server.duty.take_paddle(id_of(organizer, name), turn))
 }
@@ -101,7 +102,7 @@ test "disabling someone, or deleting their invitation, releases their places onc
         and e.message == "That person's account is disabled, so they can't be booked."
     }
 
-    office.click("Enable bo@example.com")
+    office.click("Enable Bo@example.com")
     expect board_of(signed_in("Bo")).messages.map(it => "{it.title} {it.detail}")
       == ["10:20–10:40 am", "11:00–11:20 am", "11:40 am–12:00 pm"].map(span => {
         "An organizer has released your place. You're no longer stirring at Copper, {span}."
@@ -134,6 +135,64 @@ test "a stirrer who is disabled keeps that turn and its time, and is on duty unt
 
     hand_paddle_to(organizer, "Ann", at(10, 40))
     expect sheet_of(ann).lines.map(line => "{line.name} {line.minutes}") == ["Ann 20", "Bo 20"]
+  })
+}
+
+test "a turn that was missed, or that the paddle has passed, isn't released" with scenarios {
+  play(() => {
+    (organizer, _) = all_covered()
+    if each(true, false) {
+      hand_paddle_to(organizer, "Bo", at(10, 20), early: 5m)
+    } else {
+      wait_until(at(10, 20))
+    }
+
+    organizer.send(Server.people.set_disabled(id_of(organizer, "Ann"), true, 2))
+    expect held_places(organizer).map(it => it.name) == ["Ann", "Bo", "Bo", "Bo"]
+  })
+}
+
+test "no place goes that the organizer wasn't told of, or if she may not disable its holder"
+    with scenarios, test_tabs {
+  play(() => {
+    ((organizer, ann), (deputy, _)) = (all_covered(), invited("di", :staff))
+    office = organizer.open_tab("/people")
+    office.click("Disable Ann@example.com")
+    _ = (book(ann, :filling, at(12)), book(organizer, :filling, at(12)))
+    office.click(css("dialog button", text: "Disable"))
+    expect office.is_visible("Their places have just changed. Try again.")
+    expect deputy.send(Server.people.set_disabled(id_of(deputy, "admin"), true, 1)) fails e
+      and e.kind is :forbidden
+    expect held_places(ann).size == 8
+  })
+}
+
+test "someone who is booked just as they're disabled ends up one or the other" with scenarios {
+  play(() => {
+    (organizer, (_, bo)) = (planned(), invited("bo"))
+    racing = [
+      organizer.new_call(Server.places.book(bo, slot_at(organizer, :stirring, at(10)).shift)),
+      organizer.new_call(Server.people.set_disabled(bo, true)),
+    ]
+    simulate(only: [], () => {
+      is_done = tasks.map_index(2, i => racing[i].send().status() == 200)
+      is_booked = names_on(organizer, :stirring, at(10)) == ["bo"]
+      is_disabled = organizer.send(Server.people.list()).any(it => it.is_disabled)
+      expect is_booked != is_disabled and is_done == [is_booked, is_disabled]
+    })
+  })
+}
+
+test "disabling someone leaves a boil that's shared out as it was" with scenarios, test_tabs {
+  play(() => {
+    (organizer, ann) = at_dusk()
+    _ = book(ann, :filling, at(10, 40))
+    count_copper(organizer, 19)
+    organizer.send(Server.jars.share_out(Seen.of(19)))
+    before = (board_of(organizer), sheet_of(organizer))
+    organizer.open_tab("/people").click("Disable Ann@example.com")
+    expect board_of(ann) fails e and e.kind is :signed_out
+    expect (board_of(organizer), sheet_of(organizer)) == before
   })
 }
 
@@ -208,8 +267,14 @@ test "whenever someone leaves, they lose just the places that they've yet to sta
       (held_places(organizer), kettle_of(organizer).on_duty, sheet_of(organizer).lines)
     kept = held.filter(it => it.name != "ed" or it.has_arrived or it.is_over)
     ed = id_of(organizer, "ed")
+    lost = held.size - kept.size
+    expect organizer.send(Server.people.places_at_stake(ed)) == lost
     organizer.send(
-      if is_deleted { Server.people.withdraw(ed) } else { Server.people.set_disabled(ed, true) }
+      if is_deleted {
+        Server.people.withdraw(ed, lost)
+      } else {
+        Server.people.set_disabled(ed, true, lost)
+      }
     )
     expect held_places(organizer) == kept
     expect kettle_of(organizer).on_duty == on_duty and sheet_of(organizer).lines == lines

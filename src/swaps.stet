@@ -2,6 +2,7 @@
 import server/backend { Tx, User }
 import ../share/shift { Shift }
 import ./access
+import ./model/refusal { Refusal }
 import ./model/swapping { Swap }
 import ./state { State }
 import ./wording { Words }
@@ -35,7 +36,11 @@ export mutation accept(user: User, edit db: State, edit tx: Tx, swap: Swap) {
   claim if succeeds { user.id == swap.partner }
 
   access.check_is(user, swap.partner)
-  access.change_boil(edit db, user, tx, (edit boil, now) => swapping.accept(edit boil, swap, now))
+  access.change_boil(edit db, user, tx, (edit boil, now) => {
+    // Someone who left under an earlier release may still have a place on offer.
+    if access.has_left(tx, swap.asker) { fail Refusal.swap_has_lapsed }
+    swapping.accept(edit boil, swap, now)
+  })
 }
 
 export mutation decline(user: User, edit db: State, edit tx: Tx, swap: Swap) {

@@ -1,9 +1,12 @@
+import calls
 import tasks
 import test_tabs { css }
+import server/saved_state
 import server/scenarios { TestClient, becomes_true }
 import ./account { joined }
 import ./cast { at, board_of, book, id_of, kettle_page, names_on, planned }
 import ./main { play }
+import ./model/samples
 
 with scenarios
 
@@ -98,4 +101,17 @@ test "if a swap is accepted just as it's withdrawn, it's made whole or not at al
         == if replies[0].status() == 200 { ["Bo", "Ann"] } else { ["Ann", "Bo"] }
     })
   })
+}
+
+// No route leaves a boil like this now, so it's made by hand.
+test "a swap can't be accepted from someone who left under an earlier release" {
+  swap = Swap { asker: "gone", offered: samples.turn(9), partner: "bo", wanted: samples.turn(10) }
+  var boil = samples.boil_of(["copper"])
+  boil.roster.book(swap.asker, swap.offered)
+  boil.roster.book(swap.partner, swap.wanted)
+  swapping.ask(edit boil, swap, samples.at(8))
+  var db = State {}, tx = saved_state.fake_tx("bo", samples.at(8), 0)
+  db.boils.insert("1", boil)
+  expect accept(backend.fake_user("bo"), edit db, edit tx, swap) fails calls.CallError(e)
+    and e.message.starts_with("That swap is off.")
 }

@@ -1,4 +1,5 @@
 // The staff's list of accounts. For anyone else the query is refused, and they get the error page.
+import widgets/dialog
 import ../../src/account
 import ../../src/people { Person }
 import ../../src/roles { Role }
@@ -67,18 +68,39 @@ view PersonRow(person: Person, is_admin: Bool) {
       verb = if person.is_disabled { "Enable" } else { "Disable" }
       <button
         aria-label="{verb} {person.email}"
-        on.click={await Server.people.set_disabled(person.id, not person.is_disabled)}
+        on.click={
+          if person.is_disabled {
+            await Server.people.set_disabled(person.id, false)
+          } else if await confirm_release(person, "Disable {person.name}?", "Disable")
+              is some(places) {
+            await Server.people.set_disabled(person.id, true, places)
+          }
+        }
       >
         {verb}
       </button>
       if person.is_invited {
         <button
           aria-label="Delete {person.email}"
-          on.click={await Server.people.withdraw(person.id)}
+          on.click={
+            question = "Delete {person.name}'s invitation?"
+            if await confirm_release(person, question, "Delete") is some(places) {
+              await Server.people.withdraw(person.id, places)
+            }
+          }
         >
           "Delete"
         </button>
       }
     }
   </li>
+}
+
+// Asks only if they'd lose a place. Returns how many, or none if the organizer thinks better of it.
+fn confirm_release(person: Person, question: Str, verb: Str) -> Int? {
+  count = await Server.people.places_at_stake(person.id)
+  detail = "{count.with_noun("place", "places")} will be released. This can't be undone."
+  is_agreed =
+    count == 0 or await dialog.confirm(question, detail: detail, accept: verb, is_destructive: true)
+  if is_agreed { count } else { none }
 }

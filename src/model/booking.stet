@@ -2,6 +2,7 @@
 import /share/shift { Shift, rest }
 import ./attendance
 import ./boil { Boil, Stint }
+import ./notices { Notice }
 import ./paddle
 import ./refusal { Refusal }
 import ./roster { Place }
@@ -96,6 +97,50 @@ pub fn switch(edit boil: Boil, person: Str, wanted: Shift, giving_up: [Shift], n
   }
 
   book(edit boil, person, wanted, now)
+}
+
+// Returns the shifts that someone holds and hasn't started, apart from those that are over.
+pub fn yet_to_start(boil: Boil, person: Str, now: Moment) -> List<Shift> {
+  claim every shift: Shift {
+    result.has(shift) == any place in boil.roster.places {
+      place.shift == shift and is_awaited(boil, place, person, now)
+    }
+  }
+
+  boil.roster.places
+    .filter(place => place.holder == person and not place.has_arrived)
+    .map(place => place.shift)
+    .filter(shift => now < shift.ends and not paddle.has_passed(boil, shift))
+}
+
+spec fn is_awaited(boil: Boil, place: Place, person: Str, now: Moment) -> Bool {
+  place.holder == person
+    and not place.has_arrived
+    and now < place.shift.ends
+    and not paddle.has_passed(boil, place.shift)
+}
+
+// For someone who can no longer come, so that no kettle counts on them.
+pub fn release_leaver(edit boil: Boil, person: Str, now: Moment) {
+  claim every i, was in (old boil).roster.places {
+    if is_awaited(old boil, was, person, now) {
+      boil.roster.places.get(i) == Place { shift: was.shift }
+        and boil.notices.has(Notice { person, news: :released(was.shift) })
+    } else {
+      boil.roster.places.get(i) == was
+    }
+  }
+
+  // The harm: taking a stirrer off duty, changing anyone's time, or touching another's place.
+  claim identical(boil, Boil { ..old boil, roster: boil.roster, notices: boil.notices })
+  claim boil.roster.shifts() == (old boil).roster.shifts()
+  claim every i, was in (old boil).roster.places {
+    was.holder == person or boil.roster.places.get(i) == was
+  }
+
+  shifts = yet_to_start(boil, person, now)
+  boil.roster.release_all(person, shifts)
+  for shift in shifts { notices.tell(edit boil, person, :released(shift)) }
 }
 
 // No shift, no paddle and nobody else's place or time has changed.

@@ -143,6 +143,16 @@ pub fn Roster.release(edit self, person: Str, shift: Shift) {
   @places[at] = Place { shift }
 }
 
+pub fn Roster.release_all(edit self, person: Str, shifts: [Shift]) {
+  @places = @places.map(place => {
+    if place.holder == person and shifts.has(place.shift) {
+      Place { shift: place.shift }
+    } else {
+      place
+    }
+  })
+}
+
 pub fn Roster.mark_arrived(edit self, person: Str, shift: Shift) {
   claim succeeds == (old self).holds(person, shift)
   claim @shifts() == (old self).shifts()
