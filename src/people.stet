@@ -12,6 +12,7 @@ import ./access
 import ./account
 import ./account { UserName }
 import ./account_mail
+import ./model/boil { Boil }
 import ./model/booking
 import ./roles
 import ./roles { Role }
@@ -80,6 +81,8 @@ export mutation withdraw(
   id: Text,
   confirmed_places: Int = 0,
 ) {
+  claim keeps_work_and_others_places(old db, db, id)
+
   members.withdraw_invitation(edit tx, id, members.as_staff(staff), database)
   release_places(edit db, User.of_staff(staff), tx, id, confirmed_places)
 }
@@ -99,6 +102,8 @@ export mutation set_disabled(
   is_disabled: Bool,
   confirmed_places: Int = 0,
 ) {
+  claim keeps_work_and_others_places(old db, db, id)
+
   if is_disabled {
     members.disable(edit tx, id, members.as_staff(staff), database)
     release_places(edit db, User.of_staff(staff), tx, id, confirmed_places)
@@ -132,4 +137,23 @@ fn release_places(edit db: State, user: User, tx: Tx, person: Str, confirmed_pla
     tx,
     (edit boil, now) => booking.release_leaver(edit boil, person, now),
   )
+}
+
+// Every boil has the paddles, the time and the shares that it had, and any place that has changed
+// was this person's.
+spec fn keeps_work_and_others_places(before: State, after: State, person: Text) -> Bool {
+  every id: Text {
+    if before.boils.row(id) is some(was) {
+      after.boils.row(id) is some(boil)
+        and identical(boil, Boil {
+          ..was,
+          roster: boil.roster,
+          notices: boil.notices,
+          swaps: boil.swaps,
+        })
+        and every i, place in was.roster.places {
+          place.holder == person or boil.roster.places.get(i) == place
+        }
+    }
+  }
 }
