@@ -120,3 +120,32 @@ test "a filler who books just as the filling slides over that time ends up with 
     })
   })
 }
+
+test "everyone whose turn or fire shift is cut short is told once, whether or not they came"
+    with test_tabs {
+  play(() => {
+    (organizer, ann, bo, eve) = (planned(), joined("Ann"), joined("Bo"), joined("Eve"))
+    (fire, _) = (book(bo, :fire, at(10)), book(eve, :fire, at(10)))
+    (turn, _) = (book(ann, :stirring, at(10, 20)), book(ann, :stirring, at(11)))
+    wait_until(at(10, 20))
+    bo.send(Server.duty.check_in(id_of(bo), fire))
+    ann.send(Server.duty.take_paddle(id_of(ann), turn))
+    wait_until(at(10, 30))
+    organizer.send(Server.kettles.take_off(turn.kettle_id, Seen.of(at(12)), false))
+    for person in [ann, bo, eve] {
+      expect person.open_tab("/").texts(css(".message strong")) == ["Copper finished early."]
+    }
+  })
+}
+
+test "nobody is told that a kettle finished early if it came off on time" {
+  play(() => {
+    (organizer, ann, bo) = (planned(), joined("Ann"), joined("Bo"))
+    (turn, _) = (book(ann, :stirring, at(11, 40)), book(bo, :fire, at(11)))
+    wait_until(at(11, 40))
+    ann.send(Server.duty.take_paddle(id_of(ann), turn))
+    wait_until(at(12))
+    organizer.send(Server.kettles.take_off(turn.kettle_id, Seen.of(at(12)), false))
+    expect board_of(ann).messages.is_empty() and board_of(bo).messages.is_empty()
+  })
+}
