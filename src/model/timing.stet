@@ -102,6 +102,21 @@ pub fn take_off(edit boil: Boil, kettle_id: Str, was_on_time: Bool, now: Moment)
     boil.stints.has(stint) or (stint.kettle_id == kettle_id and stint.job is :fire)
   }
 
+  // Just those who were down for its paddle or its fire after it came off are told.
+  claim if succeeds and taken is some(i) and boil.kettles[i].stage is :off(off) {
+    every person: Text {
+      notice = Notice { person, news: :finished_early(kettle_id) }
+      was_still_down = any place in (old boil).roster.places {
+        place.holder == person
+          and place.shift.kettle_id == kettle_id
+          and place.shift.job is not :filling
+          and off < place.shift.ends
+      }
+
+      boil.notices.has(notice) == (was_still_down or (old boil).notices.has(notice))
+    }
+  }
+
   claim if is_laid_out(old boil) { is_laid_out(boil) }
   claim keeps_filling_caps((old boil).roster.shifts(), boil.roster.shifts())
 
