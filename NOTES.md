@@ -51,7 +51,8 @@ Places:
 - A stirrer who gives up a turn partway stays on duty until someone takes the paddle.
 - A place can be swapped until its shift begins or its holder starts, and is on offer to one person at a time. A request lapses without a notice if either place changes or begins.
 - An organizer can add up to 200 helpers who have no account. She acts for them and gets their notices, and they can't be asked to swap.
-- People are told, on the page only, when an organizer books or releases them, their filling moves, their kettle is removed, it comes off before their turn or fire shift begins, or their swap is answered.
+- People are told, on the page only, when an organizer books or releases them, their filling moves, their kettle is removed, or their swap is answered.
+- When a kettle comes off, everyone whose turn or fire shift is cut short or dropped is told once that it finished early, whether or not they had turned up.
 - Disabling someone, or deleting their invitation, releases each of their places that isn't over and that they haven't started, and they're told. If there are any, the organizer is first told how many and asked to confirm, and has to try again if that number changes meanwhile. A boil that's shared out doesn't change.
 - They keep their other places, their name and their time, which can still be corrected. They can't be booked, a swap that they asked for can't be accepted, and enabling them brings no place back.
 - Anyone who was disabled or deleted before places were released in that way keeps theirs until an organizer releases them.

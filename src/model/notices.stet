@@ -25,6 +25,15 @@ pub fn tell(edit boil: Boil, person: Str, news: News) {
   if not boil.notices.has(notice) { boil.notices.push(notice) }
 }
 
+pub fn tell_all(edit boil: Boil, people: [Text], news: News) {
+  claim every notice: Notice {
+    boil.notices.has(notice)
+      == ((old boil).notices.has(notice) or (notice.news == news and people.has(notice.person)))
+  }
+
+  for person in people { tell(edit boil, person, news) }
+}
+
 pub fn dismiss(edit boil: Boil, person: Str, news: News) {
   boil.notices.retain(notice => notice != Notice { person, news })
 }

@@ -128,8 +128,8 @@ pub fn take_off(edit boil: Boil, kettle_id: Str, was_on_time: Bool, now: Moment)
   off = if was_on_time { min(was.ends, now) } else { now }
   if was.stint_until(off) is some(stint) { boil.stints.push(stint) }
   boil.kettles[at] = Kettle { ..was, ends: max(was.starts, min(off, was.ends)), stage: :off(off) }
-  dropped = close_shifts(edit boil.roster, off, shift => is_at_the_fire(shift, kettle_id))
-  for person in dropped { notices.tell(edit boil, person, :finished_early(kettle_id)) }
+  sent_home = close_shifts(edit boil.roster, off, shift => is_at_the_fire(shift, kettle_id))
+  notices.tell_all(edit boil, sent_home, :finished_early(kettle_id))
   spec closed = boil.roster.shifts()
   attendance.cut_short(edit boil, off, stint => stint.kettle_id == kettle_id and stint.job is :fire)
   if (off - was.ends).abs() >= near_enough { move_filling(edit boil, kettle_id, off) }
@@ -137,7 +137,7 @@ pub fn take_off(edit boil: Boil, kettle_id: Str, was_on_time: Bool, now: Moment)
 }
 
 // Cuts short the chosen shifts that are under way, and drops those that haven't begun. Returns the
-// people who held a place on one that was dropped.
+// people who held a place on either kind.
 pub fn close_shifts(edit roster: Roster, ends: Moment, is_chosen: fn(Shift) -> Bool) -> List<Text> {
   claim roster.shifts()
     == (old roster).shifts()
@@ -148,7 +148,16 @@ pub fn close_shifts(edit roster: Roster, ends: Moment, is_chosen: fn(Shift) -> B
         shift
       })
 
-  dropped = roster.remove_shifts(shift => is_chosen(shift) and ends <= shift.starts)
+  claim every person: Text {
+    result.has(person) == any place in (old roster).places {
+      place.holder == person and is_chosen(place.shift) and ends < place.shift.ends
+    }
+  }
+
+  holders = roster.places
+    .filter(place => is_chosen(place.shift) and ends < place.shift.ends)
+    .filter_map(place => place.holder)
+  _ = roster.remove_shifts(shift => is_chosen(shift) and ends <= shift.starts)
   begun = roster.shifts()
   for done, shift in begun {
     invariant roster.places.size == begun.size and every i, was in begun {
@@ -162,7 +171,7 @@ pub fn close_shifts(edit roster: Roster, ends: Moment, is_chosen: fn(Shift) -> B
     }
   }
 
-  dropped
+  holders
 }
 
 fn is_at_the_fire(shift: Shift, kettle_id: Str) -> Bool {
@@ -186,6 +195,12 @@ pub fn filling_of(boil: Boil, kettle_id: Str) -> Shift? {
 fn move_filling(edit boil: Boil, kettle_id: Str, starts: Moment) {
   claim keeps_or_asks(old boil, boil, kettle_id)
   claim has_moved_filling(old boil, boil, kettle_id, starts)
+  claim every notice: Notice {
+    if notice.news is :finished_early(_) {
+      boil.notices.has(notice) == (old boil).notices.has(notice)
+    }
+  }
+
   claim boil.roster.places.size == (old boil).roster.places.size
   claim layout.has_slid((old boil).roster.shifts(), boil.roster.shifts(), kettle_id, starts)
   claim identical(boil, Boil { ..old boil, roster: boil.roster, notices: boil.notices })
