@@ -1,8 +1,12 @@
+import calls { Seen }
 import test_tabs { css }
 import server/scenarios { becomes_true, wait }
-import ./account { joined }
-import ./cast { at, book, id_of, planned, wait_until }
+import ./account { joined, signed_in }
+import ./boils
+import ./cast { add_kettle, at, book, id_of, kettle_page, planned, wait_until }
 import ./duty
+import ./jars { sheet_of }
+import ./kettles
 import ./main { play }
 
 with scenarios
@@ -81,5 +85,27 @@ test "an open turn isn't a gap once the next stirrer has taken the paddle early"
     expect tab.texts(css(".ribbon li")) == ["Nobody", "Ann", "Open", "Open", "Open", "Open"]
     expect book(bo, :stirring, at(10)) fails e
       and e.message == "The paddle has gone on to a later turn."
+  })
+}
+
+test "a kettle that came off before its start shows when, and no hours, ribbon or hour marks"
+    with test_tabs {
+  play(() => {
+    day = time.Date { year: 2029, month: 2, day: 28 }
+    signed_in("admin").send(Server.boils.plan("UTC", "Far-off boil", day))
+    ten = day.start_of_day() + 10h
+    wait_until(ten - 8m)
+    (organizer, ann) = (signed_in("admin"), joined("Ann"))
+    add_kettle(organizer, "Copper", 10)
+    turn = book(ann, :stirring, ten)
+    ann.send(Server.duty.take_paddle(id_of(ann), turn))
+    wait_until(ten - 5m)
+    organizer.send(Server.kettles.take_off(turn.kettle_id, Seen.of(ten + 2h), false))
+
+    tab = ann.open_tab("/")
+    expect tab.texts(css(".lead, .headline")) == ["Finished at 9:55 am", "Off the fire"]
+    expect tab.texts(css(".kettle > header")) == ["Copper"]
+    expect tab.count(css(".ribbon, .hours")) == 0
+    expect sheet_of(ann).lines.map(line => line.minutes) == [3]
   })
 }
