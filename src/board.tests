@@ -109,3 +109,33 @@ test "a kettle that came off before its start shows when, and no hours, ribbon o
     expect sheet_of(ann).lines.map(line => line.minutes) == [3]
   })
 }
+
+test "every screen shows a kettle's hours and ribbon exactly if it ran past its start"
+    with test_tabs {
+  play(() => {
+    organizer = planned()
+    turn = book(organizer, :stirring, at(10))
+    off = each(at(9, 50), at(9, 59), at(10), at(10, 1))
+    wait_until(off)
+    organizer.send(Server.duty.take_paddle(id_of(organizer), turn))
+
+    // Another organizer may have a dialog open as the kettle comes off.
+    dialogs = ["Extend Copper", "Take off Copper"].map(button => {
+      tab = organizer.open_tab("/")
+      tab.click(button)
+      tab
+    })
+
+    organizer.send(Server.kettles.take_off(turn.kettle_id, Seen.of(at(12)), false))
+    wait(5s)
+    has_run = at(10) < off
+    for tab in dialogs + [organizer.open_tab("/"), organizer.open_tab(kettle_page(organizer))] {
+      expect tab.screen().contains("10:00–10:0") == has_run
+      expect tab.count(css(".ribbon, .hours span")) == if has_run { 2 } else { 0 }
+    }
+
+    for path in ["/organize", "/my-day"] {
+      expect organizer.open_tab(path).screen().contains("10:00–10:0") == has_run
+    }
+  })
+}
