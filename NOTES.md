@@ -62,6 +62,7 @@ On the day:
 - Fillers can check in only once their kettle is off the fire.
 - Taking a kettle off can't be undone. Its remaining turns and fire shifts are dropped, and if it's 15 minutes or more from its time, the filling moves to start then.
 - An organizer who is late to record that can say that it came off on time, which ends the last stirrer's time then.
+- A kettle that came off at or before its start shows no hours, ribbon or hour marks. A job whose shifts have all been dropped isn't listed on the kettle's page.
 
 The jars:
 - An organizer can count a whole fire or filling shift for someone who didn't check in, and can add or take away up to 600 minutes at a time. That changes the time shown by just that much, and can't take it below none or raise it past 24 hours. Everyone sees such a correction.

@@ -21,7 +21,7 @@ pub data KettleView {
   starts: Moment,
   ends: Moment,
   turn_minutes: Int,
-  hours: Text,
+  hours: Text?,
   hour_marks: List<HourMark>,
   outlook: Outlook,
   on_duty: Stirrer?,
@@ -79,7 +79,7 @@ fn shown(
     starts: kettle.starts,
     ends: kettle.ends,
     turn_minutes: kettle.turn_minutes,
-    hours: words.span(kettle.starts, kettle.ends),
+    hours: words.hours(kettle),
     hour_marks: hour_marks(kettle, words),
     outlook: outlook.of(boil, kettle, words, now),
     on_duty: kettle.duty().map(duty => Stirrer {

@@ -107,6 +107,8 @@ test "a kettle that came off before its start shows when, and no hours, ribbon o
     expect tab.texts(css(".kettle > header")) == ["Copper"]
     expect tab.count(css(".ribbon, .hours")) == 0
     expect sheet_of(ann).lines.map(line => line.minutes) == [3]
+    tab.click("All shifts at Copper")
+    expect tab.texts(css(".shifts h2")) == ["Filling jars"]
   })
 }
 

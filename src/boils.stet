@@ -18,7 +18,7 @@ pub data Summary {
 }
 
 pub data PastBoil { key id: Text, title: Text, day: time.Date }
-pub data KettleSummary { key id: Text, name: Text, hours: Text, may_remove: Bool }
+pub data KettleSummary { key id: Text, name: Text, hours: Text?, may_remove: Bool }
 
 export query to_organize(staff: Staff, db: State) -> Summary? {
   user = User.of_staff(staff)
@@ -28,7 +28,7 @@ export query to_organize(staff: Staff, db: State) -> Summary? {
     KettleSummary {
       id: kettle.id,
       name: kettle.name,
-      hours: words.span(kettle.starts, kettle.ends),
+      hours: words.hours(kettle),
       may_remove: can_remove(boil, kettle),
     }
   })

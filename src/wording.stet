@@ -4,7 +4,7 @@ import zone { Zone }
 import ../share/shift { Shift, rest }
 import ./model/boil { Boil }
 import ./model/guests { max_guests }
-import ./model/kettle { max_kettles }
+import ./model/kettle { Kettle, max_kettles }
 import ./model/refusal { Refusal }
 import ./model/timing { longest_boil }
 import ./state { State }
@@ -44,6 +44,11 @@ pub fn Words.span(self, starts: Moment, ends: Moment) -> Text {
   is_same_half = @clock.format("%p", starts) == @clock.format("%p", ends)
   first = if is_same_half { @short_time(starts) } else { @time(starts) }
   "{first}–{@time(ends)}"
+}
+
+// A kettle that came off at or before its start has no hours.
+pub fn Words.hours(self, kettle: Kettle) -> Text? {
+  if kettle.starts < kettle.ends { @span(kettle.starts, kettle.ends) } else { none }
 }
 
 // As in "stirring at Old Copper, 9:20–9:40 am".

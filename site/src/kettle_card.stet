@@ -38,7 +38,7 @@ pub view KettleSummary(board: Board, kettle: KettleView) {
       }
     </div>
   </div>
-  <Ribbon kettle={kettle} now={board.now}/>
+  if kettle.hours is not none { <Ribbon kettle={kettle} now={board.now}/> }
   <Paddle kettle={kettle}/>
   if not kettle.choosing_again.is_empty() {
     <p>"Asked to choose again: {kettle.choosing_again.join(", ")}"</p>
@@ -71,7 +71,10 @@ view Paddle(kettle: KettleView) {
 
 pub view KettleCard(board: Board, kettle: KettleView) {
   <article class="card kettle">
-    <header><h2>{kettle.name}</h2><span>{kettle.hours}</span></header>
+    <header>
+      <h2>{kettle.name}</h2>
+      if kettle.hours is some(hours) { <span>{hours}</span> }
+    </header>
     <KettleSummary board={board} kettle={kettle}/>
     <footer class="row">
       <p class="needs">

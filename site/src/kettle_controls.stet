@@ -39,7 +39,8 @@ view ExtendDialog(kettle: KettleView, now: Moment, on.close) {
     <div class="stack">
       <h2>"How much longer does {kettle.name} need?"</h2>
       <p>
-        "It's down for {kettle.hours}. New turns will open, and the filling crew will move later. Anyone who then has a clash will be asked to choose again."
+        if kettle.hours is some(hours) { "It's down for {hours}. " }
+        "New turns will open, and the filling crew will move later. Anyone who then has a clash will be asked to choose again."
       </p>
       <div class="fields">
         // Time that has already gone by would open nothing that anyone could take.
@@ -76,7 +77,8 @@ view TakeOffDialog(kettle: KettleView, now: Moment, on.close) {
     <div class="stack">
       <h2>"Is {kettle.name} off the fire?"</h2>
       <p>
-        "It's down for {kettle.hours}. This ends the stirring for good, and lets the filling start."
+        if kettle.hours is some(hours) { "It's down for {hours}. " }
+        "This ends the stirring for good, and lets the filling start."
       </p>
       if now < kettle.ends {
         <p class="alert warning">"It's early, so the turns that are left will be dropped."</p>

@@ -15,7 +15,10 @@ view KettleScreen(id: Text) at "/kettles/{id}" in Shell {
     if @today is some(board) and board.kettles.first_where(it => it.id == id) is some(kettle) {
       <title>{kettle.name}</title>
       <header>
-        <hgroup><h1>{kettle.name}</h1><p>{kettle.hours}</p></hgroup>
+        <hgroup>
+          <h1>{kettle.name}</h1>
+          if kettle.hours is some(hours) { <p>{hours}</p> }
+        </hgroup>
         <KettleControls kettle={kettle} now={board.now}/>
       </header>
       <ForYou board={board}/>
@@ -40,6 +43,7 @@ view Shifts(board: Board, kettle: KettleView, job: Job) {
   live slots = kettle.slots.filter(slot => slot.shift.job == job)
   live earlier = @slots.filter(slot => slot.when is :over)
 
+  if @slots.is_empty() { return }
   <div class="shifts {job.name}">
     <h2>{job.doing}</h2>
     if not @earlier.is_empty() {

@@ -53,7 +53,10 @@ view BoilUnderWay(boil: Summary) {
 
 view KettleRow(kettle: KettleSummary) {
   <li>
-    <div><a href="/kettles/{kettle.id}">{kettle.name}</a><small>{kettle.hours}</small></div>
+    <div>
+      <a href="/kettles/{kettle.id}">{kettle.name}</a>
+      if kettle.hours is some(hours) { <small>{hours}</small> }
+    </div>
     if kettle.may_remove {
       <button
         aria-label="Remove {kettle.name}"
