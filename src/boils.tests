@@ -102,3 +102,21 @@ test "a boil can't be deleted from under a stirrer, even from a screen that's ou
     expect ann.send(Server.board.today()) is none
   })
 }
+
+test "a boil can be planned 730 days ahead, and a later day is refused at its field"
+    with test_tabs {
+  play(() => {
+    tab = signed_in("admin").open_tab("/organize")
+    tab.type("What it's called", "Far-off boil")
+    for day in ["9999-12-31", "2029-03-01"] {
+      tab.type("Day", day)
+      tab.click("Plan it")
+      expect tab.is_visible("Choose a day within 730 days of today.")
+      expect tab.attribute("Day", "aria-invalid") == "true"
+    }
+
+    tab.type("Day", "2029-02-28")
+    tab.click("Plan it")
+    expect tab.is_visible("Wednesday, February 28, 2029")
+  })
+}
