@@ -120,3 +120,17 @@ test "a boil can be planned 730 days ahead, and a later day is refused at its fi
     expect tab.is_visible("Wednesday, February 28, 2029")
   })
 }
+
+test "just the days from today to 730 later can be planned, going by the organizer's calendar" (
+  drawn: time.Date,
+) {
+  play(() => {
+    admin = signed_in("admin")
+    (zone, today) = each(("UTC", at(0)), ("Pacific/Honolulu", at(-24)))
+    for day in [drawn] + [-1, 0, 730, 731].map(days => time.date(today + 24h * days)) {
+      is_planned = admin.post_call(Server.boils.plan(zone, "Boil", day)).status() == 200
+      expect is_planned == (today <= day.start_of_day() <= today + 24h * 730)
+      if is_planned { admin.send(Server.boils.delete(sheet_of(admin).boil_id)) }
+    }
+  })
+}
