@@ -40,6 +40,7 @@ The jars:
 ## Other rules that people will notice
 Planning:
 - There's one boil at a time. The next can be planned once this one is shared out or deleted, and the last 20 boils' shares can be looked up.
+- A boil can be planned for today, or up to 730 days later.
 - Times are shown in the time zone of the device that planned the boil, and are counted in whole minutes.
 - A boil has up to 8 kettles. Each is planned for 1 to 12 hours, in turns of 15, 20 or 30 minutes, and can be extended to 18 hours by up to 6 turns at a time.
 - Fire shifts last an hour, or less at the end of an extension. A fire shift or a filling crew has 1 to 8 places, and filling lasts 30 to 180 minutes.

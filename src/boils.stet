@@ -9,6 +9,8 @@ import ./model/kettle { can_remove }
 import ./state { State }
 import ./wording { Words }
 
+const most_days_ahead = 730
+
 pub data Summary {
   key id: Text,
   title: Title,
@@ -51,7 +53,12 @@ export mutation plan(
   title: Title,
   day: time.Date,
 ) {
-  if day < today_in(zone, tx.now) { fail calls.invalid("That day has passed.", field: "day") }
+  today = today_in(zone, tx.now)
+  if day < today { fail calls.invalid("That day has passed.", field: "day") }
+  if day.start_of_day() - today.start_of_day() > 24h * most_days_ahead {
+    fail calls.invalid("Choose a day within {most_days_ahead} days of today.", field: "day")
+  }
+
   begin(edit db, User.of_staff(staff), tx.new_id(), Boil { title, day, zone })
 }
 
