@@ -6,6 +6,7 @@ import ./cast { at, book, id_of, kettle_page, names_on, planned, slot_at, wait_u
 import ./main { play }
 import ./board
 import ./duty
+import ./jars { sheet_of }
 
 with scenarios
 
@@ -127,5 +128,23 @@ test "a stirrer who gives up their turn with the paddle in hand can't book the n
     wait_until(at(10, 5))
     bo.send(Server.duty.take_paddle(id_of(bo), book(bo, :stirring, at(10))))
     _ = book(ann, :stirring, at(10, 20))
+  })
+}
+
+test "giving up a place stops its time then" {
+  play(() => {
+    (_, bo) = (planned(), joined("Bo"))
+    fire = book(bo, :fire, at(10))
+    wait_until(at(10))
+    bo.send(Server.duty.check_in(id_of(bo), fire))
+    wait_until(at(10, 25))
+    bo.send(
+      each(
+        Server.places.give_up(id_of(bo), fire),
+        Server.places.switch(id_of(bo), slot_at(bo, :filling, at(12)).shift, [fire]),
+      )
+    )
+    wait_until(at(11))
+    expect sheet_of(bo).lines.map(line => line.minutes) == [25]
   })
 }

@@ -4,7 +4,7 @@ import test_tabs { css }
 import server/saved_state
 import server/scenarios { TestClient, becomes_true }
 import ./account { joined }
-import ./cast { at, board_of, book, id_of, kettle_page, names_on, planned }
+import ./cast { at, board_of, book, id_of, kettle_page, names_on, planned, wait_until }
 import ./main { play }
 import ./model/samples
 
@@ -100,6 +100,28 @@ test "if a swap is accepted just as it's withdrawn, it's made whole or not at al
       expect both_turns(ann)
         == if replies[0].status() == 200 { ["Bo", "Ann"] } else { ["Ann", "Bo"] }
     })
+  })
+}
+
+test "a swap can be accepted until either place begins, though nothing else has happened" {
+  play(() => {
+    (_, ann, bo) = (planned(), joined("Ann"), joined("Bo"))
+    (anns, bos) = each((at(10, 20), at(11)), (at(11), at(10, 20)))
+    (offered, wanted) = (book(ann, :stirring, anns), book(bo, :stirring, bos))
+    wait_until(at(10))
+    ann.send(Server.swaps.ask(offered, id_of(bo), wanted))
+    accepting = Server.swaps.accept(board_of(bo).swaps[0].swap)
+
+    (answered, is_in_time) = each((at(10, 19), true), (at(10, 20), false), (at(10, 21), false))
+    wait_until(answered)
+    if is_in_time {
+      bo.send(accepting)
+    } else {
+      expect bo.send(accepting) fails e and e.message.starts_with("That swap is off.")
+    }
+
+    expect names_on(ann, :stirring, anns) + names_on(ann, :stirring, bos)
+      == if is_in_time { ["Bo", "Ann"] } else { ["Ann", "Bo"] }
   })
 }
 
