@@ -1,13 +1,7 @@
 # Notes
 
 ## Open questions
-The brief leaves these open. Each has today's answer.
-- **Is "time worked" booked time or real time?** Real time. A stirrer's runs from one confirmed handover to the next. A fire tender's or a filler's runs from checking in until the shift ends. A booking alone earns nothing.
-- **Which place goes when an extension makes a clash?** The filling place, so that no paddle or fire is left alone. The person is asked to choose again, and can take it back in place of the other.
-- **Who ends the last stirrer's duty, since nobody follows them?** The organizer, by taking the kettle off the fire.
-- **May a boil be deleted once people have worked?** Yes, by an organizer, as when it's rained off or was the sample, and everyone's time goes with it. She first has to take off any kettle that's being stirred.
-- **May anyone join?** Yes, with a confirmed email address. They then see the names on the roster, and can book any open place and earn time by checking in, wherever they are. share/joining.stet can make it by invitation only.
-- **Should the rest be enforced at the paddle too?** It's only enforced on booking. Someone who was relieved late can take their next turn early, with only a minute's rest or none. Refusing them could leave a kettle unstirred.
+- **Is a filling over if its hours have gone by while its kettle is still on the fire?** Today it is, as the page shows it. So someone who is disabled just then keeps that place, and moves with the crew if the filling is put later, until an organizer releases them. Releasing it at once would lose a shift that she could still count, if the kettle had really come off on time.
 
 ## Rules that always hold
 Who may see and do what:
@@ -38,6 +32,9 @@ The jars:
 - Reopening a boil and sharing it again, with nothing changed, gives everyone the same minutes and jars, however much later it's done. README.md has the limit for older boils.
 
 ## Other rules that people will notice
+Joining:
+- Anyone may join, with a confirmed email address. They then see the names on the roster, and can book any open place and earn time by checking in, wherever they are. share/joining.stet can make it by invitation only.
+
 Planning:
 - There's one boil at a time. The next can be planned once this one is shared out or deleted, and the last 20 boils' shares can be looked up.
 - A boil can be planned for today, or up to 730 days later.
@@ -45,10 +42,13 @@ Planning:
 - A boil has up to 8 kettles. Each is planned for 1 to 12 hours, in turns of 15, 20 or 30 minutes, and can be extended to 18 hours by up to 6 turns at a time.
 - Fire shifts last an hour, or less at the end of an extension. A fire shift or a filling crew has 1 to 8 places, and filling lasts 30 to 180 minutes.
 - A kettle can be removed until someone has worked at it. Its plan can't otherwise be edited.
+- An organizer can delete a boil even once people have worked, and everyone's time goes with it. She first has to take off any kettle that's being stirred.
 
 Places:
 - A shift can be taken until it's over. A place can be given up until then, or later if its holder never turned up.
 - Real stirring counts toward the rest too: nobody can book a turn that they'd start within 15 minutes of having a paddle. Someone who still has one is taken to have it until their turn ends, even if they've given that up.
+- Rest binds only booking. Someone who was relieved late can take the paddle for their next turn with little or no rest, so that the kettle isn't left unstirred.
+- When an extension makes a clash, it's the filling place that goes, so that no paddle or fire is left alone. The person can take it back in place of the other.
 - A stirrer who gives up a turn partway stays on duty until someone takes the paddle.
 - A place can be swapped until its shift begins or its holder starts, and is on offer to one person at a time. A request lapses without a notice if either place changes or begins.
 - An organizer can add up to 200 helpers who have no account. She acts for them and gets their notices, and they can't be asked to swap.
@@ -59,6 +59,8 @@ Places:
 - Anyone who was disabled or deleted before places were released in that way keeps theirs until an organizer releases them.
 
 On the day:
+- Time worked is real time, and a booking alone earns nothing. A stirrer's runs from one confirmed handover to the next. A fire tender's or a filler's runs from checking in until the shift ends.
+- The organizer ends the last stirrer's duty, by taking the kettle off the fire.
 - The paddle can be taken, or a crew place checked in to, from 10 minutes before the shift until it ends. Once a later turn has the paddle, an earlier one is over: it can't be booked, isn't a gap, and can't take the paddle back.
 - Fillers can check in only once their kettle is off the fire.
 - Taking a kettle off can't be undone. Its remaining turns and fire shifts are dropped, and if it's 15 minutes or more from its time, the filling moves to start then.

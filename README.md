@@ -9,7 +9,7 @@ It's written in Stet, and needs Node 22.15 or later to build.
 
 Open http://127.0.0.1:8081 and sign in with those. Under **Organize**, plan a boil or load the sample. Volunteers create their own accounts with a code that's mailed to them, and until mail is set up the server prints it instead. The server starts with no settings too, but then there's no organizer.
 
-Admins make other people organizers, and can demote or disable each other. Organizers can invite volunteers and disable them.
+Admins make other people organizers, and can demote or disable each other. Organizers can invite volunteers and disable them, which releases the places that they have yet to start.
 
 Sharing out ends every filling for good, so reopening a boil moves no jars. That doesn't cover a boil that was shared by a release from before this rule. It keeps its shares, but if it's reopened, a filling that hadn't ended counts on to its end, and jars may move.
 
@@ -22,24 +22,26 @@ Sharing out ends every filling for good, so reopening a boil moves no jars. That
 |-|-|
 | Nobody holds two places that overlap, or two stirring turns less than 15 minutes apart | It's about booked times. Rest after real stirring is in the next table |
 | A stirrer stays on duty until someone who holds a turn at that kettle confirms, or an organizer does for them, or an organizer takes the kettle off, which is for good. The boil can't be deleted meanwhile. Nobody holds two paddles | That a newer boil can't take its place on the screen is only tested |
-| From its start to its end, a kettle has exactly one place for a stirrer and its cap at the fire. It has one filling crew, which starts at its end until it comes off. No cap changes once the kettle is planned | It starts from an empty store. Of a boil that an earlier release saved, only the caps are checked |
+| From its start to its end, a kettle has exactly one place for a stirrer and its cap at the fire. It has one filling crew, which starts at its end until it comes off. No cap changes once the kettle is planned, except that a share-out drops a filling that hasn't begun | It starts from an empty store. Of a boil that an earlier release saved, only the caps are checked |
 | Only an organizer changes the plan. A volunteer changes only their own places and time, apart from a swap that they were asked for and the time of a stirrer they relieve. Nobody asks for a swap in another's name | How much time that may be, and what a swap may do, are in the next table. Leaving other people's notices alone is only tested |
 | Saved shares add up to the jars counted, and a boil that's shared out can only be reopened | |
+| When a boil is shared out, no filling and nobody's recorded time runs on past that minute | That nobody has a paddle then is only tested |
 | Nobody sets another's phone number, only an organizer sets another's name, and no name is removed | |
 
 **Each of these is proved of the function that does the job.** That the routes give it the right person, kettle and time, and that the page shows its answer, is only tested.
 
 | Promise | Where | What's only tested |
 |-|-|-|
-| A booking goes through exactly if the boil is open, the shift has an open place and isn't over, the paddle hasn't passed it, and there's no clash. A turn also has to begin 15 minutes after that person really had a paddle, and after the end of the turn that they still have one for. Booking or giving up changes nobody else's place or time, and no paddle | model/booking | When a place can be given up, and the time that's kept then |
+| A booking goes through exactly if the boil is open, the shift has an open place and isn't over, the paddle hasn't passed it, and there's no clash. A turn also has to begin 15 minutes after that person really had a paddle, and after the end of the turn that they still have one for. Booking or giving up changes nobody else's place or time, and no paddle | model/booking | When a place can be given up, the time that's kept then, and that the routes first refuse anyone who is disabled or deleted |
+| Disabling someone, or deleting their invitation, changes no paddle, nobody's time and nobody else's place. That's proved of the two routes themselves. Exactly those of their places that aren't over and that they haven't started are released, each with a notice | people, model/booking | That the routes do release them, and the count and the question beforehand |
 | A handover goes through exactly if that person holds the turn and hasn't started it, it's from 10 minutes before the turn until its end, they have no other paddle, and the kettle isn't off or with a later turn. It changes that one paddle, and credits whoever is relieved up to then. One that's refused changes nothing | model/paddle | Marking them as having turned up |
-| A swap that's asked for, declined, withdrawn or refused leaves every place alone. Only the partner can accept, and then it goes through exactly if it was asked for, neither place has begun, and neither person would have a clash or lack rest. Each lets go of the place they traded and gets the other's, and nobody gains or loses any other | model/swapping, swaps | When one can be asked for, when a request lapses, and the notices |
+| A swap that's asked for, declined, withdrawn or refused leaves every place alone. Only the partner can accept, and then it goes through exactly if it was asked for, neither place has begun, and neither person would have a clash or lack rest. Each lets go of the place they traded and gets the other's, and nobody gains or loses any other | model/swapping, swaps | When one can be asked for, when a request lapses, the notices, and that the route first refuses one whose asker is disabled or deleted |
 | A kettle on the fire can be extended to 18 hours. Open turns and fire shifts then fill the extra time, and the filling moves to the new end and keeps its length. Exactly those fillers who would have a clash lose their place and get a notice to choose again. No other place or paddle changes | model/timing | Showing the notice, and telling the fillers who stay |
-| Taking a kettle off credits its last stirrer, leaves the other kettles' paddles alone, and cuts short no time but that at its own fire | model/timing | When it's allowed, how much is cut, who keeps a place, and when the filling moves |
+| Taking a kettle off credits its last stirrer, leaves the other kettles' paddles alone, and cuts short no time but that at its own fire. Exactly those whose turn or fire shift ran past that moment get a notice that it finished early | model/timing | When it's allowed, how much is cut, who keeps a place, when the filling moves, and that the notice comes just once |
 | The next gap starts at that kettle's earliest turn that's open and not over or passed by the paddle, and runs for just as long as its turns are open. With no gap, someone is down for every moment that's left, or has taken the paddle early for it. A kettle on the fire is never shown as calm if it has a gap, or has started with nobody on the paddle | model/gaps, model/layout, outlook | The headline's words |
 | A check-in is only for the place's holder, and credits them from then, or the shift's start, to its end | model/attendance | That a fair one goes through, and an organizer's count of a missed one |
 | Each person's time is the minutes in which they were on duty or had work recorded, each counted once, plus any correction, and never less than none | model/work | That every recorded time is a whole minute, which the proof rests on, and making a correction |
-| Everyone who has worked gets one share, for their own minutes. It's less than one jar from exact, none for no work, and never fewer for more work. Sharing is refused only if a kettle isn't counted or nobody has worked | model/sharing, model/split | Who gets a leftover jar |
+| Everyone who has worked gets one share, for their own minutes. It's less than one jar from exact, none for no work, and never fewer for more work. Sharing is refused only if a kettle isn't counted or nobody has worked. Everyone's recorded time and correction then come to the same minutes, however much later they're counted | model/sharing, model/split | Who gets a leftover jar, and that sharing again gives the same jars |
 | A saved phone number can be read only by a function that refuses anyone but its owner and organizers. The list of someone's swaps has just their own | access, main | That no other reply gives away a number, a swap or an email address |
 
 ## What's checked as it runs
@@ -48,7 +50,7 @@ Sharing out ends every filling for good, so reopening a boil moves no jars. That
 That a new kettle's id isn't in use, and that a new or moved shift takes some time, are checked on every call. The proofs rest on both.
 
 ## What's tested
-`stet test --scripts` covers the rest. Scenes read back the ribbon, the headlines and the shares from the real page, and try stale screens, races, lost replies, strangers, restarts and a crash. Generated days are played against the rules, and against an onlooker who notes each minute who is working, and every turn that they offer has to be one that can be stirred. Generated corrections have to move the time shown by just that much. The split is compared with the textbook method, and a script runs the largest boil through the built server.
+`stet test --scripts` covers the rest. Scenes read back the ribbon, the headlines and the shares from the real page, and try stale screens, races, lost replies, strangers, restarts and a crash. Generated days are played against the rules, and against an onlooker who notes each minute who is working, and every turn that they offer has to be one that can be stirred. Others are shared out, reopened later and shared again, or have someone leave partway. Generated corrections have to move the time shown by just that much. The split is compared with the textbook method, and a script runs the largest boil through the built server.
 
 For each secret, a scene is played twice and outsiders' replies are compared. That finds no arguments for a few routes, which `stet test` lists. Each race is run in only about a dozen orders, or fewer.
 
