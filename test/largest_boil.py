@@ -1,6 +1,7 @@
 #!/usr/bin/env python3
 # Builds the largest boil that the server allows, books every guest it can have, and checks that the
-# built server still shows the board, before and after a restart.
+# built server still shows the board, before and after a restart. Each time, it also disables
+# someone who has as many turns as one person can.
 import datetime
 import json
 import os
@@ -22,7 +23,7 @@ def call(route, **arguments):
 
 
 def start(data):
-    settings = {"DATA": data, "ADMIN_EMAIL": ADMIN["email"], "ADMIN_PASSWORD": ADMIN["password"]}
+    settings = {"DATA": data, "SMTP": "log", "ADMIN_EMAIL": ADMIN["email"], "ADMIN_PASSWORD": ADMIN["password"]}
     server = subprocess.Popen([os.environ["PROGRAM"]], env=os.environ | settings, stderr=subprocess.DEVNULL)
     for _ in range(300):
         try:
@@ -64,6 +65,20 @@ def check_board():
     assert sum(len(slot["holders"]) for slot in shown) == 200
 
 
+def check_leaving():
+    call("people/invite", name="Leaver", email="leaver@example.com", role="member")
+    leaver = next(person["id"] for person in call("people/list") if person["name"] == "Leaver")
+    turns = [slot["shift"] for slot in slots() if slot["shift"]["job"] == "stirring"][-72::2]
+    for turn in turns:
+        call("places/book", person=leaver, shift=turn)
+
+    began = time.monotonic()
+    assert call("people/places_at_stake", id=leaver) == 36
+    call("people/set_disabled", id=leaver, is_disabled=True, confirmed_places=36)
+    print(f"Disabling took {time.monotonic() - began:.3f} s.")
+    call("people/withdraw", id=leaver, confirmed_places=0)
+
+
 with tempfile.TemporaryDirectory() as folder:
     for is_first_run in [True, False]:
         server = start(f"{folder}/data")
@@ -71,6 +86,7 @@ with tempfile.TemporaryDirectory() as folder:
             call("account/sign_in", **ADMIN)
             if is_first_run:
                 build_boil()
+            check_leaving()
             check_board()
         finally:
             server.terminate()
