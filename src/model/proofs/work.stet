@@ -104,10 +104,4 @@ proof fn same_minutes(before: [Stint], now: Moment, after: [Stint], later: Momen
   }
 
   prove minutes_at_work(after, person, later) == minutes_at_work(after, person, now)
-
-  count_same(
-    range_list(first_minute, minute_of(now)),
-    minute => is_at_work(after, person, minute),
-    minute => is_at_work(before, person, minute),
-  )
 }
