@@ -1,12 +1,12 @@
 # Notes
 
 ## Open questions
-- **Is a filling over if its hours have gone by while its kettle is still on the fire?** Today it is, as the page shows it. So someone who is disabled just then keeps that place, and moves with the crew if the filling is put later, until an organizer releases them. Releasing it at once would lose a shift that she could still count, if the kettle had really come off on time.
+None.
 
 ## Rules that always hold
 Who may see and do what:
 - A visitor sees only the sign-in form.
-- A volunteer sees the roster, everyone's time and everyone's share. They take, give up, swap and turn up for their own places, and nobody else's.
+- A volunteer sees the roster, everyone's time and everyone's share. They take, give up, swap and turn up for their own places, and nobody else's, except that stepping in takes the running turn from whoever held it.
 - An organizer is a volunteer who also plans the boil, extends kettles and takes them off the fire, books and confirms for others, corrects time, and counts and shares the jars.
 - An admin is an organizer who also gives out roles.
 - Only organizers see someone else's email address or phone number.
@@ -18,7 +18,9 @@ The roster:
 - No shift has more places than the cap that its kettle was planned with, and a stirring turn has one place.
 - A kettle's turns run from its start to its end, with no hole and no overlap.
 - A stirrer stays on duty until the next person, or an organizer for them, confirms taking the paddle, or the kettle comes off the fire. Until then, neither the kettle nor the boil can be deleted.
-- Nobody holds two paddles.
+- Nobody holds two paddles, and nobody takes a paddle from themselves, even through an organizer.
+- Stepping in takes no place but the running turn, and only while that kettle needs relief. One that's refused changes nothing.
+- A kettle that needs relief never looks calm.
 - Disabling someone, or deleting their invitation, never takes a stirrer off duty, changes anyone's time or touches anyone else's place.
 - A swap needs both people. One that's declined or refused leaves both people's places alone.
 - Extending a kettle opens new stirring turns and moves its filling crew later by as much. Only those who then have a clash lose a place, and each is asked to choose again.
@@ -28,6 +30,7 @@ The jars:
 - Each share is less than one jar from the exact share for the time worked.
 - Nobody gets fewer jars than someone who worked less, and nobody gets a jar for no work.
 - No minute of anyone's time counts twice.
+- Corrections aside, each minute that a paddle is held counts for exactly one stirrer.
 - Once the jars are shared, nothing about the boil changes until an organizer reopens it.
 - Reopening a boil and sharing it again, with nothing changed, gives everyone the same minutes and jars, however much later it's done. README.md has the limit for older boils.
 
@@ -47,7 +50,7 @@ Planning:
 Places:
 - A shift can be taken until it's over. A place can be given up until then, or later if its holder never turned up.
 - Real stirring counts toward the rest too: nobody can book a turn that they'd start within 15 minutes of having a paddle. Someone who still has one is taken to have it until their turn ends, even if they've given that up.
-- Rest binds only booking. Someone who was relieved late can take the paddle for their next turn with little or no rest, so that the kettle isn't left unstirred.
+- Rest binds only booking and stepping in. Someone who was relieved late can take the paddle for their next turn with little or no rest, so that the kettle isn't left unstirred.
 - When an extension makes a clash, it's the filling place that goes, so that no paddle or fire is left alone. The person can take it back in place of the other.
 - A stirrer who gives up a turn partway stays on duty until someone takes the paddle.
 - A place can be swapped until its shift begins or its holder starts, and is on offer to one person at a time. A request lapses without a notice if either place changes or begins.
@@ -55,17 +58,29 @@ Places:
 - People are told, on the page only, when an organizer books or releases them, their filling moves, their kettle is removed, or their swap is answered.
 - When a kettle comes off, everyone whose turn or fire shift is cut short or dropped is told once that it finished early, whether or not they had turned up.
 - Disabling someone, or deleting their invitation, releases each of their places that isn't over and that they haven't started, and they're told. If there are any, the organizer is first told how many and asked to confirm, and has to try again if that number changes meanwhile. A boil that's shared out doesn't change.
-- They keep their other places, their name and their time, which can still be corrected. They can't be booked, a swap that they asked for can't be accepted, and enabling them brings no place back.
+- A filling is over once its hours have gone by, even if its kettle is still on the fire. So someone who is disabled just then keeps that place, and moves with the crew if the filling is put later, until an organizer releases them.
+- Someone who is disabled or deleted keeps their other places, their name and their time, which can still be corrected. They can't be booked or stepped in, a swap that they asked for can't be accepted, and enabling them brings no place back.
 - Anyone who was disabled or deleted before places were released in that way keeps theirs until an organizer releases them.
 
 On the day:
 - Time worked is real time, and a booking alone earns nothing. A stirrer's runs from one confirmed handover to the next. A fire tender's or a filler's runs from checking in until the shift ends.
+- An organizer who confirms a handover for the running turn's holder, even herself, can say that it was on time. It then counts from the turn's start, where the earlier stirrer's time ends and their rest begins. That's refused if anyone has already had the paddle for this turn, or the holder has had another paddle since it began. Volunteers can't do it, and it never applies to stepping in.
 - The organizer ends the last stirrer's duty, by taking the kettle off the fire.
 - The paddle can be taken, or a crew place checked in to, from 10 minutes before the shift until it ends. Once a later turn has the paddle, an earlier one is over: it can't be booked, isn't a gap, and can't take the paddle back.
 - Fillers can check in only once their kettle is off the fire.
 - Taking a kettle off can't be undone. Its remaining turns and fire shifts are dropped, and if it's 15 minutes or more from its time, the filling moves to start then.
 - An organizer who is late to record that can say that it came off on time, which ends the last stirrer's time then.
 - A kettle that came off at or before its start shows no hours, ribbon or hour marks. A job whose shifts have all been dropped isn't listed on the kettle's page.
+
+Relief:
+- A kettle needs relief from 5 minutes after the end of the turn that its stirrer took the paddle for, or 5 minutes after its start if nobody has taken it, until the next handover. One that's off or has reached its planned end doesn't, so one that overruns must be extended first.
+- The running turn is the one whose hours include this minute. If relief is needed, someone is stirring and that turn is held, the headline is "Relief is late", under how long they've had the paddle. The stirrer reads that as "You have stirred for 25 minutes".
+- While a kettle needs relief, anyone who has no paddle and could book the running turn if it were open can step in. Once they confirm, they have that turn and the paddle from that minute. Whoever held the turn loses just that place, and is told who stepped in.
+- It's refused, with the reason, if relief isn't needed any more, the turn that was shown is no longer the running one, or a clash or rest would refuse a booking.
+- Until someone steps in, the late holder can take the paddle as usual. If they step in themselves, it's an ordinary handover, and nobody is told.
+- A stirrer isn't named as next or late at the kettle that they're stirring.
+- While relief is needed, an organizer's "Find someone" lists just those who could step in. She can step in any of them, who is told as for a booking, or a new helper. To book an open running turn without handing over the paddle, she taps it on the ribbon.
+- It shows the running turn's late holder apart from that list, unless that's the stirrer. While they're still late, she can release every place that they have yet to start, with the same question and notices as disabling, and their account is left alone. That works for helpers too.
 
 The jars:
 - An organizer can count a whole fire or filling shift for someone who didn't check in, and can add or take away up to 600 minutes at a time. That changes the time shown by just that much, and can't take it below none or raise it past 24 hours. Everyone sees such a correction.
