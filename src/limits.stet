@@ -18,8 +18,9 @@ fn without_duty(kettle: Kettle) -> Kettle {
   if kettle.stage is :stirred(_) { Kettle { ..kettle, stage: :waiting } } else { kettle }
 }
 
-// A stirrer's duty ends only when someone who holds a turn there confirms taking the paddle, or
-// the kettle comes off the fire, which is for good. `may_confirm` says whom the caller speaks for.
+// A stirrer's duty ends only when someone else who holds a turn there confirms taking the paddle,
+// or the kettle comes off the fire, which is for good. `may_confirm` says whom the caller speaks
+// for.
 pub fn hands_over_properly(was: Boil, boil: Boil, may_confirm: fn(Str) -> Bool) -> Bool {
   // This spares the proofs of all the changes that leave the paddles alone.
   claim if has_own_ids(was) and has_same_paddles(was, boil) { result }
@@ -29,6 +30,7 @@ pub fn hands_over_properly(was: Boil, boil: Boil, may_confirm: fn(Str) -> Bool) 
     if kettle.stage == earlier.stage { return true }
     if earlier.stage is :off(_) { return false }
     duty = kettle.duty() else return kettle.stage is :off(_)
+    if duty.person == earlier.duty()?.person { return false }
     may_confirm(duty.person) and was.roster.places.any(place => {
       place.holder == duty.person
         and place.shift.kettle_id == kettle.id

@@ -60,13 +60,14 @@ pub fn of(boil: Boil, kettle: Kettle, words: Words, now: Moment) -> Outlook {
   }
 }
 
-// Says who is to take the paddle next, and whether they're late.
+// Says who is to take the paddle next, and whether they're late. That's never whoever has it.
 pub fn next_up(boil: Boil, kettle: Kettle, words: Words, now: Moment) -> Text? {
   since = kettle.duty()?.turn_starts else kettle.starts
   awaited = boil.roster.places.filter(place => {
     shift = place.shift
     is_to_come = shift.kettle_id == kettle.id and shift.job is :stirring and since <= shift.starts
-    is_to_come and now < shift.ends and place.holder is not none and not place.has_arrived
+    is_relief = place.holder is not none and place.holder != kettle.duty()?.person
+    is_to_come and now < shift.ends and is_relief and not place.has_arrived
   })
 
   next = try awaited.min_by(place => place.shift.starts)

@@ -150,6 +150,14 @@ test "a stirrer is on duty until the next one confirms" {
   expect not may_change("ann", each(0, organizer), boil => { boil.kettles[0].stage = :waiting })
 }
 
+test "nobody takes the paddle from themselves, even through an organizer" {
+  var was = sample_boil()
+  was.roster.book("ann", turn(10, 40))
+  expect not may_change_from(was, "ann", each(0, organizer), boil => {
+    boil.kettles[0].stage = stirred_by("ann", at(10, 40))
+  })
+}
+
 test "not even an organizer can drop a kettle that's being stirred, or put one back on the fire" {
   expect not may_change("bo", organizer, boil => {
     _ = boil.roster.remove_shifts(shift => shift.kettle_id == "copper")

@@ -75,6 +75,8 @@ pub fn Words.refusal(self, refusal: Refusal) -> Text {
     :shift_is_over => "That shift is over."
     :too_early(opens) => "It's too early. That can start from {@time(opens)}."
     :already_started(person) => "{@who_is(person)} on that shift already."
+    :has_this_paddle(person) =>
+      "{@who_is(person)} the one stirring there. Someone else has to take the paddle."
     :has_another_paddle(person, kettle_id) => "{@who_is(person)} still stirring at {@kettle(kettle_id)}. Someone has to take that paddle first."
     :paddle_has_moved_on => "The paddle has gone on to a later turn."
     :just_stirred(person) =>

@@ -9,10 +9,7 @@ import ./refusal { Refusal }
 // Returns why this person can't take the paddle for this turn now, or none if they can.
 pub fn obstacle(boil: Boil, person: Str, turn: Shift, now: Moment) -> Refusal? {
   if attendance.obstacle(boil, person, turn, now) is some(refusal) { return refusal }
-  if boil.kettles.first_where(it => it.id != turn.kettle_id and it.duty()?.person == person)
-      is some(other) {
-    return :has_another_paddle(person, other.id)
-  }
+  if hands_full(boil, person, turn.kettle_id) is some(refusal) { return refusal }
 
   // Its turns are over by then, unless the server's clock has been set back.
   if boil.kettles.any(it => it.id == turn.kettle_id and it.stage is :off(_)) {
@@ -20,6 +17,17 @@ pub fn obstacle(boil: Boil, person: Str, turn: Shift, now: Moment) -> Refusal? {
   }
 
   if has_passed(boil, turn) { :paddle_has_moved_on } else { none }
+}
+
+// Nobody takes a second paddle. Nor do they take their own again, which would hide that nobody has
+// come to relieve them.
+pub fn hands_full(boil: Boil, person: Str, kettle_id: Str) -> Refusal? {
+  stirred = try boil.kettles.first_where(it => it.duty()?.person == person)
+  if stirred.id == kettle_id {
+    :has_this_paddle(person)
+  } else {
+    :has_another_paddle(person, stirred.id)
+  }
 }
 
 // Once a later turn has the paddle, an earlier one is over, whatever the clock says.
@@ -81,11 +89,8 @@ spec fn may_take(boil: Boil, person: Str, turn: Shift, now: Moment) -> Bool {
       match it.stage {
         :waiting => true
         :off(_) => it.id != turn.kettle_id
-        :stirred(duty) => if it.id == turn.kettle_id {
-          duty.turn_starts <= turn.starts
-        } else {
-          duty.person != person
-        }
+        :stirred(duty) =>
+          duty.person != person and (it.id != turn.kettle_id or duty.turn_starts <= turn.starts)
       }
     }
 }

@@ -21,6 +21,7 @@ pub type Refusal =
   // Starting work
   | too_early(opens: Moment)
   | already_started(person: Text)
+  | has_this_paddle(person: Text)
   | has_another_paddle(person: Text, kettle_id: Text)
   | paddle_has_moved_on
   // Kettles
