@@ -150,7 +150,7 @@ fn can_be_stirred(boil: Boil, shift: Shift, now: Moment) -> Bool {
   true
 }
 
-test "every turn that's on offer can be stirred, and the headline names the first" (
+test "every turn that's on offer can be stirred, and the headline names the first unless relief is late" (
   steps: List<(Step, u8)>,
 ) {
   var boil = busy_morning(), now = at(8, 50)
@@ -170,9 +170,11 @@ test "every turn that's on offer can be stirred, and the headline names the firs
       turns = boil.roster.shifts().filter(it => it.kettle_id == kettle.id and it.job is :stirring)
       on_offer = turns.filter(it => booking.obstacle(boil, "newcomer", it, now) is none)
       expect on_offer.all(it => can_be_stirred(boil, it, now))
-      if kettle.stage is :stirred(_) {
-        expect outlook.of(boil, kettle, words, now).turn == on_offer.first()
-      }
+      if kettle.stage is not :stirred(duty) { continue }
+      shown = outlook.of(boil, kettle, words, now)
+      is_late = duty.turn_starts + 25m <= now < kettle.ends and on_offer.all(it => now < it.starts)
+      expect (shown.headline == "Relief is late") == is_late
+      expect shown.turn == if is_late { none } else { on_offer.first() }
     }
   }
 }

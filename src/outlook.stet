@@ -3,6 +3,7 @@ import ../share/shift { Shift }
 import ./model/boil { Boil }
 import ./model/gaps
 import ./model/kettle { Kettle }
+import ./model/relief
 import ./wording { Words }
 
 pub type Mood = calm | wanting | pressing
@@ -21,6 +22,9 @@ pub fn of(boil: Boil, kettle: Kettle, words: Words, now: Moment) -> Outlook {
 
   // Nor does it once it has started and nobody has the paddle, however many turns are booked.
   claim if result.mood is :calm and kettle.starts <= now { kettle.stage is not :waiting }
+
+  // A kettle that needs relief always looks urgent.
+  claim if relief.is_overdue(kettle, now) { result.mood is :pressing }
 
   // The turn that it offers is the first of the next gap.
   claim result.turn is none
@@ -45,6 +49,14 @@ pub fn of(boil: Boil, kettle: Kettle, words: Words, now: Moment) -> Outlook {
     return Outlook {
       lead: "This turn is booked, but",
       headline: "Nobody's stirring",
+      mood: :pressing,
+    }
+  }
+
+  if kettle.stage is :stirred(duty) and relief.is_needed(kettle, now) and not has_begun {
+    return Outlook {
+      lead: "{words.who_has(duty.person)} stirred for {(now - duty.since) / 1m} minutes",
+      headline: "Relief is late",
       mood: :pressing,
     }
   }

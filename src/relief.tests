@@ -1,11 +1,12 @@
 // Scenes in which the next stirrer doesn't come.
 import test_tabs { css }
-import server/scenarios { TestClient }
+import server/scenarios { TestClient, becomes_true }
 import ../share/shift { Shift }
 import ./account { joined }
 import ./cast { at, book, id_of, kettle_of, planned, slot_at, wait_until }
 import ./duty
 import ./main { play }
+import ./places
 
 with scenarios
 
@@ -60,5 +61,36 @@ test "a stirrer is still named at another kettle, and at their own once they're 
     expect kettle_of(bo, name: "Iron").next_up == "Next: Ann at 11:40 am"
     take_on_time(bo, at(10, 20))
     expect kettle_of(bo).next_up == "Next: Ann at 11:00 am"
+  })
+}
+
+test "a screen that was left open says when relief is late, until the next handover"
+    with test_tabs {
+  play(() => {
+    Crew { ann, bo, di, .. } = ann_stirring()
+    wait_until(at(10, 24))
+    tab = di.open_tab("/")
+    expect tab.texts(css(".calm .headline")) == ["All covered"]
+    wait_until(at(10, 25))
+    expect tab.texts(css(".pressing .lead, .pressing .headline"))
+      == ["Ann has stirred for 25 minutes", "Relief is late"]
+    expect kettle_of(ann).outlook.lead == "You have stirred for 25 minutes"
+    bo.open_tab("/").click("I have the paddle")
+    expect becomes_true(5s, () => tab.texts(css(".calm .headline")) == ["All covered"])
+    tab.close()
+
+    wait_until(at(10, 45))
+    expect kettle_of(di).outlook.lead == "Bo has stirred for 20 minutes"
+  })
+}
+
+test "late relief comes before a later gap, but an open running turn is named as a gap" {
+  play(() => {
+    Crew { bo, cy, .. } = ann_stirring()
+    wait_until(at(10, 25))
+    cy.send(Server.places.give_up(id_of(cy), turn_at(cy, at(11, 40))))
+    expect kettle_of(cy).outlook.headline == "Relief is late"
+    bo.send(Server.places.give_up(id_of(bo), turn_at(bo, at(10, 20))))
+    expect kettle_of(cy).outlook.headline == "Now to 10:40"
   })
 }

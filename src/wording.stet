@@ -60,6 +60,10 @@ fn Words.who_is(self, person: Str) -> Text {
   if person == @reader { "You're" } else { "{@name(person)} is" }
 }
 
+pub fn Words.who_has(self, person: Str) -> Text {
+  if person == @reader { "You have" } else { "{@name(person)} has" }
+}
+
 pub fn Words.refusal(self, refusal: Refusal) -> Text {
   match refusal {
     :no_such_shift => "That shift has moved or gone. Have another look at the roster."
