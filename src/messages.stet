@@ -68,6 +68,11 @@ fn worded(boil: Boil, notice: Notice, words: Words, now: Moment) -> Message {
       title: "{words.name(partner)} would rather not swap.",
       detail: "You're still {words.shift(kept)}.",
     }
+    :stepped_in(stirrer, lost) => Message {
+      notice,
+      title: "{words.name(stirrer)} has stepped in for you.",
+      detail: "You're no longer {words.shift(lost)}. Any other places are still yours.",
+    }
   }
 }
 

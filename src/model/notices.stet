@@ -12,6 +12,7 @@ pub type News =
   | released(Shift)
   | swap_accepted(partner: Text, gained: Shift)
   | swap_declined(partner: Text, kept: Shift)
+  | stepped_in(stirrer: Text, lost: Shift)
 
 pub data Notice { person: Text, news: News }
 
@@ -60,7 +61,7 @@ fn is_still_true(boil: Boil, notice: Notice) -> Bool {
     :filling_moved(kettle_id) => is_filling_at(held, kettle_id)
     :choose_again(kettle_id) => not is_filling_at(held, kettle_id)
     :booked(shift) | :swap_accepted(_, shift) | :swap_declined(_, shift) => held.has(shift)
-    :released(shift) => not held.has(shift)
+    :released(shift) | :stepped_in(_, shift) => not held.has(shift)
     :finished_early(_) | :kettle_removed(_) => true
   }
 }

@@ -72,10 +72,15 @@ pub fn hand_over(edit boil: Boil, person: Str, turn: Shift, now: Moment) {
 
   if turn.job is not :stirring { fail Refusal.no_such_shift }
   if obstacle(boil, person, turn, now) is some(refusal) { fail refusal }
+  pass_to(edit boil, person, turn, now)
+}
+
+// The caller has checked that they may have it. One stirrer's time ends just as the other's begins.
+pub fn pass_to(edit boil: Boil, person: Str, turn: Shift, since: Moment) {
   at = kettle.position(boil, turn.kettle_id)
   boil.roster.mark_arrived(person, turn)
-  if boil.kettles[at].stint_until(now) is some(stint) { boil.stints.push(stint) }
-  boil.kettles[at].stage = :stirred(Duty { person, since: now, turn_starts: turn.starts })
+  if boil.kettles[at].stint_until(since) is some(stint) { boil.stints.push(stint) }
+  boil.kettles[at].stage = :stirred(Duty { person, since, turn_starts: turn.starts })
 }
 
 // The rule for a handover, which `obstacle` has its own version of.

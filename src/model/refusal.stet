@@ -24,6 +24,9 @@ pub type Refusal =
   | has_this_paddle(person: Text)
   | has_another_paddle(person: Text, kettle_id: Text)
   | paddle_has_moved_on
+  // Relief
+  | relief_is_not_needed
+  | turn_is_not_running
   // Kettles
   | no_such_kettle
   | too_many_kettles

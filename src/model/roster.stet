@@ -89,6 +89,23 @@ pub spec fn Roster.has_room_for(self, person: Str, shift: Shift) -> Bool {
     }
 }
 
+// Returns why this person's other places would keep them from the shift, or none if they wouldn't.
+pub fn Roster.clash_elsewhere(self, person: Str, shift: Shift) -> Refusal? {
+  claim (result is none) == @is_free_for(person, shift)
+
+  in_the_way = try @places.first_where(place => {
+    place.holder == person and place.shift != shift and clash(person, place.shift, shift) is not none
+  })
+
+  clash(person, in_the_way.shift, shift)
+}
+
+pub spec fn Roster.is_free_for(self, person: Str, shift: Shift) -> Bool {
+  every place in @places {
+    if place.holder == person and place.shift != shift { can_do_both(place.shift, shift) }
+  }
+}
+
 // One job at one kettle, at one moment. Claims about caps are about every such post.
 pub data Post { kettle_id: Text, job: Job, at: Moment }
 
@@ -130,6 +147,16 @@ pub fn Roster.book(edit self, person: Str, shift: Shift) {
   if @obstacle(person, shift) is some(refusal) { fail refusal }
   at = @places.find_where(place => place.shift == shift and place.holder is none) else never
   @places[at] = Place { shift, holder: person }
+}
+
+// Gives someone a place on the shift, whether or not it's open. Returns whoever loses it.
+pub fn Roster.take_over(edit self, person: Str, shift: Shift) -> Text? {
+  claim @shifts() == (old self).shifts()
+
+  if @holds(person, shift) { return none }
+  at = @places.find_where(place => place.shift == shift) else fail Refusal.no_such_shift
+  if @clash_elsewhere(person, shift) is some(refusal) { fail refusal }
+  replace(edit @places[at], Place { shift, holder: person }).holder
 }
 
 pub fn Roster.release(edit self, person: Str, shift: Shift) {
