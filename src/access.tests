@@ -117,6 +117,7 @@ fn pry(outsider: TestClient, swap: Swap) {
   _ = outsider.post_call(Server.places.switch(id_of(outsider), swap.wanted, [swap.offered]))
   for person in [id_of(outsider), copy swap.partner] {
     _ = outsider.post_call(Server.duty.take_paddle(person, swap.wanted))
+    _ = outsider.post_call(Server.duty.step_in(person, swap.wanted))
     _ = outsider.post_call(Server.duty.check_in(person, swap.wanted))
   }
 }
@@ -141,11 +142,12 @@ fn set_up_users(name: Str) -> Customer {
   expect signed_out.post("/_calls/sign_out", "").status() == 204
   ((clerk, _), (leaver, leaver_id)) =
     (invited("clerk-{name}", :staff), invited("left-{name}", :staff))
-  friend = joined("friend-{name}")
+  (friend, spare) = (joined("friend-{name}"), joined("spare-{name}"))
   work_a_kettle(admin, user, friend, KettleName.of(name) else panic("that's a short name"))
+  relieve_a_kettle(admin, spare, KettleName.of("late {name}") else panic("that's a short name"))
   finish_a_kettle(admin, KettleName.of("small {name}") else panic("that's a short name"))
   Customer {
-    people: [user, friend],
+    people: [user, friend, spare],
     staff: [copy admin, copy clerk],  // They may see every user's data.
     staff_only: [
       "/_calls/people/*",
@@ -183,6 +185,14 @@ fn work_a_kettle(admin: TestClient, user: TestClient, friend: TestClient, kettle
   user.send(Server.messages.dismiss(me, :swap_declined(other, offered)))
   user.send(asking)
   friend.send(Server.swaps.accept(swap))
+}
+
+// Nobody has stirred this one since it started, an hour ago.
+fn relieve_a_kettle(admin: TestClient, spare: TestClient, kettle: KettleName) {
+  add_kettle(admin, kettle, 8)
+  spare.send(
+    Server.duty.step_in(id_of(spare), slot_at(spare, :stirring, at(9), kettle: kettle).shift)
+  )
 }
 
 fn finish_a_kettle(admin: TestClient, name: KettleName) {

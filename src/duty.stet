@@ -3,13 +3,26 @@ import server/backend { Tx, User }
 import ../share/shift { Shift }
 import ./access
 import ./model/attendance
+import ./model/notices
 import ./model/paddle
+import ./model/relief
+import ./places { needs_telling }
 import ./state { State }
 
 export mutation take_paddle(user: User, edit db: State, edit tx: Tx, person: Text, turn: Shift) {
   access.check_acts_for(user, person)
   access.change_boil(edit db, user, tx, (edit boil, now) => {
     paddle.hand_over(edit boil, person, turn, now)
+  })
+}
+
+export mutation step_in(user: User, edit db: State, edit tx: Tx, person: Text, turn: Shift) {
+  access.check_acts_for(user, person)
+  access.check_can_be_booked(db, user, tx, person)
+  access.change_boil(edit db, user, tx, (edit boil, now) => {
+    is_news = needs_telling(boil, user, person) and not boil.roster.holds(person, turn)
+    relief.step_in(edit boil, person, turn, now)
+    if is_news { notices.tell(edit boil, person, :booked(turn)) }
   })
 }
 

@@ -2,7 +2,7 @@
 // don't use the mutations' own checks, so that one slip can't get past both.
 import ../share/shift { Shift }
 import ./model/boil { Boil }
-import ./model/kettle { Kettle }
+import ./model/kettle { Duty, Kettle }
 import ./model/layout
 
 pub fn keeps_plan(was: Boil, boil: Boil) -> Bool {
@@ -18,10 +18,15 @@ fn without_duty(kettle: Kettle) -> Kettle {
   if kettle.stage is :stirred(_) { Kettle { ..kettle, stage: :waiting } } else { kettle }
 }
 
-// A stirrer's duty ends only when someone else who holds a turn there confirms taking the paddle,
-// or the kettle comes off the fire, which is for good. `may_confirm` says whom the caller speaks
-// for.
-pub fn hands_over_properly(was: Boil, boil: Boil, may_confirm: fn(Str) -> Bool) -> Bool {
+// A stirrer's duty ends only when someone else takes the paddle, for a turn there that they hold or
+// step in for, or the kettle comes off the fire, which is for good. `may_confirm` says whom the
+// caller speaks for.
+pub fn hands_over_properly(
+  was: Boil,
+  boil: Boil,
+  now: Moment,
+  may_confirm: fn(Str) -> Bool,
+) -> Bool {
   // This spares the proofs of all the changes that leave the paddles alone.
   claim if has_own_ids(was) and has_same_paddles(was, boil) { result }
 
@@ -32,12 +37,32 @@ pub fn hands_over_properly(was: Boil, boil: Boil, may_confirm: fn(Str) -> Bool) 
     duty = kettle.duty() else return kettle.stage is :off(_)
     if duty.person == earlier.duty()?.person { return false }
     may_confirm(duty.person) and was.roster.places.any(place => {
-      place.holder == duty.person
+      (place.holder == duty.person or steps_in(was, boil, duty.person, place.shift, now))
         and place.shift.kettle_id == kettle.id
         and place.shift.job is :stirring
         and place.shift.starts == duty.turn_starts
     })
   })
+}
+
+// The shift is the running turn of a kettle that needed relief, and this person now has both it and
+// the paddle.
+fn steps_in(was: Boil, boil: Boil, person: Str, shift: Shift, now: Moment) -> Bool {
+  shift.job is :stirring
+    and shift.starts <= now < shift.ends
+    and (any i, earlier in was.kettles {
+      earlier.id == shift.kettle_id
+        and needs_relief(earlier, now)
+        and boil.kettles.get(i)?.stage
+          == :stirred(Duty { person, since: now, turn_starts: shift.starts })
+    })
+    and boil.roster.holds(person, shift)
+}
+
+fn needs_relief(kettle: Kettle, now: Moment) -> Bool {
+  if kettle.stage is :off(_) or kettle.ends <= now { return false }
+  duty = kettle.duty() else return kettle.starts + 5m <= now
+  duty.turn_starts + 1m * kettle.turn_minutes + 5m <= now
 }
 
 spec fn has_same_paddles(was: Boil, boil: Boil) -> Bool {
@@ -107,13 +132,15 @@ fn begun_filling_places(boil: Boil, kettle_id: Str, now: Moment) -> Int {
     .count(it => it.kettle_id == kettle_id and it.job is :filling and it.starts < now)
 }
 
-// Someone else's place can change only if they had asked this person to swap.
-pub fn changes_only_own_places(was: Boil, boil: Boil, person: Str) -> Bool {
+// Someone else's place can change only if they had asked this person to swap, or it's a turn that
+// this person steps in for.
+pub fn changes_only_own_places(was: Boil, boil: Boil, person: Str, now: Moment) -> Bool {
   every i, place in was.roster.places {
     boil.roster.places.get(i) is some(changed)
       and (changed == place
         or (may_move(was, person, place.holder, place.shift)
-          and may_move(was, person, changed.holder, place.shift)))
+          and may_move(was, person, changed.holder, place.shift))
+        or (changed.holder == person and steps_in(was, boil, person, place.shift, now)))
   }
 }
 

@@ -121,11 +121,11 @@ test "any day that the model allows keeps the rules" (steps: List<Step>) {
 
     if volunteer is some(person) {
       expect keeps_plan(boil, changed) and asks_only_own_swaps(boil, changed, person)
-      expect changes_only_own_places(boil, changed, person)
+      expect changes_only_own_places(boil, changed, person, now)
       expect changes_only_own_time(boil, changed, person)
     }
 
-    expect hands_over_properly(boil, changed, person => volunteer == person)
+    expect hands_over_properly(boil, changed, now, person => volunteer == person)
     expect has_one_paddle_each(changed) and changed.kettles.all(it => turns_cover(changed, it))
     expect is_within_caps(changed) and keeps_caps(boil, changed, now)
     expect work.tally(changed, now).all(worker => 1m * worker.minutes <= now - at(8, 50))

@@ -43,6 +43,6 @@ export mutation switch(
 }
 
 // A guest's notices go to the organizer, who knows what she has just done.
-fn needs_telling(boil: Boil, user: User, person: Str) -> Bool {
+pub fn needs_telling(boil: Boil, user: User, person: Str) -> Bool {
   person != user.id and not boil.guests.has(person)
 }

@@ -1,11 +1,13 @@
 // Scenes in which the next stirrer doesn't come.
+import tasks
 import test_tabs { css }
 import server/scenarios { TestClient, becomes_true }
 import ../share/shift { Shift }
 import ./account { joined }
-import ./cast { at, book, id_of, kettle_of, planned, slot_at, wait_until }
+import ./cast { at, board_of, book, id_of, kettle_of, names_on, planned, slot_at, wait_until }
 import ./duty
 import ./main { play }
+import ./people
 import ./places
 
 with scenarios
@@ -32,6 +34,14 @@ fn turn_at(reader: TestClient, starts: Moment, kettle: Str = "Copper") -> Shift 
 fn take_on_time(person: TestClient, starts: Moment, kettle: Str = "Copper") {
   wait_until(starts)
   person.send(Server.duty.take_paddle(id_of(person), turn_at(person, starts, kettle: kettle)))
+}
+
+fn step_in(person: TestClient, starts: Moment, kettle: Str = "Copper") {
+  person.send(Server.duty.step_in(id_of(person), turn_at(person, starts, kettle: kettle)))
+}
+
+fn news_for(person: TestClient) -> List<Text> {
+  board_of(person).messages.map(it => "{it.title} {it.detail}")
 }
 
 test "a stirrer can't relieve themselves, and isn't named as next or late" with test_tabs {
@@ -92,5 +102,59 @@ test "late relief comes before a later gap, but an open running turn is named as
     expect kettle_of(cy).outlook.headline == "Relief is late"
     bo.send(Server.places.give_up(id_of(bo), turn_at(bo, at(10, 20))))
     expect kettle_of(cy).outlook.headline == "Now to 10:40"
+  })
+}
+
+test "clashes, rest and having the paddle each refuse a step in, which then changes nothing" {
+  play(() => {
+    Crew { organizer, ann, bo, cy, .. } = ann_stirring()
+    eve = joined("Eve")
+    _ = book(eve, :fire, at(10))
+    wait_until(at(10, 26))
+    before = board_of(organizer)
+    expect step_in(eve, at(10, 20)) fails e
+      and e.message == "You're already tending the fire at Copper, 10:00–11:00 am."
+    expect step_in(cy, at(10, 20)) fails e
+      and e.message
+        == "You're stirring at Copper, 10:40–11:00 am, and arms need 15 minutes' rest between turns."
+    expect step_in(ann, at(10, 20)) fails e
+      and e.message == "You're the one stirring there. Someone else has to take the paddle."
+    expect board_of(organizer) == before and names_on(bo, :stirring, at(10, 20)) == ["Bo"]
+    expect news_for(bo).is_empty()
+  })
+}
+
+test "if two step in just as the holder takes the paddle, exactly one gets the turn and the paddle" {
+  play(() => {
+    Crew { organizer, bo, di, .. } = ann_stirring()
+    wait_until(at(10, 26))
+    turn = turn_at(bo, at(10, 20))
+    racing = [
+      bo.new_call(Server.duty.take_paddle(id_of(bo), turn)),
+      di.new_call(Server.duty.step_in(id_of(di), turn)),
+      organizer.new_call(Server.duty.step_in(id_of(organizer), turn)),
+    ]
+    simulate(only: [], () => {
+      statuses = tasks.map_index(3, i => racing[i].send().status())
+      expect statuses.sorted() == [200, 400, 400]
+      winner = ["Bo", "Di", "Admin"][statuses.find(200) else panic("one went through")]
+      expect kettle_of(bo).on_duty?.name == winner
+        and names_on(bo, :stirring, at(10, 20)) == [winner]
+      expect news_for(bo).size == if winner == "Bo" { 0 } else { 1 }
+    })
+  })
+}
+
+test "only an organizer steps someone else in, and not someone who is disabled" {
+  play(() => {
+    Crew { organizer, cy, di, .. } = ann_stirring()
+    wait_until(at(10, 26))
+    stepping = Server.duty.step_in(id_of(di), turn_at(di, at(10, 20)))
+    expect cy.send(stepping) fails e and e.kind is :forbidden
+    organizer.send(Server.people.set_disabled(id_of(di), true))
+    expect organizer.send(stepping) fails e
+      and e.message == "That person's account is disabled, so they can't be booked."
+    expect organizer.send(Server.duty.step_in("nobody", turn_at(cy, at(10, 20)))) fails e
+      and e.kind is :not_found
   })
 }

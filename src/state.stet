@@ -77,7 +77,7 @@ pub State is saved_state.Stored {
     proved require kept_plan
 
     only_own_places = all_edits(before, after, (was, boil) => {
-      limits.changes_only_own_places(was, boil, tx.user_id)
+      limits.changes_only_own_places(was, boil, tx.user_id, now)
         and limits.changes_only_own_time(was, boil, tx.user_id)
     })
 
@@ -95,7 +95,7 @@ pub State is saved_state.Stored {
     proved require kept_only_own_swaps
 
     is_confirmed = all_edits(before, after, (was, boil) => {
-      limits.hands_over_properly(was, boil, person => person == tx.user_id or is_organizer)
+      limits.hands_over_properly(was, boil, now, person => person == tx.user_id or is_organizer)
     })
 
     tx.guard_rule("a stirrer is on duty until the next one confirms", is_confirmed)

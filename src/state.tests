@@ -1,5 +1,6 @@
 // These tests break each rule in `State.rules` on purpose. The mutations never do, so nothing else
 // would notice if a rule were weakened or removed.
+import ../share/shift { Shift }
 import ./model/boil { Stint }
 import ./model/kettle { Duty, JarCount, Stage }
 import ./model/paddle
@@ -10,6 +11,7 @@ import ./model/samples { at, boil_of, fire, plan, shift_of, turn }
 import ./model/timing
 
 const organizer = Role.staff.rank()
+const noon = at(12)
 
 // Ann is stirring the copper kettle, and Cy has the next turn.
 fn sample_boil() -> Boil {
@@ -27,10 +29,16 @@ fn is_allowed(user_id: Str, role: Int = 0, make_edit: fn(edit State)) -> Bool {
   is_allowed_from(sample_boil(), user_id, role, make_edit)
 }
 
-fn is_allowed_from(boil: Boil, user_id: Str, role: Int, make_edit: fn(edit State)) -> Bool {
+fn is_allowed_from(
+  boil: Boil,
+  user_id: Str,
+  role: Int,
+  now: Moment = noon,
+  make_edit: fn(edit State),
+) -> Bool {
   var before = State {}
   before.boils.insert("1", boil)
-  var after = copy before, tx = saved_state.fake_tx(user_id, at(12), role)
+  var after = copy before, tx = saved_state.fake_tx(user_id, now, role)
   make_edit(edit after)
   saved_state.run_rules(before, after, edit tx)
   tx.broken_rule is none
@@ -44,11 +52,12 @@ fn may_change_from(
   was: Boil,
   user_id: Str,
   role: Int = 0,
+  now: Moment = noon,
   make_edit: fn(edit Boil) fails Refusal,
 ) -> Bool {
   var boil = copy was
   make_edit(edit boil)
-  is_allowed_from(was, user_id, role, current => current.boils.put("1", boil))
+  is_allowed_from(was, user_id, role, now, current => current.boils.put("1", boil))
 }
 
 test "only an organizer can set someone else's name" {
@@ -150,6 +159,48 @@ test "a stirrer is on duty until the next one confirms" {
   expect not may_change("ann", each(0, organizer), boil => { boil.kettles[0].stage = :waiting })
 }
 
+// Bo takes that turn and its kettle's paddle, with none of the model's checks.
+fn barge_in(edit boil: Boil, turn: Shift, since: Moment) {
+  _ = boil.roster.take_over("bo", turn)
+  paddle.pass_to(edit boil, "bo", turn, since)
+}
+
+test "only the running turn can be stepped in for, from now, while its kettle needs relief" {
+  (shift, now, is_fair) = each(
+    (turn(9, 20), at(9, 24), false),
+    (turn(9, 20), at(9, 25), true),
+    (turn(9, 20), at(9, 39), true),
+    (turn(9, 20), at(9, 40), false),
+    (turn(9, 40), at(9, 39), false),
+    (turn(9, kettle_id: "iron"), at(9, 4), false),
+    (turn(9, kettle_id: "iron"), at(9, 5), true),
+  )
+
+  (was, role) = (sample_boil(), each(0, organizer))
+  expect may_change_from(was, "bo", role, now, boil => barge_in(edit boil, shift, now)) == is_fair
+  expect not may_change_from(was, "bo", role, now, boil => barge_in(edit boil, shift, now - 1m))
+}
+
+test "a volunteer steps in only themselves, and takes the turn, the paddle and nothing else" {
+  var was = sample_boil()
+  was.roster.book("cy", turn(10, 20))
+  now = at(9, 25)
+  expect may_change_from(was, "di", organizer, now, boil => barge_in(edit boil, turn(9, 20), now))
+  expect not may_change_from(was, "di", 0, now, boil => barge_in(edit boil, turn(9, 20), now))
+  expect not may_change_from(was, "bo", 0, now, boil => {
+    _ = boil.roster.take_over("bo", turn(9, 20))
+  })
+
+  expect not may_change_from(was, "bo", 0, now, boil => {
+    boil.kettles[0].stage = :stirred(Duty { person: "bo", since: now, turn_starts: at(9, 20) })
+  })
+
+  expect not may_change_from(was, "bo", 0, now, boil => {
+    barge_in(edit boil, turn(9, 20), now)
+    _ = boil.roster.take_over("bo", turn(10, 20))
+  })
+}
+
 test "nobody takes the paddle from themselves, even through an organizer" {
   var was = sample_boil()
   was.roster.book("ann", turn(10, 40))
@@ -166,7 +217,7 @@ test "not even an organizer can drop a kettle that's being stirred, or put one b
 
   var finished = sample_boil()
   finished.kettles[0].stage = :off(at(9, 10))
-  expect not limits.hands_over_properly(finished, sample_boil(), _ => true)
+  expect not limits.hands_over_properly(finished, sample_boil(), noon, _ => true)
 }
 
 test "only an organizer takes a kettle off the fire" {

@@ -84,7 +84,8 @@ pub fn Words.refusal(self, refusal: Refusal) -> Text {
     :has_another_paddle(person, kettle_id) => "{@who_is(person)} still stirring at {@kettle(kettle_id)}. Someone has to take that paddle first."
     :paddle_has_moved_on => "The paddle has gone on to a later turn."
     :relief_is_not_needed => "That kettle doesn't need relief now."
-    :turn_is_not_running => "That turn isn't the one that's running now. Have another look at the kettle."
+    :turn_is_not_running =>
+      "That turn isn't the one that's running now. Have another look at the kettle."
     :just_stirred(person) =>
       "{@who_is(person)} due {rest / 1m} minutes' rest from the paddle first."
     :kettle_is_too_long => "A kettle can't be stirred for more than {longest_boil / 1h} hours."

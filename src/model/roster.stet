@@ -94,7 +94,9 @@ pub fn Roster.clash_elsewhere(self, person: Str, shift: Shift) -> Refusal? {
   claim (result is none) == @is_free_for(person, shift)
 
   in_the_way = try @places.first_where(place => {
-    place.holder == person and place.shift != shift and clash(person, place.shift, shift) is not none
+    place.holder == person
+      and place.shift != shift
+      and clash(person, place.shift, shift) is not none
   })
 
   clash(person, in_the_way.shift, shift)
