@@ -1,10 +1,12 @@
 // The roster as one person sees it, which every screen about the kettles draws from.
 import time
 import server/backend { Now, User }
+import ../share/shift { Shift }
 import ./access
 import ./messages { Message }
 import ./model/boil { Boil }
 import ./model/kettle { Kettle }
+import ./model/relief
 import ./model/timing
 import ./outlook { Outlook }
 import ./slots { Slot }
@@ -15,6 +17,9 @@ import ./wording { Words }
 pub data Stirrer { name: Text, is_me: Bool, since: Text }
 pub data HourMark { key at: Moment, label: Text }
 
+// The running turn of a kettle that needs relief.
+pub data Relief { turn: Shift, time: Text, may_step_in: Bool }
+
 pub data KettleView {
   key id: Text,
   name: Text,
@@ -24,6 +29,7 @@ pub data KettleView {
   hours: Text?,
   hour_marks: List<HourMark>,
   outlook: Outlook,
+  relief: Relief?,
   on_duty: Stirrer?,
   next_up: Text?,
   choosing_again: List<Text>,
@@ -82,6 +88,11 @@ fn shown(
     hours: words.hours(kettle),
     hour_marks: hour_marks(kettle, words),
     outlook: outlook.of(boil, kettle, words, now),
+    relief: relief.turn_to_relieve(boil, kettle, now).map(turn => Relief {
+      turn,
+      time: words.span(turn.starts, turn.ends),
+      may_step_in: relief.obstacle(boil, user.id, turn, now) is none,
+    }),
     on_duty: kettle.duty().map(duty => Stirrer {
       name: words.name(duty.person),
       is_me: duty.person == words.reader,

@@ -1,11 +1,16 @@
 // Scenes in which the next stirrer doesn't come.
+import calls { Seen }
 import tasks
-import test_tabs { css }
+import test_tabs { BrowserTab, css }
 import server/scenarios { TestClient, becomes_true }
 import ../share/shift { Shift }
 import ./account { joined }
-import ./cast { at, board_of, book, id_of, kettle_of, names_on, planned, slot_at, wait_until }
+import ./cast {
+  at, board_of, book, id_of, kettle_of, kettle_page, names_on, planned, slot_at, wait_until,
+}
 import ./duty
+import ./jars { sheet_of }
+import ./kettles
 import ./main { play }
 import ./people
 import ./places
@@ -38,6 +43,17 @@ fn take_on_time(person: TestClient, starts: Moment, kettle: Str = "Copper") {
 
 fn step_in(person: TestClient, starts: Moment, kettle: Str = "Copper") {
   person.send(Server.duty.step_in(id_of(person), turn_at(person, starts, kettle: kettle)))
+}
+
+const offer = "I'll step in at Copper"
+
+fn step_in_on(tab: BrowserTab) {
+  tab.click(offer)
+  tab.click("Step in")
+}
+
+fn times(reader: TestClient) -> List<Text> {
+  sheet_of(reader).lines.map(line => "{line.name} {line.minutes}")
 }
 
 fn news_for(person: TestClient) -> List<Text> {
@@ -156,5 +172,108 @@ test "only an organizer steps someone else in, and not someone who is disabled" 
       and e.message == "That person's account is disabled, so they can't be booked."
     expect organizer.send(Server.duty.step_in("nobody", turn_at(cy, at(10, 20)))) fails e
       and e.kind is :not_found
+  })
+}
+
+test "whoever is there steps in from the card or the kettle's page, and the holder is told"
+    with test_tabs {
+  play(() => {
+    Crew { ann, bo, cy, di, .. } = ann_stirring()
+    wait_until(at(10, 24))
+    tab = di.open_tab(if each(true, false) { "/" } else { kettle_page(di) })
+    expect not tab.is_visible(offer)
+    expect step_in(di, at(10, 20)) fails e and e.message == "That kettle doesn't need relief now."
+
+    wait_until(at(10, 27))
+    expect not ann.open_tab("/").is_visible(offer) and not cy.open_tab("/").is_visible(offer)
+    tab.click(offer)
+    expect tab.is_visible("You'll have the 10:20–10:40 am turn, and the paddle from now.")
+    tab.click("Cancel")
+    expect kettle_of(di).on_duty?.name == "Ann"
+    step_in_on(tab)
+    expect tab.texts(css(".calm .headline")) == ["All covered"] and not tab.is_visible(offer)
+    expect tab.texts(css(".paddle p"))
+      == ["You have the paddle since 10:27 am", "Next: Cy at 10:40 am"]
+    expect tab.texts(css(".ribbon li")) == ["Ann", "You", "Cy", "Ann", "Bo", "Cy"]
+    expect news_for(di).is_empty()
+
+    expect bo.open_tab("/").texts(css(".message strong, .message span")) == [
+      "Di has stepped in for you.",
+      "You're no longer stirring at Copper, 10:20–10:40 am. Any other places are still yours.",
+    ]
+    expect bo.send(Server.duty.take_paddle(id_of(bo), turn_at(bo, at(10, 20)))) fails e
+      and e.message == "You're not down for that shift."
+    take_on_time(cy, at(10, 40))
+    expect times(di) == ["Ann 27", "Di 13"]
+  })
+}
+
+test "a step in is for the turn that was shown, and the stirrer's own turn can be taken"
+    with test_tabs {
+  play(() => {
+    Crew { ann, di, .. } = ann_stirring()
+    wait_until(at(10, 39))
+    tab = di.open_tab("/")
+    tab.click(offer)
+    wait_until(at(10, 41))
+    tab.click("Step in")
+    expect tab.is_visible(
+      "That turn isn't the one that's running now. Have another look at the kettle."
+    )
+
+    wait_until(at(10, 58))
+    expect tab.texts(css(".lead, .headline"))
+      == ["Ann has stirred for 58 minutes", "Relief is late"]
+    wait_until(at(11, 2))
+    step_in_on(tab)
+    expect tab.texts(css(".ribbon li")) == ["Ann", "Bo", "Cy", "You", "Bo", "Cy"]
+    expect times(di) == ["Ann 62"]
+    expect board_of(ann).messages.map(it => it.title) == ["Di has stepped in for you."]
+  })
+}
+
+test "someone who confirms after relief has come is told why they can't step in" with test_tabs {
+  play(() => {
+    Crew { bo, di, .. } = ann_stirring()
+    wait_until(at(10, 26))
+    tab = di.open_tab("/")
+    tab.click(offer)
+    bo.send(Server.duty.take_paddle(id_of(bo), turn_at(bo, at(10, 20))))
+    expect becomes_true(5s, () => tab.texts(css(".headline")) == ["All covered"])
+    tab.click("Step in")
+    expect tab.is_visible("That kettle doesn't need relief now.")
+  })
+}
+
+test "if the first stirrer doesn't come, someone can step in after 5 minutes" with test_tabs {
+  play(() => {
+    Crew { ann, di, .. } = all_booked()
+    wait_until(at(10, 4))
+    tab = di.open_tab("/")
+    expect tab.texts(css(".headline")) == ["Nobody's stirring"] and not tab.is_visible(offer)
+    expect step_in(di, at(10)) fails e and e.message == "That kettle doesn't need relief now."
+    wait_until(at(10, 5))
+    expect tab.texts(css(".headline")) == ["Nobody's stirring"]
+    step_in_on(tab)
+    expect names_on(di, :stirring, at(10)) == ["Di"] and kettle_of(di).on_duty?.name == "Di"
+    expect board_of(ann).messages.map(it => it.title) == ["Di has stepped in for you."]
+  })
+}
+
+test "a kettle that overruns has to be extended before anyone can step in" with test_tabs {
+  play(() => {
+    Crew { organizer, ann, bo, cy, di } = all_booked()
+    for i in 0..6 { take_on_time([ann, bo, cy][i % 3], at(10, 20 * i)) }
+    wait_until(at(12, 10))
+    tab = di.open_tab("/")
+    expect tab.texts(css(".headline")) == ["Is it thick?"] and not tab.is_visible(offer)
+    expect step_in(di, at(11, 40)) fails e and e.message == "That kettle doesn't need relief now."
+
+    organizer.send(Server.kettles.extend(kettle_of(di).id, Seen.of(at(12)), 2))
+    expect becomes_true(5s, () => tab.texts(css(".headline")) == ["Now to 12:40"])
+    step_in_on(tab)
+    expect names_on(di, :stirring, at(12)) == ["Di"]
+    expect tab.texts(css(".headline")) == ["12:20–12:40"]
+    expect times(di) == ["Cy 50", "Ann 40", "Bo 40"]
   })
 }

@@ -6,6 +6,7 @@ import ./ribbon { Ribbon }
 import ./shift_sheet
 import ./slot_row { TakeButton }
 import ./start_button { StartButton }
+import ./step_in_button { StepInButton }
 
 pub view KettleSummary(board: Board, kettle: KettleView) {
   live outlook = kettle.outlook
@@ -15,12 +16,13 @@ pub view KettleSummary(board: Board, kettle: KettleView) {
       <span class="lead">{@outlook.lead}</span><strong class="headline">{@outlook.headline}</strong>
     </p>
     <div class="row">
+      <StepInButton kettle={kettle} my_id={board.my_id}/>
       if kettle.slots.first_where(slot => slot.shift == @outlook.turn) is some(turn) {
         if turn.obstacle is none {
           <TakeButton
             slot={turn}
             my_id={board.my_id}
-            class="primary big"
+            class={if kettle.relief is none { "primary big" } else { "big" }}
             aria-label="I'll stir {turn.time} at {kettle.name}"
           >
             "I'll stir {turn.time}"

@@ -32,6 +32,12 @@ pub spec fn is_overdue(kettle: Kettle, now: Moment) -> Bool {
         and now - duty.turn_starts >= 1m * (kettle.turn_minutes + 5)))
 }
 
+// Returns the kettle's running turn, or none if it doesn't need relief.
+pub fn turn_to_relieve(boil: Boil, kettle: Kettle, now: Moment) -> Shift? {
+  if not is_needed(kettle, now) { return none }
+  boil.roster.places.first_where(it => it.shift.kettle_id == kettle.id and is_running(it.shift, now))?.shift
+}
+
 // Returns why nobody can step in for this turn now, or none if someone who is free could.
 fn turn_obstacle(boil: Boil, turn: Shift, now: Moment) -> Refusal? {
   kettle = boil.kettles.first_where(it => it.id == turn.kettle_id) else return :no_such_kettle
