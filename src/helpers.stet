@@ -6,6 +6,7 @@ import ./account
 import ./model/boil { Boil }
 import ./model/booking
 import ./model/guests { GuestName }
+import ./model/relief
 import ./model/work
 import ./state { State, database }
 
@@ -17,7 +18,26 @@ export query free_for(staff: Staff, exact_now: Now, shift: Shift) -> List<Helper
   (_, boil) = access.current_boil(db, user) else return []
   now = exact_now.round_down(1m)
   free = available(boil).filter(id => booking.obstacle(boil, id, shift, now) is none)
-  free
+  least_booked_first(db, user, boil, free)
+}
+
+// `free` is those who could step in, apart from the late holder.
+pub data Relievers { late: Helper? = none, free: List<Helper> = [] }
+
+export query relievers_for(staff: Staff, exact_now: Now, turn: Shift) -> Relievers {
+  (db, user) = (database.state(), User.of_staff(staff))
+  (_, boil) = access.current_boil(db, user) else return Relievers {}
+  now = exact_now.round_down(1m)
+  late = relief.late_holder(boil, turn, now)
+  free = available(boil).filter(id => id != late and relief.obstacle(boil, id, turn, now) is none)
+  Relievers {
+    late: late.map(id => shown(db, user, boil, id)),
+    free: least_booked_first(db, user, boil, free),
+  }
+}
+
+fn least_booked_first(db: State, user: User, boil: Boil, ids: [Text]) -> List<Helper> {
+  ids
     .map(id => shown(db, user, boil, id))
     .sorted_by(helper => (helper.booked_minutes, helper.name[..]))
 }
@@ -57,9 +77,25 @@ export mutation book_new_guest(
   shift: Shift,
   name: GuestName,
 ) {
-  id = "guest-{tx.new_id()}"
+  id = new_guest_id(edit tx)
   access.change_boil(edit db, User.of_staff(staff), tx, (edit boil, now) => {
     guests.add(edit boil, id, name)
     booking.book(edit boil, id, shift, now)
   })
 }
+
+export mutation step_in_new_guest(
+  staff: Staff,
+  edit db: State,
+  edit tx: Tx,
+  turn: Shift,
+  name: GuestName,
+) {
+  id = new_guest_id(edit tx)
+  access.change_boil(edit db, User.of_staff(staff), tx, (edit boil, now) => {
+    guests.add(edit boil, id, name)
+    relief.step_in(edit boil, id, turn, now)
+  })
+}
+
+fn new_guest_id(edit tx: Tx) -> Text { "guest-{tx.new_id()}" }

@@ -1,5 +1,5 @@
 // Scenes in which the next stirrer doesn't come.
-import calls { Seen }
+import calls { Edit, Seen }
 import tasks
 import test_tabs { BrowserTab, css }
 import server/scenarios { TestClient, becomes_true }
@@ -9,11 +9,14 @@ import ./cast {
   at, board_of, book, id_of, kettle_of, kettle_page, names_on, planned, slot_at, wait_until,
 }
 import ./duty
+import ./helpers
 import ./jars { sheet_of }
 import ./kettles
 import ./main { play }
 import ./people
 import ./places
+import ./profile { Details }
+import ./state { Phone, UserName }
 
 with scenarios
 
@@ -275,5 +278,94 @@ test "a kettle that overruns has to be extended before anyone can step in" with 
     expect names_on(di, :stirring, at(12)) == ["Di"]
     expect tab.texts(css(".headline")) == ["12:20–12:40"]
     expect times(di) == ["Cy 50", "Ann 40", "Bo 40"]
+  })
+}
+
+fn give_phone(person: TestClient, name: UserName, phone: Phone) {
+  change = Edit.of(Details { name, phone: none }, Details { name, phone })
+  _ = person.send(Server.profile.update(change))
+}
+
+fn finding_someone(organizer: TestClient) -> BrowserTab {
+  tab = organizer.open_tab("/")
+  tab.click("Find someone for Copper")
+  tab
+}
+
+test "an organizer sees who is late and who could step in, and steps one in, who is told"
+    with test_tabs {
+  play(() => {
+    Crew { organizer, bo, di, .. } = ann_stirring()
+    _ = book(joined("Eve"), :fire, at(10))
+    give_phone(bo, "Bo", "5550101")
+    give_phone(di, "Di", "5550102")
+    wait_until(at(10, 26))
+    expect not di.open_tab("/").is_visible("Find someone for Copper")
+    expect di.send(Server.helpers.relievers_for(turn_at(di, at(10, 20)))) fails e
+      and e.kind is :forbidden
+
+    tab = finding_someone(organizer)
+    expect tab.texts(css(".late strong")) == ["Bo is late"]
+    expect tab.texts(css(".free li span")) == ["Admin", "Di"]
+    expect tab.attribute("Call Bo", "href") == "tel:5550101"
+    expect tab.attribute("Call Di", "href") == "tel:5550102"
+    tab.click("Step in Di")
+    expect tab.texts(css(".holder strong, .holder .badge")) == ["Di", "Turned up"]
+    expect kettle_of(di).on_duty?.name == "Di"
+    expect news_for(di)
+      == ["An organizer has put you down. You're stirring at Copper, 10:20–10:40 am."]
+    expect board_of(bo).messages.map(it => it.title) == ["Di has stepped in for you."]
+  })
+}
+
+test "the first stirrer can be shown as late, but whoever has the paddle can't" with test_tabs {
+  play(() => {
+    Crew { organizer, ann, cy, .. } = all_booked()
+    wait_until(at(10, 5))
+    tab = finding_someone(organizer)
+    expect tab.texts(css(".late strong")) == ["Ann is late"]
+    tab.close()
+
+    ann.send(Server.duty.take_paddle(id_of(ann), turn_at(ann, at(10))))
+    wait_until(at(11, 2))
+    later = finding_someone(organizer)
+    expect later.count(css(".holder")) == 0
+
+    // As with a booking, the turn that Cy missed keeps him from the next until he gives it up.
+    expect later.texts(css(".free li span")) == ["Admin", "Di"]
+    cy.send(Server.places.give_up(id_of(cy), turn_at(cy, at(10, 40))))
+    expect becomes_true(5s, () => later.texts(css(".free li span")) == ["Admin", "Di", "Cy"])
+  })
+}
+
+test "a new helper is stepped in in one go, and isn't added if that's refused" with test_tabs {
+  play(() => {
+    Crew { organizer, di, .. } = ann_stirring()
+    adding = Server.helpers.step_in_new_guest(turn_at(di, at(10, 20)), "Flo")
+    wait_until(at(10, 24))
+    expect organizer.send(adding) fails e and e.message == "That kettle doesn't need relief now."
+    wait_until(at(10, 25))
+    expect di.send(adding) fails e and e.kind is :forbidden
+
+    tab = finding_someone(organizer)
+    tab.type("Or someone without a phone", "Flo")
+    tab.click("Step them in")
+    expect names_on(di, :stirring, at(10, 20)) == ["Flo"] and kettle_of(di).on_duty?.name == "Flo"
+    expect news_for(organizer).is_empty()
+  })
+}
+
+test "an open running turn can still be booked from the ribbon, with no handover" with test_tabs {
+  play(() => {
+    (organizer, _) = (planned(), joined("Ann"))
+    wait_until(at(10, 4))
+    tab = finding_someone(organizer)
+    expect tab.is_visible("Book Ann")
+    wait_until(at(10, 5))
+    expect tab.is_visible("Step in Ann") and not tab.is_visible("Book Ann")
+    tab.click("Close")
+    tab.click("Copper, 10:00–10:20 am: Open")
+    tab.click("Book Ann")
+    expect tab.texts(css(".holder strong, .holder .badge")) == ["Ann", "Not confirmed"]
   })
 }

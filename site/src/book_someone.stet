@@ -2,6 +2,7 @@
 import text_search
 import ../../share/shift { Shift }
 import ../../src/helpers { Helper }
+import ../../src/model/guests { GuestName }
 import ../../src/places
 import ./layout { Field }
 import ./shares_table { time_text }
@@ -9,12 +10,32 @@ import ./shares_table { time_text }
 const most_listed = 6
 
 pub view BookSomeone(shift: Shift) {
-  var search = ""
   live free = Server.helpers.free_for(shift)
-  live found = (@free else []).filter(helper => text_search.contains(helper.name, @search))
+
+  <WhosFree
+    free={@free}
+    verb="Book"
+    add_label="Add"
+    on.choose={await Server.places.book(value, shift)}
+    on.add={await Server.helpers.book_new_guest(shift, value)}
+  />
+}
+
+// `on.choose` is given the id of someone on the list.
+pub view WhosFree(
+  free: List<Helper>?,
+  verb: Str,
+  add_label: Str,
+  on.choose: Text,
+  on.add: GuestName,
+) {
+  var search = ""
+  live found = (free else []).filter(helper => text_search.contains(helper.name, @search))
+
+  fn add(name: GuestName) { await on.add(name) }
 
   <h3>"Who's free"</h3>
-  if (@free?.size else 0) > most_listed {
+  if (free?.size else 0) > most_listed {
     <input
       type="search"
       aria-label="Find someone"
@@ -23,10 +44,10 @@ pub view BookSomeone(shift: Shift) {
       value={edit @search}
     />
   }
-  if @free is not none and @found.is_empty() { <p class="muted">"Nobody who's on the list."</p> }
+  if free is not none and @found.is_empty() { <p class="muted">"Nobody who's on the list."</p> }
   <ul class="list free">
     for helper in @found[..min(@found.size, most_listed)] {
-      <HelperRow helper={helper} shift={shift}/>
+      <HelperRow helper={helper} verb={verb} on.choose={await on.choose(helper.id)}/>
     }
   </ul>
   if @found.size > most_listed {
@@ -35,7 +56,7 @@ pub view BookSomeone(shift: Shift) {
   <form
     class="row inline-form"
     on.submit={
-      await Server.helpers.book_new_guest(shift, form)
+      await add(form)
       form.reset()
     }
   >
@@ -46,11 +67,11 @@ pub view BookSomeone(shift: Shift) {
       required
       autocomplete="off"
     />
-    <button>"Add"</button>
+    <button>{add_label}</button>
   </form>
 }
 
-view HelperRow(helper: Helper, shift: Shift) {
+view HelperRow(helper: Helper, verb: Str, on.choose) {
   <li>
     <div>
       <span>{helper.name}</span>
@@ -62,11 +83,13 @@ view HelperRow(helper: Helper, shift: Shift) {
         }
       </small>
     </div>
-    if Href.tel(helper.phone else "") is some(number) {
-      <a class="button" href={number} aria-label="Call {helper.name}">"Call"</a>
-    }
-    <button aria-label="Book {helper.name}" on.click={await Server.places.book(helper.id, shift)}>
-      "Book"
-    </button>
+    <CallButton helper={helper}/>
+    <button aria-label="{verb} {helper.name}" on.click={await on.choose()}>{verb}</button>
   </li>
+}
+
+pub view CallButton(helper: Helper) {
+  if Href.tel(helper.phone else "") is some(number) {
+    <a class="button" href={number} aria-label="Call {helper.name}">"Call"</a>
+  }
 }

@@ -10,6 +10,7 @@ import ./step_in_button { StepInButton }
 
 pub view KettleSummary(board: Board, kettle: KettleView) {
   live outlook = kettle.outlook
+  live wanted = if kettle.relief is some(relief) { some(relief.turn) } else { @outlook.turn }
 
   <div class="outlook {@outlook.mood.name}">
     <p>
@@ -17,26 +18,25 @@ pub view KettleSummary(board: Board, kettle: KettleView) {
     </p>
     <div class="row">
       <StepInButton kettle={kettle} my_id={board.my_id}/>
-      if kettle.slots.first_where(slot => slot.shift == @outlook.turn) is some(turn) {
-        if turn.obstacle is none {
-          <TakeButton
-            slot={turn}
-            my_id={board.my_id}
-            class={if kettle.relief is none { "primary big" } else { "big" }}
-            aria-label="I'll stir {turn.time} at {kettle.name}"
-          >
-            "I'll stir {turn.time}"
-          </TakeButton>
-        }
-        if board.is_organizer {
-          <button
-            class="big"
-            aria-label="Find someone for {kettle.name}"
-            on.click={shift_sheet.open(turn.shift)}
-          >
-            "Find someone"
-          </button>
-        }
+      if kettle.slots.first_where(slot => slot.shift == @outlook.turn) is some(turn)
+          and turn.obstacle is none {
+        <TakeButton
+          slot={turn}
+          my_id={board.my_id}
+          class={if kettle.relief is none { "primary big" } else { "big" }}
+          aria-label="I'll stir {turn.time} at {kettle.name}"
+        >
+          "I'll stir {turn.time}"
+        </TakeButton>
+      }
+      if board.is_organizer and @wanted is some(turn) {
+        <button
+          class="big"
+          aria-label="Find someone for {kettle.name}"
+          on.click={shift_sheet.open(turn, is_finding: true)}
+        >
+          "Find someone"
+        </button>
       }
     </div>
   </div>

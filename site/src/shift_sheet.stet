@@ -5,13 +5,19 @@ import ../../src/board { Board }
 import ../../src/places
 import ../../src/slots { Holder, Slot }
 import ./book_someone { BookSomeone }
+import ./find_relief { FindRelief }
 import ./slot_row { TakeButton }
 import ./start_button { StartButton }
 import ./swap_views { SwapOffers }
 
 var chosen: Shift? = none
+var is_finding = false  // It was opened by "Find someone".
 
-pub fn open(shift: Shift) { @chosen = shift }
+pub fn open(shift: Shift, is_finding: Bool = false) {
+  @chosen = shift
+  @is_finding = is_finding
+}
+
 pub fn close() { @chosen = none }
 
 // This draws nothing if the chosen shift has moved or gone.
@@ -22,26 +28,32 @@ pub view ShiftSheet(board: Board) {
     <dialog.Dialog aria-label="Shift" class="sheet-of-choices" on.close={close()}>
       <div class="stack">
         <hgroup><h2>{slot.time}</h2><p>"{slot.shift.job.doing} at {slot.kettle}"</p></hgroup>
-        for holder in slot.holders {
-          <HolderRow slot={slot} holder={holder}/>
-          <SwapOffers board={board} slot={slot} holder={holder}/>
-        }
-        if slot.obstacle is none {
-          <TakeButton slot={slot} my_id={board.my_id} class="primary big">
-            "Take this place"
-          </TakeButton>
-        } else if slot.open_places > 0 and not slot.holders.any(holder => holder.is_me) {
-          <p class="alert">{slot.obstacle else ""}</p>
-        }
-        if board.is_organizer
-            and not board.is_shared_out
-            and slot.open_places > 0
-            and slot.when is not :over {
-          <BookSomeone shift={slot.shift}/>
+        if @is_finding and board.kettles.any(kettle => kettle.relief?.turn == slot.shift) {
+          <FindRelief turn={slot.shift}/>
+        } else {
+          <Places board={board} slot={slot}/>
         }
         <button on.click={close()}>"Close"</button>
       </div>
     </dialog.Dialog>
+  }
+}
+
+view Places(board: Board, slot: Slot) {
+  for holder in slot.holders {
+    <HolderRow slot={slot} holder={holder}/>
+    <SwapOffers board={board} slot={slot} holder={holder}/>
+  }
+  if slot.obstacle is none {
+    <TakeButton slot={slot} my_id={board.my_id} class="primary big">"Take this place"</TakeButton>
+  } else if slot.open_places > 0 and not slot.holders.any(holder => holder.is_me) {
+    <p class="alert">{slot.obstacle else ""}</p>
+  }
+  if board.is_organizer
+      and not board.is_shared_out
+      and slot.open_places > 0
+      and slot.when is not :over {
+    <BookSomeone shift={slot.shift}/>
   }
 }
 

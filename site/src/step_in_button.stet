@@ -9,7 +9,11 @@ pub view StepInButton(kettle: KettleView, my_id: Text) {
   var asked: Relief? = none
 
   if kettle.relief is some(relief) and relief.may_step_in {
-    <button class="primary big" aria-label="I'll step in at {kettle.name}" on.click={@asked = relief}>
+    <button
+      class="primary big"
+      aria-label="I'll step in at {kettle.name}"
+      on.click={@asked = relief}
+    >
       "I'll step in"
     </button>
   }

@@ -35,7 +35,9 @@ pub spec fn is_overdue(kettle: Kettle, now: Moment) -> Bool {
 // Returns the kettle's running turn, or none if it doesn't need relief.
 pub fn turn_to_relieve(boil: Boil, kettle: Kettle, now: Moment) -> Shift? {
   if not is_needed(kettle, now) { return none }
-  boil.roster.places.first_where(it => it.shift.kettle_id == kettle.id and is_running(it.shift, now))?.shift
+  boil.roster.places.first_where(
+    it => it.shift.kettle_id == kettle.id and is_running(it.shift, now)
+  )?.shift
 }
 
 // Returns why nobody can step in for this turn now, or none if someone who is free could.
@@ -54,7 +56,15 @@ pub fn obstacle(boil: Boil, person: Str, turn: Shift, now: Moment) -> Refusal? {
   if booking.needs_rest(boil, person, turn, now) { :just_stirred(person) } else { none }
 }
 
-pub fn is_running(shift: Shift, now: Moment) -> Bool {
+// Returns who holds the turn that needs relieving, unless that's the stirrer.
+pub fn late_holder(boil: Boil, turn: Shift, now: Moment) -> Text? {
+  if turn_obstacle(boil, turn, now) is not none { return none }
+  holder = copy try boil.roster.crew_of(turn).first()
+  is_stirrer = boil.kettles.any(it => it.id == turn.kettle_id and it.duty()?.person == holder)
+  if is_stirrer { none } else { holder }
+}
+
+fn is_running(shift: Shift, now: Moment) -> Bool {
   shift.job is :stirring and shift.starts <= now < shift.ends
 }
 
