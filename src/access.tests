@@ -125,7 +125,7 @@ fn pry(outsider: TestClient, swap: Swap) {
 // List what a lower role may use after `except`, so that a route that's added later is refused too.
 const only_for_admins = """
   /_calls/people/* except /_calls/people/list /_calls/people/invite /_calls/people/withdraw
-  /_calls/people/set_disabled /_calls/people/places_at_stake
+  /_calls/people/set_disabled /_calls/people/places_at_stake /_calls/people/release_late
   """
 
 fn play_with_a_boil(scene: fn()) {

@@ -8,12 +8,14 @@ import calls
 import server/backend { After, Now, Staff, Tx, User }
 import server/members
 import server/password_reset
+import ../share/shift { Shift }
 import ./access
 import ./account
 import ./account { UserName }
 import ./account_mail
 import ./model/boil { Boil }
 import ./model/booking
+import ./model/relief
 import ./roles
 import ./roles { Role }
 import ./state { database, State }
@@ -112,7 +114,28 @@ export mutation set_disabled(
   }
 }
 
-// Returns how many places someone would lose if they were disabled or deleted now.
+// For someone who hasn't come for the running turn, who may be a guest. Their account is left
+// alone.
+export mutation release_late(
+  staff: Staff,
+  edit db: State,
+  edit tx: Tx,
+  id: Text,
+  turn: Shift,
+  confirmed_places: Int,
+) {
+  claim keeps_work_and_others_places(old db, db, id)
+
+  user = User.of_staff(staff)
+  (_, boil) = access.boil_in_hand(db, user)
+  if relief.late_holder(boil, turn, tx.now.round_down(1m)) != id {
+    fail calls.invalid("They're no longer late for that turn. Have another look at the kettle.")
+  }
+
+  release_places(edit db, user, tx, id, confirmed_places)
+}
+
+// Returns how many places someone would lose if they were disabled, deleted or released now.
 export query places_at_stake(staff: Staff, db: State, now: Now, id: Text) -> Int {
   count_at_stake(db, User.of_staff(staff), id, now)
 }

@@ -369,3 +369,65 @@ test "an open running turn can still be booked from the ribbon, with no handover
     expect tab.texts(css(".holder strong, .holder .badge")) == ["Ann", "Not confirmed"]
   })
 }
+
+test "an organizer releases a late holder's places, and steps in a new helper" with test_tabs {
+  play(() => {
+    Crew { organizer, bo, .. } = ann_stirring()
+    wait_until(at(10, 26))
+    tab = finding_someone(organizer)
+    tab.click("Release Bo's places")
+    expect tab.is_visible("2 places will be released. This can't be undone.")
+    tab.click("Cancel")
+    expect kettle_of(bo).outlook.headline == "Relief is late"
+    tab.click("Release Bo's places")
+    tab.click("Release")
+    expect tab.texts(css(".headline")) == ["Now to 10:40"] and tab.count(css(".late")) == 0
+    expect news_for(bo) == ["10:20–10:40 am", "11:20–11:40 am"].map(span => {
+      "An organizer has released your place. You're no longer stirring at Copper, {span}."
+    })
+
+    tab.type("Or someone without a phone", "Flo")
+    tab.click("Step them in")
+    expect names_on(bo, :stirring, at(10, 20)) == ["Flo"] and kettle_of(bo).on_duty?.name == "Flo"
+    expect tab.texts(css(".headline")) == ["11:20–11:40"] and times(bo) == ["Ann 26"]
+  })
+}
+
+test "a late helper's places can be released, and the organizer is to tell them" with test_tabs {
+  play(() => {
+    organizer = planned()
+    organizer.send(Server.helpers.book_new_guest(turn_at(organizer, at(10)), "Walt"))
+    walt = copy slot_at(organizer, :stirring, at(10)).holders[0].id
+    organizer.send(Server.places.book(walt, slot_at(organizer, :filling, at(12)).shift))
+    wait_until(at(10, 5))
+    tab = finding_someone(organizer)
+    tab.click("Release Walt's places")
+    tab.click("Release")
+    expect kettle_of(organizer).slots.all(slot => slot.holders.is_empty())
+    expect board_of(organizer).messages.map(it => it.title)
+      == List.filled(2, "Tell Walt: An organizer has released your place.")
+  })
+}
+
+test "places are released only by an organizer who was told how many, of someone who is late" {
+  play(() => {
+    Crew { organizer, bo, cy, .. } = ann_stirring()
+    not_late = "They're no longer late for that turn. Have another look at the kettle."
+    turn = turn_at(bo, at(10, 20))
+    releasing = Server.people.release_late(id_of(bo), turn, 2)
+    wait_until(at(10, 24))
+    expect organizer.send(releasing) fails e and e.message == not_late
+    wait_until(at(10, 25))
+    expect cy.send(releasing) fails e and e.kind is :forbidden
+    expect organizer.send(Server.people.release_late(id_of(cy), turn, 2)) fails e
+      and e.message == not_late
+    _ = book(bo, :filling, at(12))
+    expect organizer.send(releasing) fails e
+      and e.message == "Their places have just changed. Try again."
+
+    // Bo has 2 places left to start again, but only because he has come.
+    bo.send(Server.duty.take_paddle(id_of(bo), turn))
+    expect organizer.send(releasing) fails e and e.message == not_late
+    expect news_for(bo).is_empty() and news_for(cy).is_empty()
+  })
+}

@@ -2,12 +2,14 @@
 import ../../share/shift { Shift }
 import ../../src/duty
 import ../../src/helpers { Helper }
+import ../../src/people
 import ./book_someone { CallButton, WhosFree }
+import ./releasing { confirm_release }
 
 pub view FindRelief(turn: Shift) {
   live relievers = Server.helpers.relievers_for(turn)
 
-  if @relievers?.late is some(late) { <LateHolder holder={late}/> }
+  if @relievers?.late is some(late) { <LateHolder holder={late} turn={turn} key={late.id}/> }
   <p>"Whoever steps in gets this turn, and the paddle from now."</p>
   <WhosFree
     free={@relievers?.free}
@@ -18,9 +20,19 @@ pub view FindRelief(turn: Shift) {
   />
 }
 
-view LateHolder(holder: Helper) {
+view LateHolder(holder: Helper, turn: Shift) {
   <div class="row holder late">
     <strong>"{holder.name} is late"</strong>
     <CallButton helper={holder}/>
+    <button
+      on.click={
+        question = "Release {holder.name}'s places?"
+        if await confirm_release(holder.id, question, "Release") is some(places) {
+          await Server.people.release_late(holder.id, turn, places)
+        }
+      }
+    >
+      "Release {holder.name}'s places"
+    </button>
   </div>
 }

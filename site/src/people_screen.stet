@@ -1,9 +1,9 @@
 // The staff's list of accounts. For anyone else the query is refused, and they get the error page.
-import widgets/dialog
 import ../../src/account
 import ../../src/people { Person }
 import ../../src/roles { Role }
 import ./layout { Field, Shell }
+import ./releasing { confirm_release }
 
 table title_of(role: Role) -> Str {
   :member => "volunteer"
@@ -71,7 +71,7 @@ view PersonRow(person: Person, is_admin: Bool) {
         on.click={
           if person.is_disabled {
             await Server.people.set_disabled(person.id, false)
-          } else if await confirm_release(person, "Disable {person.name}?", "Disable")
+          } else if await confirm_release(person.id, "Disable {person.name}?", "Disable")
               is some(places) {
             await Server.people.set_disabled(person.id, true, places)
           }
@@ -84,7 +84,7 @@ view PersonRow(person: Person, is_admin: Bool) {
           aria-label="Delete {person.email}"
           on.click={
             question = "Delete {person.name}'s invitation?"
-            if await confirm_release(person, question, "Delete") is some(places) {
+            if await confirm_release(person.id, question, "Delete") is some(places) {
               await Server.people.withdraw(person.id, places)
             }
           }
@@ -94,13 +94,4 @@ view PersonRow(person: Person, is_admin: Bool) {
       }
     }
   </li>
-}
-
-// Asks only if they'd lose a place. Returns how many, or none if the organizer thinks better of it.
-fn confirm_release(person: Person, question: Str, verb: Str) -> Int? {
-  count = await Server.people.places_at_stake(person.id)
-  detail = "{count.with_noun("place", "places")} will be released. This can't be undone."
-  is_agreed =
-    count == 0 or await dialog.confirm(question, detail: detail, accept: verb, is_destructive: true)
-  if is_agreed { count } else { none }
 }
