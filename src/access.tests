@@ -16,6 +16,7 @@ import ./messages
 import ./kettles
 import ./jars
 import ./sample
+import ./helpers
 
 // This fails if a user can see or change what's another's, or use what's only for staff. It finds
 // each export by itself. What the app is meant to share is listed here.
@@ -101,6 +102,9 @@ test "nobody else can tell that a swap has been asked for, not even an organizer
 
     // The organizer tries the writes that are hers alone.
     _ = organizer.post_call(Server.kettles.extend(offered.kettle_id, Seen.of(at(12)), 1))
+    _ = organizer.post_call(Server.duty.took_paddle_on_time(swap.asker, offered))
+    _ = organizer.post_call(Server.helpers.step_in_new_guest(offered, "Flo"))
+    _ = organizer.post_call(Server.people.release_late(swap.asker, offered, 1))
     _ = organizer.post_call(Server.jars.vouch(swap.asker, offered))
     _ = organizer.post_call(Server.jars.share_out(Seen.of(0)))
     _ = organizer.post_call(Server.sample.load("UTC"))
@@ -152,6 +156,7 @@ fn set_up_users(name: Str) -> Customer {
     staff_only: [
       "/_calls/people/*",
       "/_calls/boils/* except /_calls/boils/earlier",
+      "/_calls/duty/took_paddle_on_time",
       "/_calls/kettles/*",
       "/_calls/helpers/*",
       "/_calls/jars/* except /_calls/jars/sheet",

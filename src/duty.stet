@@ -1,5 +1,5 @@
 // Starting work. `person` is the caller, or anyone at all if that's an organizer.
-import server/backend { Tx, User }
+import server/backend { Staff, Tx, User }
 import ../share/shift { Shift }
 import ./access
 import ./model/attendance
@@ -13,6 +13,18 @@ export mutation take_paddle(user: User, edit db: State, edit tx: Tx, person: Tex
   access.check_acts_for(user, person)
   access.change_boil(edit db, user, tx, (edit boil, now) => {
     paddle.hand_over(edit boil, person, turn, now)
+  })
+}
+
+export mutation took_paddle_on_time(
+  staff: Staff,
+  edit db: State,
+  edit tx: Tx,
+  person: Text,
+  turn: Shift,
+) {
+  access.change_boil(edit db, User.of_staff(staff), tx, (edit boil, now) => {
+    paddle.hand_over_on_time(edit boil, person, turn, now)
   })
 }
 

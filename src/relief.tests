@@ -6,7 +6,8 @@ import server/scenarios { TestClient, becomes_true }
 import ../share/shift { Shift }
 import ./account { joined }
 import ./cast {
-  at, board_of, book, id_of, kettle_of, kettle_page, names_on, planned, slot_at, wait_until,
+  add_kettle, at, board_of, book, id_of, kettle_of, kettle_page, names_on, planned, slot_at,
+  wait_until,
 }
 import ./duty
 import ./helpers
@@ -429,5 +430,79 @@ test "places are released only by an organizer who was told how many, of someone
     bo.send(Server.duty.take_paddle(id_of(bo), turn))
     expect organizer.send(releasing) fails e and e.message == not_late
     expect news_for(bo).is_empty() and news_for(cy).is_empty()
+  })
+}
+
+test "only an organizer can say that a handover was on time" with test_tabs {
+  play(() => {
+    Crew { organizer, bo, cy, .. } = ann_stirring()
+    wait_until(at(10, 15))
+    tab = organizer.open_tab("/")
+    expect tab.is_visible("Hand the paddle to Bo") and not tab.is_visible("Bo took it on time")
+    tab.close()
+
+    wait_until(at(10, 28))
+    bos = bo.open_tab("/")
+    expect bos.is_visible("I have the paddle") and not bos.is_visible("I took it on time")
+    expect bo.send(Server.duty.took_paddle_on_time(id_of(bo), turn_at(bo, at(10, 20)))) fails e
+      and e.kind is :forbidden
+    bos.close()
+
+    office = organizer.open_tab("/")
+    if each(true, false) {
+      office.click("Bo took it on time")
+    } else {
+      office.click("Copper, 10:20–10:40 am: Bo")
+      office.click(css("dialog button", text: "Bo took it on time"))
+    }
+
+    expect office.texts(css(".paddle p"))[0] == "Bo has the paddle since 10:20 am"
+    office.close()
+    take_on_time(cy, at(10, 40))
+    expect times(bo) == ["Ann 20", "Bo 20"]
+  })
+}
+
+test "an organizer can have been on time herself, but not for a fire or once she has stepped in"
+    with test_tabs {
+  play(() => {
+    (organizer, ann) = (planned(), joined("Ann"))
+    (turn, _) = (book(organizer, :stirring, at(10)), book(ann, :fire, at(10)))
+    wait_until(at(10, 8))
+    on_time = Server.duty.took_paddle_on_time(id_of(ann), slot_at(ann, :fire, at(10)).shift)
+    expect organizer.send(on_time) fails e and e.kind is :invalid
+    expect not slot_at(organizer, :fire, at(10)).holders[0].may_say_on_time
+    if each(true, false) {
+      organizer.open_tab("/").click("I took it on time")
+      expect kettle_of(ann).on_duty?.since == "10:00 am"
+    } else {
+      step_in(organizer, at(10))
+      expect organizer.send(Server.duty.took_paddle_on_time(id_of(organizer), turn)) fails e
+        and e.message == "You're on that shift already."
+    }
+  })
+}
+
+test "someone who was at another paddle wasn't on time, and can only take this one from now"
+    with test_tabs {
+  play(() => {
+    Crew { organizer, ann, bo, di, .. } = all_booked()
+    add_kettle(organizer, "Iron", 9)
+    _ = book(bo, :stirring, at(9, 40), kettle: "Iron")
+    take_on_time(bo, at(9, 40), kettle: "Iron")
+    take_on_time(ann, at(10))
+    wait_until(at(10, 23))
+    step_in(di, at(10, 20), kettle: "Iron")
+    expect names_on(di, :stirring, at(10, 20), kettle: "Iron") == ["Di"]
+
+    wait_until(at(10, 28))
+    tab = organizer.open_tab("/")
+    tab.click("Bo took it on time")
+    expect tab.is_visible(
+      "Bo has had another paddle since that turn began, so this can only count from now."
+    )
+    tab.click("Hand the paddle to Bo")
+    expect kettle_of(bo).on_duty?.since == "10:28 am"
+    expect times(bo) == ["Bo 43", "Ann 28", "Di 5"]
   })
 }

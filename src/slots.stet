@@ -18,6 +18,7 @@ pub data Holder {
   is_me: Bool,
   has_arrived: Bool,
   may_start: Bool,
+  may_say_on_time: Bool,  // That can still be refused, and she's then told why.
   may_give_up: Bool,
   may_swap: Bool,
 }
@@ -59,12 +60,15 @@ fn holder(boil: Boil, words: Words, user: User, place: Place, now: Moment) -> Ho
   id = try place.holder
   is_open = boil.shares is none
   may_act = is_open and access.acts_for(user, id)
+  may_start = may_act and can_start(boil, id, place.shift, now)
+  has_turn_begun = place.shift.job is :stirring and place.shift.starts < now
   Holder {
     id,
     name: words.name(id),
     is_me: id == user.id,
     has_arrived: place.has_arrived,
-    may_start: may_act and can_start(boil, id, place.shift, now),
+    may_start,
+    may_say_on_time: may_start and access.is_organizer(user) and has_turn_begun,
     may_swap: is_open
       and not boil.guests.has(id)
       and swapping.is_swappable(boil.roster, id, place.shift, now),

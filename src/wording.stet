@@ -83,6 +83,9 @@ pub fn Words.refusal(self, refusal: Refusal) -> Text {
       "{@who_is(person)} the one stirring there. Someone else has to take the paddle."
     :has_another_paddle(person, kettle_id) => "{@who_is(person)} still stirring at {@kettle(kettle_id)}. Someone has to take that paddle first."
     :paddle_has_moved_on => "The paddle has gone on to a later turn."
+    :turn_has_been_stirred =>
+      "Someone has already had the paddle for that turn, so this can only count from now."
+    :had_another_paddle(person) => "{@who_has(person)} had another paddle since that turn began, so this can only count from now."
     :relief_is_not_needed => "That kettle doesn't need relief now."
     :turn_is_not_running =>
       "That turn isn't the one that's running now. Have another look at the kettle."

@@ -1,7 +1,7 @@
 // What needs the reader just now, at the top of a screen.
 import ../../src/board { Board }
 import ./message_prompt { MessagePrompt }
-import ./start_button { StartButton }
+import ./start_button { OnTimeButton, StartButton }
 import ./swap_views { SwapPrompt }
 
 pub view ForYou(board: Board) {
@@ -25,6 +25,7 @@ pub view ForYou(board: Board) {
         <div class="prompt">
           <p><strong>"You're up at {kettle.name}."</strong>"{slot.shift.job.doing}, {slot.time}"</p>
           <StartButton slot={slot} holder={holder} class="primary big"/>
+          <OnTimeButton slot={slot} holder={holder} class="big"/>
         </div>
       }
     }

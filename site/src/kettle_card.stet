@@ -5,7 +5,7 @@ import ./kettle_controls { KettleControls }
 import ./ribbon { Ribbon }
 import ./shift_sheet
 import ./slot_row { TakeButton }
-import ./start_button { StartButton }
+import ./start_button { OnTimeButton, StartButton }
 import ./step_in_button { StepInButton }
 
 pub view KettleSummary(board: Board, kettle: KettleView) {
@@ -66,6 +66,7 @@ view Paddle(kettle: KettleView) {
     for slot in kettle.slots if slot.shift.job is :stirring {
       for holder in slot.holders if holder.may_start and not holder.is_me {
         <StartButton slot={slot} holder={holder} class="big"/>
+        <OnTimeButton slot={slot} holder={holder} class="big"/>
       }
     }
   </div>

@@ -7,7 +7,7 @@ import ../../src/slots { Holder, Slot }
 import ./book_someone { BookSomeone }
 import ./find_relief { FindRelief }
 import ./slot_row { TakeButton }
-import ./start_button { StartButton }
+import ./start_button { OnTimeButton, StartButton }
 import ./swap_views { SwapOffers }
 
 var chosen: Shift? = none
@@ -69,6 +69,7 @@ view HolderRow(slot: Slot, holder: Holder) {
     }
     if holder.may_start {
       <StartButton slot={slot} holder={holder} class="primary"/>
+      <OnTimeButton slot={slot} holder={holder}/>
     }
     if holder.may_give_up {
       <button on.click={await give_up(holder, slot)}>

@@ -1,4 +1,4 @@
-// The button that confirms that someone has started their shift.
+// The buttons that confirm that someone has started their shift.
 import ../../src/duty
 import ../../src/slots { Holder, Slot }
 
@@ -21,5 +21,14 @@ pub view StartButton(slot: Slot, holder: Holder, ...button) {
       (false, true) => "I'm here"
       (false, false) => "Check {holder.name} in"
     }
+  </button>
+}
+
+// For an organizer, if a stirrer took over at the turn's start and only forgot to confirm.
+pub view OnTimeButton(slot: Slot, holder: Holder, ...button) {
+  if not holder.may_say_on_time { return }
+
+  <button on.click={await Server.duty.took_paddle_on_time(holder.id, slot.shift)} ...>
+    "{if holder.is_me { "I" } else { holder.name }} took it on time"
   </button>
 }

@@ -75,12 +75,103 @@ pub fn hand_over(edit boil: Boil, person: Str, turn: Shift, now: Moment) {
   pass_to(edit boil, person, turn, now)
 }
 
-// The caller has checked that they may have it. One stirrer's time ends just as the other's begins.
+// An organizer's word that the holder took over at the turn's start, and only forgot to confirm.
+pub fn hand_over_on_time(edit boil: Boil, person: Str, turn: Shift, now: Moment) {
+  spec has_had_another = any stint in (old boil).stints {
+    stint.person == person and stint.job is :stirring and turn.starts < stint.ends
+  }
+
+  spec is_from_an_earlier_turn = every it in (old boil).kettles {
+    if it.id == turn.kettle_id and it.stage is :stirred(duty) {
+      duty.turn_starts < turn.starts and duty.since <= turn.starts
+    }
+  }
+
+  claim succeeds
+    == (may_take(old boil, person, turn, now)
+      and turn.starts <= now
+      and is_from_an_earlier_turn
+      and not has_had_another)
+  claim if fails { identical(boil, old boil) }
+
+  // They have the paddle from the turn's start, and the earlier stirrer's time ends there.
+  spec handed = (old boil).kettles.find_where(it => it.id == turn.kettle_id)
+  spec new_duty = Duty { person, since: turn.starts, turn_starts: turn.starts }
+  claim boil.kettles.size == (old boil).kettles.size
+  claim every i, was in (old boil).kettles {
+    boil.kettles[i]
+      == if succeeds and handed == i { Kettle { ..was, stage: :stirred(new_duty) } } else { was }
+  }
+
+  claim if succeeds and handed is some(i) {
+    boil.stints == (old boil).stints + owed_for_stirring((old boil).kettles[i], turn.starts)
+  }
+
+  // The harm: a minute at the paddle that then counts for two people, or for nobody.
+  claim if succeeds and handed is some(i) { has_no_seam(old boil, boil, i, turn.starts) }
+
+  // Nobody gains or loses a place, and nothing else changes.
+  claim boil.roster.places.size == (old boil).roster.places.size
+  claim every i, was in (old boil).roster.places {
+    (boil.roster.places[i].shift, boil.roster.places[i].holder) == (was.shift, was.holder)
+  }
+
+  claim identical(boil, Boil {
+    ..old boil,
+    kettles: boil.kettles,
+    stints: boil.stints,
+    roster: boil.roster,
+  })
+
+  claim if is_laid_out(old boil) { is_laid_out(boil) }
+
+  if obstacle(boil, person, turn, now) is some(refusal) { fail refusal }
+  if now < turn.starts { fail Refusal.turn_is_not_running }
+  if boil.kettles.any(it => it.id == turn.kettle_id and was_taken_for(it, turn)) {
+    fail Refusal.turn_has_been_stirred
+  }
+
+  if rests_from(boil, person, now) is some(let_go) and turn.starts < let_go {
+    fail Refusal.had_another_paddle(person)
+  }
+
+  hand_over(edit boil, person, turn, turn.starts)
+}
+
+// Its stirrer took the paddle for this turn, or during it.
+fn was_taken_for(kettle: Kettle, turn: Shift) -> Bool {
+  kettle.duty() is some(duty) and (turn.starts <= duty.turn_starts or turn.starts < duty.since)
+}
+
+// The caller has checked that they may have it.
 pub fn pass_to(edit boil: Boil, person: Str, turn: Shift, since: Moment) {
+  // The exception is for a clock that has been set back past the last handover.
+  claim if succeeds and (old boil).kettles.find_where(it => it.id == turn.kettle_id) is some(i) {
+    since < ((old boil).kettles[i].duty()?.since else since)
+      or has_no_seam(old boil, boil, i, since)
+  }
+
   at = kettle.position(boil, turn.kettle_id)
   boil.roster.mark_arrived(person, turn)
   if boil.kettles[at].stint_until(since) is some(stint) { boil.stints.push(stint) }
   boil.kettles[at].stage = :stirred(Duty { person, since, turn_starts: turn.starts })
+}
+
+// Each moment at that kettle counts for as many stirrers as it did, except that if nobody had the
+// paddle, one more has it from `since`.
+spec fn has_no_seam(before: Boil, after: Boil, index: Int, since: Moment) -> Bool {
+  (was, kettle) = (before.kettles[index], after.kettles[index])
+  every at: Moment {
+    first = if was.duty() is none and since <= at { 1 } else { 0 }
+    stirrers_at(after.stints, kettle, at) == stirrers_at(before.stints, was, at) + first
+  }
+}
+
+spec fn stirrers_at(stints: [Stint], kettle: Kettle, at: Moment) -> Int {
+  on_duty = if kettle.stage is :stirred(duty) and duty.since <= at { 1 } else { 0 }
+  on_duty + stints.count(it => {
+    it.kettle_id == kettle.id and it.job is :stirring and it.starts <= at < it.ends
+  })
 }
 
 // The rule for a handover, which `obstacle` has its own version of.

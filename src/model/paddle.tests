@@ -55,3 +55,59 @@ test "a kettle that's off the fire stays off, even if the clock is set back" {
   cut_short = copy boil.roster.shifts_of("bo")[0]
   expect hand_over(edit boil, "bo", cut_short, at(9, 24)) fails Refusal.kettle_is_off
 }
+
+test "a handover that was on time moves the minutes, and the earlier stirrer's rest begins then" {
+  var boil = under_way()
+  hand_over_on_time(edit boil, "bo", turn(9, 20), each(at(9, 20), at(9, 28), at(9, 39)))
+  expect boil.kettles[0].duty()?.since == at(9, 20)
+  expect boil.stints.map(it => (it.starts, it.ends)) == [(at(9), at(9, 20))]
+  expect booking.obstacle(boil, "ann", turn(9, 40, kettle_id: "iron"), at(9, 39)) is none
+}
+
+test "the first stirrer can have been on time, but only while the turn is running" {
+  var boil = boil_of(["copper"])
+  boil.roster.book("ann", turn(9, 20))
+  expect hand_over_on_time(
+    edit boil,
+    "ann",
+    turn(9, 20),
+    at(9, 19),
+  ) fails Refusal.turn_is_not_running
+  expect hand_over_on_time(edit boil, "ann", turn(9, 20), at(9, 40)) fails Refusal.shift_is_over
+  hand_over_on_time(edit boil, "ann", turn(9, 20), at(9, 30))
+  expect boil.kettles[0].duty()?.since == at(9, 20) and boil.stints.is_empty()
+}
+
+test "nobody was on time for a turn that someone has had the paddle for, even from before it" {
+  var boil = under_way()
+  taken = each(at(9, 12), at(9, 20), at(9, 22))
+  hand_over(edit boil, "bo", turn(9, 20), taken)
+  booking.give_up(edit boil, "bo", turn(9, 20), taken)
+  booking.book(edit boil, "di", turn(9, 20), taken)
+  expect hand_over_on_time(
+    edit boil,
+    "di",
+    turn(9, 20),
+    at(9, 28),
+  ) fails Refusal.turn_has_been_stirred
+}
+
+test "someone can have been on time if they let go of another paddle by the turn's start" {
+  var boil = under_way()
+  (cys, dis) = (turn(9, kettle_id: "iron"), turn(9, 40, kettle_id: "iron"))
+  boil.roster.book("cy", cys)
+  boil.roster.book("di", dis)
+  hand_over(edit boil, "cy", cys, at(9))
+  let_go = each(at(9, 40), at(9, 41))
+  hand_over(edit boil, "di", dis, let_go)
+  if let_go == at(9, 40) {
+    hand_over_on_time(edit boil, "cy", turn(9, 40), at(9, 45))
+  } else {
+    expect hand_over_on_time(
+      edit boil,
+      "cy",
+      turn(9, 40),
+      at(9, 45),
+    ) fails Refusal.had_another_paddle("cy")
+  }
+}

@@ -24,6 +24,8 @@ pub type Refusal =
   | has_this_paddle(person: Text)
   | has_another_paddle(person: Text, kettle_id: Text)
   | paddle_has_moved_on
+  | turn_has_been_stirred
+  | had_another_paddle(person: Text)
   // Relief
   | relief_is_not_needed
   | turn_is_not_running
