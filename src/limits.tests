@@ -6,6 +6,7 @@ import ./model/booking
 import ./model/notices
 import ./model/paddle
 import ./model/refusal { Refusal }
+import ./model/relief
 import ./model/roster { Place }
 import ./model/samples { at, boil_of, turn }
 import ./model/sharing
@@ -16,7 +17,7 @@ import ./outlook
 import ./state { State }
 import ./wording { Words }
 
-type Person = ann | bo | cy | di
+type Person = ann | bo | cy | di | ed  // Ed starts with no place, so he's free to step in.
 type Pot = copper | iron
 
 // A number picks one of the shifts that the step could be about.
@@ -25,6 +26,8 @@ type Step =
   | book(Person, u8)
   | give_up(Person, u8)
   | start(Person)
+  | on_time(Person)
+  | step_in(Person, Pot)
   | swap(Person, u8, Person, u8)
   | extend(Pot)
   | take_off(Pot, Bool)
@@ -36,6 +39,11 @@ fn pick(shifts: [Shift], number: u8) -> Shift {
 
 fn next_shift(boil: Boil, person: Person, now: Moment) -> Shift {
   pick(boil.roster.shifts_of(person.name).filter(it => now < it.ends), 0)
+}
+
+fn running_turn(boil: Boil, pot: Pot, now: Moment) -> Shift {
+  turns = boil.roster.shifts().filter(it => it.kettle_id == pot.name and it.job is :stirring)
+  pick(turns.filter(it => it.starts <= now < it.ends), 0)
 }
 
 // Returns the volunteer who made the last change, or none if it was an organizer.
@@ -60,6 +68,14 @@ fn play(edit boil: Boil, step: Step, now: Moment) -> Text? {
         attendance.check_in(edit boil, person.name, shift, now)
       }
 
+      person.name
+    }
+    :on_time(person) => {
+      paddle.hand_over_on_time(edit boil, person.name, next_shift(boil, person, now), now)
+      none
+    }
+    :step_in(person, pot) => {
+      relief.step_in(edit boil, person.name, running_turn(boil, pot, now), now)
       person.name
     }
     :swap(asker, offered, partner, wanted) => {
@@ -125,7 +141,8 @@ test "any day that the model allows keeps the rules" (steps: List<Step>) {
       expect changes_only_own_time(boil, changed, person)
     }
 
-    expect hands_over_properly(boil, changed, now, person => volunteer == person)
+    confirmed = if step is :on_time(person) { some(Text(person.name)) } else { volunteer }
+    expect hands_over_properly(boil, changed, now, person => confirmed == person)
     expect has_one_paddle_each(changed) and changed.kettles.all(it => turns_cover(changed, it))
     expect is_within_caps(changed) and keeps_caps(boil, changed, now)
     expect work.tally(changed, now).all(worker => 1m * worker.minutes <= now - at(8, 50))
@@ -234,6 +251,7 @@ data Minute { person: Text, kettle_id: Text, job: Job, at: Moment }
 // stints.
 data Onlooker {
   paddles: Map<Text, Text> = Map(),  // by kettle
+  due: Map<Text, Moment> = Map(),    // when the turn ends that each kettle's paddle was taken for
   checked_in: List<(Text, Shift)> = [],
   noted: List<Minute> = [],
 }
@@ -248,17 +266,34 @@ fn Onlooker.note(edit self, at: Moment) {
   }
 }
 
+fn Onlooker.hand_over(edit self, person: Person, turn: Shift) {
+  @paddles[turn.kettle_id] = person.name
+  @due[turn.kettle_id] = turn.ends
+}
+
 // `boil` is as it was before the step, which has been allowed.
 fn Onlooker.watch(edit self, boil: Boil, step: Step, now: Moment) {
   match step {
     :start(person) => {
       shift = next_shift(boil, person, now)
       if shift.job is :stirring {
-        @paddles[shift.kettle_id] = person.name
+        @hand_over(person, shift)
       } else {
         @checked_in.push((person.name, shift))
       }
     }
+    :on_time(person) => {
+      turn = next_shift(boil, person, now)
+      @hand_over(person, turn)
+      @noted.retain(
+        it => it.kettle_id != turn.kettle_id or it.job is not :stirring or it.at < turn.starts
+      )
+      for minute in 0..(now - turn.starts) / 1m {
+        at = turn.starts + 1m * minute
+        @noted.push(Minute { person: person.name, kettle_id: turn.kettle_id, job: :stirring, at })
+      }
+    }
+    :step_in(person, pot) => @hand_over(person, running_turn(boil, pot, now))
     :give_up(person, number) => {
       shift = pick(boil.roster.shifts_of(person.name), number)
       @checked_in.retain(((who, on)) => who != person.name or on != shift)
@@ -298,6 +333,55 @@ test "paddles and minutes are what an onlooker would have seen" (steps: List<(St
     for person in Person.all {
       own = shares.filter(share => share.person == person.name)
       expect own.sum(share => share.minutes) == onlooker.minutes_of(person.name)
+    }
+
+    // Each minute that a paddle was held is credited once, and to someone who held no other then.
+    stirred = onlooker.noted.filter(it => it.job is :stirring)
+    credited = boil.stints + boil.kettles.filter_map(it => it.stint_until(now))
+    expect credited.filter(it => it.job is :stirring).sum(it => (it.ends - it.starts) / 1m)
+      == stirred.size
+    expect Set.of(stirred.map(it => (copy it.person, it.at))).size == stirred.size
+  }
+}
+
+fn Onlooker.sees_need(self, kettle: Kettle, now: Moment) -> Bool {
+  due = @due.get(kettle.id) else kettle.starts
+  kettle.stage is not :off(_) and now < kettle.ends and now - due >= 5m
+}
+
+fn as_if_open(take boil: Boil, shift: Shift) -> Boil {
+  for holder in boil.roster.crew_of(shift) { boil.roster.release(holder, shift) }
+  boil
+}
+
+test "just those who have no paddle and could book the running turn can step in, when it's needed" (
+  steps: List<(Step, u8)>,
+) {
+  var boil = busy_morning(), now = at(9), onlooker = Onlooker {}
+  for (step, pause) in steps {
+    now += 1m * (pause % 12)
+    var changed = copy boil
+    _ = play(edit changed, step, now) catch _ { continue }
+    onlooker.watch(boil, step, now)
+    boil = changed
+
+    db = State {}
+    for pot in Pot.all {
+      kettle = boil.kettles[Int(pot)]
+      shown = outlook.of(boil, kettle, Words(db, boil, "newcomer"), now)
+      is_needed = onlooker.sees_need(kettle, now)
+      expect not is_needed or shown.mood is :pressing
+
+      turn = running_turn(boil, pot, now) catch _ { continue }
+      expect relief.turn_to_relieve(boil, kettle, now) == if is_needed { some(turn) } else { none }
+      for person in Person.all {
+        refusal = relief.obstacle(boil, person.name, turn, now)
+        if is_needed and not onlooker.paddles.values().has(person.name) {
+          expect refusal == booking.obstacle(as_if_open(boil, turn), person.name, turn, now)
+        } else {
+          expect refusal is not none
+        }
+      }
     }
   }
 }
