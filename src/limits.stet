@@ -37,7 +37,9 @@ pub fn hands_over_properly(
     duty = kettle.duty() else return kettle.stage is :off(_)
     if duty.person == earlier.duty()?.person { return false }
     may_confirm(duty.person) and was.roster.places.any(place => {
-      (place.holder == duty.person or steps_in(was, boil, duty.person, place.shift, now))
+      is_taken_over = steps_in(earlier, kettle, duty.person, place.shift, now)
+        and boil.roster.holds(duty.person, place.shift)
+      (place.holder == duty.person or is_taken_over)
         and place.shift.kettle_id == kettle.id
         and place.shift.job is :stirring
         and place.shift.starts == duty.turn_starts
@@ -45,18 +47,14 @@ pub fn hands_over_properly(
   })
 }
 
-// The shift is the running turn of a kettle that needed relief, and this person now has both it and
-// the paddle.
-fn steps_in(was: Boil, boil: Boil, person: Str, shift: Shift, now: Moment) -> Bool {
-  shift.job is :stirring
+// The kettle needed relief, the shift is its running turn, and this person has the paddle for it
+// from now.
+fn steps_in(earlier: Kettle, kettle: Kettle, person: Str, shift: Shift, now: Moment) -> Bool {
+  needs_relief(earlier, now)
+    and shift.kettle_id == earlier.id
+    and shift.job is :stirring
     and shift.starts <= now < shift.ends
-    and (any i, earlier in was.kettles {
-      earlier.id == shift.kettle_id
-        and needs_relief(earlier, now)
-        and boil.kettles.get(i)?.stage
-          == :stirred(Duty { person, since: now, turn_starts: shift.starts })
-    })
-    and boil.roster.holds(person, shift)
+    and kettle.stage == :stirred(Duty { person, since: now, turn_starts: shift.starts })
 }
 
 fn needs_relief(kettle: Kettle, now: Moment) -> Bool {
@@ -140,7 +138,13 @@ pub fn changes_only_own_places(was: Boil, boil: Boil, person: Str, now: Moment) 
       and (changed == place
         or (may_move(was, person, place.holder, place.shift)
           and may_move(was, person, changed.holder, place.shift))
-        or (changed.holder == person and steps_in(was, boil, person, place.shift, now)))
+        or (changed.holder == person and steps_in_for(was, boil, person, place.shift, now)))
+  }
+}
+
+fn steps_in_for(was: Boil, boil: Boil, person: Str, shift: Shift, now: Moment) -> Bool {
+  any i, earlier in was.kettles {
+    boil.kettles.get(i) is some(kettle) and steps_in(earlier, kettle, person, shift, now)
   }
 }
 

@@ -111,6 +111,13 @@ pub fn step_in(edit boil: Boil, person: Str, turn: Shift, now: Moment) {
     notices: boil.notices,
   })
 
+  // The rest is for the proofs of `State.rules`.
+  claim if succeeds {
+    boil.roster.holds(person, turn)
+      and relieved is some(i)
+      and is_overdue((old boil).kettles[i], now)
+  }
+
   claim if is_laid_out(old boil) { is_laid_out(boil) }
 
   if obstacle(boil, person, turn, now) is some(refusal) { fail refusal }
