@@ -349,10 +349,34 @@ test "a new helper is stepped in in one go, and isn't added if that's refused" w
     expect di.send(adding) fails e and e.kind is :forbidden
 
     tab = finding_someone(organizer)
+    expect not tab.is_focused("Or someone without a phone")
     tab.type("Or someone without a phone", "Flo")
     tab.click("Step them in")
     expect names_on(di, :stirring, at(10, 20)) == ["Flo"] and kettle_of(di).on_duty?.name == "Flo"
     expect news_for(organizer).is_empty()
+
+    tab.click("Close")
+    wait_until(at(10, 45))
+    tab.click("Find someone for Copper")
+    expect tab.value("Or someone without a phone") == ""
+    tab.type("Or someone without a phone", "flo")
+    tab.click("Step them in")
+    expect tab.screen().contains("Someone of that name is on the list already.")
+  })
+}
+
+test "an organizer whose step in comes too late is told why" with test_tabs {
+  play(() => {
+    Crew { organizer, bo, .. } = ann_stirring()
+    wait_until(at(10, 26))
+    tab = finding_someone(organizer)
+    tab.type("Or someone without a phone", "Flo")
+    tab.set_network(:offline)
+    tab.click(each("Step in Di", "Step them in"))
+    bo.send(Server.duty.take_paddle(id_of(bo), turn_at(bo, at(10, 20))))
+    tab.set_network(:ok)
+    expect becomes_true(20s, () => tab.screen().contains("That kettle doesn't need relief now."))
+    expect kettle_of(bo).on_duty?.name == "Bo"
   })
 }
 
