@@ -1,7 +1,7 @@
 #!/usr/bin/env python3
 # Builds the largest boil that the server allows, books every guest it can have, and checks that the
 # built server still shows the board, before and after a restart. Each time, it also disables
-# someone who has as many turns as one person can.
+# someone who has as many turns as one person can. Every kettle needs relief at first, and some get it.
 import datetime
 import json
 import os
@@ -36,11 +36,14 @@ def start(data):
 
 
 def build_boil():
-    day = datetime.date.today() + datetime.timedelta(days=2)
-    call("boils/plan", zone="UTC", title="Largest boil", day=day.isoformat())
+    # The kettles started 6 minutes ago, in a zone where it's about noon, so that was today.
+    now = datetime.datetime.now(datetime.timezone.utc)
+    hours_ahead = 12 - now.hour
+    began = now + datetime.timedelta(hours=hours_ahead, minutes=-6)
+    call("boils/plan", zone=f"Etc/GMT{-hours_ahead:+}", title="Largest boil", day=began.date().isoformat())
     plan = {"hours": 12, "turn_minutes": 15, "fire_cap": 8, "filling_minutes": 180, "filling_cap": 8}
     for number in range(8):
-        call("kettles/add", starts="03:00", plan=plan | {"name": f"Kettle {number}"})
+        call("kettles/add", starts=f"{began:%H:%M}", plan=plan | {"name": f"Kettle {number}"})
 
     # One turn at a time makes the most shifts, since each extension adds a fire shift.
     for kettle in call("board/today")["kettles"]:
@@ -49,7 +52,8 @@ def build_boil():
             call("kettles/extend", id=kettle["id"], seen_end=ends.isoformat(), turns=1)
             ends += datetime.timedelta(minutes=15)
 
-    for number, slot in enumerate(slots()[:200]):
+    # The last guest steps in later.
+    for number, slot in enumerate(slots()[:199]):
         call("helpers/book_new_guest", shift=slot["shift"], name=f"Guest {number}")
 
 
@@ -63,6 +67,25 @@ def check_board():
     print(f"The board took {time.monotonic() - began:.3f} s.")
     assert len(shown) == 8 * (72 + 12 + 24 + 1), len(shown)
     assert sum(len(slot["holders"]) for slot in shown) == 200
+
+
+def timed(route, **arguments):
+    began = time.monotonic()
+    reply = call(route, **arguments)
+    print(f"{route} took {time.monotonic() - began:.3f} s.")
+    return reply
+
+
+def check_relief():
+    turns = [kettle["relief"]["turn"] for kettle in timed("board/today")["kettles"]]
+    first, second = [timed("helpers/relievers_for", turn=turn) for turn in turns[:2]]
+    assert first["late"]["name"] == "Guest 0" and len(first["free"]) > 180, first
+    timed("duty/took_paddle_on_time", person=first["late"]["id"], turn=turns[0])
+    timed("people/release_late", id=second["late"]["id"], turn=turns[1], confirmed_places=1)
+    timed("duty/step_in", person=second["late"]["id"], turn=turns[2])
+    timed("helpers/step_in_new_guest", turn=turns[3], name="Guest 199")
+    is_stirred = [kettle.get("on_duty") is not None for kettle in call("board/today")["kettles"]]
+    assert is_stirred == [True, False, True, True] + [False] * 4, is_stirred
 
 
 def check_leaving():
@@ -86,6 +109,7 @@ with tempfile.TemporaryDirectory() as folder:
             call("account/sign_in", **ADMIN)
             if is_first_run:
                 build_boil()
+                check_relief()
             check_leaving()
             check_board()
         finally:
