@@ -76,7 +76,7 @@ Relief:
 - A kettle needs relief from 5 minutes after the end of the turn that its stirrer took the paddle for, or 5 minutes after its start if nobody has taken it, until the next handover. One that's off or has reached its planned end doesn't, so one that overruns must be extended first.
 - The running turn is the one whose hours include this minute. If relief is needed, someone is stirring and that turn is held, the headline is "Relief is late", under how long they've had the paddle. The stirrer reads that as "You have stirred for 25 minutes".
 - While a kettle needs relief, anyone who has no paddle and could book the running turn if it were open can step in. Once they confirm, they have that turn and the paddle from that minute. Whoever held the turn loses just that place, and is told who stepped in.
-- It's refused, with the reason, if relief isn't needed any more, the turn that was shown is no longer the running one, or a clash or rest would refuse a booking.
+- It's refused, with the reason, if relief isn't needed any more, the turn that was shown is no longer the running one, or a clash or rest would refuse a booking. So someone who missed the turn just before has to give that up first.
 - Until someone steps in, the late holder can take the paddle as usual. If they step in themselves, it's an ordinary handover, and nobody is told.
 - A stirrer isn't named as next or late at the kettle that they're stirring.
 - While relief is needed, an organizer's "Find someone" lists just those who could step in. She can step in any of them, who is told as for a booking, or a new helper. To book an open running turn without handing over the paddle, she taps it on the ribbon.

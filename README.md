@@ -1,6 +1,6 @@
 # Kettle Roster
 
-A shared roster for an outdoor apple butter boil. Volunteers take places on their phones as stirrers, fire tenders or jar fillers, and each kettle shows as a ribbon of turns under its next unattended stretch. The organizer sees who's free for a gap, extends a kettle that needs longer, and at dusk shares out the jars by time worked. NOTES.md has the rules.
+A shared roster for an outdoor apple butter boil. Volunteers take places on their phones as stirrers, fire tenders or jar fillers, and each kettle shows as a ribbon of turns under its next unattended stretch. If the next stirrer doesn't come, the kettle says so, and whoever is there can step in. The organizer sees who's free for a gap, extends a kettle that needs longer, and at dusk shares out the jars by time worked. NOTES.md has the rules.
 
 ## Starting it
 It's written in Stet, and needs Node 22.15 or later to build.
@@ -13,6 +13,8 @@ Admins make other people organizers, and can demote or disable each other. Organ
 
 Sharing out ends every filling for good, so reopening a boil moves no jars. That doesn't cover a boil that was shared by a release from before this rule. It keeps its shares, but if it's reopened, a filling that hadn't ended counts on to its end, and jars may move.
 
+A boil that an earlier release saved gets relief at once, even if it's under way. Going back is harder: once someone has lost a turn to a step in, a release from before relief won't start on that data.
+
 ## What's proved
 `stet prove` shows these for every input. They're about the server, and nothing about the page is proved. They cover calls that don't panic, and take Stet's store and sign-in on trust.
 
@@ -21,9 +23,9 @@ Sharing out ends every filling for good, so reopening a boil moves no jars. That
 | Promise | Where the proof stops |
 |-|-|
 | Nobody holds two places that overlap, or two stirring turns less than 15 minutes apart | It's about booked times. Rest after real stirring is in the next table |
-| A stirrer stays on duty until someone who holds a turn at that kettle confirms, or an organizer does for them, or an organizer takes the kettle off, which is for good. The boil can't be deleted meanwhile. Nobody holds two paddles | That a newer boil can't take its place on the screen is only tested |
+| A stirrer stays on duty until someone else who holds a turn at that kettle confirms, or steps in for its running turn while it needs relief, or an organizer does either for them, or an organizer takes the kettle off, which is for good. The boil can't be deleted meanwhile. Nobody holds two paddles | That a newer boil can't take its place on the screen is only tested |
 | From its start to its end, a kettle has exactly one place for a stirrer and its cap at the fire. It has one filling crew, which starts at its end until it comes off. No cap changes once the kettle is planned, except that a share-out drops a filling that hasn't begun | It starts from an empty store. Of a boil that an earlier release saved, only the caps are checked |
-| Only an organizer changes the plan. A volunteer changes only their own places and time, apart from a swap that they were asked for and the time of a stirrer they relieve. Nobody asks for a swap in another's name | How much time that may be, and what a swap may do, are in the next table. Leaving other people's notices alone is only tested |
+| Only an organizer changes the plan. A volunteer changes only their own places and time, apart from a swap that they were asked for, the running turn of a kettle that needs relief if they take its paddle too, and the time of a stirrer they relieve. Nobody asks for a swap in another's name | How much time that may be, and what a swap may do, are in the next table. Leaving other people's notices alone is only tested |
 | Saved shares add up to the jars counted, and a boil that's shared out can only be reopened | |
 | When a boil is shared out, no filling and nobody's recorded time runs on past that minute | That nobody has a paddle then is only tested |
 | Nobody sets another's phone number, only an organizer sets another's name, and no name is removed | |
@@ -33,12 +35,15 @@ Sharing out ends every filling for good, so reopening a boil moves no jars. That
 | Promise | Where | What's only tested |
 |-|-|-|
 | A booking goes through exactly if the boil is open, the shift has an open place and isn't over, the paddle hasn't passed it, and there's no clash. A turn also has to begin 15 minutes after that person really had a paddle, and after the end of the turn that they still have one for. Booking or giving up changes nobody else's place or time, and no paddle | model/booking | When a place can be given up, the time that's kept then, and that the routes first refuse anyone who is disabled or deleted |
-| Disabling someone, or deleting their invitation, changes no paddle, nobody's time and nobody else's place. That's proved of the two routes themselves. Exactly those of their places that aren't over and that they haven't started are released, each with a notice | people, model/booking | That the routes do release them, and the count and the question beforehand |
-| A handover goes through exactly if that person holds the turn and hasn't started it, it's from 10 minutes before the turn until its end, they have no other paddle, and the kettle isn't off or with a later turn. It changes that one paddle, and credits whoever is relieved up to then. One that's refused changes nothing | model/paddle | Marking them as having turned up |
+| Disabling someone, deleting their invitation or releasing them for being late changes no paddle, nobody's time and nobody else's place. That's proved of the three routes themselves. Exactly those of their places that aren't over and that they haven't started are released, each with a notice | people, model/booking | That the routes do release them, the count and the question beforehand, and that someone who is released for being late is late, and keeps their account |
+| A handover goes through exactly if that person holds the turn and hasn't started it, it's from 10 minutes before the turn until its end, they have no paddle, not even that one, and the kettle isn't off or with a later turn. It changes that one paddle, and credits whoever is relieved up to then. One that's refused changes nothing | model/paddle | Marking them as having turned up |
+| A step in goes through exactly if the kettle needs relief, the turn is its running one, and that person has no paddle, no clash and enough rest. They get that turn and the paddle from now, and whoever is relieved is credited up to then. No other place or paddle changes, and whoever loses the turn gets a notice. One that's refused changes nothing | model/relief | Who is offered it or listed, who is shown as late or next, a refusal's reason, and that the route first refuses anyone who is disabled or deleted |
+| A handover can be confirmed as on time exactly if it could be confirmed now, the turn has begun, the paddle wasn't taken for or during that turn, and the holder has no stirring recorded since it began. It changes that one paddle, and the earlier stirrer's time ends at the turn's start, where the new one's begins. One that's refused changes nothing | model/paddle | That only an organizer can, and when the earlier stirrer's rest begins |
+| When a paddle changes hands in any of those three ways, no moment at that kettle gains a second stirrer or loses its stirrer, unless the server's clock has been set back | model/paddle | That over a whole day each minute with a paddle counts for exactly one stirrer |
 | A swap that's asked for, declined, withdrawn or refused leaves every place alone. Only the partner can accept, and then it goes through exactly if it was asked for, neither place has begun, and neither person would have a clash or lack rest. Each lets go of the place they traded and gets the other's, and nobody gains or loses any other | model/swapping, swaps | When one can be asked for, when a request lapses, the notices, and that the route first refuses one whose asker is disabled or deleted |
 | A kettle on the fire can be extended to 18 hours. Open turns and fire shifts then fill the extra time, and the filling moves to the new end and keeps its length. Exactly those fillers who would have a clash lose their place and get a notice to choose again. No other place or paddle changes | model/timing | Showing the notice, and telling the fillers who stay |
 | Taking a kettle off credits its last stirrer, leaves the other kettles' paddles alone, and cuts short no time but that at its own fire. Exactly those whose turn or fire shift ran past that moment get a notice that it finished early | model/timing | When it's allowed, how much is cut, who keeps a place, when the filling moves, and that the notice comes just once |
-| The next gap starts at that kettle's earliest turn that's open and not over or passed by the paddle, and runs for just as long as its turns are open. With no gap, someone is down for every moment that's left, or has taken the paddle early for it. A kettle on the fire is never shown as calm if it has a gap, or has started with nobody on the paddle | model/gaps, model/layout, outlook | The headline's words |
+| The next gap starts at that kettle's earliest turn that's open and not over or passed by the paddle, and runs for just as long as its turns are open. With no gap, someone is down for every moment that's left, or has taken the paddle early for it. A kettle on the fire is never shown as calm if it has a gap, or has started with nobody on the paddle. One that needs relief is always shown as urgent | model/gaps, model/layout, outlook | The headline's words |
 | A check-in is only for the place's holder, and credits them from then, or the shift's start, to its end | model/attendance | That a fair one goes through, and an organizer's count of a missed one |
 | Each person's time is the minutes in which they were on duty or had work recorded, each counted once, plus any correction, and never less than none | model/work | That every recorded time is a whole minute, which the proof rests on, and making a correction |
 | Everyone who has worked gets one share, for their own minutes. It's less than one jar from exact, none for no work, and never fewer for more work. Sharing is refused only if a kettle isn't counted or nobody has worked. Everyone's recorded time and correction then come to the same minutes, however much later they're counted | model/sharing, model/split | Who gets a leftover jar, and that sharing again gives the same jars |
@@ -50,7 +55,7 @@ Sharing out ends every filling for good, so reopening a boil moves no jars. That
 That a new kettle's id isn't in use, and that a new or moved shift takes some time, are checked on every call. The proofs rest on both.
 
 ## What's tested
-`stet test --scripts` covers the rest. Scenes read back the ribbon, the headlines and the shares from the real page, and try stale screens, races, lost replies, strangers, restarts and a crash. Generated days are played against the rules, and against an onlooker who notes each minute who is working, and every turn that they offer has to be one that can be stirred. Others are shared out, reopened later and shared again, or have someone leave partway. Generated corrections have to move the time shown by just that much. The split is compared with the textbook method, and a script runs the largest boil through the built server.
+`stet test --scripts` covers the rest. Scenes read back the ribbon, the headlines and the shares from the real page, and try stale screens, races, lost replies, strangers, restarts and a crash. Generated days are played against the rules, and against an onlooker who notes each minute who is working, and every turn that they offer has to be one that can be stirred. On those days, who can step in is compared with who could book the running turn if it were open. Others are shared out, reopened later and shared again, or have someone leave partway. Generated corrections have to move the time shown by just that much. The split is compared with the textbook method, and a script runs the largest boil through the built server.
 
 For each secret, a scene is played twice and outsiders' replies are compared. That finds no arguments for a few routes, which `stet test` lists. Each race is run in only about a dozen orders, or fewer.
 
@@ -60,7 +65,7 @@ For each secret, a scene is played twice and outsiders' replies are compared. Th
 - proofs/found/ has the proofs that took a long search. `stet prove` keeps it up to date, so commit it.
 - site/src/ is the page, which starts in app.stet. It's always light, to be read in the sun.
 
-The page uses Stet's look, icons, avatar, dialog, toasts and data_table. It leaves out combobox, because the list of who's free has to show at once with a Call and a Book button on each row, and a phone's own picker suits the one other choice of a person. It leaves out tabs, since a kettle's three jobs are meant to be seen together, and menus, since hidden buttons are hard to find with one free hand.
+The page uses Stet's look, icons, avatar, dialog, toasts and data_table. It leaves out combobox, because the list of who's free has to show at once with a Call button and a Book or Step in button on each row, and a phone's own picker suits the one other choice of a person. It leaves out tabs, since a kettle's three jobs are meant to be seen together, and menus, since hidden buttons are hard to find with one free hand.
 
 ## Putting it online
 Stet's pages are experimental, and `stet doc KNOWN.pages` lists their known bugs.
