@@ -10,6 +10,7 @@ pub view FindRelief(turn: Shift) {
   live relievers = Server.helpers.relievers_for(turn)
 
   if @relievers?.late is some(late) { <LateHolder holder={late} turn={turn} key={late.id}/> }
+
   // Otherwise the name field would get the focus, and a phone's keyboard would cover the list.
   <p tabindex="-1" autofocus>"Whoever steps in gets this turn, and the paddle from now."</p>
   <WhosFree
