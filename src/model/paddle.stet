@@ -5,6 +5,7 @@ import ./boil { Boil, Stint }
 import ./kettle { Duty, Kettle }
 import ./layout { is_laid_out }
 import ./refusal { Refusal }
+import ./roster { Place }
 
 // Returns why this person can't take the paddle for this turn now, or none if they can.
 pub fn obstacle(boil: Boil, person: Str, turn: Shift, now: Moment) -> Refusal? {
@@ -145,6 +146,10 @@ fn was_taken_for(kettle: Kettle, turn: Shift) -> Bool {
 
 // The caller has checked that they may have it.
 pub fn pass_to(edit boil: Boil, person: Str, turn: Shift, since: Moment) {
+  claim if succeeds {
+    boil.roster.places.has(Place { shift: turn, holder: person, has_arrived: true })
+  }
+
   // The exception is for a clock that has been set back past the last handover.
   claim if succeeds and (old boil).kettles.find_where(it => it.id == turn.kettle_id) is some(i) {
     since < ((old boil).kettles[i].duty()?.since else since)
