@@ -1,13 +1,13 @@
 # Notes
 
 ## Open questions
-None.
+- When a kettle is put back, what should happen to a place that would then clash with its holder's place at another kettle? The ticket says that places move, and doesn't list a clash among its refusals, but nobody may hold both. For now it's like an extension: the kettle is put back, the place that would have moved is left open, and its holder is asked to choose again. The other way would be to refuse until an organizer has released one of the two.
 
 ## Rules that always hold
 Who may see and do what:
 - A visitor sees only the sign-in form.
 - A volunteer sees the roster, everyone's time and everyone's share. They take, give up, swap and turn up for their own places, and nobody else's, except that stepping in takes the running turn from whoever held it.
-- An organizer is a volunteer who also plans the boil, extends kettles and takes them off the fire, books and confirms for others, corrects time, and counts and shares the jars.
+- An organizer is a volunteer who also plans the boil, extends kettles, puts them back and takes them off the fire, books and confirms for others, corrects time, and counts and shares the jars.
 - An admin is an organizer who also gives out roles.
 - Only organizers see someone else's email address or phone number.
 - Only the two people in a swap see that it was asked for.
@@ -24,6 +24,8 @@ The roster:
 - Disabling someone, or deleting their invitation, never takes a stirrer off duty, changes anyone's time or touches anyone else's place.
 - A swap needs both people. One that's declined or refused leaves both people's places alone.
 - Extending a kettle opens new stirring turns and moves its filling crew later by as much. Only those who then have a clash lose a place, and each is asked to choose again.
+- A kettle's start never comes forward, and never moves once someone has worked at it.
+- Putting a kettle back changes nobody's time worked, and no other kettle's hours or places. One that's refused changes nothing, and nobody is told.
 
 The jars:
 - The shares add up to the jars filled.
@@ -44,8 +46,15 @@ Planning:
 - Times are shown in the time zone of the device that planned the boil, and are counted in whole minutes.
 - A boil has up to 8 kettles. Each is planned for 1 to 12 hours, in turns of 15, 20 or 30 minutes, and can be extended to 18 hours by up to 6 turns at a time.
 - Fire shifts last an hour, or less at the end of an extension. A fire shift or a filling crew has 1 to 8 places, and filling lasts 30 to 180 minutes.
-- A kettle can be removed until someone has worked at it. Its plan can't otherwise be edited.
+- A kettle can be removed or put back until someone has worked at it or it's off the fire. Taking the paddle or checking in early counts as working. Its plan can't otherwise be edited.
 - An organizer can delete a boil even once people have worked, and everyone's time goes with it. She first has to take off any kettle that's being stirred.
+
+Putting a kettle back:
+- An organizer can put a kettle back by 15, 30, 45 or 60 minutes, before or after it was due to start, and more than once. Its start, end, turns, fire shifts and filling all move by that much, with their lengths, caps and people. Everything then goes by the new times.
+- It's refused, with the reason, if someone has worked at it, it's off the fire, its start would be after the boil's day in the boil's time zone, or its hours have changed since she looked. Its end may pass midnight.
+- Someone whose moved place would overlap a place of theirs at another kettle, or leave less than 15 minutes between their turns, loses just the moved place. Organizers see them as asked to choose again, until they dismiss the notice or book that place again.
+- Everyone who had a place there gets one notice, even the organizer who did it, which gives the kettle's start and any places that they lost. One that's still unread always gives the latest start, and isn't sent again unless the places lost differ. It goes once they have no place there, unless it names one that they lost.
+- Every request to swap one of its places lapses, even if both people now hold other places at the same times.
 
 Places:
 - A shift can be taken until it's over. A place can be given up until then, or later if its holder never turned up.
