@@ -49,7 +49,8 @@ button.big, .button.big { min-height: 3.4rem; padding-inline: 1.4rem; font-size:
 .offers summary { font-weight: 700; color: var(--primary-text) }
 .free { margin: 0 }
 .offers button { height: auto; padding-block: 0.6rem; white-space: normal }
-.holder strong { flex: 1 0 6rem; font-size: 1.15rem }
+.holder > button { padding-block: 0.25rem }
+.holder strong { flex: 1 0 6rem; font-size: 1.15rem; overflow-wrap: anywhere }
 
 .kettle { display: grid; grid-template-columns: minmax(0, 1fr); gap: 0.75rem; container-type: inline-size }
 .kettle > *, .kettle p, .prompt p, .sheet-of-choices p { margin: 0 }
@@ -74,7 +75,7 @@ button.big, .button.big { min-height: 3.4rem; padding-inline: 1.4rem; font-size:
 .paddle, .prompt { display: flex; flex-wrap: wrap; align-items: center; gap: 0.75rem 1rem; border-radius: var(--radius) }
 .paddle { padding: 0.75rem 1rem; background: var(--cream) }
 .paddle .since { display: inline-block }
-.paddle > button, .holder > button { height: auto; white-space: normal; overflow-wrap: anywhere }
+.paddle > button, .holder > button { max-width: 100%; height: auto; white-space: normal; overflow-wrap: anywhere }
 .paddle > button, .prompt > button:not(.primary) { padding-block: 0.5rem; background: #fff; box-shadow: inset 0 0 0 2px var(--butter) }
 .paddle strong, .prompt strong { font-size: 1.25rem }
 .paddle > :first-child, .prompt > :first-child { flex: 99 1 16rem }

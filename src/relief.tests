@@ -418,6 +418,22 @@ test "an organizer releases a late holder's places, and steps in a new helper" w
   })
 }
 
+test "the button that releases a late holder's places fits a phone, however long their name is"
+    with test_tabs {
+  play(() => {
+    Crew { organizer, bo, .. } = ann_stirring()
+    name = UserName.of(each("Bartholomew Yoder-Stoltzfus", "W".repeat(100))) else panic("too long")
+    change = Edit.of(Details { name: "Bo", phone: none }, Details { name, phone: "5550101" })
+    _ = bo.send(Server.profile.update(change))
+    wait_until(at(10, 27))
+    tab = finding_someone(organizer)
+    tab.resize(390, 800)
+    (sheet, button) = (tab.bounding_box(css("dialog")), tab.bounding_box("Release {name}'s places"))
+    expect 0.0 <= sheet.x <= button.x and button.x + button.width <= sheet.x + sheet.width <= 390.0
+    expect not tab.overflows_horizontally(css("dialog, .late, .late button"))
+  })
+}
+
 test "a late helper's places can be released, and the organizer is to tell them" with test_tabs {
   play(() => {
     organizer = planned()
