@@ -37,6 +37,8 @@ pub type Refusal =
   | kettle_is_too_long
   | kettle_has_not_started
   | kettle_has_been_worked
+  | kettle_is_under_way
+  | start_is_after_the_day
   | kettle_is_still_on
   | still_stirred(person: Text, kettle_id: Text)
   | kettle_is_off

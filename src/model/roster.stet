@@ -274,6 +274,33 @@ fn Roster.move_place(edit self, at: Size, moved: Shift) -> Text? {
   none
 }
 
+// Moves every place at one kettle later. They all move at once, so they can't clash with each
+// other, but one that would clash with its holder's place at another kettle is left open.
+pub fn Roster.put_back(edit self, kettle_id: Str, delay: Duration) {
+  @places = @places.map(place => {
+    if place.shift.kettle_id != kettle_id { return place }
+    moved = Shift {
+      ..place.shift,
+      starts: place.shift.starts + delay,
+      ends: place.shift.ends + delay,
+    }
+
+    if place.holder is some(person) and @is_needed_elsewhere(person, moved) {
+      return Place { shift: moved }
+    }
+
+    Place { ..place, shift: moved }
+  })
+}
+
+fn Roster.is_needed_elsewhere(self, person: Str, shift: Shift) -> Bool {
+  @places.any(other => {
+    other.holder == person
+      and other.shift.kettle_id != shift.kettle_id
+      and clash(person, other.shift, shift) is not none
+  })
+}
+
 fn Roster.position(self, person: Str, shift: Shift) -> Size {
   @places.find_where(place => place.holder == person and place.shift == shift)
     else fail Refusal.not_their_place(person)

@@ -1,0 +1,92 @@
+import /share/shift { Shift }
+import ./attendance
+import ./paddle
+import ./samples { at, boil_of, fire, shift_of, turn }
+import ./swapping { Swap }
+import ./timing
+
+const midnight = at(24)
+
+fn filling(hour: Int, minute: Int = 0) -> Shift { shift_of(:filling, at(hour, minute), 1h) }
+
+fn iron_turn(hour: Int, minute: Int = 0) -> Shift { turn(hour, minute, kettle_id: "iron") }
+
+fn booked(places: [(Text, Shift)]) -> Boil {
+  var boil = boil_of(["copper", "iron"])
+  for (person, shift) in places { boil.roster.book(person, shift) }
+  boil
+}
+
+test "every shift moves by as much, and keeps its length and its cap" {
+  var boil = boil_of(["copper"], hours: 1)
+  timing.extend(edit boil, "copper", 1)
+  put_back(edit boil, "copper", 45, midnight)
+  short_fire = shift_of(:fire, at(10, 45), 20m)
+  shifts = boil.roster.shifts()
+  expect shifts[..5] == [turn(9, 45), turn(10, 5), turn(10, 25), fire(9, 45), fire(9, 45)]
+  expect shifts[5..8] == [filling(11, 5), filling(11, 5), filling(11, 5)]
+  expect shifts[8..] == [turn(10, 45), short_fire, short_fire]
+  expect (boil.kettles[0].starts, boil.kettles[0].ends) == (at(9, 45), at(11, 5))
+}
+
+test "someone's places at one kettle never clash with each other as they move" {
+  var boil = booked([("ann", turn(9)), ("ann", fire(10)), ("ann", filling(11)), ("bo", turn(10))])
+  put_back(edit boil, "copper", 60, midnight)
+  expect boil.roster.shifts_of("ann") == [turn(10), fire(11), filling(12)]
+  expect boil.roster.shifts_of("bo") == [turn(11)]
+}
+
+test "a moved place is lost only if it would overlap one elsewhere, or leave too little rest" {
+  (moving, staying, minutes, kept) = each<(Shift, Shift, DelayMinutes, List<Shift>)>(
+    (fire(9), iron_turn(10, 20), 15, [fire(9, 15)]),
+    (fire(9), iron_turn(10, 20), 30, []),
+    (turn(9), fire(10, kettle_id: "iron"), 45, []),
+    (turn(9, 20), iron_turn(10, 40), 45, [turn(10, 5)]),
+    (turn(9, 20), iron_turn(10, 20), 30, []),
+  )
+  var boil = booked([("ann", moving), ("ann", staying), ("ann", filling(11))])
+  put_back(edit boil, "copper", minutes, midnight)
+  expect boil.roster.shifts_of("ann") == kept + [staying, filling(11, minutes)]
+}
+
+test "a request lapses if either place moves, even when both people hold those times again" {
+  var boil = booked([
+    ("ann", turn(9)), ("ann", turn(10)), ("bo", turn(9, 20)), ("bo", turn(10, 20)),
+    ("cy", iron_turn(10)), ("di", iron_turn(9)), ("ed", iron_turn(9, 20)),
+  ])
+  at_iron = Swap { asker: "di", offered: iron_turn(9), partner: "ed", wanted: iron_turn(9, 20) }
+  lapsing = each(
+    Swap { asker: "ann", offered: turn(10), partner: "bo", wanted: turn(10, 20) },
+    Swap { asker: "ann", offered: turn(10), partner: "cy", wanted: iron_turn(10) },
+    Swap { asker: "cy", offered: iron_turn(10), partner: "ann", wanted: turn(10) },
+  )
+  for swap in [at_iron, lapsing] { swapping.ask(edit boil, swap, at(8)) }
+  put_back(edit boil, "copper", 60, midnight)
+  expect lapsing.is_possible(boil.roster, at(8)) and boil.swaps == [at_iron]
+}
+
+test "a kettle stays put once someone has worked at it or it's off, but another can move" {
+  var boil = booked([("ann", turn(9)), ("cy", fire(9))])
+  var refusal = Refusal.kettle_is_under_way
+  match each(0, 1, 2) {
+    0 => paddle.hand_over(edit boil, "ann", turn(9), at(8, 55))
+    1 => attendance.check_in(edit boil, "cy", fire(9), at(8, 55))
+    else => {
+      timing.take_off(edit boil, "copper", false, at(9))
+      refusal = :kettle_is_off
+    }
+  }
+
+  before = copy boil
+  expect put_back(edit boil, "copper", 15, midnight) fails e and e == refusal
+  expect put_back(edit boil, "tin", 15, midnight) fails Refusal.no_such_kettle
+  expect boil == before
+  put_back(edit boil, "iron", 15, midnight)
+  expect boil.kettles[0] == before.kettles[0] and boil.stints == before.stints
+}
+
+test "a kettle has to start before midnight" {
+  var boil = boil_of(["copper"])
+  expect put_back(edit boil, "copper", 30, at(9, 30)) fails Refusal.start_is_after_the_day
+  put_back(edit boil, "copper", 30, at(9, 31))
+}
