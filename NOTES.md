@@ -53,7 +53,7 @@ Putting a kettle back:
 - An organizer can put a kettle back by 15, 30, 45 or 60 minutes, before or after it was due to start, and more than once. Its start, end, turns, fire shifts and filling all move by that much, with their lengths, caps and people. Everything then goes by the new times.
 - It's refused, with the reason, if someone has worked at it, it's off the fire, its start would be after the boil's day in the boil's time zone, or its hours have changed since she looked. Its end may pass midnight.
 - Someone whose moved place would overlap a place of theirs at another kettle, or leave less than 15 minutes between their turns, loses just the moved place. Organizers see them as asked to choose again, until they dismiss the notice or book that place again.
-- Everyone who had a place there gets one notice, even the organizer who did it, which gives the kettle's start and any places that they lost. One that's still unread always gives the latest start, and isn't sent again unless the places lost differ. It goes once they have no place there, unless it names one that they lost.
+- Everyone who had a place there gets one notice, even the organizer who did it, which gives the kettle's start and any places that they lost. It goes when the next one replaces it or they have no place left there, unless it names a place that they lost. That stays until it's dismissed, and always gives the latest start.
 - Every request to swap one of its places lapses, even if both people now hold other places at the same times.
 
 Places:

@@ -103,9 +103,14 @@ pub fn notices_for(boil: Boil, user: User) -> List<Notice> {
 // Returns who has yet to answer after a clash at this kettle. Only an organizer is told.
 pub fn choosing_again(boil: Boil, user: User, kettle_id: Str) -> List<Text> {
   if not is_organizer(user) { return [] }
-  boil.notices
-    .filter(notice => notice.news == :choose_again(kettle_id))
-    .map(notice => notice.person)
+  var people = List<Text>()
+  for notice in boil.notices {
+    is_asked = notice.news == :choose_again(kettle_id)
+      or notice.still_lost(boil).any(shift => shift.kettle_id == kettle_id)
+    if is_asked and not people.has(notice.person) { people.push(notice.person) }
+  }
+
+  people
 }
 
 // Makes a change to the newest boil, or tells the user why it was refused. The change is given the

@@ -73,6 +73,28 @@ fn worded(boil: Boil, notice: Notice, words: Words, now: Moment) -> Message {
       title: "{words.name(stirrer)} has stepped in for you.",
       detail: "You're no longer {words.shift(lost)}. Any other places are still yours.",
     }
+    :put_back(kettle_id, _) => put_back(boil, notice, kettle_id, words)
+  }
+}
+
+fn put_back(boil: Boil, notice: Notice, kettle_id: Str, words: Words) -> Message {
+  kettle = boil.kettles.first_where(it => it.id == kettle_id) else return Message {
+    notice,
+    title: "Please choose again.",
+    detail: "Your kettle has been removed.",
+  }
+
+  title = "{kettle.name} has been put back."
+  start = "It now starts at {words.time(kettle.starts)}."
+  lost = notice.still_lost(boil).map(shift => words.shift(shift)).join(" or ")
+  if lost.is_empty() {
+    return Message { notice, title, detail: "{start} Your places there have moved with it." }
+  }
+
+  Message {
+    notice,
+    title: "{title} Please choose again.",
+    detail: "{start} You're no longer {lost}, which clashed with another of your places. Any others there have moved with it.",
   }
 }
 

@@ -2,7 +2,8 @@
 import /share/shift { Shift }
 import ./boil { Boil }
 
-// News about filling names the kettle and not the time, so that it stays true if that moves again.
+// News about a filling or a kettle that has moved doesn't name the new time, so that it stays true if
+// that moves again.
 pub type News =
   | filling_moved(kettle_id: Text)
   | choose_again(kettle_id: Text)
@@ -13,6 +14,7 @@ pub type News =
   | swap_accepted(partner: Text, gained: Shift)
   | swap_declined(partner: Text, kept: Shift)
   | stepped_in(stirrer: Text, lost: Shift)
+  | put_back(kettle_id: Text, lost: List<Shift>)
 
 pub data Notice { person: Text, news: News }
 
@@ -39,6 +41,13 @@ pub fn dismiss(edit boil: Boil, person: Str, news: News) {
   boil.notices.retain(notice => notice != Notice { person, news })
 }
 
+// Returns the places that a kettle's being put back cost this person, and that they haven't taken
+// again.
+pub fn Notice.still_lost(self, boil: Boil) -> List<Shift> {
+  :put_back(_, lost) = @news else return []
+  lost.filter(shift => not boil.roster.holds(@person, shift))
+}
+
 // Drops news that says where someone is or isn't working, once that has stopped being so.
 pub fn drop_outdated(edit boil: Boil) {
   // Someone who was asked to choose again is still asked, unless they're back on that crew.
@@ -62,6 +71,7 @@ fn is_still_true(boil: Boil, notice: Notice) -> Bool {
     :choose_again(kettle_id) => not is_filling_at(held, kettle_id)
     :booked(shift) | :swap_accepted(_, shift) | :swap_declined(_, shift) => held.has(shift)
     :released(shift) | :stepped_in(_, shift) => not held.has(shift)
+    :put_back(kettle_id, lost) => not lost.is_empty() or held.any(it => it.kettle_id == kettle_id)
     :finished_early(_) | :kettle_removed(_) => true
   }
 }

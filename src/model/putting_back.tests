@@ -49,6 +49,44 @@ test "a moved place is lost only if it would overlap one elsewhere, or leave too
   expect boil.roster.shifts_of("ann") == kept + [staying, filling(11, minutes)]
 }
 
+test "each person with a place there is told once, with the places that they've lost" {
+  var boil = booked([
+    ("ann", turn(9)), ("ann", filling(11)), ("bo", iron_turn(9)),
+    ("cy", turn(9, 20)), ("cy", iron_turn(10)), ("cy", turn(10, 40)),
+  ])
+  put_back(edit boil, "copper", 15, midnight)
+  expect boil.notices == [
+    Notice { person: "ann", news: :put_back("copper", []) },
+    Notice { person: "cy", news: :put_back("copper", [turn(9, 35)]) },
+  ]
+}
+
+test "being put back again replaces the news, unless that's of a place that's still lost" {
+  var boil = booked([
+    ("ann", turn(9)), ("bo", turn(9, 40)), ("bo", iron_turn(10, 20)),
+    ("cy", turn(9, 20)), ("cy", iron_turn(10)),
+  ])
+  put_back(edit boil, "copper", 15, midnight)
+  boil.roster.release("bo", iron_turn(10, 20))
+  boil.roster.book("bo", turn(9, 55))
+  put_back(edit boil, "copper", 15, midnight)
+  expect boil.notices == [
+    Notice { person: "cy", news: :put_back("copper", [turn(9, 35)]) },
+    Notice { person: "ann", news: :put_back("copper", []) },
+    Notice { person: "bo", news: :put_back("copper", []) },
+  ]
+}
+
+test "the news goes with someone's last place there, unless it's of one that they've lost" {
+  var boil = booked([("ann", turn(9)), ("cy", turn(9, 20)), ("cy", iron_turn(10))])
+  put_back(edit boil, "copper", 15, midnight)
+  notices.drop_outdated(edit boil)
+  expect boil.notices.map(it => it.person) == ["ann", "cy"]
+  boil.roster.release("ann", turn(9, 15))
+  notices.drop_outdated(edit boil)
+  expect boil.notices.map(it => it.person) == ["cy"]
+}
+
 test "a request lapses if either place moves, even when both people hold those times again" {
   var boil = booked([
     ("ann", turn(9)), ("ann", turn(10)), ("bo", turn(9, 20)), ("bo", turn(10, 20)),

@@ -279,18 +279,25 @@ fn Roster.move_place(edit self, at: Size, moved: Shift) -> Text? {
 pub fn Roster.put_back(edit self, kettle_id: Str, delay: Duration) {
   @places = @places.map(place => {
     if place.shift.kettle_id != kettle_id { return place }
-    moved = Shift {
-      ..place.shift,
-      starts: place.shift.starts + delay,
-      ends: place.shift.ends + delay,
-    }
-
+    moved = later(place.shift, delay)
     if place.holder is some(person) and @is_needed_elsewhere(person, moved) {
       return Place { shift: moved }
     }
 
     Place { ..place, shift: moved }
   })
+}
+
+// Returns the places that this would cost someone, with the times that they'd have had.
+pub fn Roster.lost_if_put_back(self, person: Str, kettle_id: Str, delay: Duration) -> List<Shift> {
+  @shifts_of(person)
+    .filter(shift => shift.kettle_id == kettle_id)
+    .map(shift => later(shift, delay))
+    .filter(moved => @is_needed_elsewhere(person, moved))
+}
+
+fn later(shift: Shift, delay: Duration) -> Shift {
+  Shift { ..shift, starts: shift.starts + delay, ends: shift.ends + delay }
 }
 
 fn Roster.is_needed_elsewhere(self, person: Str, shift: Shift) -> Bool {
