@@ -201,8 +201,9 @@ fn relieve_a_kettle(admin: TestClient, spare: TestClient, kettle: KettleName) {
 }
 
 fn finish_a_kettle(admin: TestClient, name: KettleName) {
-  add_kettle(admin, name, 9)
+  add_kettle(admin, name, 8)
   id = kettle_of(admin, name: name).id
+  admin.send(Server.kettles.put_back(id, Seen.of(at(10)), 60))
   admin.send(Server.kettles.extend(id, Seen.of(at(11)), 1))
   admin.send(Server.kettles.take_off(id, Seen.of(at(11, 20)), false))
   _ = admin.send(Server.jars.count(id, Edit<JarCount?>.of(none, 12)))

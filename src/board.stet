@@ -5,7 +5,7 @@ import ../share/shift { Shift }
 import ./access
 import ./messages { Message }
 import ./model/boil { Boil }
-import ./model/kettle { Kettle }
+import ./model/kettle { Kettle, can_remove }
 import ./model/relief
 import ./model/timing
 import ./outlook { Outlook }
@@ -35,6 +35,7 @@ pub data KettleView {
   choosing_again: List<Text>,
   slots: List<Slot>,
   may_extend: Bool,
+  may_put_back: Bool,
   may_take_off: Bool,
 }
 
@@ -102,6 +103,7 @@ fn shown(
     choosing_again: access.choosing_again(boil, user, kettle.id).map(id => words.name(id)),
     slots: every_slot.filter(slot => slot.shift.kettle_id == kettle.id),
     may_extend: access.is_organizer(user) and kettle.stage is not :off(_),
+    may_put_back: access.is_organizer(user) and can_remove(boil, kettle),
     may_take_off: access.is_organizer(user) and timing.can_take_off(kettle, now),
   }
 }

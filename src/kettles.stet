@@ -5,7 +5,8 @@ import zone { LocalTime }
 import server/backend { Staff, Tx, User }
 import ./access
 import ./model/boil { Boil }
-import ./model/kettle { Plan }
+import ./model/kettle { Plan, can_remove }
+import ./model/putting_back { DelayMinutes }
 import ./model/timing { ExtraTurns }
 import ./state { State }
 import ./wording
@@ -29,9 +30,36 @@ export mutation extend(
   ends = access.kettle(db, user, id).ends
   seen_end.check_unchanged(
     ends,
-    message: "Someone has just extended it. Does it need longer still?",
+    message: "Someone has just extended it or put it back. Does it need longer still?",
   )
   access.change_boil(edit db, user, tx, (edit boil, _) => timing.extend(edit boil, id, turns))
+}
+
+// A kettle's end only ever moves later while it's on the fire, so it stands for all of its hours.
+export mutation put_back(
+  staff: Staff,
+  edit db: State,
+  edit tx: Tx,
+  id: Text,
+  seen_end: Seen<Moment>,
+  minutes: DelayMinutes,
+) {
+  user = User.of_staff(staff)
+  (_, saved) = access.boil_in_hand(db, user)
+  shown = access.kettle(db, user, id)
+
+  // Otherwise looking again wouldn't help, and she's told why below.
+  if can_remove(saved, shown) {
+    seen_end.check_unchanged(
+      shown.ends,
+      message: "Someone has just changed its hours. Look again first.",
+    )
+  }
+
+  midnight = end_of_day(saved)
+  access.change_boil(edit db, user, tx, (edit boil, _) => {
+    putting_back.put_back(edit boil, id, minutes, midnight)
+  })
 }
 
 export mutation take_off(
@@ -63,6 +91,11 @@ export mutation remove(staff: Staff, edit db: State, edit tx: Tx, id: Text) {
     tx,
     (edit boil, _) => kettle.remove(edit boil, id),
   )
+}
+
+fn end_of_day(boil: Boil) -> Moment {
+  next_day = boil.day.plus_days(1) else panic("a boil is planned at most two years ahead")
+  wording.clock_of(boil).start_of_day(next_day)
 }
 
 fn on_the_day(boil: Boil, clock_time: time.TimeOfDay) -> Moment {

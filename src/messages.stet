@@ -94,7 +94,7 @@ fn put_back(boil: Boil, notice: Notice, kettle_id: Str, words: Words) -> Message
   Message {
     notice,
     title: "{title} Please choose again.",
-    detail: "{start} You're no longer {lost}, which clashed with another of your places. Any others there have moved with it.",
+    detail: "{start} You're no longer {lost}, which clashed with another of your places. Any other places there have moved with the kettle.",
   }
 }
 

@@ -5,9 +5,10 @@ import widgets/dialog
 import widgets/toasts
 import ../../src/board { KettleView }
 import ../../src/kettles
+import ../../src/model/putting_back { DelayMinutes }
 import ../../src/model/timing { ExtraTurns }
 
-type Question = extend | take_off
+type Question = extend | put_back | take_off
 
 pub view KettleControls(kettle: KettleView, now: Moment) {
   var asking: Question? = none
@@ -17,6 +18,11 @@ pub view KettleControls(kettle: KettleView, now: Moment) {
       <Icon name={icons.timer}/>"Extend"
     </button>
   }
+  if kettle.may_put_back {
+    <button aria-label="Put back {kettle.name}" on.click={@asking = :put_back}>
+      <Icon name={icons.clock}/>"Put back"
+    </button>
+  }
   if kettle.may_take_off {
     <button aria-label="Take off {kettle.name}" on.click={@asking = :take_off}>
       <Icon name={icons.flame}/>"Take off"
@@ -24,6 +30,7 @@ pub view KettleControls(kettle: KettleView, now: Moment) {
   }
   match @asking {
     some(:extend) => <ExtendDialog kettle={kettle} now={now} on.close={@asking = none}/>
+    some(:put_back) => <PutBackDialog kettle={kettle} on.close={@asking = none}/>
     some(:take_off) => <TakeOffDialog kettle={kettle} now={now} on.close={@asking = none}/>
     none => {}
   }
@@ -55,6 +62,37 @@ view ExtendDialog(kettle: KettleView, now: Moment, on.close) {
             }
           >
             "{turns * kettle.turn_minutes} minutes"
+          </button>
+        }
+      </div>
+      <button class="ghost" on.click={on.close()}>"Cancel"</button>
+    </div>
+  </dialog.Dialog>
+}
+
+const delays: List<DelayMinutes> = [15, 30, 45, 60]
+
+view PutBackDialog(kettle: KettleView, on.close) {
+  live decision = calls.deciding_on(kettle.ends)
+
+  <dialog.Dialog aria-label="Put back" class="sheet-of-choices" on.close={on.close()}>
+    <div class="stack">
+      <h2>"How much later will {kettle.name} start?"</h2>
+      <p>
+        if kettle.hours is some(hours) { "It's down for {hours}. " }
+        "Everyone's places will move with it, and they'll be told. Anyone who then has a clash at another kettle will be asked to choose again."
+      </p>
+      <div class="fields">
+        for minutes in delays {
+          <button
+            class="big"
+            on.click={
+              await Server.kettles.put_back(kettle.id, @decision.seen, minutes)
+              toasts.show("{kettle.name} has been put back {minutes} minutes.", kind: :success)
+              await on.close()
+            }
+          >
+            "{minutes} minutes"
           </button>
         }
       </div>

@@ -1,0 +1,197 @@
+// Scenes in which a kettle can't start on time.
+import calls { Seen }
+import test_tabs { BrowserTab, css }
+import server/scenarios { TestClient, becomes_true }
+import ./account { joined, signed_in }
+import ./boils
+import ./cast {
+  add_kettle, at, board_of, boil_day, book, id_of, kettle_of, kettle_page, names_on, planned,
+  slot_at, wait_until,
+}
+import ./duty
+import ./kettles
+import ./main { play }
+import ./model/putting_back { DelayMinutes }
+import ./people { invited }
+import ./swaps
+
+with scenarios
+
+data Crew {
+  organizer: TestClient,
+  ann: TestClient,
+  bo: TestClient,
+  cy: TestClient,
+  di: TestClient,
+  eve: TestClient,
+}
+
+// It's 9:30. Ann has Copper's first turn, Bo two more, Cy the fire and Di the filling. Eve has
+// nothing.
+fn waiting_for_cider() -> Crew {
+  organizer = planned()
+  (ann, bo, cy, di, eve) = (joined("Ann"), joined("Bo"), joined("Cy"), joined("Di"), joined("Eve"))
+  _ = (book(ann, :stirring, at(10)), book(bo, :stirring, at(10, 20)), book(bo, :stirring, at(11)))
+  _ = (book(cy, :fire, at(10)), book(di, :filling, at(12)))
+  wait_until(at(9, 30))
+  Crew { organizer, ann, bo, cy, di, eve }
+}
+
+fn put_back(person: TestClient, minutes: DelayMinutes, kettle: Str = "Copper") {
+  shown = kettle_of(person, name: kettle)
+  person.send(Server.kettles.put_back(shown.id, Seen.of(shown.ends), minutes))
+}
+
+fn putting_back(organizer: TestClient) -> BrowserTab {
+  tab = organizer.open_tab("/")
+  tab.click("Put back Copper")
+  tab
+}
+
+fn day_of(person: TestClient) -> List<Text> {
+  slots = board_of(person).kettles.flat_map(kettle => kettle.slots)
+  mine = slots.filter(slot => slot.holders.any(holder => holder.is_me))
+  mine.map(slot => "{slot.kettle} {slot.shift.job.name} {slot.time}")
+}
+
+fn news_for(person: TestClient) -> List<Text> {
+  board_of(person).messages.map(it => "{it.title} {it.detail}")
+}
+
+fn moved_to(start: Str) -> Text {
+  "Copper has been put back. It now starts at {start}. Your places there have moved with it."
+}
+
+test "a kettle that's put back takes everyone's places with it, and each is told once"
+    with test_tabs {
+  play(() => {
+    Crew { organizer, ann, bo, cy, di, eve } = waiting_for_cider()
+    tab = organizer.open_tab(if each(true, false) { "/" } else { kettle_page(organizer) })
+    tab.click("Put back Copper")
+    expect tab.texts(css("dialog .fields button"))
+      == ["15 minutes", "30 minutes", "45 minutes", "60 minutes"]
+    tab.click("30 minutes")
+    expect tab.is_visible("10:30 am–12:30 pm") and tab.texts(css(".headline")) == ["11:10–11:30"]
+    expect tab.texts(css(".ribbon li")) == ["Ann", "Bo", "Open", "Bo", "Open", "Open"]
+    tab.close()
+
+    expect day_of(ann) == ["Copper stirring 10:30–10:50 am"]
+    expect day_of(bo) == ["Copper stirring 10:50–11:10 am", "Copper stirring 11:30–11:50 am"]
+    expect day_of(cy) == ["Copper fire 10:30–11:30 am"]
+    expect day_of(di) == ["Copper filling 12:30–1:30 pm"]
+    for person in [ann, bo, cy, di] { expect news_for(person) == [moved_to("10:30 am")] }
+    expect news_for(eve).is_empty() and news_for(organizer).is_empty()
+
+    taking = Server.duty.take_paddle(id_of(ann), slot_at(ann, :stirring, at(10, 30)).shift)
+    checking_in = Server.duty.check_in(id_of(cy), slot_at(cy, :fire, at(10, 30)).shift)
+    too_early = "It's too early. That can start from 10:20 am."
+    wait_until(at(10, 19))
+    expect ann.send(taking) fails e and e.message == too_early
+    expect cy.send(checking_in) fails e and e.message == too_early
+    wait_until(at(10, 20))
+    ann.send(taking)
+    cy.send(checking_in)
+  })
+}
+
+test "a screen that was left open stops calling for relief, until the new start" with test_tabs {
+  play(() => {
+    Crew { organizer, eve, .. } = waiting_for_cider()
+    offer = "I'll step in at Copper"
+    wait_until(at(10, 7))
+    tab = eve.open_tab("/")
+    expect tab.texts(css(".headline")) == ["Nobody's stirring"] and tab.is_visible(offer)
+    put_back(organizer, 15)
+    expect becomes_true(5s, () => tab.texts(css(".headline")) == ["10:55–11:15"])
+    expect not tab.is_visible(offer)
+
+    wait_until(at(10, 15))
+    expect tab.texts(css(".headline")) == ["Nobody's stirring"] and not tab.is_visible(offer)
+    wait_until(at(10, 20))
+    tab.click(offer)
+    tab.click("Step in")
+    expect day_of(eve) == ["Copper stirring 10:15–10:35 am"]
+  })
+}
+
+test "once someone has worked at a kettle, putting it back isn't offered and is refused"
+    with test_tabs {
+  play(() => {
+    Crew { organizer, ann, bo, cy, di, .. } = waiting_for_cider()
+    is_stirred = each(true, false)
+    wait_until(if is_stirred { at(9, 55) } else { at(10) })
+    tab = putting_back(organizer)
+    if is_stirred {
+      ann.send(Server.duty.take_paddle(id_of(ann), slot_at(ann, :stirring, at(10)).shift))
+    } else {
+      cy.send(Server.duty.check_in(id_of(cy), slot_at(cy, :fire, at(10)).shift))
+    }
+
+    expect becomes_true(5s, () => tab.count(css("[aria-label='Put back Copper']")) == 0)
+    tab.click("30 minutes")
+    expect tab.is_visible("Someone has worked at that kettle, so it can't be put back.")
+    expect kettle_of(ann).starts == at(10)
+    for person in [ann, bo, cy, di] { expect news_for(person).is_empty() }
+  })
+}
+
+test "a volunteer can't put a kettle back, and two organizers who both do move it once"
+    with test_tabs {
+  play(() => {
+    Crew { organizer, bo, .. } = waiting_for_cider()
+    expect not bo.open_tab("/").is_visible("Put back Copper")
+    expect put_back(bo, 30) fails e and e.kind is :forbidden
+
+    (deputy, _) = invited("Flo", :staff)
+    (first, second) = (putting_back(organizer), putting_back(deputy))
+    first.click("30 minutes")
+    expect becomes_true(5s, () => second.screen().contains("It's down for 10:30 am–12:30 pm."))
+    second.click("30 minutes")
+    expect second.screen().contains("this has changed since you opened it")
+    expect kettle_of(bo).starts == at(10, 30)
+    second.click("15 minutes")
+    expect kettle_of(bo).starts == at(10, 45) and news_for(bo) == [moved_to("10:45 am")]
+  })
+}
+
+test "putting a kettle back leaves another alone, and ends a request to swap" {
+  play(() => {
+    Crew { organizer, ann, bo, eve, .. } = waiting_for_cider()
+    add_kettle(organizer, "Iron", 10)
+    _ = book(eve, :stirring, at(10), kettle: "Iron")
+    (offered, wanted) = (slot_at(ann, :stirring, at(10)), slot_at(ann, :stirring, at(10, 20)))
+    ann.send(Server.swaps.ask(offered.shift, id_of(bo), wanted.shift))
+    iron = kettle_of(eve, name: "Iron")
+    put_back(organizer, 60)
+    expect kettle_of(eve, name: "Iron") == iron and news_for(eve).is_empty()
+    expect day_of(eve) == ["Iron stirring 10:00–10:20 am"]
+    expect board_of(ann).swaps.is_empty() and board_of(bo).swaps.is_empty()
+    expect day_of(ann) == ["Copper stirring 11:00–11:20 am"]
+    expect day_of(bo) == ["Copper stirring 11:20–11:40 am", "Copper stirring 12:00–12:20 pm"]
+  })
+}
+
+test "a kettle that was extended is put back whole" with test_tabs {
+  play(() => {
+    Crew { organizer, di, .. } = waiting_for_cider()
+    organizer.send(Server.kettles.extend(kettle_of(di).id, Seen.of(at(12)), 1))
+    put_back(organizer, 45)
+    tab = di.open_tab(kettle_page(di))
+    expect tab.is_visible("10:45 am–1:05 pm") and tab.count(css(".stirring .time")) == 7
+    expect tab.texts(css(".fire .time")) == ["10:45–11:45 am", "11:45 am–12:45 pm", "12:45–1:05 pm"]
+    expect tab.texts(css(".filling .time, .filling .who")) == ["1:05–2:05 pm", "You, 1 open"]
+  })
+}
+
+test "a kettle can't be put back past the boil's day, which ends at midnight where it is" {
+  play(() => {
+    organizer = signed_in("admin")
+    zone = each("UTC", "America/New_York", "Europe/Berlin")
+    organizer.send(Server.boils.plan(zone, "Night boil", boil_day))
+    add_kettle(organizer, "Copper", 23)
+    put_back(organizer, 45)
+    expect put_back(organizer, 15) fails e
+      and e.message == "That kettle would no longer start on the day of the boil."
+    expect kettle_of(organizer).hours == "11:45 pm–1:45 am"
+  })
+}
