@@ -1,5 +1,6 @@
 // Scenes in which a kettle can't start on time.
 import calls { Seen }
+import tasks
 import test_tabs { BrowserTab, css }
 import server/scenarios { TestClient, becomes_true }
 import ./account { joined, signed_in }
@@ -9,10 +10,12 @@ import ./cast {
   slot_at, wait_until,
 }
 import ./duty
+import ./helpers
 import ./kettles
 import ./main { play }
 import ./model/putting_back { DelayMinutes }
 import ./people { invited }
+import ./places
 import ./swaps
 
 with scenarios
@@ -193,5 +196,22 @@ test "a kettle can't be put back past the boil's day, which ends at midnight whe
     expect put_back(organizer, 15) fails e
       and e.message == "That kettle would no longer start on the day of the boil."
     expect kettle_of(organizer).hours == "11:45 pm–1:45 am"
+  })
+}
+
+test "a shift's sheet closes when the shift moves, and doesn't open again by itself"
+    with test_tabs {
+  play(() => {
+    Crew { organizer, eve, .. } = waiting_for_cider()
+    tab = eve.open_tab("/")
+    tab.click("Copper, 11:00–11:20 am: Bo")
+    for hours in ["10:30 am–12:30 pm", "11:00 am–1:00 pm"] {
+      put_back(organizer, 30)
+      expect becomes_true(5s, () => tab.is_visible(hours))
+      expect tab.count(css("dialog[open]")) == 0
+    }
+
+    tab.click("Copper, 11:00–11:20 am: Ann")
+    expect tab.texts(css(".holder strong")) == ["Ann"]
   })
 }

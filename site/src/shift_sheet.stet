@@ -24,6 +24,13 @@ pub fn close() { @chosen = none }
 pub view ShiftSheet(board: Board) {
   live found = board.kettles.flat_map(kettle => kettle.slots).first_where(it => it.shift == @chosen)
 
+  // Otherwise it would open by itself if another shift were put back to that time.
+  task forget_moved_shift {
+    run while @chosen is not none and @found is none
+
+    close()
+  }
+
   if @found is some(slot) {
     <dialog.Dialog aria-label="Shift" class="sheet-of-choices" on.close={close()}>
       <div class="stack">
