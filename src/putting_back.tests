@@ -3,6 +3,7 @@ import calls { Seen }
 import tasks
 import test_tabs { BrowserTab, css }
 import server/scenarios { TestClient, becomes_true }
+import ../share/shift { Shift }
 import ./account { joined, signed_in }
 import ./boils
 import ./cast {
@@ -213,5 +214,118 @@ test "a shift's sheet closes when the shift moves, and doesn't open again by its
 
     tab.click("Copper, 11:00–11:20 am: Ann")
     expect tab.texts(css(".holder strong")) == ["Ann"]
+  })
+}
+
+// Bo's second turn at Copper has moved onto one that he has at Iron. Returns that one too.
+fn after_a_clash() -> (Crew, Shift) {
+  crew = waiting_for_cider()
+  add_kettle(crew.organizer, "Iron", 10)
+  at_iron = book(crew.bo, :stirring, at(11, 40), kettle: "Iron")
+  put_back(crew.organizer, 30)
+  (crew, at_iron)
+}
+
+test "someone whose moved place would clash loses just that one, and is asked to choose again"
+    with test_tabs {
+  play(() => {
+    (Crew { organizer, ann, bo, .. }, at_iron) = after_a_clash()
+    expect day_of(bo) == ["Copper stirring 10:50–11:10 am", "Iron stirring 11:40 am–12:00 pm"]
+    expect organizer.open_tab("/").is_visible("Asked to choose again: Bo")
+    expect kettle_of(organizer, name: "Iron").choosing_again.is_empty()
+    expect kettle_of(ann).choosing_again.is_empty()
+    tab = bo.open_tab("/my-day")
+    expect tab.texts(css(".message strong, .message span")) == [
+      "Copper has been put back. Please choose again.",
+      "It now starts at 10:30 am. You're no longer stirring at Copper, 11:30–11:50 am, which clashed with another of your places. Any other places there have moved with the kettle.",
+    ]
+
+    if each(true, false) {
+      tab.click("Got it")
+      expect news_for(bo).is_empty()
+    } else {
+      bo.send(Server.places.give_up(id_of(bo), at_iron))
+      _ = book(bo, :stirring, at(11, 30))
+      expect news_for(bo) == [moved_to("10:30 am")]
+    }
+
+    expect kettle_of(organizer).choosing_again.is_empty()
+  })
+}
+
+test "a kettle that's put back and then removed no longer gives anyone a start" {
+  play(() => {
+    (Crew { organizer, ann, bo, .. }, _) = after_a_clash()
+    organizer.send(Server.kettles.remove(kettle_of(ann).id))
+    called_off =
+      "Copper has been called off. Your places there have gone, so you're free to take others."
+    expect news_for(ann) == [called_off]
+    expect news_for(bo) == ["Please choose again. Your kettle has been removed.", called_off]
+  })
+}
+
+test "an organizer is told for a helper, and for her own place" {
+  play(() => {
+    organizer = planned()
+    turn = slot_at(organizer, :stirring, at(10)).shift
+    organizer.send(Server.helpers.book_new_guest(turn, "Walt"))
+    _ = book(organizer, :fire, at(10))
+    put_back(organizer, 15)
+    expect news_for(organizer) == ["Tell Walt: {moved_to("10:15 am")}", moved_to("10:15 am")]
+  })
+}
+
+test "a screen that's out of date is told why it can't put a kettle back, and nothing changes" {
+  play(() => {
+    Crew { organizer, ann, di, .. } = waiting_for_cider()
+    (id, seen) = (kettle_of(ann).id, Seen.of(at(12)))
+    changed = "Someone has just changed its hours. Look again first."
+    (change, reason) = each(
+      (Server.kettles.extend(id, seen, 1), changed),
+      (Server.kettles.put_back(id, seen, 15), changed),
+      (Server.kettles.take_off(id, seen, false), "That kettle is off the fire already."),
+      (Server.kettles.remove(id), "That kettle has been removed."),
+    )
+    wait_until(at(10, 7))
+    organizer.send(change)
+    before = [organizer, ann, di].map(board_of)
+    expect organizer.send(Server.kettles.put_back(id, seen, 30)) fails e and e.message == reason
+    expect [organizer, ann, di].map(board_of) == before
+  })
+}
+
+test "if two put a kettle back just as its paddle is taken, exactly one of the three goes through" {
+  play(() => {
+    Crew { organizer, ann, .. } = waiting_for_cider()
+    (deputy, _) = invited("Flo", :staff)
+    wait_until(at(9, 55))
+    turn = slot_at(ann, :stirring, at(10)).shift
+    racing = [
+      ann.new_call(Server.duty.take_paddle(id_of(ann), turn)),
+      organizer.new_call(Server.kettles.put_back(turn.kettle_id, Seen.of(at(12)), 15)),
+      deputy.new_call(Server.kettles.put_back(turn.kettle_id, Seen.of(at(12)), 60)),
+    ]
+    simulate(only: [], () => {
+      statuses = tasks.map_index(3, i => racing[i].send().status())
+      expect statuses.count(status => status == 200) == 1 and statuses.all(status => status < 500)
+      winner = statuses.find(200) else panic("one went through")
+      copper = kettle_of(ann)
+      expect copper.starts == [at(10), at(10, 15), at(11)][winner]
+      expect (copper.on_duty is not none) == (winner == 0)
+      expect news_for(ann).size == if winner == 0 { 0 } else { 1 }
+    })
+  })
+}
+
+test "a kettle is put back whole and once, even if the server crashes or its disk fails" {
+  play(() => {
+    (organizer, ann) = (planned(), joined("Ann"))
+    filling = book(ann, :filling, at(12))
+    delaying = Server.kettles.put_back(filling.kettle_id, Seen.of(at(12)), 30)
+    same_call = organizer.with_header("idempotency-key", "late-cider")
+    _ = simulate(() => same_call.post_call(delaying))
+    same_call.send(delaying)
+    expect day_of(ann) == ["Copper filling 12:30–1:30 pm"]
+      and news_for(ann) == [moved_to("10:30 am")]
   })
 }
