@@ -115,6 +115,17 @@ pub fn keeps_caps(was: Boil, boil: Boil, now: Moment) -> Bool {
   }))
 }
 
+// A kettle's start can only move later, and only while it's on the fire and nobody has worked at
+// it.
+pub fn only_puts_back_idle_kettles(was: Boil, boil: Boil) -> Bool {
+  was.kettles.all(earlier => boil.kettles.all(kettle => {
+    if kettle.id != earlier.id or kettle.starts == earlier.starts { return true }
+    earlier.starts < kettle.starts
+      and earlier.stage is :waiting
+      and not was.stints.any(stint => stint.kettle_id == earlier.id)
+  }))
+}
+
 fn filling_places(boil: Boil, kettle_id: Str) -> Int {
   claim result == layout.filling_cap(boil.roster.shifts(), kettle_id)
 

@@ -5,9 +5,10 @@ import ./model/attendance
 import ./model/booking
 import ./model/notices
 import ./model/paddle
+import ./model/putting_back { DelayMinutes }
 import ./model/refusal { Refusal }
 import ./model/relief
-import ./model/roster { Place }
+import ./model/roster { Place, Roster }
 import ./model/samples { at, boil_of, turn }
 import ./model/sharing
 import ./model/swapping { Swap }
@@ -30,6 +31,7 @@ type Step =
   | step_in(Person, Pot)
   | swap(Person, u8, Person, u8)
   | extend(Pot)
+  | put_back(Pot, DelayMinutes)
   | take_off(Pot, Bool)
 
 fn pick(shifts: [Shift], number: u8) -> Shift {
@@ -98,6 +100,10 @@ fn play(edit boil: Boil, step: Step, now: Moment) -> Text? {
       timing.extend(edit boil, pot.name, 1)
       none
     }
+    :put_back(pot, minutes) => {
+      putting_back.put_back(edit boil, pot.name, minutes, at(24))
+      none
+    }
     :take_off(pot, was_on_time) => {
       timing.take_off(edit boil, pot.name, was_on_time, now)
       none
@@ -145,6 +151,7 @@ test "any day that the model allows keeps the rules" (steps: List<Step>) {
     expect hands_over_properly(boil, changed, now, person => confirmed == person)
     expect has_one_paddle_each(changed) and changed.kettles.all(it => turns_cover(changed, it))
     expect is_within_caps(changed) and keeps_caps(boil, changed, now)
+    expect only_puts_back_idle_kettles(boil, changed)
     expect work.tally(changed, now).all(worker => 1m * worker.minutes <= now - at(8, 50))
     boil = changed
   }
@@ -222,6 +229,9 @@ test "however long after a share-out the boil is reopened, no more time is earne
   var boil = busy_morning(), now = at(9)
   play_on(edit boil, edit now, day)
   now += 1m * (pauses.0 % 64)
+
+  // A kettle that has been put back can't come off until it has started.
+  for kettle in boil.kettles { now = max(now, kettle.starts) }
   play_on(edit boil, edit now, Pot.all.map(pot => (Step.take_off(pot, false), u8(0))))
   play_on(edit boil, edit now, [(:start(:cy), 0)])
   play_on(edit boil, edit now, dusk[..min(dusk.size, 8)])
@@ -380,6 +390,58 @@ test "just those who have no paddle and could book the running turn can step in,
           expect refusal == booking.obstacle(as_if_open(boil, turn), person.name, turn, now)
         } else {
           expect refusal is not none
+        }
+      }
+    }
+  }
+}
+
+// Moves a kettle by hand: everyone lets go of their places there, and books them again later.
+fn rebooked(boil: Boil, kettle_id: Str, delay: Duration) -> Roster {
+  moved = boil.roster.places.map(place => {
+    Shift { starts, ends, .. } = place.shift
+    by = if place.shift.kettle_id == kettle_id { delay } else { 0s }
+    Place { ..place, shift: Shift { ..place.shift, starts: starts + by, ends: ends + by } }
+  })
+
+  var roster = Roster()
+  for place in moved { roster.add_shift(place.shift, 1) }
+  for place in moved.sorted_by(place => place.shift.kettle_id == kettle_id) {
+    if place.holder is some(person) {
+      roster.book(person, place.shift) catch _ {}
+    }
+  }
+
+  roster
+}
+
+test "putting a kettle back is like booking each place again later, and changes nobody's time" (
+  steps: List<(Step, u8)>,
+) {
+  var boil = busy_morning(), now = at(8, 30)
+  for step in steps {
+    play_on(edit boil, edit now, [step])
+    for pot in Pot.all {
+      minutes = DelayMinutes.of(15 * (1 + step.1 % 4)) else panic("that's one of the choices")
+      var changed = copy boil
+      putting_back.put_back(edit changed, pot.name, minutes, at(24)) catch _ {
+        expect changed == boil
+        continue
+      }
+
+      expected = rebooked(boil, pot.name, 1m * minutes)
+      expect changed.roster.shifts() == expected.shifts()
+      expect work.tally(changed, now + 3h) == work.tally(boil, now + 3h)
+      for person in Person.all {
+        (had, has) = (boil.roster.shifts_of(person.name), changed.roster.shifts_of(person.name))
+        expect has == expected.shifts_of(person.name)
+        if had.any(shift => shift.kettle_id == pot.name) {
+          expect changed.notices.any(it => {
+            it.person == person.name
+              and it.news is :put_back(id, lost)
+              and id == pot.name
+              and lost.size == had.size - has.size
+          })
         }
       }
     }

@@ -110,6 +110,9 @@ pub State is saved_state.Stored {
     keeps_caps = all_edits(before, after, (was, boil) => limits.keeps_caps(was, boil, now))
     tx.guard_rule("a kettle keeps the caps that it was planned with", keeps_caps)
 
+    keeps_starts = all_edits(before, after, limits.only_puts_back_idle_kettles)
+    tx.guard_rule("a kettle's start only moves later, before any work there", keeps_starts)
+
     stops = all_edits(before, after, (was, boil) => limits.stops_when_shared(was, boil, now))
     kept_stops = tx.keeps_rule("sharing out ends every filling and everyone's time", stops)
     proved require kept_stops
@@ -125,6 +128,7 @@ pub State is saved_state.Stored {
     if not tx.skips_proof {
       proved require if before.is_valid() { is_confirmed }
       proved require if before.is_valid() { keeps_caps }
+      proved require if before.is_valid() { keeps_starts }
       proved require if before.is_laid_out() { after.is_laid_out() }
     }
   }

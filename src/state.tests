@@ -4,6 +4,7 @@ import ../share/shift { Shift }
 import ./model/boil { Stint }
 import ./model/kettle { Duty, JarCount, Stage }
 import ./model/paddle
+import ./model/putting_back
 import ./model/refusal { Refusal }
 import ./model/sharing { Share }
 import ./model/swapping { Swap }
@@ -115,6 +116,28 @@ test "a kettle keeps the caps that it was planned with" {
   expect not may_change("bo", organizer, boil => { boil.kettles[0].fire_cap = 3 })
   expect may_change("bo", organizer, boil => timing.extend(edit boil, "copper", 4))
   expect may_change("bo", organizer, boil => kettle.remove(edit boil, "iron"))
+}
+
+test "a kettle's start only moves later, by an organizer, and before anyone has worked at it" {
+  expect may_change("bo", organizer, boil => putting_back.put_back(edit boil, "iron", 15, noon))
+  expect not may_change("bo", boil => putting_back.put_back(edit boil, "iron", 15, noon))
+  expect not may_change("bo", organizer, boil => { boil.kettles[1].starts -= 15m })
+  expect not may_change("bo", organizer, boil => { boil.kettles[0].starts += 15m })
+
+  var was = sample_boil()
+  if each(true, false) {
+    was.stints.push(Stint {
+      person: "cy",
+      kettle_id: "iron",
+      job: :fire,
+      starts: at(9),
+      ends: at(10),
+    })
+  } else {
+    timing.take_off(edit was, "iron", false, at(10))
+  }
+
+  expect not may_change_from(was, "bo", organizer, boil => { boil.kettles[1].starts += 15m })
 }
 
 test "a volunteer changes only their own places" {
