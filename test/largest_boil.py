@@ -2,6 +2,7 @@
 # Builds the largest boil that the server allows, books every guest it can have, and checks that the
 # built server still shows the board, before and after a restart. Each time, it also disables
 # someone who has as many turns as one person can. Every kettle needs relief at first, and some get it.
+# One of the others is put back.
 import datetime
 import json
 import os
@@ -88,6 +89,17 @@ def check_relief():
     assert is_stirred == [True, False, True, True] + [False] * 4, is_stirred
 
 
+def check_putting_back():
+    was = call("board/today")["kettles"][1]
+    timed("kettles/put_back", id=was["id"], seen_end=was["ends"], minutes=60)
+    board = timed("board/today")
+    kettle = board["kettles"][1]
+    before, after = [[[it["name"] for it in slot["holders"]] for slot in k["slots"]] for k in (was, kettle)]
+    assert before == after and kettle["starts"] > was["starts"] and kettle.get("relief") is None
+    told = [message for message in board["messages"] if "has been put back" in message["title"]]
+    assert len(told) == sum(map(len, after)) == 89, len(told)
+
+
 def check_leaving():
     call("people/invite", name="Leaver", email="leaver@example.com", role="member")
     leaver = next(person["id"] for person in call("people/list") if person["name"] == "Leaver")
@@ -110,6 +122,7 @@ with tempfile.TemporaryDirectory() as folder:
             if is_first_run:
                 build_boil()
                 check_relief()
+                check_putting_back()
             check_leaving()
             check_board()
         finally:
