@@ -6,7 +6,7 @@ import /share/shift { Shift }
 import ./boil { Boil }
 import ./gaps
 import ./kettle { Cap, Kettle, are_distinct }
-import ./roster { Post, Roster }
+import ./roster { Post, Roster, can_wait, delayed }
 
 pub spec fn is_laid_out(boil: Boil) -> Bool {
   shifts = boil.roster.shifts()

@@ -2,8 +2,8 @@
 import /share/shift { Shift }
 import ./boil { Boil }
 
-// News about a filling or a kettle that has moved doesn't name the new time, so that it stays true if
-// that moves again.
+// News about a filling or a kettle that has moved doesn't name the new time, so that it stays true
+// if that moves again.
 pub type News =
   | filling_moved(kettle_id: Text)
   | choose_again(kettle_id: Text)
@@ -38,7 +38,8 @@ pub fn tell_all(edit boil: Boil, people: [Text], news: News) {
 }
 
 pub fn dismiss(edit boil: Boil, person: Str, news: News) {
-  boil.notices.retain(notice => notice != Notice { person, news })
+  dismissed = Notice { person, news }
+  boil.notices.retain(notice => notice != dismissed)
 }
 
 // Returns the places that a kettle's being put back cost this person, and that they haven't taken

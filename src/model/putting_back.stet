@@ -1,13 +1,63 @@
 // Moving the whole of a kettle later, when it can't start on time.
 import ./boil { Boil }
-import ./kettle { Kettle, can_remove }
+import ./kettle { Kettle, are_distinct, can_remove }
+import ./layout { is_laid_out, keeps_filling_caps }
 import ./notices { Notice }
 import ./refusal { Refusal }
+import ./roster { Roster }
+import ./swapping { Swap }
 
 pub type DelayMinutes = Int where it is 15 | 30 | 45 | 60, "Choose 15, 30, 45 or 60 minutes."
 
 // `midnight` is when the boil's day ends.
 pub fn put_back(edit boil: Boil, kettle_id: Str, minutes: DelayMinutes, midnight: Moment) {
+  spec found = (old boil).kettles.find_where(it => it.id == kettle_id)
+  spec by = 1m * minutes
+  claim succeeds
+    == (found is some(i) and may_put_back(old boil, (old boil).kettles[i], by, midnight))
+  claim if fails { identical(boil, old boil) }
+
+  // It starts and ends that much later, and every other kettle and every paddle stays as it was.
+  claim boil.kettles.size == (old boil).kettles.size
+  claim every i, was in (old boil).kettles {
+    moved = Kettle { ..was, starts: was.starts + by, ends: was.ends + by }
+    boil.kettles[i] == if succeeds and found == i { moved } else { was }
+  }
+
+  // Its places move by as much, and only a clash at another kettle costs anyone theirs.
+  claim boil.roster.places.size == (old boil).roster.places.size
+  claim if succeeds {
+    every i, place in (old boil).roster.places {
+      boil.roster.places[i] == (old boil).roster.after_delay(place, kettle_id, by)
+    }
+  }
+
+  claim if succeeds { has_told_holders(old boil, boil.notices, kettle_id, by) }
+  claim if succeeds {
+    every swap: Swap {
+      is_elsewhere = swap.offered.kettle_id != kettle_id and swap.wanted.kettle_id != kettle_id
+      boil.swaps.has(swap) == ((old boil).swaps.has(swap) and is_elsewhere)
+    }
+  }
+
+  // The harm: changing anyone's time, or a place at a kettle that hasn't moved.
+  claim identical(boil, Boil {
+    ..old boil,
+    kettles: boil.kettles,
+    roster: boil.roster,
+    swaps: boil.swaps,
+    notices: boil.notices,
+  })
+
+  claim every i, place in (old boil).roster.places {
+    place.shift.kettle_id == kettle_id or boil.roster.places[i] == place
+  }
+
+  // The rest is for the proofs of `State.rules`.
+  claim if are_distinct((old boil).kettles) { are_distinct(boil.kettles) }
+  claim if is_laid_out(old boil) { is_laid_out(boil) }
+  claim keeps_filling_caps((old boil).roster.shifts(), boil.roster.shifts())
+
   at = kettle.position(boil, kettle_id)
   (was, delay) = (copy boil.kettles[at], 1m * minutes)
   if was.stage is :off(_) { fail Refusal.kettle_is_off }
@@ -20,16 +70,65 @@ pub fn put_back(edit boil: Boil, kettle_id: Str, minutes: DelayMinutes, midnight
 
   // A request names its places by their times, which may now be those of two other places.
   boil.swaps.retain(it => it.offered.kettle_id != kettle_id and it.wanted.kettle_id != kettle_id)
+  proof layout.put_back(old boil, boil, at, delay)
+}
+
+// The rule for putting a kettle back, which has its own version of `can_remove`.
+spec fn may_put_back(boil: Boil, kettle: Kettle, delay: Duration, midnight: Moment) -> Bool {
+  kettle.stage is :waiting
+    and not (any stint in boil.stints { stint.kettle_id == kettle.id })
+    and kettle.starts + delay < midnight
+}
+
+// Just those who had a place there get a notice, and it names just the places that they've lost.
+spec fn has_told_holders(before: Boil, after: [Notice], kettle_id: Text, delay: Duration) -> Bool {
+  opaque
+
+  (every place in before.roster.places {
+    if place.shift.kettle_id == kettle_id and place.holder is some(person) {
+      any notice in after {
+        notice.person == person and is_due(notice, before.roster, kettle_id, delay)
+      }
+    }
+  })
+    and every notice in after {
+      before.notices.has(notice) or is_due(notice, before.roster, kettle_id, delay)
+    }
+}
+
+spec fn is_due(notice: Notice, roster: Roster, kettle_id: Text, delay: Duration) -> Bool {
+  :put_back(id, lost) = notice.news else return false
+  id == kettle_id
+    and (any place in roster.places {
+      place.holder == notice.person and place.shift.kettle_id == kettle_id
+    })
+    and roster.loses_to_delay(notice.person, lost, kettle_id, delay)
 }
 
 // This goes by the places as they are before they move.
 fn tell_holders(edit boil: Boil, kettle_id: Str, delay: Duration) {
+  claim has_told_holders(old boil, boil.notices, kettle_id, delay)
+  claim identical(boil, Boil { ..old boil, notices: boil.notices })
+
   // This news replaces any from last time, unless that still has a lost place to tell of.
   boil.notices =
     boil.notices.filter(it => not is_about(it, kettle_id) or not it.still_lost(boil).is_empty())
 
-  moving = boil.roster.places.filter(place => place.shift.kettle_id == kettle_id)
-  for person in moving.filter_map(place => place.holder) {
+  for done, place in copy boil.roster.places {
+    invariant every i, earlier in boil.roster.places {
+      if i < done and earlier.shift.kettle_id == kettle_id and earlier.holder is not none {
+        any it in boil.notices {
+          it.person == earlier.holder and is_due(it, boil.roster, kettle_id, delay)
+        }
+      }
+    }
+
+    invariant every it in boil.notices {
+      (old boil).notices.has(it) or is_due(it, boil.roster, kettle_id, delay)
+    }
+
+    if place.shift.kettle_id != kettle_id { continue }
+    person = place.holder else continue
     lost = boil.roster.lost_if_put_back(person, kettle_id, delay)
     notices.tell(edit boil, person, :put_back(kettle_id, lost))
   }

@@ -277,6 +277,14 @@ fn Roster.move_place(edit self, at: Size, moved: Shift) -> Text? {
 // Moves every place at one kettle later. They all move at once, so they can't clash with each
 // other, but one that would clash with its holder's place at another kettle is left open.
 pub fn Roster.put_back(edit self, kettle_id: Str, delay: Duration) {
+  require delay > 0s and every place in @places { can_wait(place.shift.ends, delay) }
+  claim @places.size == (old @places).size
+  claim every i, place in old @places {
+    @places[i] == (old self).after_delay(place, kettle_id, delay)
+  }
+
+  claim @shifts() == (old self).shifts().map(shift => delayed(shift, kettle_id, delay))
+
   @places = @places.map(place => {
     if place.shift.kettle_id != kettle_id { return place }
     moved = later(place.shift, delay)
@@ -288,12 +296,61 @@ pub fn Roster.put_back(edit self, kettle_id: Str, delay: Duration) {
   })
 }
 
+// A Moment can't go past the end of its range, which is thousands of years off.
+pub fn can_wait(moment: Moment, delay: Duration) -> Bool { (moment + delay) - moment == delay }
+
+pub spec fn delayed(shift: Shift, kettle_id: Text, delay: Duration) -> Shift {
+  if shift.kettle_id != kettle_id { return shift }
+  Shift { ..shift, starts: shift.starts + delay, ends: shift.ends + delay }
+}
+
+// A place at any other kettle is untouched, and its holder comes along unless they'd have a clash.
+pub spec fn Roster.after_delay(self, place: Place, kettle_id: Text, delay: Duration) -> Place {
+  shift = delayed(place.shift, kettle_id, delay)
+  if @is_lost_to_delay(place, kettle_id, delay) {
+    Place { shift }
+  } else {
+    Place { ..place, shift }
+  }
+}
+
+pub spec fn Roster.is_lost_to_delay(self, place: Place, kettle_id: Text, delay: Duration) -> Bool {
+  place.shift.kettle_id == kettle_id and place.holder is not none and any other in @places {
+    other.holder == place.holder
+      and other.shift.kettle_id != kettle_id
+      and not can_do_both(other.shift, delayed(place.shift, kettle_id, delay))
+  }
+}
+
 // Returns the places that this would cost someone, with the times that they'd have had.
 pub fn Roster.lost_if_put_back(self, person: Str, kettle_id: Str, delay: Duration) -> List<Shift> {
-  @shifts_of(person)
-    .filter(shift => shift.kettle_id == kettle_id)
-    .map(shift => later(shift, delay))
-    .filter(moved => @is_needed_elsewhere(person, moved))
+  claim @loses_to_delay(person, result, kettle_id, delay)
+
+  lost = @places.filter(place => {
+    place.holder == person
+      and place.shift.kettle_id == kettle_id
+      and @is_needed_elsewhere(person, later(place.shift, delay))
+  })
+
+  lost.map(place => later(place.shift, delay)).sorted_by(shift => shift.starts)
+}
+
+pub spec fn Roster.loses_to_delay(
+  self,
+  person: Text,
+  lost: [Shift],
+  kettle_id: Text,
+  delay: Duration,
+) -> Bool {
+  opaque
+
+  every shift: Shift {
+    lost.has(shift) == any place in @places {
+      place.holder == person
+        and @is_lost_to_delay(place, kettle_id, delay)
+        and shift == delayed(place.shift, kettle_id, delay)
+    }
+  }
 }
 
 fn later(shift: Shift, delay: Duration) -> Shift {

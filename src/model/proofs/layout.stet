@@ -164,6 +164,54 @@ pub proof fn added(
   }
 }
 
+// ## Putting a kettle back
+
+proof fn room_once_delayed(shifts: [Shift], delay: Duration, post: Post, earlier: Post) {
+  require delay > 0s and earlier == Post { ..post, at: post.at - delay }
+  require every shift in shifts { shift.starts < shift.ends and can_wait(shift.ends, delay) }
+  claim post.room_in(shifts.map(shift => delayed(shift, post.kettle_id, delay)))
+    == if post.at - earlier.at == delay { earlier.room_in(shifts) } else { 0 }
+}
+
+pub proof fn put_back(before: Boil, after: Boil, at: Int, delay: Duration) {
+  require 0 <= at < before.kettles.size and after.kettles.size == before.kettles.size
+
+  spec (was, kettle) = (before.kettles[at], after.kettles[at])
+  spec (earlier, shifts) = (before.roster.shifts(), after.roster.shifts())
+
+  require kettle == Kettle { ..was, starts: was.starts + delay, ends: was.ends + delay }
+  require every i, other in before.kettles { i == at or after.kettles[i] == other }
+  require shifts == earlier.map(shift => delayed(shift, kettle.id, delay))
+  require delay > 0s
+    and every shift in earlier { shift.starts < shift.ends and can_wait(shift.ends, delay) }
+
+  claim if is_laid_out(before) { is_laid_out(after) }
+  claim keeps_filling_caps(earlier, shifts)
+
+  prove touches_only(kettle.id, earlier, shifts)
+  if is_laid_out(before) {
+    prove fits(was, earlier)
+    prove was.starts == was.ends or can_wait(was.ends, delay) by {
+      prove was.starts == was.ends
+        or Post { kettle_id: was.id, job: :stirring, at: was.ends - 1us }.room_in(earlier) == 1
+    }
+
+    prove every post: Post {
+      before_it = Post { ..post, at: post.at - delay }
+      post.kettle_id != was.id
+        or post.room_in(shifts)
+          == if post.at - before_it.at == delay { before_it.room_in(earlier) } else { 0 }
+    } by {
+      room_once_delayed(earlier, delay, post, Post { ..post, at: post.at - delay })
+    }
+
+    prove has_room(shifts, kettle.id, kettle.starts, kettle.ends, kettle.fire_cap)
+    prove fits(kettle, shifts)
+    prove are_distinct(after.kettles)
+    one_kettle_changed(before, after, kettle.id)
+  }
+}
+
 // ## Dropping shifts
 
 pub proof fn removed(before: Boil, after: Boil, at: Int) {
