@@ -114,7 +114,7 @@ fn tell_holders(edit boil: Boil, kettle_id: Str, delay: Duration) {
   boil.notices =
     boil.notices.filter(it => not is_about(it, kettle_id) or not it.still_lost(boil).is_empty())
 
-  for done, place in copy boil.roster.places {
+  for done in 0..boil.roster.places.size {
     invariant every i, earlier in boil.roster.places {
       if i < done and earlier.shift.kettle_id == kettle_id and earlier.holder is not none {
         any it in boil.notices {
@@ -127,8 +127,8 @@ fn tell_holders(edit boil: Boil, kettle_id: Str, delay: Duration) {
       (old boil).notices.has(it) or is_due(it, boil.roster, kettle_id, delay)
     }
 
-    if place.shift.kettle_id != kettle_id { continue }
-    person = place.holder else continue
+    if boil.roster.places[done].shift.kettle_id != kettle_id { continue }
+    person = copy boil.roster.places[done].holder else continue
     lost = boil.roster.lost_if_put_back(person, kettle_id, delay)
     notices.tell(edit boil, person, :put_back(kettle_id, lost))
   }
