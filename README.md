@@ -1,6 +1,6 @@
 # Kettle Roster
 
-A shared roster for an outdoor apple butter boil. Volunteers take places on their phones as stirrers, fire tenders or jar fillers, and each kettle shows as a ribbon of turns under its next unattended stretch. If the next stirrer doesn't come, the kettle says so, and whoever is there can step in. The organizer sees who's free for a gap, extends a kettle that needs longer, and at dusk shares out the jars by time worked. NOTES.md has the rules.
+A shared roster for an outdoor apple butter boil. Volunteers take places on their phones as stirrers, fire tenders or jar fillers, and each kettle shows as a ribbon of turns under its next unattended stretch. If the next stirrer doesn't come, the kettle says so, and whoever is there can step in. The organizer sees who's free for a gap, puts back a kettle that can't start on time, extends one that needs longer, and at dusk shares out the jars by time worked. NOTES.md has the rules.
 
 ## Starting it
 It's written in Stet, and needs Node 22.15 or later to build.
@@ -13,7 +13,7 @@ Admins make other people organizers, and can demote or disable each other. Organ
 
 Sharing out ends every filling for good, so reopening a boil moves no jars. That doesn't cover a boil that was shared by a release from before this rule. It keeps its shares, but if it's reopened, a filling that hadn't ended counts on to its end, and jars may move.
 
-A boil that an earlier release saved gets relief at once, even if it's under way. Going back is harder: once someone has lost a turn to a step in, a release from before relief won't start on that data.
+A boil that an earlier release saved gets relief at once, even if it's under way. Going back is harder: once someone has lost a turn to a step in, a release from before relief won't start on that data. The same goes for a release from before putting back, once anyone has been told that their kettle was put back.
 
 ## What's proved
 `stet prove` shows these for every input. They're about the server, and nothing about the page is proved. They cover calls that don't panic, and take Stet's store and sign-in on trust.
@@ -25,7 +25,8 @@ A boil that an earlier release saved gets relief at once, even if it's under way
 | Nobody holds two places that overlap, or two stirring turns less than 15 minutes apart | It's about booked times. Rest after real stirring is in the next table |
 | A stirrer stays on duty until someone else who holds a turn at that kettle confirms, or steps in for its running turn while it needs relief, or an organizer does either for them, or an organizer takes the kettle off, which is for good. The boil can't be deleted meanwhile. Nobody holds two paddles | That a newer boil can't take its place on the screen is only tested |
 | From its start to its end, a kettle has exactly one place for a stirrer and its cap at the fire. It has one filling crew, which starts at its end until it comes off. No cap changes once the kettle is planned, except that a share-out drops a filling that hasn't begun | It starts from an empty store. Of a boil that an earlier release saved, only the caps are checked |
-| Only an organizer changes the plan. A volunteer changes only their own places and time, apart from a swap that they were asked for, the running turn of a kettle that needs relief if they take its paddle too, and the time of a stirrer they relieve. Nobody asks for a swap in another's name | How much time that may be, and what a swap may do, are in the next table. Leaving other people's notices alone is only tested |
+| A kettle's start only ever moves later, and never once it's off the fire, someone has its paddle or any time is recorded there | |
+| Only an organizer changes the plan, which includes each kettle's hours. A volunteer changes only their own places and time, apart from a swap that they were asked for, the running turn of a kettle that needs relief if they take its paddle too, and the time of a stirrer they relieve. Nobody asks for a swap in another's name | How much time that may be, and what a swap may do, are in the next table. Leaving other people's notices alone is only tested |
 | Saved shares add up to the jars counted, and a boil that's shared out can only be reopened | |
 | When a boil is shared out, no filling and nobody's recorded time runs on past that minute | That nobody has a paddle then is only tested |
 | Nobody sets another's phone number, only an organizer sets another's name, and no name is removed | |
@@ -42,6 +43,7 @@ A boil that an earlier release saved gets relief at once, even if it's under way
 | When a paddle changes hands in any of those three ways, no moment at that kettle gains a second stirrer or loses its stirrer, unless the server's clock has been set back | model/paddle | That over a whole day each minute with a paddle counts for exactly one stirrer |
 | A swap that's asked for, declined, withdrawn or refused leaves every place alone. Only the partner can accept, and then it goes through exactly if it was asked for, neither place has begun, and neither person would have a clash or lack rest. Each lets go of the place they traded and gets the other's, and nobody gains or loses any other | model/swapping, swaps | When one can be asked for, when a request lapses, the notices, and that the route first refuses one whose asker is disabled or deleted |
 | A kettle on the fire can be extended to 18 hours. Open turns and fire shifts then fill the extra time, and the filling moves to the new end and keeps its length. Exactly those fillers who would have a clash lose their place and get a notice to choose again. No other place or paddle changes | model/timing | Showing the notice, and telling the fillers who stay |
+| A kettle can be put back exactly if it isn't off, nobody has its paddle or time recorded there, and it would still start before midnight. Its hours and all of its places move by just that much. People keep their places, except exactly those that would clash with one of theirs at another kettle. Everyone who had a place there has a notice that names just the places they lost, and nobody else gets one. Exactly the requests to swap its places are dropped. Nobody's time changes, nor any other kettle or its places. One that's refused changes nothing | model/putting_back, model/roster | When midnight is, refusing a screen whose hours are out of date, a refusal's reason, that the notice comes just once and gives the new start, and when it goes |
 | Taking a kettle off credits its last stirrer, leaves the other kettles' paddles alone, and cuts short no time but that at its own fire. Exactly those whose turn or fire shift ran past that moment get a notice that it finished early | model/timing | When it's allowed, how much is cut, who keeps a place, when the filling moves, and that the notice comes just once |
 | The next gap starts at that kettle's earliest turn that's open and not over or passed by the paddle, and runs for just as long as its turns are open. With no gap, someone is down for every moment that's left, or has taken the paddle early for it. A kettle on the fire is never shown as calm if it has a gap, or has started with nobody on the paddle. One that needs relief is always shown as urgent | model/gaps, model/layout, outlook | The headline's words |
 | A check-in is only for the place's holder, and credits them from then, or the shift's start, to its end | model/attendance | That a fair one goes through, and an organizer's count of a missed one |
@@ -52,10 +54,10 @@ A boil that an earlier release saved gets relief at once, even if it's under way
 ## What's checked as it runs
 `State.rules` and `State.invariants` also check each save against the first table, and tests break each of their rules on purpose. They leave out its first row, which is part of the roster's type, and of its third they check only the caps. A new release checks the saved boils' caps, paddles and shares before it starts.
 
-That a new kettle's id isn't in use, and that a new or moved shift takes some time, are checked on every call. The proofs rest on both.
+That a new kettle's id isn't in use, that a new or moved shift takes some time, and that none is put back past the last date that can be stored, are checked on every call. The proofs rest on all three.
 
 ## What's tested
-`stet test --scripts` covers the rest. Scenes read back the ribbon, the headlines and the shares from the real page, and try stale screens, races, lost replies, strangers, restarts and a crash. Generated days are played against the rules, and against an onlooker who notes each minute who is working, and every turn that they offer has to be one that can be stirred. On those days, who can step in is compared with who could book the running turn if it were open. Others are shared out, reopened later and shared again, or have someone leave partway. Generated corrections have to move the time shown by just that much. The split is compared with the textbook method, and a script runs the largest boil through the built server.
+`stet test --scripts` covers the rest. Scenes read back the ribbon, the headlines and the shares from the real page, measure a button on a phone, and try stale screens, races, lost replies, strangers, restarts and a crash. Generated days are played against the rules, and against an onlooker who notes each minute who is working, and every turn that they offer has to be one that can be stirred. On those days, who can step in is compared with who could book the running turn if it were open, and putting a kettle back with booking each of its places again later. Others are shared out, reopened later and shared again, or have someone leave partway. Generated corrections have to move the time shown by just that much. The split is compared with the textbook method, and a script runs the largest boil through the built server.
 
 For each secret, a scene is played twice and outsiders' replies are compared. That finds no arguments for a few routes, which `stet test` lists. Each race is run in only about a dozen orders, or fewer.
 
