@@ -66,6 +66,8 @@ pub fn put_back(edit boil: Boil, kettle_id: Str, minutes: DelayMinutes, midnight
 
   tell_holders(edit boil, kettle_id, delay)
   boil.kettles[at] = Kettle { ..was, starts: was.starts + delay, ends: was.ends + delay }
+
+  // allow(slow-guard): It's one pass over the places, which moving them takes anyway.
   boil.roster.put_back(kettle_id, delay)
 
   // A request names its places by their times, which may now be those of two other places.
