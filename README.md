@@ -22,34 +22,38 @@ A boil that an earlier release saved gets relief at once, even if it's under way
 
 | Promise | Where the proof stops |
 |-|-|
-| Nobody holds two places that overlap, or two stirring turns less than 15 minutes apart | It's about booked times. Rest after real stirring is in the next table |
-| A stirrer stays on duty until someone else who holds a turn at that kettle confirms, or steps in for its running turn while it needs relief, or an organizer does either for them, or an organizer takes the kettle off, which is for good. The boil can't be deleted meanwhile. Nobody holds two paddles | That a newer boil can't take its place on the screen is only tested |
-| From its start to its end, a kettle has exactly one place for a stirrer and its cap at the fire. It has one filling crew, which starts at its end until it comes off. No cap changes once the kettle is planned, except that a share-out drops a filling that hasn't begun | It starts from an empty store. Of a boil that an earlier release saved, only the caps are checked |
-| A kettle's start only ever moves later, and never once it's off the fire, someone has its paddle or any time is recorded there | |
-| Only an organizer changes the plan, which includes each kettle's hours. A volunteer changes only their own places and time, apart from a swap that they were asked for, the running turn of a kettle that needs relief if they take its paddle too, and the time of a stirrer they relieve. Nobody asks for a swap in another's name | How much time that may be, and what a swap may do, are in the next table. Leaving other people's notices alone is only tested |
+| Nobody holds two places that overlap, or two stirring turns less than 15 minutes apart | It's about booked times. Rest after real stirring is proved only for booking, swapping and stepping in. A put back can leave someone with none |
+| A stirrer stays on duty until someone else takes the paddle, or an organizer takes the kettle off for good. The new stirrer has to hold a turn there, or step in while it needs relief, and they or an organizer have to confirm. The boil can't be deleted meanwhile. Nobody holds two paddles | That a newer boil can't take its place on the screen is only tested |
+| From its start to its end, a kettle has exactly one place for a stirrer, and as many at the fire as were planned. It has one filling crew, which starts at the kettle's end while that's on the fire. No cap changes, except that sharing out drops a filling that hasn't begun | It starts from an empty store. Of a boil that an earlier release saved, only the caps are checked |
+| A kettle's start only ever moves later. It can't move once the kettle is off or its paddle has been taken, or while any time is recorded there | Someone who checks in early and gives up the place before it begins leaves no time recorded |
+| Only an organizer changes the plan, which includes each kettle's hours. A volunteer changes only their own places and time, except by accepting a swap, stepping in or relieving a stirrer. Nobody asks for a swap in another's name | What those three may change is in the next table. Leaving other people's notices and requests to swap alone is only tested |
 | Saved shares add up to the jars counted, and a boil that's shared out can only be reopened | |
 | When a boil is shared out, no filling and nobody's recorded time runs on past that minute | That nobody has a paddle then is only tested |
 | Nobody sets another's phone number, only an organizer sets another's name, and no name is removed | |
 
-**Each of these is proved of the function that does the job.** That the routes give it the right person, kettle and time, and that the page shows its answer, is only tested.
+**Each of these is proved of the function that does the job.** So is that nothing changes when it refuses a booking, giving up a place, a handover, a step in, a swap, an extension, a put back or a check-in. They share three gaps:
+- That the routes give it the right person, kettle and time, and that the page shows its answer, is only tested. So is the reason for a refusal.
+- A notice is proved to be written, but not to be worded rightly or to last until it's read. A put back can wipe an unread one (REVIEWS.md).
+- Keeping someone who is disabled or deleted from booking, swapping or stepping in is only tested. If their missed place is moved later, it stays theirs, and the kettle counts on them (REVIEWS.md).
 
 | Promise | Where | What's only tested |
 |-|-|-|
-| A booking goes through exactly if the boil is open, the shift has an open place and isn't over, the paddle hasn't passed it, and there's no clash. A turn also has to begin 15 minutes after that person really had a paddle, and after the end of the turn that they still have one for. Booking or giving up changes nobody else's place or time, and no paddle | model/booking | When a place can be given up, the time that's kept then, and that the routes first refuse anyone who is disabled or deleted |
-| Disabling someone, deleting their invitation or releasing them for being late changes no paddle, nobody's time and nobody else's place. That's proved of the three routes themselves. Exactly those of their places that aren't over and that they haven't started are released, each with a notice | people, model/booking | That the routes do release them, the count and the question beforehand, and that someone who is released for being late is late, and keeps their account |
-| A handover goes through exactly if that person holds the turn and hasn't started it, it's from 10 minutes before the turn until its end, they have no paddle, not even that one, and the kettle isn't off or with a later turn. It changes that one paddle, and credits whoever is relieved up to then. One that's refused changes nothing | model/paddle | Marking them as having turned up |
-| A step in goes through exactly if the kettle needs relief, the turn is its running one, and that person has no paddle, no clash and enough rest. They get that turn and the paddle from now, and whoever is relieved is credited up to then. No other place or paddle changes, and whoever loses the turn gets a notice. One that's refused changes nothing | model/relief | Who is offered it or listed, who is shown as late or next, a refusal's reason, and that the route first refuses anyone who is disabled or deleted |
-| A handover can be confirmed as on time exactly if it could be confirmed now, the turn has begun, the paddle wasn't taken for or during that turn, and the holder has no stirring recorded since it began. It changes that one paddle, and the earlier stirrer's time ends at the turn's start, where the new one's begins. One that's refused changes nothing | model/paddle | That only an organizer can, and when the earlier stirrer's rest begins |
-| When a paddle changes hands in any of those three ways, no moment at that kettle gains a second stirrer or loses its stirrer, unless the server's clock has been set back | model/paddle | That over a whole day each minute with a paddle counts for exactly one stirrer |
-| A swap that's asked for, declined, withdrawn or refused leaves every place alone. Only the partner can accept, and then it goes through exactly if it was asked for, neither place has begun, and neither person would have a clash or lack rest. Each lets go of the place they traded and gets the other's, and nobody gains or loses any other | model/swapping, swaps | When one can be asked for, when a request lapses, the notices, and that the route first refuses one whose asker is disabled or deleted |
-| A kettle on the fire can be extended to 18 hours. Open turns and fire shifts then fill the extra time, and the filling moves to the new end and keeps its length. Exactly those fillers who would have a clash lose their place and get a notice to choose again. No other place or paddle changes | model/timing | Showing the notice, and telling the fillers who stay |
-| A kettle can be put back exactly if it isn't off, nobody has its paddle or time recorded there, and it would still start before midnight. Its hours and all of its places move by just that much. People keep their places, except exactly those that would clash with one of theirs at another kettle. Everyone who had a place there has a notice that names just the places they lost, and nobody else gets one. Exactly the requests to swap its places are dropped. Nobody's time changes, nor any other kettle or its places. One that's refused changes nothing | model/putting_back, model/roster | When midnight is, refusing a screen whose hours are out of date, a refusal's reason, that the notice comes just once and gives the new start, and when it goes |
-| Taking a kettle off credits its last stirrer, leaves the other kettles' paddles alone, and cuts short no time but that at its own fire. Exactly those whose turn or fire shift ran past that moment get a notice that it finished early | model/timing | When it's allowed, how much is cut, who keeps a place, when the filling moves, and that the notice comes just once |
-| The next gap starts at that kettle's earliest turn that's open and not over or passed by the paddle, and runs for just as long as its turns are open. With no gap, someone is down for every moment that's left, or has taken the paddle early for it. A kettle on the fire is never shown as calm if it has a gap, or has started with nobody on the paddle. One that needs relief is always shown as urgent | model/gaps, model/layout, outlook | The headline's words |
-| A check-in is only for the place's holder, and credits them from then, or the shift's start, to its end | model/attendance | That a fair one goes through, and an organizer's count of a missed one |
-| Each person's time is the minutes in which they were on duty or had work recorded, each counted once, plus any correction, and never less than none | model/work | That every recorded time is a whole minute, which the proof rests on, and making a correction |
-| Everyone who has worked gets one share, for their own minutes. It's less than one jar from exact, none for no work, and never fewer for more work. Sharing is refused only if a kettle isn't counted or nobody has worked. Everyone's recorded time and correction then come to the same minutes, however much later they're counted | model/sharing, model/split | Who gets a leftover jar, and that sharing again gives the same jars |
-| A saved phone number can be read only by a function that refuses anyone but its owner and organizers. The list of someone's swaps has just their own | access, main | That no other reply gives away a number, a swap or an email address |
+| **Booking** goes through exactly if the boil is open, the shift has room and isn't over, the paddle hasn't passed it, and there's no clash. A turn also needs 15 minutes' rest after that person's last real stirring, or after the turn that they're still stirring. Booking or giving up changes nobody else's place or time, and no paddle | model/booking | When a place can be given up, and the time that's kept then |
+| **Disabling** someone, deleting their invitation or releasing them for being late frees exactly their places that aren't over or started, each with a notice. It changes no paddle, nobody's time and nobody else's place, which is proved of the three routes too | people, model/booking | That the routes do free them, the question beforehand, and that someone who is released for being late is late, and keeps their account |
+| **A handover** goes through exactly if that person holds the turn, hasn't started it and has no paddle, it's from 10 minutes before the turn until its end, the kettle is on, and no later turn has the paddle. It changes that one paddle, and credits whoever is relieved up to then | model/paddle | Marking them as having turned up |
+| **Stepping in** goes through exactly if the kettle needs relief, the turn is its running one, and that person has no paddle, no clash and enough rest. They get the turn and the paddle from now, whoever is relieved is credited up to then, and whoever loses the turn gets a notice. No other place or paddle changes | model/relief | Who is offered it or listed, and who is shown as late or next |
+| **"Took it on time"** goes through exactly if a handover would, the turn has begun, nobody took that paddle for or during the turn, and its holder hasn't stirred since it began. It changes that one paddle, and the earlier stirrer's time ends at the turn's start, where the new one's begins | model/paddle | That only an organizer can, and when the earlier stirrer's rest begins |
+| **When a paddle changes hands** in any of those three ways, no moment at that kettle gains a second stirrer or loses its stirrer, unless the server's clock has been set back | model/paddle | That over a whole day each minute with a paddle counts for exactly one stirrer |
+| **A swap** moves no place until the person who was asked accepts. It then goes through exactly if the request stands, neither place has begun, and neither person would have a clash or lack rest. The two places are traded, and nobody gains or loses any other | model/swapping, swaps | When one can be asked for, when a request lapses, and the notices |
+| **Extending** works for any kettle on the fire, up to 18 hours. Open turns and fire shifts fill the extra time, and the filling moves to the new end and keeps its length. Just the fillers who would have a clash lose their place, with a notice to choose again. No other place or paddle changes | model/timing | Telling the fillers who stay |
+| **Putting back** goes through exactly if the kettle is on, nobody has its paddle or time recorded there, and it would still start before midnight. Its hours and places all move by that much. Nobody's time changes, nor any other kettle or its places | model/putting_back | When midnight is, and refusing a screen whose hours are out of date |
+| **After a put back,** people keep their places, except those that would clash with one of theirs at another kettle. Just the people who had a place there get a notice, and just the requests to swap its places are dropped | model/putting_back, model/roster | That the notice comes once. It's proved to name the places lost in that one put back, and can be wrong after a second (REVIEWS.md) |
+| **Taking a kettle off** credits its last stirrer, leaves the other kettles' paddles alone, and cuts short no time but that at its own fire. Just those whose turn or fire shift ran past that moment get a notice that it finished early | model/timing | When it's allowed, how much is cut, who keeps a place, when the filling moves, and that the notice comes once |
+| **The next gap** starts at the kettle's earliest open turn that isn't over or passed by the paddle, and lasts just as long as the turns are open. With no gap, someone is down for every moment that's left, or has taken the paddle early for it. A kettle on the fire never looks calm if it has a gap, or has started with nobody on the paddle. One that needs relief always looks urgent | model/gaps, model/layout, outlook | The headline's words, including that they name that gap |
+| **Checking in** is only for the place's holder, and credits them from then, or the shift's start, to its end | model/attendance | That a fair one goes through, and an organizer's count of a missed one |
+| **Time worked** is the minutes in which someone was on duty or had work recorded, each counted once, plus any correction. It's never less than none | model/work | That every recorded time is a whole minute, which the proof rests on, and making a correction |
+| **Sharing out** gives everyone who has worked one share, for their own minutes. It's less than one jar from exact, none for no work, and never fewer for more work. It's refused only if a kettle isn't counted or nobody has worked. Afterwards, the time that was recorded comes to the same minutes, however much later it's counted | model/sharing, model/split | Who gets a leftover jar, and that sharing again gives the same jars |
+| **A phone number** can be read only by a function that refuses anyone but its owner and organizers. The list of someone's swaps has just their own | access, main | That no other reply gives away a number, a swap or an email address |
 
 ## What's checked as it runs
 `State.rules` and `State.invariants` also check each save against the first table, and tests break each of their rules on purpose. They leave out its first row, which is part of the roster's type, and of its third they check only the caps. A new release checks the saved boils' caps, paddles and shares before it starts.
