@@ -42,3 +42,40 @@ I saw each of these. They follow NOTES.md or the ticket, or neither settles them
 - **A disabled filler can move with the crew.** Di is disabled at 1:01 pm with Copper still on. It's taken off, and she holds a place on the filling from 1:01.
 - **Disabling someone doesn't stop a fire shift that they've checked in to.** A stranger who joins and checks in from home at 10:50, and is disabled at once, keeps the 11:00 place and earns its whole hour unless an organizer also releases it.
 - **A kettle that overruns never calls for relief.** Ann took the paddle at 10:00 and still has it at 12:40. Copper says "Is it thick?", and nobody can step in until it's extended.
+
+## 2027-01-09, second review, of ab801f8
+The program is the same as at 40c388b, so the four bugs above still stand. I looked away from putting back, and played scenes against the real page: finding someone, phone numbers, invitations, taking a kettle off early and late, corrections, a count that changes during a share-out, a removed kettle that's added again, a phone that's offline or asleep, the Back button, the night that the clocks change, six screens at 320 and 390 pixels, and random clicks on the sample.
+
+The built server lost nothing and didn't panic. Boils that 618bae4 and 3ae64cf saved partway through showed the same places, paddles and time, and could be put back and shared out. Those two releases then refused the data, as README.md says. I killed the server 12 times under four callers and repeated every call, and each correction counted exactly once. It refused to start on a log that was cut short, changed or missing, and started on a folder reached through a link. I didn't try a backup or a real mail relay.
+
+Each case starts afresh with Copper, from 10:00 to 12:00 in turns of 20 minutes, with two places at the fire and its filling from 12:00 to 1:00. Iron, where it's named, has the same hours.
+
+### Bugs, worst first
+**1. "Who's free" can say that nobody is, when six people are.**
+- Input: seven people are free, counting the organizer. At 10:06 nobody is stirring. She opens "Find someone" and types "Gus" in its search box. Gus then takes a place at the 10:00 fire.
+- Right: she can see the other six, or clear her search. NOTES.md says that "Find someone" lists those who could step in.
+- Seen: the search box has gone, and the list says "Nobody who's on the list." Nothing shows that a search is still in force. The six come back if she closes the sheet and opens it again.
+- She can also cause it alone. With seven free, she opens the 10:00 fire shift, searches for Gus and books him. One place is still open, and the list says the same.
+
+**2. A phone number can be saved that no organizer can see or ring.**
+- Input: Ann holds the 10:00 turn, and saves her number as "555-010-0199 (cell)". At 10:06 she hasn't come, and the organizer opens "Find someone".
+- Right: the organizer can ring her or read the number, or else Ann is told to write it another way. Ann's screen says "Only organizers see your number. They may ring it when a kettle needs a stirrer."
+- Seen: Ann is told "Your details are saved." The organizer gets "Ann is late" with no Call button and no number, as if she had given none. People doesn't show it either.
+- "030/1234567", "555-010-0199 x12" and "555-0199, 555-0123" are also saved and get no Call button. "555-0199 555-0123" gets one that dials 55501995550123.
+
+**3. A shift's sheet opens by itself after Back.** This one is small.
+- Input: Ann goes from Jars to Kettles, taps the 10:00 turn, and leaves by the browser's Back. Ten minutes later she taps "My day".
+- Right: she sees her day.
+- Seen: the sheet for the 10:00 turn opens over it, and offers "Take this place".
+
+### For the owner to decide
+I saw each of these. They follow NOTES.md, or it doesn't settle them, but they could hurt someone.
+- **A phone with no signal goes on saying "All covered".** Every turn is booked, and the organizer's signal goes at 10:10. She dismisses "This page couldn't be brought up to date" at 10:15. Bo never comes. At 10:45 her screen still says "All covered" and "Next: Bo at 10:20 am", and the warning hasn't come back.
+- **A turn that's over can cost someone a whole filling.** Di holds Copper's filling and Iron's 11:00 turn, and is relieved at 11:11. Copper comes off at 11:18, and she loses the filling for overlapping that turn by two minutes. After 11:20 she's still asked to choose again, but "Fill jars after all" has gone. Both filling places are open, and she's refused with "You're already stirring at Iron, 11:00–11:20 am."
+- **Forgetting to check in can earn more jars.** Copper comes off at 12:14, which is the first minute that fillers can check in. Di does, and Bo forgets, so the organizer counts his shift. Of 30 jars, Bo gets 17 for 60 minutes and Di gets 13 for 46.
+- **The same hour can be taken off twice.** Bo took the paddle at 11:40, and at 1:00 the organizer sees that he has 80 minutes and takes 60 away. She then says that Copper came off on time. He has none, and she isn't warned.
+- **A helper can be given a volunteer's name.** Ann has stirred since 10:00. At 10:26 the organizer types "Ann" under "Or someone without a phone", and it goes through. The call for relief ends, and the shares list two Anns. A second helper of the same name is refused for that very reason.
+- **Some notices outlast what they say.** Copper is removed and added again, which is the way to change its plan, and Ann is booked on it again. She's still told "Copper has been called off. Your places there have gone". Di is released from the filling, and booked on it again after an extension, and still reads "You're no longer filling jars at Copper, 12:00–1:00 pm".
+- **"Asked to choose again" keeps someone who has been disabled.** They can't sign in to answer, and the organizer has no button to clear it.
+- **An overdue kettle says "Filling: done".** Copper is still on the fire at 1:05 pm, and no jar has been filled.
+- **The night that the clocks go back has turns that read alike.** In New York on 7 November 2027, a kettle from 12:30 am with 30-minute turns has two at "1:00–1:30 am", and one at "1:30–1:00 am".
