@@ -329,3 +329,63 @@ test "a kettle is put back whole and once, even if the server crashes or its dis
       and news_for(ann) == [moved_to("10:30 am")]
   })
 }
+
+// It's 10:22, and nobody has started. Ann holds Copper's turns at 10:00, 10:40 and 11:20, and Bo
+// the other three. Returns the organizer and Ann's id.
+fn ann_missed_her_turn(has_accepted: Bool) -> (TestClient, Text) {
+  (organizer, bo) = (planned(), joined("Bo"))
+  if has_accepted {
+    _ = joined("Ann")
+  } else {
+    organizer.send(Server.people.invite("Ann", "ann@example.com", :member))
+  }
+
+  ann = organizer.send(Server.people.list()).first_where(it => it.name == "Ann")
+    else panic("not listed")
+  for minute in [0, 40, 80] {
+    organizer.send(Server.places.book(ann.id, slot_at(bo, :stirring, at(10, minute)).shift))
+    _ = book(bo, :stirring, at(10, minute + 20))
+  }
+
+  wait_until(at(10, 22))
+  (organizer, copy ann.id)
+}
+
+test "a put back leaves open the place of someone who is disabled or deleted" with test_tabs {
+  play(() => {
+    is_disabled = each(true, false)
+    (organizer, ann) = ann_missed_her_turn(is_disabled)
+    if is_disabled {
+      organizer.send(Server.people.set_disabled(ann, true, 2))
+    } else {
+      organizer.send(Server.people.withdraw(ann, 2))
+    }
+
+    cy = joined("Cy")
+    _ = (book(cy, :stirring, at(10, 40)), book(cy, :stirring, at(11, 20)))
+    tab = putting_back(organizer)
+    tab.click("45 minutes")
+    expect tab.texts(css(".lead, .headline")) == ["Needs a stirrer", "10:45–11:05"]
+    expect tab.texts(css(".ribbon li")) == ["Open", "Bo", "Cy", "Bo", "Cy", "Bo"]
+    expect tab.is_visible("Next: Bo at 11:05 am") and not tab.screen().contains("Ann")
+  })
+}
+
+test "someone who is enabled again before a put back moves with it, and afterwards is told" {
+  play(() => {
+    (organizer, id) = ann_missed_her_turn(true)
+    is_in_time = each(true, false)
+    organizer.send(Server.people.set_disabled(id, true, 2))
+    if is_in_time { organizer.send(Server.people.set_disabled(id, false)) }
+    put_back(organizer, 45)
+    if not is_in_time { organizer.send(Server.people.set_disabled(id, false)) }
+
+    ann = signed_in("Ann")
+    released =
+      "An organizer has released your place. You're no longer stirring at Copper, 10:45–11:05 am."
+    expect day_of(ann) == if is_in_time { ["Copper stirring 10:45–11:05 am"] } else { [] }
+    expect news_for(ann).has(moved_to("10:45 am")) == is_in_time
+    expect news_for(ann).has(released) != is_in_time
+    expect kettle_of(organizer).choosing_again.is_empty()
+  })
+}
