@@ -126,6 +126,18 @@ pub fn only_puts_back_idle_kettles(was: Boil, boil: Boil) -> Bool {
   }))
 }
 
+// Once a kettle's start moves, even its places that were over are to come. So each has to be open,
+// or held by a guest or by someone who can sign in.
+pub fn puts_back_nobody_who_has_left(was: Boil, boil: Boil, can_sign_in: fn(Str) -> Bool) -> Bool {
+  was.kettles.all(earlier => boil.kettles.all(kettle => {
+    if kettle.id != earlier.id or kettle.starts == earlier.starts { return true }
+    boil.roster.places.all(place => {
+      person = place.holder else return true
+      place.shift.kettle_id != kettle.id or boil.guests.has(person) or can_sign_in(person)
+    })
+  }))
+}
+
 fn filling_places(boil: Boil, kettle_id: Str) -> Int {
   claim result == layout.filling_cap(boil.roster.shifts(), kettle_id)
 

@@ -113,6 +113,12 @@ pub State is saved_state.Stored {
     keeps_starts = all_edits(before, after, limits.only_puts_back_idle_kettles)
     tx.guard_rule("a kettle's start only moves later, before any work there", keeps_starts)
 
+    counts_on_no_leaver = all_edits(before, after, (was, boil) => {
+      limits.puts_back_nobody_who_has_left(was, boil, id => tx.members.get(id)?.disabled == false)
+    })
+
+    tx.guard_rule("a kettle that's put back counts on nobody who has left", counts_on_no_leaver)
+
     stops = all_edits(before, after, (was, boil) => limits.stops_when_shared(was, boil, now))
     kept_stops = tx.keeps_rule("sharing out ends every filling and everyone's time", stops)
     proved require kept_stops

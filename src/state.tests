@@ -119,12 +119,16 @@ test "a kettle keeps the caps that it was planned with" {
 }
 
 test "a kettle's start only moves later, by an organizer, and before anyone has worked at it" {
-  expect may_change("bo", organizer, boil => putting_back.put_back(edit boil, "iron", 15, noon))
-  expect not may_change("bo", boil => putting_back.put_back(edit boil, "iron", 15, noon))
-  expect not may_change("bo", organizer, boil => { boil.kettles[1].starts -= 15m })
-  expect not may_change("bo", organizer, boil => { boil.kettles[0].starts += 15m })
-
+  // Nobody here has an account, so they're made guests, or they would count as having left.
   var was = sample_boil()
+  for person in ["ann", "cy"] { was.guests[person] = "Helper" }
+  var later = copy was
+  putting_back.put_back(edit later, "iron", 15, noon)
+  expect may_change_from(was, "bo", organizer, boil => { boil = copy later })
+  expect not may_change_from(was, "bo", boil => { boil = copy later })
+  expect not may_change_from(was, "bo", organizer, boil => { boil.kettles[1].starts -= 15m })
+  expect not may_change_from(was, "bo", organizer, boil => { boil.kettles[0].starts += 15m })
+
   if each(true, false) {
     was.stints.push(Stint {
       person: "cy",
@@ -138,6 +142,14 @@ test "a kettle's start only moves later, by an organizer, and before anyone has 
   }
 
   expect not may_change_from(was, "bo", organizer, boil => { boil.kettles[1].starts += 15m })
+}
+
+test "a kettle's start can't move while someone who has no account holds a place there" {
+  expect not may_change("bo", organizer, boil => { boil.kettles[1].starts += 15m })
+  expect may_change("bo", organizer, boil => {
+    boil.kettles[1].starts += 15m
+    boil.roster.release("ann", turn(10, kettle_id: "iron"))
+  })
 }
 
 test "a volunteer changes only their own places" {
