@@ -25,6 +25,7 @@ The roster:
 - A swap needs both people. One that's declined or refused leaves both people's places alone.
 - Extending a kettle opens new stirring turns and moves its filling crew later by as much. Only those who then have a clash lose a place, and each is asked to choose again.
 - A kettle's start never comes forward, and never moves once someone has worked at it.
+- A put back never leaves a place at that kettle with someone who is disabled or deleted.
 - Putting a kettle back changes nobody's time worked, and no other kettle's hours or places. One that's refused changes nothing, and nobody is told.
 
 The jars:
@@ -53,7 +54,8 @@ Putting a kettle back:
 - An organizer can put a kettle back by 15, 30, 45 or 60 minutes, before or after it was due to start, and more than once. Its start, end, turns, fire shifts and filling all move by that much, with their lengths, caps and people. Everything then goes by the new times.
 - It's refused, with the reason, if someone has worked at it, it's off the fire, its start would be after the boil's day in the boil's time zone, or its hours have changed since she looked. Its end may pass midnight.
 - Someone whose moved place would overlap a place of theirs at another kettle, or leave less than 15 minutes between their turns, loses just the moved place. Organizers see them as asked to choose again, until they dismiss the notice or book that place again.
-- Everyone who had a place there gets one notice, even the organizer who did it, which gives the kettle's start and any places that they lost. It goes when the next one replaces it or they have no place left there, unless it names a place that they lost. That stays until it's dismissed, and always gives the latest start.
+- Every place there whose holder is disabled or deleted is left open, even one that was over. They aren't asked to choose again, and if they're enabled later they read that it was released.
+- Everyone else who had a place there gets one notice, even the organizer who did it, which gives the kettle's start and any places that they lost. It goes when the next one replaces it or they have no place left there, unless it names a place that they lost. That stays until it's dismissed, and always gives the latest start.
 - Every request to swap one of its places lapses, even if both people now hold other places at the same times.
 
 Places:
@@ -69,7 +71,7 @@ Places:
 - Disabling someone, or deleting their invitation, releases each of their places that isn't over and that they haven't started, and they're told. If there are any, the organizer is first told how many and asked to confirm, and has to try again if that number changes meanwhile. A boil that's shared out doesn't change.
 - A filling is over once its hours have gone by, even if its kettle is still on the fire. So someone who is disabled just then keeps that place, and moves with the crew if the filling is put later, until an organizer releases them.
 - Someone who is disabled or deleted keeps their other places, their name and their time, which can still be corrected. They can't be booked or stepped in, a swap that they asked for can't be accepted, and enabling them brings no place back.
-- Anyone who was disabled or deleted before places were released in that way keeps theirs until an organizer releases them.
+- Anyone who was disabled or deleted before places were released in that way keeps theirs until an organizer releases them, or puts their kettle back.
 
 On the day:
 - Time worked is real time, and a booking alone earns nothing. A stirrer's runs from one confirmed handover to the next. A fire tender's or a filler's runs from checking in until the shift ends.

@@ -45,6 +45,12 @@ pub fn check_can_be_booked(db: State, user: User, tx: Tx, person: Str) {
 
 pub fn has_left(tx: Tx, member_id: Str) -> Bool { tx.members.get(member_id)?.disabled != false }
 
+// Returns those who hold a place and are disabled or deleted.
+pub fn leavers(boil: Boil, tx: Tx) -> List<Text> {
+  holders = boil.roster.places.filter_map(place => place.holder)
+  holders.filter(person => not boil.guests.has(person) and has_left(tx, person))
+}
+
 pub fn check_is(user: User, person: Str) {
   if person != user.id { fail calls.forbidden("That's for someone else to decide.") }
 }

@@ -56,9 +56,9 @@ export mutation put_back(
     )
   }
 
-  midnight = end_of_day(saved)
+  (midnight, leavers) = (end_of_day(saved), access.leavers(saved, tx))
   access.change_boil(edit db, user, tx, (edit boil, _) => {
-    putting_back.put_back(edit boil, id, minutes, midnight)
+    putting_back.put_back(edit boil, id, minutes, midnight, leavers)
   })
 }
 

@@ -101,7 +101,7 @@ fn play(edit boil: Boil, step: Step, now: Moment) -> Text? {
       none
     }
     :put_back(pot, minutes) => {
-      putting_back.put_back(edit boil, pot.name, minutes, at(24))
+      putting_back.put_back(edit boil, pot.name, minutes, at(24), [])
       none
     }
     :take_off(pot, was_on_time) => {
@@ -424,7 +424,7 @@ test "putting a kettle back is like booking each place again later, and changes 
     for pot in Pot.all {
       minutes = DelayMinutes.of(15 * (1 + step.1 % 4)) else panic("that's one of the choices")
       var changed = copy boil
-      putting_back.put_back(edit changed, pot.name, minutes, at(24)) catch _ {
+      putting_back.put_back(edit changed, pot.name, minutes, at(24), []) catch _ {
         expect changed == boil
         continue
       }

@@ -4,13 +4,19 @@ import ./kettle { Kettle, are_distinct, can_remove }
 import ./layout { is_laid_out, keeps_filling_caps }
 import ./notices { Notice }
 import ./refusal { Refusal }
-import ./roster { Roster }
+import ./roster { Roster, delayed, later }
 import ./swapping { Swap }
 
 pub type DelayMinutes = Int where it is 15 | 30 | 45 | 60, "Choose 15, 30, 45 or 60 minutes."
 
-// `midnight` is when the boil's day ends.
-pub fn put_back(edit boil: Boil, kettle_id: Str, minutes: DelayMinutes, midnight: Moment) {
+// `midnight` is when the boil's day ends, and `leavers` are those who are disabled or deleted.
+pub fn put_back(
+  edit boil: Boil,
+  kettle_id: Str,
+  minutes: DelayMinutes,
+  midnight: Moment,
+  leavers: [Text],
+) {
   spec found = (old boil).kettles.find_where(it => it.id == kettle_id)
   spec by = 1m * minutes
   claim succeeds
@@ -24,15 +30,18 @@ pub fn put_back(edit boil: Boil, kettle_id: Str, minutes: DelayMinutes, midnight
     boil.kettles[i] == if succeeds and found == i { moved } else { was }
   }
 
-  // Its places move by as much, and only a clash at another kettle costs anyone theirs.
+  // Its places move by as much, and only leaving or a clash at another kettle costs anyone theirs.
   claim boil.roster.places.size == (old boil).roster.places.size
   claim if succeeds {
     every i, place in (old boil).roster.places {
-      boil.roster.places[i] == (old boil).roster.after_delay(place, kettle_id, by)
+      boil.roster.places[i] == (old boil).roster.after_delay(place, kettle_id, by, leavers)
     }
   }
 
-  claim if succeeds { has_told_holders(old boil, boil.notices, kettle_id, by) }
+  claim if succeeds {
+    has_told_holders(old boil, boil.notices, kettle_id, by, leavers)
+  }
+
   claim if succeeds {
     every swap: Swap {
       is_elsewhere = swap.offered.kettle_id != kettle_id and swap.wanted.kettle_id != kettle_id
@@ -53,6 +62,13 @@ pub fn put_back(edit boil: Boil, kettle_id: Str, minutes: DelayMinutes, midnight
     place.shift.kettle_id == kettle_id or boil.roster.places[i] == place
   }
 
+  // The harm: a kettle that counts on someone who can't sign in.
+  claim every place in boil.roster.places {
+    if succeeds and place.shift.kettle_id == kettle_id and place.holder is some(person) {
+      not leavers.has(person)
+    }
+  }
+
   // The rest is for the proofs of `State.rules`.
   claim if are_distinct((old boil).kettles) { are_distinct(boil.kettles) }
   claim if is_laid_out(old boil) { is_laid_out(boil) }
@@ -64,11 +80,11 @@ pub fn put_back(edit boil: Boil, kettle_id: Str, minutes: DelayMinutes, midnight
   if not can_remove(boil, was) { fail Refusal.kettle_is_under_way }
   if midnight <= was.starts + delay { fail Refusal.start_is_after_the_day }
 
-  tell_holders(edit boil, kettle_id, delay)
+  tell_holders(edit boil, kettle_id, delay, leavers)
   boil.kettles[at] = Kettle { ..was, starts: was.starts + delay, ends: was.ends + delay }
 
   // allow(slow-guard): It's one pass over the places, which moving them takes anyway.
-  boil.roster.put_back(kettle_id, delay)
+  boil.roster.put_back(kettle_id, delay, leavers)
 
   // A request names its places by their times, which may now be those of two other places.
   boil.swaps.retain(it => it.offered.kettle_id != kettle_id and it.wanted.kettle_id != kettle_id)
@@ -83,22 +99,43 @@ spec fn may_put_back(boil: Boil, kettle: Kettle, delay: Duration, midnight: Mome
 }
 
 // Just those who had a place there get a notice, and it names just the places that they've lost.
-spec fn has_told_holders(before: Boil, after: [Notice], kettle_id: Text, delay: Duration) -> Bool {
+// Someone who has left is told only that their places were released.
+spec fn has_told_holders(
+  before: Boil,
+  after: [Notice],
+  kettle_id: Text,
+  delay: Duration,
+  leavers: [Text],
+) -> Bool {
   opaque
 
   (every place in before.roster.places {
     if place.shift.kettle_id == kettle_id and place.holder is some(person) {
       any notice in after {
-        notice.person == person and is_due(notice, before.roster, kettle_id, delay)
+        notice.person == person and is_due(notice, before.roster, kettle_id, delay, leavers)
       }
     }
   })
     and every notice in after {
-      before.notices.has(notice) or is_due(notice, before.roster, kettle_id, delay)
+      before.notices.has(notice) or is_due(notice, before.roster, kettle_id, delay, leavers)
     }
 }
 
-spec fn is_due(notice: Notice, roster: Roster, kettle_id: Text, delay: Duration) -> Bool {
+spec fn is_due(
+  notice: Notice,
+  roster: Roster,
+  kettle_id: Text,
+  delay: Duration,
+  leavers: [Text],
+) -> Bool {
+  if leavers.has(notice.person) {
+    return any place in roster.places {
+      place.holder == notice.person
+        and place.shift.kettle_id == kettle_id
+        and notice.news == :released(delayed(place.shift, kettle_id, delay))
+    }
+  }
+
   :put_back(id, lost) = notice.news else return false
   id == kettle_id
     and (any place in roster.places {
@@ -108,8 +145,8 @@ spec fn is_due(notice: Notice, roster: Roster, kettle_id: Text, delay: Duration)
 }
 
 // This goes by the places as they are before they move.
-fn tell_holders(edit boil: Boil, kettle_id: Str, delay: Duration) {
-  claim has_told_holders(old boil, boil.notices, kettle_id, delay)
+fn tell_holders(edit boil: Boil, kettle_id: Str, delay: Duration, leavers: [Text]) {
+  claim has_told_holders(old boil, boil.notices, kettle_id, delay, leavers)
   claim identical(boil, Boil { ..old boil, notices: boil.notices })
 
   // This news replaces any from last time, unless that still has a lost place to tell of.
@@ -120,17 +157,22 @@ fn tell_holders(edit boil: Boil, kettle_id: Str, delay: Duration) {
     invariant every i, earlier in boil.roster.places {
       if i < done and earlier.shift.kettle_id == kettle_id and earlier.holder is not none {
         any it in boil.notices {
-          it.person == earlier.holder and is_due(it, boil.roster, kettle_id, delay)
+          it.person == earlier.holder and is_due(it, boil.roster, kettle_id, delay, leavers)
         }
       }
     }
 
     invariant every it in boil.notices {
-      (old boil).notices.has(it) or is_due(it, boil.roster, kettle_id, delay)
+      (old boil).notices.has(it) or is_due(it, boil.roster, kettle_id, delay, leavers)
     }
 
     if boil.roster.places[done].shift.kettle_id != kettle_id { continue }
     person = copy boil.roster.places[done].holder else continue
+    if leavers.has(person) {
+      notices.tell(edit boil, person, :released(later(boil.roster.places[done].shift, delay)))
+      continue
+    }
+
     lost = boil.roster.lost_if_put_back(person, kettle_id, delay)
     notices.tell(edit boil, person, :put_back(kettle_id, lost))
   }

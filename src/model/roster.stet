@@ -275,12 +275,12 @@ fn Roster.move_place(edit self, at: Size, moved: Shift) -> Text? {
 }
 
 // Moves every place at one kettle later. They all move at once, so they can't clash with each
-// other, but one that would clash with its holder's place at another kettle is left open.
-pub fn Roster.put_back(edit self, kettle_id: Str, delay: Duration) {
+// other. One is left open if its holder has left, or it would clash with theirs at another kettle.
+pub fn Roster.put_back(edit self, kettle_id: Str, delay: Duration, leavers: [Text]) {
   require delay > 0s and every place in @places { can_wait(place.shift.ends, delay) }
   claim @places.size == (old @places).size
   claim every i, place in old @places {
-    @places[i] == (old self).after_delay(place, kettle_id, delay)
+    @places[i] == (old self).after_delay(place, kettle_id, delay, leavers)
   }
 
   claim @shifts() == (old self).shifts().map(shift => delayed(shift, kettle_id, delay))
@@ -288,7 +288,7 @@ pub fn Roster.put_back(edit self, kettle_id: Str, delay: Duration) {
   @places = @places.map(place => {
     if place.shift.kettle_id != kettle_id { return place }
     moved = later(place.shift, delay)
-    if place.holder is some(person) and @is_needed_elsewhere(person, moved) {
+    if place.holder is some(person) and (leavers.has(person) or @is_needed_elsewhere(person, moved)) {
       return Place { shift: moved }
     }
 
@@ -304,10 +304,12 @@ pub spec fn delayed(shift: Shift, kettle_id: Text, delay: Duration) -> Shift {
   Shift { ..shift, starts: shift.starts + delay, ends: shift.ends + delay }
 }
 
-// A place at any other kettle is untouched, and its holder comes along unless they'd have a clash.
-pub spec fn Roster.after_delay(self, place: Place, kettle_id: Text, delay: Duration) -> Place {
+// A place at any other kettle is untouched, and its holder comes along unless they have left or
+// would have a clash.
+pub spec fn Roster.after_delay(self, place: Place, kettle_id: Text, delay: Duration, leavers: [Text]) -> Place {
   shift = delayed(place.shift, kettle_id, delay)
-  if @is_lost_to_delay(place, kettle_id, delay) {
+  is_left = place.shift.kettle_id == kettle_id and place.holder is some(id) and leavers.has(id)
+  if is_left or @is_lost_to_delay(place, kettle_id, delay) {
     Place { shift }
   } else {
     Place { ..place, shift }
@@ -353,7 +355,7 @@ pub spec fn Roster.loses_to_delay(
   }
 }
 
-fn later(shift: Shift, delay: Duration) -> Shift {
+pub fn later(shift: Shift, delay: Duration) -> Shift {
   Shift { ..shift, starts: shift.starts + delay, ends: shift.ends + delay }
 }
 
