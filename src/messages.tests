@@ -2,7 +2,9 @@ import calls { Seen }
 import test_tabs { css }
 import server/scenarios { TestClient }
 import ./account { joined }
-import ./cast { add_kettle, at, board_of, book, id_of, kettle_of, names_on, planned, slot_at }
+import ./cast {
+  add_kettle, at, board_of, book, id_of, kettle_of, names_on, planned, slot_at, wait_until,
+}
 import ./helpers
 import ./kettles
 import ./main { play }
@@ -99,5 +101,28 @@ test "dismissing some news leaves the same news for everyone else" {
     ann.send(Server.messages.dismiss(id_of(ann), :filling_moved(filling.kettle_id)))
     expect board_of(ann).messages.is_empty()
     expect board_of(bo).messages.map(it => it.title) == ["Your filling has moved."]
+  })
+}
+
+test "unread news of a place on a filling stays when that moves, with the new time" {
+  play(() => {
+    (organizer, ann, bo) = (planned(), joined("Ann"), joined("Bo"))
+    filling = book(bo, :filling, at(12))
+    organizer.send(Server.places.book(id_of(ann), filling))
+    organizer.send(Server.places.give_up(id_of(bo), filling))
+    (id, seen) = (copy filling.kettle_id, Seen.of(at(12)))
+    (moving, span) = each(
+      (Server.kettles.extend(id, seen, 1), "12:20–1:20 pm"),
+      (Server.kettles.take_off(id, seen, false), "10:00–11:00 am"),
+    )
+    wait_until(at(10))
+    organizer.send(moving)
+    expect board_of(ann).messages.map(it => it.detail) == [
+      "You're filling jars at Copper, {span}.",
+      "Filling at Copper is now {span}. You still have your place.",
+    ]
+
+    expect board_of(bo).messages.map(it => it.detail)
+      == ["You're no longer filling jars at Copper, {span}."]
   })
 }

@@ -14,6 +14,7 @@ import ./duty
 import ./helpers
 import ./kettles
 import ./main { play }
+import ./messages
 import ./model/putting_back { DelayMinutes }
 import ./people { invited }
 import ./places
@@ -387,5 +388,99 @@ test "someone who is enabled again before a put back moves with it, and afterwar
     expect news_for(ann).has(moved_to("10:45 am")) == is_in_time
     expect news_for(ann).has(released) != is_in_time
     expect kettle_of(organizer).choosing_again.is_empty()
+  })
+}
+
+fn book_for(organizer: TestClient, person: TestClient, starts: Moment) {
+  organizer.send(Server.places.book(id_of(person), slot_at(person, :stirring, starts).shift))
+}
+
+test "unread news of a booking or a swap's answer stays after a put back, with the new time"
+    with test_tabs {
+  play(() => {
+    (organizer, ann, bo, cy) = (planned(), joined("Ann"), joined("Bo"), joined("Cy"))
+    _ = book(ann, :filling, at(12))
+    book_for(organizer, ann, at(10))
+    (offered, wanted) = (book(bo, :stirring, at(10, 20)), book(cy, :stirring, at(11)))
+    bo.send(Server.swaps.ask(offered, id_of(cy), wanted))
+    swap = copy board_of(cy).swaps[0].swap
+    (answering, answer) = each(
+      (
+        Server.swaps.accept(swap),
+        "Cy has swapped with you. You're now stirring at Copper, 11:15–11:35 am.",
+      ),
+      (
+        Server.swaps.decline(swap),
+        "Cy would rather not swap. You're still stirring at Copper, 10:35–10:55 am.",
+      ),
+    )
+    cy.send(answering)
+    put_back(organizer, 15)
+    expect news_for(bo) == [answer, moved_to("10:15 am")]
+
+    tab = ann.open_tab("/")
+    expect tab.texts(css(".message strong, .message span")) == [
+      "An organizer has put you down.",
+      "You're stirring at Copper, 10:15–10:35 am.",
+      "Copper has been put back.",
+      "It now starts at 10:15 am. Your places there have moved with it.",
+    ]
+
+    tab.click(css(".message:first-of-type button"))
+    expect news_for(ann) == [moved_to("10:15 am")]
+  })
+}
+
+test "news of a release stays when another place moves to its time, until it's booked again" {
+  play(() => {
+    (organizer, ann) = (planned(), joined("Ann"))
+    (_, second) = (book(ann, :stirring, at(10)), book(ann, :stirring, at(11)))
+    organizer.send(Server.places.give_up(id_of(ann), second))
+    put_back(organizer, 60)
+    expect day_of(ann) == ["Copper stirring 11:00–11:20 am"]
+    expect news_for(ann) == [
+      "An organizer has released your place. You're no longer stirring at Copper, 12:00–12:20 pm.",
+      moved_to("11:00 am"),
+    ]
+
+    _ = book(ann, :stirring, at(12))
+    expect news_for(ann) == [moved_to("11:00 am")]
+  })
+}
+
+test "news of a booking stays even if the put back costs that place, and says so" {
+  play(() => {
+    (organizer, ann) = (planned(names: ["Copper", "Iron"]), joined("Ann"))
+    at_iron = book(ann, :stirring, at(10, 40), kettle: "Iron")
+    book_for(organizer, ann, at(10))
+    put_back(organizer, 30)
+    ann.send(Server.messages.dismiss(id_of(ann), board_of(ann).messages[1].notice.news))
+    expect news_for(ann) == [
+      "An organizer has put you down. That place was lost when it moved, so you're no longer stirring at Copper, 10:30–10:50 am.",
+    ]
+
+    if each(true, false) {
+      ann.send(Server.messages.dismiss(id_of(ann), board_of(ann).messages[0].notice.news))
+    } else {
+      ann.send(Server.places.switch(id_of(ann), slot_at(ann, :stirring, at(10, 30)).shift, [
+        at_iron,
+      ]))
+    }
+
+    expect news_for(ann).is_empty()
+  })
+}
+
+test "news of a place that was lost to a clash gives its new time after a second put back" {
+  play(() => {
+    (Crew { organizer, bo, .. }, _) = after_a_clash()
+    put_back(organizer, 60)
+    asking = "Copper has been put back. Please choose again. It now starts at 11:30 am."
+    expect news_for(bo) == ["12:30–12:50 pm", "11:50 am–12:10 pm"].map(span => {
+      "{asking} You're no longer stirring at Copper, {span}, which clashed with another of your places. Any other places there have moved with the kettle."
+    })
+
+    _ = book(bo, :stirring, at(12, 30))
+    expect news_for(bo)[0] == moved_to("11:30 am")
   })
 }
