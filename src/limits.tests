@@ -3,7 +3,7 @@
 import ../share/shift { Job, Shift }
 import ./model/attendance
 import ./model/booking
-import ./model/notices
+import ./model/notices { News }
 import ./model/paddle
 import ./model/putting_back { DelayMinutes }
 import ./model/refusal { Refusal }
@@ -443,6 +443,47 @@ test "putting a kettle back is like booking each place again later, and changes 
               and lost.size == had.size - has.size
           })
         }
+      }
+    }
+  }
+}
+
+// Returns each kind of news that someone could have waiting about a place, by whether it's theirs.
+fn news_about(person: Str, shift: Shift, is_theirs: Bool) -> List<(Text, News)> {
+  kinds: List<News> = if is_theirs {
+    [:booked(shift), :swap_accepted("flo", shift), :swap_declined("flo", shift)]
+  } else {
+    [:released(shift), :stepped_in("flo", shift), :put_back(shift.kettle_id, [shift])]
+  }
+
+  kinds.map(news => (Text(person), news))
+}
+
+// A place keeps its position in the roster when it moves, so this goes by that and not by times.
+test "whatever moves places, news of each stays and gives the time that it now has" (
+  steps: List<(Step, u8)>,
+  pot: Pot,
+  delays: (DelayMinutes?, DelayMinutes?),
+  reader: Person,
+) {
+  var boil = busy_morning(), now = at(8)
+  play_on(edit boil, edit now, steps[..min(steps.size, 8)])
+  are_theirs = boil.roster.shifts().map(shift => boil.roster.holds(reader.name, shift))
+  boil.notices = []
+  for i, shift in boil.roster.shifts() {
+    for (person, news) in news_about(reader.name, shift, are_theirs[i]) {
+      notices.tell(edit boil, person, news)
+    }
+  }
+
+  for delay in [delays.0, delays.1] {
+    step = if delay is some(minutes) { Step.put_back(pot, minutes) } else { Step.extend(pot) }
+    _ = play(edit boil, step, now) catch _ { continue }
+    notices.drop_outdated(edit boil)
+    waiting = boil.notices.map(it => (copy it.person, copy it.news))
+    for i, is_theirs in are_theirs {
+      for news in news_about(reader.name, boil.roster.places[i].shift, is_theirs) {
+        expect waiting.has(news)
       }
     }
   }
