@@ -26,6 +26,7 @@ The roster:
 - Extending a kettle opens new stirring turns and moves its filling crew later by as much. Only those who then have a clash lose a place, and each is asked to choose again.
 - A kettle's start never comes forward, and never moves once someone has worked at it.
 - A put back never leaves a place at that kettle with someone who is disabled or deleted.
+- A put back never costs anyone unread news of a booking, a release or a swap.
 - Putting a kettle back changes nobody's time worked, and no other kettle's hours or places. One that's refused changes nothing, and nobody is told.
 
 The jars:
@@ -67,6 +68,7 @@ Places:
 - A place can be swapped until its shift begins or its holder starts, and is on offer to one person at a time. A request lapses without a notice if either place changes or begins.
 - An organizer can add up to 200 helpers who have no account. She acts for them and gets their notices, and they can't be asked to swap.
 - People are told, on the page only, when an organizer books or releases them, their filling moves, their kettle is removed, or their swap is answered.
+- When a place moves, with its kettle or its filling, any notice that names it stays and gives its new time. If the move costs someone a place that a booking or a swap's answer told them of, that notice says so, and stays until they dismiss it or book the place again.
 - When a kettle comes off, everyone whose turn or fire shift is cut short or dropped is told once that it finished early, whether or not they had turned up.
 - Disabling someone, or deleting their invitation, releases each of their places that isn't over and that they haven't started, and they're told. If there are any, the organizer is first told how many and asked to confirm, and has to try again if that number changes meanwhile. A boil that's shared out doesn't change.
 - A filling is over once its hours have gone by, even if its kettle is still on the fire. So someone who is disabled just then keeps that place, and moves with the crew if the filling is put later, until an organizer releases them.

@@ -20,7 +20,11 @@ export mutation dismiss(user: User, edit db: State, edit tx: Tx, person: Text, n
 }
 
 pub fn shown(boil: Boil, notice: Notice, words: Words, now: Moment) -> Message {
-  message = worded(boil, notice, words, now)
+  var message = worded(boil, notice, words, now)
+  if notice.is_overtaken and notice.news.place_held() is some(shift) {
+    message.detail = "That place was lost when it moved, so you're no longer {words.shift(shift)}."
+  }
+
   if notice.person == words.reader { return message }
   Message { ..message, title: "Tell {words.name(notice.person)}: {message.title}" }
 }

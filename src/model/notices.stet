@@ -16,7 +16,16 @@ pub type News =
   | stepped_in(stirrer: Text, lost: Shift)
   | put_back(kettle_id: Text, lost: List<Shift>)
 
-pub data Notice { person: Text, news: News }
+// It's overtaken if it says that they have a place, which they then lost when that moved.
+pub data Notice { person: Text, news: News, is_overtaken: Bool = false }
+
+// Returns the place that this says is its reader's.
+pub fn News.place_held(self) -> Shift? {
+  match self {
+    :booked(shift) | :swap_accepted(_, shift) | :swap_declined(_, shift) => shift
+    else => none
+  }
+}
 
 pub fn tell(edit boil: Boil, person: Str, news: News) {
   claim boil.notices.has(Notice { person, news })
@@ -38,8 +47,37 @@ pub fn tell_all(edit boil: Boil, people: [Text], news: News) {
 }
 
 pub fn dismiss(edit boil: Boil, person: Str, news: News) {
-  dismissed = Notice { person, news }
-  boil.notices.retain(notice => notice != dismissed)
+  boil.notices.retain(notice => notice.person != person or notice.news != news)
+}
+
+// News names a place by its times, so whatever moves places has to call this afterwards. `moved`
+// gives the times that a shift now has.
+pub fn follow_places(edit boil: Boil, moved: fn(Shift) -> Shift) {
+  var followed = List<Notice>()
+  for notice in boil.notices {
+    news = notice.news.with_times(moved)
+    if news == notice.news {
+      followed.push_unique(notice)
+    } else {
+      is_overtaken =
+        news.place_held() is some(shift) and not boil.roster.holds(notice.person, shift)
+      followed.push_unique(Notice { person: notice.person, news, is_overtaken })
+    }
+  }
+
+  boil.notices = followed
+}
+
+pub fn News.with_times(self, moved: fn(Shift) -> Shift) -> News {
+  match self {
+    :booked(shift) => :booked(moved(shift))
+    :released(shift) => :released(moved(shift))
+    :swap_accepted(partner, gained) => :swap_accepted(partner, moved(gained))
+    :swap_declined(partner, kept) => :swap_declined(partner, moved(kept))
+    :stepped_in(stirrer, lost) => :stepped_in(stirrer, moved(lost))
+    :put_back(kettle_id, lost) => :put_back(kettle_id, lost.map(moved))
+    :filling_moved(_) | :choose_again(_) | :finished_early(_) | :kettle_removed(_) => self
+  }
 }
 
 // Returns the places that a kettle's being put back cost this person, and that they haven't taken
@@ -70,7 +108,8 @@ fn is_still_true(boil: Boil, notice: Notice) -> Bool {
   match notice.news {
     :filling_moved(kettle_id) => is_filling_at(held, kettle_id)
     :choose_again(kettle_id) => not is_filling_at(held, kettle_id)
-    :booked(shift) | :swap_accepted(_, shift) | :swap_declined(_, shift) => held.has(shift)
+    :booked(shift) | :swap_accepted(_, shift) | :swap_declined(_, shift) =>
+      held.has(shift) != notice.is_overtaken
     :released(shift) | :stepped_in(_, shift) => not held.has(shift)
     :put_back(kettle_id, lost) => not lost.is_empty() or held.any(it => it.kettle_id == kettle_id)
     :finished_early(_) | :kettle_removed(_) => true

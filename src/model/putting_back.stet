@@ -2,7 +2,7 @@
 import ./boil { Boil }
 import ./kettle { Kettle, are_distinct, can_remove }
 import ./layout { is_laid_out, keeps_filling_caps }
-import ./notices { Notice }
+import ./notices { News, Notice }
 import ./refusal { Refusal }
 import ./roster { Roster, delayed, later }
 import ./swapping { Swap }
@@ -39,7 +39,20 @@ pub fn put_back(
   }
 
   claim if succeeds {
-    has_told_holders(old boil, boil.notices, kettle_id, by, leavers)
+    has_told_holders((old boil).roster, boil.notices, kettle_id, by, leavers)
+  }
+
+  claim every notice in boil.notices {
+    fails
+      or is_due(notice, (old boil).roster, kettle_id, by, leavers)
+      or any earlier in (old boil).notices { is_same_news(notice, earlier, kettle_id, by) }
+  }
+
+  // The harm: costing anyone unread news. Only that of an earlier put back may be replaced.
+  claim every earlier in (old boil).notices {
+    fails
+      or is_about(earlier, kettle_id)
+      or any notice in boil.notices { is_same_news(notice, earlier, kettle_id, by) }
   }
 
   claim if succeeds {
@@ -80,11 +93,18 @@ pub fn put_back(
   if not can_remove(boil, was) { fail Refusal.kettle_is_under_way }
   if midnight <= was.starts + delay { fail Refusal.start_is_after_the_day }
 
-  tell_holders(edit boil, kettle_id, delay, leavers)
+  earlier = copy boil.roster
   boil.kettles[at] = Kettle { ..was, starts: was.starts + delay, ends: was.ends + delay }
 
   // allow(slow-guard): It's one pass over the places, which moving them takes anyway.
   boil.roster.put_back(kettle_id, delay, leavers)
+  notices.follow_places(edit boil, shift => if shift.kettle_id == kettle_id {
+    later(shift, delay)
+  } else {
+    shift
+  })
+
+  tell_holders(edit boil, earlier, kettle_id, delay, leavers)
 
   // A request names its places by their times, which may now be those of two other places.
   boil.swaps.retain(it => it.offered.kettle_id != kettle_id and it.wanted.kettle_id != kettle_id)
@@ -98,10 +118,10 @@ spec fn may_put_back(boil: Boil, kettle: Kettle, delay: Duration, midnight: Mome
     and kettle.starts + delay < midnight
 }
 
-// Just those who had a place there get a notice, and it names just the places that they've lost.
+// Each of those who had a place there has a notice, which names just the places that they've lost.
 // Someone who has left is told only that their places were released.
 spec fn has_told_holders(
-  before: Boil,
+  before: Roster,
   after: [Notice],
   kettle_id: Text,
   delay: Duration,
@@ -109,16 +129,13 @@ spec fn has_told_holders(
 ) -> Bool {
   opaque
 
-  (every place in before.roster.places {
+  every place in before.places {
     if place.shift.kettle_id == kettle_id and place.holder is some(person) {
       any notice in after {
-        notice.person == person and is_due(notice, before.roster, kettle_id, delay, leavers)
+        notice.person == person and is_due(notice, before, kettle_id, delay, leavers)
       }
     }
-  })
-    and every notice in after {
-      before.notices.has(notice) or is_due(notice, before.roster, kettle_id, delay, leavers)
-    }
+  }
 }
 
 spec fn is_due(
@@ -144,37 +161,48 @@ spec fn is_due(
     and roster.loses_to_delay(notice.person, lost, kettle_id, delay)
 }
 
-// This goes by the places as they are before they move.
-fn tell_holders(edit boil: Boil, kettle_id: Str, delay: Duration, leavers: [Text]) {
-  claim has_told_holders(old boil, boil.notices, kettle_id, delay, leavers)
+// It tells the same person the same thing, with the time that each place now has.
+spec fn is_same_news(notice: Notice, earlier: Notice, kettle_id: Text, delay: Duration) -> Bool {
+  notice.person == earlier.person
+    and notice.news == earlier.news.with_times(shift => delayed(shift, kettle_id, delay))
+}
+
+// `before` has the places as they were before they moved.
+fn tell_holders(edit boil: Boil, before: Roster, kettle_id: Str, delay: Duration, leavers: [Text]) {
+  claim has_told_holders(before, boil.notices, kettle_id, delay, leavers)
+  claim every it in boil.notices {
+    (old boil).notices.has(it) or is_due(it, before, kettle_id, delay, leavers)
+  }
+
+  claim every it in (old boil).notices { is_about(it, kettle_id) or boil.notices.has(it) }
   claim identical(boil, Boil { ..old boil, notices: boil.notices })
 
   // This news replaces any from last time, unless that still has a lost place to tell of.
   boil.notices =
     boil.notices.filter(it => not is_about(it, kettle_id) or not it.still_lost(boil).is_empty())
 
-  for done in 0..boil.roster.places.size {
-    invariant every i, earlier in boil.roster.places {
+  for done, place in before.places {
+    invariant every i, earlier in before.places {
       if i < done and earlier.shift.kettle_id == kettle_id and earlier.holder is not none {
         any it in boil.notices {
-          it.person == earlier.holder and is_due(it, boil.roster, kettle_id, delay, leavers)
+          it.person == earlier.holder and is_due(it, before, kettle_id, delay, leavers)
         }
       }
     }
 
     invariant every it in boil.notices {
-      (old boil).notices.has(it) or is_due(it, boil.roster, kettle_id, delay, leavers)
+      (old boil).notices.has(it) or is_due(it, before, kettle_id, delay, leavers)
     }
 
-    if boil.roster.places[done].shift.kettle_id != kettle_id { continue }
-    person = copy boil.roster.places[done].holder else continue
-    if leavers.has(person) {
-      notices.tell(edit boil, person, :released(later(boil.roster.places[done].shift, delay)))
-      continue
+    if place.shift.kettle_id != kettle_id { continue }
+    person = place.holder else continue
+    news: News = if leavers.has(person) {
+      :released(later(place.shift, delay))
+    } else {
+      :put_back(kettle_id, before.lost_if_put_back(person, kettle_id, delay))
     }
 
-    lost = boil.roster.lost_if_put_back(person, kettle_id, delay)
-    notices.tell(edit boil, person, :put_back(kettle_id, lost))
+    notices.tell(edit boil, person, news)
   }
 }
 

@@ -84,7 +84,7 @@ test "being put back again replaces the news, unless that's of a place that's st
   boil.roster.book("bo", turn(9, 55))
   put_back(edit boil, "copper", 15, midnight, [])
   expect boil.notices == [
-    Notice { person: "cy", news: :put_back("copper", [turn(9, 35)]) },
+    Notice { person: "cy", news: :put_back("copper", [turn(9, 50)]) },
     Notice { person: "ann", news: :put_back("copper", []) },
     Notice { person: "bo", news: :put_back("copper", []) },
   ]

@@ -288,7 +288,8 @@ pub fn Roster.put_back(edit self, kettle_id: Str, delay: Duration, leavers: [Tex
   @places = @places.map(place => {
     if place.shift.kettle_id != kettle_id { return place }
     moved = later(place.shift, delay)
-    if place.holder is some(person) and (leavers.has(person) or @is_needed_elsewhere(person, moved)) {
+    if place.holder is some(person)
+        and (leavers.has(person) or @is_needed_elsewhere(person, moved)) {
       return Place { shift: moved }
     }
 
@@ -306,7 +307,13 @@ pub spec fn delayed(shift: Shift, kettle_id: Text, delay: Duration) -> Shift {
 
 // A place at any other kettle is untouched, and its holder comes along unless they have left or
 // would have a clash.
-pub spec fn Roster.after_delay(self, place: Place, kettle_id: Text, delay: Duration, leavers: [Text]) -> Place {
+pub spec fn Roster.after_delay(
+  self,
+  place: Place,
+  kettle_id: Text,
+  delay: Duration,
+  leavers: [Text],
+) -> Place {
   shift = delayed(place.shift, kettle_id, delay)
   is_left = place.shift.kettle_id == kettle_id and place.holder is some(id) and leavers.has(id)
   if is_left or @is_lost_to_delay(place, kettle_id, delay) {

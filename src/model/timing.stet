@@ -209,6 +209,7 @@ fn move_filling(edit boil: Boil, kettle_id: Str, starts: Moment) {
   moved = Shift { ..was, starts, ends: starts + (was.ends - was.starts) }
   displaced = boil.roster.move_shift(was, moved)
   proof layout.filling_moved((old boil).roster.shifts(), boil.roster.shifts(), was, moved)
+  notices.follow_places(edit boil, shift => if shift == was { moved } else { shift })
   for person in displaced { notices.tell(edit boil, person, :choose_again(kettle_id)) }
 
   for person in boil.roster.crew_of(moved) {
