@@ -65,5 +65,15 @@ pub fn kettle_page(person: TestClient, name: Str = "Copper") -> Text {
   "/kettles/{kettle_of(person, name: name).id}"
 }
 
+pub fn day_of(person: TestClient) -> List<Text> {
+  slots = board_of(person).kettles.flat_map(kettle => kettle.slots)
+  mine = slots.filter(slot => slot.holders.any(holder => holder.is_me))
+  mine.map(slot => "{slot.kettle} {slot.shift.job.name} {slot.time}")
+}
+
+pub fn news_for(person: TestClient) -> List<Text> {
+  board_of(person).messages.map(it => "{it.title} {it.detail}")
+}
+
 // Waits until a few seconds past that time.
 pub fn wait_until(moment: Moment) { wait(moment + 5s - Clock.now()) }

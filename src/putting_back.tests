@@ -7,8 +7,8 @@ import ../share/shift { Shift }
 import ./account { joined, signed_in }
 import ./boils
 import ./cast {
-  add_kettle, at, board_of, boil_day, book, id_of, kettle_of, kettle_page, names_on, planned,
-  slot_at, wait_until,
+  add_kettle, at, board_of, boil_day, book, day_of, id_of, kettle_of, kettle_page, names_on,
+  news_for, planned, slot_at, wait_until,
 }
 import ./duty
 import ./helpers
@@ -51,16 +51,6 @@ fn putting_back(organizer: TestClient) -> BrowserTab {
   tab = organizer.open_tab("/")
   tab.click("Put back Copper")
   tab
-}
-
-fn day_of(person: TestClient) -> List<Text> {
-  slots = board_of(person).kettles.flat_map(kettle => kettle.slots)
-  mine = slots.filter(slot => slot.holders.any(holder => holder.is_me))
-  mine.map(slot => "{slot.kettle} {slot.shift.job.name} {slot.time}")
-}
-
-fn news_for(person: TestClient) -> List<Text> {
-  board_of(person).messages.map(it => "{it.title} {it.detail}")
 }
 
 fn moved_to(start: Str) -> Text {

@@ -1,0 +1,146 @@
+// Scenes in which the cider is late for more than one kettle.
+import calls { Seen }
+import test_tabs { BrowserTab, css }
+import server/scenarios { TestClient, becomes_true }
+import ./account { joined }
+import ./cast {
+  at, board_of, book, day_of, id_of, kettle_of, kettle_page, news_for, planned, wait_until,
+}
+import ./duty
+import ./kettles
+import ./main { play }
+import ./people { invited }
+
+with scenarios, test_tabs
+
+data Crew { organizer: TestClient, ann: TestClient, bo: TestClient }
+
+// It's 9:30. Ann and Bo each have a place at Iron just after one at Copper.
+fn waiting_for_cider() -> Crew {
+  (organizer, ann, bo) = (planned(names: ["Copper", "Iron", "Brass"]), joined("Ann"), joined("Bo"))
+  _ = (book(ann, :stirring, at(10)), book(ann, :stirring, at(10, 40), kettle: "Iron"))
+  _ = (book(bo, :fire, at(10)), book(bo, :stirring, at(11), kettle: "Iron"))
+  wait_until(at(9, 30))
+  Crew { organizer, ann, bo }
+}
+
+fn ticking_iron(organizer: TestClient) -> BrowserTab {
+  tab = organizer.open_tab("/")
+  tab.click("Put back Copper")
+  tab.click("Iron")
+  tab
+}
+
+fn starts_of(reader: TestClient) -> List<Moment> {
+  board_of(reader).kettles.map(kettle => kettle.starts)
+}
+
+test "kettles that are put back together cost nobody a place, and each sends one notice" {
+  play(() => {
+    Crew { organizer, ann, bo } = waiting_for_cider()
+    tab = organizer.open_tab(if each(true, false) { "/" } else { kettle_page(organizer) })
+    tab.click("Put back Copper")
+    expect tab.texts(css("dialog label")) == ["Iron", "Brass"]
+    expect not tab.is_checked("Iron") and not tab.is_checked("Brass")
+    tab.click("Iron")
+    tab.click("30 minutes")
+    expect tab.is_visible("Copper and Iron have been put back 30 minutes.")
+
+    expect board_of(ann).kettles.map(kettle => kettle.hours else "")
+      == ["10:30 am–12:30 pm", "10:30 am–12:30 pm", "10:00 am–12:00 pm"]
+    expect day_of(ann) == ["Copper stirring 10:30–10:50 am", "Iron stirring 11:10–11:30 am"]
+    expect day_of(bo) == ["Copper fire 10:30–11:30 am", "Iron stirring 11:30–11:50 am"]
+    for person in [ann, bo] {
+      expect news_for(person) == ["Copper", "Iron"].map(name => {
+        "{name} has been put back. It now starts at 10:30 am. Your places there have moved with it."
+      })
+    }
+
+    expect not tab.screen().contains("Asked to choose again")
+  })
+}
+
+test "a kettle that isn't ticked, or is unticked, stays and can still cost people places" {
+  play(() => {
+    Crew { organizer, ann, bo } = waiting_for_cider()
+    tab = organizer.open_tab("/")
+    tab.click("Put back Copper")
+    for _ in 0..each(0, 2) { tab.click("Iron") }
+    tab.click("30 minutes")
+    expect starts_of(ann) == [at(10, 30), at(10), at(10)]
+    expect day_of(ann) == ["Iron stirring 10:40–11:00 am"]
+    expect day_of(bo) == ["Iron stirring 11:00–11:20 am"]
+    expect tab.is_visible("Asked to choose again: Ann, Bo")
+  })
+}
+
+test "a clash with a kettle that stays costs just the place that moved" {
+  play(() => {
+    Crew { organizer, ann, bo } = waiting_for_cider()
+    cy = joined("Cy")
+    _ = (book(cy, :stirring, at(11)), book(cy, :stirring, at(11, 40), kettle: "Brass"))
+    tab = ticking_iron(organizer)
+    tab.click("30 minutes")
+    expect starts_of(cy) == [at(10, 30), at(10, 30), at(10)]
+    expect day_of(cy) == ["Brass stirring 11:40 am–12:00 pm"]
+    expect board_of(cy).messages.map(it => it.title)
+      == ["Copper has been put back. Please choose again."]
+    expect tab.is_visible("Asked to choose again: Cy")
+    expect day_of(ann).size == 2 and day_of(bo).size == 2
+  })
+}
+
+test "if a ticked kettle's paddle is taken, none moves, and that one is no longer listed" {
+  play(() => {
+    Crew { organizer, ann, bo } = waiting_for_cider()
+    di = joined("Di")
+    turn = book(di, :stirring, at(10), kettle: "Iron")
+    wait_until(at(9, 55))
+    tab = ticking_iron(organizer)
+    di.send(Server.duty.take_paddle(id_of(di), turn))
+    expect becomes_true(5s, () => tab.count(css("[aria-label='Put back Iron']")) == 0)
+    expect tab.is_checked("Iron")
+    tab.click("30 minutes")
+    expect tab.is_visible(
+      "Nothing has moved, because of Iron. Someone has worked at that kettle, so it can't be put back."
+    )
+    expect starts_of(ann) == [at(10), at(10), at(10)]
+    for person in [organizer, ann, bo, di] { expect news_for(person).is_empty() }
+
+    tab.click("Cancel")
+    tab.click("Put back Copper")
+    expect tab.texts(css("dialog label")) == ["Brass"]
+  })
+}
+
+test "if either kettle has been extended since she looked, none moves until she chooses again" {
+  play(() => {
+    Crew { organizer, ann, .. } = waiting_for_cider()
+    ((deputy, _), name) = (invited("Flo", :staff), each("Iron", "Copper"))
+    tab = ticking_iron(organizer)
+    deputy.send(Server.kettles.extend(kettle_of(ann, name: name).id, Seen.of(at(12)), 1))
+    expect becomes_true(5s, () => tab.screen().contains("10:00 am–12:20 pm"))
+    tab.click("30 minutes")
+    expect tab.is_visible(
+      "Nothing has moved, because of {name}. Someone has just changed its hours. Look again first."
+    )
+    expect starts_of(ann) == [at(10), at(10), at(10)] and news_for(ann).is_empty()
+    tab.click("15 minutes")
+    expect starts_of(ann) == [at(10, 15), at(10, 15), at(10)]
+  })
+}
+
+test "if a ticked kettle is removed, none moves until it's unticked" {
+  play(() => {
+    Crew { organizer, ann, .. } = waiting_for_cider()
+    tab = ticking_iron(organizer)
+    organizer.send(Server.kettles.remove(kettle_of(ann, name: "Iron").id))
+    expect becomes_true(5s, () => tab.count(css("article")) == 2)
+    tab.click("30 minutes")
+    expect tab.is_visible("Nothing has moved, because of Iron. That kettle has been removed.")
+    expect starts_of(ann) == [at(10), at(10)]
+    tab.click("Iron")
+    tab.click("15 minutes")
+    expect starts_of(ann) == [at(10, 15), at(10)]
+  })
+}
