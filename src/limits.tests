@@ -396,17 +396,17 @@ test "just those who have no paddle and could book the running turn can step in,
   }
 }
 
-// Moves a kettle by hand: everyone lets go of their places there, and books them again later.
-fn rebooked(boil: Boil, kettle_id: Str, delay: Duration) -> Roster {
+// Moves kettles by hand: everyone lets go of their places there, and books them again later.
+fn rebooked(boil: Boil, kettle_ids: [Text], delay: Duration) -> Roster {
   moved = boil.roster.places.map(place => {
     Shift { starts, ends, .. } = place.shift
-    by = if place.shift.kettle_id == kettle_id { delay } else { 0s }
+    by = if kettle_ids.has(place.shift.kettle_id) { delay } else { 0s }
     Place { ..place, shift: Shift { ..place.shift, starts: starts + by, ends: ends + by } }
   })
 
   var roster = Roster()
   for place in moved { roster.add_shift(place.shift, 1) }
-  for place in moved.sorted_by(place => place.shift.kettle_id == kettle_id) {
+  for place in moved.sorted_by(place => kettle_ids.has(place.shift.kettle_id)) {
     if place.holder is some(person) {
       roster.book(person, place.shift) catch _ {}
     }
@@ -415,32 +415,43 @@ fn rebooked(boil: Boil, kettle_id: Str, delay: Duration) -> Roster {
   roster
 }
 
-test "putting a kettle back is like booking each place again later, and changes nobody's time" (
+const choices_of_kettles: List<List<Text>> = [
+  ["copper"],
+  ["iron"],
+  ["copper", "iron"],
+  ["iron", "copper"],
+]
+
+test "putting kettles back is like booking each place again later, and changes nobody's time" (
   steps: List<(Step, u8)>,
 ) {
   var boil = busy_morning(), now = at(8, 30)
   for step in steps {
     play_on(edit boil, edit now, [step])
-    for pot in Pot.all {
+    for ids in choices_of_kettles {
       minutes = DelayMinutes.of(15 * (1 + step.1 % 4)) else panic("that's one of the choices")
       var changed = copy boil
-      putting_back.put_back(edit changed, pot.name, minutes, at(24), []) catch _ {
+      {
+        for id in ids { putting_back.put_back(edit changed, id, minutes, at(24), []) }
+      } catch _ {
         expect changed == boil
         continue
       }
 
-      expected = rebooked(boil, pot.name, 1m * minutes)
+      expected = rebooked(boil, ids, 1m * minutes)
       expect changed.roster.shifts() == expected.shifts()
       expect work.tally(changed, now + 3h) == work.tally(boil, now + 3h)
       for person in Person.all {
         (had, has) = (boil.roster.shifts_of(person.name), changed.roster.shifts_of(person.name))
         expect has == expected.shifts_of(person.name)
-        if had.any(shift => shift.kettle_id == pot.name) {
-          expect changed.notices.any(it => {
+        for moved in ids {
+          (before, after) =
+            (had.count(it => it.kettle_id == moved), has.count(it => it.kettle_id == moved))
+          expect before == 0 or changed.notices.any(it => {
             it.person == person.name
               and it.news is :put_back(id, lost)
-              and id == pot.name
-              and lost.size == had.size - has.size
+              and id == moved
+              and lost.size == before - after
           })
         }
       }
