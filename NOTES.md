@@ -1,7 +1,7 @@
 # Notes
 
 ## Open questions
-- When a kettle is put back, what should happen to a place that would then clash with its holder's place at another kettle? The ticket says that places move, and doesn't list a clash among its refusals, but nobody may hold both. For now it's like an extension: the kettle is put back, the place that would have moved is left open, and its holder is asked to choose again. The other way would be to refuse until an organizer has released one of the two.
+- Should a filling that moves by itself, when its kettle is extended or taken off, leave open the place of someone who is disabled or deleted? A put back does, but the ticket names only that. For now they move with the crew, as it says under Places.
 
 ## Rules that always hold
 Who may see and do what:
@@ -27,7 +27,8 @@ The roster:
 - A kettle's start never comes forward, and never moves once someone has worked at it.
 - A put back never leaves a place at that kettle with someone who is disabled or deleted.
 - A put back never costs anyone unread news of a booking, a release or a swap.
-- Putting a kettle back changes nobody's time worked, and no other kettle's hours or places. One that's refused changes nothing, and nobody is told.
+- Putting a kettle back changes nobody's time worked, and no hours or places at a kettle that wasn't chosen. One that's refused changes nothing, and nobody is told.
+- Kettles that are put back together all move or none does, and nobody loses a place to a clash between them.
 
 The jars:
 - The shares add up to the jars filled.
@@ -54,9 +55,10 @@ Planning:
 Putting a kettle back:
 - An organizer can put a kettle back by 15, 30, 45 or 60 minutes, before or after it was due to start, and more than once. Its start, end, turns, fire shifts and filling all move by that much, with their lengths, caps and people. Everything then goes by the new times.
 - It's refused, with the reason, if someone has worked at it, it's off the fire, its start would be after the boil's day in the boil's time zone, or its hours have changed since she looked. Its end may pass midnight.
-- Someone whose moved place would overlap a place of theirs at another kettle, or leave less than 15 minutes between their turns, loses just the moved place. Organizers see them as asked to choose again, until they dismiss the notice or book that place again.
+- She can tick any of the other kettles that could be put back, none ticked at first, and they move by the same time. If one would be refused, the reason names it. A ticked kettle stays listed until she unticks it, even once it can't move. A change of hours since she opened "Put back" refuses one press.
+- Someone whose moved place would overlap a place of theirs at a kettle that stays, or leave less than 15 minutes between their turns, loses just the moved place. Organizers see them as asked to choose again, until they dismiss the notice or book that place again.
 - Every place there whose holder is disabled or deleted is left open, even one that was over. They aren't asked to choose again, and if they're enabled later they read that it was released.
-- Everyone else who had a place there gets one notice, even the organizer who did it, which gives the kettle's start and any places that they lost. It goes when the next one replaces it or they have no place left there, unless it names a place that they lost. That stays until it's dismissed, and always gives the latest start.
+- Everyone else who had a place there gets one notice for each kettle, even the organizer who did it, which gives the kettle's start and any places that they lost. It goes when the next one replaces it or they have no place left there, unless it names a place that they lost. That stays until it's dismissed, and always gives the latest start.
 - Every request to swap one of its places lapses, even if both people now hold other places at the same times.
 
 Places:

@@ -46,6 +46,8 @@ button.big, .button.big { min-height: 3.4rem; padding-inline: 1.4rem; font-size:
 .sheet-of-choices h2 { font-family: var(--font-heading); font-size: 1.6rem }
 .sheet-of-choices .stack > button { width: 100%; min-height: 2.75rem }
 .sheet-of-choices .stack > button.big { min-height: 3.4rem }
+.other-kettles .row { align-items: baseline; row-gap: 0 }
+.other-kettles label { flex: 1 1 6rem; padding-block: 0.5rem; font-size: 1.15rem; overflow-wrap: anywhere }
 .offers summary { font-weight: 700; color: var(--primary-text) }
 .free { margin: 0 }
 .offers button { height: auto; padding-block: 0.6rem; white-space: normal }

@@ -3,7 +3,7 @@ import server/access_test { Customer }
 import server/scenarios { TestClient, anonymous }
 import server/two_worlds
 import ./account { joined, signed_in }
-import ./cast { add_kettle, at, book, id_of, kettle_of, planned, slot_at }
+import ./cast { add_kettle, as_seen, at, book, id_of, kettle_of, planned, slot_at }
 import ./main { play }
 import ./model/kettle { JarCount, KettleName }
 import ./model/swapping { Swap }
@@ -203,7 +203,7 @@ fn relieve_a_kettle(admin: TestClient, spare: TestClient, kettle: KettleName) {
 fn finish_a_kettle(admin: TestClient, name: KettleName) {
   add_kettle(admin, name, 8)
   id = kettle_of(admin, name: name).id
-  admin.send(Server.kettles.put_back(id, Seen.of(at(10)), 60))
+  admin.send(Server.kettles.put_back([as_seen(admin, name: name)], 60))
   admin.send(Server.kettles.extend(id, Seen.of(at(11)), 1))
   admin.send(Server.kettles.take_off(id, Seen.of(at(11, 20)), false))
   _ = admin.send(Server.jars.count(id, Edit<JarCount?>.of(none, 12)))

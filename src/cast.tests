@@ -5,7 +5,7 @@ import ../share/shift { Job, Shift }
 import ./account { joined, signed_in }
 import ./board { Board, KettleView }
 import ./boils
-import ./kettles
+import ./kettles { SeenKettle }
 import ./model/kettle { KettleName, Plan }
 import ./places
 import ./slots { Slot }
@@ -38,6 +38,11 @@ pub fn id_of(person: TestClient) -> Text { board_of(person).my_id }
 
 pub fn kettle_of(person: TestClient, name: Str = "Copper") -> KettleView {
   board_of(person).kettles.first_where(it => it.name == name) else panic("no such kettle")
+}
+
+pub fn as_seen(person: TestClient, name: Str = "Copper") -> SeenKettle {
+  shown = kettle_of(person, name: name)
+  SeenKettle { id: shown.id, name, ends: shown.ends }
 }
 
 pub fn slot_at(person: TestClient, job: Job, starts: Moment, kettle: Str = "Copper") -> Slot {

@@ -9,7 +9,7 @@ import ./model/kettle { Plan, can_remove }
 import ./model/putting_back { DelayMinutes }
 import ./model/timing { ExtraTurns }
 import ./state { State }
-import ./wording
+import ./wording { Words }
 
 export mutation add(staff: Staff, edit db: State, edit tx: Tx, starts: time.TimeOfDay, plan: Plan) {
   id = tx.new_id()
@@ -35,31 +35,45 @@ export mutation extend(
   access.change_boil(edit db, user, tx, (edit boil, _) => timing.extend(edit boil, id, turns))
 }
 
-// A kettle's end only ever moves later while it's on the fire, so it stands for all of its hours.
+// A kettle as an organizer saw it. Its end only ever moves later while it's on the fire, so that
+// stands for all of its hours. The name is for a refusal, since the kettle may have been removed.
+pub data SeenKettle { key id: Text, name: Text, ends: Moment }
+
 export mutation put_back(
   staff: Staff,
   edit db: State,
   edit tx: Tx,
-  id: Text,
-  seen_end: Seen<Moment>,
+  chosen: List<SeenKettle>,
   minutes: DelayMinutes,
 ) {
   user = User.of_staff(staff)
   (_, saved) = access.boil_in_hand(db, user)
-  shown = access.kettle(db, user, id)
-
-  // Otherwise looking again wouldn't help, and she's told why below.
-  if can_remove(saved, shown) {
-    seen_end.check_unchanged(
-      shown.ends,
-      message: "Someone has just changed its hours. Look again first.",
-    )
+  (midnight, leavers) = (end_of_day(saved), access.leavers(saved, tx))
+  for seen in chosen {
+    reason = objection(saved, seen, minutes, midnight, Words(db, saved, user.id)) else continue
+    if chosen.size == 1 { fail calls.invalid(reason) }
+    fail calls.invalid("Nothing has moved, because of {seen.name}. {reason}")
   }
 
-  (midnight, leavers) = (end_of_day(saved), access.leavers(saved, tx))
   access.change_boil(edit db, user, tx, (edit boil, _) => {
-    putting_back.put_back(edit boil, id, minutes, midnight, leavers)
+    putting_back.put_back(edit boil, chosen.map(it => it.id), minutes, midnight, leavers)
   })
+}
+
+// Returns why this kettle can't be put back, or none if it can.
+fn objection(
+  boil: Boil,
+  seen: SeenKettle,
+  minutes: DelayMinutes,
+  midnight: Moment,
+  words: Words,
+) -> Text? {
+  // If it can't move any more, then looking again wouldn't help.
+  if boil.kettles.any(it => it.id == seen.id and it.ends != seen.ends and can_remove(boil, it)) {
+    return "Someone has just changed its hours. Look again first."
+  }
+
+  putting_back.obstacle(boil, seen.id, minutes, midnight).map(refusal => words.refusal(refusal))
 }
 
 export mutation take_off(

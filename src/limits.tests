@@ -101,7 +101,7 @@ fn play(edit boil: Boil, step: Step, now: Moment) -> Text? {
       none
     }
     :put_back(pot, minutes) => {
-      putting_back.put_back(edit boil, pot.name, minutes, at(24), [])
+      putting_back.put_back(edit boil, [pot.name], minutes, at(24), [])
       none
     }
     :take_off(pot, was_on_time) => {
@@ -431,9 +431,7 @@ test "putting kettles back is like booking each place again later, and changes n
     for ids in choices_of_kettles {
       minutes = DelayMinutes.of(15 * (1 + step.1 % 4)) else panic("that's one of the choices")
       var changed = copy boil
-      {
-        for id in ids { putting_back.put_back(edit changed, id, minutes, at(24), []) }
-      } catch _ {
+      putting_back.put_back(edit changed, ids, minutes, at(24), []) catch _ {
         expect changed == boil
         continue
       }

@@ -7,8 +7,8 @@ import ../share/shift { Shift }
 import ./account { joined, signed_in }
 import ./boils
 import ./cast {
-  add_kettle, at, board_of, boil_day, book, day_of, id_of, kettle_of, kettle_page, names_on,
-  news_for, planned, slot_at, wait_until,
+  add_kettle, as_seen, at, board_of, boil_day, book, day_of, id_of, kettle_of, kettle_page,
+  names_on, news_for, planned, slot_at, wait_until,
 }
 import ./duty
 import ./helpers
@@ -43,8 +43,7 @@ fn waiting_for_cider() -> Crew {
 }
 
 fn put_back(person: TestClient, minutes: DelayMinutes, kettle: Str = "Copper") {
-  shown = kettle_of(person, name: kettle)
-  person.send(Server.kettles.put_back(shown.id, Seen.of(shown.ends), minutes))
+  person.send(Server.kettles.put_back([as_seen(person, name: kettle)], minutes))
 }
 
 fn putting_back(organizer: TestClient) -> BrowserTab {
@@ -142,7 +141,7 @@ test "a volunteer can't put a kettle back, and two organizers who both do move i
     first.click("30 minutes")
     expect becomes_true(5s, () => second.screen().contains("It's down for 10:30 am–12:30 pm."))
     second.click("30 minutes")
-    expect second.screen().contains("this has changed since you opened it")
+    expect second.is_visible("Someone has just changed its hours. Look again first.")
     expect kettle_of(bo).starts == at(10, 30)
     second.click("15 minutes")
     expect kettle_of(bo).starts == at(10, 45) and news_for(bo) == [moved_to("10:45 am")]
@@ -269,18 +268,18 @@ test "an organizer is told for a helper, and for her own place" {
 test "a screen that's out of date is told why it can't put a kettle back, and nothing changes" {
   play(() => {
     Crew { organizer, ann, di, .. } = waiting_for_cider()
-    (id, seen) = (kettle_of(ann).id, Seen.of(at(12)))
+    (id, seen, copper) = (kettle_of(ann).id, Seen.of(at(12)), as_seen(ann))
     changed = "Someone has just changed its hours. Look again first."
     (change, reason) = each(
       (Server.kettles.extend(id, seen, 1), changed),
-      (Server.kettles.put_back(id, seen, 15), changed),
+      (Server.kettles.put_back([copper], 15), changed),
       (Server.kettles.take_off(id, seen, false), "That kettle is off the fire already."),
       (Server.kettles.remove(id), "That kettle has been removed."),
     )
     wait_until(at(10, 7))
     organizer.send(change)
     before = [organizer, ann, di].map(board_of)
-    expect organizer.send(Server.kettles.put_back(id, seen, 30)) fails e and e.message == reason
+    expect organizer.send(Server.kettles.put_back([copper], 30)) fails e and e.message == reason
     expect [organizer, ann, di].map(board_of) == before
   })
 }
@@ -293,8 +292,8 @@ test "if two put a kettle back just as its paddle is taken, exactly one of the t
     turn = slot_at(ann, :stirring, at(10)).shift
     racing = [
       ann.new_call(Server.duty.take_paddle(id_of(ann), turn)),
-      organizer.new_call(Server.kettles.put_back(turn.kettle_id, Seen.of(at(12)), 15)),
-      deputy.new_call(Server.kettles.put_back(turn.kettle_id, Seen.of(at(12)), 60)),
+      organizer.new_call(Server.kettles.put_back([as_seen(ann)], 15)),
+      deputy.new_call(Server.kettles.put_back([as_seen(ann)], 60)),
     ]
     simulate(only: [], () => {
       statuses = tasks.map_index(3, i => racing[i].send().status())
@@ -311,8 +310,8 @@ test "if two put a kettle back just as its paddle is taken, exactly one of the t
 test "a kettle is put back whole and once, even if the server crashes or its disk fails" {
   play(() => {
     (organizer, ann) = (planned(), joined("Ann"))
-    filling = book(ann, :filling, at(12))
-    delaying = Server.kettles.put_back(filling.kettle_id, Seen.of(at(12)), 30)
+    _ = book(ann, :filling, at(12))
+    delaying = Server.kettles.put_back([as_seen(ann)], 30)
     same_call = organizer.with_header("idempotency-key", "late-cider")
     _ = simulate(() => same_call.post_call(delaying))
     same_call.send(delaying)

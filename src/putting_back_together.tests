@@ -1,10 +1,12 @@
 // Scenes in which the cider is late for more than one kettle.
 import calls { Seen }
+import tasks
 import test_tabs { BrowserTab, css }
 import server/scenarios { TestClient, becomes_true }
 import ./account { joined }
 import ./cast {
-  at, board_of, book, day_of, id_of, kettle_of, kettle_page, news_for, planned, wait_until,
+  add_kettle, as_seen, at, board_of, book, day_of, id_of, kettle_of, kettle_page, news_for, planned,
+  wait_until,
 }
 import ./duty
 import ./kettles
@@ -119,7 +121,7 @@ test "if either kettle has been extended since she looked, none moves until she 
     ((deputy, _), name) = (invited("Flo", :staff), each("Iron", "Copper"))
     tab = ticking_iron(organizer)
     deputy.send(Server.kettles.extend(kettle_of(ann, name: name).id, Seen.of(at(12)), 1))
-    expect becomes_true(5s, () => tab.screen().contains("10:00 am–12:20 pm"))
+    expect becomes_true(5s, () => tab.texts(css("dialog")).join("").contains("10:00 am–12:20 pm"))
     tab.click("30 minutes")
     expect tab.is_visible(
       "Nothing has moved, because of {name}. Someone has just changed its hours. Look again first."
@@ -142,5 +144,40 @@ test "if a ticked kettle is removed, none moves until it's unticked" {
     tab.click("Iron")
     tab.click("15 minutes")
     expect starts_of(ann) == [at(10, 15), at(10)]
+  })
+}
+
+test "if two organizers both choose Iron just as its paddle is taken, only one of the three goes through" {
+  play(() => {
+    Crew { organizer, ann, .. } = waiting_for_cider()
+    ((deputy, _), di) = (invited("Flo", :staff), joined("Di"))
+    turn = book(di, :stirring, at(10), kettle: "Iron")
+    wait_until(at(9, 55))
+    (copper, iron, brass) = (as_seen(ann), as_seen(ann, name: "Iron"), as_seen(ann, name: "Brass"))
+    racing = [
+      di.new_call(Server.duty.take_paddle(id_of(di), turn)),
+      organizer.new_call(Server.kettles.put_back([copper, iron], 15)),
+      deputy.new_call(Server.kettles.put_back([brass, iron], 60)),
+    ]
+    simulate(only: [], () => {
+      statuses = tasks.map_index(3, i => racing[i].send().status())
+      expect statuses.count(status => status == 200) == 1 and statuses.all(status => status < 500)
+      winner = statuses.find(200) else panic("one went through")
+      expect starts_of(ann).map(starts => (starts - at(10)) / 1m)
+        == [[0, 0, 0], [15, 15, 0], [0, 60, 60]][winner]
+    })
+  })
+}
+
+test "none moves if one would start after the boil's day" {
+  play(() => {
+    organizer = planned()
+    add_kettle(organizer, "Iron", 23)
+    tab = ticking_iron(organizer)
+    tab.click("60 minutes")
+    expect tab.is_visible(
+      "Nothing has moved, because of Iron. That kettle would no longer start on the day of the boil."
+    )
+    expect starts_of(organizer) == [at(10), at(23)]
   })
 }

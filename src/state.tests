@@ -123,7 +123,7 @@ test "a kettle's start only moves later, by an organizer, and before anyone has 
   var was = sample_boil()
   for person in ["ann", "cy"] { was.guests[person] = "Helper" }
   var later = copy was
-  putting_back.put_back(edit later, "iron", 15, noon, [])
+  putting_back.put_back(edit later, ["iron"], 15, noon, [])
   expect may_change_from(was, "bo", organizer, boil => { boil = copy later })
   expect not may_change_from(was, "bo", boil => { boil = copy later })
   expect not may_change_from(was, "bo", organizer, boil => { boil.kettles[1].starts -= 15m })

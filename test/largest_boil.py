@@ -91,7 +91,7 @@ def check_relief():
 
 def check_putting_back():
     was = call("board/today")["kettles"][1]
-    timed("kettles/put_back", id=was["id"], seen_end=was["ends"], minutes=60)
+    timed("kettles/put_back", chosen=[{field: was[field] for field in ["id", "name", "ends"]}], minutes=60)
     board = timed("board/today")
     kettle = board["kettles"][1]
     before, after = [[[it["name"] for it in slot["holders"]] for slot in k["slots"]] for k in (was, kettle)]

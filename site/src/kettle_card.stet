@@ -85,7 +85,7 @@ pub view KettleCard(board: Board, kettle: KettleView) {
           "Fire: {places_left(kettle, :fire)} · Filling: {places_left(kettle, :filling)}"
         }
       </p>
-      <KettleControls kettle={kettle} now={board.now}/>
+      <KettleControls board={board} kettle={kettle}/>
       <a class="button" href="/kettles/{kettle.id}" aria-label="All shifts at {kettle.name}">
         "All shifts"
       </a>

@@ -1,16 +1,17 @@
 // What an organizer can do to a kettle.
 import calls
 import icons { Icon }
+import locale
 import widgets/dialog
 import widgets/toasts
-import ../../src/board { KettleView }
-import ../../src/kettles
+import ../../src/board { Board, KettleView }
+import ../../src/kettles { SeenKettle }
 import ../../src/model/putting_back { DelayMinutes }
 import ../../src/model/timing { ExtraTurns }
 
 type Question = extend | put_back | take_off
 
-pub view KettleControls(kettle: KettleView, now: Moment) {
+pub view KettleControls(board: Board, kettle: KettleView) {
   var asking: Question? = none
 
   if kettle.may_extend {
@@ -29,9 +30,9 @@ pub view KettleControls(kettle: KettleView, now: Moment) {
     </button>
   }
   match @asking {
-    some(:extend) => <ExtendDialog kettle={kettle} now={now} on.close={@asking = none}/>
-    some(:put_back) => <PutBackDialog kettle={kettle} on.close={@asking = none}/>
-    some(:take_off) => <TakeOffDialog kettle={kettle} now={now} on.close={@asking = none}/>
+    some(:extend) => <ExtendDialog kettle={kettle} now={board.now} on.close={@asking = none}/>
+    some(:put_back) => <PutBackDialog board={board} kettle={kettle} on.close={@asking = none}/>
+    some(:take_off) => <TakeOffDialog kettle={kettle} now={board.now} on.close={@asking = none}/>
     none => {}
   }
 }
@@ -72,8 +73,29 @@ view ExtendDialog(kettle: KettleView, now: Moment, on.close) {
 
 const delays: List<DelayMinutes> = [15, 30, 45, 60]
 
-view PutBackDialog(kettle: KettleView, on.close) {
-  live decision = calls.deciding_on(kettle.ends)
+view PutBackDialog(board: Board, kettle: KettleView, on.close) {
+  // The call gives each kettle's end as it was when she opened this or last pressed, so a change
+  // that came while it was open refuses one press. `calls.deciding_on` couldn't name the kettle.
+  var looked_at = board.kettles.map(seen)
+  var ticked = List<Text>()
+
+  // A ticked kettle stays listed even if it can no longer move, so that the rest don't go without
+  // it.
+  live others = @looked_at.filter(other => {
+    may_move = board.kettles.any(it => it.id == other.id and it.may_put_back)
+    other.id != kettle.id and (may_move or @ticked.has(other.id))
+  })
+
+  fn put_back(minutes: DelayMinutes) {
+    chosen = @looked_at.filter(it => it.id == kettle.id or @ticked.has(it.id))
+    @looked_at =
+      @looked_at.map(was => board.kettles.first_where(it => it.id == was.id).map(seen) else was)
+    await Server.kettles.put_back(chosen, minutes)
+    names = locale.list(chosen.map(it => it.name))
+    verb = if chosen.size == 1 { "has" } else { "have" }
+    toasts.show("{names} {verb} been put back {minutes} minutes.", kind: :success)
+    await on.close()
+  }
 
   <dialog.Dialog aria-label="Put back" class="sheet-of-choices" on.close={on.close()}>
     <div class="stack">
@@ -82,23 +104,39 @@ view PutBackDialog(kettle: KettleView, on.close) {
         if kettle.hours is some(hours) { "It's down for {hours}. " }
         "Everyone's places will move with it, and they'll be told. Anyone who then has a clash at another kettle will be asked to choose again."
       </p>
+      if not @others.is_empty() {
+        <fieldset class="other-kettles">
+          <legend>"Also put back, by the same time"</legend>
+          for other in @others {
+            <div class="row">
+              <label>
+                <input
+                  type="checkbox"
+                  data-never-store=""
+                  checked={@ticked.has(other.id)}
+                  on.change={
+                    if checked { @ticked.push(other.id) } else { @ticked.retain(id => id != other.id) }
+                  }
+                />
+                {other.name}
+              </label>
+              if board.kettles.first_where(it => it.id == other.id)?.hours is some(hours) { <span>{hours}</span> }
+            </div>
+          }
+        </fieldset>
+      }
       <div class="fields">
         for minutes in delays {
-          <button
-            class="big"
-            on.click={
-              await Server.kettles.put_back(kettle.id, @decision.seen, minutes)
-              toasts.show("{kettle.name} has been put back {minutes} minutes.", kind: :success)
-              await on.close()
-            }
-          >
-            "{minutes} minutes"
-          </button>
+          <button class="big" on.click={await put_back(minutes)}>"{minutes} minutes"</button>
         }
       </div>
       <button class="ghost" on.click={on.close()}>"Cancel"</button>
     </div>
   </dialog.Dialog>
+}
+
+fn seen(kettle: KettleView) -> SeenKettle {
+  SeenKettle { id: kettle.id, name: kettle.name, ends: kettle.ends }
 }
 
 view TakeOffDialog(kettle: KettleView, now: Moment, on.close) {

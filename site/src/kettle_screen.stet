@@ -19,7 +19,7 @@ view KettleScreen(id: Text) at "/kettles/{id}" in Shell {
           <h1>{kettle.name}</h1>
           if kettle.hours is some(hours) { <p>{hours}</p> }
         </hgroup>
-        <KettleControls kettle={kettle} now={board.now}/>
+        <KettleControls board={board} kettle={kettle}/>
       </header>
       <ForYou board={board}/>
       <div class="card kettle"><KettleSummary board={board} kettle={kettle}/></div>

@@ -1,64 +1,62 @@
-// Moving the whole of a kettle later, when it can't start on time.
+// Moving the whole of some kettles later, when they can't start on time.
 import ./boil { Boil }
 import ./kettle { Kettle, are_distinct, can_remove }
-import ./layout { is_laid_out, keeps_filling_caps }
+import ./layout { delayed_kettle, is_laid_out, keeps_filling_caps }
 import ./notices { News, Notice }
 import ./refusal { Refusal }
-import ./roster { Roster, delayed, later }
+import ./roster { Place, Roster, can_do_both, delayed, later }
 import ./swapping { Swap }
 
 pub type DelayMinutes = Int where it is 15 | 30 | 45 | 60, "Choose 15, 30, 45 or 60 minutes."
 
-// `midnight` is when the boil's day ends, and `leavers` are those who are disabled or deleted.
+// Returns why a kettle can't be put back, or none if it can. `midnight` is when the boil's day
+// ends.
+pub fn obstacle(boil: Boil, kettle_id: Str, minutes: DelayMinutes, midnight: Moment) -> Refusal? {
+  claim (result is none) == may_put_back(boil, kettle_id, 1m * minutes, midnight)
+
+  found = boil.kettles.first_where(it => it.id == kettle_id) else return :no_such_kettle
+  if found.stage is :off(_) { return :kettle_is_off }
+  if not can_remove(boil, found) { return :kettle_is_under_way }
+  if midnight <= found.starts + 1m * minutes { :start_is_after_the_day } else { none }
+}
+
+// `leavers` are those who are disabled or deleted.
 pub fn put_back(
   edit boil: Boil,
-  kettle_id: Str,
+  kettle_ids: [Text],
   minutes: DelayMinutes,
   midnight: Moment,
   leavers: [Text],
 ) {
-  spec found = (old boil).kettles.find_where(it => it.id == kettle_id)
   spec by = 1m * minutes
-  claim succeeds
-    == (found is some(i) and may_put_back(old boil, (old boil).kettles[i], by, midnight))
+  spec was = (old boil).roster
+  claim succeeds == every id in kettle_ids { may_put_back(old boil, id, by, midnight) }
   claim if fails { identical(boil, old boil) }
 
-  // It starts and ends that much later, and every other kettle and every paddle stays as it was.
-  claim boil.kettles.size == (old boil).kettles.size
-  claim every i, was in (old boil).kettles {
-    moved = Kettle { ..was, starts: was.starts + by, ends: was.ends + by }
-    boil.kettles[i] == if succeeds and found == i { moved } else { was }
+  // Each starts and ends that much later, and every other kettle and every paddle stays as it was.
+  claim if succeeds {
+    boil.kettles == (old boil).kettles.map(it => delayed_kettle(it, kettle_ids, by))
   }
 
-  // Its places move by as much, and only leaving or a clash at another kettle costs anyone theirs.
-  claim boil.roster.places.size == (old boil).roster.places.size
+  // Their places move by as much, and only leaving or a clash elsewhere costs anyone theirs.
+  claim boil.roster.places.size == was.places.size
   claim if succeeds {
-    every i, place in (old boil).roster.places {
-      boil.roster.places[i] == (old boil).roster.after_delay(place, kettle_id, by, leavers)
+    every i, place in was.places {
+      boil.roster.places[i] == was.after_delay(place, kettle_ids, by, leavers)
     }
   }
 
-  claim if succeeds {
-    has_told_holders((old boil).roster, boil.notices, kettle_id, by, leavers)
-  }
-
+  claim if succeeds { has_told_holders(was, boil.notices, kettle_ids, by, leavers) }
   claim every notice in boil.notices {
     fails
-      or is_due(notice, (old boil).roster, kettle_id, by, leavers)
-      or any earlier in (old boil).notices { is_same_news(notice, earlier, kettle_id, by) }
-  }
-
-  // The harm: costing anyone unread news. Only that of an earlier put back may be replaced.
-  claim every earlier in (old boil).notices {
-    fails
-      or is_about(earlier, kettle_id)
-      or any notice in boil.notices { is_same_news(notice, earlier, kettle_id, by) }
+      or is_due(notice, was, kettle_ids, by, leavers)
+      or any earlier in (old boil).notices { is_same_news(notice, earlier, kettle_ids, by) }
   }
 
   claim if succeeds {
     every swap: Swap {
-      is_elsewhere = swap.offered.kettle_id != kettle_id and swap.wanted.kettle_id != kettle_id
-      boil.swaps.has(swap) == ((old boil).swaps.has(swap) and is_elsewhere)
+      is_moved = kettle_ids.has(swap.offered.kettle_id) or kettle_ids.has(swap.wanted.kettle_id)
+      boil.swaps.has(swap) == ((old boil).swaps.has(swap) and not is_moved)
     }
   }
 
@@ -71,141 +69,174 @@ pub fn put_back(
     notices: boil.notices,
   })
 
-  claim every i, place in (old boil).roster.places {
-    place.shift.kettle_id == kettle_id or boil.roster.places[i] == place
+  claim every i, place in was.places {
+    kettle_ids.has(place.shift.kettle_id) or boil.roster.places[i] == place
   }
 
   // The harm: a kettle that counts on someone who can't sign in.
   claim every place in boil.roster.places {
-    if succeeds and place.shift.kettle_id == kettle_id and place.holder is some(person) {
+    if succeeds and kettle_ids.has(place.shift.kettle_id) and place.holder is some(person) {
       not leavers.has(person)
     }
+  }
+
+  // The harm: costing someone a place that would fit where everything ends up.
+  claim every i, place in was.places {
+    if place.holder is some(person) and not leavers.has(person) {
+      boil.roster.places[i].holder == person or any other in boil.roster.places {
+        other.holder == person
+          and not kettle_ids.has(other.shift.kettle_id)
+          and not can_do_both(other.shift, boil.roster.places[i].shift)
+      }
+    }
+  }
+
+  // The harm: costing anyone unread news. Only that of an earlier put back may be replaced.
+  claim every earlier in (old boil).notices {
+    fails
+      or earlier.news is :put_back(_, _)
+      or any notice in boil.notices { is_same_news(notice, earlier, kettle_ids, by) }
   }
 
   // The rest is for the proofs of `State.rules`.
   claim if are_distinct((old boil).kettles) { are_distinct(boil.kettles) }
   claim if is_laid_out(old boil) { is_laid_out(boil) }
-  claim keeps_filling_caps((old boil).roster.shifts(), boil.roster.shifts())
+  claim keeps_filling_caps(was.shifts(), boil.roster.shifts())
 
-  at = kettle.position(boil, kettle_id)
-  (was, delay) = (copy boil.kettles[at], 1m * minutes)
-  if was.stage is :off(_) { fail Refusal.kettle_is_off }
-  if not can_remove(boil, was) { fail Refusal.kettle_is_under_way }
-  if midnight <= was.starts + delay { fail Refusal.start_is_after_the_day }
+  for id in kettle_ids {
+    if obstacle(boil, id, minutes, midnight) is some(refusal) { fail refusal }
+  }
 
-  earlier = copy boil.roster
-  boil.kettles[at] = Kettle { ..was, starts: was.starts + delay, ends: was.ends + delay }
-
-  // allow(slow-guard): It's one pass over the places, which moving them takes anyway.
-  boil.roster.put_back(kettle_id, delay, leavers)
-  notices.follow_places(edit boil, shift => if shift.kettle_id == kettle_id {
-    later(shift, delay)
-  } else {
-    shift
+  (before, delay) = (copy boil.roster, 1m * minutes)
+  boil.kettles = boil.kettles.map(it => {
+    if not kettle_ids.has(it.id) { return it }
+    Kettle { ..it, starts: it.starts + delay, ends: it.ends + delay }
   })
 
-  tell_holders(edit boil, earlier, kettle_id, delay, leavers)
+  // allow(slow-guard): It's one pass over the places, which moving them takes anyway.
+  boil.roster.put_back(kettle_ids, delay, leavers)
+  notices.follow_places(edit boil, shift => {
+    if kettle_ids.has(shift.kettle_id) { later(shift, delay) } else { shift }
+  })
+
+  tell_holders(edit boil, before, kettle_ids, delay, leavers)
 
   // A request names its places by their times, which may now be those of two other places.
-  boil.swaps.retain(it => it.offered.kettle_id != kettle_id and it.wanted.kettle_id != kettle_id)
-  proof layout.put_back(old boil, boil, at, delay)
+  boil.swaps.retain(it => {
+    not kettle_ids.has(it.offered.kettle_id) and not kettle_ids.has(it.wanted.kettle_id)
+  })
+
+  proof layout.put_back(old boil, boil, kettle_ids, delay)
 }
 
 // The rule for putting a kettle back, which has its own version of `can_remove`.
-spec fn may_put_back(boil: Boil, kettle: Kettle, delay: Duration, midnight: Moment) -> Bool {
-  kettle.stage is :waiting
-    and not (any stint in boil.stints { stint.kettle_id == kettle.id })
-    and kettle.starts + delay < midnight
+spec fn may_put_back(boil: Boil, kettle_id: Text, delay: Duration, midnight: Moment) -> Bool {
+  found = boil.kettles.first_where(it => it.id == kettle_id) else return false
+  found.stage is :waiting
+    and not (any stint in boil.stints { stint.kettle_id == kettle_id })
+    and found.starts + delay < midnight
 }
 
-// Each of those who had a place there has a notice, which names just the places that they've lost.
-// Someone who has left is told only that their places were released.
+// For each of those kettles, everyone who had a place there has a notice.
 spec fn has_told_holders(
   before: Roster,
   after: [Notice],
-  kettle_id: Text,
+  kettle_ids: [Text],
   delay: Duration,
   leavers: [Text],
 ) -> Bool {
   opaque
 
   every place in before.places {
-    if place.shift.kettle_id == kettle_id and place.holder is some(person) {
-      any notice in after {
-        notice.person == person and is_due(notice, before, kettle_id, delay, leavers)
-      }
+    if kettle_ids.has(place.shift.kettle_id) and place.holder is not none {
+      any notice in after { tells_of(notice, place, before, kettle_ids, delay, leavers) }
     }
   }
 }
 
 spec fn is_due(
   notice: Notice,
-  roster: Roster,
-  kettle_id: Text,
+  before: Roster,
+  kettle_ids: [Text],
   delay: Duration,
   leavers: [Text],
 ) -> Bool {
+  any place in before.places {
+    kettle_ids.has(place.shift.kettle_id)
+      and tells_of(notice, place, before, kettle_ids, delay, leavers)
+  }
+}
+
+// It's for this place's holder, and names just the places that they've lost at its kettle. Someone
+// who has left is told only that the place was released.
+spec fn tells_of(
+  notice: Notice,
+  place: Place,
+  before: Roster,
+  kettle_ids: [Text],
+  delay: Duration,
+  leavers: [Text],
+) -> Bool {
+  if place.holder != notice.person { return false }
   if leavers.has(notice.person) {
-    return any place in roster.places {
-      place.holder == notice.person
-        and place.shift.kettle_id == kettle_id
-        and notice.news == :released(delayed(place.shift, kettle_id, delay))
-    }
+    return notice.news == :released(delayed(place.shift, kettle_ids, delay))
   }
 
-  :put_back(id, lost) = notice.news else return false
-  id == kettle_id
-    and (any place in roster.places {
-      place.holder == notice.person and place.shift.kettle_id == kettle_id
-    })
-    and roster.loses_to_delay(notice.person, lost, kettle_id, delay)
+  notice.news is :put_back(id, lost)
+    and id == place.shift.kettle_id
+    and before.loses_to_delay(notice.person, lost, id, kettle_ids, delay)
 }
 
 // It tells the same person the same thing, with the time that each place now has.
-spec fn is_same_news(notice: Notice, earlier: Notice, kettle_id: Text, delay: Duration) -> Bool {
+spec fn is_same_news(notice: Notice, earlier: Notice, kettle_ids: [Text], delay: Duration) -> Bool {
   notice.person == earlier.person
-    and notice.news == earlier.news.with_times(shift => delayed(shift, kettle_id, delay))
+    and notice.news == earlier.news.with_times(shift => delayed(shift, kettle_ids, delay))
 }
 
 // `before` has the places as they were before they moved.
-fn tell_holders(edit boil: Boil, before: Roster, kettle_id: Str, delay: Duration, leavers: [Text]) {
-  claim has_told_holders(before, boil.notices, kettle_id, delay, leavers)
+fn tell_holders(
+  edit boil: Boil,
+  before: Roster,
+  kettle_ids: [Text],
+  delay: Duration,
+  leavers: [Text],
+) {
+  claim has_told_holders(before, boil.notices, kettle_ids, delay, leavers)
   claim every it in boil.notices {
-    (old boil).notices.has(it) or is_due(it, before, kettle_id, delay, leavers)
+    (old boil).notices.has(it) or is_due(it, before, kettle_ids, delay, leavers)
   }
 
-  claim every it in (old boil).notices { is_about(it, kettle_id) or boil.notices.has(it) }
+  claim every it in (old boil).notices { it.news is :put_back(_, _) or boil.notices.has(it) }
   claim identical(boil, Boil { ..old boil, notices: boil.notices })
 
   // This news replaces any from last time, unless that still has a lost place to tell of.
   boil.notices =
-    boil.notices.filter(it => not is_about(it, kettle_id) or not it.still_lost(boil).is_empty())
+    boil.notices.filter(it => not is_about(it, kettle_ids) or not it.still_lost(boil).is_empty())
 
   for done, place in before.places {
     invariant every i, earlier in before.places {
-      if i < done and earlier.shift.kettle_id == kettle_id and earlier.holder is not none {
-        any it in boil.notices {
-          it.person == earlier.holder and is_due(it, before, kettle_id, delay, leavers)
-        }
+      if i < done and kettle_ids.has(earlier.shift.kettle_id) and earlier.holder is not none {
+        any it in boil.notices { tells_of(it, earlier, before, kettle_ids, delay, leavers) }
       }
     }
 
     invariant every it in boil.notices {
-      (old boil).notices.has(it) or is_due(it, before, kettle_id, delay, leavers)
+      (old boil).notices.has(it) or is_due(it, before, kettle_ids, delay, leavers)
     }
 
-    if place.shift.kettle_id != kettle_id { continue }
+    kettle_id = place.shift.kettle_id
+    if not kettle_ids.has(kettle_id) { continue }
     person = place.holder else continue
     news: News = if leavers.has(person) {
       :released(later(place.shift, delay))
     } else {
-      :put_back(kettle_id, before.lost_if_put_back(person, kettle_id, delay))
+      :put_back(kettle_id, before.lost_if_put_back(person, kettle_id, kettle_ids, delay))
     }
 
     notices.tell(edit boil, person, news)
   }
 }
 
-fn is_about(notice: Notice, kettle_id: Str) -> Bool {
-  notice.news is :put_back(id, _) and id == kettle_id
+fn is_about(notice: Notice, kettle_ids: [Text]) -> Bool {
+  notice.news is :put_back(id, _) and kettle_ids.has(id)
 }

@@ -274,22 +274,23 @@ fn Roster.move_place(edit self, at: Size, moved: Shift) -> Text? {
   none
 }
 
-// Moves every place at one kettle later. They all move at once, so they can't clash with each
-// other. One is left open if its holder has left, or it would clash with theirs at another kettle.
-pub fn Roster.put_back(edit self, kettle_id: Str, delay: Duration, leavers: [Text]) {
+// Moves every place at those kettles later. They all move at once, so they can't clash with each
+// other. One is left open if its holder has left, or it would clash with theirs at a kettle that
+// stays.
+pub fn Roster.put_back(edit self, kettle_ids: [Text], delay: Duration, leavers: [Text]) {
   require delay > 0s and every place in @places { can_wait(place.shift.ends, delay) }
   claim @places.size == (old @places).size
   claim every i, place in old @places {
-    @places[i] == (old self).after_delay(place, kettle_id, delay, leavers)
+    @places[i] == (old self).after_delay(place, kettle_ids, delay, leavers)
   }
 
-  claim @shifts() == (old self).shifts().map(shift => delayed(shift, kettle_id, delay))
+  claim @shifts() == (old self).shifts().map(shift => delayed(shift, kettle_ids, delay))
 
   @places = @places.map(place => {
-    if place.shift.kettle_id != kettle_id { return place }
+    if not kettle_ids.has(place.shift.kettle_id) { return place }
     moved = later(place.shift, delay)
     if place.holder is some(person)
-        and (leavers.has(person) or @is_needed_elsewhere(person, moved)) {
+        and (leavers.has(person) or @is_needed_elsewhere(person, moved, kettle_ids)) {
       return Place { shift: moved }
     }
 
@@ -300,8 +301,8 @@ pub fn Roster.put_back(edit self, kettle_id: Str, delay: Duration, leavers: [Tex
 // A Moment can't go past the end of its range, which is thousands of years off.
 pub fn can_wait(moment: Moment, delay: Duration) -> Bool { (moment + delay) - moment == delay }
 
-pub spec fn delayed(shift: Shift, kettle_id: Text, delay: Duration) -> Shift {
-  if shift.kettle_id != kettle_id { return shift }
+pub spec fn delayed(shift: Shift, kettle_ids: [Text], delay: Duration) -> Shift {
+  if not kettle_ids.has(shift.kettle_id) { return shift }
   Shift { ..shift, starts: shift.starts + delay, ends: shift.ends + delay }
 }
 
@@ -310,35 +311,49 @@ pub spec fn delayed(shift: Shift, kettle_id: Text, delay: Duration) -> Shift {
 pub spec fn Roster.after_delay(
   self,
   place: Place,
-  kettle_id: Text,
+  kettle_ids: [Text],
   delay: Duration,
   leavers: [Text],
 ) -> Place {
-  shift = delayed(place.shift, kettle_id, delay)
-  is_left = place.shift.kettle_id == kettle_id and place.holder is some(id) and leavers.has(id)
-  if is_left or @is_lost_to_delay(place, kettle_id, delay) {
+  shift = delayed(place.shift, kettle_ids, delay)
+  is_left = kettle_ids.has(place.shift.kettle_id) and place.holder is some(id) and leavers.has(id)
+  if is_left or @is_lost_to_delay(place, kettle_ids, delay) {
     Place { shift }
   } else {
     Place { ..place, shift }
   }
 }
 
-pub spec fn Roster.is_lost_to_delay(self, place: Place, kettle_id: Text, delay: Duration) -> Bool {
-  place.shift.kettle_id == kettle_id and place.holder is not none and any other in @places {
+pub spec fn Roster.is_lost_to_delay(
+  self,
+  place: Place,
+  kettle_ids: [Text],
+  delay: Duration,
+) -> Bool {
+  kettle_ids.has(place.shift.kettle_id) and place.holder is not none and any other in @places {
     other.holder == place.holder
-      and other.shift.kettle_id != kettle_id
-      and not can_do_both(other.shift, delayed(place.shift, kettle_id, delay))
+      and not kettle_ids.has(other.shift.kettle_id)
+      and not can_do_both(other.shift, delayed(place.shift, kettle_ids, delay))
   }
 }
 
-// Returns the places that this would cost someone, with the times that they'd have had.
-pub fn Roster.lost_if_put_back(self, person: Str, kettle_id: Str, delay: Duration) -> List<Shift> {
-  claim @loses_to_delay(person, result, kettle_id, delay)
+// Returns the places at one of those kettles that this would cost someone, with the times that
+// they'd have had.
+pub fn Roster.lost_if_put_back(
+  self,
+  person: Str,
+  kettle_id: Str,
+  kettle_ids: [Text],
+  delay: Duration,
+) -> List<Shift> {
+  claim if kettle_ids.has(kettle_id) {
+    @loses_to_delay(person, result, kettle_id, kettle_ids, delay)
+  }
 
   lost = @places.filter(place => {
     place.holder == person
       and place.shift.kettle_id == kettle_id
-      and @is_needed_elsewhere(person, later(place.shift, delay))
+      and @is_needed_elsewhere(person, later(place.shift, delay), kettle_ids)
   })
 
   lost.map(place => later(place.shift, delay)).sorted_by(shift => shift.starts)
@@ -349,6 +364,7 @@ pub spec fn Roster.loses_to_delay(
   person: Text,
   lost: [Shift],
   kettle_id: Text,
+  kettle_ids: [Text],
   delay: Duration,
 ) -> Bool {
   opaque
@@ -356,8 +372,9 @@ pub spec fn Roster.loses_to_delay(
   every shift: Shift {
     lost.has(shift) == any place in @places {
       place.holder == person
-        and @is_lost_to_delay(place, kettle_id, delay)
-        and shift == delayed(place.shift, kettle_id, delay)
+        and place.shift.kettle_id == kettle_id
+        and @is_lost_to_delay(place, kettle_ids, delay)
+        and shift == delayed(place.shift, kettle_ids, delay)
     }
   }
 }
@@ -366,10 +383,10 @@ pub fn later(shift: Shift, delay: Duration) -> Shift {
   Shift { ..shift, starts: shift.starts + delay, ends: shift.ends + delay }
 }
 
-fn Roster.is_needed_elsewhere(self, person: Str, shift: Shift) -> Bool {
+fn Roster.is_needed_elsewhere(self, person: Str, shift: Shift, moving: [Text]) -> Bool {
   @places.any(other => {
     other.holder == person
-      and other.shift.kettle_id != shift.kettle_id
+      and not moving.has(other.shift.kettle_id)
       and clash(person, other.shift, shift) is not none
   })
 }

@@ -164,33 +164,37 @@ pub proof fn added(
   }
 }
 
-// ## Putting a kettle back
+// ## Putting kettles back
 
-proof fn room_once_delayed(shifts: [Shift], delay: Duration, post: Post, earlier: Post) {
-  require delay > 0s and earlier == Post { ..post, at: post.at - delay }
+pub spec fn delayed_kettle(kettle: Kettle, kettle_ids: [Text], delay: Duration) -> Kettle {
+  if not kettle_ids.has(kettle.id) { return kettle }
+  Kettle { ..kettle, starts: kettle.starts + delay, ends: kettle.ends + delay }
+}
+
+proof fn room_once_delayed(
+  shifts: [Shift],
+  kettle_ids: [Text],
+  delay: Duration,
+  post: Post,
+  earlier: Post,
+) {
+  require delay > 0s
+    and earlier == Post { ..post, at: post.at - delay }
+    and kettle_ids.has(post.kettle_id)
   require every shift in shifts { shift.starts < shift.ends and can_wait(shift.ends, delay) }
-  claim post.room_in(shifts.map(shift => delayed(shift, post.kettle_id, delay)))
+  claim post.room_in(shifts.map(shift => delayed(shift, kettle_ids, delay)))
     == if post.at - earlier.at == delay { earlier.room_in(shifts) } else { 0 }
 }
 
-pub proof fn put_back(before: Boil, after: Boil, at: Int, delay: Duration) {
-  require 0 <= at < before.kettles.size and after.kettles.size == before.kettles.size
+proof fn fits_once_delayed(was: Kettle, earlier: [Shift], kettle_ids: [Text], delay: Duration) {
+  require fits(was, earlier) and delay > 0s
+  require every shift in earlier { shift.starts < shift.ends and can_wait(shift.ends, delay) }
 
-  spec (was, kettle) = (before.kettles[at], after.kettles[at])
-  spec (earlier, shifts) = (before.roster.shifts(), after.roster.shifts())
+  spec kettle = delayed_kettle(was, kettle_ids, delay)
+  spec shifts = earlier.map(shift => delayed(shift, kettle_ids, delay))
+  claim fits(kettle, shifts)
 
-  require kettle == Kettle { ..was, starts: was.starts + delay, ends: was.ends + delay }
-  require every i, other in before.kettles { i == at or after.kettles[i] == other }
-  require shifts == earlier.map(shift => delayed(shift, kettle.id, delay))
-  require delay > 0s
-    and every shift in earlier { shift.starts < shift.ends and can_wait(shift.ends, delay) }
-
-  claim if is_laid_out(before) { is_laid_out(after) }
-  claim keeps_filling_caps(earlier, shifts)
-
-  prove touches_only(kettle.id, earlier, shifts)
-  if is_laid_out(before) {
-    prove fits(was, earlier)
+  if kettle_ids.has(was.id) {
     prove was.starts == was.ends or can_wait(was.ends, delay) by {
       prove was.starts == was.ends
         or Post { kettle_id: was.id, job: :stirring, at: was.ends - 1us }.room_in(earlier) == 1
@@ -198,17 +202,39 @@ pub proof fn put_back(before: Boil, after: Boil, at: Int, delay: Duration) {
 
     prove every post: Post {
       before_it = Post { ..post, at: post.at - delay }
-      post.kettle_id != was.id
-        or post.room_in(shifts)
+      if post.kettle_id == was.id {
+        post.room_in(shifts)
           == if post.at - before_it.at == delay { before_it.room_in(earlier) } else { 0 }
+      }
     } by {
-      room_once_delayed(earlier, delay, post, Post { ..post, at: post.at - delay })
+      room_once_delayed(earlier, kettle_ids, delay, post, Post { ..post, at: post.at - delay })
+    }
+  } else {
+    prove every post: Post {
+      post.kettle_id != was.id or post.room_in(shifts) == post.room_in(earlier)
+    }
+  }
+
+  prove has_room(shifts, kettle.id, kettle.starts, kettle.ends, kettle.fire_cap)
+}
+
+pub proof fn put_back(before: Boil, after: Boil, kettle_ids: [Text], delay: Duration) {
+  spec (earlier, shifts) = (before.roster.shifts(), after.roster.shifts())
+
+  require after.kettles == before.kettles.map(it => delayed_kettle(it, kettle_ids, delay))
+  require shifts == earlier.map(shift => delayed(shift, kettle_ids, delay))
+  require delay > 0s
+    and every shift in earlier { shift.starts < shift.ends and can_wait(shift.ends, delay) }
+
+  claim if is_laid_out(before) { is_laid_out(after) }
+  claim keeps_filling_caps(earlier, shifts)
+
+  if is_laid_out(before) {
+    prove every was in before.kettles { fits(delayed_kettle(was, kettle_ids, delay), shifts) } by {
+      fits_once_delayed(was, earlier, kettle_ids, delay)
     }
 
-    prove has_room(shifts, kettle.id, kettle.starts, kettle.ends, kettle.fire_cap)
-    prove fits(kettle, shifts)
     prove are_distinct(after.kettles)
-    one_kettle_changed(before, after, kettle.id)
   }
 }
 
