@@ -135,6 +135,7 @@ pub State is saved_state.Stored {
       proved require if before.is_valid() { is_confirmed }
       proved require if before.is_valid() { keeps_caps }
       proved require if before.is_valid() { keeps_starts }
+      proved require if before.is_valid() { counts_on_no_leaver }
       proved require if before.is_laid_out() { after.is_laid_out() }
     }
   }

@@ -115,12 +115,18 @@ view PutBackDialog(board: Board, kettle: KettleView, on.close) {
                   data-never-store=""
                   checked={@ticked.has(other.id)}
                   on.change={
-                    if checked { @ticked.push(other.id) } else { @ticked.retain(id => id != other.id) }
+                    if checked {
+                      @ticked.push(other.id)
+                    } else {
+                      @ticked.retain(id => id != other.id)
+                    }
                   }
                 />
                 {other.name}
               </label>
-              if board.kettles.first_where(it => it.id == other.id)?.hours is some(hours) { <span>{hours}</span> }
+              if board.kettles.first_where(it => it.id == other.id)?.hours is some(hours) {
+                <span>{hours}</span>
+              }
             </div>
           }
         </fieldset>

@@ -1,6 +1,7 @@
 // What people need to be told, when someone else has changed their day.
 import /share/shift { Shift }
 import ./boil { Boil }
+import ./roster { Roster }
 
 // News about a filling or a kettle that has moved doesn't name the new time, so that it stays true
 // if that moves again.
@@ -39,8 +40,8 @@ pub fn tell(edit boil: Boil, person: Str, news: News) {
 
 pub fn tell_all(edit boil: Boil, people: [Text], news: News) {
   claim every notice: Notice {
-    boil.notices.has(notice)
-      == ((old boil).notices.has(notice) or (notice.news == news and people.has(notice.person)))
+    is_new = notice == Notice { person: notice.person, news } and people.has(notice.person)
+    boil.notices.has(notice) == ((old boil).notices.has(notice) or is_new)
   }
 
   for person in people { tell(edit boil, person, news) }
@@ -53,19 +54,23 @@ pub fn dismiss(edit boil: Boil, person: Str, news: News) {
 // News names a place by its times, so whatever moves places has to call this afterwards. `moved`
 // gives the times that a shift now has.
 pub fn follow_places(edit boil: Boil, moved: fn(Shift) -> Shift) {
-  var followed = List<Notice>()
-  for notice in boil.notices {
-    news = notice.news.with_times(moved)
-    if news == notice.news {
-      followed.push_unique(notice)
-    } else {
-      is_overtaken =
-        news.place_held() is some(shift) and not boil.roster.holds(notice.person, shift)
-      followed.push_unique(Notice { person: notice.person, news, is_overtaken })
-    }
+  claim every was in (old boil).notices { boil.notices.has(was.followed(boil.roster, moved)) }
+  claim every notice in boil.notices {
+    any was in (old boil).notices { notice == was.followed(boil.roster, moved) }
   }
 
+  claim identical(boil, Boil { ..old boil, notices: boil.notices })
+
+  var followed = List<Notice>()
+  for notice in boil.notices { followed.push_unique(notice.followed(boil.roster, moved)) }
   boil.notices = followed
+}
+
+fn Notice.followed(self, roster: Roster, moved: fn(Shift) -> Shift) -> Notice {
+  news = @news.with_times(moved)
+  if news == @news { return self }
+  is_overtaken = news.place_held() is some(shift) and not roster.holds(@person, shift)
+  Notice { person: @person, news, is_overtaken }
 }
 
 pub fn News.with_times(self, moved: fn(Shift) -> Shift) -> News {

@@ -100,6 +100,10 @@ pub fn put_back(
 
   // The rest is for the proofs of `State.rules`.
   claim if are_distinct((old boil).kettles) { are_distinct(boil.kettles) }
+  claim if succeeds and are_distinct((old boil).kettles) {
+    every it in (old boil).kettles { not kettle_ids.has(it.id) or can_remove(old boil, it) }
+  }
+
   claim if is_laid_out(old boil) { is_laid_out(boil) }
   claim keeps_filling_caps(was.shifts(), boil.roster.shifts())
 
