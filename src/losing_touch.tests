@@ -60,3 +60,50 @@ test "every kettle is out of date but one that's off the fire" {
     expect tab.texts(css(".headline")) == ["Out of date", "Out of date", "Off the fire"]
   })
 }
+
+type Happening = nothing | pocketed | back_and_forth | clock_ahead | clock_behind
+
+// Lets some minutes go by, and returns whether the page said "Out of date" at each half of one. The
+// scene moves the server's clock, which is how the phone's comes to be wrong.
+fn watch(tab: BrowserTab, happening: Happening, minutes: Int) -> List<Bool> {
+  var seen = List<Bool>()
+  for half in 0..2 * minutes {
+    match happening {
+      :pocketed => if half % 6 == 5 { tab.show() } else if half % 6 == 0 { tab.hide() }
+      :back_and_forth => if half % 2 == 0 { tab.back() } else { tab.forward() }
+      :clock_ahead => if half == 1 { move_clock(2h) }
+      :clock_behind => if half == 1 { move_clock(-2h) }
+      :nothing => {}
+    }
+
+    wait(30s)
+    seen.push(tab.screen().contains("Out of date"))
+  }
+
+  seen
+}
+
+test "whatever happens to a phone, it's out of date within three minutes of losing touch, and only then" {
+  play(() => {
+    tab = planned().open_tab("/")
+    tab.click("All shifts at Copper")
+    happening = each(Happening.all)
+    expect not watch(tab, happening, 6).has(true)
+    tab.set_network(:offline)
+    expect not watch(tab, happening, 6)[5..].has(false)
+    tab.set_network(:ok)
+    expect not watch(tab, happening, 3)[1..].has(true)
+  })
+}
+
+test "a screen that has kept its signal is never out of date, however long nothing is saved" {
+  play(() => {
+    (organizer, ann) = all_covered()
+    wait_until(at(9, 30))
+    tab = organizer.open_tab("/")
+    expect not watch(tab, :nothing, 29).has(true)
+    take_first_turn(ann)
+    expect not watch(tab, :nothing, 45).has(true)
+    expect tab.texts(css(".headline")) == ["Relief is late"]
+  })
+}
