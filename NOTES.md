@@ -21,6 +21,7 @@ The roster:
 - Nobody holds two paddles, and nobody takes a paddle from themselves, even through an organizer.
 - Stepping in takes no place but the running turn, and only while that kettle needs relief. One that's refused changes nothing.
 - A kettle that needs relief never looks calm.
+- Within three minutes of a screen's losing touch, every kettle on it that isn't off the fire says "Out of date". A screen that's in touch never does, whatever the phone's clock says.
 - Disabling someone, or deleting their invitation, never takes a stirrer off duty, changes anyone's time or touches anyone else's place.
 - A swap needs both people. One that's declined or refused leaves both people's places alone.
 - Extending a kettle opens new stirring turns and moves its filling crew later by as much. Only those who then have a clash lose a place, and each is asked to choose again.
@@ -78,6 +79,7 @@ Places:
 - Anyone who was disabled or deleted before places were released in that way keeps theirs until an organizer releases them, or puts their kettle back.
 
 On the day:
+- "Out of date" takes the headline's place and looks urgent, under the time that was last heard, as it is at the kettles. It can't be dismissed, and goes once the screen has caught up. The ribbon and the buttons stay. A phone that wakes from a longer sleep says it if the server hasn't answered in 5 seconds.
 - Time worked is real time, and a booking alone earns nothing. A stirrer's runs from one confirmed handover to the next. A fire tender's or a filler's runs from checking in until the shift ends.
 - An organizer who confirms a handover for the running turn's holder, even herself, can say that it was on time. It then counts from the turn's start, where the earlier stirrer's time ends and their rest begins. That's refused if anyone has already had the paddle for this turn, or the holder has had another paddle since it began. Volunteers can't do it, and it never applies to stepping in.
 - The organizer ends the last stirrer's duty, by taking the kettle off the fire.

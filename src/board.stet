@@ -28,6 +28,7 @@ pub data KettleView {
   turn_minutes: Int,
   hours: Text?,
   hour_marks: List<HourMark>,
+  is_off: Bool,
   outlook: Outlook,
   relief: Relief?,
   on_duty: Stirrer?,
@@ -43,6 +44,7 @@ pub data Board {
   title: Text,
   day: time.Date,
   now: Moment,
+  time: Text,  // `now`, as it is at the kettles
   my_id: Text,
   is_organizer: Bool,
   is_shared_out: Bool,
@@ -62,6 +64,7 @@ export query today(user: User, db: State, exact_now: Now) -> Board? {
     title: boil.title,
     day: boil.day,
     now,
+    time: words.time(now),
     my_id: user.id,
     is_organizer: access.is_organizer(user),
     is_shared_out: boil.shares is not none,
@@ -71,6 +74,9 @@ export query today(user: User, db: State, exact_now: Now) -> Board? {
       .map(notice => messages.shown(boil, notice, words, now)),
   }
 }
+
+// A page can tell that it's in touch because this keeps changing.
+export query minute(now: Now) -> Moment { now.round_down(1m) }
 
 fn shown(
   boil: Boil,
@@ -88,6 +94,7 @@ fn shown(
     turn_minutes: kettle.turn_minutes,
     hours: words.hours(kettle),
     hour_marks: hour_marks(kettle, words),
+    is_off: kettle.stage is :off(_),
     outlook: outlook.of(boil, kettle, words, now),
     relief: relief.turn_to_relieve(boil, kettle, now).map(turn => Relief {
       turn,

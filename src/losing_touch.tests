@@ -1,9 +1,12 @@
 // Scenes in which a phone loses its signal.
 import calls { Seen }
 import test_tabs { BrowserTab, css }
-import server/scenarios { TestClient, becomes_true, move_clock, wait }
-import ./account { joined }
-import ./cast { add_kettle, at, book, id_of, kettle_of, kettle_page, planned, slot_at, wait_until }
+import server/scenarios { TestClient, becomes_true, consistently, move_clock, wait }
+import ./account { joined, signed_in }
+import ./boils
+import ./cast {
+  add_kettle, at, boil_day, book, id_of, kettle_of, kettle_page, planned, slot_at, wait_until,
+}
 import ./duty
 import ./kettles
 import ./main { play }
@@ -63,8 +66,8 @@ test "every kettle is out of date but one that's off the fire" {
 
 type Happening = nothing | pocketed | back_and_forth | clock_ahead | clock_behind
 
-// Lets some minutes go by, and returns whether the page said "Out of date" at each half of one. The
-// scene moves the server's clock, which is how the phone's comes to be wrong.
+// Lets some minutes go by, and returns whether the page said "Out of date" at each half of one. A
+// scene has one date, so moving it moves both the phone's clock and the server's.
 fn watch(tab: BrowserTab, happening: Happening, minutes: Int) -> List<Bool> {
   var seen = List<Bool>()
   for half in 0..2 * minutes {
@@ -105,5 +108,33 @@ test "a screen that has kept its signal is never out of date, however long nothi
     take_first_turn(ann)
     expect not watch(tab, :nothing, 45).has(true)
     expect tab.texts(css(".headline")) == ["Relief is late"]
+  })
+}
+
+// Moving the date with no time passing is how a sleep looks to a page.
+test "a phone that wakes with no signal is out of date at once, and one with a signal isn't" {
+  play(() => {
+    (tab, has_signal) = (planned().open_tab("/"), each(true, false))
+    tab.hide()
+    if not has_signal { tab.set_network(:offline) }
+    move_clock(30m)
+    tab.show()
+    if has_signal {
+      expect consistently(10s, () => not tab.is_visible("Out of date"))
+    } else {
+      expect becomes_true(6s, () => outlook_on(tab) == ["Last heard at 9:00 am", "Out of date"])
+    }
+  })
+}
+
+test "the time that was last heard is the time at the kettles, wherever the phone is" {
+  play(() => {
+    organizer = signed_in("admin")
+    organizer.send(Server.boils.plan("Europe/Berlin", "Harvest boil", boil_day))
+    add_kettle(organizer, "Copper", 11)
+    tab = organizer.open_tab("/")
+    tab.set_network(:offline)
+    wait(3m)
+    expect outlook_on(tab) == ["Last heard at 10:00 am", "Out of date"]
   })
 }

@@ -1,6 +1,8 @@
 // A kettle at a glance: what it needs next, and its ribbon.
 import ../../share/shift { Job }
 import ../../src/board { Board, KettleView }
+import ../../src/outlook { Outlook }
+import ./contact
 import ./kettle_controls { KettleControls }
 import ./ribbon { Ribbon }
 import ./shift_sheet
@@ -9,7 +11,17 @@ import ./start_button { OnTimeButton, StartButton }
 import ./step_in_button { StepInButton }
 
 pub view KettleSummary(board: Board, kettle: KettleView) {
-  live outlook = kettle.outlook
+  live outlook = if contact.is_lost and not kettle.is_off {
+    Outlook {
+      ..kettle.outlook,
+      lead: "Last heard at {board.time}",
+      headline: "Out of date",
+      mood: :pressing,
+    }
+  } else {
+    kettle.outlook
+  }
+
   live wanted = if kettle.relief is some(relief) { some(relief.turn) } else { @outlook.turn }
 
   <div class="outlook {@outlook.mood.name}">

@@ -5,6 +5,7 @@ import router
 import widgets/dialog
 import widgets/toasts
 import ../../src/account
+import ./contact { WatchContact }
 import ./jar { Jar }
 import ./sign_in { SignInAgain }
 
@@ -54,6 +55,7 @@ pub view Shell(children: view()) in Layout {
     </header>
     children()
   </div>
+  <WatchContact/>
   <dialog.ConfirmDialog/>
   <toasts.ToastList/>
 }
