@@ -1,7 +1,7 @@
-import test_tabs
-import server/scenarios
+import test_tabs { css }
+import server/scenarios { TestClient }
 import ./account { joined }
-import ./cast { planned }
+import ./cast { at, book, planned, wait_until }
 import ./main { play }
 
 with scenarios
@@ -21,5 +21,32 @@ test "a volunteer changes their name and leaves a number, which an organizer can
     office = organizer.open_tab("/")
     office.click("Find someone for Copper")
     expect office.attribute("Call Ann Yoder", "href") == "tel:5550142"
+  })
+}
+
+fn save_number(person: TestClient, name: UserName, typed: Str) {
+  phone = Phone.of(typed) else panic("that can be saved")
+  _ = person.send(
+    Server.profile.update(Edit.of(Details { name, phone: none }, Details { name, phone }))
+  )
+}
+
+test "an organizer reads each number as it was typed, and can ring just those that are plain"
+    with test_tabs {
+  play(() => {
+    (organizer, ann, bo, _) = (planned(), joined("Ann"), joined("Bo"), joined("Cy"))
+    typed = each("555-010-0199 (cell)", "030/1234567", "555-010-0199 x12")
+    save_number(ann, "Ann", typed)
+    save_number(bo, "Bo", "(555) 010-0123")
+    _ = book(ann, :stirring, at(10))
+    wait_until(at(10, 6))
+    tab = organizer.open_tab("/")
+    tab.click("Find someone for Copper")
+    expect tab.is_visible(typed) and tab.is_visible("(555) 010-0123")
+    expect tab.count(css("dialog a")) == 1 and tab.attribute("Call Bo", "href") == "tel:5550100123"
+
+    volunteer = bo.open_tab("/")
+    volunteer.click("Copper, 10:00–10:20 am: Ann")
+    expect volunteer.is_visible("Not confirmed") and not volunteer.received_text().contains(typed)
   })
 }
