@@ -50,3 +50,29 @@ test "an organizer reads each number as it was typed, and can ring just those th
     expect volunteer.is_visible("Not confirmed") and not volunteer.received_text().contains(typed)
   })
 }
+
+test "any number that can be saved can be read on a phone, wherever an organizer looks for someone"
+    with test_tabs {
+  play(() => {
+    organizer = planned()
+    numbers: List<Text> = [
+      "+1 (555) 010-0199",
+      "555-0199, 555-0123",
+      "<b>555  0199</b> & #2",
+      "55555" + "W".repeat(25),
+    ]
+    names: List<UserName> = ["Ann", "Bo", "Di", "Ed"]
+    people = names.map(name => joined(name))
+    for i, name in names { save_number(people[i], name, numbers[i]) }
+    _ = book(people[each(0, 3)], :stirring, at(10))
+    wait_until(at(10, 6))
+    tab = organizer.open_tab("/")
+    tab.resize(390, 800)
+    for opener in ["Find someone for Copper", "Copper, 11:00–11:20 am: Open"] {
+      tab.click(opener)
+      expect tab.texts(css(".phone")).sorted() == numbers.sorted()
+      expect not tab.overflows_horizontally(css("dialog, dialog li, dialog li div, .late, .phone"))
+      tab.click("Close")
+    }
+  })
+}
