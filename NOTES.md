@@ -69,6 +69,7 @@ Places:
 - When an extension makes a clash, it's the filling place that goes, so that no paddle or fire is left alone. The person can take it back in place of the other.
 - A stirrer who gives up a turn partway stays on duty until someone takes the paddle.
 - A place can be swapped until its shift begins or its holder starts, and is on offer to one person at a time. A request lapses without a notice if either place changes or begins.
+- An organizer sees each person's number, as they typed it, under "Who's free" and beside the late holder in "Find someone".
 - An organizer can add up to 200 helpers who have no account. She acts for them and gets their notices, and they can't be asked to swap.
 - People are told, on the page only, when an organizer books or releases them, their filling moves, their kettle is removed, or their swap is answered.
 - When a place moves, with its kettle or its filling, any notice that names it stays and gives its new time. If the move costs someone a place that a booking or a swap's answer told them of, that notice says so, and stays until they dismiss it or book the place again.

@@ -50,6 +50,8 @@ button.big, .button.big { min-height: 3.4rem; padding-inline: 1.4rem; font-size:
 .other-kettles label { flex: 1 1 6rem; padding-block: 0.5rem; font-size: 1.15rem; overflow-wrap: anywhere }
 .offers summary { font-weight: 700; color: var(--primary-text) }
 .free { margin: 0 }
+.phone { white-space: pre-wrap; overflow-wrap: anywhere }
+.late .phone { flex-basis: 100% }
 .offers button { height: auto; padding-block: 0.6rem; white-space: normal }
 .holder > button { padding-block: 0.25rem }
 .holder strong { flex: 1 0 6rem; font-size: 1.15rem; overflow-wrap: anywhere }

@@ -70,7 +70,9 @@ test "any number that can be saved can be read on a phone, wherever an organizer
     tab.resize(390, 800)
     for opener in ["Find someone for Copper", "Copper, 11:00–11:20 am: Open"] {
       tab.click(opener)
-      expect tab.texts(css(".phone")).sorted() == numbers.sorted()
+
+      // `texts` reads a run of spaces as one.
+      expect tab.texts(css(".phone")).sorted() == numbers.map(it => it.replace("  ", " ")).sorted()
       expect not tab.overflows_horizontally(css("dialog, dialog li, dialog li div, .late, .phone"))
       tab.click("Close")
     }

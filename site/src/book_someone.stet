@@ -75,6 +75,7 @@ view HelperRow(helper: Helper, verb: Str, on.choose) {
   <li>
     <div>
       <span>{helper.name}</span>
+      <PhoneNumber helper={helper}/>
       <small>
         if helper.booked_minutes == 0 {
           "Nothing booked"
@@ -86,6 +87,11 @@ view HelperRow(helper: Helper, verb: Str, on.choose) {
     <CallButton helper={helper}/>
     <button aria-label="{verb} {helper.name}" on.click={await on.choose()}>{verb}</button>
   </li>
+}
+
+// A number is shown as it was typed, since not every one gets a Call button.
+pub view PhoneNumber(helper: Helper) {
+  if helper.phone is some(phone) { <p class="phone">{phone}</p> }
 }
 
 pub view CallButton(helper: Helper) {

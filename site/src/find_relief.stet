@@ -3,7 +3,7 @@ import ../../share/shift { Shift }
 import ../../src/duty
 import ../../src/helpers { Helper }
 import ../../src/people
-import ./book_someone { CallButton, WhosFree }
+import ./book_someone { CallButton, PhoneNumber, WhosFree }
 import ./releasing { confirm_release }
 
 pub view FindRelief(turn: Shift) {
@@ -25,6 +25,7 @@ pub view FindRelief(turn: Shift) {
 view LateHolder(holder: Helper, turn: Shift) {
   <div class="row holder late">
     <strong>"{holder.name} is late"</strong>
+    <PhoneNumber helper={holder}/>
     <CallButton helper={holder}/>
     <button
       on.click={
