@@ -60,6 +60,8 @@ test "only staff can tell what a member's email address is" with scenarios {
       partner: ann.id,
       wanted,
     })
+
+    put_back_another(admin)
   })
 }
 
@@ -102,6 +104,7 @@ test "nobody else can tell that a swap has been asked for, not even an organizer
 
     // The organizer tries the writes that are hers alone.
     _ = organizer.post_call(Server.kettles.extend(offered.kettle_id, Seen.of(at(12)), 1))
+    put_back_another(organizer)
     _ = organizer.post_call(Server.duty.took_paddle_on_time(swap.asker, offered))
     _ = organizer.post_call(Server.helpers.step_in_new_guest(offered, "Flo"))
     _ = organizer.post_call(Server.people.release_late(swap.asker, offered, 1))
@@ -124,6 +127,12 @@ fn pry(outsider: TestClient, swap: Swap) {
     _ = outsider.post_call(Server.duty.step_in(person, swap.wanted))
     _ = outsider.post_call(Server.duty.check_in(person, swap.wanted))
   }
+}
+
+// two_worlds can't make up a list of kettles. This leaves Copper, and any swap there, as it is.
+fn put_back_another(organizer: TestClient) {
+  add_kettle(organizer, "Iron", 10)
+  organizer.send(Server.kettles.put_back([as_seen(organizer, name: "Iron")], 15))
 }
 
 // List what a lower role may use after `except`, so that a route that's added later is refused too.

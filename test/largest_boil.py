@@ -2,7 +2,7 @@
 # Builds the largest boil that the server allows, books every guest it can have, and checks that the
 # built server still shows the board, before and after a restart. Each time, it also disables
 # someone who has as many turns as one person can. Every kettle needs relief at first, and some get it.
-# One of the others is put back.
+# The others are put back together.
 import datetime
 import json
 import os
@@ -90,14 +90,22 @@ def check_relief():
 
 
 def check_putting_back():
-    was = call("board/today")["kettles"][1]
-    timed("kettles/put_back", chosen=[{field: was[field] for field in ["id", "name", "ends"]}], minutes=60)
+    def waiting(board):
+        return [kettle for kettle in board["kettles"] if kettle["may_put_back"]]
+
+    def names(kettle):
+        return [[it["name"] for it in slot["holders"]] for slot in kettle["slots"]]
+
+    before = waiting(call("board/today"))
+    chosen = [{field: was[field] for field in ["id", "name", "ends"]} for was in before]
+    timed("kettles/put_back", chosen=chosen, minutes=60)
     board = timed("board/today")
-    kettle = board["kettles"][1]
-    before, after = [[[it["name"] for it in slot["holders"]] for slot in k["slots"]] for k in (was, kettle)]
-    assert before == after and kettle["starts"] > was["starts"] and kettle.get("relief") is None
+    after = waiting(board)
+    assert len(before) == len(after) == 5
+    for was, kettle in zip(before, after):
+        assert names(was) == names(kettle) and kettle["starts"] > was["starts"] and kettle.get("relief") is None
     told = [message for message in board["messages"] if "has been put back" in message["title"]]
-    assert len(told) == sum(map(len, after)) == 89, len(told)
+    assert len(told) == sum(len(crew) for kettle in after for crew in names(kettle)) == 89, len(told)
 
 
 def check_leaving():
