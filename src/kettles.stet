@@ -68,6 +68,8 @@ fn objection(
   midnight: Moment,
   words: Words,
 ) -> Text? {
+  if boil.shares is not none { return words.refusal(:jars_are_shared) }
+
   // If it can't move any more, then looking again wouldn't help.
   if boil.kettles.any(it => it.id == seen.id and it.ends != seen.ends and can_remove(boil, it)) {
     return "Someone has just changed its hours. Look again first."

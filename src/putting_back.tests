@@ -1,5 +1,5 @@
 // Scenes in which a kettle can't start on time.
-import calls { Seen }
+import calls { Edit, Seen }
 import tasks
 import test_tabs { BrowserTab, css }
 import server/scenarios { TestClient, becomes_true }
@@ -12,9 +12,11 @@ import ./cast {
 }
 import ./duty
 import ./helpers
+import ./jars
 import ./kettles
 import ./main { play }
 import ./messages
+import ./model/kettle { JarCount }
 import ./model/putting_back { DelayMinutes }
 import ./people { invited }
 import ./places
@@ -281,6 +283,21 @@ test "a screen that's out of date is told why it can't put a kettle back, and no
     before = [organizer, ann, di].map(board_of)
     expect organizer.send(Server.kettles.put_back([copper], 30)) fails e and e.message == reason
     expect [organizer, ann, di].map(board_of) == before
+  })
+}
+
+test "once the jars are shared, that's the reason why a kettle can't be put back" {
+  play(() => {
+    Crew { organizer, ann, .. } = waiting_for_cider()
+    wait_until(at(10))
+    ann.send(Server.duty.take_paddle(id_of(ann), slot_at(ann, :stirring, at(10)).shift))
+    wait_until(at(10, 5))
+    id = kettle_of(ann).id
+    organizer.send(Server.kettles.take_off(id, Seen.of(at(12)), false))
+    _ = organizer.send(Server.jars.count(id, Edit<JarCount?>.of(none, 12)))
+    organizer.send(Server.jars.share_out(Seen.of(12)))
+    expect put_back(organizer, 15) fails e
+      and e.message == "The jars have been shared out, so this boil is closed."
   })
 }
 
