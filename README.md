@@ -1,6 +1,6 @@
 # Kettle Roster
 
-A shared roster for an outdoor apple butter boil. Volunteers take places on their phones as stirrers, fire tenders or jar fillers, and each kettle shows as a ribbon of turns under its next unattended stretch. If the next stirrer doesn't come, the kettle says so, and whoever is there can step in. The organizer sees who's free for a gap, puts back a kettle that can't start on time, extends one that needs longer, and at dusk shares out the jars by time worked. NOTES.md has the rules.
+A shared roster for an outdoor apple butter boil. Volunteers take places on their phones as stirrers, fire tenders or jar fillers, and each kettle shows as a ribbon of turns under its next unattended stretch. If the next stirrer doesn't come, the kettle says so, and whoever is there can step in. A phone that has lost its signal says "Out of date". The organizer sees who's free for a gap, puts back kettles that can't start on time, extends one that needs longer, and at dusk shares out the jars by time worked. NOTES.md has the rules.
 
 ## Starting it
 It's written in Stet, and needs Node 22.15 or later to build.
@@ -11,9 +11,13 @@ Open http://127.0.0.1:8081 and sign in with those. Under **Organize**, plan a bo
 
 Admins make other people organizers, and can demote or disable each other. Organizers can invite volunteers and disable them, which releases the places that they have yet to start.
 
+If several kettles are late, open "Put back" on one and tick the others. Putting them back one at a time can still cost people places, since each is checked for clashes before the next has moved.
+
+Organizers see each phone number as it was typed. It also gets a Call button if it's only digits, with any spaces, dashes, dots and parentheses and perhaps a leading +. So "(555) 010-0123" gets one, and "555-010-0199 (cell)", "030/1234567" and "555-010-0199 x12" don't. Two numbers with only a space between them are dialed as one.
+
 Sharing out ends every filling for good, so reopening a boil moves no jars. That doesn't cover a boil that was shared by a release from before this rule. It keeps its shares, but if it's reopened, a filling that hadn't ended counts on to its end, and jars may move.
 
-A boil that an earlier release saved gets relief at once, even if it's under way. Going back is harder: once someone has lost a turn to a step in, a release from before relief won't start on that data. The same goes for a release from before putting back, once anyone has been told that their kettle was put back.
+A boil that an earlier release saved gets relief at once, even if it's under way. Going back is harder: once someone has lost a turn to a step in, a release from before relief won't start on that data. The same goes for a release from before putting back, once anyone has been told that their kettle was put back, and for one from before "Out of date", once a move has cost someone a place that they had unread news of.
 
 ## What's proved
 `stet prove` shows these for every input. They're about the server, and nothing about the page is proved. They cover calls that don't panic, and take Stet's store and sign-in on trust.
@@ -26,6 +30,7 @@ A boil that an earlier release saved gets relief at once, even if it's under way
 | A stirrer stays on duty until someone else takes the paddle, or an organizer takes the kettle off for good. The new stirrer has to hold a turn there, or step in while it needs relief, and they or an organizer have to confirm. The boil can't be deleted meanwhile. Nobody holds two paddles | That a newer boil can't take its place on the screen is only tested |
 | From its start to its end, a kettle has exactly one place for a stirrer, and as many at the fire as were planned. It has one filling crew, which starts at the kettle's end while that's on the fire. No cap changes, except that sharing out drops a filling that hasn't begun | It starts from an empty store. Of a boil that an earlier release saved, only the caps are checked |
 | A kettle's start only ever moves later. It can't move once the kettle is off or its paddle has been taken, or while any time is recorded there | Someone who checks in early and gives up the place before it begins leaves no time recorded |
+| When a kettle's start moves, no place there is left with someone who is disabled or deleted | A filling that an extension or taking off moves can still take them along |
 | Only an organizer changes the plan, which includes each kettle's hours. A volunteer changes only their own places and time, except by accepting a swap, stepping in or relieving a stirrer. Nobody asks for a swap in another's name | What those three may change is in the next table. Leaving other people's notices and requests to swap alone is only tested |
 | Saved shares add up to the jars counted, and a boil that's shared out can only be reopened | |
 | When a boil is shared out, no filling and nobody's recorded time runs on past that minute | That nobody has a paddle then is only tested |
@@ -33,8 +38,8 @@ A boil that an earlier release saved gets relief at once, even if it's under way
 
 **Each of these is proved of the function that does the job.** So is that nothing changes when it refuses a booking, giving up a place, a handover, a step in, a swap, an extension, a put back or a check-in. They share three gaps:
 - That the routes give it the right person, kettle and time, and that the page shows its answer, is only tested. So is the reason for a refusal.
-- A notice is proved to be written, but not to be worded rightly or to last until it's read. A put back can wipe an unread one (REVIEWS.md).
-- Keeping someone who is disabled or deleted from booking, swapping or stepping in is only tested. If their missed place is moved later, it stays theirs, and the kettle counts on them (REVIEWS.md).
+- A notice is proved to be written, but not to be worded rightly or to last until it's read.
+- Keeping someone who is disabled or deleted from booking, swapping or stepping in is only tested.
 
 | Promise | Where | What's only tested |
 |-|-|-|
@@ -45,9 +50,10 @@ A boil that an earlier release saved gets relief at once, even if it's under way
 | **"Took it on time"** goes through exactly if a handover would, the turn has begun, nobody took that paddle for or during the turn, and its holder hasn't stirred since it began. It changes that one paddle, and the earlier stirrer's time ends at the turn's start, where the new one's begins | model/paddle | That only an organizer can, and when the earlier stirrer's rest begins |
 | **When a paddle changes hands** in any of those three ways, no moment at that kettle gains a second stirrer or loses its stirrer, unless the server's clock has been set back | model/paddle | That over a whole day each minute with a paddle counts for exactly one stirrer |
 | **A swap** moves no place until the person who was asked accepts. It then goes through exactly if the request stands, neither place has begun, and neither person would have a clash or lack rest. The two places are traded, and nobody gains or loses any other | model/swapping, swaps | When one can be asked for, when a request lapses, and the notices |
-| **Extending** works for any kettle on the fire, up to 18 hours. Open turns and fire shifts fill the extra time, and the filling moves to the new end and keeps its length. Just the fillers who would have a clash lose their place, with a notice to choose again. No other place or paddle changes | model/timing | Telling the fillers who stay |
-| **Putting back** goes through exactly if the kettle is on, nobody has its paddle or time recorded there, and it would still start before midnight. Its hours and places all move by that much. Nobody's time changes, nor any other kettle or its places | model/putting_back | When midnight is, and refusing a screen whose hours are out of date |
-| **After a put back,** people keep their places, except those that would clash with one of theirs at another kettle. Just the people who had a place there get a notice, and just the requests to swap its places are dropped | model/putting_back, model/roster | That the notice comes once. It's proved to name the places lost in that one put back, and can be wrong after a second (REVIEWS.md) |
+| **Extending** works for any kettle on the fire, up to 18 hours. Open turns and fire shifts fill the extra time, and the filling moves to the new end and keeps its length. Just the fillers who would have a clash lose their place, with a notice to choose again. No other place or paddle changes | model/timing | Telling the fillers who stay, and that unread news follows the filling |
+| **Putting back** goes through exactly if every chosen kettle is on, nobody has its paddle or time recorded there, and it would still start before midnight. Their hours and places all move by that much, or else nothing does. Nobody's time changes, nor any other kettle or its places | model/putting_back | When midnight is, refusing a screen whose hours are out of date, and naming the kettle |
+| **After a put back,** people keep their places, unless they have left or the place would clash with one of theirs at a kettle that stays. For each kettle, just the people who had a place there get a notice, which names the places that they've just lost. Someone who has left is told only that theirs were released. Just the requests to swap a moved place are dropped | model/putting_back, model/roster | That the notice comes once, and that only those who have left are taken to have |
+| **A put back drops no unread news,** apart from that of an earlier put back | model/putting_back, model/notices | That each notice is given its place's new time, and so outlasts the clearing of outdated news that follows every change |
 | **Taking a kettle off** credits its last stirrer, leaves the other kettles' paddles alone, and cuts short no time but that at its own fire. Just those whose turn or fire shift ran past that moment get a notice that it finished early | model/timing | When it's allowed, how much is cut, who keeps a place, when the filling moves, and that the notice comes once |
 | **The next gap** starts at the kettle's earliest open turn that isn't over or passed by the paddle, and lasts just as long as the turns are open. With no gap, someone is down for every moment that's left, or has taken the paddle early for it. A kettle on the fire never looks calm if it has a gap, or has started with nobody on the paddle. One that needs relief always looks urgent | model/gaps, model/layout, outlook | The headline's words, including that they name that gap |
 | **Checking in** is only for the place's holder, and credits them from then, or the shift's start, to its end | model/attendance | That a fair one goes through, and an organizer's count of a missed one |
@@ -61,7 +67,9 @@ A boil that an earlier release saved gets relief at once, even if it's under way
 That a new kettle's id isn't in use, that a new or moved shift takes some time, and that none is put back past the last date that can be stored, are checked on every call. The proofs rest on all three.
 
 ## What's tested
-`stet test --scripts` covers the rest. Scenes read back the ribbon, the headlines and the shares from the real page, measure a button on a phone, and try stale screens, races, lost replies, strangers, restarts and a crash. Generated days are played against the rules, and against an onlooker who notes each minute who is working, and every turn that they offer has to be one that can be stirred. On those days, who can step in is compared with who could book the running turn if it were open, and putting a kettle back with booking each of its places again later. Others are shared out, reopened later and shared again, or have someone leave partway. Generated corrections have to move the time shown by just that much. The split is compared with the textbook method, and a script runs the largest boil through the built server.
+`stet test --scripts` covers the rest. Scenes read back the ribbon, the headlines and the shares from the real page, measure a button on a phone, and try stale screens, phones that lose their signal or sleep, races, lost replies, strangers, restarts and a crash. Generated days are played against the rules, and against an onlooker who notes each minute who is working, and every turn that they offer has to be one that can be stirred. On those days, who can step in is compared with who could book the running turn if it were open, putting one or both kettles back with booking each of their places again later, and every kind of notice has to follow its place when that moves. Others are shared out, reopened later and shared again, or have someone leave partway. Generated corrections have to move the time shown by just that much. The split is compared with the textbook method, and a script runs the largest boil through the built server.
+
+A scene's phone and server share one date, so no test has a phone whose clock is wrong. The page never compares the two.
 
 For each secret, a scene is played twice and outsiders' replies are compared. That finds no arguments for a few routes, which `stet test` lists. Each race is run in only about a dozen orders, or fewer.
 
@@ -71,7 +79,7 @@ For each secret, a scene is played twice and outsiders' replies are compared. Th
 - proofs/found/ has the proofs that took a long search. `stet prove` keeps it up to date, so commit it.
 - site/src/ is the page, which starts in app.stet. It's always light, to be read in the sun.
 
-The page uses Stet's look, icons, avatar, dialog, toasts and data_table. It leaves out combobox, because the list of who's free has to show at once with a Call button and a Book or Step in button on each row, and a phone's own picker suits the one other choice of a person. It leaves out tabs, since a kettle's three jobs are meant to be seen together, and menus, since hidden buttons are hard to find with one free hand.
+The page uses Stet's look, icons, avatar, dialog, toasts and data_table. It leaves out combobox, because the list of who's free has to show at once with a Call button and a Book or Step in button on each row, a phone's own picker suits the one other choice of a person, and the few kettles to put back are quicker to tick than to type. It leaves out tabs, since a kettle's three jobs are meant to be seen together, and menus, since hidden buttons are hard to find with one free hand.
 
 ## Putting it online
 Stet's pages are experimental, and `stet doc KNOWN.pages` lists their known bugs.
