@@ -47,6 +47,12 @@ pub fn has_left(tx: Tx, member_id: Str) -> Bool { tx.members.get(member_id)?.dis
 
 // Returns those who hold a place and are disabled or deleted.
 pub fn leavers(boil: Boil, tx: Tx) -> List<Text> {
+  claim every place in boil.roster.places {
+    if place.holder is some(person) {
+      result.has(person) == (not boil.guests.has(person) and has_left(tx, person))
+    }
+  }
+
   holders = boil.roster.places.filter_map(place => place.holder)
   holders.filter(person => not boil.guests.has(person) and has_left(tx, person))
 }

@@ -2,6 +2,7 @@
 import server/backend { Staff, Tx, User }
 import ../share/shift { Shift }
 import ./access
+import ./limits
 import ./model/attendance
 import ./model/notices
 import ./model/paddle
@@ -32,9 +33,13 @@ export mutation step_in(user: User, edit db: State, edit tx: Tx, person: Text, t
   access.check_acts_for(user, person)
   access.check_can_be_booked(db, user, tx, person)
   access.change_boil(edit db, user, tx, (edit boil, now) => {
+    spec was = boil
     is_news = needs_telling(boil, user, person) and not boil.roster.holds(person, turn)
     relief.step_in(edit boil, person, turn, now)
     if is_news { notices.tell(edit boil, person, :booked(turn)) }
+
+    // This is for the proofs of `State.rules`.
+    prove limits.has_stepped_in(was, boil, person, turn, now)
   })
 }
 

@@ -4,6 +4,7 @@ import time
 import zone { LocalTime }
 import server/backend { Staff, Tx, User }
 import ./access
+import ./limits
 import ./model/boil { Boil }
 import ./model/kettle { Plan, can_remove }
 import ./model/putting_back { DelayMinutes }
@@ -48,7 +49,7 @@ export mutation put_back(
 ) {
   user = User.of_staff(staff)
   (_, saved) = access.boil_in_hand(db, user)
-  (midnight, leavers) = (end_of_day(saved), access.leavers(saved, tx))
+  midnight = end_of_day(saved)
   for seen in chosen {
     reason = objection(saved, seen, minutes, midnight, Words(db, saved, user.id)) else continue
     if chosen.size == 1 { fail calls.invalid(reason) }
@@ -56,7 +57,14 @@ export mutation put_back(
   }
 
   access.change_boil(edit db, user, tx, (edit boil, _) => {
+    spec was = boil
+    leavers = access.leavers(boil, tx)
     putting_back.put_back(edit boil, chosen.map(it => it.id), minutes, midnight, leavers)
+
+    // This is for the proofs of `State.rules`.
+    prove if kettle.are_distinct(was.kettles) {
+      limits.puts_back_nobody_who_has_left(was, boil, id => tx.members.get(id)?.disabled == false)
+    }
   })
 }
 

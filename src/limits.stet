@@ -30,6 +30,15 @@ pub fn hands_over_properly(
   // This spares the proofs of all the changes that leave the paddles alone.
   claim if has_own_ids(was) and has_same_paddles(was, boil) { result }
 
+  // And this shortens those of stepping in.
+  claim every person: Text {
+    every turn: Shift {
+      if has_own_ids(was) and may_confirm(person) and has_stepped_in(was, boil, person, turn, now) {
+        result
+      }
+    }
+  }
+
   was.kettles.all(earlier => {
     kettle = boil.kettles.first_where(it => it.id == earlier.id) else return earlier.duty() is none
     if kettle.stage == earlier.stage { return true }
@@ -61,6 +70,18 @@ fn needs_relief(kettle: Kettle, now: Moment) -> Bool {
   if kettle.stage is :off(_) or kettle.ends <= now { return false }
   duty = kettle.duty() else return kettle.starts + 5m <= now
   duty.turn_starts + 1m * kettle.turn_minutes + 5m <= now
+}
+
+pub spec fn has_stepped_in(was: Boil, boil: Boil, person: Text, turn: Shift, now: Moment) -> Bool {
+  was.kettles.size == boil.kettles.size
+    and (any place in was.roster.places { place.shift == turn })
+    and boil.roster.holds(person, turn)
+    and every i, earlier in was.kettles {
+      kettle = boil.kettles[i]
+      kettle.id == earlier.id
+        and earlier.duty()?.person != person
+        and (kettle.stage == earlier.stage or steps_in(earlier, kettle, person, turn, now))
+    }
 }
 
 spec fn has_same_paddles(was: Boil, boil: Boil) -> Bool {
@@ -129,6 +150,15 @@ pub fn only_puts_back_idle_kettles(was: Boil, boil: Boil) -> Bool {
 // Once a kettle's start moves, even its places that were over are to come. So each has to be open,
 // or held by a guest or by someone who can sign in.
 pub fn puts_back_nobody_who_has_left(was: Boil, boil: Boil, can_sign_in: fn(Str) -> Bool) -> Bool {
+  // This spares the proofs of the changes that move no start, or add a kettle.
+  claim if has_own_ids(boil)
+      and was.kettles.size <= boil.kettles.size
+      and (every i, earlier in was.kettles {
+        boil.kettles[i].id == earlier.id and boil.kettles[i].starts == earlier.starts
+      }) {
+    result
+  }
+
   was.kettles.all(earlier => boil.kettles.all(kettle => {
     if kettle.id != earlier.id or kettle.starts == earlier.starts { return true }
     boil.roster.places.all(place => {

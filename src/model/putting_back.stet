@@ -76,7 +76,7 @@ pub fn put_back(
   // The harm: a kettle that counts on someone who can't sign in.
   claim every place in boil.roster.places {
     if succeeds and kettle_ids.has(place.shift.kettle_id) and place.holder is some(person) {
-      not leavers.has(person)
+      not leavers.has(person) and any earlier in was.places { earlier.holder == person }
     }
   }
 
@@ -102,6 +102,14 @@ pub fn put_back(
   claim if are_distinct((old boil).kettles) { are_distinct(boil.kettles) }
   claim if succeeds and are_distinct((old boil).kettles) {
     every it in (old boil).kettles { not kettle_ids.has(it.id) or can_remove(old boil, it) }
+  }
+
+  claim if are_distinct((old boil).kettles) {
+    every earlier in (old boil).kettles {
+      every it in boil.kettles {
+        it.id != earlier.id or it == earlier or kettle_ids.has(it.id)
+      }
+    }
   }
 
   claim if is_laid_out(old boil) { is_laid_out(boil) }
