@@ -17,7 +17,7 @@ Organizers see each phone number as it was typed. It also gets a Call button if 
 
 Sharing out ends every filling for good, so reopening a boil moves no jars. That doesn't cover a boil that was shared by a release from before this rule. It keeps its shares, but if it's reopened, a filling that hadn't ended counts on to its end, and jars may move.
 
-A boil that an earlier release saved gets relief at once, even if it's under way. Going back is harder: once someone has lost a turn to a step in, a release from before relief won't start on that data. The same goes for a release from before putting back, once anyone has been told that their kettle was put back, and for one from before "Out of date", once a move has cost someone a place that they had unread news of.
+A boil that an earlier release saved gets relief at once, even if it's under way. Anyone who left before leaving released places keeps theirs until an organizer releases them, or puts their kettle back. Going back is harder: once someone has lost a turn to a step in, a release from before relief won't start on that data. The same goes for a release from before putting back, once anyone has been told that their kettle was put back, and for one from before "Out of date", once a move has cost someone a place that they had unread news of.
 
 ## What's proved
 `stet prove` shows these for every input. They're about the server, and nothing about the page is proved. They cover calls that don't panic, and take Stet's store and sign-in on trust.
