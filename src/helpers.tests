@@ -81,3 +81,18 @@ test "a place that outlasts its holder's invitation can be released, and they ge
     expect organizer.send(Server.places.switch(ed.id, turn, [])) fails e and e.kind is :not_found
   })
 }
+
+test "six of those who are free are listed, and an organizer searches for the rest" with test_tabs {
+  play(() => {
+    organizer = planned()
+    for name in ["Ann", "Bo", "Cy", "Di", "Ed", "Flo", "Gus"] { _ = joined(name) }
+    tab = organizer.open_tab("/")
+    tab.click("Find someone for Copper")
+    expect tab.texts(css(".free li span")) == ["Admin", "Ann", "Bo", "Cy", "Di", "Ed"]
+    expect tab.is_visible("Search to find the other 2.")
+    tab.type(css("dialog input[type=search]"), "gus")
+    expect tab.texts(css(".free li span")) == ["Gus"]
+    tab.click("Book Gus")
+    expect names_on(organizer, :stirring, at(10)) == ["Gus"]
+  })
+}

@@ -3,7 +3,8 @@ import test_tabs { css }
 import server/scenarios { TestClient }
 import ./account { joined }
 import ./cast {
-  add_kettle, at, board_of, book, id_of, kettle_of, names_on, planned, slot_at, wait_until,
+  add_kettle, at, board_of, book, day_of, id_of, kettle_of, names_on, news_for, planned, slot_at,
+  wait_until,
 }
 import ./helpers
 import ./kettles
@@ -124,5 +125,24 @@ test "unread news of a place on a filling stays when that moves, with the new ti
 
     expect board_of(bo).messages.map(it => it.detail)
       == ["You're no longer filling jars at Copper, {span}."]
+  })
+}
+
+test "news of a booking that an extension has cost goes once the filling is taken back"
+    with test_tabs {
+  play(() => {
+    (organizer, ann) = (planned(), joined("Ann"))
+    add_kettle(organizer, "Iron", 13)
+    _ = book(ann, :stirring, at(13), kettle: "Iron")
+    organizer.send(Server.places.book(id_of(ann), slot_at(ann, :filling, at(12)).shift))
+    organizer.send(Server.kettles.extend(kettle_of(ann).id, Seen.of(at(12)), 1))
+    tab = ann.open_tab("/")
+    expect tab.texts(css(".message strong"))
+      == ["An organizer has put you down.", "Please choose again."]
+    expect tab.texts(css(".message span"))[0]
+      == "That place was lost when it moved, so you're no longer filling jars at Copper, 12:20–1:20 pm."
+
+    tab.click("Fill jars after all")
+    expect day_of(ann) == ["Copper filling 12:20–1:20 pm"] and news_for(ann).is_empty()
   })
 }

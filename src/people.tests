@@ -196,6 +196,25 @@ test "disabling someone leaves a boil that's shared out as it was" with scenario
   })
 }
 
+test "a filler who is disabled once the filling's hours have gone by moves with the crew"
+    with scenarios, test_tabs {
+  play(() => {
+    organizer = planned()
+    _ = book(joined("Di"), :filling, at(12))
+    wait_until(at(13, 1))
+    tab = organizer.open_tab("/people")
+    tab.click("Disable Di@example.com")
+    expect tab.is_visible("Enable Di@example.com")
+    expect names_on(organizer, :filling, at(12)) == ["Di"]
+
+    wait_until(at(13, 5))
+    tab.visit("/")
+    tab.click("Take off Copper")
+    tab.click("Yes, just now")
+    expect names_on(organizer, :filling, at(13, 5)) == ["Di"]
+  })
+}
+
 type Volunteer = ed | flo
 type Step = start(Volunteer) | extend | take_off
 type Morning = List<(Step, u8)> where it.size <= 8

@@ -6,9 +6,10 @@ import server/scenarios { TestClient, becomes_true }
 import ./account { joined }
 import ./cast {
   add_kettle, as_seen, at, board_of, book, day_of, id_of, kettle_of, kettle_page, news_for, planned,
-  wait_until,
+  slot_at, wait_until,
 }
 import ./duty
+import ./helpers
 import ./kettles
 import ./main { play }
 import ./people { invited }
@@ -35,6 +36,11 @@ fn ticking_iron(organizer: TestClient) -> BrowserTab {
 
 fn starts_of(reader: TestClient) -> List<Moment> {
   board_of(reader).kettles.map(kettle => kettle.starts)
+}
+
+fn who_is_down(reader: TestClient) -> List<Text> {
+  slots = board_of(reader).kettles.flat_map(kettle => kettle.slots)
+  slots.flat_map(slot => slot.holders.map(it => "{it.name} at {slot.kettle}, {slot.time}"))
 }
 
 test "kettles that are put back together cost nobody a place, and each sends one notice" {
@@ -179,5 +185,27 @@ test "none moves if one would start after the boil's day" {
       "Nothing has moved, because of Iron. That kettle would no longer start on the day of the boil."
     )
     expect starts_of(organizer) == [at(10), at(23)]
+  })
+}
+
+test "someone who has left loses their places at each kettle, and a helper moves with theirs" {
+  play(() => {
+    (organizer, ann) = (planned(), joined("Ann"))
+    add_kettle(organizer, "Iron", 11)
+    _ = (book(ann, :stirring, at(10)), book(ann, :stirring, at(11), kettle: "Iron"))
+    organizer.send(Server.helpers.book_new_guest(slot_at(ann, :stirring, at(10, 20)).shift, "Walt"))
+    wait_until(at(11, 25))
+    organizer.send(Server.people.set_disabled(id_of(ann), true, 0))
+    expect who_is_down(organizer).size == 3
+
+    tab = ticking_iron(organizer)
+    tab.click("60 minutes")
+    kettles = board_of(organizer).kettles
+    expect kettles.map(it => it.hours else "") == ["11:00 am–1:00 pm", "12:00–2:00 pm"]
+    expect who_is_down(organizer) == ["Walt at Copper, 11:20–11:40 am"]
+    expect kettles.all(it => it.choosing_again.is_empty())
+    expect news_for(organizer) == [
+      "Tell Walt: Copper has been put back. It now starts at 11:00 am. Your places there have moved with it.",
+    ]
   })
 }

@@ -546,3 +546,36 @@ test "someone who was at another paddle wasn't on time, and can only take this o
     expect times(bo) == ["Bo 43", "Ann 28", "Di 5"]
   })
 }
+
+test "someone who was relieved at one kettle can step in at another only once they've rested"
+    with test_tabs {
+  play(() => {
+    (organizer, ann, bo) = (planned(names: ["Copper", "Iron"]), joined("Ann"), joined("Bo"))
+    _ = (joined("Cy"), joined("Di"))
+    (_, bos) = (book(ann, :stirring, at(10)), book(bo, :stirring, at(10, 20)))
+    take_on_time(ann, at(10))
+    wait_until(at(10, 30))
+    bo.send(Server.duty.take_paddle(id_of(bo), bos))
+
+    wait_until(at(10, 44))
+    tab = organizer.open_tab("/")
+    tab.click("Find someone for Iron")
+    expect tab.texts(css(".free li span")) == ["Admin", "Cy", "Di"]
+    expect step_in(ann, at(10, 40), kettle: "Iron") fails e
+      and e.message == "You're due 15 minutes' rest from the paddle first."
+    wait_until(at(10, 45))
+    expect tab.texts(css(".free li span")) == ["Admin", "Cy", "Di", "Ann"]
+  })
+}
+
+test "it's too late to say that a handover was on time once its turn is over" {
+  play(() => {
+    (organizer, ann, bo) = (planned(), joined("Ann"), joined("Bo"))
+    (_, bos) = (book(ann, :stirring, at(10)), book(bo, :stirring, at(10, 20)))
+    take_on_time(ann, at(10))
+    wait_until(at(10, 40))
+    expect organizer.send(Server.duty.took_paddle_on_time(id_of(bo), bos)) fails e
+      and e.message == "That shift is over."
+    expect kettle_of(bo).on_duty?.name == "Ann" and times(bo) == ["Ann 40"]
+  })
+}
