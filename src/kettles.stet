@@ -6,8 +6,9 @@ import server/backend { Staff, Tx, User }
 import ./access
 import ./limits
 import ./model/boil { Boil }
+import ./model/delay { Delay, DelayMinutes }
 import ./model/kettle { Plan, can_remove }
-import ./model/putting_back { DelayMinutes }
+import ./model/putting_back
 import ./model/timing { ExtraTurns }
 import ./state { State }
 import ./wording { Words }
@@ -58,8 +59,13 @@ export mutation put_back(
 
   access.change_boil(edit db, user, tx, (edit boil, _) => {
     spec was = boil
-    leavers = access.leavers(boil, tx)
-    putting_back.put_back(edit boil, chosen.map(it => it.id), minutes, midnight, leavers)
+    delay = Delay {
+      kettle_ids: chosen.map(it => it.id),
+      minutes,
+      leavers: access.leavers(boil, tx),
+    }
+
+    putting_back.put_back(edit boil, delay, midnight)
 
     // This is for the proofs of `State.rules`.
     prove if kettle.are_distinct(was.kettles) {

@@ -3,9 +3,10 @@
 import ../share/shift { Job, Shift }
 import ./model/attendance
 import ./model/booking
+import ./model/delay { Delay, DelayMinutes }
 import ./model/notices { News }
 import ./model/paddle
-import ./model/putting_back { DelayMinutes }
+import ./model/putting_back
 import ./model/refusal { Refusal }
 import ./model/relief
 import ./model/roster { Place, Roster }
@@ -101,7 +102,7 @@ fn play(edit boil: Boil, step: Step, now: Moment) -> Text? {
       none
     }
     :put_back(pot, minutes) => {
-      putting_back.put_back(edit boil, [pot.name], minutes, at(24), [])
+      putting_back.put_back(edit boil, Delay { kettle_ids: [pot.name], minutes }, at(24))
       none
     }
     :take_off(pot, was_on_time) => {
@@ -431,7 +432,7 @@ test "putting kettles back is like booking each place again later, and changes n
     for ids in choices_of_kettles {
       minutes = DelayMinutes.of(15 * (1 + step.1 % 4)) else panic("that's one of the choices")
       var changed = copy boil
-      putting_back.put_back(edit changed, ids, minutes, at(24), []) catch _ {
+      putting_back.put_back(edit changed, Delay { kettle_ids: ids, minutes }, at(24)) catch _ {
         expect changed == boil
         continue
       }

@@ -16,8 +16,8 @@ import ./jars
 import ./kettles
 import ./main { play }
 import ./messages
+import ./model/delay { DelayMinutes }
 import ./model/kettle { JarCount }
-import ./model/putting_back { DelayMinutes }
 import ./people { invited }
 import ./places
 import ./swaps

@@ -2,6 +2,7 @@
 // would notice if a rule were weakened or removed.
 import ../share/shift { Shift }
 import ./model/boil { Stint }
+import ./model/delay { Delay }
 import ./model/kettle { Duty, JarCount, Stage }
 import ./model/paddle
 import ./model/putting_back
@@ -123,7 +124,7 @@ test "a kettle's start only moves later, by an organizer, and before anyone has 
   var was = sample_boil()
   for person in ["ann", "cy"] { was.guests[person] = "Helper" }
   var later = copy was
-  putting_back.put_back(edit later, ["iron"], 15, noon, [])
+  putting_back.put_back(edit later, Delay { kettle_ids: ["iron"], minutes: 15 }, noon)
   expect may_change_from(was, "bo", organizer, boil => { boil = copy later })
   expect not may_change_from(was, "bo", boil => { boil = copy later })
   expect not may_change_from(was, "bo", organizer, boil => { boil.kettles[1].starts -= 15m })

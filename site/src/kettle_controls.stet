@@ -6,7 +6,7 @@ import widgets/dialog
 import widgets/toasts
 import ../../src/board { Board, KettleView }
 import ../../src/kettles { SeenKettle }
-import ../../src/model/putting_back { DelayMinutes }
+import ../../src/model/delay { DelayMinutes }
 import ../../src/model/timing { ExtraTurns }
 
 type Question = extend | put_back | take_off

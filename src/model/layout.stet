@@ -4,9 +4,10 @@ part proofs/layout
 
 import /share/shift { Shift }
 import ./boil { Boil }
+import ./delay { Delay }
 import ./gaps
 import ./kettle { Cap, Kettle, are_distinct }
-import ./roster { Post, Roster, can_wait, delayed }
+import ./roster { Post, Roster }
 
 pub spec fn is_laid_out(boil: Boil) -> Bool {
   shifts = boil.roster.shifts()

@@ -1,18 +1,17 @@
 // Moving the whole of some kettles later, when they can't start on time.
 import ./boil { Boil }
-import ./kettle { Kettle, are_distinct, can_remove }
-import ./layout { delayed_kettle, is_laid_out, keeps_filling_caps }
+import ./delay { Delay, DelayMinutes }
+import ./kettle { are_distinct, can_remove }
+import ./layout { is_laid_out, keeps_filling_caps }
 import ./notices { News, Notice }
 import ./refusal { Refusal }
-import ./roster { Place, Roster, can_do_both, delayed, later }
+import ./roster { Place, Roster, can_do_both }
 import ./swapping { Swap }
-
-pub type DelayMinutes = Int where it is 15 | 30 | 45 | 60, "Choose 15, 30, 45 or 60 minutes."
 
 // Returns why a kettle can't be put back, or none if it can. `midnight` is when the boil's day
 // ends.
 pub fn obstacle(boil: Boil, kettle_id: Str, minutes: DelayMinutes, midnight: Moment) -> Refusal? {
-  claim (result is none) == may_put_back(boil, kettle_id, 1m * minutes, midnight)
+  claim (result is none) == may_put_back(boil, kettle_id, minutes, midnight)
 
   found = boil.kettles.first_where(it => it.id == kettle_id) else return :no_such_kettle
   if found.stage is :off(_) { return :kettle_is_off }
@@ -20,42 +19,34 @@ pub fn obstacle(boil: Boil, kettle_id: Str, minutes: DelayMinutes, midnight: Mom
   if midnight <= found.starts + 1m * minutes { :start_is_after_the_day } else { none }
 }
 
-// `leavers` are those who are disabled or deleted.
-pub fn put_back(
-  edit boil: Boil,
-  kettle_ids: [Text],
-  minutes: DelayMinutes,
-  midnight: Moment,
-  leavers: [Text],
-) {
-  spec by = 1m * minutes
+pub fn put_back(edit boil: Boil, delay: Delay, midnight: Moment) {
   spec was = (old boil).roster
-  claim succeeds == every id in kettle_ids { may_put_back(old boil, id, by, midnight) }
+  claim succeeds
+    == every id in delay.kettle_ids { may_put_back(old boil, id, delay.minutes, midnight) }
   claim if fails { identical(boil, old boil) }
 
   // Each starts and ends that much later, and every other kettle and every paddle stays as it was.
   claim if succeeds {
-    boil.kettles == (old boil).kettles.map(it => delayed_kettle(it, kettle_ids, by))
+    boil.kettles == (old boil).kettles.map(it => delay.kettle_after(it))
   }
 
   // Their places move by as much, and only leaving or a clash elsewhere costs anyone theirs.
   claim boil.roster.places.size == was.places.size
   claim if succeeds {
-    every i, place in was.places {
-      boil.roster.places[i] == was.after_delay(place, kettle_ids, by, leavers)
-    }
+    every i, place in was.places { boil.roster.places[i] == delay.place_after(was, place) }
   }
 
-  claim if succeeds { has_told_holders(was, boil.notices, kettle_ids, by, leavers) }
+  claim if succeeds { has_told_holders(was, boil.notices, delay) }
   claim every notice in boil.notices {
     fails
-      or is_due(notice, was, kettle_ids, by, leavers)
-      or any earlier in (old boil).notices { is_same_news(notice, earlier, kettle_ids, by) }
+      or is_due(notice, was, delay)
+      or any earlier in (old boil).notices { is_same_news(notice, earlier, delay) }
   }
 
   claim if succeeds {
     every swap: Swap {
-      is_moved = kettle_ids.has(swap.offered.kettle_id) or kettle_ids.has(swap.wanted.kettle_id)
+      is_moved =
+        delay.kettle_ids.has(swap.offered.kettle_id) or delay.kettle_ids.has(swap.wanted.kettle_id)
       boil.swaps.has(swap) == ((old boil).swaps.has(swap) and not is_moved)
     }
   }
@@ -70,22 +61,22 @@ pub fn put_back(
   })
 
   claim every i, place in was.places {
-    kettle_ids.has(place.shift.kettle_id) or boil.roster.places[i] == place
+    delay.kettle_ids.has(place.shift.kettle_id) or boil.roster.places[i] == place
   }
 
   // The harm: a kettle that counts on someone who can't sign in.
   claim every place in boil.roster.places {
-    if succeeds and kettle_ids.has(place.shift.kettle_id) and place.holder is some(person) {
-      not leavers.has(person) and any earlier in was.places { earlier.holder == person }
+    if succeeds and delay.kettle_ids.has(place.shift.kettle_id) and place.holder is some(person) {
+      not delay.leavers.has(person) and any earlier in was.places { earlier.holder == person }
     }
   }
 
   // The harm: costing someone a place that would fit where everything ends up.
   claim every i, place in was.places {
-    if place.holder is some(person) and not leavers.has(person) {
+    if place.holder is some(person) and not delay.leavers.has(person) {
       boil.roster.places[i].holder == person or any other in boil.roster.places {
         other.holder == person
-          and not kettle_ids.has(other.shift.kettle_id)
+          and not delay.kettle_ids.has(other.shift.kettle_id)
           and not can_do_both(other.shift, boil.roster.places[i].shift)
       }
     }
@@ -95,19 +86,19 @@ pub fn put_back(
   claim every earlier in (old boil).notices {
     fails
       or earlier.news is :put_back(_, _)
-      or any notice in boil.notices { is_same_news(notice, earlier, kettle_ids, by) }
+      or any notice in boil.notices { is_same_news(notice, earlier, delay) }
   }
 
   // The rest is for the proofs of `State.rules`.
   claim if are_distinct((old boil).kettles) { are_distinct(boil.kettles) }
   claim if succeeds and are_distinct((old boil).kettles) {
-    every it in (old boil).kettles { not kettle_ids.has(it.id) or can_remove(old boil, it) }
+    every it in (old boil).kettles { not delay.kettle_ids.has(it.id) or can_remove(old boil, it) }
   }
 
   claim if are_distinct((old boil).kettles) {
     every earlier in (old boil).kettles {
       every it in boil.kettles {
-        it.id != earlier.id or it == earlier or kettle_ids.has(it.id)
+        it.id != earlier.id or it == earlier or delay.kettle_ids.has(it.id)
       }
     }
   }
@@ -115,140 +106,104 @@ pub fn put_back(
   claim if is_laid_out(old boil) { is_laid_out(boil) }
   claim keeps_filling_caps(was.shifts(), boil.roster.shifts())
 
-  for id in kettle_ids {
-    if obstacle(boil, id, minutes, midnight) is some(refusal) { fail refusal }
+  for id in delay.kettle_ids {
+    if obstacle(boil, id, delay.minutes, midnight) is some(refusal) { fail refusal }
   }
 
-  (before, delay) = (copy boil.roster, 1m * minutes)
-  boil.kettles = boil.kettles.map(it => {
-    if not kettle_ids.has(it.id) { return it }
-    Kettle { ..it, starts: it.starts + delay, ends: it.ends + delay }
-  })
+  before = copy boil.roster
+  boil.kettles = boil.kettles.map(it => delay.move_kettle(it))
 
   // allow(slow-guard): It's one pass over the places, which moving them takes anyway.
-  boil.roster.put_back(kettle_ids, delay, leavers)
-  notices.follow_places(edit boil, shift => {
-    if kettle_ids.has(shift.kettle_id) { later(shift, delay) } else { shift }
-  })
-
-  tell_holders(edit boil, before, kettle_ids, delay, leavers)
+  boil.roster.put_back(delay)
+  notices.follow_places(edit boil, shift => delay.move_shift(shift))
+  tell_holders(edit boil, before, delay)
 
   // A request names its places by their times, which may now be those of two other places.
   boil.swaps.retain(it => {
-    not kettle_ids.has(it.offered.kettle_id) and not kettle_ids.has(it.wanted.kettle_id)
+    not delay.kettle_ids.has(it.offered.kettle_id) and not delay.kettle_ids.has(it.wanted.kettle_id)
   })
 
-  proof layout.put_back(old boil, boil, kettle_ids, delay)
+  proof layout.put_back(old boil, boil, delay)
 }
 
 // The rule for putting a kettle back, which has its own version of `can_remove`.
-spec fn may_put_back(boil: Boil, kettle_id: Text, delay: Duration, midnight: Moment) -> Bool {
+spec fn may_put_back(boil: Boil, kettle_id: Text, minutes: DelayMinutes, midnight: Moment) -> Bool {
   found = boil.kettles.first_where(it => it.id == kettle_id) else return false
   found.stage is :waiting
     and not (any stint in boil.stints { stint.kettle_id == kettle_id })
-    and found.starts + delay < midnight
+    and found.starts + 1m * minutes < midnight
 }
 
-// For each of those kettles, everyone who had a place there has a notice.
-spec fn has_told_holders(
-  before: Roster,
-  after: [Notice],
-  kettle_ids: [Text],
-  delay: Duration,
-  leavers: [Text],
-) -> Bool {
+// For each delayed kettle, everyone who had a place there has a notice.
+spec fn has_told_holders(before: Roster, after: [Notice], delay: Delay) -> Bool {
   opaque
 
   every place in before.places {
-    if kettle_ids.has(place.shift.kettle_id) and place.holder is not none {
-      any notice in after { tells_of(notice, place, before, kettle_ids, delay, leavers) }
+    if delay.kettle_ids.has(place.shift.kettle_id) and place.holder is not none {
+      any notice in after { tells_of(notice, place, before, delay) }
     }
   }
 }
 
-spec fn is_due(
-  notice: Notice,
-  before: Roster,
-  kettle_ids: [Text],
-  delay: Duration,
-  leavers: [Text],
-) -> Bool {
+spec fn is_due(notice: Notice, before: Roster, delay: Delay) -> Bool {
   any place in before.places {
-    kettle_ids.has(place.shift.kettle_id)
-      and tells_of(notice, place, before, kettle_ids, delay, leavers)
+    delay.kettle_ids.has(place.shift.kettle_id) and tells_of(notice, place, before, delay)
   }
 }
 
 // It's for this place's holder, and names just the places that they've lost at its kettle. Someone
 // who has left is told only that the place was released.
-spec fn tells_of(
-  notice: Notice,
-  place: Place,
-  before: Roster,
-  kettle_ids: [Text],
-  delay: Duration,
-  leavers: [Text],
-) -> Bool {
+spec fn tells_of(notice: Notice, place: Place, before: Roster, delay: Delay) -> Bool {
   if place.holder != notice.person { return false }
-  if leavers.has(notice.person) {
-    return notice.news == :released(delayed(place.shift, kettle_ids, delay))
+  if delay.leavers.has(notice.person) {
+    return notice.news == :released(delay.shift_after(place.shift))
   }
 
   notice.news is :put_back(id, lost)
     and id == place.shift.kettle_id
-    and before.loses_to_delay(notice.person, lost, id, kettle_ids, delay)
+    and delay.lists_every_clash(lost, before, notice.person, id)
 }
 
 // It tells the same person the same thing, with the time that each place now has.
-spec fn is_same_news(notice: Notice, earlier: Notice, kettle_ids: [Text], delay: Duration) -> Bool {
+spec fn is_same_news(notice: Notice, earlier: Notice, delay: Delay) -> Bool {
   notice.person == earlier.person
-    and notice.news == earlier.news.with_times(shift => delayed(shift, kettle_ids, delay))
+    and notice.news == earlier.news.with_times(shift => delay.shift_after(shift))
 }
 
 // `before` has the places as they were before they moved.
-fn tell_holders(
-  edit boil: Boil,
-  before: Roster,
-  kettle_ids: [Text],
-  delay: Duration,
-  leavers: [Text],
-) {
-  claim has_told_holders(before, boil.notices, kettle_ids, delay, leavers)
-  claim every it in boil.notices {
-    (old boil).notices.has(it) or is_due(it, before, kettle_ids, delay, leavers)
-  }
+fn tell_holders(edit boil: Boil, before: Roster, delay: Delay) {
+  claim has_told_holders(before, boil.notices, delay)
+  claim every it in boil.notices { (old boil).notices.has(it) or is_due(it, before, delay) }
 
   claim every it in (old boil).notices { it.news is :put_back(_, _) or boil.notices.has(it) }
   claim identical(boil, Boil { ..old boil, notices: boil.notices })
 
   // This news replaces any from last time, unless that still has a lost place to tell of.
   boil.notices =
-    boil.notices.filter(it => not is_about(it, kettle_ids) or not it.still_lost(boil).is_empty())
+    boil.notices.filter(it => not is_about(it, delay) or not it.still_lost(boil).is_empty())
 
   for done, place in before.places {
     invariant every i, earlier in before.places {
-      if i < done and kettle_ids.has(earlier.shift.kettle_id) and earlier.holder is not none {
-        any it in boil.notices { tells_of(it, earlier, before, kettle_ids, delay, leavers) }
+      if i < done and delay.kettle_ids.has(earlier.shift.kettle_id) and earlier.holder is not none {
+        any it in boil.notices { tells_of(it, earlier, before, delay) }
       }
     }
 
-    invariant every it in boil.notices {
-      (old boil).notices.has(it) or is_due(it, before, kettle_ids, delay, leavers)
-    }
+    invariant every it in boil.notices { (old boil).notices.has(it) or is_due(it, before, delay) }
 
     kettle_id = place.shift.kettle_id
-    if not kettle_ids.has(kettle_id) { continue }
+    if not delay.kettle_ids.has(kettle_id) { continue }
     person = place.holder else continue
-    news: News = if leavers.has(person) {
-      :released(later(place.shift, delay))
+    news: News = if delay.leavers.has(person) {
+      :released(delay.move_shift(place.shift))
     } else {
-      :put_back(kettle_id, before.lost_if_put_back(person, kettle_id, kettle_ids, delay))
+      :put_back(kettle_id, delay.lost_places(before, person, kettle_id))
     }
 
     notices.tell(edit boil, person, news)
   }
 }
 
-fn is_about(notice: Notice, kettle_ids: [Text]) -> Bool {
-  notice.news is :put_back(id, _) and kettle_ids.has(id)
+fn is_about(notice: Notice, delay: Delay) -> Bool {
+  notice.news is :put_back(id, _) and delay.kettle_ids.has(id)
 }

@@ -12,6 +12,8 @@ fn filling(hour: Int, minute: Int = 0) -> Shift { shift_of(:filling, at(hour, mi
 
 fn iron_turn(hour: Int, minute: Int = 0) -> Shift { turn(hour, minute, kettle_id: "iron") }
 
+fn delay_of(kettle_ids: [Text], minutes: DelayMinutes) -> Delay { Delay { kettle_ids, minutes } }
+
 fn booked(places: [(Text, Shift)]) -> Boil {
   var boil = boil_of(["copper", "iron"])
   for (person, shift) in places { boil.roster.book(person, shift) }
@@ -21,7 +23,7 @@ fn booked(places: [(Text, Shift)]) -> Boil {
 test "every shift moves by as much, and keeps its length and its cap" {
   var boil = boil_of(["copper"], hours: 1)
   timing.extend(edit boil, "copper", 1)
-  put_back(edit boil, ["copper"], 45, midnight, [])
+  put_back(edit boil, delay_of(["copper"], 45), midnight)
   short_fire = shift_of(:fire, at(10, 45), 20m)
   shifts = boil.roster.shifts()
   expect shifts[..5] == [turn(9, 45), turn(10, 5), turn(10, 25), fire(9, 45), fire(9, 45)]
@@ -32,7 +34,7 @@ test "every shift moves by as much, and keeps its length and its cap" {
 
 test "someone's places at one kettle never clash with each other as they move" {
   var boil = booked([("ann", turn(9)), ("ann", fire(10)), ("ann", filling(11)), ("bo", turn(10))])
-  put_back(edit boil, ["copper"], 60, midnight, [])
+  put_back(edit boil, delay_of(["copper"], 60), midnight)
   expect boil.roster.shifts_of("ann") == [turn(10), fire(11), filling(12)]
   expect boil.roster.shifts_of("bo") == [turn(11)]
 }
@@ -46,7 +48,7 @@ test "a moved place is lost only if it would overlap one elsewhere, or leave too
     (turn(9, 20), iron_turn(10, 20), 30, []),
   )
   var boil = booked([("ann", moving), ("ann", staying), ("ann", filling(11))])
-  put_back(edit boil, ["copper"], minutes, midnight, [])
+  put_back(edit boil, delay_of(["copper"], minutes), midnight)
   expect boil.roster.shifts_of("ann") == kept + [staying, filling(11, minutes)]
 }
 
@@ -55,7 +57,7 @@ test "each person with a place there is told once, with the places that they've 
     ("ann", turn(9)), ("ann", filling(11)), ("bo", iron_turn(9)),
     ("cy", turn(9, 20)), ("cy", iron_turn(10)), ("cy", turn(10, 40)),
   ])
-  put_back(edit boil, ["copper"], 15, midnight, [])
+  put_back(edit boil, delay_of(["copper"], 15), midnight)
   expect boil.notices == [
     Notice { person: "ann", news: :put_back("copper", []) },
     Notice { person: "cy", news: :put_back("copper", [turn(9, 35)]) },
@@ -67,7 +69,7 @@ test "every place there whose holder has left is opened, and they aren't asked t
     ("ann", turn(9)), ("ann", iron_turn(9, 40)), ("ann", fire(10)), ("ann", filling(11)),
     ("bo", fire(10)),
   ])
-  put_back(edit boil, ["copper"], 15, midnight, ["ann"])
+  put_back(edit boil, Delay { kettle_ids: ["copper"], minutes: 15, leavers: ["ann"] }, midnight)
   expect boil.roster.shifts_of("ann") == [iron_turn(9, 40)]
   expect boil.roster.shifts_of("bo") == [fire(10, 15)]
   expect boil.notices.filter(it => it.person == "ann").map(it => it.news)
@@ -79,10 +81,10 @@ test "being put back again replaces the news, unless that's of a place that's st
     ("ann", turn(9)), ("bo", turn(9, 40)), ("bo", iron_turn(10, 20)),
     ("cy", turn(9, 20)), ("cy", iron_turn(10)),
   ])
-  put_back(edit boil, ["copper"], 15, midnight, [])
+  put_back(edit boil, delay_of(["copper"], 15), midnight)
   boil.roster.release("bo", iron_turn(10, 20))
   boil.roster.book("bo", turn(9, 55))
-  put_back(edit boil, ["copper"], 15, midnight, [])
+  put_back(edit boil, delay_of(["copper"], 15), midnight)
   expect boil.notices == [
     Notice { person: "cy", news: :put_back("copper", [turn(9, 50)]) },
     Notice { person: "ann", news: :put_back("copper", []) },
@@ -92,7 +94,7 @@ test "being put back again replaces the news, unless that's of a place that's st
 
 test "the news goes with someone's last place there, unless it's of one that they've lost" {
   var boil = booked([("ann", turn(9)), ("cy", turn(9, 20)), ("cy", iron_turn(10))])
-  put_back(edit boil, ["copper"], 15, midnight, [])
+  put_back(edit boil, delay_of(["copper"], 15), midnight)
   notices.drop_outdated(edit boil)
   expect boil.notices.map(it => it.person) == ["ann", "cy"]
   boil.roster.release("ann", turn(9, 15))
@@ -112,7 +114,7 @@ test "a request lapses if either place moves, even when both people hold those t
     Swap { asker: "cy", offered: iron_turn(10), partner: "ann", wanted: turn(10) },
   )
   for swap in [at_iron, lapsing] { swapping.ask(edit boil, swap, at(8)) }
-  put_back(edit boil, ["copper"], 60, midnight, [])
+  put_back(edit boil, delay_of(["copper"], 60), midnight)
   expect lapsing.is_possible(boil.roster, at(8)) and boil.swaps == [at_iron]
 }
 
@@ -129,22 +131,26 @@ test "a kettle stays put once someone has worked at it or it's off, but another 
   }
 
   before = copy boil
-  expect put_back(edit boil, ["copper"], 15, midnight, []) fails e and e == refusal
-  expect put_back(edit boil, ["tin"], 15, midnight, []) fails Refusal.no_such_kettle
-  expect put_back(edit boil, ["iron", "copper"], 15, midnight, []) fails e and e == refusal
+  expect put_back(edit boil, delay_of(["copper"], 15), midnight) fails e and e == refusal
+  expect put_back(edit boil, delay_of(["tin"], 15), midnight) fails Refusal.no_such_kettle
+  expect put_back(edit boil, delay_of(["iron", "copper"], 15), midnight) fails e and e == refusal
   expect boil == before
-  put_back(edit boil, ["iron"], 15, midnight, [])
+  put_back(edit boil, delay_of(["iron"], 15), midnight)
   expect boil.kettles[0] == before.kettles[0] and boil.stints == before.stints
 }
 
 test "a kettle that's named twice moves once" {
   var boil = boil_of(["copper"])
-  put_back(edit boil, ["copper", "copper"], 15, midnight, [])
+  put_back(edit boil, delay_of(["copper", "copper"], 15), midnight)
   expect boil.kettles[0].starts == at(9, 15) and boil.roster.shifts()[0] == turn(9, 15)
 }
 
 test "a kettle has to start before midnight" {
   var boil = boil_of(["copper"])
-  expect put_back(edit boil, ["copper"], 30, at(9, 30), []) fails Refusal.start_is_after_the_day
-  put_back(edit boil, ["copper"], 30, at(9, 31), [])
+  expect put_back(
+    edit boil,
+    delay_of(["copper"], 30),
+    at(9, 30),
+  ) fails Refusal.start_is_after_the_day
+  put_back(edit boil, delay_of(["copper"], 30), at(9, 31))
 }

@@ -2,6 +2,7 @@
 // nothing here lets anyone hold two that clash.
 import server/store
 import /share/shift { Job, Shift, rest }
+import ./delay { Delay }
 import ./refusal { Refusal }
 
 // Room for one person. A shift has as many places as its cap, which layout.stet holds it to.
@@ -274,121 +275,14 @@ fn Roster.move_place(edit self, at: Size, moved: Shift) -> Text? {
   none
 }
 
-// Moves every place at those kettles later. They all move at once, so they can't clash with each
-// other. One is left open if its holder has left, or it would clash with theirs at a kettle that
-// stays.
-pub fn Roster.put_back(edit self, kettle_ids: [Text], delay: Duration, leavers: [Text]) {
-  require delay > 0s and every place in @places { can_wait(place.shift.ends, delay) }
+// Moves every place at the delayed kettles later, all at once.
+pub fn Roster.put_back(edit self, delay: Delay) {
+  require every place in @places { delay.is_in_range(place.shift.ends) }
   claim @places.size == (old @places).size
-  claim every i, place in old @places {
-    @places[i] == (old self).after_delay(place, kettle_ids, delay, leavers)
-  }
+  claim every i, place in old @places { @places[i] == delay.place_after(old self, place) }
+  claim @shifts() == (old self).shifts().map(shift => delay.shift_after(shift))
 
-  claim @shifts() == (old self).shifts().map(shift => delayed(shift, kettle_ids, delay))
-
-  @places = @places.map(place => {
-    if not kettle_ids.has(place.shift.kettle_id) { return place }
-    moved = later(place.shift, delay)
-    if place.holder is some(person)
-        and (leavers.has(person) or @is_needed_elsewhere(person, moved, kettle_ids)) {
-      return Place { shift: moved }
-    }
-
-    Place { ..place, shift: moved }
-  })
-}
-
-// A Moment can't go past the end of its range, which is thousands of years off.
-pub fn can_wait(moment: Moment, delay: Duration) -> Bool { (moment + delay) - moment == delay }
-
-pub spec fn delayed(shift: Shift, kettle_ids: [Text], delay: Duration) -> Shift {
-  if not kettle_ids.has(shift.kettle_id) { return shift }
-  Shift { ..shift, starts: shift.starts + delay, ends: shift.ends + delay }
-}
-
-// A place at any other kettle is untouched, and its holder comes along unless they have left or
-// would have a clash.
-pub spec fn Roster.after_delay(
-  self,
-  place: Place,
-  kettle_ids: [Text],
-  delay: Duration,
-  leavers: [Text],
-) -> Place {
-  shift = delayed(place.shift, kettle_ids, delay)
-  is_left = kettle_ids.has(place.shift.kettle_id) and place.holder is some(id) and leavers.has(id)
-  if is_left or @is_lost_to_delay(place, kettle_ids, delay) {
-    Place { shift }
-  } else {
-    Place { ..place, shift }
-  }
-}
-
-pub spec fn Roster.is_lost_to_delay(
-  self,
-  place: Place,
-  kettle_ids: [Text],
-  delay: Duration,
-) -> Bool {
-  kettle_ids.has(place.shift.kettle_id) and place.holder is not none and any other in @places {
-    other.holder == place.holder
-      and not kettle_ids.has(other.shift.kettle_id)
-      and not can_do_both(other.shift, delayed(place.shift, kettle_ids, delay))
-  }
-}
-
-// Returns the places at one of those kettles that this would cost someone, with the times that
-// they'd have had.
-pub fn Roster.lost_if_put_back(
-  self,
-  person: Str,
-  kettle_id: Str,
-  kettle_ids: [Text],
-  delay: Duration,
-) -> List<Shift> {
-  claim if kettle_ids.has(kettle_id) {
-    @loses_to_delay(person, result, kettle_id, kettle_ids, delay)
-  }
-
-  lost = @places.filter(place => {
-    place.holder == person
-      and place.shift.kettle_id == kettle_id
-      and @is_needed_elsewhere(person, later(place.shift, delay), kettle_ids)
-  })
-
-  lost.map(place => later(place.shift, delay)).sorted_by(shift => shift.starts)
-}
-
-pub spec fn Roster.loses_to_delay(
-  self,
-  person: Text,
-  lost: [Shift],
-  kettle_id: Text,
-  kettle_ids: [Text],
-  delay: Duration,
-) -> Bool {
-  opaque
-
-  every shift: Shift {
-    lost.has(shift) == any place in @places {
-      place.holder == person
-        and place.shift.kettle_id == kettle_id
-        and @is_lost_to_delay(place, kettle_ids, delay)
-        and shift == delayed(place.shift, kettle_ids, delay)
-    }
-  }
-}
-
-pub fn later(shift: Shift, delay: Duration) -> Shift {
-  Shift { ..shift, starts: shift.starts + delay, ends: shift.ends + delay }
-}
-
-fn Roster.is_needed_elsewhere(self, person: Str, shift: Shift, moving: [Text]) -> Bool {
-  @places.any(other => {
-    other.holder == person
-      and not moving.has(other.shift.kettle_id)
-      and clash(person, other.shift, shift) is not none
-  })
+  @places = @places.map(place => delay.move_place(self, place))
 }
 
 fn Roster.position(self, person: Str, shift: Shift) -> Size {

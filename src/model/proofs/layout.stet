@@ -166,48 +166,36 @@ pub proof fn added(
 
 // ## Putting kettles back
 
-pub spec fn delayed_kettle(kettle: Kettle, kettle_ids: [Text], delay: Duration) -> Kettle {
-  if not kettle_ids.has(kettle.id) { return kettle }
-  Kettle { ..kettle, starts: kettle.starts + delay, ends: kettle.ends + delay }
+proof fn room_once_delayed(shifts: [Shift], delay: Delay, post: Post, earlier: Post) {
+  require earlier == Post { ..post, at: post.at - delay.length() }
+    and delay.kettle_ids.has(post.kettle_id)
+  require every shift in shifts { shift.starts < shift.ends and delay.is_in_range(shift.ends) }
+  claim post.room_in(shifts.map(shift => delay.shift_after(shift)))
+    == if post.at - earlier.at == delay.length() { earlier.room_in(shifts) } else { 0 }
 }
 
-proof fn room_once_delayed(
-  shifts: [Shift],
-  kettle_ids: [Text],
-  delay: Duration,
-  post: Post,
-  earlier: Post,
-) {
-  require delay > 0s
-    and earlier == Post { ..post, at: post.at - delay }
-    and kettle_ids.has(post.kettle_id)
-  require every shift in shifts { shift.starts < shift.ends and can_wait(shift.ends, delay) }
-  claim post.room_in(shifts.map(shift => delayed(shift, kettle_ids, delay)))
-    == if post.at - earlier.at == delay { earlier.room_in(shifts) } else { 0 }
-}
+proof fn fits_once_delayed(was: Kettle, earlier: [Shift], delay: Delay) {
+  require fits(was, earlier)
+  require every shift in earlier { shift.starts < shift.ends and delay.is_in_range(shift.ends) }
 
-proof fn fits_once_delayed(was: Kettle, earlier: [Shift], kettle_ids: [Text], delay: Duration) {
-  require fits(was, earlier) and delay > 0s
-  require every shift in earlier { shift.starts < shift.ends and can_wait(shift.ends, delay) }
-
-  spec kettle = delayed_kettle(was, kettle_ids, delay)
-  spec shifts = earlier.map(shift => delayed(shift, kettle_ids, delay))
+  spec kettle = delay.kettle_after(was)
+  spec shifts = earlier.map(shift => delay.shift_after(shift))
   claim fits(kettle, shifts)
 
-  if kettle_ids.has(was.id) {
-    prove was.starts == was.ends or can_wait(was.ends, delay) by {
+  if delay.kettle_ids.has(was.id) {
+    prove was.starts == was.ends or delay.is_in_range(was.ends) by {
       prove was.starts == was.ends
         or Post { kettle_id: was.id, job: :stirring, at: was.ends - 1us }.room_in(earlier) == 1
     }
 
     prove every post: Post {
-      before_it = Post { ..post, at: post.at - delay }
+      before_it = Post { ..post, at: post.at - delay.length() }
       if post.kettle_id == was.id {
         post.room_in(shifts)
-          == if post.at - before_it.at == delay { before_it.room_in(earlier) } else { 0 }
+          == if post.at - before_it.at == delay.length() { before_it.room_in(earlier) } else { 0 }
       }
     } by {
-      room_once_delayed(earlier, kettle_ids, delay, post, Post { ..post, at: post.at - delay })
+      room_once_delayed(earlier, delay, post, Post { ..post, at: post.at - delay.length() })
     }
   } else {
     prove every post: Post {
@@ -218,20 +206,19 @@ proof fn fits_once_delayed(was: Kettle, earlier: [Shift], kettle_ids: [Text], de
   prove has_room(shifts, kettle.id, kettle.starts, kettle.ends, kettle.fire_cap)
 }
 
-pub proof fn put_back(before: Boil, after: Boil, kettle_ids: [Text], delay: Duration) {
+pub proof fn put_back(before: Boil, after: Boil, delay: Delay) {
   spec (earlier, shifts) = (before.roster.shifts(), after.roster.shifts())
 
-  require after.kettles == before.kettles.map(it => delayed_kettle(it, kettle_ids, delay))
-  require shifts == earlier.map(shift => delayed(shift, kettle_ids, delay))
-  require delay > 0s
-    and every shift in earlier { shift.starts < shift.ends and can_wait(shift.ends, delay) }
+  require after.kettles == before.kettles.map(it => delay.kettle_after(it))
+  require shifts == earlier.map(shift => delay.shift_after(shift))
+  require every shift in earlier { shift.starts < shift.ends and delay.is_in_range(shift.ends) }
 
   claim if is_laid_out(before) { is_laid_out(after) }
   claim keeps_filling_caps(earlier, shifts)
 
   if is_laid_out(before) {
-    prove every was in before.kettles { fits(delayed_kettle(was, kettle_ids, delay), shifts) } by {
-      fits_once_delayed(was, earlier, kettle_ids, delay)
+    prove every was in before.kettles { fits(delay.kettle_after(was), shifts) } by {
+      fits_once_delayed(was, earlier, delay)
     }
 
     prove are_distinct(after.kettles)
