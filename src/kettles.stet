@@ -7,7 +7,7 @@ import ./access
 import ./limits
 import ./model/boil { Boil }
 import ./model/delay { Delay, DelayMinutes }
-import ./model/kettle { Plan, can_remove }
+import ./model/kettle { Plan }
 import ./model/putting_back
 import ./model/timing { ExtraTurns }
 import ./state { State }
@@ -52,7 +52,9 @@ export mutation put_back(
   (_, saved) = access.boil_in_hand(db, user)
   midnight = end_of_day(saved)
   for seen in chosen {
-    reason = objection(saved, seen, minutes, midnight, Words(db, saved, user.id)) else continue
+    refusal =
+      putting_back.obstacle(saved, seen.id, minutes, midnight, seen_end: seen.ends) else continue
+    reason = Words(db, saved, user.id).refusal(refusal)
     if chosen.size == 1 { fail calls.invalid(reason) }
     fail calls.invalid("Nothing has moved, because of {seen.name}. {reason}")
   }
@@ -72,24 +74,6 @@ export mutation put_back(
       limits.puts_back_nobody_who_has_left(was, boil, id => tx.members.get(id)?.disabled == false)
     }
   })
-}
-
-// Returns why this kettle can't be put back, or none if it can.
-fn objection(
-  boil: Boil,
-  seen: SeenKettle,
-  minutes: DelayMinutes,
-  midnight: Moment,
-  words: Words,
-) -> Text? {
-  if boil.shares is not none { return words.refusal(:jars_are_shared) }
-
-  // If it can't move any more, then looking again wouldn't help.
-  if boil.kettles.any(it => it.id == seen.id and it.ends != seen.ends and can_remove(boil, it)) {
-    return "Someone has just changed its hours. Look again first."
-  }
-
-  putting_back.obstacle(boil, seen.id, minutes, midnight).map(refusal => words.refusal(refusal))
 }
 
 export mutation take_off(

@@ -9,13 +9,25 @@ import ./roster { Place, Roster, can_do_both }
 import ./swapping { Swap }
 
 // Returns why a kettle can't be put back, or none if it can. `midnight` is when the boil's day
-// ends.
-pub fn obstacle(boil: Boil, kettle_id: Str, minutes: DelayMinutes, midnight: Moment) -> Refusal? {
-  claim (result is none) == may_put_back(boil, kettle_id, minutes, midnight)
+// ends, and `seen_end` is the kettle's end as an organizer's screen had it.
+pub fn obstacle(
+  boil: Boil,
+  kettle_id: Str,
+  minutes: DelayMinutes,
+  midnight: Moment,
+  seen_end: Moment? = none,
+) -> Refusal? {
+  spec is_as_seen =
+    seen_end is none or seen_end == boil.kettles.first_where(it => it.id == kettle_id)?.ends
+  claim (result is none) == (is_as_seen and may_put_back(boil, kettle_id, minutes, midnight))
 
+  if boil.shares is not none { return :jars_are_shared }
   found = boil.kettles.first_where(it => it.id == kettle_id) else return :no_such_kettle
   if found.stage is :off(_) { return :kettle_is_off }
   if not can_remove(boil, found) { return :kettle_is_under_way }
+
+  // This comes after those, since looking again wouldn't help with any of them.
+  if seen_end is some(ends) and ends != found.ends { return :hours_have_changed }
   if midnight <= found.starts + 1m * minutes { :start_is_after_the_day } else { none }
 }
 
@@ -129,7 +141,8 @@ pub fn put_back(edit boil: Boil, delay: Delay, midnight: Moment) {
 // The rule for putting a kettle back, which has its own version of `can_remove`.
 spec fn may_put_back(boil: Boil, kettle_id: Text, minutes: DelayMinutes, midnight: Moment) -> Bool {
   found = boil.kettles.first_where(it => it.id == kettle_id) else return false
-  found.stage is :waiting
+  boil.shares is none
+    and found.stage is :waiting
     and not (any stint in boil.stints { stint.kettle_id == kettle_id })
     and found.starts + 1m * minutes < midnight
 }

@@ -154,3 +154,12 @@ test "a kettle has to start before midnight" {
   ) fails Refusal.start_is_after_the_day
   put_back(edit boil, delay_of(["copper"], 30), at(9, 31))
 }
+
+test "a change of hours is the reason only if the kettle could otherwise still move" {
+  var boil = booked([("cy", fire(9))])
+  expect obstacle(boil, "copper", 15, midnight, seen_end: at(11)) is none
+  expect obstacle(boil, "copper", 15, each(midnight, at(9)), seen_end: at(10))
+    == :hours_have_changed
+  attendance.check_in(edit boil, "cy", fire(9), at(9))
+  expect obstacle(boil, "copper", 15, midnight, seen_end: at(10)) == :kettle_is_under_way
+}

@@ -38,6 +38,7 @@ pub type Refusal =
   | kettle_has_not_started
   | kettle_has_been_worked
   | kettle_is_under_way
+  | hours_have_changed
   | start_is_after_the_day
   | kettle_is_still_on
   | still_stirred(person: Text, kettle_id: Text)
