@@ -2,12 +2,13 @@ import calls { Edit, Seen }
 import server/access_test { Customer }
 import server/scenarios { TestClient, anonymous }
 import server/two_worlds
-import ./account { joined, signed_in }
-import ./cast { add_kettle, as_seen, at, book, id_of, kettle_of, planned, slot_at }
+import ./cast {
+  add_kettle, as_seen, at, book, id_of, invited, joined, kettle_of, planned, signed_in, slot_at,
+}
 import ./main { play }
 import ./model/kettle { JarCount, KettleName }
 import ./model/swapping { Swap }
-import ./people { invited }
+import ./people
 import ./profile { Details }
 import ./swaps
 import ./duty

@@ -1,11 +1,11 @@
 import calls { Seen }
 import test_tabs { css }
 import server/scenarios { becomes_true, wait }
-import ./account { joined, signed_in }
 import ./boils
-import ./cast { add_kettle, at, book, id_of, kettle_page, planned, wait_until }
+import ./cast {
+  add_kettle, at, book, id_of, joined, kettle_page, planned, sheet_of, signed_in, wait_until,
+}
 import ./duty
-import ./jars { sheet_of }
 import ./kettles
 import ./main { play }
 

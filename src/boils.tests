@@ -2,11 +2,13 @@ import calls { Seen }
 import test_tabs { css }
 import time
 import server/scenarios { wait }
-import ./account { joined, signed_in }
 import ./board
-import ./cast { at, boil_day, book, id_of, planned, wait_until }
+import ./cast {
+  at, at_dusk, boil_day, book, count_copper, id_of, joined, planned, sheet_of, signed_in,
+  wait_until,
+}
 import ./duty
-import ./jars { at_dusk, count_copper, sheet_of }
+import ./jars
 import ./kettles
 import ./main { play }
 

@@ -2,10 +2,11 @@ import calls { Seen }
 import tasks
 import test_tabs { css }
 import server/scenarios { becomes_true, kill, start }
-import ./account { joined }
 import ./boils
-import ./cast { at, boil_day, book, id_of, kettle_of, kettle_page, planned, slot_at, wait_until }
-import ./jars { count_copper }
+import ./cast {
+  at, boil_day, book, count_copper, id_of, joined, kettle_of, kettle_page, planned, slot_at,
+  wait_until,
+}
 import ./kettles
 import ./main { play }
 import ./sample

@@ -1,9 +1,10 @@
 import test_tabs { css }
 import server/scenarios { wait }
-import ./account { joined }
-import ./cast { at, board_of, book, id_of, kettle_of, names_on, planned, slot_at, wait_until }
+import ./cast {
+  at, board_of, book, invited, joined, kettle_of, names_on, planned, slot_at, wait_until,
+}
 import ./main { play }
-import ./people { invited }
+import ./people
 import ./places
 import ./swaps
 

@@ -1,7 +1,9 @@
 import test_tabs { css }
 import server/scenarios { TestClient, kill, start, wait }
-import ./account { joined }
-import ./cast { add_kettle, at, book, id_of, kettle_of, planned, slot_at, wait_until }
+import ./cast {
+  add_kettle, at, at_dusk, book, count_copper, id_of, joined, kettle_of, planned, sheet_of, slot_at,
+  wait_until,
+}
 import ./duty
 import ./kettles
 import ./main { play }
@@ -9,32 +11,6 @@ import ./people
 import ./places
 
 with scenarios
-
-// Ann stirs for 25 minutes and Bo for 15, while Cy tends the fire for 40. Di books a turn and
-// doesn't come. The kettle comes off at 10:40. Returns the organizer and Ann.
-pub fn at_dusk() -> (TestClient, TestClient) {
-  (organizer, ann, bo, cy) = (planned(), joined("Ann"), joined("Bo"), joined("Cy"))
-  (first, second) = (book(ann, :stirring, at(10)), book(bo, :stirring, at(10, 20)))
-  (fire, _) = (book(cy, :fire, at(10)), book(joined("Di"), :fire, at(10)))
-  wait_until(at(10))
-  ann.send(Server.duty.take_paddle(id_of(ann), first))
-  cy.send(Server.duty.check_in(id_of(cy), fire))
-  wait_until(at(10, 25))
-  bo.send(Server.duty.take_paddle(id_of(bo), second))
-  wait_until(at(10, 40))
-  organizer.send(Server.kettles.take_off(kettle_of(ann).id, Seen.of(at(12)), false))
-  wait_until(at(10, 50))
-  (organizer, ann)
-}
-
-pub fn count_copper(organizer: TestClient, jars: JarCount) {
-  batch = copy sheet_of(organizer).batches[0]
-  _ = organizer.send(Server.jars.count(batch.kettle_id, Edit.of(batch.jars, some(jars))))
-}
-
-pub fn sheet_of(person: TestClient) -> Sheet {
-  person.send(Server.jars.sheet(none)) else panic("no boil")
-}
 
 test "the jars are counted and shared by the time that people really worked" with test_tabs {
   play(() => {

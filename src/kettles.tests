@@ -2,14 +2,12 @@ import calls { Seen }
 import tasks
 import test_tabs { css }
 import server/scenarios { becomes_true }
-import ./account { joined }
 import ./cast {
-  add_kettle, at, board_of, book, id_of, kettle_of, kettle_page, names_on, planned, slot_at,
-  wait_until,
+  add_kettle, at, board_of, book, id_of, invited, joined, kettle_of, kettle_page, names_on, planned,
+  slot_at, wait_until,
 }
 import ./duty
 import ./main { play }
-import ./people { invited }
 import ./places
 
 with scenarios

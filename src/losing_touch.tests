@@ -2,10 +2,10 @@
 import calls { Seen }
 import test_tabs { BrowserTab, css }
 import server/scenarios { TestClient, becomes_true, consistently, move_clock, wait }
-import ./account { joined, signed_in }
 import ./boils
 import ./cast {
-  add_kettle, at, boil_day, book, id_of, kettle_of, kettle_page, planned, slot_at, wait_until,
+  add_kettle, at, boil_day, book, id_of, joined, kettle_of, kettle_page, planned, signed_in,
+  slot_at, wait_until,
 }
 import ./duty
 import ./kettles

@@ -1,10 +1,9 @@
 import calls { Seen }
 import test_tabs { css }
 import server/scenarios { TestClient }
-import ./account { joined }
 import ./cast {
-  add_kettle, at, board_of, book, day_of, id_of, kettle_of, names_on, news_for, planned, slot_at,
-  wait_until,
+  add_kettle, at, board_of, book, day_of, id_of, joined, kettle_of, names_on, news_for, planned,
+  slot_at, wait_until,
 }
 import ./helpers
 import ./kettles

@@ -3,29 +3,17 @@ import tasks
 import test_tabs { css, open_tab }
 import server/scenarios { TestClient, anonymous, checkpoint }
 import ../share/shift { Job, Shift }
-import ./account { joined, mailed_code, signed_in }
-import ./cast { at, board_of, book, kettle_of, kettle_page, names_on, planned, slot_at, wait_until }
+import ./cast {
+  at, at_dusk, board_of, book, count_copper, id_named, invited, joined, kettle_of, kettle_page,
+  mailed_code, names_on, planned, sheet_of, signed_in, slot_at, wait_until,
+}
 import ./duty
-import ./jars { at_dusk, count_copper, sheet_of }
+import ./jars
 import ./kettles
 import ./main { play }
 import ./people
 import ./places
 import ./reset
-import ./roles { Role }
-
-// Returns someone whom the admin has invited, and their account's id.
-pub fn invited(name: Str, role: Role = :member) -> (TestClient, Text) {
-  (admin, since) = (signed_in("admin"), checkpoint())
-  admin.send(Server.people.invite(name, "{name.lower_ascii()}@example.com", role))
-  anonymous().send(Server.reset.set_password(mailed_code(name, since), "a-password"))
-  (signed_in(name), id_of(admin, name.lower_ascii()))
-}
-
-fn id_of(staff: TestClient, name: Str) -> Text {
-  everyone = staff.send(Server.people.list())
-  copy (everyone.first_where(it => it.email == "{name}@example.com") else panic("not listed")).id
-}
 
 test "an admin invites someone as staff, demotes them, and disables them"
     with scenarios, test_tabs {
@@ -61,7 +49,7 @@ test "staff can't give a role, or change their equals or an admin" with scenario
 test "an admin can disable another, even the first, but not themselves" with scenarios {
   play(() => {
     ((ann, ann_id), first) = (invited("ann", :admin), signed_in("admin"))
-    ann.send(Server.people.set_disabled(id_of(ann, "admin"), true))
+    ann.send(Server.people.set_disabled(id_named(ann, "Admin"), true))
     expect first.send(Server.people.list()) fails e and e.kind is :signed_out
     expect ann.send(Server.people.set_disabled(ann_id, true)) fails e and e.kind is :forbidden
   })
@@ -77,7 +65,7 @@ fn all_covered() -> (TestClient, TestClient) {
 fn hand_paddle_to(organizer: TestClient, name: Str, starts: Moment, early: Duration = 0s) {
   wait_until(starts - early)
   turn = slot_at(organizer, :stirring, starts).shift
-  organizer.send(Server.duty.take_paddle(id_of(organizer, name), turn))
+  organizer.send(Server.duty.take_paddle(id_named(organizer, name), turn))
 }
 
 test "disabling someone, or deleting their invitation, releases their places once that's confirmed"
@@ -85,7 +73,9 @@ test "disabling someone, or deleting their invitation, releases their places onc
   play(() => {
     (organizer, ann) = all_covered()
     organizer.send(Server.people.invite("Eve", "eve@example.com", :member))
-    organizer.send(Server.places.book(id_of(organizer, "eve"), slot_at(ann, :fire, at(11)).shift))
+    organizer.send(
+      Server.places.book(id_named(organizer, "Eve"), slot_at(ann, :fire, at(11)).shift)
+    )
     wait_until(at(9, 30))
     office = organizer.open_tab("/people")
     office.click("Disable Bo@example.com")
@@ -96,7 +86,7 @@ test "disabling someone, or deleting their invitation, releases their places onc
     office.click(css("dialog button", text: "Disable"))
     expect ann.open_tab("/").texts(css(".headline")) == ["10:20–10:40"]
 
-    (bo, turn) = (id_of(organizer, "Bo"), slot_at(ann, :stirring, at(10, 20)).shift)
+    (bo, turn) = (id_named(organizer, "Bo"), slot_at(ann, :stirring, at(10, 20)).shift)
     for booking in [Server.places.book(bo, turn), Server.places.switch(bo, turn, [])] {
       expect organizer.send(booking) fails e
         and e.message == "That person's account is disabled, so they can't be booked."
@@ -147,7 +137,7 @@ test "a turn that was missed, or that the paddle has passed, isn't released" wit
       wait_until(at(10, 20))
     }
 
-    organizer.send(Server.people.set_disabled(id_of(organizer, "Ann"), true, 2))
+    organizer.send(Server.people.set_disabled(id_named(organizer, "Ann"), true, 2))
     expect held_places(organizer).map(it => it.name) == ["Ann", "Bo", "Bo", "Bo"]
   })
 }
@@ -161,7 +151,7 @@ test "no place goes that the organizer wasn't told of, or if she may not disable
     _ = (book(ann, :filling, at(12)), book(organizer, :filling, at(12)))
     office.click(css("dialog button", text: "Disable"))
     expect office.is_visible("Their places have just changed. Try again.")
-    expect deputy.send(Server.people.set_disabled(id_of(deputy, "admin"), true, 1)) fails e
+    expect deputy.send(Server.people.set_disabled(id_named(deputy, "Admin"), true, 1)) fails e
       and e.kind is :forbidden
     expect held_places(ann).size == 8
   })
@@ -227,7 +217,7 @@ fn after_a_morning(steps: Morning) -> TestClient {
     organizer.send(Server.people.invite(name, "{name}@example.com", :member))
   }
 
-  (ed, flo) = (id_of(organizer, "ed"), id_of(organizer, "flo"))
+  (ed, flo) = (id_named(organizer, "ed"), id_named(organizer, "flo"))
   for (person, job, starts) in [
     (copy ed, Job.stirring, at(10)),
     (copy flo, Job.stirring, at(10, 20)),
@@ -285,7 +275,7 @@ test "whenever someone leaves, they lose just the places that they've yet to sta
     (held, on_duty, lines) =
       (held_places(organizer), kettle_of(organizer).on_duty, sheet_of(organizer).lines)
     kept = held.filter(it => it.name != "ed" or it.has_arrived or it.is_over)
-    ed = id_of(organizer, "ed")
+    ed = id_named(organizer, "ed")
     lost = held.size - kept.size
     expect organizer.send(Server.people.places_at_stake(ed)) == lost
     organizer.send(

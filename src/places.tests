@@ -1,12 +1,12 @@
 import tasks
 import test_tabs { css }
 import server/scenarios { anonymous, becomes_true, kill, start, wait }
-import ./account { joined }
-import ./cast { at, book, id_of, kettle_page, names_on, planned, slot_at, wait_until }
+import ./cast {
+  at, book, id_of, joined, kettle_page, names_on, planned, sheet_of, slot_at, wait_until,
+}
 import ./main { play }
 import ./board
 import ./duty
-import ./jars { sheet_of }
 
 with scenarios
 

@@ -1,7 +1,6 @@
 import test_tabs { css }
 import server/scenarios { TestClient }
-import ./account { joined }
-import ./cast { at, book, planned, wait_until }
+import ./cast { at, book, joined, planned, wait_until }
 import ./main { play }
 
 with scenarios

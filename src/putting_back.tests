@@ -4,11 +4,10 @@ import tasks
 import test_tabs { BrowserTab, css }
 import server/scenarios { TestClient, becomes_true }
 import ../share/shift { Shift }
-import ./account { joined, signed_in }
 import ./boils
 import ./cast {
-  add_kettle, as_seen, at, board_of, boil_day, book, day_of, id_of, kettle_of, kettle_page,
-  names_on, news_for, planned, slot_at, wait_until,
+  add_kettle, as_seen, at, board_of, boil_day, book, day_of, id_of, invited, joined, kettle_of,
+  kettle_page, news_for, planned, signed_in, slot_at, wait_until,
 }
 import ./duty
 import ./helpers
@@ -18,7 +17,7 @@ import ./main { play }
 import ./messages
 import ./model/delay { DelayMinutes }
 import ./model/kettle { JarCount }
-import ./people { invited }
+import ./people
 import ./places
 import ./swaps
 

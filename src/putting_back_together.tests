@@ -3,16 +3,15 @@ import calls { Seen }
 import tasks
 import test_tabs { BrowserTab, css }
 import server/scenarios { TestClient, becomes_true }
-import ./account { joined }
 import ./cast {
-  add_kettle, as_seen, at, board_of, book, day_of, id_of, kettle_of, kettle_page, news_for, planned,
-  slot_at, wait_until,
+  add_kettle, as_seen, at, board_of, book, day_of, id_of, invited, joined, kettle_of, kettle_page,
+  news_for, planned, slot_at, wait_until,
 }
 import ./duty
 import ./helpers
 import ./kettles
 import ./main { play }
-import ./people { invited }
+import ./people
 
 with scenarios, test_tabs
 

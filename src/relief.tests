@@ -4,14 +4,12 @@ import tasks
 import test_tabs { BrowserTab, css }
 import server/scenarios { TestClient, becomes_true }
 import ../share/shift { Shift }
-import ./account { joined }
 import ./cast {
-  add_kettle, at, board_of, book, id_of, kettle_of, kettle_page, names_on, planned, slot_at,
-  wait_until,
+  add_kettle, at, board_of, book, id_of, joined, kettle_of, kettle_page, names_on, planned,
+  sheet_of, slot_at, wait_until,
 }
 import ./duty
 import ./helpers
-import ./jars { sheet_of }
 import ./kettles
 import ./main { play }
 import ./people

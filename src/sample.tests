@@ -1,9 +1,7 @@
 import calls { Seen }
 import test_tabs { css }
 import server/scenarios
-import ./account { joined, signed_in }
-import ./cast { board_of }
-import ./jars { sheet_of }
+import ./cast { board_of, joined, sheet_of, signed_in }
 import ./main { play }
 import ./kettles
 

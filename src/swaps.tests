@@ -3,8 +3,7 @@ import tasks
 import test_tabs { css }
 import server/saved_state
 import server/scenarios { TestClient, becomes_true }
-import ./account { joined }
-import ./cast { at, board_of, book, id_of, kettle_page, names_on, planned, wait_until }
+import ./cast { at, board_of, book, id_of, joined, kettle_page, names_on, planned, wait_until }
 import ./main { play }
 import ./model/samples
 
