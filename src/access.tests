@@ -3,7 +3,8 @@ import server/access_test { Customer }
 import server/scenarios { TestClient, anonymous }
 import server/two_worlds
 import ./cast {
-  add_kettle, as_seen, at, book, id_of, invited, joined, kettle_of, planned, signed_in, slot_at,
+  add_kettle, as_seen, at, book, id_named, id_of, invited, joined, kettle_of, planned, signed_in,
+  slot_at,
 }
 import ./main { play }
 import ./model/kettle { JarCount, KettleName }
@@ -52,15 +53,9 @@ test "only staff can tell what a member's email address is" with scenarios {
 
     // Once she's on the roster, replies and refusals have a reason to name her.
     wanted = slot_at(admin, :stirring, at(10)).shift
-    ann = admin.send(Server.people.list()).first_where(it => it.name == "Ann")
-      else panic("not listed")
-    admin.send(Server.places.book(ann.id, wanted))
-    pry(bo, Swap {
-      asker: id_of(bo),
-      offered: book(bo, :stirring, at(11)),
-      partner: ann.id,
-      wanted,
-    })
+    ann = id_named(admin, "Ann")
+    admin.send(Server.places.book(ann, wanted))
+    pry(bo, Swap { asker: id_of(bo), offered: book(bo, :stirring, at(11)), partner: ann, wanted })
 
     put_back_another(admin)
   })

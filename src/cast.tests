@@ -17,9 +17,11 @@ import ./kettles { SeenKettle }
 import ./model/kettle { JarCount, KettleName, Plan }
 import ./people
 import ./places
+import ./profile { Details }
 import ./reset
 import ./roles { Role }
 import ./slots { Slot }
+import ./state { Phone, UserName }
 
 // ## Time
 
@@ -100,6 +102,14 @@ pub fn id_named(organizer: TestClient, name: Str) -> Text {
   copy (everyone.first_where(it => it.name == name) else panic("not listed")).id
 }
 
+pub data Crew {
+  organizer: TestClient,
+  ann: TestClient,
+  bo: TestClient,
+  cy: TestClient,
+  di: TestClient,
+}
+
 // ## What someone is shown
 
 pub fn board_of(person: TestClient) -> Board {
@@ -119,6 +129,10 @@ pub fn slot_at(person: TestClient, job: Job, starts: Moment, kettle: Str = "Copp
   all = kettle_of(person, name: kettle).slots
   all.first_where(it => it.shift.job == job and it.shift.starts == starts)
     else panic("no such shift")
+}
+
+pub fn turn_at(person: TestClient, starts: Moment, kettle: Str = "Copper") -> Shift {
+  slot_at(person, :stirring, starts, kettle: kettle).shift
 }
 
 pub fn names_on(
@@ -161,6 +175,25 @@ pub fn book(person: TestClient, job: Job, starts: Moment, kettle: Str = "Copper"
   shift
 }
 
+// Waits for the turn to start, and confirms that its holder has the paddle. The caller is that
+// holder, or an organizer.
+pub fn confirm_paddle(
+  caller: TestClient,
+  starts: Moment,
+  kettle: Str = "Copper",
+  early: Duration = 0s,
+) {
+  wait_until(starts - early)
+  turn = slot_at(caller, :stirring, starts, kettle: kettle)
+  caller.send(Server.duty.take_paddle(turn.holders[0].id, turn.shift))
+}
+
+pub fn save_number(person: TestClient, name: UserName, typed: Str) {
+  phone = Phone.of(typed) else panic("that can be saved")
+  change = Edit.of(Details { name, phone: none }, Details { name, phone })
+  _ = person.send(Server.profile.update(change))
+}
+
 pub fn count_copper(organizer: TestClient, jars: JarCount) {
   batch = copy sheet_of(organizer).batches[0]
   _ = organizer.send(Server.jars.count(batch.kettle_id, Edit.of(batch.jars, some(jars))))
@@ -175,6 +208,19 @@ pub fn planned(names: [KettleName] = ["Copper"]) -> TestClient {
   organizer.send(Server.boils.plan("UTC", "Harvest boil", boil_day))
   for name in names { add_kettle(organizer, name, 10) }
   organizer
+}
+
+// The same, and four volunteers have joined, who hold nothing yet.
+pub fn gathered(names: [KettleName] = ["Copper"]) -> Crew {
+  organizer = planned(names: names)
+  Crew { organizer, ann: joined("Ann"), bo: joined("Bo"), cy: joined("Cy"), di: joined("Di") }
+}
+
+// Ann and Bo have every other turn, and Ann has the first. Returns the organizer and Ann.
+pub fn all_covered() -> (TestClient, TestClient) {
+  (organizer, pair) = (planned(), [joined("Ann"), joined("Bo")])
+  for i in 0..6 { _ = book(pair[i % 2], :stirring, at(10, 20 * i)) }
+  (organizer, pair[0])
 }
 
 // Ann stirs for 25 minutes and Bo for 15, while Cy tends the fire for 40. Di books a turn and

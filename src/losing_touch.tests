@@ -1,36 +1,23 @@
 // Scenes in which a phone loses its signal.
 import calls { Seen }
 import test_tabs { BrowserTab, css }
-import server/scenarios { TestClient, becomes_true, consistently, move_clock, wait }
+import server/scenarios { becomes_true, consistently, move_clock, wait }
 import ./boils
 import ./cast {
-  add_kettle, at, boil_day, book, id_of, joined, kettle_of, kettle_page, planned, signed_in,
-  slot_at, wait_until,
+  add_kettle, all_covered, at, boil_day, confirm_paddle, kettle_of, kettle_page, planned, signed_in,
+  wait_until,
 }
-import ./duty
 import ./kettles
 import ./main { play }
 
 with scenarios, test_tabs
-
-// Ann and Bo have Copper's turns in rotation. Returns the organizer and Ann.
-fn all_covered() -> (TestClient, TestClient) {
-  (organizer, stirrers) = (planned(), [joined("Ann"), joined("Bo")])
-  for i in 0..6 { _ = book(stirrers[i % 2], :stirring, at(10, 20 * i)) }
-  (organizer, copy stirrers[0])
-}
-
-fn take_first_turn(ann: TestClient) {
-  wait_until(at(10))
-  ann.send(Server.duty.take_paddle(id_of(ann), slot_at(ann, :stirring, at(10)).shift))
-}
 
 fn outlook_on(tab: BrowserTab) -> List<Text> { tab.texts(css(".lead, .headline")) }
 
 test "a phone with no signal says that it's out of date, until it has caught up" {
   play(() => {
     (organizer, ann) = all_covered()
-    take_first_turn(ann)
+    confirm_paddle(ann, at(10))
     wait_until(at(10, 9))
     (reader, address) = each((organizer, "/"), (ann, "/"), (organizer, kettle_page(ann)))
     tab = reader.open_tab(address)
@@ -105,7 +92,7 @@ test "a screen that has kept its signal is never out of date, however long nothi
     wait_until(at(9, 30))
     tab = organizer.open_tab("/")
     expect not watch(tab, :nothing, 29).has(true)
-    take_first_turn(ann)
+    confirm_paddle(ann, at(10))
     expect not watch(tab, :nothing, 45).has(true)
     expect tab.texts(css(".headline")) == ["Relief is late"]
   })

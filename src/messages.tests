@@ -15,7 +15,7 @@ with scenarios
 
 // Ann and Bo are filling at Copper until 13:00, and Ann then stirs at Iron. Copper is extended by
 // 20 minutes. Returns the organizer, Ann and Bo.
-fn after_a_clash() -> (TestClient, TestClient, TestClient) {
+fn after_extending_into_a_clash() -> (TestClient, TestClient, TestClient) {
   (organizer, ann, bo) = (planned(), joined("Ann"), joined("Bo"))
   add_kettle(organizer, "Iron", 13)
   _ = (book(ann, :filling, at(12)), book(bo, :filling, at(12)))
@@ -27,7 +27,7 @@ fn after_a_clash() -> (TestClient, TestClient, TestClient) {
 test "someone whose filling now clashes is asked to choose again, and can take it back"
     with test_tabs {
   play(() => {
-    (organizer, ann, _) = after_a_clash()
+    (organizer, ann, _) = after_extending_into_a_clash()
     expect organizer.open_tab("/").is_visible("Asked to choose again: Ann")
     tab = ann.open_tab("/my-day")
     expect tab.texts(css(".who")) == ["Tending the fire at Copper", "Stirring at Iron"]
@@ -43,7 +43,7 @@ test "someone whose filling now clashes is asked to choose again, and can take i
 
 test "someone who moves with the filling is told, until they dismiss it themselves" with test_tabs {
   play(() => {
-    (_, ann, bo) = after_a_clash()
+    (_, ann, bo) = after_extending_into_a_clash()
     notice = copy board_of(bo).messages[0].notice
     expect ann.send(Server.messages.dismiss(id_of(bo), notice.news)) fails e
       and e.kind is :forbidden
@@ -58,7 +58,7 @@ test "someone who moves with the filling is told, until they dismiss it themselv
 
 test "if the filling crew has filled up meanwhile, choosing it costs nothing" {
   play(() => {
-    (_, ann, _) = after_a_clash()
+    (_, ann, _) = after_extending_into_a_clash()
     choice = board_of(ann).messages[0].choice else panic("Ann has a choice")
     _ = book(joined("Cy"), :filling, at(12, 20))
     expect ann.send(Server.places.switch(id_of(ann), choice.filling, choice.giving_up)) fails e
@@ -81,7 +81,7 @@ test "an organizer is asked to pass on a guest's news" {
 
 test "someone is told if an organizer chooses for them, and no volunteer can" {
   play(() => {
-    (organizer, ann, bo) = after_a_clash()
+    (organizer, ann, bo) = after_extending_into_a_clash()
     choice = board_of(ann).messages[0].choice else panic("Ann has a choice")
     switching = Server.places.switch(id_of(ann), choice.filling, choice.giving_up)
     expect bo.send(switching) fails e and e.kind is :forbidden

@@ -4,8 +4,9 @@ import test_tabs { css, open_tab }
 import server/scenarios { TestClient, anonymous, checkpoint }
 import ../share/shift { Job, Shift }
 import ./cast {
-  at, at_dusk, board_of, book, count_copper, id_named, invited, joined, kettle_of, kettle_page,
-  mailed_code, names_on, planned, sheet_of, signed_in, slot_at, wait_until,
+  all_covered, at, at_dusk, board_of, book, confirm_paddle, count_copper, id_named, invited, joined,
+  kettle_of, kettle_page, mailed_code, names_on, news_for, planned, sheet_of, signed_in, slot_at,
+  wait_until,
 }
 import ./duty
 import ./jars
@@ -55,19 +56,6 @@ test "an admin can disable another, even the first, but not themselves" with sce
   })
 }
 
-// Ann and Bo have every other turn, and Ann has the first. Returns the organizer and Ann.
-fn all_covered() -> (TestClient, TestClient) {
-  (organizer, pair) = (planned(), [joined("Ann"), joined("Bo")])
-  for i in 0..6 { _ = book(pair[i % 2], :stirring, at(10, 20 * i)) }
-  (organizer, pair[0])
-}
-
-fn hand_paddle_to(organizer: TestClient, name: Str, starts: Moment, early: Duration = 0s) {
-  wait_until(starts - early)
-  turn = slot_at(organizer, :stirring, starts).shift
-  organizer.send(Server.duty.take_paddle(id_named(organizer, name), turn))
-}
-
 test "disabling someone, or deleting their invitation, releases their places once that's confirmed"
     with scenarios, test_tabs {
   play(() => {
@@ -93,7 +81,7 @@ test "disabling someone, or deleting their invitation, releases their places onc
     }
 
     office.click("Enable Bo@example.com")
-    expect board_of(signed_in("Bo")).messages.map(it => "{it.title} {it.detail}")
+    expect news_for(signed_in("Bo"))
       == ["10:20–10:40 am", "11:00–11:20 am", "11:40 am–12:00 pm"].map(span => {
         "An organizer has released your place. You're no longer stirring at Copper, {span}."
       })
@@ -111,8 +99,8 @@ test "a stirrer who is disabled keeps that turn and its time, and is on duty unt
     with scenarios, test_tabs {
   play(() => {
     (organizer, ann) = all_covered()
-    hand_paddle_to(organizer, "Ann", at(10))
-    hand_paddle_to(organizer, "Bo", at(10, 20))
+    confirm_paddle(organizer, at(10))
+    confirm_paddle(organizer, at(10, 20))
     wait_until(at(10, 25))
     office = organizer.open_tab("/people")
     office.click("Disable Bo@example.com")
@@ -123,7 +111,7 @@ test "a stirrer who is disabled keeps that turn and its time, and is on duty unt
     expect office.texts(css(".ribbon li")) == ["Ann", "Bo", "Ann", "Open", "Ann", "Open"]
     office.close()
 
-    hand_paddle_to(organizer, "Ann", at(10, 40))
+    confirm_paddle(organizer, at(10, 40))
     expect sheet_of(ann).lines.map(line => "{line.name} {line.minutes}") == ["Ann 20", "Bo 20"]
   })
 }
@@ -132,7 +120,7 @@ test "a turn that was missed, or that the paddle has passed, isn't released" wit
   play(() => {
     (organizer, _) = all_covered()
     if each(true, false) {
-      hand_paddle_to(organizer, "Bo", at(10, 20), early: 5m)
+      confirm_paddle(organizer, at(10, 20), early: 5m)
     } else {
       wait_until(at(10, 20))
     }
@@ -206,8 +194,8 @@ test "a filler who is disabled once the filling's hours have gone by moves with 
 }
 
 type Volunteer = ed | flo
-type Step = start(Volunteer) | extend | take_off
-type Morning = List<(Step, u8)> where it.size <= 8
+type Event = start(Volunteer) | extend | take_off
+type Morning = List<(Event, u8)> where it.size <= 8
 
 // Ed and Flo haven't opened their invitations, so the organizer acts for them. Returns her.
 fn after_a_morning(steps: Morning) -> TestClient {

@@ -1,6 +1,6 @@
 import test_tabs { css }
-import server/scenarios { TestClient }
-import ./cast { at, book, joined, planned, wait_until }
+import server/scenarios
+import ./cast { at, book, joined, planned, save_number, wait_until }
 import ./main { play }
 
 with scenarios
@@ -21,13 +21,6 @@ test "a volunteer changes their name and leaves a number, which an organizer can
     office.click("Find someone for Copper")
     expect office.attribute("Call Ann Yoder", "href") == "tel:5550142"
   })
-}
-
-fn save_number(person: TestClient, name: UserName, typed: Str) {
-  phone = Phone.of(typed) else panic("that can be saved")
-  _ = person.send(
-    Server.profile.update(Edit.of(Details { name, phone: none }, Details { name, phone }))
-  )
 }
 
 test "an organizer reads each number as it was typed, and can ring just those that are plain"

@@ -6,8 +6,9 @@ import server/scenarios { TestClient, becomes_true }
 import ../share/shift { Shift }
 import ./boils
 import ./cast {
-  add_kettle, as_seen, at, board_of, boil_day, book, day_of, id_of, invited, joined, kettle_of,
-  kettle_page, news_for, planned, signed_in, slot_at, wait_until,
+  Crew, add_kettle, as_seen, at, board_of, boil_day, book, confirm_paddle, day_of, gathered,
+  id_named, id_of, invited, joined, kettle_of, kettle_page, news_for, planned, signed_in, slot_at,
+  wait_until,
 }
 import ./duty
 import ./helpers
@@ -23,24 +24,14 @@ import ./swaps
 
 with scenarios
 
-data Crew {
-  organizer: TestClient,
-  ann: TestClient,
-  bo: TestClient,
-  cy: TestClient,
-  di: TestClient,
-  eve: TestClient,
-}
-
-// It's 9:30. Ann has Copper's first turn, Bo two more, Cy the fire and Di the filling. Eve has
-// nothing.
+// It's 9:30. Ann has Copper's first turn, Bo two more, Cy the fire and Di the filling.
 fn waiting_for_cider() -> Crew {
-  organizer = planned()
-  (ann, bo, cy, di, eve) = (joined("Ann"), joined("Bo"), joined("Cy"), joined("Di"), joined("Eve"))
+  crew = gathered()
+  Crew { ann, bo, cy, di, .. } = crew
   _ = (book(ann, :stirring, at(10)), book(bo, :stirring, at(10, 20)), book(bo, :stirring, at(11)))
   _ = (book(cy, :fire, at(10)), book(di, :filling, at(12)))
   wait_until(at(9, 30))
-  Crew { organizer, ann, bo, cy, di, eve }
+  crew
 }
 
 fn put_back(person: TestClient, minutes: DelayMinutes, kettle: Str = "Copper") {
@@ -60,7 +51,8 @@ fn moved_to(start: Str) -> Text {
 test "a kettle that's put back takes everyone's places with it, and each is told once"
     with test_tabs {
   play(() => {
-    Crew { organizer, ann, bo, cy, di, eve } = waiting_for_cider()
+    Crew { organizer, ann, bo, cy, di } = waiting_for_cider()
+    eve = joined("Eve")
     tab = organizer.open_tab(if each(true, false) { "/" } else { kettle_page(organizer) })
     tab.click("Put back Copper")
     expect tab.texts(css("dialog .fields button"))
@@ -91,7 +83,8 @@ test "a kettle that's put back takes everyone's places with it, and each is told
 
 test "a screen that was left open stops calling for relief, until the new start" with test_tabs {
   play(() => {
-    Crew { organizer, eve, .. } = waiting_for_cider()
+    Crew { organizer, .. } = waiting_for_cider()
+    eve = joined("Eve")
     offer = "I'll step in at Copper"
     wait_until(at(10, 7))
     tab = eve.open_tab("/")
@@ -151,7 +144,8 @@ test "a volunteer can't put a kettle back, and two organizers who both do move i
 
 test "putting a kettle back leaves another alone, and ends a request to swap" {
   play(() => {
-    Crew { organizer, ann, bo, eve, .. } = waiting_for_cider()
+    Crew { organizer, ann, bo, .. } = waiting_for_cider()
+    eve = joined("Eve")
     add_kettle(organizer, "Iron", 10)
     _ = book(eve, :stirring, at(10), kettle: "Iron")
     (offered, wanted) = (slot_at(ann, :stirring, at(10)), slot_at(ann, :stirring, at(10, 20)))
@@ -194,7 +188,8 @@ test "a kettle can't be put back past the boil's day, which ends at midnight whe
 test "a shift's sheet closes when the shift moves, and doesn't open again by itself"
     with test_tabs {
   play(() => {
-    Crew { organizer, eve, .. } = waiting_for_cider()
+    Crew { organizer, .. } = waiting_for_cider()
+    eve = joined("Eve")
     tab = eve.open_tab("/")
     tab.click("Copper, 11:00–11:20 am: Bo")
     for hours in ["10:30 am–12:30 pm", "11:00 am–1:00 pm"] {
@@ -209,7 +204,7 @@ test "a shift's sheet closes when the shift moves, and doesn't open again by its
 }
 
 // Bo's second turn at Copper has moved onto one that he has at Iron. Returns that one too.
-fn after_a_clash() -> (Crew, Shift) {
+fn after_putting_back_into_a_clash() -> (Crew, Shift) {
   crew = waiting_for_cider()
   add_kettle(crew.organizer, "Iron", 10)
   at_iron = book(crew.bo, :stirring, at(11, 40), kettle: "Iron")
@@ -220,7 +215,7 @@ fn after_a_clash() -> (Crew, Shift) {
 test "someone whose moved place would clash loses just that one, and is asked to choose again"
     with test_tabs {
   play(() => {
-    (Crew { organizer, ann, bo, .. }, at_iron) = after_a_clash()
+    (Crew { organizer, ann, bo, .. }, at_iron) = after_putting_back_into_a_clash()
     expect day_of(bo) == ["Copper stirring 10:50–11:10 am", "Iron stirring 11:40 am–12:00 pm"]
     expect organizer.open_tab("/").is_visible("Asked to choose again: Bo")
     expect kettle_of(organizer, name: "Iron").choosing_again.is_empty()
@@ -246,7 +241,7 @@ test "someone whose moved place would clash loses just that one, and is asked to
 
 test "a kettle that's put back and then removed no longer gives anyone a start" {
   play(() => {
-    (Crew { organizer, ann, bo, .. }, _) = after_a_clash()
+    (Crew { organizer, ann, bo, .. }, _) = after_putting_back_into_a_clash()
     organizer.send(Server.kettles.remove(kettle_of(ann).id))
     called_off =
       "Copper has been called off. Your places there have gone, so you're free to take others."
@@ -288,8 +283,7 @@ test "a screen that's out of date is told why it can't put a kettle back, and no
 test "once the jars are shared, that's the reason why a kettle can't be put back" {
   play(() => {
     Crew { organizer, ann, .. } = waiting_for_cider()
-    wait_until(at(10))
-    ann.send(Server.duty.take_paddle(id_of(ann), slot_at(ann, :stirring, at(10)).shift))
+    confirm_paddle(ann, at(10))
     wait_until(at(10, 5))
     id = kettle_of(ann).id
     organizer.send(Server.kettles.take_off(id, Seen.of(at(12)), false))
@@ -346,15 +340,14 @@ fn ann_missed_her_turn(has_accepted: Bool) -> (TestClient, Text) {
     organizer.send(Server.people.invite("Ann", "ann@example.com", :member))
   }
 
-  ann = organizer.send(Server.people.list()).first_where(it => it.name == "Ann")
-    else panic("not listed")
+  ann = id_named(organizer, "Ann")
   for minute in [0, 40, 80] {
-    organizer.send(Server.places.book(ann.id, slot_at(bo, :stirring, at(10, minute)).shift))
+    organizer.send(Server.places.book(ann, slot_at(bo, :stirring, at(10, minute)).shift))
     _ = book(bo, :stirring, at(10, minute + 20))
   }
 
   wait_until(at(10, 22))
-  (organizer, copy ann.id)
+  (organizer, ann)
 }
 
 test "a put back leaves open the place of someone who is disabled or deleted" with test_tabs {
@@ -478,7 +471,7 @@ test "news of a booking stays even if the put back costs that place, and says so
 
 test "news of a place that was lost to a clash gives its new time after a second put back" {
   play(() => {
-    (Crew { organizer, bo, .. }, _) = after_a_clash()
+    (Crew { organizer, bo, .. }, _) = after_putting_back_into_a_clash()
     put_back(organizer, 60)
     asking = "Copper has been put back. Please choose again. It now starts at 11:30 am."
     expect news_for(bo) == ["12:30–12:50 pm", "11:50 am–12:10 pm"].map(span => {

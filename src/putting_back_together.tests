@@ -4,8 +4,8 @@ import tasks
 import test_tabs { BrowserTab, css }
 import server/scenarios { TestClient, becomes_true }
 import ./cast {
-  add_kettle, as_seen, at, board_of, book, day_of, id_of, invited, joined, kettle_of, kettle_page,
-  news_for, planned, slot_at, wait_until,
+  Crew, add_kettle, as_seen, at, board_of, book, day_of, gathered, id_of, invited, joined,
+  kettle_of, kettle_page, news_for, planned, slot_at, wait_until,
 }
 import ./duty
 import ./helpers
@@ -15,15 +15,14 @@ import ./people
 
 with scenarios, test_tabs
 
-data Crew { organizer: TestClient, ann: TestClient, bo: TestClient }
-
 // It's 9:30. Ann and Bo each have a place at Iron just after one at Copper.
-fn waiting_for_cider() -> Crew {
-  (organizer, ann, bo) = (planned(names: ["Copper", "Iron", "Brass"]), joined("Ann"), joined("Bo"))
+fn booked_across_kettles() -> Crew {
+  crew = gathered(names: ["Copper", "Iron", "Brass"])
+  Crew { ann, bo, .. } = crew
   _ = (book(ann, :stirring, at(10)), book(ann, :stirring, at(10, 40), kettle: "Iron"))
   _ = (book(bo, :fire, at(10)), book(bo, :stirring, at(11), kettle: "Iron"))
   wait_until(at(9, 30))
-  Crew { organizer, ann, bo }
+  crew
 }
 
 fn ticking_iron(organizer: TestClient) -> BrowserTab {
@@ -44,7 +43,7 @@ fn who_is_down(reader: TestClient) -> List<Text> {
 
 test "kettles that are put back together cost nobody a place, and each sends one notice" {
   play(() => {
-    Crew { organizer, ann, bo } = waiting_for_cider()
+    Crew { organizer, ann, bo, .. } = booked_across_kettles()
     tab = organizer.open_tab(if each(true, false) { "/" } else { kettle_page(organizer) })
     tab.click("Put back Copper")
     expect tab.texts(css("dialog label")) == ["Iron", "Brass"]
@@ -69,7 +68,7 @@ test "kettles that are put back together cost nobody a place, and each sends one
 
 test "a kettle that isn't ticked, or is unticked, stays and can still cost people places" {
   play(() => {
-    Crew { organizer, ann, bo } = waiting_for_cider()
+    Crew { organizer, ann, bo, .. } = booked_across_kettles()
     tab = organizer.open_tab("/")
     tab.click("Put back Copper")
     for _ in 0..each(0, 2) { tab.click("Iron") }
@@ -83,8 +82,7 @@ test "a kettle that isn't ticked, or is unticked, stays and can still cost peopl
 
 test "a clash with a kettle that stays costs just the place that moved" {
   play(() => {
-    Crew { organizer, ann, bo } = waiting_for_cider()
-    cy = joined("Cy")
+    Crew { organizer, ann, bo, cy, .. } = booked_across_kettles()
     _ = (book(cy, :stirring, at(11)), book(cy, :stirring, at(11, 40), kettle: "Brass"))
     tab = ticking_iron(organizer)
     tab.click("30 minutes")
@@ -99,8 +97,7 @@ test "a clash with a kettle that stays costs just the place that moved" {
 
 test "if a ticked kettle's paddle is taken, none moves, and that one is no longer listed" {
   play(() => {
-    Crew { organizer, ann, bo } = waiting_for_cider()
-    di = joined("Di")
+    Crew { organizer, ann, bo, di, .. } = booked_across_kettles()
     turn = book(di, :stirring, at(10), kettle: "Iron")
     wait_until(at(9, 55))
     tab = ticking_iron(organizer)
@@ -122,7 +119,7 @@ test "if a ticked kettle's paddle is taken, none moves, and that one is no longe
 
 test "if either kettle has been extended since she looked, none moves until she chooses again" {
   play(() => {
-    Crew { organizer, ann, .. } = waiting_for_cider()
+    Crew { organizer, ann, .. } = booked_across_kettles()
     ((deputy, _), name) = (invited("Flo", :staff), each("Iron", "Copper"))
     tab = ticking_iron(organizer)
     deputy.send(Server.kettles.extend(kettle_of(ann, name: name).id, Seen.of(at(12)), 1))
@@ -139,7 +136,7 @@ test "if either kettle has been extended since she looked, none moves until she 
 
 test "if a ticked kettle is removed, none moves until it's unticked" {
   play(() => {
-    Crew { organizer, ann, .. } = waiting_for_cider()
+    Crew { organizer, ann, .. } = booked_across_kettles()
     tab = ticking_iron(organizer)
     organizer.send(Server.kettles.remove(kettle_of(ann, name: "Iron").id))
     expect becomes_true(5s, () => tab.count(css("article")) == 2)
@@ -154,8 +151,8 @@ test "if a ticked kettle is removed, none moves until it's unticked" {
 
 test "if two organizers both choose Iron just as its paddle is taken, only one of the three goes through" {
   play(() => {
-    Crew { organizer, ann, .. } = waiting_for_cider()
-    ((deputy, _), di) = (invited("Flo", :staff), joined("Di"))
+    Crew { organizer, ann, di, .. } = booked_across_kettles()
+    (deputy, _) = invited("Flo", :staff)
     turn = book(di, :stirring, at(10), kettle: "Iron")
     wait_until(at(9, 55))
     (copper, iron, brass) = (as_seen(ann), as_seen(ann, name: "Iron"), as_seen(ann, name: "Brass"))

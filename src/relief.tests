@@ -3,10 +3,9 @@ import calls { Edit, Seen }
 import tasks
 import test_tabs { BrowserTab, css }
 import server/scenarios { TestClient, becomes_true }
-import ../share/shift { Shift }
 import ./cast {
-  add_kettle, at, board_of, book, id_of, joined, kettle_of, kettle_page, names_on, planned,
-  sheet_of, slot_at, wait_until,
+  Crew, add_kettle, at, board_of, book, confirm_paddle, gathered, id_of, joined, kettle_of,
+  kettle_page, names_on, news_for, planned, save_number, sheet_of, slot_at, turn_at, wait_until,
 }
 import ./duty
 import ./helpers
@@ -15,32 +14,24 @@ import ./main { play }
 import ./people
 import ./places
 import ./profile { Details }
-import ./state { Phone, UserName }
+import ./state { UserName }
 
 with scenarios
 
-data Crew { organizer: TestClient, ann: TestClient, bo: TestClient, cy: TestClient, di: TestClient }
-
 // Ann, Bo and Cy have Copper's turns in rotation, and Di has nothing.
 fn all_booked() -> Crew {
-  (organizer, stirrers) = (planned(), [joined("Ann"), joined("Bo"), joined("Cy")])
-  for i in 0..6 { _ = book(stirrers[i % 3], :stirring, at(10, 20 * i)) }
-  Crew { organizer, ann: stirrers[0], bo: stirrers[1], cy: stirrers[2], di: joined("Di") }
+  crew = gathered()
+  for i in 0..6 {
+    _ = book([crew.ann, crew.bo, crew.cy][i % 3], :stirring, at(10, 20 * i))
+  }
+
+  crew
 }
 
 fn ann_stirring() -> Crew {
   crew = all_booked()
-  take_on_time(crew.ann, at(10))
+  confirm_paddle(crew.ann, at(10))
   crew
-}
-
-fn turn_at(reader: TestClient, starts: Moment, kettle: Str = "Copper") -> Shift {
-  slot_at(reader, :stirring, starts, kettle: kettle).shift
-}
-
-fn take_on_time(person: TestClient, starts: Moment, kettle: Str = "Copper") {
-  wait_until(starts)
-  person.send(Server.duty.take_paddle(id_of(person), turn_at(person, starts, kettle: kettle)))
 }
 
 fn step_in(person: TestClient, starts: Moment, kettle: Str = "Copper") {
@@ -56,10 +47,6 @@ fn step_in_on(tab: BrowserTab) {
 
 fn times(reader: TestClient) -> List<Text> {
   sheet_of(reader).lines.map(line => "{line.name} {line.minutes}")
-}
-
-fn news_for(person: TestClient) -> List<Text> {
-  board_of(person).messages.map(it => "{it.title} {it.detail}")
 }
 
 test "a stirrer can't relieve themselves, and isn't named as next or late" with test_tabs {
@@ -85,9 +72,9 @@ test "a stirrer is still named at another kettle, and at their own once they're 
     (_, ann, bo) = (planned(names: ["Copper", "Iron"]), joined("Ann"), joined("Bo"))
     _ = (book(ann, :stirring, at(10)), book(bo, :stirring, at(10, 20)))
     _ = (book(ann, :stirring, at(11)), book(ann, :stirring, at(11, 40), kettle: "Iron"))
-    take_on_time(ann, at(10))
+    confirm_paddle(ann, at(10))
     expect kettle_of(bo, name: "Iron").next_up == "Next: Ann at 11:40 am"
-    take_on_time(bo, at(10, 20))
+    confirm_paddle(bo, at(10, 20))
     expect kettle_of(bo).next_up == "Next: Ann at 11:00 am"
   })
 }
@@ -205,7 +192,7 @@ test "whoever is there steps in from the card or the kettle's page, and the hold
     ]
     expect bo.send(Server.duty.take_paddle(id_of(bo), turn_at(bo, at(10, 20)))) fails e
       and e.message == "You're not down for that shift."
-    take_on_time(cy, at(10, 40))
+    confirm_paddle(cy, at(10, 40))
     expect times(di) == ["Ann 27", "Di 13"]
   })
 }
@@ -265,7 +252,7 @@ test "if the first stirrer doesn't come, someone can step in after 5 minutes" wi
 test "a kettle that overruns has to be extended before anyone can step in" with test_tabs {
   play(() => {
     Crew { organizer, ann, bo, cy, di } = all_booked()
-    for i in 0..6 { take_on_time([ann, bo, cy][i % 3], at(10, 20 * i)) }
+    for i in 0..6 { confirm_paddle([ann, bo, cy][i % 3], at(10, 20 * i)) }
     wait_until(at(12, 10))
     tab = di.open_tab("/")
     expect tab.texts(css(".headline")) == ["Is it thick?"] and not tab.is_visible(offer)
@@ -280,11 +267,6 @@ test "a kettle that overruns has to be extended before anyone can step in" with 
   })
 }
 
-fn give_phone(person: TestClient, name: UserName, phone: Phone) {
-  change = Edit.of(Details { name, phone: none }, Details { name, phone })
-  _ = person.send(Server.profile.update(change))
-}
-
 fn finding_someone(organizer: TestClient) -> BrowserTab {
   tab = organizer.open_tab("/")
   tab.click("Find someone for Copper")
@@ -296,8 +278,8 @@ test "an organizer sees who is late and who could step in, and steps one in, who
   play(() => {
     Crew { organizer, bo, di, .. } = ann_stirring()
     _ = book(joined("Eve"), :fire, at(10))
-    give_phone(bo, "Bo", "5550101")
-    give_phone(di, "Di", "5550102")
+    save_number(bo, "Bo", "5550101")
+    save_number(di, "Di", "5550102")
     wait_until(at(10, 26))
     expect not di.open_tab("/").is_visible("Find someone for Copper")
     expect di.send(Server.helpers.relievers_for(turn_at(di, at(10, 20)))) fails e
@@ -496,7 +478,7 @@ test "only an organizer can say that a handover was on time" with test_tabs {
 
     expect office.texts(css(".paddle p"))[0] == "Bo has the paddle since 10:20 am"
     office.close()
-    take_on_time(cy, at(10, 40))
+    confirm_paddle(cy, at(10, 40))
     expect times(bo) == ["Ann 20", "Bo 20"]
   })
 }
@@ -527,8 +509,8 @@ test "someone who was at another paddle wasn't on time, and can only take this o
     Crew { organizer, ann, bo, di, .. } = all_booked()
     add_kettle(organizer, "Iron", 9)
     _ = book(bo, :stirring, at(9, 40), kettle: "Iron")
-    take_on_time(bo, at(9, 40), kettle: "Iron")
-    take_on_time(ann, at(10))
+    confirm_paddle(bo, at(9, 40), kettle: "Iron")
+    confirm_paddle(ann, at(10))
     wait_until(at(10, 23))
     step_in(di, at(10, 20), kettle: "Iron")
     expect names_on(di, :stirring, at(10, 20), kettle: "Iron") == ["Di"]
@@ -551,7 +533,7 @@ test "someone who was relieved at one kettle can step in at another only once th
     (organizer, ann, bo) = (planned(names: ["Copper", "Iron"]), joined("Ann"), joined("Bo"))
     _ = (joined("Cy"), joined("Di"))
     (_, bos) = (book(ann, :stirring, at(10)), book(bo, :stirring, at(10, 20)))
-    take_on_time(ann, at(10))
+    confirm_paddle(ann, at(10))
     wait_until(at(10, 30))
     bo.send(Server.duty.take_paddle(id_of(bo), bos))
 
@@ -570,7 +552,7 @@ test "it's too late to say that a handover was on time once its turn is over" {
   play(() => {
     (organizer, ann, bo) = (planned(), joined("Ann"), joined("Bo"))
     (_, bos) = (book(ann, :stirring, at(10)), book(bo, :stirring, at(10, 20)))
-    take_on_time(ann, at(10))
+    confirm_paddle(ann, at(10))
     wait_until(at(10, 40))
     expect organizer.send(Server.duty.took_paddle_on_time(id_of(bo), bos)) fails e
       and e.message == "That shift is over."

@@ -2,13 +2,11 @@ import /share/shift { Shift }
 import ./attendance
 import ./notices { News }
 import ./paddle
-import ./samples { at, boil_of, fire, shift_of, turn }
+import ./samples { at, boil_of, filling, fire, shift_of, turn }
 import ./swapping { Swap }
 import ./timing
 
 const midnight = at(24)
-
-fn filling(hour: Int, minute: Int = 0) -> Shift { shift_of(:filling, at(hour, minute), 1h) }
 
 fn iron_turn(hour: Int, minute: Int = 0) -> Shift { turn(hour, minute, kettle_id: "iron") }
 

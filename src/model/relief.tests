@@ -24,7 +24,7 @@ test "relief is due by the turn that the paddle was taken for, whenever that was
 }
 
 // Ann, Bo and Cy have the copper kettle's turns in rotation, and Ann is stirring.
-fn under_way() -> Boil {
+fn in_rotation() -> Boil {
   var boil = boil_of(["copper", "iron"])
   for i, person in ["ann", "bo", "cy", "ann", "bo", "cy"] {
     boil.roster.book(person, turn(9, 20 * i))
@@ -35,7 +35,7 @@ fn under_way() -> Boil {
 }
 
 test "stepping in takes the running turn and the paddle, and tells whoever held it" {
-  var boil = under_way()
+  var boil = in_rotation()
   step_in(edit boil, "di", turn(9, 20), at(9, 27))
   expect boil.kettles[0].duty() == Duty { person: "di", since: at(9, 27), turn_starts: at(9, 20) }
   expect boil.roster.shifts_of("di") == [turn(9, 20)]
@@ -45,7 +45,7 @@ test "stepping in takes the running turn and the paddle, and tells whoever held 
 }
 
 test "the turn's own holder can step in, and nobody is told" {
-  var stepped = under_way(), handed = under_way()
+  var stepped = in_rotation(), handed = in_rotation()
   step_in(edit stepped, "bo", turn(9, 20), at(9, 27))
   paddle.hand_over(edit handed, "bo", turn(9, 20), at(9, 27))
   expect stepped == handed
@@ -54,13 +54,13 @@ test "the turn's own holder can step in, and nobody is told" {
 test "nobody steps in for anything but the running turn, as it is on the roster" {
   made_up = shift_of(:stirring, at(9, 20), 1h)
   shift = each(turn(9), turn(9, 40), fire(9), made_up)
-  expect obstacle(under_way(), "di", shift, at(9, 39)) == :turn_is_not_running
-  expect obstacle(under_way(), "di", turn(9, 20), at(9, 40)) == :turn_is_not_running
-  expect obstacle(under_way(), "di", turn(9, 20, kettle_id: "tin"), at(9, 39)) == :no_such_kettle
+  expect obstacle(in_rotation(), "di", shift, at(9, 39)) == :turn_is_not_running
+  expect obstacle(in_rotation(), "di", turn(9, 20), at(9, 40)) == :turn_is_not_running
+  expect obstacle(in_rotation(), "di", turn(9, 20, kettle_id: "tin"), at(9, 39)) == :no_such_kettle
 }
 
 test "someone who has a paddle elsewhere, or has just had one, can't step in" {
-  var boil = under_way()
+  var boil = in_rotation()
   at_iron = turn(9, 40, kettle_id: "iron")
   expect obstacle(boil, "ann", at_iron, at(9, 40)) == :has_another_paddle("ann", "copper")
   booking.give_up(edit boil, "ann", turn(10), at(9, 40))
@@ -70,7 +70,7 @@ test "someone who has a paddle elsewhere, or has just had one, can't step in" {
 }
 
 test "someone who gets their turn back is no longer told that they lost it" {
-  var boil = under_way()
+  var boil = in_rotation()
   step_in(edit boil, "di", turn(9, 20), at(9, 27))
   booking.give_up(edit boil, "di", turn(9, 20), at(9, 28))
   notices.drop_outdated(edit boil)

@@ -19,6 +19,8 @@ pub fn fire(hour: Int, minute: Int = 0, kettle_id: Str = "copper") -> Shift {
   shift_of(:fire, at(hour, minute), 1h, kettle_id: kettle_id)
 }
 
+pub fn filling(hour: Int, minute: Int = 0) -> Shift { shift_of(:filling, at(hour, minute), 1h) }
+
 pub fn plan(name: KettleName, hours: Hours) -> Plan {
   Plan { name, hours, turn_minutes: 20, fire_cap: 2, filling_minutes: 60, filling_cap: 3 }
 }

@@ -1,8 +1,6 @@
 import ./notices { Notice }
 import ./paddle
-import ./samples { at, boil_of, fire, shift_of, turn }
-
-fn filling(hour: Int, minute: Int = 0) -> Shift { shift_of(:filling, at(hour, minute), 1h) }
+import ./samples { at, boil_of, filling, fire, shift_of, turn }
 
 test "an extension opens turns and a fire shift, and slides the filling by as much" {
   var boil = boil_of(["copper"], hours: 1)
