@@ -1,10 +1,12 @@
 import /share/shift { Shift }
 import ./attendance
+import ./days { Day, Person, Step, busy_morning }
 import ./notices { News }
 import ./paddle
 import ./samples { at, boil_of, filling, fire, shift_of, turn }
 import ./swapping { Swap }
 import ./timing
+import ./work
 
 const midnight = at(24)
 
@@ -160,4 +162,66 @@ test "a change of hours is the reason only if the kettle could otherwise still m
     == :hours_have_changed
   attendance.check_in(edit boil, "cy", fire(9), at(9))
   expect obstacle(boil, "copper", 15, midnight, seen_end: at(10)) == :kettle_is_under_way
+}
+
+// Moves kettles by hand: everyone lets go of their places there, and books them again later.
+fn rebooked(boil: Boil, kettle_ids: [Text], delay: Duration) -> Roster {
+  moved = boil.roster.places.map(place => {
+    Shift { starts, ends, .. } = place.shift
+    by = if kettle_ids.has(place.shift.kettle_id) { delay } else { 0s }
+    Place { ..place, shift: Shift { ..place.shift, starts: starts + by, ends: ends + by } }
+  })
+
+  var roster = Roster()
+  for place in moved { roster.add_shift(place.shift, 1) }
+  for place in moved.sorted_by(place => kettle_ids.has(place.shift.kettle_id)) {
+    if place.holder is some(person) {
+      roster.book(person, place.shift) catch _ {}
+    }
+  }
+
+  roster
+}
+
+const choices_of_kettles: List<List<Text>> = [
+  ["copper"],
+  ["iron"],
+  ["copper", "iron"],
+  ["iron", "copper"],
+]
+
+test "putting kettles back is like booking each place again later, and changes nobody's time" (
+  steps: List<(Step, u8)>,
+) {
+  var day = Day { boil: busy_morning(), now: at(8, 30) }
+  for step in steps {
+    day.go_through([step])
+    Day { boil, now } = day
+    for ids in choices_of_kettles {
+      minutes = DelayMinutes.of(15 * (1 + step.1 % 4)) else panic("that's one of the choices")
+      var changed = copy boil
+      put_back(edit changed, delay_of(ids, minutes), midnight) catch _ {
+        expect changed == boil
+        continue
+      }
+
+      expected = rebooked(boil, ids, 1m * minutes)
+      expect changed.roster.shifts() == expected.shifts()
+      expect work.tally(changed, now + 3h) == work.tally(boil, now + 3h)
+      for person in Person.all {
+        (had, has) = (boil.roster.shifts_of(person.name), changed.roster.shifts_of(person.name))
+        expect has == expected.shifts_of(person.name)
+        for moved in ids {
+          (before, after) =
+            (had.count(it => it.kettle_id == moved), has.count(it => it.kettle_id == moved))
+          expect before == 0 or changed.notices.any(it => {
+            it.person == person.name
+              and it.news is :put_back(id, lost)
+              and id == moved
+              and lost.size == before - after
+          })
+        }
+      }
+    }
+  }
 }

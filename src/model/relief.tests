@@ -1,3 +1,8 @@
+import /src/outlook
+import /src/state { State }
+import /src/wording { Words }
+import ./days { Change, Day, Person, Pot, Step, busy_morning, running_turn }
+import ./onlooker { Onlooker }
 import ./samples { at, boil_of, fire, shift_of, turn }
 import ./timing
 import ./work
@@ -78,4 +83,39 @@ test "someone who gets their turn back is no longer told that they lost it" {
   booking.book(edit boil, "bo", turn(9, 20), at(9, 29))
   notices.drop_outdated(edit boil)
   expect boil.notices.is_empty()
+}
+
+fn as_if_open(take boil: Boil, shift: Shift) -> Boil {
+  for holder in boil.roster.crew_of(shift) { boil.roster.release(holder, shift) }
+  boil
+}
+
+test "just those who have no paddle and could book the running turn can step in, when it's needed" (
+  steps: List<(Step, u8)>,
+) {
+  var day = Day { boil: busy_morning(), now: at(9) }
+  var onlooker = Onlooker { noted_until: day.now }
+  day.check_each(steps, change => {
+    Change { boil, now, .. } = change
+    onlooker.watch(change)
+
+    db = State {}
+    for pot in Pot.all {
+      kettle = boil.kettles[Int(pot)]
+      shown = outlook.of(boil, kettle, Words(db, boil, "newcomer"), now)
+      is_needed = onlooker.sees_need(kettle, now)
+      expect not is_needed or shown.mood is :pressing
+
+      running = running_turn(boil, pot, now) catch _ { continue }
+      expect turn_to_relieve(boil, kettle, now) == if is_needed { some(running) } else { none }
+      for person in Person.all {
+        refusal = obstacle(boil, person.name, running, now)
+        if is_needed and not onlooker.paddles.values().has(person.name) {
+          expect refusal == booking.obstacle(as_if_open(boil, running), person.name, running, now)
+        } else {
+          expect refusal is not none
+        }
+      }
+    }
+  })
 }

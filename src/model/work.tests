@@ -1,5 +1,8 @@
+import ./days { Change, Day, Person, Step, busy_morning }
+import ./onlooker { Onlooker }
 import ./paddle
 import ./samples { at, boil_of, turn }
+import ./sharing
 
 test "a stirrer's time runs while they have the paddle, and a booking alone earns nothing" {
   var boil = boil_of(["copper"])
@@ -61,4 +64,29 @@ test "a correction changes what's shown by just that much, and for that person a
 
     expect minutes_of_all(boil, at(100)) == [if is_possible { shown + minutes } else { shown }, 30]
   }
+}
+
+test "paddles and minutes are what an onlooker would have seen" (steps: List<(Step, u8)>) {
+  var day = Day { boil: busy_morning(), now: at(8, 50) }
+  var onlooker = Onlooker { noted_until: day.now }
+  day.check_each(steps, change => {
+    Change { boil, now, .. } = change
+    onlooker.watch(change)
+    for kettle in boil.kettles {
+      expect kettle.duty()?.person == onlooker.paddles.get(kettle.id)
+    }
+
+    shares = sharing.shares_now(boil, now)
+    for person in Person.all {
+      own = shares.filter(share => share.person == person.name)
+      expect own.sum(share => share.minutes) == onlooker.minutes_of(person.name)
+    }
+
+    // Each minute that a paddle was held is credited once, and to someone who held no other then.
+    stirred = onlooker.noted.filter(it => it.job is :stirring)
+    credited = boil.stints + boil.kettles.filter_map(it => it.stint_until(now))
+    expect credited.filter(it => it.job is :stirring).sum(it => (it.ends - it.starts) / 1m)
+      == stirred.size
+    expect Set.of(stirred.map(it => (copy it.person, it.at))).size == stirred.size
+  })
 }
