@@ -66,7 +66,7 @@ Places:
 - When an extension makes a clash, it's the filling place that goes, so that no paddle or fire is left alone. The person can take it back in place of the other.
 - A place can be swapped until its shift begins or its holder starts, and is on offer to one person at a time. A request lapses without a notice if either place changes or begins.
 - An organizer sees each person's number, as they typed it, under "Who's free" and beside the late holder in "Find someone".
-- An organizer can add up to 200 helpers who have no account. She acts for them and gets their notices, and they can't be asked to swap.
+- An organizer can add up to 200 guests, who have no account. The page calls one "someone without a phone". She acts for them and gets their notices, and they can't be asked to swap.
 
 Notices:
 - People are told, on the page only, when an organizer books or releases them, their filling moves, their kettle is removed, or their swap is answered.
@@ -95,8 +95,8 @@ Relief:
 - It's refused, with the reason, if relief isn't needed any more, the turn that was shown is no longer the running one, or a clash or rest would refuse a booking. So someone who missed the turn just before has to give that up first.
 - If the late holder steps in, it counts as a handover, and nobody is told.
 - A stirrer isn't named as next or late at the kettle that they're stirring.
-- While relief is needed, an organizer's "Find someone" lists just those who could step in. She can step in any of them, who is told as for a booking, or a new helper. To book an open running turn without handing over the paddle, she taps it on the ribbon.
-- It shows the running turn's late holder apart from that list, unless that's the stirrer. While they're still late, she can release every place that they have yet to start, with the same question and notices as when someone leaves. They stay enabled, and may be a helper.
+- While relief is needed, an organizer's "Find someone" lists just those who could step in. She can step in any of them, who is told as for a booking, or a new guest. To book an open running turn without handing over the paddle, she taps it on the ribbon.
+- It shows the running turn's late holder apart from that list, unless that's the stirrer. While they're still late, she can release every place that they have yet to start, with the same question and notices as when someone leaves. They stay enabled, and may be a guest.
 
 The jars:
 - An organizer can count a whole fire or filling shift for someone who didn't check in, and can add or take away up to 600 minutes at a time. That changes the time shown by just that much, and can't take it below none or raise it past 24 hours. Everyone sees such a correction.

@@ -5,7 +5,7 @@ import ../share/shift { Shift }
 import ./access
 import ./messages { Message }
 import ./model/boil { Boil }
-import ./model/kettle { Kettle, can_remove }
+import ./model/kettle { Kettle, is_idle }
 import ./model/relief
 import ./model/timing
 import ./outlook { Outlook }
@@ -110,7 +110,7 @@ fn shown(
     choosing_again: access.choosing_again(boil, user, kettle.id).map(id => words.name(id)),
     slots: every_slot.filter(slot => slot.shift.kettle_id == kettle.id),
     may_extend: access.is_organizer(user) and kettle.stage is not :off(_),
-    may_put_back: access.is_organizer(user) and can_remove(boil, kettle),
+    may_put_back: access.is_organizer(user) and is_idle(boil, kettle),
     may_take_off: access.is_organizer(user) and timing.can_take_off(kettle, now),
   }
 }

@@ -5,7 +5,7 @@ import tzdata
 import server/backend { Staff, Tx, User }
 import ./access
 import ./model/boil { Boil, Title }
-import ./model/kettle { can_remove }
+import ./model/kettle { is_idle }
 import ./state { State }
 import ./wording { Words }
 
@@ -31,7 +31,7 @@ export query to_organize(staff: Staff, db: State) -> Summary? {
       id: kettle.id,
       name: kettle.name,
       hours: words.hours(kettle),
-      may_remove: can_remove(boil, kettle),
+      may_remove: is_idle(boil, kettle),
     }
   })
 

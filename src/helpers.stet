@@ -10,10 +10,11 @@ import ./model/relief
 import ./model/work
 import ./state { State, database }
 
-pub data Helper { key id: Text, name: Text, phone: Text?, booked_minutes: Int }
+// Someone on one of an organizer's lists, whether they have an account or are a guest.
+pub data Candidate { key id: Text, name: Text, phone: Text?, booked_minutes: Int }
 
 // Returns the people who could take a place on this shift, with the least booked first.
-export query free_for(staff: Staff, exact_now: Now, shift: Shift) -> List<Helper> {
+export query free_for(staff: Staff, exact_now: Now, shift: Shift) -> List<Candidate> {
   (db, user) = (database.state(), User.of_staff(staff))
   (_, boil) = access.current_boil(db, user) else return []
   now = exact_now.round_down(1m)
@@ -22,7 +23,7 @@ export query free_for(staff: Staff, exact_now: Now, shift: Shift) -> List<Helper
 }
 
 // `free` is those who could step in, apart from the late holder.
-pub data Relievers { late: Helper? = none, free: List<Helper> = [] }
+pub data Relievers { late: Candidate? = none, free: List<Candidate> = [] }
 
 export query relievers_for(staff: Staff, exact_now: Now, turn: Shift) -> Relievers {
   (db, user) = (database.state(), User.of_staff(staff))
@@ -36,14 +37,14 @@ export query relievers_for(staff: Staff, exact_now: Now, turn: Shift) -> Relieve
   }
 }
 
-fn least_booked_first(db: State, user: User, boil: Boil, ids: [Text]) -> List<Helper> {
+fn least_booked_first(db: State, user: User, boil: Boil, ids: [Text]) -> List<Candidate> {
   ids
     .map(id => shown(db, user, boil, id))
-    .sorted_by(helper => (helper.booked_minutes, helper.name[..]))
+    .sorted_by(candidate => (candidate.booked_minutes, candidate.name[..]))
 }
 
 // Returns the people whose time can be corrected. Some may have worked and then lost their account.
-export query everyone(staff: Staff, now: Now) -> List<Helper> {
+export query everyone(staff: Staff, now: Now) -> List<Candidate> {
   (db, user) = (database.state(), User.of_staff(staff))
   (_, boil) = access.current_boil(db, user) else return []
   var ids = Set.of(available(boil))
@@ -51,9 +52,9 @@ export query everyone(staff: Staff, now: Now) -> List<Helper> {
     if db.names.has(worker.person) { ids.add(worker.person) }
   }
 
-  var helpers = List<Helper>()
-  for id in ids { helpers.push(shown(db, user, boil, id)) }
-  helpers.sorted_by(helper => helper.name[..])
+  var candidates = List<Candidate>()
+  for id in ids { candidates.push(shown(db, user, boil, id)) }
+  candidates.sorted_by(candidate => candidate.name[..])
 }
 
 fn available(boil: Boil) -> List<Text> {
@@ -61,8 +62,8 @@ fn available(boil: Boil) -> List<Text> {
   members.map(member => member.id) + boil.guests.keys()
 }
 
-fn shown(db: State, user: User, boil: Boil, id: Str) -> Helper {
-  Helper {
+fn shown(db: State, user: User, boil: Boil, id: Str) -> Candidate {
+  Candidate {
     id,
     name: boil.guests.get(id) else account.name_of(db, id),
     phone: access.phone_of(db, user, id),

@@ -1,6 +1,8 @@
-// What staff and admins do to other people's accounts. Each can change those of a lower rank, and
-// admins can also demote or disable each other. Nobody can change their own, so an admin is always
-// left.
+// What organizers and admins do about other people: changing their accounts, and releasing the
+// places of someone who has left or is late.
+//
+// Each can change the accounts of a lower rank, and admins can also demote or disable each other.
+// Nobody can change their own, so an admin is always left.
 //
 // Nothing here sets a password or an address, since whoever can do that can sign in as anyone, and
 // read what's private to them. People choose their own passwords, by a link that's mailed to them.
@@ -158,7 +160,7 @@ fn release_places(edit db: State, user: User, tx: Tx, person: Str, confirmed_pla
     edit db,
     user,
     tx,
-    (edit boil, now) => booking.release_leaver(edit boil, person, now),
+    (edit boil, now) => booking.release_yet_to_start(edit boil, person, now),
   )
 }
 

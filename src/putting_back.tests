@@ -250,7 +250,7 @@ test "a kettle that's put back and then removed no longer gives anyone a start" 
   })
 }
 
-test "an organizer is told for a helper, and for her own place" {
+test "an organizer is told for a guest, and for her own place" {
   play(() => {
     organizer = planned()
     turn = slot_at(organizer, :stirring, at(10)).shift

@@ -184,7 +184,7 @@ test "none moves if one would start after the boil's day" {
   })
 }
 
-test "someone who has left loses their places at each kettle, and a helper moves with theirs" {
+test "someone who has left loses their places at each kettle, and a guest moves with theirs" {
   play(() => {
     (organizer, ann) = (planned(), joined("Ann"))
     add_kettle(organizer, "Iron", 11)

@@ -319,7 +319,7 @@ test "the first stirrer can be shown as late, but whoever has the paddle can't" 
   })
 }
 
-test "a new helper is stepped in in one go, and isn't added if that's refused" with test_tabs {
+test "a new guest is stepped in in one go, and isn't added if that's refused" with test_tabs {
   play(() => {
     Crew { organizer, di, .. } = ann_stirring()
     adding = Server.helpers.step_in_new_guest(turn_at(di, at(10, 20)), "Flo")
@@ -375,7 +375,7 @@ test "an open running turn can still be booked from the ribbon, with no handover
   })
 }
 
-test "an organizer releases a late holder's places, and steps in a new helper" with test_tabs {
+test "an organizer releases a late holder's places, and steps in a new guest" with test_tabs {
   play(() => {
     Crew { organizer, bo, .. } = ann_stirring()
     wait_until(at(10, 26))
@@ -414,7 +414,7 @@ test "the button that releases a late holder's places fits a phone, however long
   })
 }
 
-test "a late helper's places can be released, and the organizer is to tell them" with test_tabs {
+test "a late guest's places can be released, and the organizer is to tell them" with test_tabs {
   play(() => {
     organizer = planned()
     organizer.send(Server.helpers.book_new_guest(turn_at(organizer, at(10)), "Walt"))

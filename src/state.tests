@@ -122,7 +122,7 @@ test "a kettle keeps the caps that it was planned with" {
 test "a kettle's start only moves later, by an organizer, and before anyone has worked at it" {
   // Nobody here has an account, so they're made guests, or they would count as having left.
   var was = sample_boil()
-  for person in ["ann", "cy"] { was.guests[person] = "Helper" }
+  for person in ["ann", "cy"] { was.guests[person] = "Guest" }
   var later = copy was
   putting_back.put_back(edit later, Delay { kettle_ids: ["iron"], minutes: 15 }, noon)
   expect may_change_from(was, "bo", organizer, boil => { boil = copy later })

@@ -99,8 +99,8 @@ pub fn Words.refusal(self, refusal: Refusal) -> Text {
     :swap_changes_nothing => "That swap wouldn't change anything."
     :kettle_is_off => "That kettle is off the fire already."
     :kettle_has_not_started => "That kettle hasn't been started."
-    :kettle_has_been_worked => "People have worked at that kettle, so it can't be removed."
-    :kettle_is_under_way => "Someone has worked at that kettle, so it can't be put back."
+    :kettle_is_not_idle(:remove) => "People have worked at that kettle, so it can't be removed."
+    :kettle_is_not_idle(:put_back) => "Someone has worked at that kettle, so it can't be put back."
     :hours_have_changed => "Someone has just changed its hours. Look again first."
     :start_is_after_the_day => "That kettle would no longer start on the day of the boil."
     :kettle_is_still_on => "The filling can't start until the kettle is off the fire."

@@ -1,7 +1,7 @@
 // Where an organizer finds someone for an open place.
 import text_search
 import ../../share/shift { Shift }
-import ../../src/helpers { Helper }
+import ../../src/helpers { Candidate }
 import ../../src/model/guests { GuestName }
 import ../../src/places
 import ./layout { Field }
@@ -23,14 +23,14 @@ pub view BookSomeone(shift: Shift) {
 
 // `on.choose` is given the id of someone on the list.
 pub view WhosFree(
-  free: List<Helper>?,
+  free: List<Candidate>?,
   verb: Str,
   add_label: Str,
   on.choose: Text,
   on.add: GuestName,
 ) {
   var search = ""
-  live found = (free else []).filter(helper => text_search.contains(helper.name, @search))
+  live found = (free else []).filter(candidate => text_search.contains(candidate.name, @search))
 
   fn add(name: GuestName) { await on.add(name) }
 
@@ -46,8 +46,8 @@ pub view WhosFree(
   }
   if free is not none and @found.is_empty() { <p class="muted">"Nobody who's on the list."</p> }
   <ul class="list free">
-    for helper in @found[..min(@found.size, most_listed)] {
-      <HelperRow helper={helper} verb={verb} on.choose={await on.choose(helper.id)}/>
+    for candidate in @found[..min(@found.size, most_listed)] {
+      <CandidateRow candidate={candidate} verb={verb} on.choose={await on.choose(candidate.id)}/>
     }
   </ul>
   if @found.size > most_listed {
@@ -71,31 +71,31 @@ pub view WhosFree(
   </form>
 }
 
-view HelperRow(helper: Helper, verb: Str, on.choose) {
+view CandidateRow(candidate: Candidate, verb: Str, on.choose) {
   <li>
     <div>
-      <span>{helper.name}</span>
-      <PhoneNumber helper={helper}/>
+      <span>{candidate.name}</span>
+      <PhoneNumber candidate={candidate}/>
       <small>
-        if helper.booked_minutes == 0 {
+        if candidate.booked_minutes == 0 {
           "Nothing booked"
         } else {
-          "{time_text(helper.booked_minutes)} booked"
+          "{time_text(candidate.booked_minutes)} booked"
         }
       </small>
     </div>
-    <CallButton helper={helper}/>
-    <button aria-label="{verb} {helper.name}" on.click={await on.choose()}>{verb}</button>
+    <CallButton candidate={candidate}/>
+    <button aria-label="{verb} {candidate.name}" on.click={await on.choose()}>{verb}</button>
   </li>
 }
 
 // A number is shown as it was typed, since not every one gets a Call button.
-pub view PhoneNumber(helper: Helper) {
-  if helper.phone is some(phone) { <p class="phone">{phone}</p> }
+pub view PhoneNumber(candidate: Candidate) {
+  if candidate.phone is some(phone) { <p class="phone">{phone}</p> }
 }
 
-pub view CallButton(helper: Helper) {
-  if Href.tel(helper.phone else "") is some(number) {
-    <a class="button" href={number} aria-label="Call {helper.name}">"Call"</a>
+pub view CallButton(candidate: Candidate) {
+  if Href.tel(candidate.phone else "") is some(number) {
+    <a class="button" href={number} aria-label="Call {candidate.name}">"Call"</a>
   }
 }

@@ -33,7 +33,9 @@ pub view Corrections(absences: List<Absence>) {
           "Whose time"
           <select name="person" required>
             <option value="">"Choose"</option>
-            for helper in @everyone else [] { <option value={helper.id}>{helper.name}</option> }
+            for candidate in @everyone else [] {
+              <option value={candidate.id}>{candidate.name}</option>
+            }
           </select>
         </label>
         <Field label="Minutes to add" name="minutes" type="number" required/>

@@ -1,7 +1,7 @@
 // Where an organizer finds someone for a kettle that needs relief.
 import ../../share/shift { Shift }
 import ../../src/duty
-import ../../src/helpers { Helper }
+import ../../src/helpers { Candidate }
 import ../../src/people
 import ./book_someone { CallButton, PhoneNumber, WhosFree }
 import ./releasing { confirm_release }
@@ -22,11 +22,11 @@ pub view FindRelief(turn: Shift) {
   />
 }
 
-view LateHolder(holder: Helper, turn: Shift) {
+view LateHolder(holder: Candidate, turn: Shift) {
   <div class="row holder late">
     <strong>"{holder.name} is late"</strong>
-    <PhoneNumber helper={holder}/>
-    <CallButton helper={holder}/>
+    <PhoneNumber candidate={holder}/>
+    <CallButton candidate={holder}/>
     <button
       on.click={
         question = "Release {holder.name}'s places?"

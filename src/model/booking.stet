@@ -120,8 +120,8 @@ spec fn is_awaited(boil: Boil, place: Place, person: Str, now: Moment) -> Bool {
     and not paddle.has_passed(boil, place.shift)
 }
 
-// For someone who can no longer come, so that no kettle counts on them.
-pub fn release_leaver(edit boil: Boil, person: Str, now: Moment) {
+// For someone who has left or is late, so that no kettle counts on them.
+pub fn release_yet_to_start(edit boil: Boil, person: Str, now: Moment) {
   claim every i, was in (old boil).roster.places {
     if is_awaited(old boil, was, person, now) {
       boil.roster.places.get(i) == Place { shift: was.shift }

@@ -1,4 +1,5 @@
-// Helpers who have no account. An organizer does everything for them, and they share in the jars.
+// A guest is someone who has no account. An organizer does everything for them, and they share in
+// the jars.
 import unicode
 import ./boil { Boil }
 import ./refusal { Refusal }

@@ -129,7 +129,8 @@ pub fn add(edit boil: Boil, id: Str, plan: Plan, starts: Moment, now: Moment) {
   )
 }
 
-pub fn can_remove(boil: Boil, kettle: Kettle) -> Bool {
+// It's on the fire and nobody has worked at it, so it can still be removed or put back.
+pub fn is_idle(boil: Boil, kettle: Kettle) -> Bool {
   kettle.stage is :waiting and boil.stints.all(stint => stint.kettle_id != kettle.id)
 }
 
@@ -141,7 +142,7 @@ pub fn remove(edit boil: Boil, kettle_id: Str) {
   }
 
   at = position(boil, kettle_id)
-  if not can_remove(boil, boil.kettles[at]) { fail Refusal.kettle_has_been_worked }
+  if not is_idle(boil, boil.kettles[at]) { fail Refusal.kettle_is_not_idle(:remove) }
   removed = boil.kettles.remove(at)
   for person in boil.roster.remove_shifts(shift => shift.kettle_id == kettle_id) {
     notices.tell(edit boil, person, :kettle_removed(removed.name))

@@ -1,7 +1,7 @@
 // Moving the whole of some kettles later, when they can't start on time.
 import ./boil { Boil }
 import ./delay { Delay, DelayMinutes }
-import ./kettle { are_distinct, can_remove }
+import ./kettle { are_distinct, is_idle }
 import ./layout { is_laid_out, keeps_filling_caps }
 import ./notices { News, Notice }
 import ./refusal { Refusal }
@@ -24,7 +24,7 @@ pub fn obstacle(
   if boil.shares is not none { return :jars_are_shared }
   found = boil.kettles.first_where(it => it.id == kettle_id) else return :no_such_kettle
   if found.stage is :off(_) { return :kettle_is_off }
-  if not can_remove(boil, found) { return :kettle_is_under_way }
+  if not is_idle(boil, found) { return :kettle_is_not_idle(:put_back) }
 
   // This comes after those, since looking again wouldn't help with any of them.
   if seen_end is some(ends) and ends != found.ends { return :hours_have_changed }
@@ -104,7 +104,7 @@ pub fn put_back(edit boil: Boil, delay: Delay, midnight: Moment) {
   // The rest is for the proofs of `State.rules`.
   claim if are_distinct((old boil).kettles) { are_distinct(boil.kettles) }
   claim if succeeds and are_distinct((old boil).kettles) {
-    every it in (old boil).kettles { not delay.kettle_ids.has(it.id) or can_remove(old boil, it) }
+    every it in (old boil).kettles { not delay.kettle_ids.has(it.id) or is_idle(old boil, it) }
   }
 
   claim if are_distinct((old boil).kettles) {
@@ -138,7 +138,7 @@ pub fn put_back(edit boil: Boil, delay: Delay, midnight: Moment) {
   proof layout.put_back(old boil, boil, delay)
 }
 
-// The rule for putting a kettle back, which has its own version of `can_remove`.
+// The rule for putting a kettle back, which has its own version of `is_idle`.
 spec fn may_put_back(boil: Boil, kettle_id: Text, minutes: DelayMinutes, midnight: Moment) -> Bool {
   found = boil.kettles.first_where(it => it.id == kettle_id) else return false
   boil.shares is none

@@ -120,7 +120,7 @@ test "a request lapses if either place moves, even when both people hold those t
 
 test "a kettle stays put once someone has worked at it or it's off, but another can move" {
   var boil = booked([("ann", turn(9)), ("cy", fire(9))])
-  var refusal = Refusal.kettle_is_under_way
+  var refusal = Refusal.kettle_is_not_idle(:put_back)
   match each(0, 1, 2) {
     0 => paddle.hand_over(edit boil, "ann", turn(9), at(8, 55))
     1 => attendance.check_in(edit boil, "cy", fire(9), at(8, 55))
@@ -161,7 +161,7 @@ test "a change of hours is the reason only if the kettle could otherwise still m
   expect obstacle(boil, "copper", 15, each(midnight, at(9)), seen_end: at(10))
     == :hours_have_changed
   attendance.check_in(edit boil, "cy", fire(9), at(9))
-  expect obstacle(boil, "copper", 15, midnight, seen_end: at(10)) == :kettle_is_under_way
+  expect obstacle(boil, "copper", 15, midnight, seen_end: at(10)) == :kettle_is_not_idle(:put_back)
 }
 
 // Moves kettles by hand: everyone lets go of their places there, and books them again later.

@@ -36,8 +36,7 @@ pub type Refusal =
   | kettle_is_in_the_past
   | kettle_is_too_long
   | kettle_has_not_started
-  | kettle_has_been_worked
-  | kettle_is_under_way
+  | kettle_is_not_idle(wanted: IdleChange)
   | hours_have_changed
   | start_is_after_the_day
   | kettle_is_still_on
@@ -49,3 +48,6 @@ pub type Refusal =
   | jars_not_counted(kettle_id: Text)
   | nobody_has_worked
   | jars_are_shared
+
+// What can be done only to an idle kettle.
+pub type IdleChange = remove | put_back

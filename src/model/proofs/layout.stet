@@ -1,4 +1,5 @@
-// Why each change to one kettle leaves the boil laid out.
+// Why each change that adds, moves or drops places leaves the boil laid out. Most are to one
+// kettle, and rest on `one_kettle_changed`. A put back and a share-out can be to several.
 part of layout
 
 // Every other kettle has the places that it had.
