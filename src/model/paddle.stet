@@ -41,35 +41,8 @@ pub fn has_passed(boil: Boil, shift: Shift) -> Bool {
 pub fn hand_over(edit boil: Boil, person: Str, turn: Shift, now: Moment) {
   claim succeeds == may_take(old boil, person, turn, now)
   claim if fails { identical(boil, old boil) }
-
-  // They have that kettle's paddle from now, and every other kettle stays as it was.
-  spec handed = (old boil).kettles.find_where(it => it.id == turn.kettle_id)
-  spec new_duty = Duty { person, since: now, turn_starts: turn.starts }
-  claim boil.kettles.size == (old boil).kettles.size
-  claim every i, was in (old boil).kettles {
-    boil.kettles[i]
-      == if succeeds and handed == i { Kettle { ..was, stage: :stirred(new_duty) } } else { was }
-  }
-
-  // Whoever is relieved keeps their minutes, and nobody else's time changes.
-  claim if succeeds and handed is some(i) {
-    boil.stints == (old boil).stints + owed_for_stirring((old boil).kettles[i], now)
-  }
-
-  // Nobody gains or loses a place, and nothing else changes.
-  claim boil.roster.places.size == (old boil).roster.places.size
-  claim every i, was in (old boil).roster.places {
-    (boil.roster.places[i].shift, boil.roster.places[i].holder) == (was.shift, was.holder)
-  }
-
-  claim identical(boil, Boil {
-    ..old boil,
-    kettles: boil.kettles,
-    stints: boil.stints,
-    roster: boil.roster,
-  })
-
-  claim if is_laid_out(old boil) { is_laid_out(boil) }
+  claim if succeeds { has_changed_hands(old boil, boil, person, turn, now) }
+  claim keeps_places_and_notices(old boil, boil)
 
   if turn.job is not :stirring { fail Refusal.no_such_shift }
   if obstacle(boil, person, turn, now) is some(refusal) { fail refusal }
@@ -94,37 +67,13 @@ pub fn hand_over_on_time(edit boil: Boil, person: Str, turn: Shift, now: Moment)
       and is_from_an_earlier_turn
       and not has_had_another)
   claim if fails { identical(boil, old boil) }
-
-  // They have the paddle from the turn's start, and the earlier stirrer's time ends there.
-  spec handed = (old boil).kettles.find_where(it => it.id == turn.kettle_id)
-  spec new_duty = Duty { person, since: turn.starts, turn_starts: turn.starts }
-  claim boil.kettles.size == (old boil).kettles.size
-  claim every i, was in (old boil).kettles {
-    boil.kettles[i]
-      == if succeeds and handed == i { Kettle { ..was, stage: :stirred(new_duty) } } else { was }
-  }
-
-  claim if succeeds and handed is some(i) {
-    boil.stints == (old boil).stints + owed_for_stirring((old boil).kettles[i], turn.starts)
-  }
+  claim if succeeds { has_changed_hands(old boil, boil, person, turn, turn.starts) }
+  claim keeps_places_and_notices(old boil, boil)
 
   // The harm: a minute at the paddle that then counts for two people, or for nobody.
-  claim if succeeds and handed is some(i) { has_no_seam(old boil, boil, i, turn.starts) }
-
-  // Nobody gains or loses a place, and nothing else changes.
-  claim boil.roster.places.size == (old boil).roster.places.size
-  claim every i, was in (old boil).roster.places {
-    (boil.roster.places[i].shift, boil.roster.places[i].holder) == (was.shift, was.holder)
+  claim if succeeds and (old boil).kettles.find_where(it => it.id == turn.kettle_id) is some(i) {
+    has_no_seam(old boil, boil, i, turn.starts)
   }
-
-  claim identical(boil, Boil {
-    ..old boil,
-    kettles: boil.kettles,
-    stints: boil.stints,
-    roster: boil.roster,
-  })
-
-  claim if is_laid_out(old boil) { is_laid_out(boil) }
 
   if obstacle(boil, person, turn, now) is some(refusal) { fail refusal }
   if now < turn.starts { fail Refusal.turn_is_not_running }
@@ -160,6 +109,42 @@ pub fn pass_to(edit boil: Boil, person: Str, turn: Shift, since: Moment) {
   boil.roster.mark_arrived(person, turn)
   if boil.kettles[at].stint_until(since) is some(stint) { boil.stints.push(stint) }
   boil.kettles[at].stage = :stirred(Duty { person, since, turn_starts: turn.starts })
+}
+
+// What `hand_over`, `hand_over_on_time` and `relief.step_in` all do. This person has the paddle at
+// the turn's kettle from `since`, and whoever is relieved keeps their minutes up to then. Nothing
+// else changes, apart from the places and the notices, which each has its own claim about.
+pub spec fn has_changed_hands(
+  before: Boil,
+  after: Boil,
+  person: Text,
+  turn: Shift,
+  since: Moment,
+) -> Bool {
+  handed = before.kettles.find_where(it => it.id == turn.kettle_id) else return false
+  duty = Duty { person, since, turn_starts: turn.starts }
+  after.kettles.size == before.kettles.size
+    and (every i, was in before.kettles {
+      after.kettles[i] == if i == handed { Kettle { ..was, stage: :stirred(duty) } } else { was }
+    })
+    and after.stints == before.stints + owed_for_stirring(before.kettles[handed], since)
+    and identical(after, Boil {
+      ..before,
+      kettles: after.kettles,
+      stints: after.stints,
+      roster: after.roster,
+      notices: after.notices,
+    })
+    and if is_laid_out(before) { is_laid_out(after) }
+}
+
+// Nobody gains or loses a place, and nobody is told anything.
+spec fn keeps_places_and_notices(before: Boil, after: Boil) -> Bool {
+  identical(after.notices, before.notices)
+    and after.roster.places.size == before.roster.places.size
+    and every i, was in before.roster.places {
+      (after.roster.places[i].shift, after.roster.places[i].holder) == (was.shift, was.holder)
+    }
 }
 
 // Each moment at that kettle counts for as many stirrers as it did, except that if nobody had the

@@ -2,8 +2,7 @@
 import /share/shift { Shift }
 import ./boil { Boil }
 import ./booking
-import ./kettle { Duty, Kettle }
-import ./layout { is_laid_out }
+import ./kettle { Kettle }
 import ./notices { Notice }
 import ./paddle
 import ./refusal { Refusal }
@@ -74,23 +73,11 @@ pub fn step_in(edit boil: Boil, person: Str, turn: Shift, now: Moment) {
   claim succeeds == (obstacle(old boil, person, turn, now) is none)
   claim succeeds == may_step_in(old boil, person, turn, now)
   claim if fails { identical(boil, old boil) }
+  claim if succeeds { paddle.has_changed_hands(old boil, boil, person, turn, now) }
 
-  // They have the turn and that kettle's paddle from now, and every other kettle stays as it was.
-  spec relieved = (old boil).kettles.find_where(it => it.id == turn.kettle_id)
-  spec new_duty = Duty { person, since: now, turn_starts: turn.starts }
+  // Unlike a handover, it also gives them the turn.
   claim if succeeds {
     boil.roster.places.has(Place { shift: turn, holder: person, has_arrived: true })
-  }
-
-  claim boil.kettles.size == (old boil).kettles.size
-  claim every i, was in (old boil).kettles {
-    boil.kettles[i]
-      == if succeeds and relieved == i { Kettle { ..was, stage: :stirred(new_duty) } } else { was }
-  }
-
-  // Whoever is relieved keeps their minutes, and nobody else's time changes.
-  claim if succeeds and relieved is some(i) {
-    boil.stints == (old boil).stints + paddle.owed_for_stirring((old boil).kettles[i], now)
   }
 
   // The harm: anyone losing a place other than that turn, or losing it without being told.
@@ -103,22 +90,12 @@ pub fn step_in(edit boil: Boil, person: Str, turn: Shift, now: Moment) {
       }
   }
 
-  claim identical(boil, Boil {
-    ..old boil,
-    kettles: boil.kettles,
-    stints: boil.stints,
-    roster: boil.roster,
-    notices: boil.notices,
-  })
-
   // The rest is for the proofs of `State.rules`.
   claim if succeeds {
     boil.roster.holds(person, turn)
-      and relieved is some(i)
+      and (old boil).kettles.find_where(it => it.id == turn.kettle_id) is some(i)
       and is_overdue((old boil).kettles[i], now)
   }
-
-  claim if is_laid_out(old boil) { is_laid_out(boil) }
 
   if obstacle(boil, person, turn, now) is some(refusal) { fail refusal }
   if boil.roster.take_over(person, turn) is some(holder) {

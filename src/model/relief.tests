@@ -2,6 +2,7 @@ import /src/outlook
 import /src/state { State }
 import /src/wording { Words }
 import ./days { Change, Day, Person, Pot, Step, busy_morning, running_turn }
+import ./kettle { Duty }
 import ./onlooker { Onlooker }
 import ./samples { at, boil_of, fire, shift_of, turn }
 import ./timing
