@@ -38,7 +38,8 @@ export mutation step_in(user: User, edit db: State, edit tx: Tx, person: Text, t
     relief.step_in(edit boil, person, turn, now)
     if is_news { notices.tell(edit boil, person, :booked(turn)) }
 
-    // This is for the proofs of `State.rules`.
+    // The proof that a stirrer is on duty until the next one confirms doesn't always find this by
+    // itself. state.stet says when a route needs such a line.
     prove limits.has_stepped_in(was, boil, person, turn, now)
   })
 }

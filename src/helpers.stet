@@ -3,6 +3,7 @@ import server/backend { Now, Staff, Tx, User }
 import ../share/shift { Shift }
 import ./access
 import ./account
+import ./limits
 import ./model/boil { Boil }
 import ./model/booking
 import ./model/guests { GuestName }
@@ -94,8 +95,12 @@ export mutation step_in_new_guest(
 ) {
   id = new_guest_id(edit tx)
   access.change_boil(edit db, User.of_staff(staff), tx, (edit boil, now) => {
+    spec was = boil
     guests.add(edit boil, id, name)
     relief.step_in(edit boil, id, turn, now)
+
+    // This is needed for the same reason as in `duty.step_in`.
+    prove limits.has_stepped_in(was, boil, id, turn, now)
   })
 }
 

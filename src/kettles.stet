@@ -69,7 +69,8 @@ export mutation put_back(
 
     putting_back.put_back(edit boil, delay, midnight)
 
-    // This is for the proofs of `State.rules`.
+    // The proof that a put back counts on nobody who has left doesn't find this by itself.
+    // state.stet says when a route needs such a line.
     prove if kettle.are_distinct(was.kettles) {
       limits.puts_back_nobody_who_has_left(was, boil, id => tx.members.get(id)?.disabled == false)
     }
