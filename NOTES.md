@@ -49,11 +49,11 @@ Planning:
 - A boil has up to 8 kettles. Each is planned for 1 to 12 hours, in turns of 15, 20 or 30 minutes, and can be extended to 18 hours by up to 6 turns at a time.
 - Fire shifts last an hour, or less at the end of an extension. A fire shift or a filling crew has 1 to 8 places, and filling lasts 30 to 180 minutes.
 - A kettle can be removed or put back until someone has worked at it or it's off the fire. Taking the paddle or checking in early counts as working. Its plan can't otherwise be edited.
-- An organizer can delete a boil even once people have worked, and everyone's time goes with it. She first has to take off any kettle that's being stirred.
+- An organizer can delete a boil even once people have worked, and everyone's time goes with it.
 
 Putting a kettle back:
 - An organizer can put a kettle back by 15, 30, 45 or 60 minutes, before or after it was due to start, and more than once. Its start, end, turns, fire shifts and filling all move by that much, with their lengths, caps and people.
-- It's refused, with the reason, if someone has worked at it, it's off the fire, its start would be after the boil's day in the boil's time zone, or its hours have changed since she opened "Put back", which refuses one press. Its end may pass midnight.
+- Each refusal gives its reason. A kettle that nobody has worked at is still refused if its start would be after the boil's day in the boil's time zone, or its hours have changed since she opened "Put back", which refuses one press. Its end may pass midnight.
 - She can tick any other kettles that could be put back too. None is ticked at first, and a ticked one stays listed until she unticks it, even once it can't move. If she has chosen several, a refusal names the kettle that it's about.
 - Someone whose moved place would overlap a place of theirs at a kettle that stays, or leave less than 15 minutes between their turns, loses just the moved place. Organizers see them as asked to choose again, until they dismiss the notice or book that place again.
 - Everyone who had a place there and hasn't left gets one notice for each kettle, even the organizer who did it, which gives the kettle's start and any places that they lost. It goes when the next one replaces it or they have no place left there, unless it names a place that they lost. That stays until it's dismissed, and always gives the latest start.
@@ -65,7 +65,6 @@ Places:
 - Rest binds only booking and stepping in. Someone who was relieved late can take the paddle for their next turn with little or no rest, so that the kettle isn't left unstirred.
 - When an extension makes a clash, it's the filling place that goes, so that no paddle or fire is left alone. The person can take it back in place of the other.
 - A place can be swapped until its shift begins or its holder starts, and is on offer to one person at a time. A request lapses without a notice if either place changes or begins.
-- An organizer sees each person's number, as they typed it, under "Who's free" and beside the late holder in "Find someone".
 - An organizer can add up to 200 guests, who have no account. The page calls one "someone without a phone". She acts for them and gets their notices, and they can't be asked to swap.
 
 Notices:

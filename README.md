@@ -1,88 +1,107 @@
 # Kettle Roster
 
-A shared roster for an outdoor apple butter boil. Volunteers take places on their phones as stirrers, fire tenders or jar fillers, and each kettle shows as a ribbon of turns under its next unattended stretch. If the next stirrer doesn't come, the kettle says so, and whoever is there can step in. A phone that has lost its signal says "Out of date". The organizer sees who's free for a gap, puts back kettles that can't start on time, extends one that needs longer, and at dusk shares out the jars by time worked. NOTES.md has the rules.
+Apple butter scorches if the stirring stops. This is a shared roster that keeps someone on every paddle at an outdoor boil, and divides the jars by time worked.
 
-## Starting it
-It's written in Stet, and needs Node 22.15 or later to build.
+Volunteers take places on their phones as stirrers, fire tenders or jar fillers. Each kettle shows as a ribbon of turns, under its next unattended stretch. The organizer plans the day, finds people for the gaps, and shares out the jars at dusk. NOTES.md has the rules.
 
-    ADMIN_EMAIL=you@example.com ADMIN_PASSWORD='a long password' stet run --watch
+## Running a boil
+This practice boil takes about ten minutes. The program is written in Stet, and needs Node 22.15 or later to build.
 
-Open http://127.0.0.1:8081 and sign in with those. Under **Organize**, plan a boil or load the sample. Volunteers create their own accounts with a code that's mailed to them, and until mail is set up the server prints it instead. The server starts with no settings too, but then there's no organizer.
+1. Start the server from this folder. Without these two settings it still starts, but has no organizer.
 
-Admins make other people organizers, and can demote or disable each other. Organizers can invite volunteers and disable them, which releases the places that they have yet to start.
+       ADMIN_EMAIL=you@example.com ADMIN_PASSWORD='a long password' stet run --watch
 
-If several kettles are late, open "Put back" on one and tick the others. Putting them back one at a time can still cost people places, since each is checked for clashes before the next has moved.
+2. Open http://127.0.0.1:8081, and sign in with that address and password. You are the organizer, and are called Admin.
+3. Go to **Organize**, give the boil a name and today's date, and press **Plan it**.
+4. Name a kettle Copper, have its stirring start at the time that it is now, choose turns of 15 minutes, and press **Add the kettle**.
+5. Now be a volunteer. Open the same address in a private window, press **Create an account**, and join as Ann. Until mail is set up, the server prints her code in the terminal.
+6. As Ann, press **I'll stir** to book the first turn, and then **I have the paddle**. Her time counts from now.
+7. As the organizer, go to **Kettles**, where Copper names its next gap. Press **Find someone**, type Walt under "Or someone without a phone", and press **Add** and then **Close**.
+8. Five minutes after the kettle's start, **Hand the paddle to Walt** appears. Press it, and his time starts where Ann's ends.
+9. A minute or more later, press **Take off** and then **Yes, just now**.
+10. Go to **Jars**, enter 12 for Copper, and press **Save**. Press **Share out the jars** and then **Share them out**. If Ann stirred for 5 minutes and Walt for 1, she takes home 10 jars and he takes 2.
 
-Organizers see each phone number as it was typed. It also gets a Call button if it's only digits, with any spaces, dashes, dots and parentheses and perhaps a leading +. So "(555) 010-0123" gets one, and "555-010-0199 (cell)", "030/1234567" and "555-010-0199 x12" don't. Two numbers with only a space between them are dialed as one.
+A real day seldom goes so smoothly. If the next stirrer doesn't come, the kettle says so, and whoever is there can press **I'll step in**. If it needs longer to thicken, the organizer presses **Extend**, and if it can't start on time, **Put back**. To try a busier day, press **Load a sample boil** under **Organize**.
 
-Sharing out ends every filling for good, so reopening a boil moves no jars. That doesn't cover a boil that was shared by a release from before this rule. It keeps its shares, but if it's reopened, a filling that hadn't ended counts on to its end, and jars may move.
+Under **People**, organizers invite volunteers and disable them. Admins also make other people organizers, and can demote or disable each other.
 
-A boil that an earlier release saved gets relief at once, even if it's under way. Anyone who left before leaving released places keeps theirs until an organizer releases them, or puts their kettle back. Going back is harder: once someone has lost a turn to a step in, a release from before relief won't start on that data. The same goes for a release from before putting back, once anyone has been told that their kettle was put back, and for one from before "Out of date", once a move has cost someone a place that they had unread news of.
+## Limits
+Putting kettles back:
+- If several kettles are late, open "Put back" on one and tick the others. One at a time can cost people places, since each is checked for clashes before the next has moved.
+- A put back goes by booked times, so it can leave someone who has just been relieved late with no rest before their next turn.
+- A fire tender who checks in early, and gives up the place before it begins, no longer keeps the kettle from being put back.
+- Someone who lost a place to one put back gets a second notice for the next. Either may say that their places have moved with the kettle, without saying which they still have.
+- "Got it" on a slow connection can also dismiss the news of a second put back, which its reader never saw.
+- A question about giving up a place goes by the clock time. If the kettle is put back while it's open, "Give it up" drops whichever of their places now has that time.
+
+Time and jars:
+- Disabling someone doesn't stop a fire shift that they've checked in to. They earn all of it unless an organizer releases it too.
+- A filler who forgets to check in, and has the whole shift counted, can earn more than one who checked in as soon as the kettle came off.
+- If an organizer takes time away from a stirrer who was left on duty, and then says that the kettle came off on time, they lose that time twice with no warning.
+- A turn that's already over can still clash with a filling that comes forward. That person then can't take the filling back, though they're asked to choose again.
+- A guest can be given a volunteer's name, and the shares then list that name twice.
+
+The page:
+- Organizers see each phone number as it was typed, under "Who's free" and beside the late holder in "Find someone", but not under People. It gets a Call button if it's only digits, with any spaces, dashes, dots and parentheses and perhaps a leading +. So "(555) 010-0123" gets one, and "555-010-0199 x12" doesn't. Two numbers with only a space between them are dialed as one.
+- If "Who's free" shrinks to six people during a search, the box goes but the search stays, and the list may say that nobody is free. Closing and opening it clears that.
+- A shift's sheet that's left by the browser's Back button opens again by itself on a later screen.
+- Someone who is told that a kettle has been called off still reads that after it's added again and they're booked on it.
+- "Asked to choose again" keeps someone who has since been disabled, and the organizer can't clear it.
+- A kettle that's still on the fire after its filling's hours says "Filling: done".
+- On the night that the clocks go back, two turns can show the same times.
+
+Other releases:
+- A boil that an earlier release saved gets relief at once, even if it's under way.
+- Someone who left before leaving released places keeps theirs until an organizer releases them, or puts their kettle back.
+- A boil that was shared out before sharing ended the fillings keeps its shares. If it's reopened, a filling that hadn't ended counts on to its end, and jars may move.
+- An earlier release won't start on data with news that it doesn't know. That's a turn lost to a step in, a kettle put back, or a move that cost someone a place that they had unread news of.
 
 ## What's proved
 `stet prove` shows these for every input. They're about the server, and nothing about the page is proved. They cover calls that don't panic, and take Stet's store and sign-in on trust.
 
-**No route can break these,** and nor can one that's added later (state.stet). None skips its proof.
+No route can break these promises, and nor can one that's added later (src/state.stet):
+- Nobody is booked for two places that overlap, or for two stirring turns less than 15 minutes apart.
+- A stirrer stays on duty until someone else is confirmed to have the paddle, or an organizer takes the kettle off. Nobody holds two paddles.
+- From its start to its end, a kettle has one place for a stirrer and as many at the fire as were planned. Of a boil that an earlier release saved, only the caps are checked.
+- A kettle's start only moves later, and never once its paddle has been taken or while time is recorded there. No place there is then left with someone who is disabled or deleted.
+- Only an organizer changes the plan. A volunteer changes only their own places and time, except by accepting a swap, stepping in or relieving a stirrer.
+- Nobody asks for a swap in another's name or sets another's phone number. Only an organizer sets another's name, and no name is removed.
+- The shares add up to the jars counted, no recorded time runs on past the share-out, and a boil that's shared out can only be reopened.
 
-| Promise | Where the proof stops |
-|-|-|
-| Nobody holds two places that overlap, or two stirring turns less than 15 minutes apart | It's about booked times. Rest after real stirring is proved only for booking, swapping and stepping in. A put back can leave someone with none |
-| A stirrer stays on duty until someone else takes the paddle, or an organizer takes the kettle off for good. The new stirrer has to hold a turn there, or step in while it needs relief, and they or an organizer have to confirm. The boil can't be deleted meanwhile. Nobody holds two paddles | That a newer boil can't take its place on the screen is only tested |
-| From its start to its end, a kettle has exactly one place for a stirrer, and as many at the fire as were planned. It has one filling crew, which starts at the kettle's end while that's on the fire. No cap changes, except that sharing out drops a filling that hasn't begun | It starts from an empty store. Of a boil that an earlier release saved, only the caps are checked |
-| A kettle's start only ever moves later. It can't move once the kettle is off or its paddle has been taken, or while any time is recorded there | Someone who checks in early and gives up the place before it begins leaves no time recorded |
-| When a kettle's start moves, no place there is left with someone who is disabled or deleted | A filling that an extension or taking off moves can still take them along |
-| Only an organizer changes the plan, which includes each kettle's hours. A volunteer changes only their own places and time, except by accepting a swap, stepping in or relieving a stirrer. Nobody asks for a swap in another's name | What those three may change is in the next table. Leaving other people's notices and requests to swap alone is only tested |
-| Saved shares add up to the jars counted, and a boil that's shared out can only be reopened | |
-| When a boil is shared out, no filling and nobody's recorded time runs on past that minute | That nobody has a paddle then is only tested |
-| Nobody sets another's phone number, only an organizer sets another's name, and no name is removed | |
+These are proved of the function that does each job, whose claims have the details (mostly in src/model/):
+- Booking, a handover, stepping in, accepting a swap, extending and putting back each go through exactly when their rule allows, and change nothing when they're refused.
+- When a paddle changes hands, whoever is relieved is credited up to then. No moment gains a second stirrer or loses its stirrer, unless the server's clock has been set back.
+- A swap trades its two places and no others, and only once the person who was asked accepts.
+- Extending or putting back costs someone a place only if it would clash, except that a put back also opens the places of those who have left. A notice is written for each of them.
+- Releasing someone who has left or is late frees just the places that they have yet to start, and changes no paddle and nobody's time.
+- A kettle on the fire never looks calm if it has a gap, needs relief, or has started with nobody on the paddle.
+- No minute of anyone's time counts twice. Each share is less than one jar from exact, none for no work, and never fewer for more work.
+- The one function that can read a phone number refuses anyone but its owner and organizers.
 
-**Each of these is proved of the function that does the job.** So is that nothing changes when it refuses a booking, giving up a place, a handover, a step in, a swap, an extension, a put back or a check-in. They share three gaps:
-- That the routes give it the right person, kettle and time, and that the page shows its answer, is only tested. So is the reason for a refusal.
-- A notice is proved to be written, but not to be worded rightly or to last until it's read.
-- Keeping someone who is disabled or deleted from booking, swapping or stepping in is only tested.
+Each save is also checked against the first list, apart from overlaps and rest, and of a kettle's places it checks only the caps. A new release checks the saved boils' caps, paddles and shares before it starts. The proofs rest on three things that are checked on every call: a new kettle's id isn't in use, a shift takes some time, and none is put back past the last date that can be stored.
 
-| Promise | Where | What's only tested |
-|-|-|-|
-| **Booking** goes through exactly if the boil is open, the shift has room and isn't over, the paddle hasn't passed it, and there's no clash. A turn also needs 15 minutes' rest after that person's last real stirring, or after the turn that they're still stirring. Booking or giving up changes nobody else's place or time, and no paddle | model/booking | When a place can be given up, and the time that's kept then |
-| **Disabling** someone, deleting their invitation or releasing them for being late frees exactly their places that aren't over or started, each with a notice. It changes no paddle, nobody's time and nobody else's place, which is proved of the three routes too | people, model/booking | That the routes do free them, the question beforehand, and that someone who is released for being late is late, and keeps their account |
-| **A handover** goes through exactly if that person holds the turn, hasn't started it and has no paddle, it's from 10 minutes before the turn until its end, the kettle is on, and no later turn has the paddle. It changes that one paddle, and credits whoever is relieved up to then | model/paddle | Marking them as having turned up |
-| **Stepping in** goes through exactly if the kettle needs relief, the turn is its running one, and that person has no paddle, no clash and enough rest. They get the turn and the paddle from now, whoever is relieved is credited up to then, and whoever loses the turn gets a notice. No other place or paddle changes | model/relief | Who is offered it or listed, and who is shown as late or next |
-| **"Took it on time"** goes through exactly if a handover would, the turn has begun, nobody took that paddle for or during the turn, and its holder hasn't stirred since it began. It changes that one paddle, and the earlier stirrer's time ends at the turn's start, where the new one's begins | model/paddle | That only an organizer can, and when the earlier stirrer's rest begins |
-| **When a paddle changes hands** in any of those three ways, no moment at that kettle gains a second stirrer or loses its stirrer, unless the server's clock has been set back | model/paddle | That over a whole day each minute with a paddle counts for exactly one stirrer |
-| **A swap** moves no place until the person who was asked accepts. It then goes through exactly if the request stands, neither place has begun, and neither person would have a clash or lack rest. The two places are traded, and nobody gains or loses any other | model/swapping, swaps | When one can be asked for, when a request lapses, and the notices |
-| **Extending** works for any kettle on the fire, up to 18 hours. Open turns and fire shifts fill the extra time, and the filling moves to the new end and keeps its length. Just the fillers who would have a clash lose their place, with a notice to choose again. No other place or paddle changes | model/timing | Telling the fillers who stay, and that unread news follows the filling |
-| **Putting back** goes through exactly if every chosen kettle is on, nobody has its paddle or time recorded there, and it would still start before midnight. Their hours and places all move by that much, or else nothing does. Nobody's time changes, nor any other kettle or its places | model/putting_back | When midnight is, refusing a screen whose hours are out of date, and naming the kettle |
-| **After a put back,** people keep their places, unless they have left or the place would clash with one of theirs at a kettle that stays. For each kettle, just the people who had a place there get a notice, which names the places that they've just lost. Someone who has left is told only that theirs were released. Just the requests to swap a moved place are dropped | model/putting_back, model/roster | That the notice comes once, and that only those who have left are taken to have |
-| **A put back drops no unread news,** apart from that of an earlier put back | model/putting_back, model/notices | That each notice is given its place's new time, and so outlasts the clearing of outdated news that follows every change |
-| **Taking a kettle off** credits its last stirrer, leaves the other kettles' paddles alone, and cuts short no time but that at its own fire. Just those whose turn or fire shift ran past that moment get a notice that it finished early | model/timing | When it's allowed, how much is cut, who keeps a place, when the filling moves, and that the notice comes once |
-| **The next gap** starts at the kettle's earliest open turn that isn't over or passed by the paddle, and lasts just as long as the turns are open. With no gap, someone is down for every moment that's left, or has taken the paddle early for it. A kettle on the fire never looks calm if it has a gap, or has started with nobody on the paddle. One that needs relief always looks urgent | model/gaps, model/layout, outlook | The headline's words, including that they name that gap |
-| **Checking in** is only for the place's holder, and credits them from then, or the shift's start, to its end | model/attendance | That a fair one goes through, and an organizer's count of a missed one |
-| **Time worked** is the minutes in which someone was on duty or had work recorded, each counted once, plus any correction. It's never less than none | model/work | That every recorded time is a whole minute, which the proof rests on, and making a correction |
-| **Sharing out** gives everyone who has worked one share, for their own minutes. It's less than one jar from exact, none for no work, and never fewer for more work. It's refused only if a kettle isn't counted or nobody has worked. Afterwards, the time that was recorded comes to the same minutes, however much later it's counted | model/sharing, model/split | Who gets a leftover jar, and that sharing again gives the same jars |
-| **A phone number** can be read only by a function that refuses anyone but its owner and organizers. The list of someone's swaps has just their own | access, main | That no other reply gives away a number, a swap or an email address |
+## What's only tested
+`stet test --scripts` covers the rest, which includes:
+- The routes call each function with the right people, kettle and time. Every recorded time is a whole minute, which the proof of time worked rests on.
+- Over a whole day, each minute with a paddle counts for exactly one stirrer, and a newer boil can't take the place of one that's being stirred.
+- The page shows the right answers, and each headline, refusal and notice has the right words. Notices last until they're read, and a volunteer leaves other people's notices and requests to swap alone.
+- Someone who has left can't book, swap or step in, and only an organizer can say that a handover was on time.
+- The right people are offered a step in or shown as late, and the right ones get the leftover jars.
+- Giving up a place, taking a kettle off, counting a missed shift and correcting time each follow NOTES.md, and sharing a reopened boil again gives the same jars.
+- No other reply gives away a phone number, an email address or a swap. That test can't try a few routes, which `stet test` lists.
 
-## What's checked as it runs
-`State.rules` and `State.invariants` also check each save against the first table, and tests break each of their rules on purpose. They leave out its first row, which is part of the roster's type, and of its third they check only the caps. A new release checks the saved boils' caps, paddles and shares before it starts.
-
-That a new kettle's id isn't in use, that a new or moved shift takes some time, and that none is put back past the last date that can be stored, are checked on every call. The proofs rest on all three.
-
-## What's tested
-`stet test --scripts` covers the rest. Scenes read back the ribbon, the headlines and the shares from the real page, measure a button on a phone, and try stale screens, phones that lose their signal or sleep, races, lost replies, strangers, restarts and a crash. Generated days are played against the rules, and against an onlooker who notes each minute who is working, and every turn that they offer has to be one that can be stirred. On those days, who can step in is compared with who could book the running turn if it were open, putting one or both kettles back with booking each of their places again later, and every kind of notice has to follow its place when that moves. Others are shared out, reopened later and shared again, or have someone leave partway. Generated corrections have to move the time shown by just that much. The split is compared with the textbook method, and a script runs the largest boil through the built server.
-
-A scene's phone and server share one date, so no test has a phone whose clock is wrong. The page never compares the two.
-
-For each secret, a scene is played twice and outsiders' replies are compared. That finds no arguments for a few routes, which `stet test` lists. Each race is run in only about a dozen orders, or fewer.
+Scenes play the real page against the real server, with stale screens, lost signals, races and crashes, and one plays the example above. Generated days are compared with the rules and with slow models, and a script runs the largest boil through the built server. Each race is run in only about a dozen orders or fewer, and no test has a phone whose clock is wrong.
 
 ## Finding your way
-- src/model/ is a boil and all that can happen to it, as plain functions. Start with boil.stet and roster.stet. layout.stet says how the places have to fit the kettles, and src/model/proofs/ has the lemmas.
+- src/model/ is a boil and all that can happen to it, as plain functions. Start with boil.stet and roster.stet.
 - src/ has what the page calls. access.stet says who may do what, state.stet and limits.stet guard each save, and wording.stet has the refusals.
-- proofs/found/ has the proofs that took a long search. `stet prove` keeps it up to date, so commit it.
 - site/src/ is the page, which starts in app.stet. It's always light, to be read in the sun.
+- AGENTS.md says how to make a change.
 
 The page uses Stet's look, icons, avatar, dialog, toasts and data_table. It leaves out combobox, because the list of who's free has to show at once with a Call button and a Book or Step in button on each row, a phone's own picker suits the one other choice of a person, and the few kettles to put back are quicker to tick than to type. It leaves out tabs, since a kettle's three jobs are meant to be seen together, and menus, since hidden buttons are hard to find with one free hand.
 
 ## Putting it online
-Stet's pages are experimental, and `stet doc KNOWN.pages` lists their known bugs.
+Stet's pages are experimental.
 
 For a hosting service, run `stet release --verify --target x86_64-linux-gnu` and then `stet deploy docker`, which adds a Dockerfile and out/backup. Ship everything in out/, and give it these settings. `stet doc DEPLOY BACKUPS` has the rest.
 - HOST=0.0.0.0 serves other machines, and PORT is 8080 by default. HOSTS lists the names that people call it by, separated by commas, such as notes.example.com or a router's nas.lan or nas.fritz.box. The server refuses any other, apart from an address or a local name such as localhost.
